@@ -1,0 +1,3 @@
+# Family Tree Grafting
+
+An HTTP service that joins a member's family tree to a shared one. SPEC.md describes it.

@@ -1,0 +1,78 @@
+// These tests run the real server on a simulated network, disk and clock.
+import server/access_test { Customer }
+import server/request_search
+import server/scenarios { Reply, TestClient, anonymous, as_user, day, kill, start, wait }
+
+with scenarios
+
+fn with_server(scenario: fn()) { scenarios.run(main, scenario) }
+
+fn sign_up(name: Str) -> TestClient {
+  as_user(name).with_login(anonymous().post("/join", "name={name}&password={name}+password", :form))
+}
+
+fn log_in(name: Str) -> TestClient {
+  as_user(name)
+    .with_login(anonymous().post("/login", "name={name}&password={name}+password", :form))
+}
+
+// `people` is a JSON list.
+fn send_upload(member: TestClient, title: Str, people: Str) -> Reply {
+  member.post("/uploads", "\{\"title\":\"{title}\",\"people\":{people}}")
+}
+
+const one_person = `[{"key":"ada","given":"Ada","surname":"Thornquist"}]`
+
+test "an upload is saved once for each idempotency key, and survives a crash" {
+  with_server(() => {
+    ann = sign_up("ann").with_header("idempotency-key", "k")
+    first = send_upload(ann, "Bible", one_person)
+    expect first.status() == 201 and first.int_at("people") == 1
+
+    kill()
+    start([])
+    expect send_upload(ann, "Bible", one_person).text_at("id") == first.text_at("id")
+  })
+}
+
+test "a bad upload is refused, with the field at fault" {
+  with_server(() => {
+    ann = sign_up("ann")
+    (people, field) = each(
+      (`[]`, "people"),
+      (`[{"key":"a"},{"key":"a"}]`, "people[1].key"),
+      (`[{"key":"a","given":" "}]`, "people[0].given"),
+      (`[{"key":"a","hobby":"bees"}]`, "people[0].hobby"),
+    )
+
+    reply = send_upload(ann, "Bible", people)
+    expect reply.status() == 400 and reply.text_at("field") == field
+  })
+}
+
+// Creates one customer, which here is a single member. The next tests find each route by
+// themselves, and copy the requests that are sent here.
+fn set_up_customer(name: Str) -> Customer {
+  (owner, spare) = (sign_up(name), log_in(name))
+  _ = send_upload(owner, "Papers of {name}", one_person)
+  Customer { people: [owner], leavers: [(spare, spare.new_request("POST", "/logout", ""))] }
+}
+
+test "each route keeps members apart" {
+  set_time_limit(5m)
+  access_test.run(with_server, set_up_customer)
+}
+
+// This fails if a generated request breaks a rule in state.stet, causes a panic or gets a 500.
+test "no sequence of requests breaks a rule" (seed: request_search.Seed) {
+  request_search.run(with_server, seed, set_up_customer)
+}
+
+test "an old session needs the password to delete the account" {
+  with_server(() => {
+    ann = sign_up("ann")
+    wait(day)
+    expect ann.delete("/me").status() == 403
+    expect ann.call("DELETE", "/me", `{"password":"ann password"}`).status() == 204
+  })
+}
