@@ -30,6 +30,10 @@ pub fn from_entries(entries: [Entry]) -> Family {
   Family { people: entries.map(entry => Relative { key: entry.key, facts: entry.facts.value }) }
 }
 
+pub fn Family.entries(self) -> List<Entry> {
+  @people.map(person => Entry { key: person.key, facts: format.Flat(person.facts) })
+}
+
 fn invalid(position: Int, field: Str, reason: error.Sentence) -> error.Error {
   error.with_field(error.bad_request(reason), "people[{position}].{field}")
 }

@@ -2,6 +2,7 @@
 import server/access_test { Customer }
 import server/request_search
 import server/scenarios { Reply, TestClient, anonymous, as_user, day, kill, start, wait }
+import server/two_worlds
 
 with scenarios
 
@@ -50,6 +51,21 @@ test "a bad upload is refused, with the field at fault" {
   })
 }
 
+test "a member lists, reads and deletes their own uploads, and nobody else's" {
+  with_server(() => {
+    (ann, bo) = (sign_up("ann"), sign_up("bo"))
+    id = send_upload(ann, "Bible", one_person).text_at("id")
+    expect ann.get("/uploads").text_at("uploads.0.title") == "Bible"
+    expect ann.get("/uploads/{id}/people").json_at("people") == one_person
+
+    expect bo.get("/uploads").int_at("uploads.size") == 0
+    expect bo.get("/uploads/{id}").status() == 404 and bo.delete("/uploads/{id}").status() == 404
+
+    expect ann.delete("/uploads/{id}").status() == 204
+    expect ann.get("/uploads/{id}").status() == 404
+  })
+}
+
 // Creates one customer, which here is a single member. The next tests find each route by
 // themselves, and copy the requests that are sent here.
 fn set_up_customer(name: Str) -> Customer {
@@ -66,6 +82,18 @@ test "each route keeps members apart" {
 // This fails if a generated request breaks a rule in state.stet, causes a panic or gets a 500.
 test "no sequence of requests breaks a rule" (seed: request_search.Seed) {
   request_search.run(with_server, seed, set_up_customer)
+}
+
+// Ann uploads in only one of two worlds, and this fails if anyone else is sent anything different.
+test "nobody else can tell that Ann has an upload" {
+  two_worlds.run(with_server, worlds => {
+    (ann, bo) = (set_up_customer("ann").people[0], set_up_customer("bo").people[0])
+    _ = worlds.secretly(
+      owner: ann,
+      outsiders: [bo, anonymous()],
+      () => send_upload(ann, "Secret", one_person),
+    )
+  })
 }
 
 test "an old session needs the password to delete the account" {
