@@ -1,6 +1,7 @@
 // What one source says about one person, apart from who their relatives are.
 import json { Json }
 import unicode
+import ./dates { Date }
 
 // A name, a place or a title, as someone wrote it.
 pub type Label = Text
@@ -13,7 +14,9 @@ pub data Facts is Json {
   given: Label? = none,
   surname: Label? = none,
   sex: Sex? = none,
+  born: Date? = none,
   birth_place: Label? = none,
+  died: Date? = none,
   death_place: Label? = none,
   citation: Label? = none,  // Where the member found this, such as a parish register.
 }

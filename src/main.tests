@@ -22,7 +22,7 @@ fn send_upload(member: TestClient, title: Str, people: Str) -> Reply {
   member.post("/uploads", "\{\"title\":\"{title}\",\"people\":{people}}")
 }
 
-const one_person = `[{"key":"ada","given":"Ada","surname":"Thornquist"}]`
+const one_person = `[{"key":"ada","given":"Ada","surname":"Thornquist","born":"about 1850"}]`
 
 test "an upload is saved once for each idempotency key, and survives a crash" {
   with_server(() => {
@@ -43,6 +43,7 @@ test "a bad upload is refused, with the field at fault" {
       (`[]`, "people"),
       (`[{"key":"a"},{"key":"a"}]`, "people[1].key"),
       (`[{"key":"a","given":" "}]`, "people[0].given"),
+      (`[{"key":"a","born":"1850-02-30"}]`, "people[0].born"),
       (`[{"key":"a","hobby":"bees"}]`, "people[0].hobby"),
     )
 
