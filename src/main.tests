@@ -44,6 +44,9 @@ test "a bad upload is refused, with the field at fault" {
       (`[{"key":"a"},{"key":"a"}]`, "people[1].key"),
       (`[{"key":"a","given":" "}]`, "people[0].given"),
       (`[{"key":"a","born":"1850-02-30"}]`, "people[0].born"),
+      (`[{"key":"a","parents":["b"]}]`, "people[0].parents"),
+      (`[{"key":"a","parents":["a"]}]`, "people[0].parents"),
+      (`[{"key":"b"},{"key":"a","partners":["a"]}]`, "people[1].partners"),
       (`[{"key":"a","hobby":"bees"}]`, "people[0].hobby"),
     )
 
@@ -57,7 +60,7 @@ test "a member lists, reads and deletes their own uploads, and nobody else's" {
     (ann, bo) = (sign_up("ann"), sign_up("bo"))
     id = send_upload(ann, "Bible", one_person).text_at("id")
     expect ann.get("/uploads").text_at("uploads.0.title") == "Bible"
-    expect ann.get("/uploads/{id}/people").json_at("people") == one_person
+    expect ann.get("/uploads/{id}/people").text_at("people.0.born") == "about 1850"
 
     expect bo.get("/uploads").int_at("uploads.size") == 0
     expect bo.get("/uploads/{id}").status() == 404 and bo.delete("/uploads/{id}").status() == 404

@@ -1,0 +1,20 @@
+// Who someone's closest relatives are, by number. In an upload the numbers are positions, and in
+// the shared tree they're ids.
+
+pub type Relation = parent | partner | child
+
+pub table Relation.inverse(self) -> Relation {
+  :parent  => :child
+  :partner => :partner
+  :child   => :parent
+}
+
+pub data Kin { parents: List<Size> = [], partners: List<Size> = [], children: List<Size> = [] }
+
+pub fn Kin.of(self, relation: Relation) -> edit List<Size> {
+  match relation {
+    :parent => @parents
+    :partner => @partners
+    :child => @children
+  }
+}
