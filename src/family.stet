@@ -26,10 +26,10 @@ pub data Entry is Json {
   partners: List<Key> = [],
 }
 
-// Each link is in the `kin` of both of its people.
-pub data Relative { key: Key, facts: Facts, kin: Kin = Kin {} }
+// One person as an upload lists them. Each link is in the `kin` of both of its people.
+pub data Listing { key: Key, facts: Facts, kin: Kin = Kin {} }
 
-pub data Family { people: List<Relative> }
+pub data Family { people: List<Listing> }
 
 // Fails with a 400 that names the first field at fault.
 pub fn from_entries(entries: [Entry]) -> Family {
@@ -43,7 +43,7 @@ pub fn from_entries(entries: [Entry]) -> Family {
     positions[entry.key] = position
   }
 
-  people = entries.map(entry => Relative { key: entry.key, facts: entry.facts.value })
+  people = entries.map(entry => Listing { key: entry.key, facts: entry.facts.value })
   var family = Family { people }
   for position, entry in entries {
     for key in entry.parents { family.link(position, :parent, positions.get(key)) }

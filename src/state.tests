@@ -1,12 +1,13 @@
 // These tests break each rule in `State.rules` on purpose. The routes never do, so nothing else
 // would notice if a rule were weakened or removed.
+import ./tree { Source }
 
 // Returns whether the rules let `user_id` make this edit, starting from a State in which Ann has
 // the upload "0".
-fn is_allowed(user_id: Str, make_edit: fn(edit State)) -> Bool {
+fn is_allowed(user_id: Str, make_edit: fn(edit State), role: Int = 0) -> Bool {
   var before = State {}
   put_upload(edit before, "ann", "0")
-  var after = copy before, tx = saved_state.fake_tx(user_id, Moment.epoch())
+  var after = copy before, tx = saved_state.fake_tx(user_id, Moment.epoch(), role)
   make_edit(edit after)
   saved_state.run_rules(before, after, edit tx)
   tx.broken_rule is none
@@ -22,6 +23,22 @@ test "only its member adds or deletes an upload, and nobody edits it" {
   expect not is_allowed("bo", state => state.uploads.remove("0"))
   expect not is_allowed("bo", state => put_upload(edit state, "ann", "1"))
   expect not is_allowed("ann", state => put_upload(edit state, "ann", "0", "Letters"))
+}
+
+fn graft_nobody(edit state: State) {
+  source = Source {
+    title: "Bible",
+    contributor: "ann",
+    moderator: "bo",
+    grafted_at: Moment.epoch(),
+  }
+
+  _ = state.tree.graft(source, Map()) catch _ { panic("nobody is in a loop") }
+}
+
+test "only a moderator changes the shared tree" {
+  expect is_allowed("bo", state => graft_nobody(edit state), moderator_role)
+  expect not is_allowed("ann", state => graft_nobody(edit state))
 }
 
 test "a member has at most 50 uploads" {

@@ -1,0 +1,224 @@
+// The shared tree. Other modules can read its tables, but `Tree.graft` is the only way to edit
+// them.
+import server/store
+import ./facts { Label }
+import ./family { Listing }
+
+pub type PersonId = Size
+pub type SourceId = Size
+
+// An upload that was grafted. It outlasts the upload, and its member's account.
+pub data Source { title: Label, contributor: Text, moderator: Text, grafted_at: Moment }
+
+// All that one source says about a person. The numbers in its `kin` are ids.
+pub data Record { source: SourceId, listing: Listing }
+
+// A person is the records of every source that has them, side by side and oldest first.
+pub data Person { records: List<Record> }
+
+// What a graft says about each of its people, whether they're in the tree already or not.
+pub type Additions = Map<PersonId, Listing>
+
+pub type Tree {
+  pub readonly people: store.Table<PersonId, Person> = store.Table(),
+  pub readonly sources: store.Table<SourceId, Source> = store.Table(),
+  pub readonly last_id: PersonId = 0,
+}
+
+pub Tree is store.Tables { may edit }
+
+pub fn Tree.new() -> Tree { Tree {} }
+
+// Each person in `line` is a child of the next, and the last is the first again.
+pub data OwnAncestor { line: List<PersonId> }
+
+pub spec fn Tree.records(self, id: PersonId) -> [Record] {
+  if @people.row(id) is some(person) { person.records } else { [] }
+}
+
+// Whether any source says so.
+spec fn Tree.has_parent(self, child: PersonId, parent: PersonId) -> Bool {
+  any record in @records(child) { record.listing.kin.parents.has(parent) }
+}
+
+spec fn Tree.is_loop(self, line: [PersonId]) -> Bool {
+  line.size > 1
+    and line[0] == line[line.size - 1]
+    and every i in 1..line.size { @has_parent(line[i - 1], line[i]) }
+}
+
+pub proof fn new_tree_has_no_loop(line: [PersonId]) { claim not Tree().is_loop(line) }
+
+// Adds a record to each person in `additions`, and returns the id of their source.
+pub fn Tree.graft(edit self, take source: Source, additions: Additions) -> SourceId {
+  // Nobody becomes their own ancestor.
+  claim every line: [PersonId] {
+    if @is_loop(line) { (old self).is_loop(line) }
+  }
+
+  // Everyone keeps all their records, and gains just the one that the graft has for them.
+  claim if succeeds {
+    every id: PersonId { @has_gained(old self, additions, result, id) }
+  }
+
+  claim if succeeds {
+    @sources.row(result) == old source and (old @sources).row(result) is none
+  }
+
+  claim if fails { identical(self, old self) }
+
+  if @loop_with(additions) is some(line) { fail OwnAncestor { line } }
+
+  source_id = @sources.size() + 1
+  @sources.insert(source_id, source)
+  for id, listing in additions {
+    invariant every other: PersonId {
+      if _rest.has(other) {
+        @records(other) == (old self).records(other)
+      } else {
+        @has_gained(old self, additions, source_id, other)
+      }
+    }
+
+    var person = @people.get(id) else Person { records: [] }
+    person.records.push(Record { source: source_id, listing })
+    @people.put(id, person)
+    @last_id = max(@last_id, id)
+  }
+
+  source_id
+}
+
+spec fn Tree.has_gained(
+  self,
+  earlier: Tree,
+  additions: Additions,
+  source: SourceId,
+  id: PersonId,
+) -> Bool {
+  match additions.get(id) {
+    some(listing) => @records(id) == earlier.records(id) + [Record { source, listing }]
+    none => @records(id) == earlier.records(id)
+  }
+}
+
+// Returns a line of parents that would make someone their own ancestor after this graft, if there
+// is one. It only visits the ancestors of the graft's people, each of them once.
+pub fn Tree.loop_with(self, additions: Additions) -> List<PersonId>? {
+  claim if result is none {
+    every line: [PersonId] {
+      if @is_loop_with(additions, line) {
+        every id in line { not additions.has(id) }
+      }
+    }
+  }
+
+  // A person is given a rank once all of their parents have a lower one.
+  var ranks = Map<PersonId, Size>(), started = Set<PersonId>()
+  for start, _ in additions {
+    invariant @is_ranking(additions, ranks)
+    invariant every id, _ in additions { _rest.has(id) or ranks.has(id) }
+
+    var line: List<PersonId> = [start]
+    spec earlier = ranks
+    while not ranks.has(start) {
+      invariant @is_ranking(additions, ranks)
+      invariant every id, _ in earlier { ranks.has(id) }
+
+      child = line.last() else panic("the start is on the line until it has a rank")
+      started.add(child)
+      parents = @parents_with(additions, child)
+      if parents.first_where(parent => not ranks.has(parent)) is some(parent) {
+        if started.has(parent) {
+          at = line.find(parent) else panic("whoever is started and has no rank is on the line")
+          return line[at..] + [parent]
+        }
+
+        line.push(parent)
+      } else {
+        if not ranks.has(child) { ranks[child] = ranks.size }
+        _ = line.pop()
+      }
+    }
+  }
+
+  prove every line: [PersonId] {
+    if @is_loop_with(additions, line) {
+      every id in line { not ranks.has(id) }
+    }
+  } by {
+    nobody_in_a_loop_has_a_rank(self, additions, ranks, line)
+  }
+
+  none
+}
+
+fn Tree.parents_with(self, additions: Additions, child: PersonId) -> List<PersonId> {
+  claim every parent: PersonId {
+    result.has(parent) == @has_parent_with(additions, child, parent)
+  }
+
+  known = @people.read(child, person => person.records.flat_map(it => it.listing.kin.parents))
+  (known else []) + (additions.get(child)?.kin.parents else [])
+}
+
+spec fn Tree.has_parent_with(
+  self,
+  additions: Additions,
+  child: PersonId,
+  parent: PersonId,
+) -> Bool {
+  @has_parent(child, parent)
+    or (additions.get(child) is some(listing) and listing.kin.parents.has(parent))
+}
+
+spec fn Tree.is_loop_with(self, additions: Additions, line: [PersonId]) -> Bool {
+  line.size > 1
+    and line[0] == line[line.size - 1]
+    and every i in 1..line.size { @has_parent_with(additions, line[i - 1], line[i]) }
+}
+
+spec fn Tree.is_ranking(self, additions: Additions, ranks: Map<PersonId, Size>) -> Bool {
+  every child, rank in ranks {
+    rank < ranks.size and every parent: PersonId {
+      if @has_parent_with(additions, child, parent) { ranks.has(parent) and ranks[parent] < rank }
+    }
+  }
+}
+
+// Ranks fall along a line of parents, so it can't come back to where it was.
+proof fn nobody_in_a_loop_has_a_rank(
+  tree: Tree,
+  additions: Additions,
+  ranks: Map<PersonId, Size>,
+  line: [PersonId],
+) {
+  require tree.is_ranking(additions, ranks)
+  claim if tree.is_loop_with(additions, line) {
+    every id in line { not ranks.has(id) }
+  }
+
+  if tree.is_loop_with(additions, line) {
+    last = line.size - 1
+    if line.find_where(id => ranks.has(id)) is some(ranked) {
+      if ranked < last { ranks_fall(tree, additions, ranks, line, ranked, last) }
+      ranks_fall(tree, additions, ranks, line, 0, last)
+    }
+  }
+}
+
+proof fn ranks_fall(
+  tree: Tree,
+  additions: Additions,
+  ranks: Map<PersonId, Size>,
+  line: [PersonId],
+  from: Int,
+  to: Int,
+) {
+  require tree.is_ranking(additions, ranks), tree.is_loop_with(additions, line)
+  require 0 <= from < to < line.size, ranks.has(line[from])
+  claim ranks.has(line[to]) and ranks[line[to]] < ranks[line[from]]
+
+  if from < to - 1 { ranks_fall(tree, additions, ranks, line, from, to - 1) }
+  prove tree.has_parent_with(additions, line[to - 1], line[to])
+}
