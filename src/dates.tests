@@ -1,4 +1,4 @@
-fn date(text: Str) -> Date { Date.read(text) else panic("that's a date") }
+import ./invented { date }
 
 fn day(text: Str) -> Day {
   (time.Date.parse(text) else panic("that's a day")).day_number()

@@ -1,6 +1,6 @@
 // These tests break each rule in `State.rules` on purpose. The routes never do, so nothing else
 // would notice if a rule were weakened or removed.
-import ./tree { Source }
+import ./invented { source }
 
 // Returns whether the rules let `user_id` make this edit, starting from a State in which Ann has
 // the upload "0".
@@ -26,13 +26,6 @@ test "only its member adds or deletes an upload, and nobody edits it" {
 }
 
 fn graft_nobody(edit state: State) {
-  source = Source {
-    title: "Bible",
-    contributor: "ann",
-    moderator: "bo",
-    grafted_at: Moment.epoch(),
-  }
-
   _ = state.tree.graft(source, Map()) catch _ { panic("nobody is in a loop") }
 }
 

@@ -1,13 +1,7 @@
 import ./facts { Facts }
+import ./invented { source }
 
 type Few = Int where 1 <= it <= 5
-
-const source = Source {
-  title: "Bible",
-  contributor: "ann",
-  moderator: "mod",
-  grafted_at: Moment.epoch(),
-}
 
 // Each link is a child and their parent.
 fn additions_of(links: [(Few, Few)]) -> Additions {
