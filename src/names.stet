@@ -1,0 +1,124 @@
+// Comparing the names of people and places, which records spell in many ways.
+import text_search
+import unicode
+
+pub type Likeness = same | similar | different
+
+data Word { letters: Text, sound: Text }
+
+// A name without its case, accents or punctuation.
+pub type Name { letters: Text, words: List<Word> }
+
+// Comparing two names tries each pair of their words, so only this many count towards likeness.
+const most_words = 8
+
+// Returns none if there's nothing to compare, as in "?".
+pub fn Name.of(written: Str) -> Name? {
+  folded = text_search.fold(written).replace("'", "").replace("’", "")
+  words =
+    unicode.split_where(folded, c => not is_part_of_word(c)).filter(word => not word.is_empty())
+  if words.is_empty() { return none }
+  Name {
+    letters: words.join(""),
+    words: words.first_items(most_words).map(word => Word { letters: word, sound: sound_of(word) }),
+  }
+}
+
+fn is_part_of_word(c: Char) -> Bool { not (c.is_space() or unicode.is_punctuation_or_symbol(c)) }
+
+// Two names are similar if each word of one is like a word of the other, as "J. Smyth" is with
+// "John Henry Smith".
+pub fn Name.likeness(self, other: Name) -> Likeness {
+  if @letters == other.letters {
+    :same
+  } else if @is_within(other) or other.is_within(self) {
+    :similar
+  } else {
+    :different
+  }
+}
+
+pub fn Name.is_within(self, other: Name) -> Bool {
+  @words.all(word => other.words.any(candidate => word.is_like(candidate)))
+}
+
+// What a search finds this name by.
+pub fn Name.sounds(self) -> List<Text> { @words.map(word => word.sound) }
+
+fn Word.is_like(self, other: Word) -> Bool {
+  @sound == other.sound
+    or @is_initial_of(other)
+    or other.is_initial_of(self)
+    or is_slip_of_the_pen(@letters, other.letters)
+}
+
+fn Word.is_initial_of(self, other: Word) -> Bool {
+  @letters.size == 1 and @letters[0].is_letter() and other.letters.starts_with(@letters)
+}
+
+// One letter makes a short name into another, as with Maria and Marta.
+const shortest_with_a_slip = 6
+
+// Whether one letter was added, lost or changed.
+fn is_slip_of_the_pen(a: [u8], b: [u8]) -> Bool {
+  (shorter, longer) = (min(a.size, b.size), max(a.size, b.size))
+  if shorter < shortest_with_a_slip or longer - shorter > 1 { return false }
+
+  var front = 0, back = 0
+  while front < shorter and a[front] == b[front] { front += 1 }
+  while front + back < shorter and a[a.size - 1 - back] == b[b.size - 1 - back] { back += 1 }
+  front + back >= longer - 1
+}
+
+// These are applied in order.
+const spellings: [(Str, Str)] = [
+  ("sch", "s"),
+  ("ph", "f"),
+  ("qu", "kf"),
+  ("ce", "se"),
+  ("ci", "si"),
+  ("c", "k"),
+  ("q", "k"),
+  ("x", "ks"),
+  ("z", "s"),
+  ("v", "f"),
+  ("w", "f"),
+  ("d", "t"),
+]
+
+// A rough sound: the first letter and the consonants after it, with each sound spelled one way.
+fn sound_of(word: Str) -> Text {
+  var spelled = copy formal_name(word)
+  for (from, to) in spellings {
+    if spelled.contains(from) { spelled = spelled.replace(from, to) }
+  }
+
+  var sound = "", previous = ' '
+  for c in spelled.chars {
+    is_silent = c is 'a' | 'e' | 'i' | 'o' | 'u' | 'y' | 'h' or (c == previous and not c.is_digit())
+    if sound.is_empty() or not is_silent { sound.push_char(c) }
+    previous = c
+  }
+
+  sound
+}
+
+// Pet names and translations that don't sound like the name that they stand for.
+fn formal_name(word: Str) -> Str {
+  match word {
+    "bess" | "beth" | "betty" | "eliza" | "lizzie" => "elizabeth"
+    "bill" | "billy" | "will" | "wilhelm" | "wm" => "william"
+    "bob" | "rob" => "robert"
+    "dick" => "richard"
+    "hans" | "jack" | "johannes" => "john"
+    "harry" | "heinrich" | "henrik" => "henry"
+    "jim" | "jimmy" => "james"
+    "kate" | "katie" | "kitty" => "katherine"
+    "greta" | "maggie" | "meg" | "peggy" => "margaret"
+    "molly" | "polly" => "mary"
+    "ned" | "ted" => "edward"
+    "sally" => "sarah"
+    "tom" | "thos" => "thomas"
+    else => word
+  }
+}
