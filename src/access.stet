@@ -4,7 +4,7 @@ import error
 import server/http
 import server/private_rows { Private, Reader }
 import server/saved_state { Tx }
-import ./state { State, Upload }
+import ./state { Progress, State, Upload }
 
 // Who is asking. The field is private, so that handlers can't read a row themselves.
 pub check Viewer { reader: Reader }
@@ -22,10 +22,35 @@ pub fn writer_for(tx: Tx) -> Viewer {
   Viewer { reader: private_rows.read_as(tx.user_id) }
 }
 
+// An upload with its progress, as a handler works on it.
+pub data Graft { id: Text, owner: Text, upload: Upload, progress: Progress }
+
+pub fn Graft.save(edit self, edit state: State) {
+  @progress.revision += 1
+  state.progress.put(@id, Private(@owner, @progress))
+}
+
 // Someone else's upload gets 404, as if it didn't exist.
-pub fn own_upload(state: State, viewer: Viewer, id: Str) -> Upload {
+pub fn own_graft(state: State, viewer: Viewer, id: Str) -> Graft {
   claim if succeeds { state.uploads.row(id)?.owner == viewer.reader.owner }
 
+  read_graft(state, viewer.reader, id)
+}
+
+// So does one that isn't submitted, even for a moderator.
+pub fn submitted_graft(state: State, _moderator: http.Staff<Text>, id: Str) -> Graft {
+  claim if succeeds { result.progress.stage is :submitted(_) }
+
+  owner = error.found(state.uploads.read(id, stored => stored.owner))
+  graft = read_graft(state, private_rows.read_as(owner), id)
+  if graft.progress.stage is not :submitted(_) { fail error.not_found() }
+  graft
+}
+
+fn read_graft(state: State, reader: Reader, id: Str) -> Graft {
   stored = error.found(state.uploads.get(id))
-  error.found(stored.read(viewer.reader))
+  upload = error.found(stored.read(reader))
+  stored_progress = state.progress.get(id) else panic("every upload has progress")
+  progress = stored_progress.read(reader) else panic("an upload's progress has the same owner")
+  Graft { id, owner: reader.owner, upload, progress }
 }

@@ -12,15 +12,23 @@ import server/private_rows
 import server/saved_state
 import ./access
 import ./accounts
-import ./state { database }
+import ./reviews
+import ./state { database, moderator_role }
 import ./uploads
 
-// A saved upload can only be read through src/access.stet, whose claims say for whom.
-claim never uses private_rows.read_as except [access.viewer_for, access.writer_for]
+// A saved upload can only be read through src/access.stet, whose claims say for whom, and by the
+// store's rules.
+claim never uses private_rows.read_as except [
+  access.viewer_for,
+  access.writer_for,
+  access.submitted_graft,
+  state.State.rules,
+]
 
 fn add_routes(edit router: http.Router<Text>) {
   accounts.add_routes(edit router)
   uploads.add_routes(edit router)
+  reviews.add_routes(edit router)
   router.health("/healthz", () => true)
 }
 
@@ -36,12 +44,15 @@ fn main() {
 
   http_config = http.Config {
     max_body: 65_536,
+    staff_role: moderator_role,
     logged_params: ["id"],  // The log shows each write's :id, so it mustn't be a secret.
   }
 
   // Check the settings first, since opening the data may upgrade it, and that can't be undone.
   http_config.validate(host)
   with saved_state.Store = database.open() {
+    members.add_admin_from_env("MODERATOR_NAME", "MODERATOR_PASSWORD", database, moderator_role)
+
     // Up to four cores serve requests. They share what's provided above, and each has its own
     // copy of anything that's created inside this call.
     cores.each(config.core_count(port), _ => {

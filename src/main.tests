@@ -1,12 +1,17 @@
 // These tests run the real server on a simulated network, disk and clock.
+import json
+import tasks
 import server/access_test { Customer }
 import server/request_search
 import server/scenarios { Reply, TestClient, anonymous, as_user, day, kill, start, wait }
 import server/two_worlds
+import ./invented { cousins_thornquists, thornquists }
 
 with scenarios
 
-fn with_server(scenario: fn()) { scenarios.run(main, scenario) }
+fn with_server(scenario: fn()) {
+  scenarios.run(main, settings: ["MODERATOR_NAME=mod", "MODERATOR_PASSWORD=mod password"], scenario)
+}
 
 fn sign_up(name: Str) -> TestClient {
   as_user(name).with_login(anonymous().post("/join", "name={name}&password={name}+password", :form))
@@ -20,6 +25,24 @@ fn log_in(name: Str) -> TestClient {
 // `people` is a JSON list.
 fn send_upload(member: TestClient, title: Str, people: Str) -> Reply {
   member.post("/uploads", "\{\"title\":\"{title}\",\"people\":{people}}")
+}
+
+// Uploads one of the invented families, and returns its id.
+fn upload(member: TestClient, title: Str, lines: Str) -> Text {
+  send_upload(member, title, json.encode(invented.entries(lines))).text_at("id")
+}
+
+fn submit(member: TestClient, id: Str) {
+  expect member.post("/uploads/{id}/submission", "").text_at("stage") == "submitted"
+}
+
+// The body that commits a review as it is now.
+fn approval(moderator: TestClient, id: Str) -> Text {
+  json.object().put("version", moderator.get("/reviews/{id}").text_at("version")).finish()
+}
+
+fn commit(moderator: TestClient, id: Str) -> Reply {
+  moderator.post("/reviews/{id}/commit", approval(moderator, id))
 }
 
 const one_person = `[{"key":"ada","given":"Ada","surname":"Thornquist","born":"about 1850"}]`
@@ -70,12 +93,72 @@ test "a member lists, reads and deletes their own uploads, and nobody else's" {
   })
 }
 
+test "a moderator sees an upload only while it's submitted, and commits it once" {
+  with_server(() => {
+    (ann, moderator) = (sign_up("ann"), log_in("mod"))
+    id = upload(ann, "Bible", thornquists)
+    expect moderator.get("/reviews/{id}").status() == 404
+
+    submit(ann, id)
+    expect moderator.get("/reviews").text_at("uploads.0.id") == id
+    body = approval(moderator, id)
+    expect ann.post("/reviews/{id}/commit", body).status() == 403
+    expect moderator.post("/reviews/{id}/commit", body).int_at("ids.ada") == 6
+    expect moderator.post("/reviews/{id}/commit", body).status() == 404
+
+    expect moderator.get("/reviews").int_at("uploads.size") == 0
+    expect ann.get("/uploads/{id}").text_at("stage") == "grafted"
+    expect ann.post("/uploads/{id}/submission", "").text_at("error") == "grafted"
+    expect ann.delete("/uploads/{id}/submission").text_at("error") == "not_submitted"
+  })
+}
+
+test "a review goes stale when the member takes the upload back" {
+  with_server(() => {
+    (ann, moderator) = (sign_up("ann"), log_in("mod"))
+    id = upload(ann, "Bible", thornquists)
+    submit(ann, id)
+    body = approval(moderator, id)
+    expect ann.delete("/uploads/{id}/submission").text_at("stage") == "matching"
+    expect moderator.get("/reviews/{id}").status() == 404
+
+    submit(ann, id)
+    expect moderator.post("/reviews/{id}/commit", body).text_at("error") == "stale_review"
+    expect commit(moderator, id).status() == 200
+  })
+}
+
+test "of two grafts that are committed at once, the second has to be reviewed again" {
+  with_server(() => {
+    (ann, moderator) = (sign_up("ann"), log_in("mod"))
+    ids = [upload(ann, "Bible", thornquists), upload(ann, "Letters", cousins_thornquists)]
+    for id in ids { submit(ann, id) }
+    bodies = ids.map(id => approval(moderator, id))
+    statuses = simulate(only: [], () => tasks.map_index(2, i => {
+      moderator.post("/reviews/{ids[i]}/commit", bodies[i]).status()
+    }))
+
+    expect statuses.sorted() == [200, 409]
+  })
+}
+
 // Creates one customer, which here is a single member. The next tests find each route by
 // themselves, and copy the requests that are sent here.
 fn set_up_customer(name: Str) -> Customer {
   (owner, spare) = (sign_up(name), log_in(name))
-  _ = send_upload(owner, "Papers of {name}", one_person)
-  Customer { people: [owner], leavers: [(spare, spare.new_request("POST", "/logout", ""))] }
+  moderator = log_in("mod")
+  people = `[{"key":"a","given":"NAME","parents":["b"],"partners":["c"]},{"key":"b"},{"key":"c"}]`
+  ids = [0, 1].map(_ => {
+    send_upload(owner, "Papers of {name}", people.replace("NAME", name)).text_at("id")
+  })
+
+  submit(owner, ids[1])
+  Customer {
+    people: [owner],
+    staff: [moderator],
+    staff_only: ["/reviews/*"],
+    leavers: [(spare, spare.new_request("POST", "/logout", ""))],
+  }
 }
 
 test "each route keeps members apart" {

@@ -5,7 +5,8 @@ import server/saved_state { Tx }
 import server/store
 import ./facts { Label }
 import ./family { Family }
-import ./tree { Tree }
+import ./matches { Matches }
+import ./tree { SourceId, Tree }
 
 pub const moderator_role = 1
 const max_uploads = 50
@@ -19,8 +20,30 @@ pub UploadIndexes is store.Indexes<Text, Private<Upload>> {
   fn add_keys(edit self, _id: Text, stored: Private<Upload>) { @owner.add(stored.owner) }
 }
 
+// A member works on an upload while it's `matching`, and moderators do while it's `submitted`.
+pub type Stage = matching | submitted(Moment) | grafted(SourceId)
+
+// How far an upload has got. It's a row of its own, so that a decision doesn't rewrite the family.
+pub data Progress { stage: Stage = :matching, revision: Size = 0, matches: Matches = Matches() }
+
+fn Progress.may_become(self, later: Progress) -> Bool {
+  @stage is not :grafted(_)
+    and later.revision > @revision
+    and later.matches.rejected.has_all(@matches.rejected)
+}
+
+pub data ProgressIndexes { queue: store.Index<Moment> }
+
+pub ProgressIndexes is store.Indexes<Text, Private<Progress>> {
+  fn add_keys(edit self, _id: Text, stored: Private<Progress>) {
+    if stored.read_for_index(@queue).stage is :submitted(since) { @queue.add(since) }
+  }
+}
+
 pub type State {
   pub uploads: store.Table<Text, Private<Upload>, store.InMemory, UploadIndexes> = store.Table(),
+  pub progress: store.Table<Text, Private<Progress>, store.InMemory, ProgressIndexes> =
+    store.Table(),
   pub tree: Tree = Tree(),
 }
 
@@ -28,11 +51,17 @@ pub State is store.Tables
 
 pub const database = saved_state.Database<State>.new()
 
+pub fn State.remove_upload(edit self, id: Str) {
+  @uploads.remove(id)
+  @progress.remove(id)
+}
+
 // Deletes a removed member's uploads. What was grafted from them stays in the shared tree. The
 // library calls this as that member.
 pub fn State.remove_member(edit self, edit tx: Tx, _member_id: Str) {
-  State { uploads: _, tree: _ } = self  // A new table won't compile until it's listed here.
-  for id in @uploads.all_with_key(it => it.owner, tx.user_id).keys() { @uploads.remove(id) }
+  // A new table won't compile until it's listed here.
+  State { uploads: _, progress: _, tree: _ } = self
+  for id in @uploads.all_with_key(it => it.owner, tx.user_id).keys() { @remove_upload(id) }
 }
 
 pub State is saved_state.Stored {
@@ -41,7 +70,7 @@ pub State is saved_state.Stored {
   // This runs after every change, whichever route or job made it. If a rule is broken, nothing is
   // saved.
   fn rules(before: State, after: State, edit tx: Tx) {
-    State { uploads, tree } = after  // A new table won't compile until it's listed here.
+    State { uploads, progress, tree } = after  // A new table won't compile until it's listed here.
 
     is_tree_unchanged = tree.people.all_changes(before.tree.people, (_, _, _) => false)
       and tree.sources.all_changes(before.tree.sources, (_, _, _) => false)
@@ -60,6 +89,24 @@ pub State is saved_state.Stored {
     tx.guard_rule(
       "only its member adds or deletes an upload, and nobody edits it",
       only_own_uploads,
+    )
+
+    in_turn = progress.all_old_rows(before.progress, stored => {
+      stage = stored.read(private_rows.read_as(stored.owner))?.stage
+      stored.owner == tx.user_id or (tx.role >= moderator_role and stage is some(:submitted(_)))
+    })
+
+    tx.guard_rule("others work on an upload only as moderators, while it's submitted", in_turn)
+
+    only_forward = progress.all_changes(before.progress, (_, earlier, later) => {
+      (some(was), some(now)) = (earlier, later) else return true
+      reader = private_rows.read_as(was.owner)
+      was.read(reader) is some(from) and now.read(reader) is some(to) and from.may_become(to)
+    })
+
+    tx.guard_rule(
+      "a graft and a rejection are final, and each edit is a new revision",
+      only_forward,
     )
 
     tx.guard_rule(

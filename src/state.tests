@@ -16,6 +16,34 @@ fn is_allowed(user_id: Str, make_edit: fn(edit State), role: Int = 0) -> Bool {
 fn put_upload(edit state: State, owner: Str, id: Str, title: Label = "Bible") {
   upload = Upload { title, uploaded_at: Moment.epoch(), family: Frozen.of(Family { people: [] }) }
   state.uploads.put(id, Private(owner, upload))
+  if not state.progress.has(id) { state.progress.put(id, Private(owner, Progress {})) }
+}
+
+// Returns whether the rules let `user_id` take Ann's upload from one progress to another.
+fn may_progress(user_id: Str, role: Int, from: Progress, to: Progress) -> Bool {
+  var before = State {}
+  before.progress.put("0", Private("ann", from))
+  var after = copy before, tx = saved_state.fake_tx(user_id, Moment.epoch(), role)
+  after.progress.put("0", Private("ann", to))
+  saved_state.run_rules(before, after, edit tx)
+  tx.broken_rule is none
+}
+
+test "others work on an upload only as moderators, while it's submitted" {
+  (submitted, edited) = (Progress { stage: :submitted(Moment.epoch()) }, Progress { revision: 1 })
+  expect may_progress("ann", 0, Progress {}, edited)
+  expect may_progress("bo", moderator_role, submitted, edited)
+  expect not may_progress("bo", moderator_role, Progress {}, edited)
+  expect not may_progress("bo", 0, submitted, edited)
+}
+
+test "a graft and a rejection are final, and each edit is a new revision" {
+  var rejected = Progress {}
+  rejected.matches.reject(0, 1)
+  expect may_progress("ann", 0, Progress {}, Progress { ..rejected, revision: 1 })
+  expect not may_progress("ann", 0, Progress {}, rejected)
+  expect not may_progress("ann", 0, rejected, Progress { revision: 1 })
+  expect not may_progress("ann", 0, Progress { stage: :grafted(1) }, Progress { revision: 1 })
 }
 
 test "only its member adds or deletes an upload, and nobody edits it" {
@@ -43,5 +71,5 @@ test "a removed member's uploads are deleted, and nobody else's are" {
   var state = State {}, tx = saved_state.fake_tx("ann", Moment.epoch())
   for owner in ["ann", "bo"] { put_upload(edit state, owner, "of {owner}") }
   state.remove_member(edit tx, "ann")
-  expect state.uploads.all().keys() == ["of bo"]
+  expect state.uploads.all().keys() == ["of bo"] and state.progress.all().keys() == ["of bo"]
 }

@@ -1,12 +1,14 @@
 // The routes for a member's own uploads.
+import error
 import json { Json }
 import server/http { Created, Reply, Request, Response, SignedIn }
 import server/private_rows { Private }
 import server/verbs { Verbs }
-import ./access
+import ./access { Graft }
 import ./facts { Label }
 import ./family
-import ./state { database, Upload }
+import ./state { database, Progress, Upload }
+import ./tree { SourceId }
 
 pub fn add_routes(edit router: http.Router<Text>) {
   router.with(http.Options { max_body: 8 << 20, cpu: 2s }, group => {
@@ -17,16 +19,32 @@ pub fn add_routes(edit router: http.Router<Text>) {
   router.read("GET /uploads/:id", show)
   router.read("GET /uploads/:id/people", show_people)
   router.write("DELETE /uploads/:id", delete)
+  router.write("POST /uploads/:id/submission", submit)
+  router.write("DELETE /uploads/:id/submission", take_back)
 }
 
-data Summary is Json { id: Text, title: Text, uploaded_at: Moment, people: Int }
+pub data Summary is Json {
+  id: Text,
+  title: Text,
+  uploaded_at: Moment,
+  stage: Text,
+  source: SourceId?,
+  people: Int,
+}
 
-fn summary(id: Str, upload: Upload) -> Summary {
+pub fn summary(graft: Graft) -> Summary {
+  stage = graft.progress.stage
   Summary {
-    id,
-    title: upload.title,
-    uploaded_at: upload.uploaded_at,
-    people: upload.family.people.size,
+    id: graft.id,
+    title: graft.upload.title,
+    uploaded_at: graft.upload.uploaded_at,
+    stage: match stage {
+      :matching => "matching"
+      :submitted(_) => "submitted"
+      :grafted(_) => "grafted"
+    },
+    source: if stage is :grafted(source) { source } else { none },
+    people: graft.upload.family.people.size,
   }
 }
 
@@ -38,7 +56,9 @@ fn create(caller: SignedIn<Text>, request: Request, new: NewUpload) -> Response 
     id = tx.new_id()
     upload = Upload { title: new.title, uploaded_at: tx.now, family: uploaded }
     state.uploads.insert(id, Private(tx.user_id, upload))
-    Created(summary(id, upload)).respond()
+    var graft = Graft { id, owner: tx.user_id, upload, progress: Progress {} }
+    graft.save(edit state)
+    Created(summary(graft)).respond()
   })
 }
 
@@ -48,13 +68,13 @@ fn list(caller: SignedIn<Text>, request: Request) -> Summaries {
   database.read(request, state => {
     viewer = access.viewer_for(caller)
     ids = state.uploads.all_with_key(it => it.owner, caller.id).keys()
-    Summaries { uploads: ids.map(id => summary(id, access.own_upload(state, viewer, id))) }
+    Summaries { uploads: ids.map(id => summary(access.own_graft(state, viewer, id))) }
   })
 }
 
 fn show(caller: SignedIn<Text>, request: Request, id: Str) -> Summary {
   database.read(request, state => {
-    summary(id, access.own_upload(state, access.viewer_for(caller), id))
+    summary(access.own_graft(state, access.viewer_for(caller), id))
   })
 }
 
@@ -62,15 +82,46 @@ data Entries is Json { people: List<family.Entry> }
 
 fn show_people(caller: SignedIn<Text>, request: Request, id: Str) -> Response {
   database.read(request, state => {
-    upload = access.own_upload(state, access.viewer_for(caller), id)
+    upload = access.own_graft(state, access.viewer_for(caller), id).upload
     http.json_of(200, Entries { people: upload.family.entries() })
   })
 }
 
 fn delete(caller: SignedIn<Text>, request: Request, id: Str) -> Response {
   database.write(request, caller, (state, tx) => {
-    _ = access.own_upload(state, access.writer_for(tx), id)
-    state.uploads.remove(id)
+    _ = access.own_graft(state, access.writer_for(tx), id)
+    state.remove_upload(id)
     http.empty(204)
   })
+}
+
+fn submit(caller: SignedIn<Text>, request: Request, id: Str) -> Response {
+  database.write(request, caller, (state, tx) => {
+    var graft = access.own_graft(state, access.writer_for(tx), id)
+    check_is_matching(graft)
+    graft.progress.stage = :submitted(tx.now)
+    graft.save(edit state)
+    http.json_of(200, summary(graft))
+  })
+}
+
+fn take_back(caller: SignedIn<Text>, request: Request, id: Str) -> Response {
+  database.write(request, caller, (state, tx) => {
+    var graft = access.own_graft(state, access.writer_for(tx), id)
+    if graft.progress.stage is not :submitted(_) {
+      fail error.conflict("this upload isn't waiting for a moderator", "not_submitted")
+    }
+
+    graft.progress.stage = :matching
+    graft.save(edit state)
+    http.json_of(200, summary(graft))
+  })
+}
+
+pub fn check_is_matching(graft: Graft) {
+  match graft.progress.stage {
+    :matching => {}
+    :submitted(_) => fail error.conflict("this upload is waiting for a moderator", "submitted")
+    :grafted(_) => fail error.conflict("this upload is already grafted", "grafted")
+  }
 }

@@ -1,0 +1,77 @@
+// The moderators' routes. A review has the id of its upload, and lasts while that's submitted.
+import error
+import json { Json }
+import server/http { Request, Response, Staff }
+import server/verbs { Verbs }
+import ./access { Graft }
+import ./family { Key }
+import ./plan
+import ./state { database, State }
+import ./tree { PersonId, Source, SourceId }
+import ./uploads
+
+pub fn add_routes(edit router: http.Router<Text>) {
+  router.read("GET /reviews", list)
+  router.with(http.Options { cpu: 5s }, group => {
+    group.read("GET /reviews/:id", show)
+    group.write("POST /reviews/:id/commit", commit)
+  })
+}
+
+type PageSize = Int where 1 <= it <= 200
+data Wanted is http.Query { from: Text = "", limit: PageSize = 50 }
+data Queue is Json { uploads: List<uploads.Summary>, next: Text? }
+
+// Those that have waited longest come first.
+fn list(moderator: Staff<Text>, request: Request, wanted: Wanted) -> Queue {
+  database.read(request, state => {
+    page = state.progress.all_by(it => it.queue).page(wanted.from, wanted.limit, (id, _) => {
+      uploads.summary(access.submitted_graft(state, moderator, id))
+    })
+
+    Queue { uploads: page.items, next: page.next }
+  })
+}
+
+// This changes whenever the upload's progress or the shared tree does.
+fn version_of(state: State, graft: Graft) -> Text {
+  "{graft.progress.revision}.{state.tree.sources.size()}"
+}
+
+data ReviewReply is Json { upload: uploads.Summary, version: Text }
+
+fn show(moderator: Staff<Text>, request: Request, id: Str) -> ReviewReply {
+  database.read(request, state => {
+    graft = access.submitted_graft(state, moderator, id)
+    ReviewReply { upload: uploads.summary(graft), version: version_of(state, graft) }
+  })
+}
+
+data Approval is Json { version: Text }
+data Committed is Json { source: SourceId, ids: Map<Key, PersonId> }
+
+fn commit(moderator: Staff<Text>, request: Request, id: Str, approval: Approval) -> Response {
+  database.write(request, moderator, (state, tx) => {
+    var graft = access.submitted_graft(state, moderator, id)
+    if approval.version != version_of(state, graft) {
+      fail error.conflict("the upload or the tree has changed, so review it again", "stale_review")
+    }
+
+    planned = plan.plan_graft(graft.upload.family, graft.progress.matches, state.tree)
+    source = Source {
+      title: graft.upload.title,
+      contributor: graft.owner,
+      moderator: tx.user_id,
+      grafted_at: tx.now,
+    }
+
+    source_id = state.tree.graft(source, planned.additions) catch _ {
+      fail error.conflict("this would make someone their own ancestor", "own_ancestor")
+    }
+
+    graft.progress.stage = :grafted(source_id)
+    graft.save(edit state)
+    ids = Map.of(planned.ids, person => (planned.additions[person].key, person))
+    http.json_of(200, Committed { source: source_id, ids })
+  })
+}
