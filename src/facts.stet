@@ -2,6 +2,7 @@
 import json { Json }
 import unicode
 import ./dates { Date }
+import ./names { Name }
 
 // A name, a place or a title, as someone wrote it.
 pub type Label = Text
@@ -20,3 +21,46 @@ pub data Facts is Json {
   death_place: Label? = none,
   citation: Label? = none,  // Where the member found this, such as a parish register.
 }
+
+pub type Field = given | surname | sex | born | birth_place | died | death_place
+
+// The fact as its source wrote it.
+pub fn Facts.written(self, field: Field) -> Text? {
+  match field {
+    :given => try @given
+    :surname => try @surname
+    :sex => (try @sex).name
+    :born => (try @born).written
+    :birth_place => try @birth_place
+    :died => (try @died).written
+    :death_place => try @death_place
+  }
+}
+
+// Whether the two can't both be right about `field`. An unknown fact conflicts with nothing, and
+// nor does another spelling.
+pub fn Facts.conflicts_with(self, other: Facts, field: Field) -> Bool {
+  claim if field is :born { result == share_no_day(@born, other.born) }
+  claim if field is :died { result == share_no_day(@died, other.died) }
+
+  match field {
+    :sex => @sex is some(mine) and other.sex is some(theirs) and mine != theirs
+    :born => @born is some(mine) and other.born is some(theirs) and mine.conflicts_with(theirs)
+    :died => @died is some(mine) and other.died is some(theirs) and mine.conflicts_with(theirs)
+    :given | :surname | :birth_place | :death_place => {
+      @name_in(field) is some(mine)
+        and other.name_in(field) is some(theirs)
+        and mine.likeness(theirs) is :different
+    }
+  }
+}
+
+spec fn share_no_day(a: Date?, b: Date?) -> Bool {
+  a is some(first)
+    and b is some(second)
+    and every day: Int { not (first.span.covers(day) and second.span.covers(day)) }
+}
+
+pub fn Facts.name_in(self, field: Field) -> Name? { Name.of(try @written(field)) }
+
+pub fn Facts.full_name(self) -> Text { "{@given else "?"} {@surname else "?"}" }

@@ -45,6 +45,15 @@ fn commit(moderator: TestClient, id: Str) -> Reply {
   moderator.post("/reviews/{id}/commit", approval(moderator, id))
 }
 
+// Starts the shared tree with the Thornquists, whose ids are 1 to 6, and returns the moderator.
+fn plant_tree() -> TestClient {
+  moderator = log_in("mod")
+  id = upload(moderator, "Parish book", thornquists)
+  submit(moderator, id)
+  expect commit(moderator, id).int_at("source") == 1
+  moderator
+}
+
 const one_person = `[{"key":"ada","given":"Ada","surname":"Thornquist","born":"about 1850"}]`
 
 test "an upload is saved once for each idempotency key, and survives a crash" {
@@ -142,6 +151,35 @@ test "of two grafts that are committed at once, the second has to be reviewed ag
   })
 }
 
+test "members find people by how their names sound, and see their relatives and sources" {
+  with_server(() => {
+    _ = plant_tree()
+    ann = sign_up("ann")
+    found = ann.get("/people?name=carl+tornqvist")
+    expect found.json_at("people")
+      == `[{"id":3,"name":"Karl Thornquist","born":"1850-03-14","died":"1921"}]`
+
+    page = ann.get("/people?name=Thornquist&limit=3")
+    rest = ann.get("/people?name=Thornquist&from={page.text_at("next")}")
+    expect page.int_at("people.size") == 3 and rest.json_at("people.0.id") == "6"
+    expect ann.get("/people").int_at("people.size") == 6
+    expect ann.get("/people?name=-").status() == 400
+
+    karl = ann.get("/people/3")
+    expect karl.text_at("parents.1.person.name") == "Elin Marrow"
+    expect karl.int_at("partners.0.person.id") == 5 and karl.int_at("children.0.person.id") == 6
+    expect karl.text_at("sources.0.title") == "Parish book"
+    expect ann.get("/people/7").status() == 404 and anonymous().get("/people/3").status() == 401
+  })
+}
+
+fn with_shared_tree(scenario: fn()) {
+  with_server(() => {
+    _ = plant_tree()
+    scenario()
+  })
+}
+
 // Creates one customer, which here is a single member. The next tests find each route by
 // themselves, and copy the requests that are sent here.
 fn set_up_customer(name: Str) -> Customer {
@@ -163,17 +201,17 @@ fn set_up_customer(name: Str) -> Customer {
 
 test "each route keeps members apart" {
   set_time_limit(5m)
-  access_test.run(with_server, set_up_customer)
+  access_test.run(with_shared_tree, set_up_customer, [:shared("/people/*")])
 }
 
 // This fails if a generated request breaks a rule in state.stet, causes a panic or gets a 500.
 test "no sequence of requests breaks a rule" (seed: request_search.Seed) {
-  request_search.run(with_server, seed, set_up_customer)
+  request_search.run(with_shared_tree, seed, set_up_customer)
 }
 
 // Ann uploads in only one of two worlds, and this fails if anyone else is sent anything different.
 test "nobody else can tell that Ann has an upload" {
-  two_worlds.run(with_server, worlds => {
+  two_worlds.run(with_shared_tree, worlds => {
     (ann, bo) = (set_up_customer("ann").people[0], set_up_customer("bo").people[0])
     _ = worlds.secretly(
       owner: ann,

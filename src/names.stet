@@ -38,7 +38,7 @@ pub fn Name.likeness(self, other: Name) -> Likeness {
   }
 }
 
-pub fn Name.is_within(self, other: Name) -> Bool {
+fn Name.is_within(self, other: Name) -> Bool {
   @words.all(word => other.words.any(candidate => word.is_like(candidate)))
 }
 

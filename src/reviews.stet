@@ -5,6 +5,7 @@ import server/http { Request, Response, Staff }
 import server/verbs { Verbs }
 import ./access { Graft }
 import ./family { Key }
+import ./people { PageSize }
 import ./plan
 import ./state { database, State }
 import ./tree { PersonId, Source, SourceId }
@@ -18,7 +19,6 @@ pub fn add_routes(edit router: http.Router<Text>) {
   })
 }
 
-type PageSize = Int where 1 <= it <= 200
 data Wanted is http.Query { from: Text = "", limit: PageSize = 50 }
 data Queue is Json { uploads: List<uploads.Summary>, next: Text? }
 

@@ -1,7 +1,7 @@
 // The shared tree. Other modules can read its tables, but `Tree.graft` is the only way to edit
 // them.
 import server/store
-import ./facts { Label }
+import ./facts { Field, Label }
 import ./family { Listing }
 
 pub type PersonId = Size
@@ -16,11 +16,31 @@ pub data Record { source: SourceId, listing: Listing }
 // A person is the records of every source that has them, side by side and oldest first.
 pub data Person { records: List<Record> }
 
+// What a search finds this person by.
+pub fn Person.sounds(self) -> Set<Text> {
+  var sounds = Set<Text>()
+  for record in @records {
+    for field in [Field.given, :surname] {
+      if record.listing.facts.name_in(field) is some(name) { sounds.extend(name.sounds()) }
+    }
+  }
+
+  sounds
+}
+
+pub data PersonIndexes { sound: store.Index<Text> }
+
+pub PersonIndexes is store.Indexes<PersonId, Person> {
+  fn add_keys(edit self, _id: PersonId, person: Person) {
+    for sound in person.sounds() { @sound.add(sound) }
+  }
+}
+
 // What a graft says about each of its people, whether they're in the tree already or not.
 pub type Additions = Map<PersonId, Listing>
 
 pub type Tree {
-  pub readonly people: store.Table<PersonId, Person> = store.Table(),
+  pub readonly people: store.Table<PersonId, Person, store.InMemory, PersonIndexes> = store.Table(),
   pub readonly sources: store.Table<SourceId, Source> = store.Table(),
   pub readonly last_id: PersonId = 0,
 }
@@ -28,6 +48,11 @@ pub type Tree {
 pub Tree is store.Tables { may edit }
 
 pub fn Tree.new() -> Tree { Tree {} }
+
+// For an id that came from a link or a match.
+pub fn Tree.person(self, id: PersonId) -> Person {
+  @people.get(id) else panic("nobody is removed from the shared tree")
+}
 
 // Each person in `line` is a child of the next, and the last is the first again.
 pub data OwnAncestor { line: List<PersonId> }

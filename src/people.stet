@@ -1,0 +1,135 @@
+// The routes that read the shared tree, which every member may see.
+import error
+import json { Json }
+import server/http { Request, SignedIn }
+import server/verbs { Verbs }
+import ./dates { Date }
+import ./facts { Facts, Field, Label }
+import ./kin { Relation }
+import ./names { Name }
+import ./state { database }
+import ./tree { Person, PersonId, SourceId, Tree }
+
+pub fn add_routes(edit router: http.Router<Text>) {
+  router.read("GET /people", search)
+  router.read("GET /people/:id", show)
+}
+
+// Enough to recognize someone in a list. Each fact is from the oldest source that has it.
+pub data Card is Json { id: PersonId, name: Text, born: Date?, died: Date? }
+
+pub fn card(id: PersonId, person: Person) -> Card {
+  var facts = Facts {}
+  for record in person.records {
+    told = record.listing.facts
+    facts.given = facts.given else told.given
+    facts.surname = facts.surname else told.surname
+    facts.born = facts.born else told.born
+    facts.died = facts.died else told.died
+  }
+
+  Card { id, name: facts.full_name(), born: facts.born, died: facts.died }
+}
+
+pub type PageSize = Int where 1 <= it <= 200
+
+data Search is http.Query { name: Label? = none, from: Text = "", limit: PageSize = 50 }
+data Found is Json { people: List<Card>, next: Text? }
+
+// Finds whoever has a name that sounds like each word, in any of their sources.
+fn search(_: SignedIn<Text>, request: Request, wanted: Search) -> Found {
+  database.read(request, state => {
+    people = state.tree.people
+    written = wanted.name else {
+      page = people.all().page(wanted.from, wanted.limit, (id, person) => card(id, person))
+      return Found { people: page.items, next: page.next }
+    }
+
+    sounds = error.check_field("name", Name.of(written), "has no letters").sounds()
+    rarest =
+      sounds.min_by(sound => people.count_by(it => it.sound, sound)) else panic("a name has a word")
+    page = people
+      .all_with_key(it => it.sound, rarest)
+      .page(wanted.from, wanted.limit, (id, person) => {
+        if person.sounds().has_all(Set.of(sounds)) { card(id, person) } else { none }
+      })
+
+    Found { people: page.items, next: page.next }
+  })
+}
+
+data Told is Json { value: Text, sources: List<SourceId> }
+data SideBySide is Json { in_conflict: Bool, values: List<Told> }
+data Relative is Json { person: Card, sources: List<SourceId> }
+
+data Citation is Json {
+  source: SourceId,
+  title: Text,
+  grafted_at: Moment,
+  key: Text,
+  citation: Label?,
+}
+
+data PersonReply is Json {
+  id: PersonId,
+  facts: Map<Text, SideBySide>,
+  parents: List<Relative>,
+  partners: List<Relative>,
+  children: List<Relative>,
+  sources: List<Citation>,
+}
+
+fn show(_: SignedIn<Text>, request: Request, id: PersonId) -> PersonReply {
+  database.read(request, state => {
+    person = error.found(state.tree.people.get(id))
+    PersonReply {
+      id,
+      facts: Map.of_pairs(
+        Field.all.filter_map(field => ("{field.name}", try side_by_side(person, field)))
+      ),
+      parents: relatives(state.tree, person, :parent),
+      partners: relatives(state.tree, person, :partner),
+      children: relatives(state.tree, person, :child),
+      sources: citations(state.tree, person),
+    }
+  })
+}
+
+// Returns none if no source has this fact.
+fn side_by_side(person: Person, field: Field) -> SideBySide? {
+  var values = List<Told>(), tellers = List<Facts>()
+  for record in person.records {
+    value = record.listing.facts.written(field) else continue
+    if values.find_where(told => told.value == value) is some(at) {
+      values[at].sources.push(record.source)
+    } else {
+      values.push(Told { value, sources: [record.source] })
+      tellers.push(record.listing.facts)
+    }
+  }
+
+  if values.is_empty() { return none }
+  SideBySide { in_conflict: tellers.any(a => tellers.any(b => a.conflicts_with(b, field))), values }
+}
+
+fn relatives(tree: Tree, person: Person, relation: Relation) -> List<Relative> {
+  var sources = Map<PersonId, List<SourceId>>()
+  for record in person.records {
+    for id in record.listing.kin.of(relation) { sources.get_or_insert(id, []).push(record.source) }
+  }
+
+  sources.map((id, told_by) => Relative { person: card(id, tree.person(id)), sources: told_by })
+}
+
+fn citations(tree: Tree, person: Person) -> List<Citation> {
+  person.records.map(record => {
+    source = tree.sources.get(record.source) else panic("a record's source is kept")
+    Citation {
+      source: record.source,
+      title: source.title,
+      grafted_at: source.grafted_at,
+      key: record.listing.key,
+      citation: record.listing.facts.citation,
+    }
+  })
+}
