@@ -81,3 +81,8 @@ pub fn Family.entries(self) -> List<Entry> {
     partners: person.kin.partners.map(position => @people[position].key),
   })
 }
+
+// `field` is where the request gave the key.
+pub fn Family.position_of(self, key: Str, field: Str) -> Size {
+  error.check_field(field, @people.find_where(person => person.key == key), "isn't in the upload")
+}

@@ -12,6 +12,7 @@ import server/private_rows
 import server/saved_state
 import ./access
 import ./accounts
+import ./matching
 import ./people
 import ./reviews
 import ./state { database, moderator_role }
@@ -29,6 +30,7 @@ claim never uses private_rows.read_as except [
 fn add_routes(edit router: http.Router<Text>) {
   accounts.add_routes(edit router)
   uploads.add_routes(edit router)
+  matching.add_routes(edit router)
   reviews.add_routes(edit router)
   people.add_routes(edit router)
   router.health("/healthz", () => true)

@@ -32,6 +32,18 @@ fn upload(member: TestClient, title: Str, lines: Str) -> Text {
   send_upload(member, title, json.encode(invented.entries(lines))).text_at("id")
 }
 
+fn pair(person: Str, shared: Int) -> Text {
+  json.object().put("person", person).put("shared", shared).finish()
+}
+
+fn confirm(member: TestClient, id: Str, person: Str, shared: Int) -> Reply {
+  member.post("/uploads/{id}/confirmations", pair(person, shared))
+}
+
+fn reject(member: TestClient, id: Str, person: Str, shared: Int) -> Reply {
+  member.post("/uploads/{id}/rejections", pair(person, shared))
+}
+
 fn submit(member: TestClient, id: Str) {
   expect member.post("/uploads/{id}/submission", "").text_at("stage") == "submitted"
 }
@@ -173,6 +185,97 @@ test "members find people by how their names sound, and see their relatives and 
   })
 }
 
+test "a member confirms, withdraws and rejects matches until they submit" {
+  with_shared_tree(() => {
+    ann = sign_up("ann")
+    id = upload(ann, "Letters", cousins_thornquists)
+    expect confirm(ann, id, "nobody", 6).text_at("field") == "person"
+    expect confirm(ann, id, "me", 7).text_at("field") == "shared"
+    expect confirm(ann, id, "me", 6).int_at("confirmed") == 1
+    expect confirm(ann, id, "me", 5).text_at("error") == "person_is_matched"
+    expect confirm(ann, id, "tove", 6).text_at("error") == "match_is_taken"
+
+    expect confirm(ann, id, "aunt", 5).int_at("confirmed") == 2
+    expect ann.delete("/uploads/{id}/confirmations/5").int_at("confirmed") == 1
+    expect ann.delete("/uploads/{id}/confirmations/5").status() == 404
+    expect reject(ann, id, "aunt", 5).int_at("rejected") == 1
+    expect confirm(ann, id, "aunt", 5).text_at("error") == "was_rejected"
+    expect ann.get("/uploads/{id}/matches").body
+      == `{"confirmed":[{"person":"me","shared":6}],"rejected":[{"person":"aunt","shared":5}]}`
+
+    submit(ann, id)
+    expect confirm(ann, id, "dad", 3).text_at("error") == "submitted"
+    expect reject(ann, id, "dad", 3).text_at("error") == "submitted"
+    expect ann.delete("/uploads/{id}/confirmations/6").text_at("error") == "submitted"
+  })
+}
+
+test "of two people who are confirmed as one at the same time, one is refused" {
+  with_shared_tree(() => {
+    ann = sign_up("ann")
+    id = upload(ann, "Letters", cousins_thornquists)
+    keys = ["me", "tove"]
+    statuses =
+      simulate(only: [], () => tasks.map_index(2, i => confirm(ann, id, keys[i], 6).status()))
+    expect statuses.sorted() == [200, 409]
+  })
+}
+
+// Uploads the cousin's tree, confirms all five people who are in both, and submits it.
+fn submit_cousins_tree(member: TestClient) -> Text {
+  id = upload(member, "Letters", cousins_thornquists)
+  for (person, shared) in [("me", 6), ("dad", 3), ("grandpa", 1), ("granny", 2), ("aunt", 4)] {
+    expect confirm(member, id, person, shared).status() == 200
+  }
+
+  submit(member, id)
+  id
+}
+
+test "a graft adds new relatives, and keeps conflicting facts with their sources for good" {
+  with_shared_tree(() => {
+    (ann, moderator) = (sign_up("ann"), log_in("mod"))
+    id = submit_cousins_tree(ann)
+    expect commit(moderator, id).int_at("ids.uncle") == 7
+    expect ann.get("/uploads/{id}/matches").json_at("grafted.6") == pair("tove", 8)
+    expect ann.delete("/me").status() == 204
+    kill()
+    start([])
+
+    karl = moderator.get("/people/3")
+    expect karl.json_at("facts.born")
+      == `{"in_conflict":true,"values":[{"value":"1850-03-14","sources":[1]},{"value":"1851","sources":[2]}]}`
+    expect karl.json_at("facts.died")
+      == `{"in_conflict":false,"values":[{"value":"1921","sources":[1,2]}]}`
+    expect karl.text_at("sources.1.title") == "Letters"
+
+    gustav = moderator.get("/people/1")
+    expect gustav.json_at("facts.born.in_conflict") == "false"
+    expect gustav.json_at("children.0.sources") == "[1,2]"
+    expect gustav.text_at("children.2.person.name") == "Nils Tornqvist"
+    expect moderator.get("/people").int_at("people.size") == 8
+  })
+}
+
+// This runs many times, with a crash, a power loss, a full disk or a failed sync at each write.
+test "whatever fails, a graft is all there or not at all, and a retry doesn't repeat it" {
+  with_shared_tree(() => {
+    (ann, moderator) = (sign_up("ann"), log_in("mod"))
+    id = submit_cousins_tree(ann)
+    (path, body) = ("/reviews/{id}/commit", approval(moderator, id))
+    retrier = moderator.with_header("idempotency-key", "k")
+    reply = simulate(() => retrier.post(path, body))
+
+    is_grafted = ann.get("/uploads/{id}").text_at("stage") == "grafted"
+    if reply.end is :status(200) { expect is_grafted }
+    expect ann.get("/people").int_at("people.size") == if is_grafted { 8 } else { 6 }
+
+    expect retrier.post(path, body).int_at("source") == 2
+    expect ann.get("/people").int_at("people.size") == 8
+    expect ann.get("/people/3").int_at("sources.size") == 2
+  })
+}
+
 fn with_shared_tree(scenario: fn()) {
   with_server(() => {
     _ = plant_tree()
@@ -189,6 +292,11 @@ fn set_up_customer(name: Str) -> Customer {
   ids = [0, 1].map(_ => {
     send_upload(owner, "Papers of {name}", people.replace("NAME", name)).text_at("id")
   })
+
+  for id in ids {
+    _ = confirm(owner, id, "a", 6)
+    _ = reject(owner, id, "b", 5)
+  }
 
   submit(owner, ids[1])
   Customer {

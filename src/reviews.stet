@@ -7,7 +7,7 @@ import ./access { Graft }
 import ./family { Key }
 import ./people { PageSize }
 import ./plan
-import ./state { database, State }
+import ./state { database, Outcome, State }
 import ./tree { PersonId, Source, SourceId }
 import ./uploads
 
@@ -69,7 +69,7 @@ fn commit(moderator: Staff<Text>, request: Request, id: Str, approval: Approval)
       fail error.conflict("this would make someone their own ancestor", "own_ancestor")
     }
 
-    graft.progress.stage = :grafted(source_id)
+    graft.progress.stage = :grafted(Outcome { source: source_id, ids: planned.ids })
     graft.save(edit state)
     ids = Map.of(planned.ids, person => (planned.additions[person].key, person))
     http.json_of(200, Committed { source: source_id, ids })

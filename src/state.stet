@@ -6,7 +6,7 @@ import server/store
 import ./facts { Label }
 import ./family { Family }
 import ./matches { Matches }
-import ./tree { SourceId, Tree }
+import ./tree { PersonId, SourceId, Tree }
 
 pub const moderator_role = 1
 const max_uploads = 50
@@ -21,7 +21,10 @@ pub UploadIndexes is store.Indexes<Text, Private<Upload>> {
 }
 
 // A member works on an upload while it's `matching`, and moderators do while it's `submitted`.
-pub type Stage = matching | submitted(Moment) | grafted(SourceId)
+pub type Stage = matching | submitted(Moment) | grafted(Outcome)
+
+// `ids` has each person's id in the shared tree, by their position in the upload.
+pub data Outcome { source: SourceId, ids: List<PersonId> }
 
 // How far an upload has got. It's a row of its own, so that a decision doesn't rewrite the family.
 pub data Progress { stage: Stage = :matching, revision: Size = 0, matches: Matches = Matches() }

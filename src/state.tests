@@ -43,7 +43,9 @@ test "a graft and a rejection are final, and each edit is a new revision" {
   expect may_progress("ann", 0, Progress {}, Progress { ..rejected, revision: 1 })
   expect not may_progress("ann", 0, Progress {}, rejected)
   expect not may_progress("ann", 0, rejected, Progress { revision: 1 })
-  expect not may_progress("ann", 0, Progress { stage: :grafted(1) }, Progress { revision: 1 })
+
+  grafted = Progress { stage: :grafted(Outcome { source: 1, ids: [] }) }
+  expect not may_progress("ann", 0, grafted, Progress { revision: 1 })
 }
 
 test "only its member adds or deletes an upload, and nobody edits it" {

@@ -30,6 +30,8 @@ pub data Summary is Json {
   stage: Text,
   source: SourceId?,
   people: Int,
+  confirmed: Int,
+  rejected: Int,
 }
 
 pub fn summary(graft: Graft) -> Summary {
@@ -43,8 +45,10 @@ pub fn summary(graft: Graft) -> Summary {
       :submitted(_) => "submitted"
       :grafted(_) => "grafted"
     },
-    source: if stage is :grafted(source) { source } else { none },
+    source: if stage is :grafted(outcome) { outcome.source } else { none },
     people: graft.upload.family.people.size,
+    confirmed: graft.progress.matches.confirmed.size,
+    rejected: graft.progress.matches.rejected.size,
   }
 }
 

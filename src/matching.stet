@@ -1,0 +1,100 @@
+// The routes by which a member decides who in their upload is who in the shared tree.
+import error
+import json { Json }
+import server/http { Request, Response, SignedIn }
+import server/verbs { Verbs }
+import ./access { Graft }
+import ./family { Key }
+import ./matches { Position, Refusal }
+import ./state { database, State }
+import ./tree { PersonId }
+import ./uploads
+
+pub fn add_routes(edit router: http.Router<Text>) {
+  router.read("GET /uploads/:id/matches", show_matches)
+  router.write("POST /uploads/:id/confirmations", confirm)
+  router.write("DELETE /uploads/:id/confirmations/:shared", withdraw)
+  router.write("POST /uploads/:id/rejections", reject)
+}
+
+// A person of the upload, and one of the shared tree.
+pub data Pair is Json { person: Key, shared: PersonId }
+
+// `grafted` has everyone's id in the shared tree, once the graft is committed.
+data MatchesReply is Json { confirmed: List<Pair>, rejected: List<Pair>, grafted: List<Pair>? }
+
+fn show_matches(caller: SignedIn<Text>, request: Request, id: Str) -> MatchesReply {
+  database.read(request, state => {
+    graft = access.own_graft(state, access.viewer_for(caller), id)
+    (people, matches) = (graft.upload.family.people, graft.progress.matches)
+    MatchesReply {
+      confirmed: matches.confirmed.map((at, shared) => Pair { person: people[at].key, shared }),
+      rejected: matches.rejected.map(((at, shared)) => Pair { person: people[at].key, shared }),
+      grafted: if graft.progress.stage is :grafted(outcome) {
+        List.filled_by(people.size, at => Pair { person: people[at].key, shared: outcome.ids[at] })
+      } else {
+        none
+      },
+    }
+  })
+}
+
+fn confirm(caller: SignedIn<Text>, request: Request, id: Str, pair: Pair) -> Response {
+  database.write(request, caller, (state, tx) => {
+    var graft = access.own_graft(state, access.writer_for(tx), id)
+    uploads.check_is_matching(graft)
+    position = check_pair(state, graft, pair)
+    graft.progress.matches.confirm(position, pair.shared) catch refusal { fail explain(refusal) }
+    graft.save(edit state)
+    http.json_of(200, uploads.summary(graft))
+  })
+}
+
+fn explain(refusal: Refusal) -> error.Error {
+  match refusal {
+    :was_rejected => error.conflict("this match was rejected", "was_rejected")
+    :person_is_matched => error.conflict("this person has another match", "person_is_matched")
+    :match_is_taken => error.conflict("that is someone else in this upload", "match_is_taken")
+  }
+}
+
+fn withdraw(caller: SignedIn<Text>, request: Request, id: Str, shared: PersonId) -> Response {
+  database.write(request, caller, (state, tx) => {
+    var graft = access.own_graft(state, access.writer_for(tx), id)
+    uploads.check_is_matching(graft)
+    position = error.found(graft.progress.matches.confirmed_as.get(shared))
+    graft.progress.matches.withdraw(position)
+    graft.save(edit state)
+    http.json_of(200, uploads.summary(graft))
+  })
+}
+
+fn reject(caller: SignedIn<Text>, request: Request, id: Str, pair: Pair) -> Response {
+  database.write(request, caller, (state, tx) => {
+    var graft = access.own_graft(state, access.writer_for(tx), id)
+    uploads.check_is_matching(graft)
+    record_rejection(state, edit graft, pair)
+    graft.save(edit state)
+    http.json_of(200, uploads.summary(graft))
+  })
+}
+
+const max_rejections = 25_000
+
+pub fn record_rejection(state: State, edit graft: Graft, pair: Pair) {
+  position = check_pair(state, graft, pair)
+  graft.progress.matches.reject(position, pair.shared)
+  if graft.progress.matches.rejected.size > max_rejections {
+    fail error.conflict("an upload can have {max_rejections} rejections", "too_many_rejections")
+  }
+}
+
+// Checks that both people exist, and returns the position of the one in the upload.
+fn check_pair(state: State, graft: Graft, pair: Pair) -> Position {
+  position = graft.upload.family.position_of(pair.person, "person")
+  if not state.tree.people.has(pair.shared) {
+    fail error.with_field(error.bad_request("isn't in the shared tree"), "shared")
+  }
+
+  position
+}
