@@ -1,12 +1,8 @@
 // Dates as genealogists write them, each of which stands for a range of days.
 import time
 
-// Days since 1970. The calendar runs from year 0 to 9999, and this leaves room to reckon a lifetime
-// past either end.
-pub type Day = Int where -1_000_000 <= it <= 4_000_000
-
 // The days from `first` to `last`, including both.
-pub data Span { first: Day, last: Day } where first <= last
+pub data Span { first: time.DayNumber, last: time.DayNumber } where first <= last
 
 pub spec fn Span.covers(self, day: Int) -> Bool { @first <= day <= @last }
 
@@ -50,6 +46,8 @@ data Period { first: time.Date, last: time.Date, precision: Precision }
 
 const calendar_start = time.Date { year: 0, month: 1, day: 1 }
 const calendar_end = time.Date { year: 9999, month: 12, day: 31 }
+
+pub const any_day = Span { first: calendar_start.day_number(), last: calendar_end.day_number() }
 
 const longest_date = 64
 

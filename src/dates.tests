@@ -1,6 +1,6 @@
 import ./invented { date }
 
-fn day(text: Str) -> Day {
+fn day(text: Str) -> time.DayNumber {
   (time.Date.parse(text) else panic("that's a day")).day_number()
 }
 
