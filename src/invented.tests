@@ -58,6 +58,13 @@ pub fn tree_of(lines: Str) -> Tree {
   tree
 }
 
+// Each pair is a position in the upload, from 0, and an id in the shared tree.
+pub fn confirming(pairs: [(Size, Size)]) -> Matches {
+  var matches = Matches()
+  for (position, id) in pairs { matches.confirm(position, id) }
+  matches
+}
+
 pub const thornquists = """
   gustav | Gustav    | Thornquist | m | 1820       | 1890 |             | elin
   elin   | Elin      | Marrow     | f | about 1825 | 1901

@@ -1,0 +1,48 @@
+// A planned graft laid over the shared tree, so that both can be read without changing either.
+import ./family { Listing }
+import ./kin { Kin, Relation }
+import ./life { Life }
+import ./plan { Plan }
+import ./tree { PersonId, Tree }
+
+// Whose word to take about a person. `both` is how they'd be after the graft.
+pub type Side = shared | upload | both
+
+// A side that doesn't have the person knows nothing about them.
+pub data Profile { life: Life, kin: Kin }
+
+pub type Overlay {
+  pub readonly tree: read Tree,
+  pub readonly plan: read Plan,
+  profiles: Map<(Side, PersonId), Frozen<Profile>>,
+}
+
+pub fn Overlay.new(tree: Tree, plan: Plan) -> Overlay { Overlay { tree, plan, profiles: Map() } }
+
+pub fn Overlay.listings(self, side: Side, id: PersonId) -> List<Listing> {
+  var listings = List<Listing>()
+  if side is not :upload and @tree.people.get(id) is some(person) {
+    for record in person.records { listings.push(record.listing) }
+  }
+
+  if side is not :shared and @plan.additions.get(id) is some(listing) { listings.push(listing) }
+  listings
+}
+
+pub fn Overlay.profile(edit self, side: Side, id: PersonId) -> Frozen<Profile> {
+  if @profiles.get((side, id)) is some(known) { return known }
+
+  listings = @listings(side, id)
+  var kin = Kin {}
+  for relation in Relation.all {
+    kin.of(relation) = Set.of(listings.flat_map(listing => listing.kin.of(relation))).keys()
+  }
+
+  profile = Frozen.of(Profile { life: Life.of(listings.map(listing => listing.facts)), kin })
+  @profiles[(side, id)] = profile
+  profile
+}
+
+pub fn Overlay.are_too_many_parents(edit self, side: Side, parents: [PersonId]) -> Bool {
+  life.are_too_many_parents(parents.map(parent => @profile(side, parent).life.sex))
+}

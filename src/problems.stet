@@ -1,0 +1,78 @@
+// The impossible relationships that a graft would bring into the shared tree. Those that are there
+// already were accepted once, so they aren't raised again.
+import ./kin { Relation }
+import ./life { Impossibility }
+import ./overlay { Overlay, Side }
+import ./plan { Plan }
+import ./tree { PersonId, Tree }
+
+// In `people`, a child comes before their parents.
+pub data Problem { kind: Impossibility, people: List<PersonId> }
+
+pub fn find_problems(tree: Tree, plan: Plan) -> List<Problem> {
+  var overlay = Overlay(tree, plan), problems = List<Problem>()
+  if tree.loop_with(plan.additions) is some(line) {
+    problems.push(Problem { kind: :own_ancestor, people: line })
+  }
+
+  // New facts about a parent can also contradict a child whom only the shared tree has.
+  var children = Set.of(plan.ids)
+  for id in plan.ids {
+    after = overlay.profile(:both, id)
+    children.extend(after.kin.children)
+    if after.life.died_before_born() and not overlay.profile(:shared, id).life.died_before_born() {
+      problems.push(Problem { kind: :died_before_born, people: [id] })
+    }
+
+    for partner in after.kin.partners {
+      is_seen_from_other_end = partner < id and plan.additions.has(partner)
+      if is_seen_from_other_end { continue }
+      if new_impossibility(edit overlay, id, :partner, partner) is some(kind) {
+        problems.push(Problem { kind, people: [id, partner] })
+      }
+    }
+  }
+
+  for child in children { problems.append(parent_problems(edit overlay, child)) }
+  problems
+}
+
+fn parent_problems(edit overlay: Overlay, child: PersonId) -> List<Problem> {
+  var problems = List<Problem>()
+  (before, after) = (overlay.profile(:shared, child), overlay.profile(:both, child))
+  parents = after.kin.parents
+  was_known = before.kin.parents == parents and overlay.are_too_many_parents(:shared, parents)
+  if overlay.are_too_many_parents(:both, parents) and not was_known {
+    problems.push(Problem { kind: :too_many_parents, people: [child] + parents })
+  }
+
+  for parent in parents {
+    if new_impossibility(edit overlay, child, :parent, parent) is some(kind) {
+      problems.push(Problem { kind, people: [child, parent] })
+    }
+  }
+
+  problems
+}
+
+fn new_impossibility(
+  edit overlay: Overlay,
+  id: PersonId,
+  relation: Relation,
+  relative: PersonId,
+) -> Impossibility? {
+  kind = try impossibility(edit overlay, :both, id, relation, relative)
+  if impossibility(edit overlay, :shared, id, relation, relative) == kind { none } else { kind }
+}
+
+fn impossibility(
+  edit overlay: Overlay,
+  side: Side,
+  id: PersonId,
+  relation: Relation,
+  relative: PersonId,
+) -> Impossibility? {
+  person = overlay.profile(side, id)
+  if not person.kin.of(relation).has(relative) { return none }
+  person.life.impossibility(relation, overlay.profile(side, relative).life)
+}

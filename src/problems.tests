@@ -1,0 +1,58 @@
+import ./invented { confirming, cousins_thornquists, family_of, thornquists, tree_of }
+
+fn problems_of(shared: Str, uploaded: Str, confirmed: [(Size, PersonId)]) -> List<Text> {
+  tree = tree_of(shared)
+  planned = plan.plan_graft(family_of(uploaded), confirming(confirmed), tree)
+  find_problems(tree, planned).map(problem => "{problem.kind} {problem.people}")
+}
+
+test "a fully matched family has no problems" {
+  confirmed: List<(Size, PersonId)> = [(0, 6), (1, 3), (2, 1), (3, 2), (4, 4)]
+  expect problems_of(thornquists, cousins_thornquists, confirmed) == []
+}
+
+test "a father who is left unmatched would be a second one" {
+  expect problems_of(thornquists, cousins_thornquists, [(0, 6)])
+    == ["too_many_parents [6, 3, 5, 7]"]
+}
+
+test "an upload's own mistakes are found" {
+  uploaded = """
+    a | | | f | 1850 | 1840
+    b | | | m | 1900 |      |     | c
+    c | | | f | 1820 | 1890
+    d | | |   | 1905 |      | b c
+    """
+  expect problems_of("x", uploaded, []) == [
+    "died_before_born [2]",
+    "never_alive_together [3, 4]",
+    "parent_too_young [5, 3]",
+    "parent_too_old [5, 4]",
+  ]
+}
+
+test "matching a grandson to his grandfather's father makes a loop" {
+  shared = "son | | | | | | father\nfather"
+  uploaded = "son\ngrandson | | | | | | son"
+  expect problems_of(shared, uploaded, [(0, 1), (1, 2)]) == ["own_ancestor [1, 2, 1]"]
+}
+
+test "a new fact can contradict relatives whom only the shared tree has" {
+  shared = """
+    child  | | |   | 1850 |      | parent father
+    parent | | |   |      |      |               | father
+    father | | | m | 1820 | 1855
+    """
+  expect problems_of(shared, "parent | | | m | 1860", [(0, 2)])
+    == ["never_alive_together [2, 3]", "too_many_parents [1, 2, 3]", "parent_too_young [1, 2]"]
+}
+
+test "a problem that the shared tree already has isn't raised again, unless it grows" {
+  shared = """
+    child | | |   | 1850 | 1849 | one two
+    one   | | | m | 1849
+    two   | | | m
+    """
+  expect problems_of(shared, shared, [(0, 1), (1, 2), (2, 3)]) == []
+  expect problems_of(shared, shared, [(0, 1), (1, 2)]) == ["too_many_parents [1, 2, 3, 4]"]
+}
