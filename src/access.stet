@@ -4,7 +4,9 @@ import error
 import server/http
 import server/private_rows { Private, Reader }
 import server/saved_state { Tx }
+import ./plan { Plan }
 import ./state { Progress, State, Upload }
+import ./tree { Tree }
 
 // Who is asking. The field is private, so that handlers can't read a row themselves.
 pub check Viewer { reader: Reader }
@@ -24,6 +26,10 @@ pub fn writer_for(tx: Tx) -> Viewer {
 
 // An upload with its progress, as a handler works on it.
 pub data Graft { id: Text, owner: Text, upload: Upload, progress: Progress }
+
+pub fn Graft.plan(self, tree: Tree) -> Plan {
+  plan.plan_graft(@upload.family, @progress.matches, tree)
+}
 
 pub fn Graft.save(edit self, edit state: State) {
   @progress.revision += 1

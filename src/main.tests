@@ -49,8 +49,9 @@ fn submit(member: TestClient, id: Str) {
 }
 
 // The body that commits a review as it is now.
-fn approval(moderator: TestClient, id: Str) -> Text {
-  json.object().put("version", moderator.get("/reviews/{id}").text_at("version")).finish()
+fn approval(moderator: TestClient, id: Str, accept_problems: Bool = false) -> Text {
+  version = moderator.get("/reviews/{id}").text_at("version")
+  json.object().put("version", version).put("accept_problems", accept_problems).finish()
 }
 
 fn commit(moderator: TestClient, id: Str) -> Reply {
@@ -254,6 +255,63 @@ test "a graft adds new relatives, and keeps conflicting facts with their sources
     expect gustav.json_at("children.0.sources") == "[1,2]"
     expect gustav.text_at("children.2.person.name") == "Nils Tornqvist"
     expect moderator.get("/people").int_at("people.size") == 8
+  })
+}
+
+test "a review shows who is merged, who is added and which facts conflict" {
+  with_shared_tree(() => {
+    (ann, moderator) = (sign_up("ann"), log_in("mod"))
+    id = submit_cousins_tree(ann)
+    review = moderator.get("/reviews/{id}")
+    expect review.json_at("problems") == "[]"
+    expect review.json_at("added")
+      == `[{"person":"uncle","name":"Nils Tornqvist"},{"person":"tove","name":"Tove Tornqvist"}]`
+    expect review.int_at("merged.size") == 5 and review.json_at("merged.0.conflicts") == "[]"
+    expect review.json_at("merged.1.conflicts")
+      == `[{"field":"born","uploaded":"1851","shared":"1850-03-14","source":1}]`
+
+    expect ann.get("/uploads/{id}/preview").json_at("merged") == review.json_at("merged")
+    expect moderator.get("/reviews/{id}/people").body == ann.get("/uploads/{id}/people").body
+    expect commit(moderator, id).status() == 200
+    expect ann.get("/uploads/{id}/preview").text_at("error") == "grafted"
+  })
+}
+
+test "a second father is committed only if the moderator accepts him" {
+  with_shared_tree(() => {
+    (ann, moderator) = (sign_up("ann"), log_in("mod"))
+    id = upload(ann, "Gossip", "ada | Ada | | f | | | oskar\noskar | Oskar | Vell | m")
+    _ = confirm(ann, id, "ada", 6)
+    submit(ann, id)
+    problem = moderator.get("/reviews/{id}")
+    expect problem.text_at("problems.0.kind") == "too_many_parents"
+    expect problem.json_at("problems.0.people.1") == `{"shared":3,"name":"Karl Thornquist"}`
+    expect problem.json_at("problems.0.people.3") == `{"person":"oskar","name":"Oskar Vell"}`
+    expect commit(moderator, id).text_at("error") == "has_problems"
+
+    expect moderator.post("/reviews/{id}/commit", approval(moderator, id, true)).status() == 200
+    ada = ann.get("/people/6")
+    expect ada.json_at("parents.0.sources") == "[1]" and ada.json_at("parents.2.sources") == "[2]"
+  })
+}
+
+// Submits an upload in which Ada is the mother of her grandfather Gustav.
+fn submit_loop(member: TestClient) -> Text {
+  id = upload(member, "Muddle", "ada | Ada\ngustav | Gustav | | | | | ada")
+  expect confirm(member, id, "ada", 6).status() == 200
+  expect confirm(member, id, "gustav", 1).status() == 200
+  submit(member, id)
+  id
+}
+
+test "not even a moderator can make someone their own ancestor" {
+  with_shared_tree(() => {
+    (ann, moderator) = (sign_up("ann"), log_in("mod"))
+    id = submit_loop(ann)
+    expect moderator.get("/reviews/{id}").text_at("problems.0.kind") == "own_ancestor"
+    reply = moderator.post("/reviews/{id}/commit", approval(moderator, id, each(false, true)))
+    expect reply.status() == 409 and reply.text_at("error") == "own_ancestor"
+    expect ann.get("/people/1").json_at("parents") == "[]"
   })
 }
 

@@ -6,6 +6,7 @@ import server/verbs { Verbs }
 import ./access { Graft }
 import ./family { Key }
 import ./matches { Position, Refusal }
+import ./preview
 import ./state { database, State }
 import ./tree { PersonId }
 import ./uploads
@@ -15,6 +16,9 @@ pub fn add_routes(edit router: http.Router<Text>) {
   router.write("POST /uploads/:id/confirmations", confirm)
   router.write("DELETE /uploads/:id/confirmations/:shared", withdraw)
   router.write("POST /uploads/:id/rejections", reject)
+  router.with(http.Options { cpu: 5s }, group => {
+    group.read("GET /uploads/:id/preview", show_preview)
+  })
 }
 
 // A person of the upload, and one of the shared tree.
@@ -36,6 +40,14 @@ fn show_matches(caller: SignedIn<Text>, request: Request, id: Str) -> MatchesRep
         none
       },
     }
+  })
+}
+
+fn show_preview(caller: SignedIn<Text>, request: Request, id: Str) -> Response {
+  database.read(request, state => {
+    graft = access.own_graft(state, access.viewer_for(caller), id)
+    uploads.check_is_not_grafted(graft)
+    http.json_of(200, preview.preview_graft(state.tree, graft.plan(state.tree)))
   })
 }
 

@@ -1,18 +1,21 @@
 // The moderators' routes. A review has the id of its upload, and lasts while that's submitted.
 import error
+import format
 import json { Json }
 import server/http { Request, Response, Staff }
 import server/verbs { Verbs }
 import ./access { Graft }
 import ./family { Key }
 import ./people { PageSize }
-import ./plan
+import ./preview { Preview }
+import ./problems
 import ./state { database, Outcome, State }
 import ./tree { PersonId, Source, SourceId }
 import ./uploads
 
 pub fn add_routes(edit router: http.Router<Text>) {
   router.read("GET /reviews", list)
+  router.read("GET /reviews/:id/people", show_people)
   router.with(http.Options { cpu: 5s }, group => {
     group.read("GET /reviews/:id", show)
     group.write("POST /reviews/:id/commit", commit)
@@ -38,16 +41,29 @@ fn version_of(state: State, graft: Graft) -> Text {
   "{graft.progress.revision}.{state.tree.sources.size()}"
 }
 
-data ReviewReply is Json { upload: uploads.Summary, version: Text }
+data Review is Json { upload: uploads.Summary, version: Text, preview: format.Flat<Preview> }
 
-fn show(moderator: Staff<Text>, request: Request, id: Str) -> ReviewReply {
+fn show(moderator: Staff<Text>, request: Request, id: Str) -> Response {
   database.read(request, state => {
     graft = access.submitted_graft(state, moderator, id)
-    ReviewReply { upload: uploads.summary(graft), version: version_of(state, graft) }
+    review = Review {
+      upload: uploads.summary(graft),
+      version: version_of(state, graft),
+      preview: format.Flat(preview.preview_graft(state.tree, graft.plan(state.tree))),
+    }
+
+    http.json_of(200, review)
   })
 }
 
-data Approval is Json { version: Text }
+fn show_people(moderator: Staff<Text>, request: Request, id: Str) -> Response {
+  database.read(
+    request,
+    state => uploads.people_reply(access.submitted_graft(state, moderator, id)),
+  )
+}
+
+data Approval is Json { version: Text, accept_problems: Bool = false }
 data Committed is Json { source: SourceId, ids: Map<Key, PersonId> }
 
 fn commit(moderator: Staff<Text>, request: Request, id: Str, approval: Approval) -> Response {
@@ -57,7 +73,13 @@ fn commit(moderator: Staff<Text>, request: Request, id: Str, approval: Approval)
       fail error.conflict("the upload or the tree has changed, so review it again", "stale_review")
     }
 
-    planned = plan.plan_graft(graft.upload.family, graft.progress.matches, state.tree)
+    planned = graft.plan(state.tree)
+    found = problems.find_problems(state.tree, planned)
+    if found.any(problem => problem.kind is :own_ancestor) { fail own_ancestor() }
+    if not found.is_empty() and not approval.accept_problems {
+      fail error.conflict("resolve the review's problems, or accept them", "has_problems")
+    }
+
     source = Source {
       title: graft.upload.title,
       contributor: graft.owner,
@@ -65,13 +87,14 @@ fn commit(moderator: Staff<Text>, request: Request, id: Str, approval: Approval)
       grafted_at: tx.now,
     }
 
-    source_id = state.tree.graft(source, planned.additions) catch _ {
-      fail error.conflict("this would make someone their own ancestor", "own_ancestor")
-    }
-
+    source_id = state.tree.graft(source, planned.additions) catch _ { fail own_ancestor() }
     graft.progress.stage = :grafted(Outcome { source: source_id, ids: planned.ids })
     graft.save(edit state)
     ids = Map.of(planned.ids, person => (planned.additions[person].key, person))
     http.json_of(200, Committed { source: source_id, ids })
   })
+}
+
+fn own_ancestor() -> error.Error {
+  error.conflict("this would make someone their own ancestor", "own_ancestor")
 }

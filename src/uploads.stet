@@ -84,11 +84,15 @@ fn show(caller: SignedIn<Text>, request: Request, id: Str) -> Summary {
 
 data Entries is Json { people: List<family.Entry> }
 
+pub fn people_reply(graft: Graft) -> Response {
+  http.json_of(200, Entries { people: graft.upload.family.entries() })
+}
+
 fn show_people(caller: SignedIn<Text>, request: Request, id: Str) -> Response {
-  database.read(request, state => {
-    upload = access.own_graft(state, access.viewer_for(caller), id).upload
-    http.json_of(200, Entries { people: upload.family.entries() })
-  })
+  database.read(
+    request,
+    state => people_reply(access.own_graft(state, access.viewer_for(caller), id)),
+  )
 }
 
 fn delete(caller: SignedIn<Text>, request: Request, id: Str) -> Response {
@@ -123,9 +127,14 @@ fn take_back(caller: SignedIn<Text>, request: Request, id: Str) -> Response {
 }
 
 pub fn check_is_matching(graft: Graft) {
-  match graft.progress.stage {
-    :matching => {}
-    :submitted(_) => fail error.conflict("this upload is waiting for a moderator", "submitted")
-    :grafted(_) => fail error.conflict("this upload is already grafted", "grafted")
+  check_is_not_grafted(graft)
+  if graft.progress.stage is not :matching {
+    fail error.conflict("this upload is waiting for a moderator", "submitted")
+  }
+}
+
+pub fn check_is_not_grafted(graft: Graft) {
+  if graft.progress.stage is :grafted(_) {
+    fail error.conflict("this upload is already grafted", "grafted")
   }
 }
