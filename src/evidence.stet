@@ -1,0 +1,126 @@
+// How much two people's own facts suggest that they're one person.
+import ./dates { Span }
+import ./facts { Facts, Field }
+import ./life { Life }
+import ./names { Likeness, Name }
+
+// A surname counts for little, since relatives share it and marriage changes it. Another given name
+// outweighs two confirmed parents, or every brother would be suggested for every other.
+pub table Clue          | points: Int {
+  same_given_name       | 30
+  similar_given_name    | 20
+  different_given_name  | -55
+  same_surname          | 10
+  similar_surname       | 7
+  different_surname     | -10
+  births_agree          | 15
+  births_agree_vaguely  | 3
+  births_conflict       | -10
+  births_far_apart      | -30
+  deaths_agree          | 15
+  deaths_agree_vaguely  | 3
+  deaths_conflict       | -10
+  deaths_far_apart      | -30
+  same_birth_place      | 5
+  different_birth_place | -5
+  same_death_place      | 5
+  different_death_place | -5
+  confirmed_parent      | 20
+  confirmed_partner     | 20
+  confirmed_child       | 20
+  rejected_parent       | -10
+  rejected_partner      | -10
+  rejected_child        | -10
+}
+
+// A person's facts from all of their sources, ready to compare.
+pub data Traits {
+  life: Life,
+  given: List<Name>,
+  surname: List<Name>,
+  birth_place: List<Name>,
+  death_place: List<Name>,
+}
+
+pub fn Traits.of(told: [Facts]) -> Traits {
+  Traits {
+    life: Life.of(told),
+    given: spellings(told, :given),
+    surname: spellings(told, :surname),
+    birth_place: spellings(told, :birth_place),
+    death_place: spellings(told, :death_place),
+  }
+}
+
+fn spellings(told: [Facts], field: Field) -> List<Name> {
+  Set.of(told.filter_map(facts => facts.written(field))).filter_map(written => Name.of(written))
+}
+
+// A fact that either of them lacks is no clue.
+pub fn Traits.clues(self, other: Traits) -> List<Clue> {
+  var clues = List<Clue>()
+  add_name_clue(edit clues, @given, other.given, [
+    :same_given_name,
+    :similar_given_name,
+    :different_given_name,
+  ])
+  add_name_clue(edit clues, @surname, other.surname, [
+    :same_surname,
+    :similar_surname,
+    :different_surname,
+  ])
+  add_date_clue(edit clues, @life.born, other.life.born, [
+    :births_agree,
+    :births_agree_vaguely,
+    :births_conflict,
+    :births_far_apart,
+  ])
+  add_date_clue(edit clues, @life.died, other.life.died, [
+    :deaths_agree,
+    :deaths_agree_vaguely,
+    :deaths_conflict,
+    :deaths_far_apart,
+  ])
+  add_name_clue(edit clues, @birth_place, other.birth_place, [
+    :same_birth_place,
+    :same_birth_place,
+    :different_birth_place,
+  ])
+  add_name_clue(edit clues, @death_place, other.death_place, [
+    :same_death_place,
+    :same_death_place,
+    :different_death_place,
+  ])
+  clues
+}
+
+// The closest pair of spellings decides.
+fn add_name_clue(edit clues: List<Clue>, mine: [Name], theirs: [Name], choices: [Clue; 3]) {
+  if mine.is_empty() or theirs.is_empty() { return }
+  [same, similar, different] = choices
+  if has_pair(mine, theirs, :same) {
+    clues.push(same)
+  } else {
+    clues.push(if has_pair(mine, theirs, :similar) { similar } else { different })
+  }
+}
+
+fn has_pair(mine: [Name], theirs: [Name], likeness: Likeness) -> Bool {
+  mine.any(a => theirs.any(b => a.likeness(b) == likeness))
+}
+
+// In days.
+const widest_telling_span = 20 * 366
+const widest_small_gap = 5 * 366
+
+fn add_date_clue(edit clues: List<Clue>, mine: Span?, theirs: Span?, choices: [Clue; 4]) {
+  (some(a), some(b)) = (mine, theirs) else return
+  [agree, agree_vaguely, conflict, far_apart] = choices
+  if a.overlaps(b) {
+    is_vague = max(a.last - a.first, b.last - b.first) > widest_telling_span
+    clues.push(if is_vague { agree_vaguely } else { agree })
+  } else {
+    gap = max(a.first - b.last, b.first - a.last)
+    clues.push(if gap > widest_small_gap { far_apart } else { conflict })
+  }
+}
