@@ -211,6 +211,36 @@ test "a member confirms, withdraws and rejects matches until they submit" {
   })
 }
 
+test "a suggestion says why it's made, and a rejected one never comes back" {
+  with_shared_tree(() => {
+    (ann, bo) = (sign_up("ann"), sign_up("bo"))
+    id = upload(ann, "Letters", cousins_thornquists)
+    _ = confirm(ann, id, "me", 6)
+    found = ann.get("/uploads/{id}/suggestions")
+    expect found.int_at("total") == 4 and found.int_at("matches.0.shared.id") == 3
+    expect found.json_at("matches.0.via") == `{"relation":"parent","person":"me","shared":6}`
+    expect found.json_at("matches.0.reasons.4") == `{"clue":"confirmed_child","points":20}`
+    expect found.text_at("matches.0.conflicts.0.field") == "born"
+    expect ann.get("/uploads/{id}/suggestions?offset=3&limit=2").json_at("matches")
+      == "[{found.json_at("matches.3")}]"
+    expect ann.get("/uploads/{id}/suggestions?offset=9").json_at("matches") == "[]"
+
+    expect ann.get("/uploads/{id}/suggestions?person=aunt").int_at("total") == 1
+    _ = reject(ann, id, "aunt", 4)
+    for (person, shared) in [("dad", 3), ("grandpa", 1), ("granny", 2)] {
+      _ = confirm(ann, id, person, shared)
+      kill()
+      start([])
+      expect ann.get("/uploads/{id}/suggestions?person=aunt").int_at("total") == 0
+    }
+
+    // The rejection was only for that upload.
+    other = upload(bo, "Letters", cousins_thornquists)
+    _ = confirm(bo, other, "me", 6)
+    expect bo.get("/uploads/{other}/suggestions?person=aunt").int_at("total") == 1
+  })
+}
+
 test "of two people who are confirmed as one at the same time, one is refused" {
   with_shared_tree(() => {
     ann = sign_up("ann")
@@ -346,7 +376,7 @@ fn with_shared_tree(scenario: fn()) {
 fn set_up_customer(name: Str) -> Customer {
   (owner, spare) = (sign_up(name), log_in(name))
   moderator = log_in("mod")
-  people = `[{"key":"a","given":"NAME","parents":["b"],"partners":["c"]},{"key":"b"},{"key":"c"}]`
+  people = `[{"key":"a","given":"NAME","parents":["b"],"partners":["c"]},{"key":"b","surname":"Thornquist","birth_place":"NAME"},{"key":"c"}]`
   ids = [0, 1].map(_ => {
     send_upload(owner, "Papers of {name}", people.replace("NAME", name)).text_at("id")
   })
@@ -354,6 +384,7 @@ fn set_up_customer(name: Str) -> Customer {
   for id in ids {
     _ = confirm(owner, id, "a", 6)
     _ = reject(owner, id, "b", 5)
+    _ = owner.get("/uploads/{id}/suggestions?person=b")
   }
 
   submit(owner, ids[1])

@@ -8,6 +8,7 @@ import ./family { Key }
 import ./matches { Position, Refusal }
 import ./preview
 import ./state { database, State }
+import ./suggestions { Page, Wanted }
 import ./tree { PersonId }
 import ./uploads
 
@@ -17,6 +18,7 @@ pub fn add_routes(edit router: http.Router<Text>) {
   router.write("DELETE /uploads/:id/confirmations/:shared", withdraw)
   router.write("POST /uploads/:id/rejections", reject)
   router.with(http.Options { cpu: 5s }, group => {
+    group.read("GET /uploads/:id/suggestions", show_suggestions)
     group.read("GET /uploads/:id/preview", show_preview)
   })
 }
@@ -43,12 +45,23 @@ fn show_matches(caller: SignedIn<Text>, request: Request, id: Str) -> MatchesRep
   })
 }
 
+fn show_suggestions(caller: SignedIn<Text>, request: Request, id: Str, wanted: Wanted) -> Page {
+  database.read(request, state => {
+    suggestions.suggested(state.tree, pending_graft(state, caller, id), wanted)
+  })
+}
+
 fn show_preview(caller: SignedIn<Text>, request: Request, id: Str) -> Response {
   database.read(request, state => {
-    graft = access.own_graft(state, access.viewer_for(caller), id)
-    uploads.check_is_not_grafted(graft)
+    graft = pending_graft(state, caller, id)
     http.json_of(200, preview.preview_graft(state.tree, graft.plan(state.tree)))
   })
+}
+
+fn pending_graft(state: State, caller: SignedIn<Text>, id: Str) -> Graft {
+  graft = access.own_graft(state, access.viewer_for(caller), id)
+  uploads.check_is_not_grafted(graft)
+  graft
 }
 
 fn confirm(caller: SignedIn<Text>, request: Request, id: Str, pair: Pair) -> Response {

@@ -1,0 +1,164 @@
+// Proposes matches outward from the confirmed ones. Nothing here is stored, so the suggestions
+// always follow the latest decisions and the shared tree as it is now.
+import ./evidence { Clue, Traits }
+import ./family { Family }
+import ./kin { Relation }
+import ./matches { Matches, Position }
+import ./overlay { Overlay }
+import ./plan { Plan }
+import ./tree { PersonId, Tree }
+
+// Three steps reach a great-grandparent, an aunt or a nephew.
+const most_steps = 3
+
+// One confirmed relative is enough, or a similar given name, if nothing speaks against it.
+const least_score = 20
+
+// For each person of the upload, how many candidates are kept, and how many are followed further.
+const most_kept = 5
+const most_followed = 2
+
+// How a candidate was reached: they're a `relation` of this pair, on both sides.
+pub data Lead { position: Position, shared: PersonId, relation: Relation }
+
+pub data Candidate {
+  position: Position,
+  shared: PersonId,
+  score: Int,
+  clues: List<Clue>,
+  steps: Int,  // from the nearest confirmed person
+  lead: Lead,
+}
+
+// Everything that a search reads, with its caches.
+type Search {
+  family: read Family,
+  matches: read Matches,
+  overlay: Overlay,
+  rejected_for: Map<Position, List<PersonId>>,
+  shared_traits: Map<PersonId, Traits> = Map(),
+}
+
+// The best come first.
+pub fn suggest(family: Family, matches: Matches, tree: Tree, plan: Plan) -> List<Candidate> {
+  var rejected_for = Map<Position, List<PersonId>>()
+  for (position, shared) in matches.rejected {
+    rejected_for.get_or_insert(position, []).push(shared)
+  }
+
+  var search = Search { family, matches, overlay: Overlay(tree, plan), rejected_for }
+  var found = List<Candidate>(), frontier = matches.confirmed.map((position, id) => (position, id))
+  var seen = Set<(Position, PersonId)>()
+  for steps in 1..=most_steps {
+    var next = List<(Position, PersonId)>()
+    for position, leads in leads_from(family, matches, frontier) {
+      var kept = 0
+      for candidate in search.candidates(position, leads, steps) {
+        if kept == most_kept { break }
+        if matches.confirmed_as.has(candidate.shared) { continue }
+        if not seen.add((position, candidate.shared)) { continue }
+        if kept < most_followed { next.push((position, candidate.shared)) }
+        found.push(candidate)
+        kept += 1
+      }
+    }
+
+    frontier = next
+  }
+
+  best_of(found)
+}
+
+// The ways to reach each unconfirmed person who is next to one of these pairs.
+fn leads_from(
+  family: Family,
+  matches: Matches,
+  pairs: [(Position, PersonId)],
+) -> Map<Position, List<Lead>> {
+  var leads = Map<Position, List<Lead>>()
+  for (position, shared) in pairs.sorted() {
+    for relation in Relation.all {
+      for relative in family.people[position].kin.of(relation) {
+        if matches.confirmed.has(relative) { continue }
+        leads.get_or_insert(relative, []).push(Lead { position, shared, relation })
+      }
+    }
+  }
+
+  leads
+}
+
+// Those whom `leads` reach in the shared tree, and who are enough like this person, best first.
+fn Search.candidates(edit self, position: Position, leads: [Lead], steps: Int) -> List<Candidate> {
+  own = Traits.of([@family.people[position].facts])
+  var found = List<Candidate>(), tried = Set<PersonId>()
+  for lead in leads {
+    from = @overlay.profile(:shared, lead.shared)
+    for shared in from.kin.of(lead.relation) {
+      if not tried.add(shared) or @matches.rejected.has((position, shared)) { continue }
+      clues = @fact_clues(own, shared) + @family_clues(position, shared)
+      score = clues.sum(clue => clue.points)
+      if score >= least_score {
+        found.push(Candidate { position, shared, score, clues, steps, lead })
+      }
+    }
+  }
+
+  found.sort_by(candidate => candidate.rank())
+  found
+}
+
+fn Search.fact_clues(edit self, own: Traits, shared: PersonId) -> List<Clue> {
+  if not @shared_traits.has(shared) {
+    told = @overlay.listings(:shared, shared).map(listing => listing.facts)
+    @shared_traits[shared] = Traits.of(told)
+  }
+
+  own.clues(@shared_traits[shared])
+}
+
+table relative_clue(relation: Relation, is_confirmed: Bool) -> Clue {
+  :parent  | true  => :confirmed_parent
+  :partner | true  => :confirmed_partner
+  :child   | true  => :confirmed_child
+  :parent  | false => :rejected_parent
+  :partner | false => :rejected_partner
+  :child   | false => :rejected_child
+}
+
+// Each confirmed relative that the two have in common counts. Rejections count once for each kind
+// of relative, and only until the relative is confirmed as someone else, since sorting out a large
+// family takes many.
+fn Search.family_clues(edit self, position: Position, shared: PersonId) -> List<Clue> {
+  var clues = List<Clue>()
+  profile = @overlay.profile(:shared, shared)
+  for relation in Relation.all {
+    theirs = profile.kin.of(relation)
+    if theirs.is_empty() { continue }
+
+    var has_rejection = false
+    for relative in @family.people[position].kin.of(relation) {
+      if @matches.confirmed.get(relative) is some(id) {
+        if theirs.has(id) { clues.push(relative_clue(relation, true)) }
+      } else if not has_rejection and @rejected_for.get(relative) is some(ids) {
+        has_rejection = ids.any(id => theirs.has(id))
+      }
+    }
+
+    if has_rejection { clues.push(relative_clue(relation, false)) }
+  }
+
+  clues
+}
+
+fn Candidate.rank(self) -> (Int, Int, Position, PersonId) { (-@score, @steps, @position, @shared) }
+
+fn best_of(take candidates: List<Candidate>) -> List<Candidate> {
+  var best = List<Candidate>(), counts = Map<Position, Int>()
+  for candidate in take candidates.sorted_by(it => it.rank()) {
+    counts.increment(candidate.position)
+    if counts[candidate.position] <= most_kept { best.push(candidate) }
+  }
+
+  best
+}

@@ -1,0 +1,64 @@
+// Suggestions as clients are sent them.
+import json { Json }
+import server/http
+import ./access { Graft }
+import ./evidence { Clue }
+import ./family { Key }
+import ./kin { Relation }
+import ./people { Card, PageSize }
+import ./preview { Conflict }
+import ./suggest { Candidate }
+import ./tree { PersonId, Tree }
+
+data Reason is Json { clue: Clue, points: Int }
+
+// The two are both a `relation` of this pair.
+data Via is Json { relation: Relation, person: Key, shared: PersonId }
+
+data Suggestion is Json {
+  person: Key,
+  name: Text,
+  shared: Card,
+  score: Int,
+  steps: Int,
+  via: Via,
+  reasons: List<Reason>,
+  conflicts: List<Conflict>,
+}
+
+pub data Wanted is http.Query { person: Key? = none, offset: Size = 0, limit: PageSize = 50 }
+pub data Page is Json { total: Int, matches: List<Suggestion> }
+
+pub fn suggested(tree: Tree, graft: Graft, wanted: Wanted) -> Page {
+  found = suggest.suggest(graft.upload.family, graft.progress.matches, tree, graft.plan(tree))
+  page_of(tree, graft, found, wanted)
+}
+
+fn page_of(tree: Tree, graft: Graft, take candidates: List<Candidate>, wanted: Wanted) -> Page {
+  if wanted.person is some(key) {
+    position = graft.upload.family.position_of(key, "person")
+    candidates.retain(candidate => candidate.position == position)
+  }
+
+  shown = candidates[min(wanted.offset, candidates.size)..].first_items(wanted.limit)
+  Page { total: candidates.size, matches: shown.map(candidate => describe(tree, graft, candidate)) }
+}
+
+fn describe(tree: Tree, graft: Graft, candidate: Candidate) -> Suggestion {
+  listings = graft.upload.family.people
+  (listing, person) = (listings[candidate.position], tree.person(candidate.shared))
+  lead = candidate.lead
+  var points = Map<Clue, Int>()
+  for clue in candidate.clues { points.get_or_insert(clue, 0) += clue.points }
+
+  Suggestion {
+    person: listing.key,
+    name: listing.facts.full_name(),
+    shared: people.card(candidate.shared, person),
+    score: candidate.score,
+    steps: candidate.steps,
+    via: Via { relation: lead.relation, person: listings[lead.position].key, shared: lead.shared },
+    reasons: points.map((clue, total) => Reason { clue, points: total }),
+    conflicts: preview.conflicts(listing.facts, person),
+  }
+}
