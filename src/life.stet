@@ -55,16 +55,17 @@ spec fn Life.allows(self, birth: Int, death: Int) -> Bool {
 
 pub fn Life.died_before_born(self) -> Bool { @latest_death() < @earliest_birth() }
 
+// Whether one died before the other was born.
+pub fn Life.never_met(self, other: Life) -> Bool {
+  @latest_death() < other.earliest_birth() or other.latest_death() < @earliest_birth()
+}
+
 // Why `relative` can't be this person's `relation`, or none if they can.
 pub fn Life.impossibility(self, relation: Relation, relative: Life) -> Impossibility? {
   match relation {
     :parent => parent_impossibility(relative, self)
     :child => parent_impossibility(self, relative)
-    :partner => {
-      never_met =
-        @latest_death() < relative.earliest_birth() or relative.latest_death() < @earliest_birth()
-      if never_met { :never_alive_together } else { none }
-    }
+    :partner => if @never_met(relative) { :never_alive_together } else { none }
   }
 }
 

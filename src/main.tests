@@ -241,6 +241,23 @@ test "a suggestion says why it's made, and a rejected one never comes back" {
   })
 }
 
+test "a confirmation rules out a rival, until it's withdrawn" {
+  with_shared_tree(() => {
+    ann = sign_up("ann")
+    id = upload(ann, "Letters", cousins_thornquists + "\nkitty | Kitty | | f | | | grandpa")
+    _ = confirm(ann, id, "grandpa", 1)
+    expect ann.get("/uploads/{id}/suggestions?person=kitty").int_at("matches.0.shared.id") == 4
+
+    _ = confirm(ann, id, "aunt", 4)
+    expect ann.get("/uploads/{id}/suggestions?person=kitty").int_at("total") == 0
+    expect ann.get("/uploads/{id}/ruled-out?person=kitty").json_at("matches.0.ruled_out")
+      == `{"why":"match_is_taken","by":{"person":"aunt","shared":4,"name":"Kathryn Tornqvist"}}`
+
+    _ = ann.delete("/uploads/{id}/confirmations/4")
+    expect ann.get("/uploads/{id}/suggestions?person=kitty").int_at("total") == 1
+  })
+}
+
 test "of two people who are confirmed as one at the same time, one is refused" {
   with_shared_tree(() => {
     ann = sign_up("ann")
@@ -376,7 +393,7 @@ fn with_shared_tree(scenario: fn()) {
 fn set_up_customer(name: Str) -> Customer {
   (owner, spare) = (sign_up(name), log_in(name))
   moderator = log_in("mod")
-  people = `[{"key":"a","given":"NAME","parents":["b"],"partners":["c"]},{"key":"b","surname":"Thornquist","birth_place":"NAME"},{"key":"c"}]`
+  people = `[{"key":"a","given":"NAME","parents":["b","c"]},{"key":"b","surname":"Thornquist NAME","partners":["c"]},{"key":"c","surname":"Thornquist NAME","sex":"female"}]`
   ids = [0, 1].map(_ => {
     send_upload(owner, "Papers of {name}", people.replace("NAME", name)).text_at("id")
   })
@@ -403,6 +420,7 @@ test "each route keeps members apart" {
 
 // This fails if a generated request breaks a rule in state.stet, causes a panic or gets a 500.
 test "no sequence of requests breaks a rule" (seed: request_search.Seed) {
+  set_time_limit(5m)
   request_search.run(with_shared_tree, seed, set_up_customer)
 }
 

@@ -19,6 +19,7 @@ pub fn add_routes(edit router: http.Router<Text>) {
   router.write("POST /uploads/:id/rejections", reject)
   router.with(http.Options { cpu: 5s }, group => {
     group.read("GET /uploads/:id/suggestions", show_suggestions)
+    group.read("GET /uploads/:id/ruled-out", show_ruled_out)
     group.read("GET /uploads/:id/preview", show_preview)
   })
 }
@@ -48,6 +49,12 @@ fn show_matches(caller: SignedIn<Text>, request: Request, id: Str) -> MatchesRep
 fn show_suggestions(caller: SignedIn<Text>, request: Request, id: Str, wanted: Wanted) -> Page {
   database.read(request, state => {
     suggestions.suggested(state.tree, pending_graft(state, caller, id), wanted)
+  })
+}
+
+fn show_ruled_out(caller: SignedIn<Text>, request: Request, id: Str, wanted: Wanted) -> Page {
+  database.read(request, state => {
+    suggestions.ruled_out(state.tree, pending_graft(state, caller, id), wanted)
   })
 }
 

@@ -19,6 +19,10 @@ pub type Overlay {
 
 pub fn Overlay.new(tree: Tree, plan: Plan) -> Overlay { Overlay { tree, plan, profiles: Map() } }
 
+pub fn Overlay.is_confirmed(self, id: PersonId) -> Bool {
+  id <= @tree.last_id and @plan.additions.has(id)
+}
+
 pub fn Overlay.listings(self, side: Side, id: PersonId) -> List<Listing> {
   var listings = List<Listing>()
   if side is not :upload and @tree.people.get(id) is some(person) {

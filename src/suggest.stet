@@ -4,6 +4,7 @@ import ./evidence { Clue, Traits }
 import ./family { Family }
 import ./kin { Relation }
 import ./matches { Matches, Position }
+import ./objections { Objection }
 import ./overlay { Overlay }
 import ./plan { Plan }
 import ./tree { PersonId, Tree }
@@ -28,7 +29,11 @@ pub data Candidate {
   clues: List<Clue>,
   steps: Int,  // from the nearest confirmed person
   lead: Lead,
+  objection: Objection? = none,
 }
+
+// Each list has the best first. `ruled_out` has those who'd be suggested but for an objection.
+pub data Findings { suggested: List<Candidate>, ruled_out: List<Candidate> }
 
 // Everything that a search reads, with its caches.
 type Search {
@@ -37,36 +42,31 @@ type Search {
   overlay: Overlay,
   rejected_for: Map<Position, List<PersonId>>,
   shared_traits: Map<PersonId, Traits> = Map(),
+  reported: Set<(Position, PersonId)> = Set(),
 }
 
-// The best come first.
-pub fn suggest(family: Family, matches: Matches, tree: Tree, plan: Plan) -> List<Candidate> {
+pub fn suggest(family: Family, matches: Matches, tree: Tree, plan: Plan) -> Findings {
   var rejected_for = Map<Position, List<PersonId>>()
   for (position, shared) in matches.rejected {
     rejected_for.get_or_insert(position, []).push(shared)
   }
 
   var search = Search { family, matches, overlay: Overlay(tree, plan), rejected_for }
-  var found = List<Candidate>(), frontier = matches.confirmed.map((position, id) => (position, id))
-  var seen = Set<(Position, PersonId)>()
+  var suggested = List<Candidate>(), ruled_out = List<Candidate>()
+  var frontier = matches.confirmed.map((position, id) => (position, id))
   for steps in 1..=most_steps {
     var next = List<(Position, PersonId)>()
     for position, leads in leads_from(family, matches, frontier) {
-      var kept = 0
-      for candidate in search.candidates(position, leads, steps) {
-        if kept == most_kept { break }
-        if matches.confirmed_as.has(candidate.shared) { continue }
-        if not seen.add((position, candidate.shared)) { continue }
-        if kept < most_followed { next.push((position, candidate.shared)) }
-        found.push(candidate)
-        kept += 1
-      }
+      found = search.sift(search.candidates(position, leads, steps))
+      next.append(found.suggested.first_items(most_followed).map(it => (position, it.shared)))
+      suggested.extend(found.suggested)
+      ruled_out.extend(found.ruled_out)
     }
 
     frontier = next
   }
 
-  best_of(found)
+  Findings { suggested: best_of(suggested), ruled_out: best_of(ruled_out) }
 }
 
 // The ways to reach each unconfirmed person who is next to one of these pairs.
@@ -95,7 +95,8 @@ fn Search.candidates(edit self, position: Position, leads: [Lead], steps: Int) -
   for lead in leads {
     from = @overlay.profile(:shared, lead.shared)
     for shared in from.kin.of(lead.relation) {
-      if not tried.add(shared) or @matches.rejected.has((position, shared)) { continue }
+      if not tried.add(shared) or @reported.has((position, shared)) { continue }
+      if @matches.rejected.has((position, shared)) { continue }
       clues = @fact_clues(own, shared) + @family_clues(position, shared)
       score = clues.sum(clue => clue.points)
       if score >= least_score {
@@ -106,6 +107,27 @@ fn Search.candidates(edit self, position: Position, leads: [Lead], steps: Int) -
 
   found.sort_by(candidate => candidate.rank())
   found
+}
+
+// Goes down one person's candidates until it has enough that nothing rules out.
+fn Search.sift(edit self, take candidates: List<Candidate>) -> Findings {
+  var suggested = List<Candidate>(), ruled_out = List<Candidate>()
+  for candidate in take candidates {
+    if suggested.size == most_kept { break }
+
+    own = @overlay.plan.ids[candidate.position]
+    objection = objections.objection_to(edit @overlay, own, candidate.shared)
+    if objection is not none and ruled_out.size == most_kept { continue }
+
+    @reported.add((candidate.position, candidate.shared))
+    if objection is none {
+      suggested.push(candidate)
+    } else {
+      ruled_out.push(Candidate { ..candidate, objection })
+    }
+  }
+
+  Findings { suggested, ruled_out }
 }
 
 fn Search.fact_clues(edit self, own: Traits, shared: PersonId) -> List<Clue> {

@@ -6,7 +6,8 @@ import ./evidence { Clue }
 import ./family { Key }
 import ./kin { Relation }
 import ./people { Card, PageSize }
-import ./preview { Conflict }
+import ./plan { Plan }
+import ./preview { Conflict, Mention }
 import ./suggest { Candidate }
 import ./tree { PersonId, Tree }
 
@@ -14,6 +15,9 @@ data Reason is Json { clue: Clue, points: Int }
 
 // The two are both a `relation` of this pair.
 data Via is Json { relation: Relation, person: Key, shared: PersonId }
+
+// `by` is the confirmed person who rules it out, if that's down to one.
+data RuledOut is Json { why: Text, by: Mention? }
 
 data Suggestion is Json {
   person: Key,
@@ -24,27 +28,44 @@ data Suggestion is Json {
   via: Via,
   reasons: List<Reason>,
   conflicts: List<Conflict>,
+  ruled_out: RuledOut?,
 }
 
 pub data Wanted is http.Query { person: Key? = none, offset: Size = 0, limit: PageSize = 50 }
 pub data Page is Json { total: Int, matches: List<Suggestion> }
 
 pub fn suggested(tree: Tree, graft: Graft, wanted: Wanted) -> Page {
-  found = suggest.suggest(graft.upload.family, graft.progress.matches, tree, graft.plan(tree))
-  page_of(tree, graft, found, wanted)
+  plan = graft.plan(tree)
+  found = suggest.suggest(graft.upload.family, graft.progress.matches, tree, plan)
+  page_of(tree, graft, plan, found.suggested, wanted)
 }
 
-fn page_of(tree: Tree, graft: Graft, take candidates: List<Candidate>, wanted: Wanted) -> Page {
+pub fn ruled_out(tree: Tree, graft: Graft, wanted: Wanted) -> Page {
+  plan = graft.plan(tree)
+  found = suggest.suggest(graft.upload.family, graft.progress.matches, tree, plan)
+  page_of(tree, graft, plan, found.ruled_out, wanted)
+}
+
+fn page_of(
+  tree: Tree,
+  graft: Graft,
+  plan: Plan,
+  take candidates: List<Candidate>,
+  wanted: Wanted,
+) -> Page {
   if wanted.person is some(key) {
     position = graft.upload.family.position_of(key, "person")
     candidates.retain(candidate => candidate.position == position)
   }
 
   shown = candidates[min(wanted.offset, candidates.size)..].first_items(wanted.limit)
-  Page { total: candidates.size, matches: shown.map(candidate => describe(tree, graft, candidate)) }
+  Page {
+    total: candidates.size,
+    matches: shown.map(candidate => describe(tree, graft, plan, candidate)),
+  }
 }
 
-fn describe(tree: Tree, graft: Graft, candidate: Candidate) -> Suggestion {
+fn describe(tree: Tree, graft: Graft, plan: Plan, candidate: Candidate) -> Suggestion {
   listings = graft.upload.family.people
   (listing, person) = (listings[candidate.position], tree.person(candidate.shared))
   lead = candidate.lead
@@ -60,5 +81,14 @@ fn describe(tree: Tree, graft: Graft, candidate: Candidate) -> Suggestion {
     via: Via { relation: lead.relation, person: listings[lead.position].key, shared: lead.shared },
     reasons: points.map((clue, total) => Reason { clue, points: total }),
     conflicts: preview.conflicts(listing.facts, person),
+    ruled_out: candidate.objection.map(objection => match objection {
+      :match_is_taken => {
+        RuledOut { why: "match_is_taken", by: preview.mention(tree, plan, candidate.shared) }
+      }
+      :different_sex => RuledOut { why: "different_sex", by: none }
+      :impossible(kind, relative) => {
+        RuledOut { why: kind.name, by: relative.map(id => preview.mention(tree, plan, id)) }
+      }
+    }),
   }
 }
