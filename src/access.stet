@@ -28,7 +28,7 @@ pub fn writer_for(tx: Tx) -> Viewer {
 pub data Graft { id: Text, owner: Text, upload: Upload, progress: Progress }
 
 pub fn Graft.plan(self, tree: Tree) -> Plan {
-  plan.plan_graft(@upload.family, @progress.matches, tree)
+  plan.plan_graft(@upload.family, @progress.matches, tree, @progress.omitted)
 }
 
 pub fn Graft.save(edit self, edit state: State) {

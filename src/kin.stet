@@ -18,3 +18,11 @@ pub fn Kin.of(self, relation: Relation) -> edit List<Size> {
     :child => @children
   }
 }
+
+// `relative` is the `relation` of `person`.
+pub data Link { person: Size, relation: Relation, relative: Size }
+
+// The same link, as it's seen from its other end.
+pub fn Link.reversed(self) -> Link {
+  Link { person: @relative, relation: @relation.inverse(), relative: @person }
+}

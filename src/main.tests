@@ -311,8 +311,8 @@ test "a review shows who is merged, who is added and which facts conflict" {
     id = submit_cousins_tree(ann)
     review = moderator.get("/reviews/{id}")
     expect review.json_at("problems") == "[]"
-    expect review.json_at("added")
-      == `[{"person":"uncle","name":"Nils Tornqvist"},{"person":"tove","name":"Tove Tornqvist"}]`
+    expect review.json_at("added.0") == `{"person":"uncle","name":"Nils Tornqvist","may_be":[]}`
+    expect review.int_at("added.size") == 2
     expect review.int_at("merged.size") == 5 and review.json_at("merged.0.conflicts") == "[]"
     expect review.json_at("merged.1.conflicts")
       == `[{"field":"born","uploaded":"1851","shared":"1850-03-14","source":1}]`
@@ -362,6 +362,54 @@ test "not even a moderator can make someone their own ancestor" {
   })
 }
 
+test "a moderator breaks a loop by leaving out a link, and can put the link back" {
+  with_shared_tree(() => {
+    (ann, moderator) = (sign_up("ann"), log_in("mod"))
+    id = submit_loop(ann)
+    path = "/reviews/{id}/omitted-links"
+    body = `{"links":[{"person":"gustav","relation":"parent","relative":"ada"}]}`
+    expect moderator.put(path, body.replace("parent", "child")).text_at("field")
+      == "links[0].relative"
+    expect ann.put(path, body).status() == 403
+
+    expect moderator.put(path, body).status() == 200
+    expect ann.get("/uploads/{id}/preview").text_at("omitted_links.0.relative") == "ada"
+    without_link = approval(moderator, id)
+    expect moderator.put(path, `{"links":[]}`).status() == 200
+    expect moderator.post("/reviews/{id}/commit", without_link).text_at("error") == "stale_review"
+    expect commit(moderator, id).text_at("error") == "own_ancestor"
+
+    _ = moderator.put(path, body)
+    expect commit(moderator, id).status() == 200
+    expect ann.get("/people/1").json_at("parents") == "[]"
+    expect ann.get("/people/6").json_at("children") == "[]"
+  })
+}
+
+test "a moderator rejects a match, and sends the upload back with a note" {
+  with_shared_tree(() => {
+    (ann, moderator) = (sign_up("ann"), log_in("mod"))
+    id = submit_cousins_tree(ann)
+    expect moderator.post("/reviews/{id}/rejections", pair("aunt", 4)).int_at("confirmed") == 4
+    expect moderator.post("/reviews/{id}/return", `{"note":"Two sisters?"}`).status() == 200
+    expect moderator.get("/reviews/{id}").status() == 404
+
+    returned = ann.get("/uploads/{id}")
+    expect returned.text_at("stage") == "matching" and returned.text_at("note") == "Two sisters?"
+    expect ann.get("/uploads/{id}/suggestions").int_at("total") == 0
+    expect confirm(ann, id, "aunt", 4).text_at("error") == "was_rejected"
+  })
+}
+
+test "a review points out someone whom another graft has added in the meantime" {
+  with_shared_tree(() => {
+    (ann, bo, moderator) = (sign_up("ann"), sign_up("bo"), log_in("mod"))
+    (first, second) = (submit_cousins_tree(ann), submit_cousins_tree(bo))
+    expect commit(moderator, first).int_at("ids.uncle") == 7
+    expect moderator.get("/reviews/{second}").json_at("added.0.may_be") == "[7]"
+  })
+}
+
 // This runs many times, with a crash, a power loss, a full disk or a failed sync at each write.
 test "whatever fails, a graft is all there or not at all, and a retry doesn't repeat it" {
   with_shared_tree(() => {
@@ -393,7 +441,7 @@ fn with_shared_tree(scenario: fn()) {
 fn set_up_customer(name: Str) -> Customer {
   (owner, spare) = (sign_up(name), log_in(name))
   moderator = log_in("mod")
-  people = `[{"key":"a","given":"NAME","parents":["b","c"]},{"key":"b","surname":"Thornquist NAME","partners":["c"]},{"key":"c","surname":"Thornquist NAME","sex":"female"}]`
+  people = `[{"key":"a","given":"NAME","parents":["b","c"]},{"key":"b","surname":"Thornquist NAME","partners":["c"]},{"key":"c","given":"Karla","surname":"Thornquist NAME","sex":"female"}]`
   ids = [0, 1].map(_ => {
     send_upload(owner, "Papers of {name}", people.replace("NAME", name)).text_at("id")
   })
@@ -401,7 +449,8 @@ fn set_up_customer(name: Str) -> Customer {
   for id in ids {
     _ = confirm(owner, id, "a", 6)
     _ = reject(owner, id, "b", 5)
-    _ = owner.get("/uploads/{id}/suggestions?person=b")
+    expect owner.get("/uploads/{id}/suggestions?person=b").contains(name)
+    expect owner.get("/uploads/{id}/ruled-out?person=c").contains(name)
   }
 
   submit(owner, ids[1])

@@ -60,8 +60,7 @@ fn show_ruled_out(caller: SignedIn<Text>, request: Request, id: Str, wanted: Wan
 
 fn show_preview(caller: SignedIn<Text>, request: Request, id: Str) -> Response {
   database.read(request, state => {
-    graft = pending_graft(state, caller, id)
-    http.json_of(200, preview.preview_graft(state.tree, graft.plan(state.tree)))
+    http.json_of(200, preview.preview_graft(state.tree, pending_graft(state, caller, id)))
   })
 }
 

@@ -40,7 +40,7 @@ fn misfit(edit overlay: Overlay, giver: PersonId, side: Side, receiver: PersonId
       }
 
       parents = match relation {
-        :parent => known.kin.parents + [relative]
+        :parent => copy known.kin.parents + [relative]
         :child => overlay.profile(side, relative).kin.parents + [receiver]
         :partner => continue
       }

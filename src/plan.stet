@@ -1,13 +1,19 @@
 // Where each person of an upload goes in the shared tree, given the matches so far.
 import ./family { Family, Listing }
-import ./kin { Kin }
+import ./kin { Kin, Link, Relation }
 import ./matches { Matches }
 import ./tree { Additions, PersonId, Tree }
 
 // `ids` has each person's id in the shared tree, by their position in the upload.
 pub data Plan { ids: List<PersonId>, additions: Additions }
 
-pub fn plan_graft(family: Family, matches: Matches, tree: Tree) -> Plan {
+// An `omitted` link is left out of both its people, whichever end it's given from.
+pub fn plan_graft(
+  family: Family,
+  matches: Matches,
+  tree: Tree,
+  omitted: Set<Link> = Set(),
+) -> Plan {
   claim result.ids.size == family.people.size
 
   // People whom the upload lists separately stay separate.
@@ -34,7 +40,10 @@ pub fn plan_graft(family: Family, matches: Matches, tree: Tree) -> Plan {
       additions.get(ids[done])?.facts == family.people[done].facts
     }
 
-    additions[ids[position]] = Listing { ..listing, kin: renumbered(listing.kin, ids) }
+    additions[ids[position]] = Listing {
+      ..listing,
+      kin: grafted_kin(position, listing.kin, omitted, ids),
+    }
   }
 
   Plan { ids, additions }
@@ -78,10 +87,16 @@ fn assign_ids(count: Size, matches: Matches, last_id: PersonId) -> List<PersonId
   ids
 }
 
-fn renumbered(kin: Kin, ids: [PersonId]) -> Kin {
-  Kin {
-    parents: kin.parents.map(position => ids[position]),
-    partners: kin.partners.map(position => ids[position]),
-    children: kin.children.map(position => ids[position]),
+fn grafted_kin(person: Size, listed: Kin, omitted: Set<Link>, ids: [PersonId]) -> Kin {
+  var kin = Kin {}
+  for relation in Relation.all {
+    for relative in listed.of(relation) {
+      link = Link { person, relation, relative }
+      if not omitted.has(link) and not omitted.has(link.reversed()) {
+        kin.of(relation).push(ids[relative])
+      }
+    }
   }
+
+  kin
 }

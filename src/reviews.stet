@@ -5,19 +5,24 @@ import json { Json }
 import server/http { Request, Response, Staff }
 import server/verbs { Verbs }
 import ./access { Graft }
-import ./family { Key }
+import ./family { Family, Key }
+import ./kin { Link }
+import ./matching
 import ./people { PageSize }
-import ./preview { Preview }
+import ./preview { NamedLink, Preview }
 import ./problems
-import ./state { database, Outcome, State }
+import ./state { database, Note, Outcome, State }
 import ./tree { PersonId, Source, SourceId }
 import ./uploads
 
 pub fn add_routes(edit router: http.Router<Text>) {
   router.read("GET /reviews", list)
   router.read("GET /reviews/:id/people", show_people)
-  router.with(http.Options { cpu: 5s }, group => {
+  router.write("POST /reviews/:id/rejections", reject)
+  router.write("POST /reviews/:id/return", send_back)
+  router.with(http.Options { max_body: 1 << 20, cpu: 5s }, group => {
     group.read("GET /reviews/:id", show)
+    group.write("PUT /reviews/:id/omitted-links", omit_links)
     group.write("POST /reviews/:id/commit", commit)
   })
 }
@@ -49,7 +54,7 @@ fn show(moderator: Staff<Text>, request: Request, id: Str) -> Response {
     review = Review {
       upload: uploads.summary(graft),
       version: version_of(state, graft),
-      preview: format.Flat(preview.preview_graft(state.tree, graft.plan(state.tree))),
+      preview: format.Flat(preview.preview_graft(state.tree, graft)),
     }
 
     http.json_of(200, review)
@@ -61,6 +66,52 @@ fn show_people(moderator: Staff<Text>, request: Request, id: Str) -> Response {
     request,
     state => uploads.people_reply(access.submitted_graft(state, moderator, id)),
   )
+}
+
+fn reject(moderator: Staff<Text>, request: Request, id: Str, pair: matching.Pair) -> Response {
+  database.write(request, moderator, (state, _) => {
+    var graft = access.submitted_graft(state, moderator, id)
+    matching.record_rejection(state, edit graft, pair)
+    graft.save(edit state)
+    http.json_of(200, uploads.summary(graft))
+  })
+}
+
+data Omissions is Json { links: List<NamedLink> }
+
+// This replaces the whole list, so it also puts links back.
+fn omit_links(moderator: Staff<Text>, request: Request, id: Str, omissions: Omissions) -> Response {
+  database.write(request, moderator, (state, _) => {
+    var graft = access.submitted_graft(state, moderator, id)
+    graft.progress.omitted = find_links(graft.upload.family, omissions.links)
+    graft.save(edit state)
+    http.json_of(200, uploads.summary(graft))
+  })
+}
+
+fn find_links(family: Family, named: [NamedLink]) -> Set<Link> {
+  var links = Set<Link>()
+  for at, NamedLink { person: key, relation, relative: relative_key } in named {
+    person = family.position_of(key, "links[{at}].person")
+    found = family.people[person].kin.of(relation)
+      .first_where(it => family.people[it].key == relative_key)
+    relative = error.check_field("links[{at}].relative", found, "isn't related like that")
+    links.add(Link { person, relation, relative })
+  }
+
+  links
+}
+
+data Return is Json { note: Note }
+
+fn send_back(moderator: Staff<Text>, request: Request, id: Str, reason: Return) -> Response {
+  database.write(request, moderator, (state, _) => {
+    var graft = access.submitted_graft(state, moderator, id)
+    graft.progress.stage = :matching
+    graft.progress.note = reason.note
+    graft.save(edit state)
+    http.json_of(200, uploads.summary(graft))
+  })
 }
 
 data Approval is Json { version: Text, accept_problems: Bool = false }

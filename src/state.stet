@@ -5,6 +5,7 @@ import server/saved_state { Tx }
 import server/store
 import ./facts { Label }
 import ./family { Family }
+import ./kin { Link }
 import ./matches { Matches }
 import ./tree { PersonId, SourceId, Tree }
 
@@ -26,8 +27,16 @@ pub type Stage = matching | submitted(Moment) | grafted(Outcome)
 // `ids` has each person's id in the shared tree, by their position in the upload.
 pub data Outcome { source: SourceId, ids: List<PersonId> }
 
+pub type Note = Text where 1 <= it.size <= 4_000
+
 // How far an upload has got. It's a row of its own, so that a decision doesn't rewrite the family.
-pub data Progress { stage: Stage = :matching, revision: Size = 0, matches: Matches = Matches() }
+pub data Progress {
+  stage: Stage = :matching,
+  revision: Size = 0,
+  matches: Matches = Matches(),
+  omitted: Set<Link> = Set(),  // The upload's links that a moderator has left out, by position.
+  note: Note? = none,          // Why a moderator sent it back.
+}
 
 fn Progress.may_become(self, later: Progress) -> Bool {
   @stage is not :grafted(_)

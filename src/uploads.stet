@@ -7,7 +7,7 @@ import server/verbs { Verbs }
 import ./access { Graft }
 import ./facts { Label }
 import ./family
-import ./state { database, Progress, Upload }
+import ./state { database, Note, Progress, Upload }
 import ./tree { SourceId }
 
 pub fn add_routes(edit router: http.Router<Text>) {
@@ -32,6 +32,7 @@ pub data Summary is Json {
   people: Int,
   confirmed: Int,
   rejected: Int,
+  note: Note?,
 }
 
 pub fn summary(graft: Graft) -> Summary {
@@ -49,6 +50,7 @@ pub fn summary(graft: Graft) -> Summary {
     people: graft.upload.family.people.size,
     confirmed: graft.progress.matches.confirmed.size,
     rejected: graft.progress.matches.rejected.size,
+    note: graft.progress.note,
   }
 }
 
@@ -108,6 +110,7 @@ fn submit(caller: SignedIn<Text>, request: Request, id: Str) -> Response {
     var graft = access.own_graft(state, access.writer_for(tx), id)
     check_is_matching(graft)
     graft.progress.stage = :submitted(tx.now)
+    graft.progress.note = none
     graft.save(edit state)
     http.json_of(200, summary(graft))
   })
