@@ -46,6 +46,9 @@ type Search {
 }
 
 pub fn suggest(family: Family, matches: Matches, tree: Tree, plan: Plan) -> Findings {
+  // A rejected match is never suggested again, nor even listed as ruled out.
+  claim none_rejected(result.suggested, matches) and none_rejected(result.ruled_out, matches)
+
   var rejected_for = Map<Position, List<PersonId>>()
   for (position, shared) in matches.rejected {
     rejected_for.get_or_insert(position, []).push(shared)
@@ -55,8 +58,14 @@ pub fn suggest(family: Family, matches: Matches, tree: Tree, plan: Plan) -> Find
   var suggested = List<Candidate>(), ruled_out = List<Candidate>()
   var frontier = matches.confirmed.map((position, id) => (position, id))
   for steps in 1..=most_steps {
+    invariant identical(search.matches, matches)
+    invariant none_rejected(suggested, matches) and none_rejected(ruled_out, matches)
+
     var next = List<(Position, PersonId)>()
     for position, leads in leads_from(family, matches, frontier) {
+      invariant identical(search.matches, matches)
+      invariant none_rejected(suggested, matches) and none_rejected(ruled_out, matches)
+
       found = search.sift(search.candidates(position, leads, steps))
       next.append(found.suggested.first_items(most_followed).map(it => (position, it.shared)))
       suggested.extend(found.suggested)
@@ -67,6 +76,12 @@ pub fn suggest(family: Family, matches: Matches, tree: Tree, plan: Plan) -> Find
   }
 
   Findings { suggested: best_of(suggested), ruled_out: best_of(ruled_out) }
+}
+
+spec fn none_rejected(candidates: [Candidate], matches: Matches) -> Bool {
+  every candidate in candidates {
+    not matches.rejected.has((candidate.position, candidate.shared))
+  }
 }
 
 // The ways to reach each unconfirmed person who is next to one of these pairs.
@@ -90,6 +105,8 @@ fn leads_from(
 
 // Those whom `leads` reach in the shared tree, and who are enough like this person, best first.
 fn Search.candidates(edit self, position: Position, leads: [Lead], steps: Int) -> List<Candidate> {
+  claim identical(@matches, old @matches) and none_rejected(result, @matches)
+
   own = Traits.of([@family.people[position].facts])
   var found = List<Candidate>(), tried = Set<PersonId>()
   for lead in leads {
@@ -111,6 +128,10 @@ fn Search.candidates(edit self, position: Position, leads: [Lead], steps: Int) -
 
 // Goes down one person's candidates until it has enough that nothing rules out.
 fn Search.sift(edit self, take candidates: List<Candidate>) -> Findings {
+  proved require none_rejected(candidates, @matches)
+  claim identical(@matches, old @matches)
+  claim none_rejected(result.suggested, @matches) and none_rejected(result.ruled_out, @matches)
+
   var suggested = List<Candidate>(), ruled_out = List<Candidate>()
   for candidate in take candidates {
     if suggested.size == most_kept { break }
@@ -176,6 +197,8 @@ fn Search.family_clues(edit self, position: Position, shared: PersonId) -> List<
 fn Candidate.rank(self) -> (Int, Int, Position, PersonId) { (-@score, @steps, @position, @shared) }
 
 fn best_of(take candidates: List<Candidate>) -> List<Candidate> {
+  claim every candidate in result { (old candidates).has(candidate) }
+
   var best = List<Candidate>(), counts = Map<Position, Int>()
   for candidate in take candidates.sorted_by(it => it.rank()) {
     counts.increment(candidate.position)
