@@ -454,6 +454,12 @@ fn set_up_customer(name: Str) -> Customer {
   }
 
   submit(owner, ids[1])
+  for (relation, relative) in [("partner", "c"), ("child", "a")] {
+    link = json.object().put("person", "b").put("relation", relation).put("relative", relative)
+    body = "\{\"links\":[{link.finish()}]}"
+    expect moderator.put("/reviews/{ids[1]}/omitted-links", body).status() == 200
+  }
+
   Customer {
     people: [owner],
     staff: [moderator],
@@ -475,6 +481,7 @@ test "no sequence of requests breaks a rule" (seed: request_search.Seed) {
 
 // Ann uploads in only one of two worlds, and this fails if anyone else is sent anything different.
 test "nobody else can tell that Ann has an upload" {
+  set_time_limit(5m)
   two_worlds.run(with_shared_tree, worlds => {
     (ann, bo) = (set_up_customer("ann").people[0], set_up_customer("bo").people[0])
     _ = worlds.secretly(

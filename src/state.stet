@@ -7,7 +7,7 @@ import ./facts { Label }
 import ./family { Family }
 import ./kin { Link }
 import ./matches { Matches }
-import ./tree { PersonId, SourceId, Tree }
+import ./tree { Person, PersonId, SourceId, Tree }
 
 pub const moderator_role = 1
 const max_uploads = 50
@@ -91,6 +91,16 @@ pub State is saved_state.Stored {
       is_tree_unchanged or tx.role >= moderator_role,
     )
 
+    only_grows = tree.sources.all_old_rows(before.tree.sources, _ => false)
+      and tree.people.all_changes(before.tree.people, (_, earlier, later) => {
+        later is some(person) and has_gained_one_record(earlier, person)
+      })
+
+    tx.guard_rule(
+      "the shared tree loses nothing, and a graft gives a person one record",
+      only_grows,
+    )
+
     only_own_uploads = uploads.all_changes(before.uploads, (_, earlier, later) => {
       match (earlier, later) {
         (none, some(stored)) | (some(stored), none) => stored.owner == tx.user_id
@@ -127,4 +137,9 @@ pub State is saved_state.Stored {
       message: "You have too many uploads. Delete one first.",
     )
   }
+}
+
+fn has_gained_one_record(earlier: Person?, later: Person) -> Bool {
+  was = earlier else return later.records.size == 1
+  later.records.size == was.records.size + 1 and later.records[..was.records.size] == was.records
 }

@@ -1,6 +1,7 @@
 // These tests break each rule in `State.rules` on purpose. The routes never do, so nothing else
 // would notice if a rule were weakened or removed.
-import ./invented { source }
+import ./invented { confirming, family_of, source, tree_of }
+import ./plan
 
 // Returns whether the rules let `user_id` make this edit, starting from a State in which Ann has
 // the upload "0".
@@ -62,6 +63,26 @@ fn graft_nobody(edit state: State) {
 test "only a moderator changes the shared tree" {
   expect is_allowed("bo", state => graft_nobody(edit state), moderator_role)
   expect not is_allowed("ann", state => graft_nobody(edit state))
+}
+
+// Returns whether the rules let a moderator put one tree in the place of another.
+fn may_replace(from: Tree, to: Tree) -> Bool {
+  var tx = saved_state.fake_tx("mod", Moment.epoch(), moderator_role)
+  saved_state.run_rules(State { tree: copy from }, State { tree: copy to }, edit tx)
+  tx.broken_rule is none
+}
+
+fn grafted_again(take tree: Tree) -> Tree {
+  _ = tree.graft(source, plan.plan_graft(family_of("ada"), confirming([(0, 1)]), tree).additions)
+  tree
+}
+
+test "the shared tree loses nothing, and a graft gives a person one record" {
+  tree = tree_of("ada | Ada")
+  expect may_replace(tree, grafted_again(copy tree))
+  expect not may_replace(tree, grafted_again(grafted_again(copy tree)))
+  expect not may_replace(tree, grafted_again(tree_of("ada | Ida")))
+  expect not may_replace(tree, Tree())
 }
 
 test "a member has at most 50 uploads" {

@@ -72,7 +72,13 @@ spec fn Tree.is_loop(self, line: [PersonId]) -> Bool {
     and every i in 1..line.size { @has_parent(line[i - 1], line[i]) }
 }
 
-pub proof fn new_tree_has_no_loop(line: [PersonId]) { claim not Tree().is_loop(line) }
+spec fn Tree.has_no_later_id(self) -> Bool {
+  every id: PersonId { id <= @last_id or @people.row(id) is none }
+}
+
+pub proof fn new_tree_is_sound(line: [PersonId]) {
+  claim not Tree().is_loop(line) and Tree().has_no_later_id()
+}
 
 // Adds a record to each person in `additions`, and returns the id of their source.
 pub fn Tree.graft(edit self, take source: Source, additions: Additions) -> SourceId {
@@ -92,11 +98,15 @@ pub fn Tree.graft(edit self, take source: Source, additions: Additions) -> Sourc
 
   claim if fails { identical(self, old self) }
 
+  // An id above `last_id` is nobody's, so a new person is never merged by accident.
+  claim if (old self).has_no_later_id() { @has_no_later_id() }
+
   if @loop_with(additions) is some(line) { fail OwnAncestor { line } }
 
   source_id = @sources.size() + 1
   @sources.insert(source_id, source)
   for id, listing in additions {
+    invariant if (old self).has_no_later_id() { @has_no_later_id() }
     invariant every other: PersonId {
       if _rest.has(other) {
         @records(other) == (old self).records(other)
