@@ -1,4 +1,4 @@
-// Tries the built server over real sockets and files.
+// Grafts the largest uploads with the built server, over real sockets and files.
 //
 // It runs in an empty folder, with the program's path in PROGRAM, a free port in PORT, and its
 // address in URL.
@@ -9,27 +9,116 @@ import unix
 import web
 
 data Login is Json { name: Text, password: Text }
-data Joined is Json { token: Text }
-data Summary is Json { id: Text, people: Int }
+data Session is Json { token: Text }
+
+data Entry is Json {
+  key: Text,
+  given: Text = "John",
+  surname: Text = "Smith",
+  born: Text = "about 1850",
+  birth_place: Text = "Lindmere",
+  citation: Text = "x".repeat(200),
+  parents: List<Text>,
+}
+
+data Upload is Json { title: Text, people: List<Entry> }
+data Summary is Json { id: Text }
+data Pair is Json { person: Text, shared: Int }
+data Page is Json { total: Int }
+data Problem is Json { kind: Text }
+data Review is Json { version: Text, problems: List<Problem> }
+data Approval is Json { version: Text, accept_problems: Bool }
+data Committed is Json { ids: Map<Text, Int> }
+data Citation is Json { title: Text }
+data Person is Json { sources: List<Citation> }
+
+const login = Login { name: "mod", password: "a long password" }
+const most_people = 5_000
 
 // Starts the server, and waits until it says that it's ready.
 fn start() -> exec.Child {
   program = settings.program("PROGRAM") else panic("PROGRAM isn't set")
-  options = exec.Start { output: :pipe, error: :inherit, overrides: exec.any_environment() }
+  options = exec.Start {
+    output: :pipe,
+    error: :inherit,
+    overrides: exec.any_environment(),
+    env: [
+      exec.Variable { name: "MODERATOR_NAME", value: login.name },
+      exec.Variable { name: "MODERATOR_PASSWORD", value: login.password },
+    ],
+  }
+
   :started(server) = exec.start(program, options) else panic("the server didn't start")
   if Exec.stream(server, :output)?.next() is none { panic("the server didn't start") }
   server
 }
 
+fn upload(api: web.Client, title: Str, people: [Entry]) -> Text {
+  api.post_json<Summary>("/uploads", json.encode(Upload { title, people })).id
+}
+
+fn confirm(api: web.Client, id: Str, person: Str, shared: Int) {
+  _ = api.post_json<Summary>("/uploads/{id}/confirmations", json.encode(Pair { person, shared }))
+}
+
+fn review(api: web.Client, id: Str) -> Review {
+  _ = api.post_json<Summary>("/uploads/{id}/submission", "\{}")
+  api.get_json<Review>("/reviews/{id}")
+}
+
+fn graft(api: web.Client, id: Str) -> Map<Text, Int> {
+  approval = Approval { version: review(api, id).version, accept_problems: true }
+  api.post_json<Committed>("/reviews/{id}/commit", json.encode(approval)).ids
+}
+
+// Couples with 100 children each, who all look alike, so that there are half a million pairs to
+// weigh. Returns the id of someone who was merged.
+fn graft_large_families(api: web.Client) -> Int {
+  people = List.filled_by(most_people, i => {
+    father = i / 102 * 102
+    Entry { key: "{i}", parents: if i - father < 2 { [] } else { ["{father}", "{father + 1}"] } }
+  })
+
+  ids = graft(api, upload(api, "First", people))
+  id = upload(api, "Second", people)
+  for father in 0..most_people by 102 { confirm(api, id, "{father}", ids["{father}"]) }
+
+  // Each of the 4,900 children has five suggestions, and each of their 49 mothers has one.
+  total = api.get_json<Page>("/uploads/{id}/suggestions").total
+  if total != 4_900 * 5 + 49 { panic("the wrong number of suggestions") }
+  if graft(api, id)["0"] != ids["0"] { panic("a confirmed person wasn't merged") }
+  ids["0"]
+}
+
+// One line of 5,000 generations, and then an upload that ties its two ends together.
+fn find_longest_loop(api: web.Client) {
+  line = List.filled_by(most_people, i => {
+    Entry { key: "{i}", parents: if i == 0 { [] } else { ["{i - 1}"] } }
+  })
+
+  ids = graft(api, upload(api, "Line", line))
+  ends = [Entry { key: "youngest", parents: [] }, Entry { key: "oldest", parents: ["youngest"] }]
+  id = upload(api, "Ends", ends)
+  confirm(api, id, "oldest", ids["0"])
+  confirm(api, id, "youngest", ids["{most_people - 1}"])
+  if not review(api, id).problems.has(Problem { kind: "own_ancestor" }) {
+    panic("the loop wasn't found")
+  }
+}
+
 fn main() {
   url = settings.url("URL") else panic("URL isn't set")
-  var api = web.Client { site: web.site(url) }
-  server = start()
-  login = Login { name: "ann", password: "a long password" }
-  token = api.post_json<Joined>("/join", json.encode(login)).token
+  var api = web.Client { site: web.site(url), timeout: 60s }, server = start()
+  token = api.post_json<Session>("/login", json.encode(login)).token
   api.auth = web.bearer_from_secret(copy token, url)
-  upload = api.post_json<Summary>("/uploads", `{"title":"Bible","people":[{"key":"ada"}]}`)
-  if upload.people != 1 { panic("the upload wasn't read") }
+  merged = graft_large_families(api)
+  find_longest_loop(api)
+
+  // The grafts are really on the disk.
+  _ = exec.stop(server, :kill, 0s)
+  server = start()
+  titles = api.get_json<Person>("/people/{merged}").sources.map(source => source.title)
+  if titles != ["First", "Second"] { panic("a graft is lost") }
 
   // On Windows, :term is a kill.
   stopped = exec.stop(server, :term, 10s)
