@@ -26,3 +26,11 @@ pub data Link { person: Size, relation: Relation, relative: Size }
 pub fn Link.reversed(self) -> Link {
   Link { person: @relative, relation: @relation.inverse(), relative: @person }
 }
+
+// Whether having `relative` as this `relation` would make one of two partners the other's parent.
+pub fn Kin.mixes_partner_and_parent(self, relation: Relation, relative: Size) -> Bool {
+  match relation {
+    :partner => @parents.has(relative) or @children.has(relative)
+    :parent | :child => @partners.has(relative)
+  }
+}

@@ -31,6 +31,7 @@ pub type Impossibility =
   | parent_too_old
   | parent_already_dead
   | never_alive_together
+  | partner_is_parent
 
 // In days. A least age is rounded down, and a greatest one up.
 const youngest_parent = 10 * 365

@@ -35,6 +35,10 @@ fn misfit(edit overlay: Overlay, giver: PersonId, side: Side, receiver: PersonId
   for relation in Relation.all {
     for relative in given.kin.of(relation) {
       if not overlay.is_confirmed(relative) or known.kin.of(relation).has(relative) { continue }
+      if known.kin.mixes_partner_and_parent(relation, relative) {
+        return :impossible(:partner_is_parent, relative)
+      }
+
       if known.life.impossibility(relation, overlay.profile(:both, relative).life) is some(kind) {
         return :impossible(kind, relative)
       }

@@ -61,3 +61,9 @@ test "confirming a man rules out matching his father with his grandson" {
   expect objection(grandson, father, []) == "none"
   expect objection(grandson, father, [(1, 1)]) == "own_ancestor"
 }
+
+test "confirming a man rules out matching his wife with his daughter" {
+  (daughter, wife) = ("ann | | | | | | man\nman", "ann | | | | | | | man\nman")
+  expect objection(daughter, wife, []) == "none"
+  expect objection(daughter, wife, [(1, 1)]) == "partner_is_parent"
+}

@@ -74,5 +74,9 @@ fn impossibility(
 ) -> Impossibility? {
   person = overlay.profile(side, id)
   if not person.kin.of(relation).has(relative) { return none }
+  if relation is :partner and person.kin.mixes_partner_and_parent(relation, relative) {
+    return :partner_is_parent
+  }
+
   person.life.impossibility(relation, overlay.profile(side, relative).life)
 }

@@ -37,6 +37,12 @@ test "matching a grandson to his grandfather's father makes a loop" {
   expect problems_of(shared, uploaded, [(0, 1), (1, 2)]) == ["own_ancestor [1, 2, 1]"]
 }
 
+test "matching a wife with a daughter of the same name makes partners of a parent and child" {
+  shared = "man\ndaughter | | | | | | man"
+  uploaded = "man\nwife | | | | | | | man"
+  expect problems_of(shared, uploaded, [(0, 1), (1, 2)]) == ["partner_is_parent [1, 2]"]
+}
+
 test "a new fact can contradict relatives whom only the shared tree has" {
   shared = """
     child  | | |   | 1850 |      | parent father
