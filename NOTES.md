@@ -17,3 +17,27 @@
 5. A graft never erases or overwrites a fact, and every fact keeps its source.
 6. Only a moderator changes the shared tree, and only by the graft that they reviewed.
 7. Nobody else sees or changes my upload, apart from moderators while it's submitted.
+
+## Other rules
+- "About" widens a year by 5 years each way, a month by 6 months and a day by one month. "Before" and
+  "after" leave out the date that they name. Years have four digits, and dates are Gregorian.
+- Names and places conflict only if they aren't spellings of each other. A married name therefore
+  shows as a conflict, though it counts little against a match.
+- Parents are birth parents, so three parents, two mothers or two fathers are a problem.
+- So are a parent under 10, a mother over 70, any other parent over 100, a birth after the mother's
+  death or over a year after another parent's, partners who were never alive together or are parent
+  and child, and a death before birth. A missing date is taken to be within 125 years of the other.
+- Where a person's sources agree on a date, it's narrowed to what they share. Where they conflict,
+  any day from the earliest to the latest is allowed.
+- A problem that the shared tree already has isn't raised again. A review shows one loop at a time.
+- Suggestions reach three steps from a confirmed person, with five at most for each person. They need
+  a score of 20, by the table in src/evidence.stet.
+- A suggestion is ruled out by a loop of up to six generations. Longer ones show in the preview.
+- A ruled-out match can still be confirmed by hand, unless someone else in the upload has that match.
+- Whoever isn't confirmed is added as a new person. The review lists who they `may_be`.
+- A moderator's rejections and omitted links stay when an upload goes back to its member.
+- Every member can read the whole shared tree. Nothing is ever removed from it or merged within it,
+  even when an upload or its member's account is deleted.
+- A member has at most 50 uploads, each of up to 8 MiB, 5,000 people and 25,000 rejections. In an
+  upload, a person has at most 4 parents, 50 partners and 100 children. A key has up to 64 bytes, and
+  a name, place, title or citation up to 200.
