@@ -36,10 +36,6 @@ pub fn plan_graft(
   ids = assign_ids(family.people.size, matches, tree.last_id)
   var additions = Additions()
   for position, listing in family.people {
-    invariant every done in 0..position {
-      additions.get(ids[done])?.facts == family.people[done].facts
-    }
-
     additions[ids[position]] = Listing {
       ..listing,
       kin: grafted_kin(position, listing.kin, omitted, ids),

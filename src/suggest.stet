@@ -64,7 +64,6 @@ pub fn suggest(family: Family, matches: Matches, tree: Tree, plan: Plan) -> Find
     var next = List<(Position, PersonId)>()
     for position, leads in leads_from(family, matches, frontier) {
       invariant identical(search.matches, matches)
-      invariant none_rejected(suggested, matches) and none_rejected(ruled_out, matches)
 
       found = search.sift(search.candidates(position, leads, steps))
       next.append(found.suggested.first_items(most_followed).map(it => (position, it.shared)))

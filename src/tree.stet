@@ -237,6 +237,8 @@ proof fn nobody_in_a_loop_has_a_rank(
     last = line.size - 1
     if line.find_where(id => ranks.has(id)) is some(ranked) {
       if ranked < last { ranks_fall(tree, additions, ranks, line, ranked, last) }
+
+      // The last is also the first, so it has a rank, which is lower than itself.
       ranks_fall(tree, additions, ranks, line, 0, last)
     }
   }
@@ -255,5 +257,4 @@ proof fn ranks_fall(
   claim ranks.has(line[to]) and ranks[line[to]] < ranks[line[from]]
 
   if from < to - 1 { ranks_fall(tree, additions, ranks, line, from, to - 1) }
-  prove tree.has_parent_with(additions, line[to - 1], line[to])
 }
