@@ -96,6 +96,8 @@ pub fn Tree.graft(edit self, take source: Source, additions: Additions) -> Sourc
     @sources.row(result) == old source and (old @sources).row(result) is none
   }
 
+  // It's refused only for a line of parents that would really be a loop.
+  claim if fails OwnAncestor { line } { (old self).is_loop_with(additions, line) }
   claim if fails { identical(self, old self) }
 
   // An id above `last_id` is nobody's, so a new person is never merged by accident.
@@ -140,6 +142,8 @@ spec fn Tree.has_gained(
 // Returns a line of parents that would make someone their own ancestor after this graft, if there
 // is one. It only visits the ancestors of the graft's people, each of them once.
 pub fn Tree.loop_with(self, additions: Additions) -> List<PersonId>? {
+  claim never panics
+  claim if result is some(line) { @is_loop_with(additions, line) }
   claim if result is none {
     every line: [PersonId] {
       if @is_loop_with(additions, line) {
@@ -153,12 +157,17 @@ pub fn Tree.loop_with(self, additions: Additions) -> List<PersonId>? {
   for start, _ in additions {
     invariant @is_ranking(additions, ranks)
     invariant every id, _ in additions { _rest.has(id) or ranks.has(id) }
+    invariant every id in started { ranks.has(id) }
 
     var line: List<PersonId> = [start]
     spec earlier = ranks
     while not ranks.has(start) {
       invariant @is_ranking(additions, ranks)
       invariant every id, _ in earlier { ranks.has(id) }
+      invariant every i in 1..line.size { @has_parent_with(additions, line[i - 1], line[i]) }
+      invariant ranks.has(start) or line.first() == start
+      invariant every id in started { ranks.has(id) or (line.has(id) and not ranks.has(start)) }
+      invariant every i in 1..line.size { line[i] != start and started.has(start) }
 
       child = line.last() else panic("the start is on the line until it has a rank")
       started.add(child)
