@@ -14,23 +14,15 @@ pub fn plan_graft(
   tree: Tree,
   omitted: Set<Link> = Set(),
 ) -> Plan {
-  claim result.ids.size == family.people.size
+  claim are_places(result.ids, family, matches, tree.last_id)
 
-  // People whom the upload lists separately stay separate.
-  claim are_distinct(result.ids)
+  // The graft has the upload's people, and nobody else.
+  claim every id, _ in result.additions { result.ids.has(id) }
 
-  // Only a confirmed person is merged, and only with their match.
+  // Each has the key, the facts and the links that the upload gives them.
   claim every position, id in result.ids {
-    if matches.confirmed.get(position) is some(confirmed) {
-      id == confirmed
-    } else {
-      id > tree.last_id
-    }
-  }
-
-  // Everybody's facts are grafted.
-  claim every position, id in result.ids {
-    result.additions.get(id)?.facts == family.people[position].facts
+    result.additions.get(id) is some(grafted)
+      and is_copy(grafted, family, position, omitted, result.ids)
   }
 
   ids = assign_ids(family.people.size, matches, tree.last_id)
@@ -43,6 +35,66 @@ pub fn plan_graft(
   }
 
   Plan { ids, additions }
+}
+
+// People whom the upload lists separately stay separate. Only a confirmed person is merged, and
+// only with their match.
+pub spec fn are_places(
+  ids: [PersonId],
+  family: Family,
+  matches: Matches,
+  last_id: PersonId,
+) -> Bool {
+  ids.size == family.people.size and are_distinct(ids) and every position, id in ids {
+    if matches.confirmed.get(position) is some(confirmed) { id == confirmed } else { id > last_id }
+  }
+}
+
+// Whether `grafted` says just what the upload does of the person at `position`.
+pub spec fn is_copy(
+  grafted: Listing,
+  family: Family,
+  position: Size,
+  omitted: Set<Link>,
+  ids: [PersonId],
+) -> Bool {
+  family.people.get(position) is some(listed)
+    and grafted.key == listed.key
+    and grafted.facts == listed.facts
+    and has_same_links(grafted.kin, position, listed.kin, omitted, ids)
+}
+
+spec fn has_same_links(
+  grafted: Kin,
+  person: Size,
+  listed: Kin,
+  omitted: Set<Link>,
+  ids: [PersonId],
+) -> Bool {
+  are_same_relatives(grafted.parents, person, :parent, :child, listed.parents, omitted, ids)
+    and are_same_relatives(
+      grafted.partners, person, :partner, :partner, listed.partners, omitted, ids,
+    )
+    and are_same_relatives(grafted.children, person, :child, :parent, listed.children, omitted, ids)
+}
+
+// No link is invented, and none is dropped unless it's omitted from one of its ends.
+spec fn are_same_relatives(
+  grafted: [PersonId],
+  person: Size,
+  relation: Relation,
+  inverse: Relation,
+  listed: [Size],
+  omitted: Set<Link>,
+  ids: [PersonId],
+) -> Bool {
+  every id: PersonId {
+    grafted.has(id) == any relative in listed {
+      ids.get(relative) == id
+        and not omitted.has(Link { person, relation, relative })
+        and not omitted.has(Link { person: relative, relation: inverse, relative: person })
+    }
+  }
 }
 
 spec fn are_distinct(ids: [PersonId]) -> Bool {
@@ -84,15 +136,39 @@ fn assign_ids(count: Size, matches: Matches, last_id: PersonId) -> List<PersonId
 }
 
 fn grafted_kin(person: Size, listed: Kin, omitted: Set<Link>, ids: [PersonId]) -> Kin {
-  var kin = Kin {}
-  for relation in Relation.all {
-    for relative in listed.of(relation) {
-      link = Link { person, relation, relative }
-      if not omitted.has(link) and not omitted.has(link.reversed()) {
-        kin.of(relation).push(ids[relative])
-      }
-    }
+  claim has_same_links(result, person, listed, omitted, ids)
+
+  Kin {
+    parents: grafted_relatives(person, :parent, listed.parents, omitted, ids),
+    partners: grafted_relatives(person, :partner, listed.partners, omitted, ids),
+    children: grafted_relatives(person, :child, listed.children, omitted, ids),
+  }
+}
+
+fn grafted_relatives(
+  person: Size,
+  relation: Relation,
+  listed: [Size],
+  omitted: Set<Link>,
+  ids: [PersonId],
+) -> List<PersonId> {
+  claim are_same_relatives(result, person, relation, relation.inverse(), listed, omitted, ids)
+
+  var grafted = List<PersonId>()
+  for at, relative in listed {
+    invariant are_same_relatives(
+      grafted,
+      person,
+      relation,
+      relation.inverse(),
+      listed[..at],
+      omitted,
+      ids,
+    )
+
+    link = Link { person, relation, relative }
+    if not omitted.has(link) and not omitted.has(link.reversed()) { grafted.push(ids[relative]) }
   }
 
-  kin
+  grafted
 }
