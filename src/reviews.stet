@@ -4,15 +4,15 @@ import format
 import json { Json }
 import server/http { Request, Response, Staff }
 import server/verbs { Verbs }
-import ./access { Graft }
+import ./access
+import ./commits { Approval, Refusal }
 import ./family { Family, Key }
 import ./kin { Link }
 import ./matching
 import ./people { PageSize }
 import ./preview { NamedLink, Preview }
-import ./problems
-import ./state { database, Note, Outcome, State }
-import ./tree { PersonId, Source, SourceId }
+import ./state { database, Note }
+import ./tree { PersonId, SourceId }
 import ./uploads
 
 pub fn add_routes(edit router: http.Router<Text>) {
@@ -41,11 +41,6 @@ fn list(moderator: Staff<Text>, request: Request, wanted: Wanted) -> Queue {
   })
 }
 
-// This changes whenever the upload's progress or the shared tree does.
-fn version_of(state: State, graft: Graft) -> Text {
-  "{graft.progress.revision}.{state.tree.sources.size()}"
-}
-
 data Review is Json { upload: uploads.Summary, version: Text, preview: format.Flat<Preview> }
 
 fn show(moderator: Staff<Text>, request: Request, id: Str) -> Response {
@@ -53,7 +48,7 @@ fn show(moderator: Staff<Text>, request: Request, id: Str) -> Response {
     graft = access.submitted_graft(state, moderator, id)
     review = Review {
       upload: uploads.summary(graft),
-      version: version_of(state, graft),
+      version: commits.version_of(state, graft),
       preview: format.Flat(preview.preview_graft(state.tree, graft)),
     }
 
@@ -114,38 +109,26 @@ fn send_back(moderator: Staff<Text>, request: Request, id: Str, reason: Return) 
   })
 }
 
-data Approval is Json { version: Text, accept_problems: Bool = false }
 data Committed is Json { source: SourceId, ids: Map<Key, PersonId> }
 
 fn commit(moderator: Staff<Text>, request: Request, id: Str, approval: Approval) -> Response {
   database.write(request, moderator, (state, tx) => {
-    var graft = access.submitted_graft(state, moderator, id)
-    if approval.version != version_of(state, graft) {
-      fail error.conflict("the upload or the tree has changed, so review it again", "stale_review")
+    graft = access.submitted_graft(state, moderator, id)
+    outcome = commits.commit(edit state, graft, approval, tx.user_id, tx.now) catch refusal {
+      fail explain(refusal)
     }
 
-    planned = graft.plan(state.tree)
-    found = problems.find_problems(state.tree, planned)
-    if found.any(problem => problem.kind is :own_ancestor) { fail own_ancestor() }
-    if not found.is_empty() and not approval.accept_problems {
-      fail error.conflict("resolve the review's problems, or accept them", "has_problems")
-    }
-
-    source = Source {
-      title: graft.upload.title,
-      contributor: graft.owner,
-      moderator: tx.user_id,
-      grafted_at: tx.now,
-    }
-
-    source_id = state.tree.graft(source, planned.additions) catch _ { fail own_ancestor() }
-    graft.progress.stage = :grafted(Outcome { source: source_id, ids: planned.ids })
-    graft.save(edit state)
-    ids = Map.of(planned.ids, person => (planned.additions[person].key, person))
-    http.json_of(200, Committed { source: source_id, ids })
+    var ids = Map<Key, PersonId>()
+    for position, listing in graft.upload.family.people { ids[listing.key] = outcome.ids[position] }
+    http.json_of(200, Committed { source: outcome.source, ids })
   })
 }
 
-fn own_ancestor() -> error.Error {
-  error.conflict("this would make someone their own ancestor", "own_ancestor")
+fn explain(refusal: Refusal) -> error.Error {
+  match refusal {
+    :stale_review =>
+      error.conflict("the upload or the tree has changed, so review it again", "stale_review")
+    :own_ancestor(_) => error.conflict("this would make someone their own ancestor", "own_ancestor")
+    :has_problems => error.conflict("resolve the review's problems, or accept them", "has_problems")
+  }
 }

@@ -7,6 +7,7 @@ import ./facts { Label }
 import ./family { Family }
 import ./kin { Link }
 import ./matches { Matches }
+import ./plan
 import ./tree { Person, PersonId, SourceId, Tree }
 
 pub const moderator_role = 1
@@ -42,6 +43,32 @@ fn Progress.may_become(self, later: Progress) -> Bool {
   @stage is not :grafted(_)
     and later.revision > @revision
     and later.matches.rejected.has_all(@matches.rejected)
+}
+
+// Whether `after` is the tree `before` with this upload grafted on, by these decisions.
+pub spec fn Progress.is_grafted(
+  self,
+  upload: Upload,
+  before: Tree,
+  after: Tree,
+  outcome: Outcome,
+) -> Bool {
+  (family, ids) = (upload.family, outcome.ids)
+
+  // Everyone in the upload has a place of their own, where they follow all the earlier records.
+  is_added = plan.are_places(ids, family, @matches, before.last_id) and every position, id in ids {
+    after.records(id).last() is some(record)
+      and after.records(id) == before.records(id) + [record]
+      and record.source == outcome.source
+      and plan.is_copy(record.listing, family, position, @omitted, ids)
+  }
+
+  is_rest_kept = every id: PersonId { ids.has(id) or after.records(id) == before.records(id) }
+  has_new_source = before.sources.row(outcome.source) is none
+    and after.sources.row(outcome.source)?.title == upload.title
+    and after.sources.differs_only_at(before.sources, outcome.source)
+
+  is_added and is_rest_kept and has_new_source
 }
 
 pub data ProgressIndexes { queue: store.Index<Moment> }

@@ -66,13 +66,13 @@ spec fn Tree.has_parent(self, child: PersonId, parent: PersonId) -> Bool {
   any record in @records(child) { record.listing.kin.parents.has(parent) }
 }
 
-spec fn Tree.is_loop(self, line: [PersonId]) -> Bool {
+pub spec fn Tree.is_loop(self, line: [PersonId]) -> Bool {
   line.size > 1
     and line[0] == line[line.size - 1]
     and every i in 1..line.size { @has_parent(line[i - 1], line[i]) }
 }
 
-spec fn Tree.has_no_later_id(self) -> Bool {
+pub spec fn Tree.has_no_later_id(self) -> Bool {
   every id: PersonId { id <= @last_id or @people.row(id) is none }
 }
 
@@ -93,7 +93,9 @@ pub fn Tree.graft(edit self, take source: Source, additions: Additions) -> Sourc
   }
 
   claim if succeeds {
-    @sources.row(result) == old source and (old @sources).row(result) is none
+    @sources.row(result) == old source
+      and (old @sources).row(result) is none
+      and @sources.differs_only_at(old @sources, result)
   }
 
   // It's refused only for a line of parents that would really be a loop.
@@ -216,7 +218,7 @@ spec fn Tree.has_parent_with(
     or (additions.get(child) is some(listing) and listing.kin.parents.has(parent))
 }
 
-spec fn Tree.is_loop_with(self, additions: Additions, line: [PersonId]) -> Bool {
+pub spec fn Tree.is_loop_with(self, additions: Additions, line: [PersonId]) -> Bool {
   line.size > 1
     and line[0] == line[line.size - 1]
     and every i in 1..line.size { @has_parent_with(additions, line[i - 1], line[i]) }

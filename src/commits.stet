@@ -1,0 +1,83 @@
+// Committing a review, which is the only thing that changes the shared tree.
+import json { Json }
+import ./access { Graft }
+import ./plan
+import ./problems
+import ./state { Outcome, State }
+import ./tree { PersonId, Source }
+
+// This changes whenever the upload's progress or the shared tree does.
+pub fn version_of(state: State, graft: Graft) -> Text {
+  "{graft.progress.revision}.{state.tree.sources.size()}"
+}
+
+pub data Approval is Json { version: Text, accept_problems: Bool = false }
+
+pub type Refusal = stale_review | own_ancestor(line: List<PersonId>) | has_problems
+
+pub fn commit(
+  edit state: State,
+  take graft: Graft,
+  approval: Approval,
+  moderator: Str,
+  now: Moment,
+) -> Outcome fails Refusal {
+  spec before = old state
+  spec given = old graft
+  spec planned_graft = given.plan(before.tree)
+  spec is_current = approval.version == version_of(before, given)
+
+  // It's the graft that was reviewed, and any problems that it has were accepted.
+  claim if succeeds {
+    is_current
+      and (approval.accept_problems
+        or problems.find_problems(before.tree, planned_graft).is_empty())
+  }
+
+  // The tree gains the upload, as a new source that names its member and its moderator.
+  claim if succeeds {
+    given.progress.is_grafted(given.upload, before.tree, state.tree, result)
+      and state.tree.sources.row(result.source) is some(source)
+      and source.moderator == moderator
+      and source.contributor == given.owner
+  }
+
+  // Nobody becomes their own ancestor.
+  claim every line: [PersonId] {
+    if state.tree.is_loop(line) { before.tree.is_loop(line) }
+  }
+
+  // A refusal has the cause that it names, and changes nothing.
+  claim if fails :stale_review { not is_current }
+  claim if fails :own_ancestor(line) { before.tree.is_loop_with(planned_graft.additions, line) }
+  claim if fails :has_problems {
+    not approval.accept_problems
+      and not problems.find_problems(before.tree, planned_graft).is_empty()
+  }
+
+  claim if fails { identical(state, before) }
+
+  if approval.version != version_of(state, graft) { fail Refusal.stale_review }
+
+  planned = graft.plan(state.tree)
+  if not approval.accept_problems and not problems.find_problems(state.tree, planned).is_empty() {
+    line = state.tree.loop_with(planned.additions) else fail Refusal.has_problems
+    fail Refusal.own_ancestor(line)
+  }
+
+  told_by = Source {
+    title: graft.upload.title,
+    contributor: graft.owner,
+    moderator,
+    grafted_at: now,
+  }
+
+  source_id = state.tree.graft(told_by, planned.additions) catch refusal {
+    fail Refusal.own_ancestor(refusal.line)
+  }
+
+  outcome = Outcome { source: source_id, ids: planned.ids }
+  graft.progress.stage = :grafted(outcome)
+  graft.save(edit state)
+  outcome
+}
