@@ -6,9 +6,18 @@ import ./problems
 import ./state { Outcome, State }
 import ./tree { PersonId, Source }
 
-// This changes whenever the upload's progress or the shared tree does.
+// Names what a review shows. `State.rules` has the two numbers go up whenever the upload's progress
+// or the shared tree changes.
 pub fn version_of(state: State, graft: Graft) -> Text {
-  "{graft.progress.revision}.{state.tree.sources.size()}"
+  "{graft.progress.revision}.{state.tree.sources.size()}.{graft.id}"
+}
+
+pub proof fn a_version_names_one_review(then: State, seen: Graft, now: State, graft: Graft) {
+  claim if version_of(then, seen) == version_of(now, graft) {
+    seen.id == graft.id
+      and seen.progress.revision == graft.progress.revision
+      and then.tree.sources.size() == now.tree.sources.size()
+  }
 }
 
 pub data Approval is Json { version: Text, accept_problems: Bool = false }

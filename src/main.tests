@@ -150,6 +150,17 @@ test "a review goes stale when the member takes the upload back" {
   })
 }
 
+test "the review of one upload doesn't commit another" {
+  with_server(() => {
+    (ann, moderator) = (sign_up("ann"), log_in("mod"))
+    (seen, unseen) = (upload(ann, "Bible", thornquists), upload(ann, "Gossip", "oskar | Oskar"))
+    for id in [seen, unseen] { submit(ann, id) }
+    body = approval(moderator, seen)
+    expect moderator.post("/reviews/{unseen}/commit", body).text_at("error") == "stale_review"
+    expect moderator.post("/reviews/{seen}/commit", body).status() == 200
+  })
+}
+
 test "of two grafts that are committed at once, the second has to be reviewed again" {
   with_server(() => {
     (ann, moderator) = (sign_up("ann"), log_in("mod"))
