@@ -113,6 +113,7 @@ pub State is saved_state.Stored {
 
     is_tree_unchanged = tree.people.all_changes(before.tree.people, (_, _, _) => false)
       and tree.sources.all_changes(before.tree.sources, (_, _, _) => false)
+      and tree.last_id == before.tree.last_id
     tx.guard_rule(
       "only a moderator changes the shared tree",
       is_tree_unchanged or tx.role >= moderator_role,
@@ -128,6 +129,35 @@ pub State is saved_state.Stored {
       only_grows,
     )
 
+    // A review's version counts the sources, so this also makes every open review stale.
+    next_source = before.tree.sources.size() + 1
+    is_nothing_grafted = progress.all_changes(before.progress, (_, _, later) => {
+      later is none or (later is some(stored) and progress_in(stored).stage is not :grafted(_))
+    })
+
+    only_by_graft = if is_nothing_grafted {
+      is_tree_unchanged
+    } else {
+      tree.sources.size() == next_source and tree.sources.has(next_source)
+    }
+
+    tx.guard_rule(
+      "the shared tree changes just when an upload is grafted, and gains one source",
+      only_by_graft,
+    )
+
+    as_submitted = progress.all_changes(before.progress, (_, earlier, later) => {
+      now = progress_in(later else return true)
+      :grafted(outcome) = now.stage else return true
+      was = progress_in(earlier else return false)
+      was.stage is :submitted(_)
+        and now.matches == was.matches
+        and now.omitted == was.omitted
+        and outcome.source == next_source
+    })
+
+    tx.guard_rule("an upload is grafted as it stood while it was submitted", as_submitted)
+
     only_own_uploads = uploads.all_changes(before.uploads, (_, earlier, later) => {
       match (earlier, later) {
         (none, some(stored)) | (some(stored), none) => stored.owner == tx.user_id
@@ -140,17 +170,21 @@ pub State is saved_state.Stored {
       only_own_uploads,
     )
 
+    // Otherwise, removing the progress and adding it again would undo its rejections.
+    are_paired = uploads.all_changes(before.uploads, (id, _, _) => after.is_paired(id))
+      and progress.all_changes(before.progress, (id, _, _) => after.is_paired(id))
+    tx.guard_rule("an upload and its progress come and go together", are_paired)
+
     in_turn = progress.all_old_rows(before.progress, stored => {
-      stage = stored.read(private_rows.read_as(stored.owner))?.stage
-      stored.owner == tx.user_id or (tx.role >= moderator_role and stage is some(:submitted(_)))
+      stored.owner == tx.user_id
+        or (tx.role >= moderator_role and progress_in(stored).stage is :submitted(_))
     })
 
     tx.guard_rule("others work on an upload only as moderators, while it's submitted", in_turn)
 
     only_forward = progress.all_changes(before.progress, (_, earlier, later) => {
       (some(was), some(now)) = (earlier, later) else return true
-      reader = private_rows.read_as(was.owner)
-      was.read(reader) is some(from) and now.read(reader) is some(to) and from.may_become(to)
+      was.owner == now.owner and progress_in(was).may_become(progress_in(now))
     })
 
     tx.guard_rule(
@@ -164,6 +198,15 @@ pub State is saved_state.Stored {
       message: "You have too many uploads. Delete one first.",
     )
   }
+}
+
+// Only the rules may call this.
+fn progress_in(stored: Private<Progress>) -> read Progress {
+  stored.read(private_rows.read_as(stored.owner)) else panic("an owner can read their row")
+}
+
+fn State.is_paired(self, id: Str) -> Bool {
+  @uploads.read(id, stored => stored.owner) == @progress.read(id, stored => stored.owner)
 }
 
 fn has_gained_one_record(earlier: Person?, later: Person) -> Bool {

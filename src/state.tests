@@ -1,17 +1,15 @@
 // These tests break each rule in `State.rules` on purpose. The routes never do, so nothing else
 // would notice if a rule were weakened or removed.
 import ./invented { confirming, family_of, source, tree_of }
+import ./kin { Link }
 import ./plan
 
-// Returns whether the rules let `user_id` make this edit, starting from a State in which Ann has
-// the upload "0".
-fn is_allowed(user_id: Str, make_edit: fn(edit State), role: Int = 0) -> Bool {
-  var before = State {}
-  put_upload(edit before, "ann", "0")
+// Returns the name of the first rule that `user_id` breaks by making this edit to `before`.
+fn rule_broken(before: State, user_id: Str, role: Int, make_edit: fn(edit State)) -> Text? {
   var after = copy before, tx = saved_state.fake_tx(user_id, Moment.epoch(), role)
   make_edit(edit after)
   saved_state.run_rules(before, after, edit tx)
-  tx.broken_rule is none
+  tx.broken_rule.map(rule => "{rule.text()}")
 }
 
 fn put_upload(edit state: State, owner: Str, id: Str, title: Label = "Bible") {
@@ -20,22 +18,40 @@ fn put_upload(edit state: State, owner: Str, id: Str, title: Label = "Bible") {
   if not state.progress.has(id) { state.progress.put(id, Private(owner, Progress {})) }
 }
 
+fn State.set_progress(edit self, take progress: Progress) {
+  @progress.put("0", Private("ann", progress))
+}
+
+// A State in which Ann has the upload "0".
+fn with_upload(take progress: Progress = Progress {}, take tree: Tree = Tree()) -> State {
+  var state = State { tree }
+  put_upload(edit state, "ann", "0")
+  state.set_progress(progress)
+  state
+}
+
+// Returns whether the rules let `user_id` make this edit while Ann is matching her upload.
+fn is_allowed(user_id: Str, make_edit: fn(edit State)) -> Bool {
+  rule_broken(with_upload(), user_id, 0, make_edit) is none
+}
+
 // Returns whether the rules let `user_id` take Ann's upload from one progress to another.
 fn may_progress(user_id: Str, role: Int, from: Progress, to: Progress) -> Bool {
-  var before = State {}
-  before.progress.put("0", Private("ann", from))
-  var after = copy before, tx = saved_state.fake_tx(user_id, Moment.epoch(), role)
-  after.progress.put("0", Private("ann", to))
-  saved_state.run_rules(before, after, edit tx)
-  tx.broken_rule is none
+  rule_broken(with_upload(from), user_id, role, state => state.set_progress(to)) is none
+}
+
+fn submitted() -> Progress { Progress { stage: :submitted(Moment.epoch()) } }
+
+fn grafted(source_id: SourceId) -> Progress {
+  Progress { stage: :grafted(Outcome { source: source_id, ids: [] }), revision: 1 }
 }
 
 test "others work on an upload only as moderators, while it's submitted" {
-  (submitted, edited) = (Progress { stage: :submitted(Moment.epoch()) }, Progress { revision: 1 })
+  edited = Progress { revision: 1 }
   expect may_progress("ann", 0, Progress {}, edited)
-  expect may_progress("bo", moderator_role, submitted, edited)
+  expect may_progress("bo", moderator_role, submitted(), edited)
   expect not may_progress("bo", moderator_role, Progress {}, edited)
-  expect not may_progress("bo", 0, submitted, edited)
+  expect not may_progress("bo", 0, submitted(), edited)
 }
 
 test "a graft and a rejection are final, and each edit is a new revision" {
@@ -44,32 +60,77 @@ test "a graft and a rejection are final, and each edit is a new revision" {
   expect may_progress("ann", 0, Progress {}, Progress { ..rejected, revision: 1 })
   expect not may_progress("ann", 0, Progress {}, rejected)
   expect not may_progress("ann", 0, rejected, Progress { revision: 1 })
-
-  grafted = Progress { stage: :grafted(Outcome { source: 1, ids: [] }) }
-  expect not may_progress("ann", 0, grafted, Progress { revision: 1 })
+  expect not may_progress("ann", 0, grafted(1), Progress { revision: 2 })
 }
 
 test "only its member adds or deletes an upload, and nobody edits it" {
-  expect is_allowed("ann", state => state.uploads.remove("0"))
-  expect not is_allowed("bo", state => state.uploads.remove("0"))
+  expect is_allowed("ann", state => state.remove_upload("0"))
   expect not is_allowed("bo", state => put_upload(edit state, "ann", "1"))
   expect not is_allowed("ann", state => put_upload(edit state, "ann", "0", "Letters"))
+  expect rule_broken(
+    with_upload(submitted()),
+    "bo",
+    each(0, moderator_role),
+    state => state.remove_upload("0"),
+  ) == "only its member adds or deletes an upload, and nobody edits it"
+}
+
+test "an upload and its progress come and go together" {
+  expect not is_allowed("ann", state => state.uploads.remove("0"))
+  expect not is_allowed("ann", state => state.progress.remove("0"))
+  expect not is_allowed("bo", state => state.progress.put("1", Private("ann", Progress {})))
+  expect not is_allowed("bo", state => {
+    state.progress.put("1", Private("ann", Progress {}))
+    put_upload(edit state, "bo", "1")
+  })
 }
 
 fn graft_nobody(edit state: State) {
   _ = state.tree.graft(source, Map()) catch _ { panic("nobody is in a loop") }
 }
 
-test "only a moderator changes the shared tree" {
-  expect is_allowed("bo", state => graft_nobody(edit state), moderator_role)
-  expect not is_allowed("ann", state => graft_nobody(edit state))
+// Returns the rule that's broken by a graft that takes Ann's upload from one progress to another.
+fn broken_by_graft(from: Progress, to: Progress, role: Int = moderator_role) -> Text? {
+  rule_broken(with_upload(from), "ann", role, state => {
+    graft_nobody(edit state)
+    state.set_progress(to)
+  })
 }
 
-// Returns whether the rules let a moderator put one tree in the place of another.
-fn may_replace(from: Tree, to: Tree) -> Bool {
-  var tx = saved_state.fake_tx("mod", Moment.epoch(), moderator_role)
-  saved_state.run_rules(State { tree: copy from }, State { tree: copy to }, edit tx)
-  tx.broken_rule is none
+test "only a moderator changes the shared tree" {
+  expect broken_by_graft(submitted(), grafted(1)) is none
+  expect broken_by_graft(submitted(), grafted(1), role: 0)
+    == "only a moderator changes the shared tree"
+}
+
+test "the shared tree changes just when an upload is grafted, and gains one source" {
+  (grafts, is_marked) = each((1, false), (0, true), (2, true))
+  broken = rule_broken(with_upload(submitted()), "mod", moderator_role, state => {
+    for _ in 0..grafts { graft_nobody(edit state) }
+    if is_marked { state.set_progress(grafted(1)) }
+  })
+
+  expect broken == "the shared tree changes just when an upload is grafted, and gains one source"
+}
+
+test "an upload is grafted as it stood while it was submitted" {
+  link = Link { person: 0, relation: :parent, relative: 1 }
+  (from, to) = each(
+    (Progress {}, grafted(1)),
+    (submitted(), grafted(2)),
+    (submitted(), Progress { ..grafted(1), matches: confirming([(0, 1)]) }),
+    (Progress { ..submitted(), omitted: Set.of([link]) }, grafted(1)),
+  )
+
+  expect broken_by_graft(from, to) == "an upload is grafted as it stood while it was submitted"
+}
+
+// Returns the rule that a moderator breaks by putting one tree in the place of another.
+fn broken_by_replacing(from: Tree, to: Tree) -> Text? {
+  rule_broken(with_upload(submitted(), copy from), "mod", moderator_role, state => {
+    state.tree = copy to
+    state.set_progress(grafted(2))
+  })
 }
 
 fn grafted_again(take tree: Tree) -> Tree {
@@ -79,10 +140,15 @@ fn grafted_again(take tree: Tree) -> Tree {
 
 test "the shared tree loses nothing, and a graft gives a person one record" {
   tree = tree_of("ada | Ada")
-  expect may_replace(tree, grafted_again(copy tree))
-  expect not may_replace(tree, grafted_again(grafted_again(copy tree)))
-  expect not may_replace(tree, grafted_again(tree_of("ada | Ida")))
-  expect not may_replace(tree, Tree())
+  expect broken_by_replacing(tree, grafted_again(copy tree)) is none
+  for other in [
+    grafted_again(grafted_again(copy tree)),
+    grafted_again(tree_of("ada | Ida")),
+    Tree(),
+  ] {
+    expect broken_by_replacing(tree, other)
+      == "the shared tree loses nothing, and a graft gives a person one record"
+  }
 }
 
 test "a member has at most 50 uploads" {
