@@ -27,6 +27,14 @@ pub fn writer_for(tx: Tx) -> Viewer {
 // An upload with its progress, as a handler works on it.
 pub data Graft { id: Text, owner: Text, upload: Upload, progress: Progress }
 
+// Whether this is what `state` has under its id.
+pub spec fn Graft.is_stored_in(self, state: State) -> Bool {
+  state.uploads.row(@id)?.owner == @owner
+    and state.progress.row(@id)?.owner == @owner
+    and identical(state.upload_of(@id), some(@upload))
+    and identical(state.progress_of(@id), some(@progress))
+}
+
 pub fn Graft.plan(self, tree: Tree) -> Plan {
   plan.plan_graft(@upload.family, @progress.matches, tree, @progress.omitted)
 }
@@ -39,6 +47,7 @@ pub fn Graft.save(edit self, edit state: State) {
 // Someone else's upload gets 404, as if it didn't exist.
 pub fn own_graft(state: State, viewer: Viewer, id: Str) -> Graft {
   claim if succeeds { state.uploads.row(id)?.owner == viewer.reader.owner }
+  claim if succeeds { result.id == id and result.is_stored_in(state) }
 
   read_graft(state, viewer.reader, id)
 }
@@ -46,6 +55,7 @@ pub fn own_graft(state: State, viewer: Viewer, id: Str) -> Graft {
 // So does one that isn't submitted, even for a moderator.
 pub fn submitted_graft(state: State, _moderator: http.Staff<Text>, id: Str) -> Graft {
   claim if succeeds { result.progress.stage is :submitted(_) }
+  claim if succeeds { result.id == id and result.is_stored_in(state) }
 
   owner = error.found(state.uploads.read(id, stored => stored.owner))
   graft = read_graft(state, private_rows.read_as(owner), id)

@@ -1,9 +1,8 @@
 // Committing a review, which is the only thing that changes the shared tree.
 import json { Json }
 import ./access { Graft }
-import ./plan
 import ./problems
-import ./state { Outcome, State }
+import ./state { Outcome, Progress, State }
 import ./tree { PersonId, Source }
 
 // Names what a review shows. `State.rules` has the two numbers go up whenever the upload's progress
@@ -47,14 +46,31 @@ pub fn commit(
   claim if succeeds {
     given.progress.is_grafted(given.upload, before.tree, state.tree, result)
       and state.tree.sources.row(result.source) is some(source)
+      and result.source == before.tree.sources.size() + 1 == state.tree.sources.size()
       and source.moderator == moderator
       and source.contributor == given.owner
+  }
+
+  // The upload is marked as grafted, and no other is touched.
+  claim if succeeds {
+    grafted = Progress {
+      ..given.progress,
+      stage: :grafted(result),
+      revision: given.progress.revision + 1,
+    }
+
+    identical(state.progress_of(given.id), some(grafted))
+      and state.progress.row(given.id)?.owner == given.owner
+      and state.progress.differs_only_at(before.progress, given.id)
+      and identical(state.uploads, before.uploads)
   }
 
   // Nobody becomes their own ancestor.
   claim every line: [PersonId] {
     if state.tree.is_loop(line) { before.tree.is_loop(line) }
   }
+
+  claim if before.tree.is_sound() { state.tree.is_sound() }
 
   // A refusal has the cause that it names, and changes nothing.
   claim if fails :stale_review { not is_current }

@@ -38,6 +38,15 @@ pub spec fn Family.has_distinct_keys(self) -> Bool {
   }
 }
 
+// A family that's ready to be stored. Family itself can't have this claim, which would be tested,
+// slowly, for every upload at each start.
+pub type Checked { pub readonly family: Frozen<Family> }
+  claim @family.has_distinct_keys()
+
+pub fn Checked.new(entries: [Entry]) -> Checked {
+  Checked { family: Frozen.of(from_entries(entries)) }
+}
+
 // Fails with a 400 that names the first field at fault.
 pub fn from_entries(entries: [Entry]) -> Family {
   claim if succeeds {

@@ -12,10 +12,12 @@ import server/private_rows
 import server/saved_state
 import ./access
 import ./accounts
+import ./commits
 import ./matching
 import ./people
 import ./reviews
 import ./state { database, moderator_role }
+import ./tree
 import ./uploads
 
 // A saved upload can only be read through src/access.stet, whose claims say for whom, and by the
@@ -26,6 +28,10 @@ claim never uses private_rows.read_as except [
   access.submitted_graft,
   state.State.rules,
 ]
+
+// Nothing gets into the shared tree without a moderator's approval, which only their route gives.
+claim never uses tree.Tree.graft except [commits.commit]
+claim never uses commits.commit except [reviews.commit]
 
 fn add_routes(edit router: http.Router<Text>) {
   accounts.add_routes(edit router)

@@ -471,6 +471,11 @@ fn set_up_customer(name: Str) -> Customer {
     expect moderator.put("/reviews/{ids[1]}/omitted-links", body).status() == 200
   }
 
+  // This one has no name in it, since everyone can read the shared tree.
+  grafted = upload(owner, "Nobody", "nobody")
+  submit(owner, grafted)
+  expect commit(moderator, grafted).status() == 200
+
   Customer {
     people: [owner],
     staff: [moderator],

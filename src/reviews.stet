@@ -113,6 +113,11 @@ data Committed is Json { source: SourceId, ids: Map<Key, PersonId> }
 
 fn commit(moderator: Staff<Text>, request: Request, id: Str, approval: Approval) -> Response {
   database.write(request, moderator, (state, tx) => {
+    // It commits the upload that the request names, by the approval that the request has.
+    claim before commits.commit(_, committed, given, _, _) {
+      committed.id == id and given == approval
+    }
+
     graft = access.submitted_graft(state, moderator, id)
     outcome = commits.commit(edit state, graft, approval, tx.user_id, tx.now) catch refusal {
       fail explain(refusal)

@@ -90,6 +90,17 @@ pub State is store.Tables
 
 pub const database = saved_state.Database<State>.new()
 
+// Claims read the private rows with these.
+pub spec fn State.upload_of(self, id: Text) -> Upload? {
+  stored = try @uploads.row(id)
+  stored.read(private_rows.read_as(stored.owner))
+}
+
+pub spec fn State.progress_of(self, id: Text) -> Progress? {
+  stored = try @progress.row(id)
+  stored.read(private_rows.read_as(stored.owner))
+}
+
 pub fn State.remove_upload(edit self, id: Str) {
   @uploads.remove(id)
   @progress.remove(id)
@@ -114,37 +125,36 @@ pub State is saved_state.Stored {
     is_tree_unchanged = tree.people.all_changes(before.tree.people, (_, _, _) => false)
       and tree.sources.all_changes(before.tree.sources, (_, _, _) => false)
       and tree.last_id == before.tree.last_id
-    tx.guard_rule(
-      "only a moderator changes the shared tree",
-      is_tree_unchanged or tx.role >= moderator_role,
-    )
+    by_moderator = is_tree_unchanged or tx.role >= moderator_role
+    kept_by_moderator = tx.keeps_rule("only a moderator changes the shared tree", by_moderator)
+    proved require kept_by_moderator
 
     only_grows = tree.sources.all_old_rows(before.tree.sources, _ => false)
       and tree.people.all_changes(before.tree.people, (_, earlier, later) => {
         later is some(person) and has_gained_one_record(earlier, person)
       })
 
-    tx.guard_rule(
+    kept_only_grows = tx.keeps_rule(
       "the shared tree loses nothing, and a graft gives a person one record",
       only_grows,
     )
+    proved require kept_only_grows
 
     // A review's version counts the sources, so this also makes every open review stale.
     next_source = before.tree.sources.size() + 1
     is_nothing_grafted = progress.all_changes(before.progress, (_, _, later) => {
-      later is none or (later is some(stored) and progress_in(stored).stage is not :grafted(_))
+      progress_in(later else return true).stage is not :grafted(_)
     })
 
-    only_by_graft = if is_nothing_grafted {
-      is_tree_unchanged
-    } else {
-      tree.sources.size() == next_source and tree.sources.has(next_source)
-    }
+    grafts = progress.total_change(before.progress, stored => graft_count(stored))
+    only_by_graft = (is_nothing_grafted and is_tree_unchanged)
+      or (grafts == 1 and tree.sources.size() == next_source)
 
-    tx.guard_rule(
+    kept_only_by_graft = tx.keeps_rule(
       "the shared tree changes just when an upload is grafted, and gains one source",
       only_by_graft,
     )
+    proved require kept_only_by_graft
 
     as_submitted = progress.all_changes(before.progress, (_, earlier, later) => {
       now = progress_in(later else return true)
@@ -156,7 +166,9 @@ pub State is saved_state.Stored {
         and outcome.source == next_source
     })
 
-    tx.guard_rule("an upload is grafted as it stood while it was submitted", as_submitted)
+    kept_as_submitted =
+      tx.keeps_rule("an upload is grafted as it stood while it was submitted", as_submitted)
+    proved require kept_as_submitted
 
     only_own_uploads = uploads.all_changes(before.uploads, (_, earlier, later) => {
       match (earlier, later) {
@@ -165,15 +177,17 @@ pub State is saved_state.Stored {
       }
     })
 
-    tx.guard_rule(
+    kept_only_own_uploads = tx.keeps_rule(
       "only its member adds or deletes an upload, and nobody edits it",
       only_own_uploads,
     )
+    proved require kept_only_own_uploads
 
     // Otherwise, removing the progress and adding it again would undo its rejections.
     are_paired = uploads.all_changes(before.uploads, (id, _, _) => after.is_paired(id))
       and progress.all_changes(before.progress, (id, _, _) => after.is_paired(id))
-    tx.guard_rule("an upload and its progress come and go together", are_paired)
+    kept_are_paired = tx.keeps_rule("an upload and its progress come and go together", are_paired)
+    proved require kept_are_paired
 
     in_turn = progress.all_old_rows(before.progress, stored => {
       stored.owner == tx.user_id
@@ -197,12 +211,47 @@ pub State is saved_state.Stored {
       uploads.count_by(it => it.owner, tx.user_id) <= max_uploads,
       message: "You have too many uploads. Delete one first.",
     )
+
+    if not tx.skips_proof {
+      proved require if before.has_sound_uploads() { in_turn and only_forward }
+
+      // These would be too slow to test at each change, so they're only proved.
+      proved require if before.has_sound_uploads() { after.has_sound_uploads() }
+      proved require if before.tree.is_sound() { tree.is_sound() }
+      proved require every id: Text { after.is_grafted_in_full(before, id) }
+    }
   }
+}
+
+// If the upload `id` has been grafted since `before`, the tree has gained just that upload, by the
+// decisions that it had then.
+spec fn State.is_grafted_in_full(self, before: State, id: Text) -> Bool {
+  some(:grafted(outcome)) = @progress_of(id)?.stage else return true
+  was = before.progress_of(id) else return false
+  was.stage is :grafted(_)
+    or (before.upload_of(id) is some(upload)
+      and was.is_grafted(upload, before.tree, @tree, outcome))
+}
+
+// Each upload has its progress, and no two of its people share a key.
+spec fn State.has_sound_uploads(self) -> Bool {
+  every id: Text {
+    @uploads.row(id)?.owner == @progress.row(id)?.owner
+      and if @upload_of(id) is some(upload) { upload.family.has_distinct_keys() }
+  }
+}
+
+pub proof fn new_state_is_sound() {
+  claim State {}.tree.is_sound() and State {}.has_sound_uploads()
 }
 
 // Only the rules may call this.
 fn progress_in(stored: Private<Progress>) -> read Progress {
   stored.read(private_rows.read_as(stored.owner)) else panic("an owner can read their row")
+}
+
+fn graft_count(stored: Private<Progress>) -> Int {
+  if progress_in(stored).stage is :grafted(_) { 1 } else { 0 }
 }
 
 fn State.is_paired(self, id: Str) -> Bool {

@@ -72,12 +72,19 @@ pub spec fn Tree.is_loop(self, line: [PersonId]) -> Bool {
     and every i in 1..line.size { @has_parent(line[i - 1], line[i]) }
 }
 
-pub spec fn Tree.has_no_later_id(self) -> Bool {
+spec fn Tree.has_no_later_id(self) -> Bool {
   every id: PersonId { id <= @last_id or @people.row(id) is none }
 }
 
-pub proof fn new_tree_is_sound(line: [PersonId]) {
-  claim not Tree().is_loop(line) and Tree().has_no_later_id()
+spec fn Tree.has_every_source(self) -> Bool {
+  every id: PersonId {
+    every record in @records(id) { @sources.row(record.source) is not none }
+  }
+}
+
+// Nobody is their own ancestor, every fact has its source, and the ids to come are nobody's.
+pub spec fn Tree.is_sound(self) -> Bool {
+  @has_every_source() and @has_no_later_id() and every line: [PersonId] { not @is_loop(line) }
 }
 
 // Adds a record to each person in `additions`, and returns the id of their source.
@@ -96,6 +103,7 @@ pub fn Tree.graft(edit self, take source: Source, additions: Additions) -> Sourc
     @sources.row(result) == old source
       and (old @sources).row(result) is none
       and @sources.differs_only_at(old @sources, result)
+      and result == (old @sources).size() + 1
   }
 
   // It's refused only for a line of parents that would really be a loop.
@@ -104,6 +112,7 @@ pub fn Tree.graft(edit self, take source: Source, additions: Additions) -> Sourc
 
   // An id above `last_id` is nobody's, so a new person is never merged by accident.
   claim if (old self).has_no_later_id() { @has_no_later_id() }
+  claim if (old self).is_sound() { @is_sound() }
 
   if @loop_with(additions) is some(line) { fail OwnAncestor { line } }
 
@@ -113,7 +122,7 @@ pub fn Tree.graft(edit self, take source: Source, additions: Additions) -> Sourc
     invariant if (old self).has_no_later_id() { @has_no_later_id() }
     invariant every other: PersonId {
       if _rest.has(other) {
-        @records(other) == (old self).records(other)
+        identical(@people.row(other), (old @people).row(other))
       } else {
         @has_gained(old self, additions, source_id, other)
       }
@@ -137,7 +146,7 @@ spec fn Tree.has_gained(
 ) -> Bool {
   match additions.get(id) {
     some(listing) => @records(id) == earlier.records(id) + [Record { source, listing }]
-    none => @records(id) == earlier.records(id)
+    none => identical(@people.row(id), earlier.people.row(id))
   }
 }
 

@@ -57,10 +57,10 @@ pub fn summary(graft: Graft) -> Summary {
 data NewUpload is Json { title: Label, people: List<family.Entry> }
 
 fn create(caller: SignedIn<Text>, request: Request, new: NewUpload) -> Response {
-  uploaded = Frozen.of(family.from_entries(new.people))
+  uploaded = family.Checked(new.people)
   database.write(request, caller, (state, tx) => {
     id = tx.new_id()
-    upload = Upload { title: new.title, uploaded_at: tx.now, family: uploaded }
+    upload = Upload { title: new.title, uploaded_at: tx.now, family: uploaded.family }
     state.uploads.insert(id, Private(tx.user_id, upload))
     var graft = Graft { id, owner: tx.user_id, upload, progress: Progress {} }
     graft.save(edit state)
