@@ -1,7 +1,7 @@
 // What one source says about one person, apart from who their relatives are.
 import json { Json }
 import unicode
-import ./dates { Date }
+import ./dates { Date, Span }
 import ./names { Name }
 
 // A name, a place or a title, as someone wrote it.
@@ -40,8 +40,7 @@ pub fn Facts.written(self, field: Field) -> Text? {
 // Whether the two can't both be right about `field`. An unknown fact conflicts with nothing, and
 // nor does another spelling.
 pub fn Facts.conflicts_with(self, other: Facts, field: Field) -> Bool {
-  claim if field is :born { result == share_no_day(@born, other.born) }
-  claim if field is :died { result == share_no_day(@died, other.died) }
+  claim if field.is_date() { result == @shares_no_day(other, field) }
 
   match field {
     :sex => @sex is some(mine) and other.sex is some(theirs) and mine != theirs
@@ -55,10 +54,27 @@ pub fn Facts.conflicts_with(self, other: Facts, field: Field) -> Bool {
   }
 }
 
-spec fn share_no_day(a: Date?, b: Date?) -> Bool {
-  a is some(first)
-    and b is some(second)
-    and every day: Int { not (first.span.covers(day) and second.span.covers(day)) }
+pub spec fn Field.is_date(self) -> Bool { self is :born | :died }
+
+// The days that a date could mean. It's none if it's unknown, or the field isn't a date.
+pub fn Facts.span(self, field: Field) -> Span? {
+  claim result
+    == if field is :born { @born?.span } else if field is :died { @died?.span } else { none }
+
+  match field {
+    :born => @born?.span
+    :died => @died?.span
+    :given | :surname | :sex | :birth_place | :death_place => none
+  }
+}
+
+// Whether both give this date, and there's no day that both could mean.
+pub spec fn Facts.shares_no_day(self, other: Facts, field: Field) -> Bool {
+  claim result == (@span(field) is some(a) and other.span(field) is some(b) and not a.overlaps(b))
+
+  @span(field) is some(mine)
+    and other.span(field) is some(theirs)
+    and every day: Int { not (mine.covers(day) and theirs.covers(day)) }
 }
 
 pub fn Facts.name_in(self, field: Field) -> Name? { Name.of(try @written(field)) }

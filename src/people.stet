@@ -3,7 +3,7 @@ import error
 import json { Json }
 import server/http { Request, SignedIn }
 import server/verbs { Verbs }
-import ./dates { Date }
+import ./dates { Date, Span }
 import ./facts { Facts, Field, Label }
 import ./kin { Relation }
 import ./names { Name }
@@ -80,36 +80,72 @@ data PersonReply is Json {
 }
 
 fn show(_: SignedIn<Text>, request: Request, id: PersonId) -> PersonReply {
-  database.read(request, state => {
-    person = error.found(state.tree.people.get(id))
-    PersonReply {
-      id,
-      facts: Map.of_pairs(
-        Field.all.filter_map(field => ("{field.name}", try side_by_side(person, field)))
-      ),
-      parents: relatives(state.tree, person, :parent),
-      partners: relatives(state.tree, person, :partner),
-      children: relatives(state.tree, person, :child),
-      sources: citations(state.tree, person),
-    }
-  })
+  database.read(request, state => describe(state.tree, id))
+}
+
+fn describe(tree: Tree, id: PersonId) -> PersonReply {
+  claim if succeeds {
+    tree.people.row(id) is some(stored)
+      and (result.facts.get("born")?.in_conflict else false) == stored.is_disputed(:born)
+      and (result.facts.get("died")?.in_conflict else false) == stored.is_disputed(:died)
+  }
+
+  person = error.found(tree.people.get(id))
+  var facts = Map<Text, SideBySide>()
+  for field in Field.all {
+    if side_by_side(person, field) is some(told) { facts[field.name] = told }
+  }
+
+  PersonReply {
+    id,
+    facts,
+    parents: relatives(tree, person, :parent),
+    partners: relatives(tree, person, :partner),
+    children: relatives(tree, person, :child),
+    sources: citations(tree, person),
+  }
 }
 
 // Returns none if no source has this fact.
 fn side_by_side(person: Person, field: Field) -> SideBySide? {
-  var values = List<Told>(), tellers = List<Facts>()
+  claim if field.is_date() {
+    (result?.in_conflict else false) == person.is_disputed(field)
+  }
+
+  var values = List<Told>()
   for record in person.records {
     value = record.listing.facts.written(field) else continue
     if values.find_where(told => told.value == value) is some(at) {
       values[at].sources.push(record.source)
     } else {
       values.push(Told { value, sources: [record.source] })
-      tellers.push(record.listing.facts)
     }
   }
 
   if values.is_empty() { return none }
-  SideBySide { in_conflict: tellers.any(a => tellers.any(b => a.conflicts_with(b, field))), values }
+  SideBySide { in_conflict: is_in_conflict(person, field), values }
+}
+
+fn is_in_conflict(person: Person, field: Field) -> Bool {
+  claim if field.is_date() { result == person.is_disputed(field) }
+
+  // Many sources may say the same, so each version is compared just once.
+  var tellers = Map<(Text?, Span?), Facts>()
+  for done, record in person.records {
+    invariant every (_, span), teller in tellers {
+      teller.span(field) == span and any it in person.records { it.listing.facts == teller }
+    }
+
+    invariant every it in person.records[..done] {
+      any (_, span), _ in tellers { span == it.listing.facts.span(field) }
+    }
+
+    facts = record.listing.facts
+    version = (facts.written(field), facts.span(field))
+    if not tellers.has(version) { tellers[version] = facts }
+  }
+
+  tellers.any((_, a) => tellers.any((_, b) => a.conflicts_with(b, field)))
 }
 
 fn relatives(tree: Tree, person: Person, relation: Relation) -> List<Relative> {

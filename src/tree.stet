@@ -16,6 +16,13 @@ pub data Record { source: SourceId, listing: Listing }
 // A person is the records of every source that has them, side by side and oldest first.
 pub data Person { records: List<Record> }
 
+// Whether two of their sources give this date with no day in common.
+pub spec fn Person.is_disputed(self, field: Field) -> Bool {
+  any one in @records {
+    any other in @records { one.listing.facts.shares_no_day(other.listing.facts, field) }
+  }
+}
+
 // What a search finds this person by.
 pub fn Person.sounds(self) -> Set<Text> {
   var sounds = Set<Text>()
