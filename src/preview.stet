@@ -5,11 +5,12 @@ import ./facts { Facts, Field }
 import ./family { Key }
 import ./kin { Relation }
 import ./life { Impossibility }
+import ./matches { Position }
 import ./people
 import ./plan { Plan }
 import ./problems
 import ./suggest
-import ./tree { Person, PersonId, SourceId, Tree }
+import ./tree { Person, PersonId, Record, SourceId, Tree }
 
 // Someone in the upload, the shared tree or both.
 pub data Mention is Json { person: Key?, shared: PersonId?, name: Text }
@@ -25,11 +26,52 @@ pub fn mention(tree: Tree, plan: Plan, id: PersonId) -> Mention {
 
 pub data Conflict is Json { field: Field, uploaded: Text, shared: Text, source: SourceId }
 
+// Whether the dates in `shown` are just those of `records` that share no day with the upload's.
+pub spec fn has_right_dates(shown: [Conflict], uploaded: Facts, records: [Record]) -> Bool {
+  are_real(shown, uploaded, records)
+    and has_all(shown, uploaded, records, :born)
+    and has_all(shown, uploaded, records, :died)
+}
+
+spec fn are_real(shown: [Conflict], uploaded: Facts, records: [Record]) -> Bool {
+  every conflict in shown {
+    if conflict.field.is_date() {
+      any record in records { conflict.is_between(uploaded, record) }
+    }
+  }
+}
+
+spec fn has_all(shown: [Conflict], uploaded: Facts, records: [Record], field: Field) -> Bool {
+  every record in records {
+    if uploaded.shares_no_day(record.listing.facts, field) {
+      any conflict in shown {
+        conflict.field == field and conflict.is_between(uploaded, record)
+      }
+    }
+  }
+}
+
+spec fn Conflict.is_between(self, uploaded: Facts, record: Record) -> Bool {
+  uploaded.shares_no_day(record.listing.facts, @field)
+    and uploaded.written(@field) == @uploaded
+    and record.listing.facts.written(@field) == @shared
+    and record.source == @source
+}
+
 pub fn conflicts(uploaded: Facts, person: Person) -> List<Conflict> {
+  claim has_right_dates(result, uploaded, person.records)
+
   var found = List<Conflict>()
-  for field in Field.all {
+  for at, field in Field.all {
+    invariant are_real(found, uploaded, person.records)
+    invariant every done in Field.all[..at] { has_all(found, uploaded, person.records, done) }
+
     value = uploaded.written(field) else continue
-    for record in person.records {
+    for count, record in person.records {
+      invariant are_real(found, uploaded, person.records)
+      invariant every done in Field.all[..at] { has_all(found, uploaded, person.records, done) }
+      invariant has_all(found, uploaded, person.records[..count], field)
+
       shared = record.listing.facts.written(field) else continue
       if uploaded.conflicts_with(record.listing.facts, field) {
         found.push(Conflict { field, uploaded: value, shared, source: record.source })
@@ -57,14 +99,42 @@ pub data Preview is Json {
 }
 
 pub fn preview_graft(tree: Tree, graft: Graft) -> Preview {
+  // Everyone in the upload is shown as merged if they're confirmed, and otherwise as added.
+  claim result.merged.size + result.added.size == graft.upload.family.people.size
+  claim if tree.is_sound() {
+    every position, listing in graft.upload.family.people {
+      if graft.progress.matches.confirmed.get(position) is some(id) {
+        if tree.people.row(id) is not none {
+          any merge in result.merged { merge.person == listing.key and merge.shared.id == id }
+        }
+      } else {
+        any it in result.added { it.person == listing.key }
+      }
+    }
+  }
+
+  // It has each problem that a commit would ask the moderator to accept.
+  claim result.problems.map(it => it.kind)
+    == problems.find_problems(tree, graft.plan(tree)).map(it => it.kind)
+
+  claim every merge in result.merged {
+    any listing in graft.upload.family.people {
+      listing.key == merge.person
+        and has_right_dates(merge.conflicts, listing.facts, tree.records(merge.shared.id))
+    }
+  }
+
   (family, plan) = (graft.upload.family, graft.plan(tree))
-  var undecided = Map<PersonId, List<PersonId>>()
+  var undecided = Map<Position, List<PersonId>>()
   for candidate in suggest.suggest(family, graft.progress.matches, tree, plan).suggested {
-    undecided.get_or_insert(plan.ids[candidate.position], []).push(candidate.shared)
+    undecided.get_or_insert(candidate.position, []).push(candidate.shared)
   }
 
   var merged = List<Merge>(), added = List<Added>()
-  for id, listing in plan.additions {
+  for position, listing in family.people {
+    invariant merged.size + added.size == position
+
+    id = plan.ids[position]
     if tree.people.get(id) is some(person) {
       merged.push(Merge {
         person: listing.key,
@@ -73,7 +143,7 @@ pub fn preview_graft(tree: Tree, graft: Graft) -> Preview {
         conflicts: conflicts(listing.facts, person),
       })
     } else {
-      may_be = undecided.swap_remove(id) else []
+      may_be = undecided.swap_remove(position) else []
       added.push(Added { person: listing.key, name: listing.facts.full_name(), may_be })
     }
   }
