@@ -4,9 +4,10 @@ import error
 import server/http
 import server/private_rows { Private, Reader }
 import server/saved_state { Tx }
+import ./family { Key }
 import ./plan { Plan }
 import ./state { Progress, State, Upload }
-import ./tree { Tree }
+import ./tree { PersonId, Tree }
 
 // Who is asking. The field is private, so that handlers can't read a row themselves.
 pub check Viewer { reader: Reader }
@@ -33,6 +34,22 @@ pub spec fn Graft.is_stored_in(self, state: State) -> Bool {
     and state.progress.row(@id)?.owner == @owner
     and identical(state.upload_of(@id), some(@upload))
     and identical(state.progress_of(@id), some(@progress))
+}
+
+pub spec fn stored_graft(state: State, id: Text) -> Graft? {
+  Graft {
+    id,
+    owner: (try state.uploads.row(id)).owner,
+    upload: try state.upload_of(id),
+    progress: try state.progress_of(id),
+  }
+}
+
+// By the person's key, as requests and replies have it.
+pub spec fn Graft.has_rejected(self, key: Key, shared: PersonId) -> Bool {
+  any position, listing in @upload.family.people {
+    listing.key == key and @progress.matches.rejected.has((position, shared))
+  }
 }
 
 pub fn Graft.plan(self, tree: Tree) -> Plan {

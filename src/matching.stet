@@ -48,12 +48,20 @@ fn show_matches(caller: SignedIn<Text>, request: Request, id: Str) -> MatchesRep
 
 fn show_suggestions(caller: SignedIn<Text>, request: Request, id: Str, wanted: Wanted) -> Page {
   database.read(request, state => {
+    claim if succeeds {
+      access.stored_graft(state, id) is some(graft) and result.has_no_rejected(graft)
+    }
+
     suggestions.suggested(state.tree, pending_graft(state, caller, id), wanted)
   })
 }
 
 fn show_ruled_out(caller: SignedIn<Text>, request: Request, id: Str, wanted: Wanted) -> Page {
   database.read(request, state => {
+    claim if succeeds {
+      access.stored_graft(state, id) is some(graft) and result.has_no_rejected(graft)
+    }
+
     suggestions.ruled_out(state.tree, pending_graft(state, caller, id), wanted)
   })
 }
@@ -102,6 +110,10 @@ fn withdraw(caller: SignedIn<Text>, request: Request, id: Str, shared: PersonId)
 
 fn reject(caller: SignedIn<Text>, request: Request, id: Str, pair: Pair) -> Response {
   database.write(request, caller, (state, tx) => {
+    claim if succeeds {
+      access.stored_graft(state, id) is some(saved) and saved.has_rejected(pair.person, pair.shared)
+    }
+
     var graft = access.own_graft(state, access.writer_for(tx), id)
     uploads.check_is_matching(graft)
     record_rejection(state, edit graft, pair)
@@ -113,6 +125,8 @@ fn reject(caller: SignedIn<Text>, request: Request, id: Str, pair: Pair) -> Resp
 const max_rejections = 25_000
 
 pub fn record_rejection(state: State, edit graft: Graft, pair: Pair) {
+  claim if succeeds { graft.has_rejected(pair.person, pair.shared) }
+
   position = check_pair(state, graft, pair)
   graft.progress.matches.reject(position, pair.shared)
   if graft.progress.matches.rejected.size > max_rejections {

@@ -2,10 +2,10 @@
 import json { Json }
 import ./access { Graft }
 import ./facts { Facts, Field }
-import ./family { Key }
+import ./family { Family, Key }
 import ./kin { Relation }
 import ./life { Impossibility }
-import ./matches { Position }
+import ./matches { Matches, Position }
 import ./people
 import ./plan { Plan }
 import ./problems
@@ -124,12 +124,15 @@ pub fn preview_graft(tree: Tree, graft: Graft) -> Preview {
     }
   }
 
-  (family, plan) = (graft.upload.family, graft.plan(tree))
-  var undecided = Map<Position, List<PersonId>>()
-  for candidate in suggest.suggest(family, graft.progress.matches, tree, plan).suggested {
-    undecided.get_or_insert(candidate.position, []).push(candidate.shared)
+  // Nobody `may_be` a match that was rejected for them.
+  claim if graft.upload.family.has_distinct_keys() {
+    every it in result.added {
+      every id in it.may_be { not graft.has_rejected(it.person, id) }
+    }
   }
 
+  (family, plan) = (graft.upload.family, graft.plan(tree))
+  undecided = suggested_ids(family, graft.progress.matches, tree, plan)
   var merged = List<Merge>(), added = List<Added>()
   for position, listing in family.people {
     invariant merged.size + added.size == position
@@ -143,7 +146,7 @@ pub fn preview_graft(tree: Tree, graft: Graft) -> Preview {
         conflicts: conflicts(listing.facts, person),
       })
     } else {
-      may_be = undecided.swap_remove(position) else []
+      may_be = undecided.get(position) else []
       added.push(Added { person: listing.key, name: listing.facts.full_name(), may_be })
     }
   }
@@ -159,4 +162,22 @@ pub fn preview_graft(tree: Tree, graft: Graft) -> Preview {
   })
 
   Preview { problems: found, merged, added, omitted_links }
+}
+
+fn suggested_ids(
+  family: Family,
+  matches: Matches,
+  tree: Tree,
+  plan: Plan,
+) -> Map<Position, List<PersonId>> {
+  claim every position, ids in result {
+    every id in ids { not matches.rejected.has((position, id)) }
+  }
+
+  var found = Map<Position, List<PersonId>>()
+  for candidate in suggest.suggest(family, matches, tree, plan).suggested {
+    found.get_or_insert(candidate.position, []).push(candidate.shared)
+  }
+
+  found
 }

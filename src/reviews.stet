@@ -65,6 +65,10 @@ fn show_people(moderator: Staff<Text>, request: Request, id: Str) -> Response {
 
 fn reject(moderator: Staff<Text>, request: Request, id: Str, pair: matching.Pair) -> Response {
   database.write(request, moderator, (state, _) => {
+    claim if succeeds {
+      access.stored_graft(state, id) is some(saved) and saved.has_rejected(pair.person, pair.shared)
+    }
+
     var graft = access.submitted_graft(state, moderator, id)
     matching.record_rejection(state, edit graft, pair)
     graft.save(edit state)

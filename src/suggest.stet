@@ -77,7 +77,7 @@ pub fn suggest(family: Family, matches: Matches, tree: Tree, plan: Plan) -> Find
   Findings { suggested: best_of(suggested), ruled_out: best_of(ruled_out) }
 }
 
-spec fn none_rejected(candidates: [Candidate], matches: Matches) -> Bool {
+pub spec fn none_rejected(candidates: [Candidate], matches: Matches) -> Bool {
   every candidate in candidates {
     not matches.rejected.has((candidate.position, candidate.shared))
   }

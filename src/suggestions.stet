@@ -34,13 +34,24 @@ data Suggestion is Json {
 pub data Wanted is http.Query { person: Key? = none, offset: Size = 0, limit: PageSize = 50 }
 pub data Page is Json { total: Int, matches: List<Suggestion> }
 
+// `State.rules` proves that a stored upload's keys are distinct.
+pub spec fn Page.has_no_rejected(self, graft: Graft) -> Bool {
+  if graft.upload.family.has_distinct_keys() {
+    every it in @matches { not graft.has_rejected(it.person, it.shared.id) }
+  }
+}
+
 pub fn suggested(tree: Tree, graft: Graft, wanted: Wanted) -> Page {
+  claim if succeeds { result.has_no_rejected(graft) }
+
   plan = graft.plan(tree)
   found = suggest.suggest(graft.upload.family, graft.progress.matches, tree, plan)
   page_of(tree, graft, plan, found.suggested, wanted)
 }
 
 pub fn ruled_out(tree: Tree, graft: Graft, wanted: Wanted) -> Page {
+  claim if succeeds { result.has_no_rejected(graft) }
+
   plan = graft.plan(tree)
   found = suggest.suggest(graft.upload.family, graft.progress.matches, tree, plan)
   page_of(tree, graft, plan, found.ruled_out, wanted)
@@ -53,6 +64,9 @@ fn page_of(
   take candidates: List<Candidate>,
   wanted: Wanted,
 ) -> Page {
+  proved require suggest.none_rejected(candidates, graft.progress.matches)
+  claim if succeeds { result.has_no_rejected(graft) }
+
   if wanted.person is some(key) {
     position = graft.upload.family.position_of(key, "person")
     candidates.retain(candidate => candidate.position == position)
