@@ -43,6 +43,8 @@ pub data Traits {
 }
 
 pub fn Traits.of(told: [Facts]) -> Traits {
+  claim result.life.sums_up(told)
+
   Traits {
     life: Life.of(told),
     given: spellings(told, :given),
@@ -56,8 +58,49 @@ fn spellings(told: [Facts], field: Field) -> List<Name> {
   Set.of(told.filter_map(facts => facts.written(field))).filter_map(written => Name.of(written))
 }
 
+// Whether the clues about dates are right, for an uploaded person and what the sources have `told`.
+pub spec fn are_dates_fair(clues: [Clue], uploaded: Facts, told: [Facts]) -> Bool {
+  is_fair(clues, uploaded, told, :born) and is_fair(clues, uploaded, told, :died)
+}
+
+// A date counts against a match only if it shares no day with some source's. Then it always does,
+// unless the sources conflict with each other.
+spec fn is_fair(clues: [Clue], uploaded: Facts, told: [Facts], field: Field) -> Bool {
+  has_conflict = any facts in told { uploaded.shares_no_day(facts, field) }
+  if counts_against(clues, field) {
+    has_conflict and not counts_for(clues, field)
+  } else {
+    not has_conflict or not life.do_all_agree(told, field)
+  }
+}
+
+spec fn counts_for(clues: [Clue], field: Field) -> Bool {
+  if field is :born {
+    clues.has(:births_agree) or clues.has(:births_agree_vaguely)
+  } else {
+    clues.has(:deaths_agree) or clues.has(:deaths_agree_vaguely)
+  }
+}
+
+spec fn counts_against(clues: [Clue], field: Field) -> Bool {
+  if field is :born {
+    clues.has(:births_conflict) or clues.has(:births_far_apart)
+  } else {
+    clues.has(:deaths_conflict) or clues.has(:deaths_far_apart)
+  }
+}
+
+spec fn compares(clues: [Clue], field: Field, mine: Span?, theirs: Span?) -> Bool {
+  counts_for(clues, field) == (mine is some(a) and theirs is some(b) and a.overlaps(b))
+    and counts_against(clues, field)
+      == (mine is some(a) and theirs is some(b) and not a.overlaps(b))
+}
+
 // A fact that either of them lacks is no clue.
 pub fn Traits.clues(self, other: Traits) -> List<Clue> {
+  claim compares(result, :born, @life.born, other.life.born)
+  claim compares(result, :died, @life.died, other.life.died)
+
   var clues = List<Clue>()
   add_name_clue(edit clues, @given, other.given, [
     :same_given_name,
@@ -92,6 +135,19 @@ pub fn Traits.clues(self, other: Traits) -> List<Clue> {
     :different_death_place,
   ])
   clues
+}
+
+pub proof fn clues_are_fair(
+  clues: [Clue],
+  own: Traits,
+  uploaded: Facts,
+  other: Traits,
+  told: [Facts],
+) {
+  require own.life.sums_up([uploaded]), other.life.sums_up(told)
+  require compares(clues, :born, own.life.born, other.life.born)
+  require compares(clues, :died, own.life.died, other.life.died)
+  claim are_dates_fair(clues, uploaded, told)
 }
 
 // The closest pair of spellings decides.

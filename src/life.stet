@@ -1,22 +1,49 @@
 // What dates and sexes say can't be. Every doubt is decided in favor of the relationship.
 import ./dates { any_day, Span }
-import ./facts { Facts, Sex }
+import ./facts { Facts, Field, Sex }
 import ./kin { Relation }
 
 // What all of a person's sources allow between them.
 pub data Life { sex: Sex? = none, born: Span? = none, died: Span? = none }
 
+pub spec fn Life.sums_up(self, told: [Facts]) -> Bool {
+  stands_for(@born, told, :born) and stands_for(@died, told, :died)
+}
+
+// Each end of `span` is some source's. If no two sources conflict, they all allow all of it.
+pub spec fn stands_for(span: Span?, told: [Facts], field: Field) -> Bool {
+  whole = span else return every facts in told { facts.span(field) is none }
+  (any facts in told { facts.span(field)?.first == whole.first })
+    and (any facts in told { facts.span(field)?.last == whole.last })
+    and if do_all_agree(told, field) {
+      every facts in told {
+        if facts.span(field) is some(one) { one.first <= whole.first and whole.last <= one.last }
+      }
+    }
+}
+
+pub spec fn do_all_agree(told: [Facts], field: Field) -> Bool {
+  every one in told {
+    every other in told { not one.shares_no_day(other, field) }
+  }
+}
+
 pub fn Life.of(told: [Facts]) -> Life {
+  claim result.sums_up(told)
+
   sexes = told.filter_map(facts => facts.sex)
   Life {
     sex: if sexes.all(sex => sex == sexes[0]) { sexes.first() } else { none },
-    born: combined(told.filter_map(facts => facts.born?.span)),
-    died: combined(told.filter_map(facts => facts.died?.span)),
+    born: combined(told, :born),
+    died: combined(told, :died),
   }
 }
 
 // Dates that agree narrow each other. If they conflict, any of them may be the right one.
-fn combined(spans: [Span]) -> Span? {
+fn combined(told: [Facts], field: Field) -> Span? {
+  claim stands_for(result, told, field)
+
+  spans = told.filter_map(facts => facts.span(field))
   (firsts, lasts) = (spans.map(span => span.first), spans.map(span => span.last))
   (latest_start, earliest_end) = (try firsts.max(), try lasts.min())
   if latest_start <= earliest_end { return Span { first: latest_start, last: earliest_end } }

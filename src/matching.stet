@@ -49,7 +49,9 @@ fn show_matches(caller: SignedIn<Text>, request: Request, id: Str) -> MatchesRep
 fn show_suggestions(caller: SignedIn<Text>, request: Request, id: Str, wanted: Wanted) -> Page {
   database.read(request, state => {
     claim if succeeds {
-      access.stored_graft(state, id) is some(graft) and result.has_no_rejected(graft)
+      access.stored_graft(state, id) is some(graft)
+        and result.has_no_rejected(graft)
+        and result.has_right_dates(graft, state.tree)
     }
 
     suggestions.suggested(state.tree, pending_graft(state, caller, id), wanted)
@@ -59,7 +61,9 @@ fn show_suggestions(caller: SignedIn<Text>, request: Request, id: Str, wanted: W
 fn show_ruled_out(caller: SignedIn<Text>, request: Request, id: Str, wanted: Wanted) -> Page {
   database.read(request, state => {
     claim if succeeds {
-      access.stored_graft(state, id) is some(graft) and result.has_no_rejected(graft)
+      access.stored_graft(state, id) is some(graft)
+        and result.has_no_rejected(graft)
+        and result.has_right_dates(graft, state.tree)
     }
 
     suggestions.ruled_out(state.tree, pending_graft(state, caller, id), wanted)

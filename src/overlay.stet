@@ -24,6 +24,8 @@ pub fn Overlay.is_confirmed(self, id: PersonId) -> Bool {
 }
 
 pub fn Overlay.listings(self, side: Side, id: PersonId) -> List<Listing> {
+  claim if side is :shared { result == @tree.records(id).map(record => record.listing) }
+
   var listings = List<Listing>()
   if side is not :upload and @tree.people.get(id) is some(person) {
     for record in person.records { listings.push(record.listing) }

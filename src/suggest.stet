@@ -44,10 +44,15 @@ type Search {
   shared_traits: Map<PersonId, Traits> = Map(),
   reported: Set<(Position, PersonId)> = Set(),
 }
+  claim every id, traits in @shared_traits { traits.life.sums_up(@overlay.tree.told(id)) }
+
+spec fn Search.reads(self, family: Family, matches: Matches, tree: Tree) -> Bool {
+  identical(@family, family) and identical(@matches, matches) and identical(@overlay.tree, tree)
+}
 
 pub fn suggest(family: Family, matches: Matches, tree: Tree, plan: Plan) -> Findings {
-  // A rejected match is never suggested again, nor even listed as ruled out.
-  claim none_rejected(result.suggested, matches) and none_rejected(result.ruled_out, matches)
+  claim are_right(result.suggested, family, matches, tree)
+  claim are_right(result.ruled_out, family, matches, tree)
 
   var rejected_for = Map<Position, List<PersonId>>()
   for (position, shared) in matches.rejected {
@@ -58,12 +63,13 @@ pub fn suggest(family: Family, matches: Matches, tree: Tree, plan: Plan) -> Find
   var suggested = List<Candidate>(), ruled_out = List<Candidate>()
   var frontier = matches.confirmed.map((position, id) => (position, id))
   for steps in 1..=most_steps {
-    invariant identical(search.matches, matches)
-    invariant none_rejected(suggested, matches) and none_rejected(ruled_out, matches)
+    invariant search.reads(family, matches, tree)
+    invariant are_right(suggested, family, matches, tree)
+    invariant are_right(ruled_out, family, matches, tree)
 
     var next = List<(Position, PersonId)>()
     for position, leads in leads_from(family, matches, frontier) {
-      invariant identical(search.matches, matches)
+      invariant search.reads(family, matches, tree)
 
       found = search.sift(search.candidates(position, leads, steps))
       next.append(found.suggested.first_items(most_followed).map(it => (position, it.shared)))
@@ -77,9 +83,17 @@ pub fn suggest(family: Family, matches: Matches, tree: Tree, plan: Plan) -> Find
   Findings { suggested: best_of(suggested), ruled_out: best_of(ruled_out) }
 }
 
-pub spec fn none_rejected(candidates: [Candidate], matches: Matches) -> Bool {
+// None of them was rejected, and their dates were compared as ranges.
+pub spec fn are_right(
+  candidates: [Candidate],
+  family: Family,
+  matches: Matches,
+  tree: Tree,
+) -> Bool {
   every candidate in candidates {
     not matches.rejected.has((candidate.position, candidate.shared))
+      and family.people.get(candidate.position) is some(listing)
+      and evidence.are_dates_fair(candidate.clues, listing.facts, tree.told(candidate.shared))
   }
 }
 
@@ -104,16 +118,30 @@ fn leads_from(
 
 // Those whom `leads` reach in the shared tree, and who are enough like this person, best first.
 fn Search.candidates(edit self, position: Position, leads: [Lead], steps: Int) -> List<Candidate> {
-  claim identical(@matches, old @matches) and none_rejected(result, @matches)
+  claim @reads(old @family, old @matches, old @overlay.tree)
+  claim are_right(result, @family, @matches, @overlay.tree)
 
   own = Traits.of([@family.people[position].facts])
   var found = List<Candidate>(), tried = Set<PersonId>()
   for lead in leads {
+    invariant @reads(old @family, old @matches, old @overlay.tree)
+    invariant are_right(found, @family, @matches, @overlay.tree)
+
     from = @overlay.profile(:shared, lead.shared)
     for shared in from.kin.of(lead.relation) {
+      invariant @reads(old @family, old @matches, old @overlay.tree)
+      invariant are_right(found, @family, @matches, @overlay.tree)
+
       if not tried.add(shared) or @reported.has((position, shared)) { continue }
       if @matches.rejected.has((position, shared)) { continue }
       clues = @fact_clues(own, shared) + @family_clues(position, shared)
+      proof evidence.clues_are_fair(
+        clues,
+        own,
+        @family.people[position].facts,
+        @shared_traits[shared],
+        @overlay.tree.told(shared),
+      )
       score = clues.sum(clue => clue.points)
       if score >= least_score {
         found.push(Candidate { position, shared, score, clues, steps, lead })
@@ -127,9 +155,10 @@ fn Search.candidates(edit self, position: Position, leads: [Lead], steps: Int) -
 
 // Goes down one person's candidates until it has enough that nothing rules out.
 fn Search.sift(edit self, take candidates: List<Candidate>) -> Findings {
-  proved require none_rejected(candidates, @matches)
-  claim identical(@matches, old @matches)
-  claim none_rejected(result.suggested, @matches) and none_rejected(result.ruled_out, @matches)
+  proved require are_right(candidates, @family, @matches, @overlay.tree)
+  claim @reads(old @family, old @matches, old @overlay.tree)
+  claim are_right(result.suggested, @family, @matches, @overlay.tree)
+  claim are_right(result.ruled_out, @family, @matches, @overlay.tree)
 
   var suggested = List<Candidate>(), ruled_out = List<Candidate>()
   for candidate in take candidates {
@@ -151,6 +180,9 @@ fn Search.sift(edit self, take candidates: List<Candidate>) -> Findings {
 }
 
 fn Search.fact_clues(edit self, own: Traits, shared: PersonId) -> List<Clue> {
+  claim @reads(old @family, old @matches, old @overlay.tree)
+  claim @shared_traits.get(shared) is some(traits) and result == own.clues(traits)
+
   if not @shared_traits.has(shared) {
     told = @overlay.listings(:shared, shared).map(listing => listing.facts)
     @shared_traits[shared] = Traits.of(told)
@@ -172,6 +204,13 @@ table relative_clue(relation: Relation, is_confirmed: Bool) -> Clue {
 // of relative, and only until the relative is confirmed as someone else, since sorting out a large
 // family takes many.
 fn Search.family_clues(edit self, position: Position, shared: PersonId) -> List<Clue> {
+  claim @reads(old @family, old @matches, old @overlay.tree)
+    and identical(@shared_traits, old @shared_traits)
+  claim every clue in result {
+    clue is :confirmed_parent | :confirmed_partner | :confirmed_child | :rejected_parent
+      | :rejected_partner | :rejected_child
+  }
+
   var clues = List<Clue>()
   profile = @overlay.profile(:shared, shared)
   for relation in Relation.all {

@@ -3,7 +3,7 @@ import json { Json }
 import server/http
 import ./access { Graft }
 import ./evidence { Clue }
-import ./family { Key }
+import ./family { Key, Listing }
 import ./kin { Relation }
 import ./people { Card, PageSize }
 import ./plan { Plan }
@@ -41,8 +41,26 @@ pub spec fn Page.has_no_rejected(self, graft: Graft) -> Bool {
   }
 }
 
+pub spec fn Page.has_right_dates(self, graft: Graft, tree: Tree) -> Bool {
+  every it in @matches {
+    any listing in graft.upload.family.people { it.has_right_dates(listing, tree) }
+  }
+}
+
+spec fn Suggestion.has_right_dates(self, listing: Listing, tree: Tree) -> Bool {
+  @person == listing.key
+    and preview.has_right_dates(@conflicts, listing.facts, tree.records(@shared.id))
+    and evidence.are_dates_fair(
+      @reasons.map(reason => reason.clue),
+      listing.facts,
+      tree.told(@shared.id),
+    )
+}
+
 pub fn suggested(tree: Tree, graft: Graft, wanted: Wanted) -> Page {
-  claim if succeeds { result.has_no_rejected(graft) }
+  claim if succeeds {
+    result.has_no_rejected(graft) and result.has_right_dates(graft, tree)
+  }
 
   plan = graft.plan(tree)
   found = suggest.suggest(graft.upload.family, graft.progress.matches, tree, plan)
@@ -50,7 +68,9 @@ pub fn suggested(tree: Tree, graft: Graft, wanted: Wanted) -> Page {
 }
 
 pub fn ruled_out(tree: Tree, graft: Graft, wanted: Wanted) -> Page {
-  claim if succeeds { result.has_no_rejected(graft) }
+  claim if succeeds {
+    result.has_no_rejected(graft) and result.has_right_dates(graft, tree)
+  }
 
   plan = graft.plan(tree)
   found = suggest.suggest(graft.upload.family, graft.progress.matches, tree, plan)
@@ -64,8 +84,10 @@ fn page_of(
   take candidates: List<Candidate>,
   wanted: Wanted,
 ) -> Page {
-  proved require suggest.none_rejected(candidates, graft.progress.matches)
-  claim if succeeds { result.has_no_rejected(graft) }
+  proved require suggest.are_right(candidates, graft.upload.family, graft.progress.matches, tree)
+  claim if succeeds {
+    result.has_no_rejected(graft) and result.has_right_dates(graft, tree)
+  }
 
   if wanted.person is some(key) {
     position = graft.upload.family.position_of(key, "person")
@@ -80,12 +102,15 @@ fn page_of(
 }
 
 fn describe(tree: Tree, graft: Graft, plan: Plan, candidate: Candidate) -> Suggestion {
+  proved require suggest.are_right([candidate], graft.upload.family, graft.progress.matches, tree)
+  claim result.shared.id == candidate.shared
+  claim graft.upload.family.people.get(candidate.position) is some(listed)
+    and result.has_right_dates(listed, tree)
+
   listings = graft.upload.family.people
   (listing, person) = (listings[candidate.position], tree.person(candidate.shared))
   lead = candidate.lead
-  var points = Map<Clue, Int>()
-  for clue in candidate.clues { points.get_or_insert(clue, 0) += clue.points }
-
+  reasons = reasons_from(candidate.clues)
   Suggestion {
     person: listing.key,
     name: listing.facts.full_name(),
@@ -93,7 +118,7 @@ fn describe(tree: Tree, graft: Graft, plan: Plan, candidate: Candidate) -> Sugge
     score: candidate.score,
     steps: candidate.steps,
     via: Via { relation: lead.relation, person: listings[lead.position].key, shared: lead.shared },
-    reasons: points.map((clue, total) => Reason { clue, points: total }),
+    reasons,
     conflicts: preview.conflicts(listing.facts, person),
     ruled_out: candidate.objection.map(objection => match objection {
       :match_is_taken => {
@@ -105,4 +130,20 @@ fn describe(tree: Tree, graft: Graft, plan: Plan, candidate: Candidate) -> Sugge
       }
     }),
   }
+}
+
+// A clue that came up several times is one reason.
+fn reasons_from(clues: [Clue]) -> List<Reason> {
+  claim every clue: Clue {
+    result.map(reason => reason.clue).has(clue) == clues.has(clue)
+  }
+
+  var points = Map<Clue, Int>()
+  for done, clue in clues {
+    invariant every seen: Clue { points.has(seen) == clues[..done].has(seen) }
+
+    points.get_or_insert(clue, 0) += clue.points
+  }
+
+  points.map((clue, total) => Reason { clue, points: total })
 }

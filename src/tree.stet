@@ -1,7 +1,7 @@
 // The shared tree. Other modules can read its tables, but `Tree.graft` is the only way to edit
 // them.
 import server/store
-import ./facts { Field, Label }
+import ./facts { Facts, Field, Label }
 import ./family { Listing }
 
 pub type PersonId = Size
@@ -66,6 +66,11 @@ pub data OwnAncestor { line: List<PersonId> }
 
 pub spec fn Tree.records(self, id: PersonId) -> [Record] {
   if @people.row(id) is some(person) { person.records } else { [] }
+}
+
+// What each source says about this person.
+pub spec fn Tree.told(self, id: PersonId) -> [Facts] {
+  @records(id).map(record => record.listing.facts)
 }
 
 // Whether any source says so.
