@@ -39,5 +39,5 @@
 - Every member can read the whole shared tree. Nothing is ever removed from it or merged within it,
   even when an upload or its member's account is deleted.
 - A member has at most 50 uploads, each of up to 8 MiB, 5,000 people and 25,000 rejections. In an
-  upload, a person has at most 4 parents, 50 partners and 100 children. A key has up to 64 bytes, and
-  a name, place, title or citation up to 200.
+  upload, a person has at most 4 parents, 50 partners and 100 children. A key or a date has up to 64
+  bytes, and a name, place, title or citation up to 200.

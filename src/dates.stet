@@ -1,4 +1,6 @@
 // Dates as genealogists write them, each of which stands for a range of days.
+part date_meanings
+
 import time
 
 // The days from `first` to `last`, including both.
@@ -26,7 +28,11 @@ pub Date is Shown {
 
 pub Date is FromText {
   misfit = "must be like 1850, 1850-03-14, about 1850, before 1850 or between 1850 and 1855"
-  fn read(text: Str) -> Date? { Date { written: text, span: try span_of(text) } }
+  fn read(text: Str) -> Date? {
+    claim result?.span == span_of(text) and (result?.written else text) == text
+
+    Date { written: text, span: try span_of(text) }
+  }
 }
 
 pub fn Date.conflicts_with(self, other: Date) -> Bool {
@@ -52,6 +58,14 @@ pub const any_day = Span { first: calendar_start.day_number(), last: calendar_en
 const longest_date = 64
 
 fn span_of(text: Str) -> Span? {
+  // The span has just the days that the words can mean, so it's none only if they mean no day.
+  claim if text.size <= longest_date {
+    every day: time.Date {
+      (result is some(span) and span.covers(day.day_number()))
+        == can_mean(text.lower_ascii().word_list(), day)
+    }
+  }
+
   if text.size > longest_date { return none }
   lowered = text.lower_ascii()
   match lowered.words().list() {
@@ -83,12 +97,26 @@ fn span_of(text: Str) -> Span? {
 }
 
 fn span_between(first: time.Date, last: time.Date) -> Span? {
+  claim every day: time.Date {
+    (result is some(span) and span.covers(day.day_number()))
+      == (is_in_order(first, day) and is_in_order(day, last))
+  } by {
+    days_are_in_order(first, day)
+    days_are_in_order(day, last)
+  }
+
   (first_day, last_day) = (first.day_number(), last.day_number())
   if first_day <= last_day { Span { first: first_day, last: last_day } } else { none }
 }
 
 // Reads 1850, 1850-03 or 1850-03-14.
 fn period_of(word: Str) -> Period? {
+  claim if named_by(word) is some(named) {
+    result is some(period) and period.is_named(named)
+  } else {
+    result is none
+  }
+
   if time.Date.parse(word) is some(day) { return Period { first: day, last: day, precision: :day } }
   if time.YearMonth.parse(word) is some(month) {
     return Period { first: month.first_day(), last: month.last_day(), precision: :month }

@@ -41,6 +41,11 @@ test "text that means no day isn't a date" {
   expect Date.read(text) is none
 }
 
+test "a date has up to 64 bytes" {
+  expect Date.read("1850".pad_start(64))?.span == date("1850").span
+  expect Date.read("1850".pad_start(65)) is none
+}
+
 test "dates conflict only when they can't overlap" {
   (a, b, conflict) = each(
     ("about 1850", "1855-12-31", false),
