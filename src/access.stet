@@ -63,7 +63,7 @@ pub fn Graft.save(edit self, edit state: State) {
 
 // Someone else's upload gets 404, as if it didn't exist.
 pub fn own_graft(state: State, viewer: Viewer, id: Str) -> Graft {
-  claim if succeeds { state.uploads.row(id)?.owner == viewer.reader.owner }
+  claim succeeds == (state.uploads.row(id)?.owner == viewer.reader.owner)
   claim if succeeds { result.id == id and result.is_stored_in(state) }
 
   read_graft(state, viewer.reader, id)
@@ -71,7 +71,7 @@ pub fn own_graft(state: State, viewer: Viewer, id: Str) -> Graft {
 
 // So does one that isn't submitted, even for a moderator.
 pub fn submitted_graft(state: State, _moderator: http.Staff<Text>, id: Str) -> Graft {
-  claim if succeeds { result.progress.stage is :submitted(_) }
+  claim succeeds == (stored_graft(state, id)?.progress.stage is some(:submitted(_)))
   claim if succeeds { result.id == id and result.is_stored_in(state) }
 
   owner = error.found(state.uploads.read(id, stored => stored.owner))
@@ -86,4 +86,45 @@ fn read_graft(state: State, reader: Reader, id: Str) -> Graft {
   stored_progress = state.progress.get(id) else panic("every upload has progress")
   progress = stored_progress.read(reader) else panic("an upload's progress has the same owner")
   Graft { id, owner: reader.owner, upload, progress }
+}
+
+// Nothing calls the next two. Their claims say that deleting an upload which is hidden from someone
+// changes nothing that they're given, not even a refusal.
+pub fn hides_from_other_members(
+  edit state: State,
+  viewer: Viewer,
+  asked: Str,
+  hidden: Str,
+) -> ProofOnly<Bool> fails nothing {
+  claim result
+
+  if state.uploads.read(hidden, stored => stored.owner) == viewer.reader.owner {
+    return proof_only(true)
+  }
+
+  before = answer(() => own_graft(state, viewer, asked))
+  state.remove_upload(hidden)
+  after = answer(() => own_graft(state, viewer, asked))
+  proof_only(identical(before, after))
+}
+
+pub fn hides_from_moderators(
+  edit state: State,
+  moderator: http.Staff<Text>,
+  asked: Str,
+  hidden: Str,
+) -> ProofOnly<Bool> fails nothing {
+  claim result
+
+  spec is_submitted = state.progress_of(hidden)?.stage is some(:submitted(_))
+  before = answer(() => submitted_graft(state, moderator, asked))
+  state.remove_upload(hidden)
+  after = answer(() => submitted_graft(state, moderator, asked))
+  proof_only(is_submitted or identical(before, after))
+}
+
+type Answer = found(Graft) | refused(error.Error)
+
+fn answer(look_up: fn() -> Graft fails error.Error) -> Answer {
+  :found(look_up() catch refusal { return :refused(refusal) })
 }

@@ -508,6 +508,23 @@ test "nobody else can tell that Ann has an upload" {
   })
 }
 
+test "a moderator can't tell that Ann has an upload, once she's taken it back" {
+  set_time_limit(5m)
+  two_worlds.run(with_shared_tree, worlds => {
+    (ann, moderator) = (set_up_customer("ann").people[0], log_in("mod"))
+    secret = worlds.secretly(owner: ann, outsiders: [moderator], () => {
+      reply = send_upload(ann, "Secret", one_person)
+      id = reply.text_at("id")
+      expect confirm(ann, id, "ada", 6).status() == 200
+      submit(ann, id)
+      expect ann.delete("/uploads/{id}/submission").status() == 200
+      reply
+    })
+
+    expect moderator.delete("/uploads/{secret.text_at("id")}/confirmations/6").status() == 404
+  })
+}
+
 test "an old session needs the password to delete the account" {
   with_server(() => {
     ann = sign_up("ann")
