@@ -440,6 +440,205 @@ test "whatever fails, a graft is all there or not at all, and a retry doesn't re
   })
 }
 
+// The next test compares the server with a plain model. Ann and Bo each work on an upload of three
+// Johns, each the child of the next, and start another once it's grafted.
+const johns = "0 | John | | | | | 1\n1 | John | | | | | 2\n2 | John"
+
+type Member = ann | bo
+type John = Int where 0 <= it <= 2
+type SharedJohn = Int where 1 <= it <= 3
+
+type Step =
+  | confirm(John, SharedJohn)
+  | withdraw(SharedJohn)
+  | reject(John, SharedJohn)
+  | take_back
+  | send_back
+  | omit_link(Bool)  // that of the first John to his parent
+  | review           // which submits the upload first, if need be
+  | commit(reviewed: Member)
+  | review_and_commit
+  | crash
+
+type Steps = List<(Member, Step)> where it.size <= 20
+
+data ModelUpload {
+  id: Text,
+  is_submitted: Bool = false,
+  confirmed: List<(Int, Int)> = [],
+  rejected: List<(Int, Int)> = [],
+  omits_link: Bool = false,
+  last_review: Text = `{"version":""}`,
+  has_changed: Bool = true,  // since that review
+}
+
+// `keys` has what each source calls each person, and `links` has each child and their parent.
+data ModelTree { keys: List<List<Text>> = [], links: Set<(Int, Int)> = Set() }
+
+// Returns none if someone would be their own ancestor.
+fn ModelTree.with_graft(self, grafted: ModelUpload) -> ModelTree? {
+  var after = copy self, ids = List<Int>()
+  for john in 0..3 {
+    id = grafted.confirmed.first_where(it => it.0 == john)?.1 else (after.keys.size + 1)
+    after.keys.grow_to(max(id, after.keys.size), [])
+    after.keys[id - 1].push("{john}")
+    ids.push(id)
+  }
+
+  if not grafted.omits_link { after.links.add((ids[0], ids[1])) }
+  after.links.add((ids[1], ids[2]))
+
+  // Only a loop is left once links to those with no parents have been taken away.
+  var left = after.links.keys()
+  for _ in 0..after.links.size { left = left.filter(link => left.any(it => it.0 == link.1)) }
+  if left.is_empty() { after } else { none }
+}
+
+fn ModelTree.compare_with_server(self, client: TestClient) {
+  expect client.get("/people").int_at("people.size") == @keys.size
+  for at, keys in @keys {
+    person = client.get("/people/{at + 1}")
+    expect texts_in(person, "sources", "key") == keys
+    expect Set.of(texts_in(person, "parents", "person.id"))
+      == Set.of(@links.keys().filter(link => link.0 == at + 1).map(link => "{link.1}"))
+    expect Set.of(texts_in(person, "children", "person.id"))
+      == Set.of(@links.keys().filter(link => link.1 == at + 1).map(link => "{link.0}"))
+  }
+}
+
+fn texts_in(reply: Reply, list: Str, field: Str) -> List<Text> {
+  List.filled_by(
+    reply.int_at("{list}.size"),
+    i => reply.json_at("{list}.{i}.{field}").replace("\"", ""),
+  )
+}
+
+// Checks that a request succeeded just if it should have, and returns whether it did.
+fn ModelUpload.changes_if(edit self, is_allowed: Bool, reply: Reply, refusal: Int) -> Bool {
+  expect reply.status() == if is_allowed { 200 } else { refusal }
+  if is_allowed { @has_changed = true }
+  is_allowed
+}
+
+fn ModelUpload.take_step(edit self, step: Step, member: TestClient, moderator: TestClient) {
+  id = copy @id
+  match step {
+    :confirm(john, shared) => {
+      match_made: (Int, Int) = (john, shared)
+      is_free = @confirmed.all(it => it == match_made or (it.0 != john and it.1 != shared))
+      is_allowed = not @is_submitted and is_free and not @rejected.has(match_made)
+      if @changes_if(is_allowed, confirm(member, id, "{john}", shared), 409) {
+        @confirmed.push_unique(match_made)
+      }
+    }
+    :withdraw(shared) => {
+      is_allowed = not @is_submitted and @confirmed.any(it => it.1 == shared)
+      reply = member.delete("/uploads/{id}/confirmations/{shared}")
+      if @changes_if(is_allowed, reply, if @is_submitted { 409 } else { 404 }) {
+        @confirmed.retain(it => it.1 != shared)
+      }
+    }
+    :reject(john, shared) => {
+      (client, path) = if @is_submitted { (moderator, "reviews") } else { (member, "uploads") }
+      expect client.post("/{path}/{id}/rejections", pair("{john}", shared)).status() == 200
+      @has_changed = true
+      @rejected.push((john, shared))
+      @confirmed.retain(it => it.0 != john or it.1 != shared)
+    }
+    :take_back => {
+      if @changes_if(@is_submitted, member.delete("/uploads/{id}/submission"), 409) {
+        @is_submitted = false
+      }
+    }
+    :send_back => {
+      reply = moderator.post("/reviews/{id}/return", `{"note":"Which John?"}`)
+      if @changes_if(@is_submitted, reply, 404) { @is_submitted = false }
+    }
+    :omit_link(omits) => {
+      links = if omits { `{"person":"0","relation":"parent","relative":"1"}` } else { "" }
+      reply = moderator.put("/reviews/{id}/omitted-links", "\{\"links\":[{links}]}")
+      if @changes_if(@is_submitted, reply, 404) { @omits_link = omits }
+    }
+    :review | :review_and_commit => {
+      if not @is_submitted { submit(member, id) }
+      @last_review = approval(moderator, id, accept_problems: true)
+      @is_submitted = true
+      @has_changed = false
+    }
+    :commit(_) => {}
+    :crash => {
+      kill()
+      start([])
+    }
+  }
+}
+
+fn ModelUpload.compare_with_server(self, member: TestClient) {
+  expect member.get("/uploads/{@id}").int_at("confirmed") == @confirmed.size
+  preview = member.get("/uploads/{@id}/preview")
+  expect texts_in(preview, "merged", "shared.id") == @confirmed.sorted().map(it => "{it.1}")
+  for (john, shared) in @rejected {
+    for list in ["suggestions", "ruled-out"] {
+      page = member.get("/uploads/{@id}/{list}?person={john}")
+      expect not texts_in(page, "matches", "shared.id").has("{shared}")
+    }
+
+    at = texts_in(preview, "added", "person").find("{john}") else continue
+    expect not json.decode<List<Int>>(preview.json_at("added.{at}.may_be")).has(shared)
+  }
+}
+
+fn play_with_model(steps: [(Member, Step)]) {
+  with_server(() => {
+    (members, moderator) = ([sign_up("ann"), sign_up("bo")], log_in("mod"))
+    var pending = members.map(member => ModelUpload { id: upload(member, "Johns", johns) })
+    var shared_tree = ModelTree {}
+    for (who, step) in [(Member.ann, Step.review_and_commit)] + steps {
+      (at, member) = (Int(who), members[Int(who)])
+      pending[at].take_step(step, member, moderator)
+      pending[at].compare_with_server(member)
+      reviewed = match step {
+        :commit(other) => other
+        :review_and_commit => who
+        else => continue
+      }
+
+      reply = moderator.post("/reviews/{pending[at].id}/commit", pending[Int(reviewed)].last_review)
+      if not pending[at].is_submitted {
+        expect reply.status() == 404
+      } else if reviewed != who or pending[at].has_changed {
+        expect reply.text_at("error") == "stale_review"
+      } else if shared_tree.with_graft(pending[at]) is some(after) {
+        expect reply.status() == 200
+        shared_tree = after
+        for edit other in pending { other.has_changed = true }
+        pending[at] = ModelUpload { id: upload(member, "Johns", johns) }
+      } else {
+        expect reply.text_at("error") == "own_ancestor"
+      }
+
+      shared_tree.compare_with_server(member)
+    }
+  })
+}
+
+test "the server agrees with a plain model of uploads, reviews and grafts" (steps: Steps) {
+  set_time_limit(5m)
+  play_with_model(steps)
+}
+
+// Generated steps seldom get as far as a loop.
+test "the model and the server refuse a loop, until a moderator leaves out a link" {
+  play_with_model([
+    (:ann, :confirm(0, 3)),
+    (:ann, :confirm(1, 1)),
+    (:ann, :review_and_commit),
+    (:ann, :omit_link(true)),
+    (:ann, :commit(:ann)),
+    (:ann, :review_and_commit),
+  ])
+}
+
 fn with_shared_tree(scenario: fn()) {
   with_server(() => {
     _ = plant_tree()
