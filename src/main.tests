@@ -460,7 +460,7 @@ type Step =
   | review_and_commit
   | crash
 
-type Steps = List<(Member, Step)> where it.size <= 20
+type Steps = List<(Member, Step)> where 20 <= it.size <= 40  // Short runs seldom reach a commit.
 
 data ModelUpload {
   id: Text,
@@ -495,7 +495,7 @@ fn ModelTree.with_graft(self, grafted: ModelUpload) -> ModelTree? {
 }
 
 fn ModelTree.compare_with_server(self, client: TestClient) {
-  expect client.get("/people").int_at("people.size") == @keys.size
+  expect client.get("/people?limit=200").int_at("people.size") == @keys.size
   for at, keys in @keys {
     person = client.get("/people/{at + 1}")
     expect texts_in(person, "sources", "key") == keys
