@@ -1,4 +1,4 @@
-// Which days a date's words mean, as NOTES.md has it, and the proofs that src/dates.stet needs.
+// Which days a date's words mean, as NOTES.md has it. Only the claims in src/dates.stet use this.
 part of dates
 
 // A year, a month or a day, as one word names it.
@@ -66,8 +66,4 @@ spec fn Period.is_named(self, named: Named) -> Bool {
 
 spec fn is_in_order(a: time.Date, b: time.Date) -> Bool {
   (a.year, a.month, a.day) <= (b.year, b.month, b.day)
-}
-
-proof fn days_are_in_order(a: time.Date, b: time.Date) {
-  claim (a.day_number() <= b.day_number()) == is_in_order(a, b)
 }

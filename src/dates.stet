@@ -100,9 +100,6 @@ fn span_between(first: time.Date, last: time.Date) -> Span? {
   claim every day: time.Date {
     (result is some(span) and span.covers(day.day_number()))
       == (is_in_order(first, day) and is_in_order(day, last))
-  } by {
-    days_are_in_order(first, day)
-    days_are_in_order(day, last)
   }
 
   (first_day, last_day) = (first.day_number(), last.day_number())

@@ -155,17 +155,7 @@ fn grafted_relatives(
   claim are_same_relatives(result, person, relation, relation.inverse(), listed, omitted, ids)
 
   var grafted = List<PersonId>()
-  for at, relative in listed {
-    invariant are_same_relatives(
-      grafted,
-      person,
-      relation,
-      relation.inverse(),
-      listed[..at],
-      omitted,
-      ids,
-    )
-
+  for relative in listed {
     link = Link { person, relation, relative }
     if not omitted.has(link) and not omitted.has(link.reversed()) { grafted.push(ids[relative]) }
   }

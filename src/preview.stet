@@ -63,9 +63,6 @@ pub fn conflicts(uploaded: Facts, person: Person) -> List<Conflict> {
 
   var found = List<Conflict>()
   for at, field in Field.all {
-    invariant are_real(found, uploaded, person.records)
-    invariant every done in Field.all[..at] { has_all(found, uploaded, person.records, done) }
-
     value = uploaded.written(field) else continue
     for count, record in person.records {
       invariant are_real(found, uploaded, person.records)

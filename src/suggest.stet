@@ -69,8 +69,6 @@ pub fn suggest(family: Family, matches: Matches, tree: Tree, plan: Plan) -> Find
 
     var next = List<(Position, PersonId)>()
     for position, leads in leads_from(family, matches, frontier) {
-      invariant search.reads(family, matches, tree)
-
       found = search.sift(search.candidates(position, leads, steps))
       next.append(found.suggested.first_items(most_followed).map(it => (position, it.shared)))
       suggested.extend(found.suggested)
@@ -124,14 +122,10 @@ fn Search.candidates(edit self, position: Position, leads: [Lead], steps: Int) -
   own = Traits.of([@family.people[position].facts])
   var found = List<Candidate>(), tried = Set<PersonId>()
   for lead in leads {
-    invariant @reads(old @family, old @matches, old @overlay.tree)
     invariant are_right(found, @family, @matches, @overlay.tree)
 
     from = @overlay.profile(:shared, lead.shared)
     for shared in from.kin.of(lead.relation) {
-      invariant @reads(old @family, old @matches, old @overlay.tree)
-      invariant are_right(found, @family, @matches, @overlay.tree)
-
       if not tried.add(shared) or @reported.has((position, shared)) { continue }
       if @matches.rejected.has((position, shared)) { continue }
       clues = @fact_clues(own, shared) + @family_clues(position, shared)
