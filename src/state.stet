@@ -218,6 +218,7 @@ pub State is saved_state.Stored {
       // These would be too slow to test at each change, so they're only proved.
       proved require if before.has_sound_uploads() { after.has_sound_uploads() }
       proved require if before.tree.is_sound() { tree.is_sound() }
+      proved require if before.has_real_matches() { after.has_real_matches() }
       proved require every id: Text { after.is_grafted_in_full(before, id) }
     }
   }
@@ -241,8 +242,17 @@ spec fn State.has_sound_uploads(self) -> Bool {
   }
 }
 
+// Otherwise a later graft could give that id to a stranger, who would then be merged.
+spec fn State.has_real_matches(self) -> Bool {
+  every id: Text {
+    if @progress_of(id) is some(progress) {
+      every _, shared in progress.matches.confirmed { @tree.people.row(shared) is not none }
+    }
+  }
+}
+
 pub proof fn new_state_is_sound() {
-  claim State {}.tree.is_sound() and State {}.has_sound_uploads()
+  claim State {}.tree.is_sound() and State {}.has_sound_uploads() and State {}.has_real_matches()
 }
 
 // Only the rules may call this.
