@@ -78,7 +78,7 @@ is a key in the upload, and `shared` is an id in the shared tree.
 | `POST /reviews/:id/rejections` | `{person, shared}` |
 | `PUT /reviews/:id/omitted-links` | `{links: [{person, relation, relative}]}`, the upload's links to leave out. `relative` is the `parent`, `partner` or `child` of `person` |
 | `POST /reviews/:id/return` | `{note}` sends it back to its member |
-| `POST /reviews/:id/commit` | `{version, accept_problems}`. It's refused if the upload or the shared tree has changed since that version |
+| `POST /reviews/:id/commit` | `{version, accept_problems}`. It's refused unless that's this review's `version`, and neither the upload nor the shared tree has changed since |
 
 A person has a `key`, and may have `given`, `surname`, `sex` (`female` or `male`), `born`,
 `birth_place`, `died`, `death_place`, `citation`, `parents` and `partners`. A date is `1850`,
@@ -87,27 +87,53 @@ A person has a `key`, and may have `given`, `surname`, `sex` (`female` or `male`
 
 ## What's proved, and what isn't
 
-Proved, for every input:
-- **No graft makes anyone their own ancestor,** by the parents that any source gives them. Each graft
-  is searched for a loop first, and that search is proved never to miss one. That it refuses only
-  real loops, and that lists of children mirror those of parents, is only tested.
-- **The plan of a graft gives each person of the upload a different place in the shared tree,** and
-  merges only those who were confirmed. Grafting it keeps every earlier record, and adds each
-  person's facts under the new source. That the commit route joins those two steps is only tested.
-- **Two dates conflict just when their ranges share no day.** Turning words into a range is only
-  tested.
-- **A rejected match is never among the suggestions,** is never confirmed, and stays rejected
-  whatever is decided next. That the suggestions are good ones is only tested.
-- **Dates that allow an ordinary birth to a living parent aren't called impossible** for that parent
-  and child, and a parent who was surely born after their child is. Combining several sources'
-  dates, and the other kinds of problem, are only tested.
-- **A member's own routes find only their own uploads, and a moderator's only submitted ones,** as
-  far as the two functions that read an upload go. That each route uses the right one is only tested.
+The numbers are those of the rules in NOTES.md.
 
-Checked on every change to the store: only a moderator changes the shared tree, which never loses a
-record; nobody edits another member's upload, apart from a moderator while it's submitted; and a
-graft or a rejection is never undone.
+1. **No route makes anyone their own ancestor,** by the parents that any source gives them. A commit
+   is refused as a loop only if there would really be one.
+2. **A commit gives each person of the upload a different place in the shared tree.** Someone who
+   was confirmed joins their match, and anyone else gets an id that was nobody's.
+3. **A date's range has just the days that its words can mean,** and text is refused as a date only
+   if it means no day or is too long. The dates among the `conflicts` of a preview, a review or a
+   suggestion are just those that share no day with the upload's. A person's dates are `in_conflict`
+   just when two of them share no day. A suggestion's reasons count a date against it only if it
+   shares no day with some source's, and then always do, unless the sources conflict with each
+   other. The points that a reason gets, and conflicts between names, places or sexes, are only
+   tested.
+4. **A rejected match is never in the suggestions, the ruled-out list or a `may_be`,** and is never
+   confirmed. Both routes that reject a pair store it, and no route undoes that while the upload
+   exists. That good matches are suggested is only tested.
+5. **A commit adds the upload to the shared tree, and nothing else.** Each person keeps every earlier
+   record, and gains one under the new source, with the facts and links that the member sent. The
+   only links left out are those in the upload's omitted list. No route removes or edits a record or
+   a source. That a person's page shows every value beside its sources is only tested.
+6. **The shared tree changes only when a moderator commits one submitted upload,** with the matches
+   and omitted links that it had. The request has to have that upload's current `version`, and to
+   accept any problems that were found. A version stands for one upload, one revision of it and one
+   count of grafts, and every change to the upload or the tree raises one of those numbers. A review
+   lists each person as merged or added, as the commit would treat them, and has the same kinds of
+   problem. That the review route sends the version that goes with what it shows is only tested.
+   Nothing can tell whether the moderator read it.
+7. **No route changes another member's upload, unless for a moderator while it's submitted.** The
+   two functions that read an upload find just a member's own, or a submitted one for a moderator,
+   and answer for any other exactly as if it didn't exist. That each route uses the right one, and
+   that no list, count or refusal gives an upload away, is only tested.
 
-Only tested: spellings, scores and ruling out, the replies, stale reviews, requests at the same time,
-and that a graft is all there or not at all after a crash. test/run.stet grafts uploads of 5,000
-people with the built server.
+It's also proved that dates which allow an ordinary birth to a living parent aren't called
+impossible for that parent and child, and that a parent who was surely born after their child is.
+Finding the problems of a graft, other than loops, is only tested.
+
+Where the proofs stop:
+- They're about calls that return. That a fair request succeeds, with no panic and in time, is only
+  tested, as is turning requests and replies to and from JSON.
+- They take the libraries' word for the store and for who is signed in.
+- Those about every route hold of a store that began empty. Rows that are already saved aren't
+  checked again.
+
+The named rules in `State.rules` are also checked on every change to the store. The limit of 50
+uploads is only checked there, and isn't proved.
+
+Also only tested: spellings, scores and ruling out, that the tree's lists of children mirror those
+of parents, requests at the same time, and that a graft is all there or not at all after a crash.
+src/main.tests compares the server with a plain model over generated steps, and test/run.stet grafts
+uploads of 5,000 people with the built server.
