@@ -103,10 +103,11 @@ The numbers are those of the rules in NOTES.md.
 4. **A rejected match is never in the suggestions, the ruled-out list or a `may_be`,** and is never
    confirmed. Both routes that reject a pair store it, and no route undoes that while the upload
    exists. That good matches are suggested is only tested.
-5. **A commit adds the upload to the shared tree, and nothing else.** Each person keeps every earlier
-   record, and gains one under the new source, with the facts and links that the member sent. The
-   only links left out are those in the upload's omitted list. No route removes or edits a record or
-   a source. That a person's page shows every value beside its sources is only tested.
+5. **A commit adds the upload to the shared tree, and nothing else.** Each of its people gains one
+   record under the new source, with the upload's facts and links. The only links left out are
+   those in its omitted list. No route removes or edits a record or a source. An upload's people and
+   links are read just as the member sent them. That the upload route then stores those, and that a
+   person's page shows every value beside its sources, is only tested.
 6. **The shared tree changes only when a moderator commits one submitted upload,** with the matches
    and omitted links that it had. The request has to have that upload's current `version`, and to
    accept any problems that were found. A version stands for one upload, one revision of it and one
@@ -126,6 +127,8 @@ Finding the problems of a graft, other than loops, is only tested.
 Where the proofs stop:
 - They're about calls that return. That a fair request succeeds, with no panic and in time, is only
   tested, as is turning requests and replies to and from JSON.
+- Those about a preview or a review are of the function that makes it. That the two routes pass it
+  the right upload is only tested, and so is which error code a refusal gets.
 - They take the libraries' word for the store and for who is signed in.
 - Those about every route hold of a store that began empty. Rows that are already saved aren't
   checked again.
