@@ -26,6 +26,17 @@ test "a parent is impossible only if no reading of the dates allows them" {
   expect parent.impossibility(:child, child) == expected
 }
 
+test "a death shows that a parent was too young, whether it's the child's or their own" {
+  (parent, child) = each(
+    (life(none, "1900", ""), life(none, "after 1800", "1850")),
+    (life(none, "1840", ""), life(none, "about 1850", "1846")),
+    (life(:male, "1845", "1846"), life(none, "", "")),
+    (life(:female, "1845", "1850"), life(none, "about 1852", "")),
+  )
+
+  expect child.impossibility(:parent, parent) == :parent_too_young
+}
+
 test "partners were alive at the same time" {
   earlier = life(none, "1800", "1850")
   expect earlier.impossibility(:partner, life(none, "1850", "")) is none

@@ -43,6 +43,12 @@ test "matching a wife with a daughter of the same name makes partners of a paren
   expect problems_of(shared, uploaded, [(0, 1), (1, 2)]) == ["partner_is_parent [1, 2]"]
 }
 
+test "matching a father with a brother of the same name who died as a baby is a problem" {
+  shared = "baby | John | | m | 1845 | 1846"
+  uploaded = "father | John | | m\nchild | | | | | | father"
+  expect problems_of(shared, uploaded, [(0, 1)]) == ["parent_too_young [2, 1]"]
+}
+
 test "a new fact can contradict relatives whom only the shared tree has" {
   shared = """
     child  | | |   | 1850 |      | parent father
