@@ -81,7 +81,32 @@ spec fn Life.allows(self, birth: Int, death: Int) -> Bool {
     and 0 <= death - birth <= 120 * 366
 }
 
-pub fn Life.died_before_born(self) -> Bool { @latest_death() < @earliest_birth() }
+// Unlike `allows`, this limits how long someone lived only if one of their dates is missing.
+spec fn Life.could_mean(self, birth: Int, death: Int) -> Bool {
+  (@born is none or (@born else any_day).covers(birth))
+    and (@died is none or (@died else any_day).covers(death))
+    and birth <= death
+    and if @born is none or @died is none { death - birth <= 125 * 366 }
+}
+
+// Whether one reading of both people's dates is within all the limits that NOTES.md gives a birth.
+spec fn is_possible_birth(parent: Life, child: Life, days: (Int, Int, Int, Int)) -> Bool {
+  (parent_birth, parent_death, birth, death) = days
+  age = birth - parent_birth
+  parent.could_mean(parent_birth, parent_death)
+    and child.could_mean(birth, death)
+    and if parent.sex == :female {
+      10 * 365 <= age <= 70 * 366 and birth <= parent_death
+    } else {
+      10 * 365 <= age <= 100 * 366 and birth <= parent_death + 366
+    }
+}
+
+pub fn Life.died_before_born(self) -> Bool {
+  claim result == (@born is some(born) and @died is some(died) and died.last < born.first)
+
+  @latest_death() < @earliest_birth()
+}
 
 // Whether one died before the other was born.
 pub fn Life.never_met(self, other: Life) -> Bool {
@@ -110,6 +135,12 @@ fn parent_impossibility(parent: Life, child: Life) -> Impossibility? {
   // Nobody passes as the parent of someone who was surely born first.
   claim if parent.born is some(later) and child.born is some(earlier) {
     if earlier.last <= later.first { result is not none }
+  }
+
+  // A parent passes only if the birth could have happened. Someone who died before they were born
+  // is a problem by themselves.
+  claim if result is none and not parent.died_before_born() and not child.died_before_born() {
+    any days: (Int, Int, Int, Int) { is_possible_birth(parent, child, days) }
   }
 
   (oldest, after_death) = if parent.sex == :female {
