@@ -27,6 +27,8 @@
 - So are a parent under 10, a mother over 70, any other parent over 100, a birth after the mother's
   death or over a year after another parent's, partners who were never alive together or are parent
   and child, and a death before birth. A missing date is taken to be within 125 years of the other.
+  However vague a birth is, it's no later than the death, and someone who died as a small child is
+  too young to be anyone's parent.
 - Where a person's sources agree on a date, it's narrowed to what they share. Where they conflict,
   any day from the earliest to the latest is allowed.
 - A problem that the shared tree already has isn't raised again. A review shows one loop at a time.

@@ -72,8 +72,10 @@ fn Life.earliest_birth(self) -> Int {
   @born?.first else ((@died else any_day).first - longest_life)
 }
 
-fn Life.latest_birth(self) -> Int { (@born else @died else any_day).last }
-fn Life.latest_death(self) -> Int { @died?.last else (@latest_birth() + longest_life) }
+fn Life.latest_death(self) -> Int { @died?.last else ((@born else any_day).last + longest_life) }
+
+// However vague a birth is, it's no later than the death.
+fn Life.latest_birth(self) -> Int { min((@born else any_day).last, (@died else any_day).last) }
 
 spec fn Life.allows(self, birth: Int, death: Int) -> Bool {
   (@born else any_day).covers(birth)
@@ -149,15 +151,26 @@ fn parent_impossibility(parent: Life, child: Life) -> Impossibility? {
     (oldest_father, longest_pregnancy)
   }
 
-  if child.latest_birth() - parent.earliest_birth() < youngest_parent {
-    :parent_too_young
-  } else if child.earliest_birth() - parent.latest_birth() > oldest {
-    :parent_too_old
-  } else if child.earliest_birth() - parent.latest_death() > after_death {
-    :parent_already_dead
-  } else {
-    none
+  first_chance = parent.earliest_birth() + youngest_parent
+  last_chance = parent.latest_death() + after_death
+  if child.latest_birth() < first_chance { return :parent_too_young }
+  if child.earliest_birth() > parent.latest_birth() + oldest { return :parent_too_old }
+  if child.earliest_birth() > last_chance { return :parent_already_dead }
+
+  // They died in childhood, so it doesn't matter when the child was born.
+  if last_chance < first_chance { return :parent_too_young }
+
+  // The earliest reading that's left is a possible one.
+  spec birth = max(child.earliest_birth(), first_chance)
+  spec parent_birth = max(parent.earliest_birth(), birth - oldest)
+  spec parent_death =
+    max(max(parent_birth, birth - after_death), parent.died?.first else parent_birth)
+  spec death = max(birth, child.died?.first else birth)
+  prove if not parent.died_before_born() and not child.died_before_born() {
+    is_possible_birth(parent, child, (parent_birth, parent_death, birth, death))
   }
+
+  none
 }
 
 // Parents are birth parents, so nobody has three, or two mothers, or two fathers.
