@@ -197,6 +197,20 @@ test "members find people by how their names sound, and see their relatives and 
   })
 }
 
+test "a pet name finds its other spellings, and the name that it stands for" {
+  with_server(() => {
+    moderator = log_in("mod")
+    id = upload(moderator, "Census", "a | Molly\nb | Mollie\nc | Mary\nd | Polly\ne | Paul")
+    submit(moderator, id)
+    expect commit(moderator, id).status() == 200
+
+    found = ["molly", "mollie", "mary"].map(
+      name => texts_in(moderator.get("/people?name={name}"), "people", "id").join(" ")
+    )
+    expect found == ["1 2 3 4", "1 2", "1 3 4"]
+  })
+}
+
 test "a member confirms, withdraws and rejects matches until they submit" {
   with_shared_tree(() => {
     ann = sign_up("ann")

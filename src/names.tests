@@ -10,6 +10,10 @@ test "names are compared by letters, by sound and by word" {
     ("Schmidt", "Smyth", :similar),
     ("Catherine", "Kathryn", :similar),
     ("Peggy", "Margarethe", :similar),
+    ("Molly", "Mollie", :similar),
+    ("Kate", "Cate", :similar),
+    ("Eliza", "Elisa", :similar),
+    ("Lucy", "Lucie", :similar),
     ("Marrowby", "Barrowby", :similar),
     ("J. H.", "John Henry", :similar),
     ("Maria", "Anna Maria", :similar),
