@@ -88,7 +88,7 @@ const spellings: [(Str, Str)] = [
 
 // A rough sound: the first letter and the consonants after it, with each sound spelled one way.
 fn sound_of(word: Str) -> Text {
-  var spelled = copy formal_name(word)
+  var spelled = copy (formal_names.get(word) else word)
   for (from, to) in spellings {
     if spelled.contains(from) { spelled = spelled.replace(from, to) }
   }
@@ -104,21 +104,21 @@ fn sound_of(word: Str) -> Text {
 }
 
 // Pet names and translations that don't sound like the name that they stand for.
-fn formal_name(word: Str) -> Str {
-  match word {
-    "bess" | "beth" | "betty" | "eliza" | "lizzie" => "elizabeth"
-    "bill" | "billy" | "will" | "wilhelm" | "wm" => "william"
-    "bob" | "rob" => "robert"
-    "dick" => "richard"
-    "hans" | "jack" | "johannes" => "john"
-    "harry" | "heinrich" | "henrik" => "henry"
-    "jim" | "jimmy" => "james"
-    "kate" | "katie" | "kitty" => "katherine"
-    "greta" | "maggie" | "meg" | "peggy" => "margaret"
-    "molly" | "polly" => "mary"
-    "ned" | "ted" => "edward"
-    "sally" => "sarah"
-    "tom" | "thos" => "thomas"
-    else => word
-  }
-}
+const pet_names: [(Str, Str)] = [
+  ("elizabeth", "bess beth betty eliza lizzie"),
+  ("william", "bill billy will wilhelm wm"),
+  ("robert", "bob rob"),
+  ("richard", "dick"),
+  ("john", "hans jack johannes"),
+  ("henry", "harry heinrich henrik"),
+  ("james", "jim jimmy"),
+  ("katherine", "kate katie kitty"),
+  ("margaret", "greta maggie meg peggy"),
+  ("mary", "molly polly"),
+  ("edward", "ned ted"),
+  ("sarah", "sally"),
+  ("thomas", "tom thos"),
+]
+
+const formal_names =
+  Map.of_pairs(pet_names.flat_map(((formal, pets)) => pets.words().map(pet => (pet, formal))))

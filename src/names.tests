@@ -35,3 +35,27 @@ test "likeness is mutual, and a name is the same as itself" (a: Text, b: Text) {
   expect likeness(a, b) == likeness(b, a)
   expect likeness(a, a) is some(:same) | none
 }
+
+// Every pet name, the names that they stand for, and some that are neither.
+const given_names =
+  formal_names.keys() + formal_names.values() + ["nelly", "lucy", "nancy", "carl", "rosa", "otto"]
+
+test "a name is like itself in any spelling that doesn't change its sound" {
+  (from, to) = each(
+    ("y", "ie"),
+    ("y", "ey"),
+    ("y", "i"),
+    ("ie", "y"),
+    ("ll", "l"),
+    ("n", "nn"),
+    ("t", "th"),
+    ("ka", "ca"),
+    ("z", "s"),
+    ("w", "v"),
+  )
+
+  for name in given_names {
+    respelled = name.replace(from, to)
+    expect likeness(name, respelled) is some(:same | :similar)
+  }
+}
