@@ -4,7 +4,17 @@ import unicode
 
 pub type Likeness = same | similar | different
 
-data Word { letters: Text, sound: Text }
+// A pet name's `formal_sound` is that of the name that it stands for. Any other word's is its own.
+data Word { letters: Text, sound: Text, formal_sound: Text }
+
+fn Word.new(letters: Str) -> Word {
+  sound = sound_of(letters)
+  Word {
+    letters,
+    sound,
+    formal_sound: formal_names.get(letters).map(it => sound_of(it)) else sound,
+  }
+}
 
 // A name without its case, accents or punctuation.
 pub type Name { letters: Text, words: List<Word> }
@@ -18,10 +28,7 @@ pub fn Name.of(written: Str) -> Name? {
   words =
     unicode.split_where(folded, c => not is_part_of_word(c)).filter(word => not word.is_empty())
   if words.is_empty() { return none }
-  Name {
-    letters: words.join(""),
-    words: words.first_items(most_words).map(word => Word { letters: word, sound: sound_of(word) }),
-  }
+  Name { letters: words.join(""), words: words.first_items(most_words).map(word => Word(word)) }
 }
 
 fn is_part_of_word(c: Char) -> Bool { not (c.is_space() or unicode.is_punctuation_or_symbol(c)) }
@@ -42,11 +49,22 @@ fn Name.is_within(self, other: Name) -> Bool {
   @words.all(word => other.words.any(candidate => word.is_like(candidate)))
 }
 
-// What a search finds this name by.
-pub fn Name.sounds(self) -> List<Text> { @words.map(word => word.sound) }
+// Whether a search for this finds someone who has these `names`.
+pub fn Name.finds(self, names: [Name]) -> Bool {
+  @words.all(word => names.any(name => name.words.any(it => word.sounds_like(it))))
+}
+
+// A key for each word. Words that sound alike have the same one, but so do some that don't.
+pub fn Name.search_keys(self) -> List<Text> {
+  @words.map(word => formal_sounds.get(word.sound) else word.sound)
+}
+
+fn Word.sounds_like(self, other: Word) -> Bool {
+  @sound == other.sound or @formal_sound == other.formal_sound
+}
 
 fn Word.is_like(self, other: Word) -> Bool {
-  @sound == other.sound
+  @sounds_like(other)
     or @is_initial_of(other)
     or other.is_initial_of(self)
     or is_slip_of_the_pen(@letters, other.letters)
@@ -77,6 +95,7 @@ const spellings: [(Str, Str)] = [
   ("qu", "kf"),
   ("ce", "se"),
   ("ci", "si"),
+  ("cy", "si"),
   ("c", "k"),
   ("q", "k"),
   ("x", "ks"),
@@ -88,7 +107,7 @@ const spellings: [(Str, Str)] = [
 
 // A rough sound: the first letter and the consonants after it, with each sound spelled one way.
 fn sound_of(word: Str) -> Text {
-  var spelled = copy (formal_names.get(word) else word)
+  var spelled = copy word
   for (from, to) in spellings {
     if spelled.contains(from) { spelled = spelled.replace(from, to) }
   }
@@ -122,3 +141,6 @@ const pet_names: [(Str, Str)] = [
 
 const formal_names =
   Map.of_pairs(pet_names.flat_map(((formal, pets)) => pets.words().map(pet => (pet, formal))))
+
+const formal_sounds =
+  Map.of_pairs(formal_names.map((pet, formal) => (sound_of(pet), sound_of(formal))))

@@ -48,7 +48,9 @@ test "a name is like itself in any spelling that doesn't change its sound" {
     ("ie", "y"),
     ("ll", "l"),
     ("n", "nn"),
-    ("t", "th"),
+    ("ta", "tha"),
+    ("te", "the"),
+    ("to", "tho"),
     ("ka", "ca"),
     ("z", "s"),
     ("w", "v"),
@@ -57,5 +59,15 @@ test "a name is like itself in any spelling that doesn't change its sound" {
   for name in given_names {
     respelled = name.replace(from, to)
     expect likeness(name, respelled) is some(:same | :similar)
+  }
+}
+
+// Otherwise the index would hide someone from a search.
+test "names that sound alike have the same search key" {
+  names = (given_names + ["paul", "tim", "jane"]).filter_map(name => Name.of(name))
+  for a in names {
+    for b in names {
+      if a.finds([b]) { expect a.search_keys() == b.search_keys() }
+    }
   }
 }

@@ -45,13 +45,14 @@ fn search(_: SignedIn<Text>, request: Request, wanted: Search) -> Found {
       return Found { people: page.items, next: page.next }
     }
 
-    sounds = error.check_field("name", Name.of(written), "has no letters").sounds()
+    name = error.check_field("name", Name.of(written), "has no letters")
+    keys = name.search_keys()
     rarest =
-      sounds.min_by(sound => people.count_by(it => it.sound, sound)) else panic("a name has a word")
+      keys.min_by(key => people.count_by(it => it.sound, key)) else panic("a name has a word")
     page = people
       .all_with_key(it => it.sound, rarest)
       .page(wanted.from, wanted.limit, (id, person) => {
-        if person.sounds().has_all(Set.of(sounds)) { card(id, person) } else { none }
+        if name.finds(person.names()) { card(id, person) } else { none }
       })
 
     Found { people: page.items, next: page.next }

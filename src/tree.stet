@@ -3,6 +3,7 @@
 import server/store
 import ./facts { Facts, Field, Label }
 import ./family { Listing }
+import ./names { Name }
 
 pub type PersonId = Size
 pub type SourceId = Size
@@ -23,23 +24,18 @@ pub spec fn Person.is_disputed(self, field: Field) -> Bool {
   }
 }
 
-// What a search finds this person by.
-pub fn Person.sounds(self) -> Set<Text> {
-  var sounds = Set<Text>()
-  for record in @records {
-    for field in [Field.given, :surname] {
-      if record.listing.facts.name_in(field) is some(name) { sounds.extend(name.sounds()) }
-    }
-  }
-
-  sounds
+// The given names and surnames in all of their sources.
+pub fn Person.names(self) -> List<Name> {
+  @records.flat_map(record => {
+    [Field.given, :surname].filter_map(field => record.listing.facts.name_in(field))
+  })
 }
 
 pub data PersonIndexes { sound: store.Index<Text> }
 
 pub PersonIndexes is store.Indexes<PersonId, Person> {
   fn add_keys(edit self, _id: PersonId, person: Person) {
-    for sound in person.sounds() { @sound.add(sound) }
+    for key in Set.of(person.names().flat_map(name => name.search_keys())) { @sound.add(key) }
   }
 }
 
