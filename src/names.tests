@@ -15,6 +15,8 @@ test "names are compared by letters, by sound and by word" {
     ("Eliza", "Elisa", :similar),
     ("Lucy", "Lucie", :similar),
     ("Marrowby", "Barrowby", :similar),
+    ("Наталья", "Наталия", :similar),
+    ("И.", "Иван", :similar),
     ("J. H.", "John Henry", :similar),
     ("Maria", "Anna Maria", :similar),
     ("Lindmere", "Lindmere, North Fells", :similar),
@@ -23,7 +25,11 @@ test "names are compared by letters, by sound and by word" {
     ("van Dyle", "van Berg", :different),
     ("Ward 1", "Ward 11", :different),
     ("Ирина", "Ольга", :different),
+    ("Анна", "Инна", :different),
     ("李", "王", :different),
+    ("林", "林田", :different),
+    ("一郎", "三郎", :different),
+    ("민준", "민중", :different),
   )
 
   expect likeness(a, b) == expected and likeness(b, a) == expected
