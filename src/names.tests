@@ -77,3 +77,27 @@ test "names that sound alike have the same search key" {
     }
   }
 }
+
+type Letter = Int where 0 <= it <= 3
+type Letters = List<Letter> where it.size <= 4
+
+// These have no rule of spelling in Latin, and take one, two or three bytes each.
+const alphabets = ["bgkl", "бгрт", "βγρλ", "աբշռ", "ⰱⰳⰽⰾ"]
+
+test "two words are as alike in one alphabet as in another" (
+  front: Letters,
+  one: Letter?,
+  other: Letter?,
+  back: Letters,
+) {
+  found = alphabets[..].map(alphabet => {
+    words = [one, other][..].map(middle => {
+      letters = front + (middle.map(it => List.filled(1, it)) else []) + back
+      letters.map(at => "{alphabet.char_list()[at]}").join("")
+    })
+
+    likeness(words[0], words[1])
+  })
+
+  expect found.all(it => it == found[0])
+}
