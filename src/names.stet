@@ -5,15 +5,12 @@ import unicode
 pub type Likeness = same | similar | different
 
 // A pet name's `formal_sound` is that of the name that it stands for. Any other word's is its own.
-data Word { letters: Text, sound: Text, formal_sound: Text }
+data Word { letters: List<Char>, sound: Text, formal_sound: Text }
 
-fn Word.new(letters: Str) -> Word {
-  sound = sound_of(letters)
-  Word {
-    letters,
-    sound,
-    formal_sound: formal_names.get(letters).map(it => sound_of(it)) else sound,
-  }
+fn Word.new(word: Str) -> Word {
+  sound = sound_of(word)
+  formal_sound = formal_names.get(word).map(formal => sound_of(formal)) else sound
+  Word { letters: word.char_list(), sound, formal_sound }
 }
 
 // A name without its case, accents or punctuation.
@@ -71,14 +68,19 @@ fn Word.is_like(self, other: Word) -> Bool {
 }
 
 fn Word.is_initial_of(self, other: Word) -> Bool {
-  @letters.size == 1 and @letters[0].is_letter() and other.letters.starts_with(@letters)
+  [initial] = @letters else return false
+
+  // A wide character, as in Chinese, is a whole name or syllable.
+  other.letters.first() == initial
+    and unicode.is_letter(initial)
+    and unicode.char_width(initial) == 1
 }
 
 // One letter makes a short name into another, as with Maria and Marta.
 const shortest_with_a_slip = 6
 
 // Whether one letter was added, lost or changed.
-fn is_slip_of_the_pen(a: [u8], b: [u8]) -> Bool {
+fn is_slip_of_the_pen(a: [Char], b: [Char]) -> Bool {
   (shorter, longer) = (min(a.size, b.size), max(a.size, b.size))
   if shorter < shortest_with_a_slip or longer - shorter > 1 { return false }
 
