@@ -35,6 +35,12 @@ test "names are compared by letters, by sound and by word" {
   expect likeness(a, b) == expected and likeness(b, a) == expected
 }
 
+test "the end of a long address counts" {
+  church = "Church of St Mary the Virgin, High Street"
+  expect likeness("{church}, Oxford", "{church}, Lindmere") == :different
+  expect likeness("{church}, Lindmere, North Fells", "Lindmere") == :similar
+}
+
 expect Name.of("?") is none and Name.of("- -") is none
 
 test "likeness is mutual, and a name is the same as itself" (a: Text, b: Text) {
