@@ -23,6 +23,7 @@
   "after" leave out the date that they name. Years have four digits, and dates are Gregorian.
 - Names and places conflict only if they aren't spellings of each other. A married name therefore
   shows as a conflict, though it counts little against a match.
+- A search goes by the first eight words of each given name and surname.
 - Parents are birth parents, so three parents, two mothers or two fathers are a problem.
 - So are a parent under 10, a mother over 70, any other parent over 100, a birth after the mother's
   death or over a year after another parent's, partners who were never alive together or are parent

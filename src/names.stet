@@ -16,16 +16,13 @@ fn Word.new(word: Str) -> Word {
 // A name without its case, accents or punctuation.
 pub type Name { letters: Text, words: List<Word> }
 
-// Comparing two names tries each pair of their words, so only this many count towards likeness.
-const most_words = 8
-
 // Returns none if there's nothing to compare, as in "?".
 pub fn Name.of(written: Str) -> Name? {
   folded = text_search.fold(written).replace("'", "").replace("’", "")
   words =
     unicode.split_where(folded, c => not is_part_of_word(c)).filter(word => not word.is_empty())
   if words.is_empty() { return none }
-  Name { letters: words.join(""), words: words.first_items(most_words).map(word => Word(word)) }
+  Name { letters: words.join(""), words: words.map(word => Word(word)) }
 }
 
 fn is_part_of_word(c: Char) -> Bool { not (c.is_space() or unicode.is_punctuation_or_symbol(c)) }
@@ -51,9 +48,12 @@ pub fn Name.finds(self, names: [Name]) -> Bool {
   @words.all(word => names.any(name => name.words.any(it => word.sounds_like(it))))
 }
 
+// Other changes wait while a commit indexes its people, so a name has at most this many keys.
+const most_keys = 8
+
 // A key for each word. Words that sound alike have the same one, but so do some that don't.
 pub fn Name.search_keys(self) -> List<Text> {
-  @words.map(word => formal_sounds.get(word.sound) else word.sound)
+  @words.first_items(most_keys).map(word => formal_sounds.get(word.sound) else word.sound)
 }
 
 fn Word.sounds_like(self, other: Word) -> Bool {
