@@ -8,6 +8,8 @@ test "names are compared by letters, by sound and by word" {
     ("Zoë O'Marrow", "zoe omarrow", :same),
     ("van Dyle", "Vandyle", :same),
     ("Ирина", "ирина", :same),
+    ("Ann", "Ann\u{200b}", :same),
+    ("\u{feff}Ann", "A\u{2060}n\u{200d}n", :same),
     ("Thornquist", "Tornqvist", :similar),
     ("Schmidt", "Smyth", :similar),
     ("Catherine", "Kathryn", :similar),
@@ -43,7 +45,7 @@ test "the end of a long address counts" {
   expect likeness("{church}, Lindmere, North Fells", "Lindmere") == :similar
 }
 
-expect Name.of("?") is none and Name.of("- -") is none
+expect Name.of("?") is none and Name.of("- -") is none and Name.of("\u{200b}") is none
 
 test "likeness is mutual, and a name is the same as itself" (a: Text, b: Text) {
   expect likeness(a, b) == likeness(b, a)
