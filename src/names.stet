@@ -18,12 +18,15 @@ pub type Name { letters: Text, words: List<Word> }
 
 // Returns none if there's nothing to compare, as in "?".
 pub fn Name.of(written: Str) -> Name? {
-  folded = text_search.fold(written).replace("'", "").replace("’", "")
+  folded = unicode.split_where(text_search.fold(written), c => is_ignored(c)).join("")
   words =
     unicode.split_where(folded, c => not is_part_of_word(c)).filter(word => not word.is_empty())
   if words.is_empty() { return none }
   Name { letters: words.join(""), words: words.map(word => Word(word)) }
 }
+
+// Apostrophes, and the invisible characters that come with pasted text.
+fn is_ignored(c: Char) -> Bool { c is '\'' | '’' or unicode.is_default_ignorable(c) }
 
 fn is_part_of_word(c: Char) -> Bool { not (c.is_space() or unicode.is_punctuation_or_symbol(c)) }
 
