@@ -150,19 +150,29 @@ pub proof fn clues_are_fair(
   claim are_dates_fair(clues, uploaded, told)
 }
 
-// The closest pair of spellings decides.
 fn add_name_clue(edit clues: List<Clue>, mine: [Name], theirs: [Name], choices: [Clue; 3]) {
   if mine.is_empty() or theirs.is_empty() { return }
   [same, similar, different] = choices
-  if has_pair(mine, theirs, :same) {
-    clues.push(same)
-  } else {
-    clues.push(if has_pair(mine, theirs, :similar) { similar } else { different })
-  }
+  clues.push(match closest_likeness(mine, theirs) {
+    :same => same
+    :similar => similar
+    :different => different
+  })
 }
 
-fn has_pair(mine: [Name], theirs: [Name], likeness: Likeness) -> Bool {
-  mine.any(a => theirs.any(b => a.likeness(b) == likeness))
+fn closest_likeness(mine: [Name], theirs: [Name]) -> Likeness {
+  var closest = Likeness.different
+  for a in mine {
+    for b in theirs {
+      match a.likeness(b) {
+        :same => return :same
+        :similar => closest = :similar
+        :different => {}
+      }
+    }
+  }
+
+  closest
 }
 
 // In days.

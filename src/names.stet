@@ -13,7 +13,8 @@ fn Word.new(word: Str) -> Word {
   Word { letters: word.char_list(), sound, formal_sound }
 }
 
-// A name without its case, accents or punctuation.
+// A name without its case, accents or punctuation. Comparing two tries each pair of their `words`,
+// so those have no repeats.
 pub type Name { letters: Text, words: List<Word> }
 
 // Returns none if there's nothing to compare, as in "?".
@@ -22,7 +23,7 @@ pub fn Name.of(written: Str) -> Name? {
   words =
     unicode.split_where(folded, c => not is_part_of_word(c)).filter(word => not word.is_empty())
   if words.is_empty() { return none }
-  Name { letters: words.join(""), words: words.map(word => Word(word)) }
+  Name { letters: words.join(""), words: Set.of(words).map(word => Word(word)) }
 }
 
 // Apostrophes, and the invisible characters that come with pasted text.
