@@ -7,7 +7,20 @@
   sources that name different fathers are conflicting facts. Being one's own ancestor is never let
   through.
 - **Where does the shared tree start?** Here it starts empty, and a moderator can commit an upload
-  that has nobody in common with it, including one of their own.
+  that has nobody in common with it, including one of their own. Should a review warn of look-alikes
+  when nobody is confirmed? Here it doesn't, and duplicates are there for good.
+- **Should a day between two conflicting dates count as agreeing with them?** Here it does, for scores
+  and for problems. The alternative is to allow only the days that some source gives.
+- **How hard should it look for impossible relationships?** Here it judges one link at a time, and
+  puts no limit on a life that has both its dates. It could follow dates through undated relatives.
+- **How rough may a spelling be?** Here vowels hardly count, so John doesn't conflict with Jane, or
+  China with Kenya. A review could instead list every difference.
+- **Should an omitted link still lead to suggestions?** Here it does, and it's only left out of the
+  graft.
+- **Must a moderator have asked for the review that they commit?** Here they needn't, if they can
+  work out its `version`. A secret one would make them.
+- **How large will it get?** Here a commit is refused if its people's records, from all their sources,
+  come to 64 MiB, and anyone may join and upload. More would need a row for each record.
 
 ## Rules that must always hold
 1. No graft makes anyone their own ancestor.
@@ -23,7 +36,10 @@
   "after" leave out the date that they name. Years have four digits, and dates are Gregorian.
 - Names and places conflict only if they aren't spellings of each other. A married name therefore
   shows as a conflict, though it counts little against a match.
-- A search goes by the first eight words of each given name and surname.
+- Case, accents, punctuation and invisible characters don't count in a name. Only Latin letters are
+  compared by sound. In any alphabet, a word is like its initial, and one of six letters or more is
+  like any that's one letter away.
+- A search goes by sound alone, and by the first eight words of each given name and surname.
 - Parents are birth parents, so three parents, two mothers or two fathers are a problem.
 - So are a parent under 10, a mother over 70, any other parent over 100, a birth after the mother's
   death or over a year after another parent's, partners who were never alive together or are parent
