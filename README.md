@@ -120,15 +120,18 @@ The numbers are those of the rules in NOTES.md.
    and answer for any other exactly as if it didn't exist. That each route uses the right one, and
    that no list, count or refusal gives an upload away, is only tested.
 
-It's also proved that dates which allow an ordinary birth to a living parent aren't called
-impossible for that parent and child, and that a parent who was surely born after their child is.
-Finding the problems of a graft, other than loops, is only tested.
+Two things are also proved about the dates of one parent and one child. They're never called
+impossible if they allow a birth to a living parent aged 12 to 60. And they pass only if they allow a
+birth within all the limits in NOTES.md, unless one of the two died before being born. Going through
+a graft's links with that check, and finding its other problems apart from loops, is only tested.
 
 Where the proofs stop:
 - They're about calls that return. That a fair request succeeds, with no panic and in time, is only
   tested, as is turning requests and replies to and from JSON.
 - Those about a preview or a review are of the function that makes it. That the two routes pass it
   the right upload is only tested, and so is which error code a refusal gets.
+- They start from the confirmations and omitted links that are stored. That those are the ones that
+  were sent is only tested.
 - They take the libraries' word for the store and for who is signed in.
 - Those about every route hold of a store that began empty. Rows that are already saved aren't
   checked again.
