@@ -1,5 +1,3 @@
-import arrays
-
 fn likeness(a: Str, b: Str) -> Likeness? { (try Name.of(a)).likeness(try Name.of(b)) }
 
 test "names are compared by letters, by sound and by word" {
@@ -115,10 +113,8 @@ test "two words are as alike in one alphabet as in another" (
 type WordCount = Int where 0 <= it <= 40  // With this many, a place is near its 200 bytes.
 
 test "a word counts wherever it is in a place" (before: WordCount, after: WordCount) {
-  [here, there] = arrays.map(["Lindmere", "Oxford"], town => {
-    "{"x ".repeat(before)}{town}{" y".repeat(after)}"
-  })
-
+  (front, back) = ("x ".repeat(before), " y".repeat(after))
+  (here, there) = ("{front}Lindmere{back}", "{front}Oxford{back}")
   expect likeness(here, there) == :different
   expect likeness(here, "Lyndmere") == :similar and likeness(there, "Lyndmere") == :different
 }
