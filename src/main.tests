@@ -58,6 +58,32 @@ fn commit(moderator: TestClient, id: Str) -> Reply {
   moderator.post("/reviews/{id}/commit", approval(moderator, id))
 }
 
+fn upload_confirming(member: TestClient, lines: Str, confirmed: [(Str, Int)]) -> Text {
+  id = upload(member, "Census", lines)
+  for (person, shared) in confirmed { expect confirm(member, id, person, shared).status() == 200 }
+  id
+}
+
+// Commits a family, with any problems that it has.
+fn plant(moderator: TestClient, lines: Str, confirmed: [(Str, Int)] = []) {
+  id = upload_confirming(moderator, lines, confirmed)
+  submit(moderator, id)
+  expect moderator.post("/reviews/{id}/commit", approval(moderator, id, true)).status() == 200
+}
+
+// The review of a moderator's own upload, which has to show the same as its preview.
+fn review_of(moderator: TestClient, id: Str) -> Reply {
+  preview = moderator.get("/uploads/{id}/preview")
+  submit(moderator, id)
+  review = moderator.get("/reviews/{id}")
+  expect moderator.delete("/uploads/{id}/submission").status() == 200
+  for list in ["problems", "merged", "added"] {
+    expect preview.json_at(list) == review.json_at(list)
+  }
+
+  review
+}
+
 // Starts the shared tree with the Thornquists, whose ids are 1 to 6, and returns the moderator.
 fn plant_tree() -> TestClient {
   moderator = log_in("mod")
@@ -432,6 +458,28 @@ test "a review points out someone whom another graft has added in the meantime" 
     (first, second) = (submit_cousins_tree(ann), submit_cousins_tree(bo))
     expect commit(moderator, first).int_at("ids.uncle") == 7
     expect moderator.get("/reviews/{second}").json_at("added.0.may_be") == "[7]"
+  })
+}
+
+test "a tree that's uploaded again with nobody confirmed shows who may be there already" {
+  with_server(() => {
+    moderator = log_in("mod")
+    kelds = "ada | Ada | Keld | | 1850\nbo | Bo | Keld | | 1880\ncy | Cy | Keld"
+    plant(moderator, kelds)
+    id = upload(moderator, "Again", kelds)
+    expect texts_in(review_of(moderator, id), "added", "may_be") == ["[1]", "[2]", "[]"]
+    expect moderator.get("/uploads/{id}/suggestions").int_at("total") == 0
+    _ = reject(moderator, id, "ada", 1)
+    expect texts_in(review_of(moderator, id), "added", "may_be") == ["[]", "[2]", "[]"]
+
+    adas = upload(moderator, "Adas", "a | ADA | Keld | | about 1853\nb | Ada | Keld | | 1851")
+    expect texts_in(review_of(moderator, adas), "added", "may_be") == ["[1]", "[]"]
+    _ = confirm(moderator, adas, "b", 1)
+    expect texts_in(review_of(moderator, adas), "added", "may_be") == ["[]"]
+
+    // It's only a warning.
+    submit(moderator, id)
+    expect commit(moderator, id).int_at("ids.bo") == 5
   })
 }
 
