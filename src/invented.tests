@@ -54,8 +54,12 @@ pub const source = Source {
 // A shared tree whose ids are the line numbers, from 1.
 pub fn tree_of(lines: Str) -> Tree {
   var tree = Tree()
-  _ = tree.graft(source, plan.plan_graft(family_of(lines), Matches(), tree).additions)
+  add_source(edit tree, lines, [])
   tree
+}
+
+pub fn add_source(edit tree: Tree, lines: Str, confirmed: [(Size, Size)]) {
+  _ = tree.graft(source, plan.plan_graft(family_of(lines), confirming(confirmed), tree).additions)
 }
 
 // Each pair is a position in the upload, from 0, and an id in the shared tree.

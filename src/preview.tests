@@ -1,0 +1,91 @@
+import ./invented { add_source, confirming, family_of, tree_of }
+import ./names { Name }
+import ./state { Progress, Upload }
+
+fn preview_of(tree: Tree, family: Family, matches: Matches) -> Preview {
+  upload = Upload { title: "Bible", uploaded_at: Moment.epoch(), family: Frozen.of(family) }
+  preview_graft(tree, Graft { id: "id", owner: "ann", upload, progress: Progress { matches } })
+}
+
+test "look-alikes follow the suggestions, with no repeats and five at most in all" {
+  strangers =
+    List.filled_by(6, i => "{i} | Ada | Keld | | 1850 | | {if i == 2 { "dad" } else { "" }}")
+  tree = tree_of("dad\n{strangers.join("\n")}\nadda | Adda | Keld | | | | dad")
+  family = family_of("dad\nada | Ada | Keld | | 1850 | | dad")
+  var matches = confirming([(0, 1)])
+  expect preview_of(tree, family, matches).added[0].may_be == [4, 8, 2, 3, 5]
+  matches.reject(1, 4)
+  matches.reject(1, 2)
+  expect preview_of(tree, family, matches).added[0].may_be == [8, 3, 5, 6, 7]
+}
+
+test "one source has to give all three facts of a look-alike" {
+  var tree = tree_of("ada | Ada | Keld | | 1850")
+  add_source(edit tree, "ada | Ada | Vell | | 1860", [(0, 1)])
+  family = family_of("""
+    a | Ada  | Keld | | 1850
+    b | Ada  | Vell | | 1860
+    c | Ada  | Keld | | 1860
+    d | Ad   | Akeld| | 1850
+    e | Keld | Ada  | | 1850
+    """)
+  expect preview_of(tree, family, Matches()).added.map(it => it.may_be.size) == [1, 1, 0, 0, 0]
+}
+
+// Most of these are the same, so that people often have more than five look-alikes.
+const given_names: [Str] = ["Ada", "ADA", "Adá", "Ada", "Adda", "?", ""]
+const surnames: [Str] = ["van Keld", "Vankeld", "van Keld", "VAN KELD", "van Kelt", "?", ""]
+const births: [Str] = ["1850", "about 1853", "1850-12-31", "after 1850", "1851", "before 1850", ""]
+
+type Choice = Int where 0 <= it <= 6
+data Drawn { given: Choice, surname: Choice, born: Choice, is_dads: Bool }
+
+// The first person is Dad.
+fn lines_of(drawn: [Drawn]) -> Text {
+  var lines = "dad"
+  for key, it in drawn {
+    lines.add("\n{key} | {given_names[it.given]} | {surnames[it.surname]} | | {births[it.born]}")
+    if it.is_dads { lines.add(" | | dad") }
+  }
+
+  lines
+}
+
+fn is_same(a: Name?, b: Name?) -> Bool {
+  a is some(one) and b is some(other) and one.likeness(other) is :same
+}
+
+fn looks_like(mine: Facts, theirs: Facts) -> Bool {
+  [Field.given, :surname].all(field => is_same(mine.name_in(field), theirs.name_in(field)))
+    and mine.born is some(one)
+    and theirs.born is some(other)
+    and not one.conflicts_with(other)
+}
+
+test "may_be agrees with a plain search of every record in the shared tree" (
+  first: [Drawn; 7],
+  second: [Drawn; 7],
+  uploaded: [Drawn; 7],
+  confirmed: (Choice, Choice)?,
+  rejected: List<(Choice, Choice)>,
+) {
+  var tree = tree_of(lines_of(first)), matches = confirming([(0, 1)])
+  add_source(edit tree, lines_of(second), List.filled_by<(Size, Size)>(8, at => (at, at + 1)))
+  if confirmed is some((mine, theirs)) { matches.confirm(mine + 1, theirs + 2) }
+  for (mine, theirs) in rejected { matches.reject(mine + 1, theirs + 2) }
+
+  family = family_of(lines_of(uploaded))
+  found = suggest.suggest(family, matches, tree, plan.plan_graft(family, matches, tree))
+  for added in preview_of(tree, family, matches).added {
+    position = family.position_of(added.person, "person")
+    var expected = found.suggested.filter(it => it.position == position).map(it => it.shared)
+    for (id, person) in tree.people.all().to_list() {
+      if matches.rejected.has((position, id)) or matches.confirmed_as.has(id) { continue }
+      if person.records.any(it => looks_like(family.people[position].facts, it.listing.facts)) {
+        expected.push_unique(id)
+      }
+    }
+
+    expect added.may_be == expected.first_items(5)
+  }
+}
