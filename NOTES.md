@@ -6,9 +6,6 @@
 - **May a moderator commit an impossible relationship?** Here they may, by saying so, since two
   sources that name different fathers are conflicting facts. Being one's own ancestor is never let
   through.
-- **Where does the shared tree start?** Here it starts empty, and a moderator can commit an upload
-  that has nobody in common with it, including one of their own. Should a review warn of look-alikes
-  when nobody is confirmed? Here it doesn't, and duplicates are there for good.
 - **Should a day between two conflicting dates count as agreeing with them?** Here it does, for scores
   and for problems. The alternative is to allow only the days that some source gives.
 - **How hard should it look for impossible relationships?** Here it judges one link at a time, and
@@ -26,7 +23,7 @@
 1. No graft makes anyone their own ancestor.
 2. Two people whom my upload lists separately never become one person.
 3. Two dates conflict only when there's no day that both could mean.
-4. Once I've rejected a match, it's never suggested again for that upload.
+4. Once I've rejected a match, it never comes back for that upload, even as a look-alike.
 5. A graft never erases or overwrites a fact, and every fact keeps its source.
 6. Only a moderator changes the shared tree, and only by the graft that they reviewed.
 7. Nobody else sees or changes my upload, apart from moderators while it's submitted.
@@ -53,7 +50,13 @@
   a score of 20, by the table in src/evidence.stet.
 - A suggestion is ruled out by a loop of up to six generations. Longer ones show in the preview.
 - A ruled-out match can still be confirmed by hand, unless someone else in the upload has that match.
-- Whoever isn't confirmed is added as a new person. The review lists who they `may_be`.
+- The shared tree starts empty. A moderator can commit an upload that has nobody in common with it,
+  including one of their own.
+- Whoever isn't confirmed is added as a new person. Their `may_be` has their open suggestions and
+  then their look-alikes, lowest id first, with no repeats and five at most in all.
+- A look-alike is anyone in the shared tree for whom one source gives the same given name, the same
+  surname and a birth that shares a day, unless they're confirmed as someone else in the upload. It
+  blocks no commit and adds no suggestion, and it's listed even if it's ruled out as a suggestion.
 - A moderator's rejections and omitted links stay when an upload goes back to its member.
 - Every member can read the whole shared tree. Nothing is ever removed from it or merged within it,
   even when an upload or its member's account is deleted.

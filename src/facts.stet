@@ -79,4 +79,9 @@ pub spec fn Facts.shares_no_day(self, other: Facts, field: Field) -> Bool {
 
 pub fn Facts.name_in(self, field: Field) -> Name? { Name.of(try @written(field)) }
 
+// The given name and then the surname, of those that are known.
+pub fn Facts.names(self) -> List<Name> {
+  [Field.given, :surname].filter_map(field => @name_in(field))
+}
+
 pub fn Facts.full_name(self) -> Text { "{@given else "?"} {@surname else "?"}" }

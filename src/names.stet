@@ -14,8 +14,8 @@ fn Word.new(word: Str) -> Word {
 }
 
 // A name without its case, accents or punctuation. Comparing two tries each pair of their `words`,
-// so those have no repeats.
-pub type Name { letters: Text, words: List<Word> }
+// so those have no repeats. Two names are the same if their `letters` are.
+pub type Name { pub readonly letters: Text, words: List<Word> }
 
 // Returns none if there's nothing to compare, as in "?".
 pub fn Name.of(written: Str) -> Name? {

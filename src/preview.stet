@@ -5,6 +5,7 @@ import ./facts { Facts, Field }
 import ./family { Family, Key }
 import ./kin { Relation }
 import ./life { Impossibility }
+import ./look_alikes { LookAlikes }
 import ./matches { Matches, Position }
 import ./people
 import ./plan { Plan }
@@ -82,7 +83,7 @@ pub fn conflicts(uploaded: Facts, person: Person) -> List<Conflict> {
 pub data Merge is Json { person: Key, name: Text, shared: people.Card, conflicts: List<Conflict> }
 pub data Problem is Json { kind: Impossibility, people: List<Mention> }
 
-// `may_be` has their suggestions that nobody has decided, so they may be a duplicate.
+// `may_be` has the shared people whom they may duplicate.
 pub data Added is Json { person: Key, name: Text, may_be: List<PersonId> }
 
 // In the upload, `relative` is the `relation` of `person`.
@@ -130,7 +131,7 @@ pub fn preview_graft(tree: Tree, graft: Graft) -> Preview {
 
   (family, plan) = (graft.upload.family, graft.plan(tree))
   undecided = suggested_ids(family, graft.progress.matches, tree, plan)
-  var merged = List<Merge>(), added = List<Added>()
+  var merged = List<Merge>(), added = List<Added>(), look_alikes = LookAlikes(tree)
   for position, listing in family.people {
     invariant merged.size + added.size == position
 
@@ -143,7 +144,8 @@ pub fn preview_graft(tree: Tree, graft: Graft) -> Preview {
         conflicts: conflicts(listing.facts, person),
       })
     } else {
-      may_be = undecided.get(position) else []
+      var may_be: List<PersonId> = undecided.get(position) else []
+      look_alikes.fill(edit may_be, position, listing.facts, graft.progress.matches)
       added.push(Added { person: listing.key, name: listing.facts.full_name(), may_be })
     }
   }

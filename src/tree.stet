@@ -1,5 +1,6 @@
 // The shared tree. Other modules can read its tables, but `Tree.graft` is the only way to edit
 // them.
+import time
 import server/store
 import ./facts { Facts, Field, Label }
 import ./family { Listing }
@@ -26,16 +27,27 @@ pub spec fn Person.is_disputed(self, field: Field) -> Bool {
 
 // The given names and surnames in all of their sources.
 pub fn Person.names(self) -> List<Name> {
-  @records.flat_map(record => {
-    [Field.given, :surname].filter_map(field => record.listing.facts.name_in(field))
-  })
+  @records.flat_map(record => record.listing.facts.names())
 }
 
-pub data PersonIndexes { sound: store.Index<Text> }
+// A given name, a surname, and the first and last days of a birth, all from one source.
+type BirthKey = (Text, Text, time.DayNumber, time.DayNumber)
+
+pub data PersonIndexes { sound: store.Index<Text>, birth: store.Index<BirthKey> }
 
 pub PersonIndexes is store.Indexes<PersonId, Person> {
   fn add_keys(edit self, _id: PersonId, person: Person) {
-    for key in Set.of(person.names().flat_map(name => name.search_keys())) { @sound.add(key) }
+    var sounds = Set<Text>(), births = Set<BirthKey>()
+    for record in person.records {
+      names = record.listing.facts.names()
+      for name in names { sounds.extend(name.search_keys()) }
+      if names is [given, surname] and record.listing.facts.born is some(born) {
+        births.add((given.letters, surname.letters, born.span.first, born.span.last))
+      }
+    }
+
+    for key in sounds { @sound.add(key) }
+    for key in births { @birth.add(key) }
   }
 }
 

@@ -26,7 +26,9 @@ data Summary is Json { id: Text }
 data Pair is Json { person: Text, shared: Int }
 data Page is Json { total: Int }
 data Problem is Json { kind: Text }
-data Review is Json { version: Text, problems: List<Problem> }
+data Added is Json { may_be: List<Int> }
+data Preview is Json { added: List<Added> }
+data Review is Json { version: Text, problems: List<Problem>, added: List<Added> }
 data Approval is Json { version: Text, accept_problems: Bool }
 data Committed is Json { ids: Map<Text, Int> }
 data Citation is Json { title: Text }
@@ -71,6 +73,18 @@ fn graft(api: web.Client, id: Str) -> Map<Text, Int> {
   api.post_json<Committed>("/reviews/{id}/commit", json.encode(approval)).ids
 }
 
+// Strangers who all look alike, and are uploaded twice. The shared tree has to be empty.
+fn warn_of_duplicates(api: web.Client) {
+  people = List.filled_by(most_people, i => Entry { key: "{i}", born: "1850", parents: [] })
+  _ = graft(api, upload(api, "Smiths", people))
+  id = upload(api, "Smiths again", people)
+  for added in [api.get_json<Preview>("/uploads/{id}/preview").added, review(api, id).added] {
+    if added.count(it => it.may_be == [1, 2, 3, 4, 5]) != most_people {
+      panic("the wrong look-alikes")
+    }
+  }
+}
+
 // Couples with 100 children each, who all look alike, so that there are half a million pairs to
 // weigh. Returns the id of someone who was merged.
 fn graft_large_families(api: web.Client) -> Int {
@@ -111,6 +125,7 @@ fn main() {
   var api = web.Client { site: web.site(url), timeout: 60s }, server = start()
   token = api.post_json<Session>("/login", json.encode(login)).token
   api.auth = web.bearer_from_secret(copy token, url)
+  warn_of_duplicates(api)
   merged = graft_large_families(api)
   find_longest_loop(api)
 
