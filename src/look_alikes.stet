@@ -20,7 +20,9 @@ pub fn LookAlikes.fill(
   facts: Facts,
   matches: Matches,
 ) {
-  claim every id in may_be { (old may_be).has(id) or not matches.rejected.has((position, id)) }
+  claim every id in may_be {
+    (old may_be).has(id) or not matches.rejected.has((position, id))
+  }
 
   [given, surname] = facts.names() else return
   born = facts.span(:born) else return

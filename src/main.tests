@@ -483,6 +483,46 @@ test "a tree that's uploaded again with nobody confirmed shows who may be there 
   })
 }
 
+test "a date is scored against the conflicting source that earns it most" {
+  with_server(() => {
+    moderator = log_in("mod")
+    plant(moderator, "ada | Ada\nkarl | Karl | | | 1850 | | ada")
+    plant(moderator, "karl | Karl | | | 1870", [("karl", 2)])
+    for (born, clue) in [
+      ("1850", "births_agree"),
+      ("about 1867", "births_agree"),
+      ("1853", "births_conflict"),
+      ("1860", "births_far_apart"),
+    ] {
+      id = upload_confirming(moderator, "ada | Ada\nkarl | Karl | | | {born} | | ada", [("ada", 1)])
+      expect texts_in(moderator.get("/uploads/{id}/suggestions"), "matches.0.reasons", "clue")
+        == ["same_given_name", clue, "confirmed_parent"]
+    }
+  })
+}
+
+// Each is its kind, and the first letters of its people's names.
+fn problems_in(review: Reply) -> List<Text> {
+  List.filled_by(review.int_at("problems.size"), i => {
+    initials = texts_in(review, "problems.{i}.people", "name").map(name => "{name.first_bytes(1)}")
+    "{review.text_at("problems.{i}.kind")} {initials.join(" ")}"
+  })
+}
+
+test "a match doesn't make a mother possible unless one of her births does" {
+  with_server(() => {
+    moderator = log_in("mod")
+    plant(moderator, "old | | | f | 1750\nfit | | | f | 1830")
+    lines = "m | M | | f | 1900\nc | C | | | 1860 | | m"
+    expect problems_in(review_of(moderator, upload_confirming(moderator, lines, [("m", 2)]))) == []
+
+    id = upload_confirming(moderator, lines, [("m", 1)])
+    expect problems_in(review_of(moderator, id)) == ["parent_too_old C M"]
+    submit(moderator, id)
+    expect commit(moderator, id).text_at("error") == "has_problems"
+  })
+}
+
 // This runs many times, with a crash, a power loss, a full disk or a failed sync at each write.
 test "whatever fails, a graft is all there or not at all, and a retry doesn't repeat it" {
   with_shared_tree(() => {
