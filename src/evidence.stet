@@ -63,15 +63,13 @@ pub spec fn are_dates_fair(clues: [Clue], uploaded: Facts, told: [Facts]) -> Boo
   is_fair(clues, uploaded, told, :born) and is_fair(clues, uploaded, told, :died)
 }
 
-// A date counts against a match only if it shares no day with some source's. Then it always does,
-// unless the sources conflict with each other.
+// A date counts for a match if it shares a day with every source's, or with any where the sources
+// conflict with each other. Otherwise it counts against it.
 spec fn is_fair(clues: [Clue], uploaded: Facts, told: [Facts], field: Field) -> Bool {
-  has_conflict = any facts in told { uploaded.shares_no_day(facts, field) }
-  if counts_against(clues, field) {
-    has_conflict and not counts_for(clues, field)
-  } else {
-    not has_conflict or not life.do_all_agree(told, field)
-  }
+  misses_one = any facts in told { uploaded.shares_no_day(facts, field) }
+  meets_one = any facts in told { uploaded.shares_a_day(facts, field) }
+  agrees = meets_one and not (misses_one and life.do_all_agree(told, field))
+  counts_for(clues, field) == agrees and counts_against(clues, field) == (misses_one and not agrees)
 }
 
 spec fn counts_for(clues: [Clue], field: Field) -> Bool {

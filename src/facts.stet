@@ -77,6 +77,10 @@ pub spec fn Facts.shares_no_day(self, other: Facts, field: Field) -> Bool {
     and every day: Int { not (mine.covers(day) and theirs.covers(day)) }
 }
 
+pub spec fn Facts.shares_a_day(self, other: Facts, field: Field) -> Bool {
+  @span(field) is some(mine) and other.span(field) is some(theirs) and mine.overlaps(theirs)
+}
+
 pub fn Facts.name_in(self, field: Field) -> Name? { Name.of(try @written(field)) }
 
 // The given name and then the surname, of those that are known.
