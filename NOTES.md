@@ -6,8 +6,6 @@
 - **May a moderator commit an impossible relationship?** Here they may, by saying so, since two
   sources that name different fathers are conflicting facts. Being one's own ancestor is never let
   through.
-- **Should a day between two conflicting dates count as agreeing with them?** Here it does, for scores
-  and for problems. The alternative is to allow only the days that some source gives.
 - **How hard should it look for impossible relationships?** Here it judges one link at a time, and
   puts no limit on a life that has both its dates. It could follow dates through undated relatives.
 - **How rough may a spelling be?** Here vowels hardly count, so John doesn't conflict with Jane, or
@@ -27,6 +25,8 @@
 5. A graft never erases or overwrites a fact, and every fact keeps its source.
 6. Only a moderator changes the shared tree, and only by the graft that they reviewed.
 7. Nobody else sees or changes my upload, apart from moderators while it's submitted.
+8. If a date shares no day with any source's, it never counts for a match.
+9. Dates are never called impossible when one reading of them fits every limit.
 
 ## Other rules
 - "About" widens a year by 5 years each way, a month by 6 months and a day by one month. "Before" and
@@ -44,8 +44,11 @@
   However vague a birth is, it's no later than the death, and someone who died as a small child is
   too young to be anyone's parent.
 - Where a person's sources agree on a date, it's narrowed to what they share. Where they conflict,
-  any day from the earliest to the latest is allowed.
-- A problem that the shared tree already has isn't raised again. A review shows one loop at a time.
+  problems and ruling out allow only the days that at least one of them gives, and an uploaded date
+  is scored against the source that earns it most. One source's birth may go with another's death.
+- If the readings of conflicting dates fail for different reasons, just one reason is given.
+- A problem that the shared tree already has, for any of the same reasons, isn't raised again. A
+  review shows one loop at a time.
 - Suggestions reach three steps from a confirmed person, with five at most for each person. They need
   a score of 20, by the table in src/evidence.stet.
 - A suggestion is ruled out by a loop of up to six generations. Longer ones show in the preview.

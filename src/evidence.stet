@@ -88,16 +88,22 @@ spec fn counts_against(clues: [Clue], field: Field) -> Bool {
   }
 }
 
-spec fn compares(clues: [Clue], field: Field, mine: Span?, theirs: Span?) -> Bool {
-  counts_for(clues, field) == (mine is some(a) and theirs is some(b) and a.overlaps(b))
-    and counts_against(clues, field)
-      == (mine is some(a) and theirs is some(b) and not a.overlaps(b))
+spec fn compares(clues: [Clue], field: Field, mine: [Span], theirs: [Span]) -> Bool {
+  agrees = do_any_overlap(mine, theirs)
+  counts_for(clues, field) == agrees
+    and counts_against(clues, field) == (mine.size > 0 and theirs.size > 0 and not agrees)
+}
+
+spec fn do_any_overlap(mine: [Span], theirs: [Span]) -> Bool {
+  any a in mine {
+    any b in theirs { a.overlaps(b) }
+  }
 }
 
 // A fact that either of them lacks is no clue.
 pub fn Traits.clues(self, other: Traits) -> List<Clue> {
-  claim compares(result, :born, @life.born, other.life.born)
-  claim compares(result, :died, @life.died, other.life.died)
+  claim compares(result, :born, @life.births, other.life.births)
+  claim compares(result, :died, @life.deaths, other.life.deaths)
 
   var clues = List<Clue>()
   add_name_clue(edit clues, @given, other.given, [
@@ -110,13 +116,13 @@ pub fn Traits.clues(self, other: Traits) -> List<Clue> {
     :similar_surname,
     :different_surname,
   ])
-  add_date_clue(edit clues, @life.born, other.life.born, [
+  add_date_clue(edit clues, @life.births, other.life.births, [
     :births_agree,
     :births_agree_vaguely,
     :births_conflict,
     :births_far_apart,
   ])
-  add_date_clue(edit clues, @life.died, other.life.died, [
+  add_date_clue(edit clues, @life.deaths, other.life.deaths, [
     :deaths_agree,
     :deaths_agree_vaguely,
     :deaths_conflict,
@@ -143,8 +149,8 @@ pub proof fn clues_are_fair(
   told: [Facts],
 ) {
   require own.life.sums_up([uploaded]), other.life.sums_up(told)
-  require compares(clues, :born, own.life.born, other.life.born)
-  require compares(clues, :died, own.life.died, other.life.died)
+  require compares(clues, :born, own.life.births, other.life.births)
+  require compares(clues, :died, own.life.deaths, other.life.deaths)
   claim are_dates_fair(clues, uploaded, told)
 }
 
@@ -177,14 +183,40 @@ fn closest_likeness(mine: [Name], theirs: [Name]) -> Likeness {
 const widest_telling_span = 20 * 366
 const widest_small_gap = 5 * 366
 
-fn add_date_clue(edit clues: List<Clue>, mine: Span?, theirs: Span?, choices: [Clue; 4]) {
-  (some(a), some(b)) = (mine, theirs) else return
-  [agree, agree_vaguely, conflict, far_apart] = choices
+// The closest comes first.
+type Nearness = agree | agree_vaguely | conflict | far_apart
+
+fn nearness(a: Span, b: Span) -> Nearness {
   if a.overlaps(b) {
     is_vague = max(a.last - a.first, b.last - b.first) > widest_telling_span
-    clues.push(if is_vague { agree_vaguely } else { agree })
+    if is_vague { :agree_vaguely } else { :agree }
   } else {
     gap = max(a.first - b.last, b.first - a.last)
-    clues.push(if gap > widest_small_gap { far_apart } else { conflict })
+    if gap > widest_small_gap { :far_apart } else { :conflict }
   }
+}
+
+fn nearest(mine: [Span], theirs: [Span]) -> Nearness {
+  claim (result is :agree | :agree_vaguely) == do_any_overlap(mine, theirs)
+
+  var best = Nearness.far_apart
+  for a in mine {
+    for b in theirs {
+      found = nearness(a, b)
+      if Int(found) < Int(best) { best = found }
+    }
+  }
+
+  best
+}
+
+fn add_date_clue(edit clues: List<Clue>, mine: [Span], theirs: [Span], choices: [Clue; 4]) {
+  if mine.is_empty() or theirs.is_empty() { return }
+  [agree, agree_vaguely, conflict, far_apart] = choices
+  clues.push(match nearest(mine, theirs) {
+    :agree => agree
+    :agree_vaguely => agree_vaguely
+    :conflict => conflict
+    :far_apart => far_apart
+  })
 }

@@ -1,24 +1,37 @@
-// What dates and sexes say can't be. Every doubt is decided in favor of the relationship.
-import ./dates { any_day, Span }
+// A person's dates and sex, from all of their sources. Something is impossible only if it is for
+// every reading of the dates.
+import ./dates { Span }
 import ./facts { Facts, Field, Sex }
 import ./kin { Relation }
+import ./readings { Impossibility, Reading }
 
-// What all of a person's sources allow between them.
-pub data Life { sex: Sex? = none, born: Span? = none, died: Span? = none }
+// They were born in one of `births`, and died in one of `deaths`. An unknown date's list is empty.
+pub type Life {
+  pub readonly sex: Sex?,
+  pub readonly births: List<Span>,
+  pub readonly deaths: List<Span>,
+  readings: List<Reading>,
+}
+  claim are_readings(@readings, @sex, @births, @deaths)
 
 pub spec fn Life.sums_up(self, told: [Facts]) -> Bool {
-  stands_for(@born, told, :born) and stands_for(@died, told, :died)
+  stand_for(@births, told, :born) and stand_for(@deaths, told, :died)
 }
 
-// Each end of `span` is some source's. If no two sources conflict, they all allow all of it.
-pub spec fn stands_for(span: Span?, told: [Facts], field: Field) -> Bool {
-  whole = span else return every facts in told { facts.span(field) is none }
-  (any facts in told { facts.span(field)?.first == whole.first })
+// If two sources conflict, `spans` has just the sources' own. Otherwise it's what they all allow.
+pub spec fn stand_for(spans: [Span], told: [Facts], field: Field) -> Bool {
+  if not do_all_agree(told, field) {
+    return every span: Span {
+      spans.has(span) == any facts in told { facts.span(field) == span }
+    }
+  }
+
+  whole = spans.first() else return every facts in told { facts.span(field) is none }
+  spans.size == 1
+    and (any facts in told { facts.span(field)?.first == whole.first })
     and (any facts in told { facts.span(field)?.last == whole.last })
-    and if do_all_agree(told, field) {
-      every facts in told {
-        if facts.span(field) is some(one) { one.first <= whole.first and whole.last <= one.last }
-      }
+    and every facts in told {
+      if facts.span(field) is some(one) { one.first <= whole.first and whole.last <= one.last }
     }
 }
 
@@ -32,145 +45,149 @@ pub fn Life.of(told: [Facts]) -> Life {
   claim result.sums_up(told)
 
   sexes = told.filter_map(facts => facts.sex)
-  Life {
-    sex: if sexes.all(sex => sex == sexes[0]) { sexes.first() } else { none },
-    born: combined(told, :born),
-    died: combined(told, :died),
-  }
+  sex: Sex? = if sexes.all(it => it == sexes[0]) { sexes.first() } else { none }
+  (births, deaths) = (combined(told, :born), combined(told, :died))
+  Life { sex, births, deaths, readings: readings_of(sex, births, deaths) }
 }
 
 // Dates that agree narrow each other. If they conflict, any of them may be the right one.
-fn combined(told: [Facts], field: Field) -> Span? {
-  claim stands_for(result, told, field)
+fn combined(told: [Facts], field: Field) -> List<Span> {
+  claim stand_for(result, told, field)
 
   spans = told.filter_map(facts => facts.span(field))
-  (firsts, lasts) = (spans.map(span => span.first), spans.map(span => span.last))
-  (latest_start, earliest_end) = (try firsts.max(), try lasts.min())
-  if latest_start <= earliest_end { return Span { first: latest_start, last: earliest_end } }
-  Span { first: try firsts.min(), last: try lasts.max() }
+  latest_start = spans.map(span => span.first).max() else return []
+  earliest_end = spans.map(span => span.last).min() else return []
+  if latest_start <= earliest_end { return [Span { first: latest_start, last: earliest_end }] }
+  Set.of(spans).keys()
 }
 
-pub type Impossibility =
-  | own_ancestor
-  | died_before_born
-  | too_many_parents
-  | parent_too_young
-  | parent_too_old
-  | parent_already_dead
-  | never_alive_together
-  | partner_is_parent
-
-// In days. A least age is rounded down, and a greatest one up.
-const youngest_parent = 10 * 365
-const oldest_mother = 70 * 366
-const oldest_father = 100 * 366
-const longest_pregnancy = 366
-const longest_life = 125 * 366
-
-// Someone with only one of their dates is still bounded by the other.
-fn Life.earliest_birth(self) -> Int {
-  @born?.first else ((@died else any_day).first - longest_life)
+spec fn is_choice(span: Span?, spans: [Span]) -> Bool {
+  if span is some(one) { spans.has(one) } else { spans.is_empty() }
 }
 
-fn Life.latest_death(self) -> Int { @died?.last else ((@born else any_day).last + longest_life) }
-
-// However vague a birth is, it's no later than the death.
-fn Life.latest_birth(self) -> Int { min((@born else any_day).last, (@died else any_day).last) }
-
-spec fn Life.allows(self, birth: Int, death: Int) -> Bool {
-  (@born else any_day).covers(birth)
-    and (@died else any_day).covers(death)
-    and 0 <= death - birth <= 120 * 366
+spec fn is_reading(it: Reading, sex: Sex?, births: [Span], deaths: [Span]) -> Bool {
+  it.sex == sex and is_choice(it.born, births) and is_choice(it.died, deaths)
 }
 
-// Unlike `allows`, this limits how long someone lived only if one of their dates is missing.
-spec fn Life.could_mean(self, birth: Int, death: Int) -> Bool {
-  (@born is none or (@born else any_day).covers(birth))
-    and (@died is none or (@died else any_day).covers(death))
-    and birth <= death
-    and if @born is none or @died is none { death - birth <= 125 * 366 }
-}
-
-// Whether one reading of both people's dates is within all the limits that NOTES.md gives a birth.
-spec fn is_possible_birth(parent: Life, child: Life, days: (Int, Int, Int, Int)) -> Bool {
-  (parent_birth, parent_death, birth, death) = days
-  age = birth - parent_birth
-  parent.could_mean(parent_birth, parent_death)
-    and child.could_mean(birth, death)
-    and if parent.sex == :female {
-      10 * 365 <= age <= 70 * 366 and birth <= parent_death
-    } else {
-      10 * 365 <= age <= 100 * 366 and birth <= parent_death + 366
+// None is made up, and each possible one is there, or has one that stands in for it.
+spec fn are_readings(kept: [Reading], sex: Sex?, births: [Span], deaths: [Span]) -> Bool {
+  kept.size > 0
+    and (every it in kept { is_reading(it, sex, births, deaths) })
+    and every other: Reading {
+      if is_reading(other, sex, births, deaths) and other.flaw() is none {
+        any it in kept { it.stands_in_for(other) }
+      }
     }
 }
 
-pub fn Life.died_before_born(self) -> Bool {
-  claim result == (@born is some(born) and @died is some(died) and died.last < born.first)
+// This leaves out a reading if another stands in for it. Otherwise a link between two people with n
+// sources each would have n⁴ to try.
+fn readings_of(sex: Sex?, births: [Span], deaths: [Span]) -> List<Reading> {
+  claim are_readings(result, sex, births, deaths)
 
-  @latest_death() < @earliest_birth()
+  if births.is_empty() and deaths.is_empty() { return [Reading { sex }] }
+  if births.is_empty() { return deaths.map(died => Reading { sex, died }) }
+  if deaths.is_empty() { return births.map(born => Reading { sex, born }) }
+
+  var kept = List<Reading>()
+  for at, born in births {
+    invariant if at > 0 { are_readings(kept, sex, births[..at], deaths) } else { kept.is_empty() }
+
+    kept.append(longest_of(deaths.map(died => Reading { sex, born, died })))
+  }
+
+  kept
+}
+
+// The one with the latest death, for each flaw that these readings have, and for none.
+fn longest_of(all: [Reading]) -> List<Reading> {
+  claim every it in result { all.has(it) }
+  claim every other in all {
+    any it in result { it.outlasts(other) }
+  }
+
+  var kept = List<Reading>()
+  for done, reading in all {
+    invariant every it in kept { all.has(it) }
+    invariant every other in all[..done] {
+      any it in kept { it.outlasts(other) }
+    }
+
+    if kept.find_where(it => it.flaw() == reading.flaw()) is some(at) {
+      if reading.latest_death() > kept[at].latest_death() { kept[at] = reading }
+    } else {
+      kept.push(reading)
+    }
+  }
+
+  kept
+}
+
+// Whether it has one of this person's births and one of their deaths, and they fit each other.
+spec fn Life.could_be(self, reading: Reading) -> Bool {
+  is_reading(reading, @sex, @births, @deaths) and reading.flaw() is none
+}
+
+// Each reason why their own dates can't be right. It's empty if one reading of them can.
+pub fn Life.flaws(self) -> List<Impossibility> {
+  claim result.is_empty() == any reading: Reading { @could_be(reading) }
+
+  var reasons = List<Impossibility>()
+  for reading in @readings { reasons.push_unique(reading.flaw() else return []) }
+  reasons
+}
+
+// Each reason why `relative` can't be this person's `relation`. It's empty if they can.
+pub fn Life.impossibilities(self, relation: Relation, relative: Life) -> List<Impossibility> {
+  spec has_fit = any own: Reading {
+    any theirs: Reading {
+      @could_be(own) and relative.could_be(theirs) and own.impossibility(relation, theirs) is none
+    }
+  }
+
+  claim if has_fit { result.is_empty() }
+
+  // Someone whose own dates can't be right is a problem by themselves.
+  claim if result.is_empty() and @flaws().is_empty() and relative.flaws().is_empty() { has_fit }
+
+  proof readings.stand_ins_allow_as_much(relation)
+  reasons_against(@readings_for_links(), relation, relative.readings_for_links())
+}
+
+fn reasons_against(mine: [Reading], relation: Relation, theirs: [Reading]) -> List<Impossibility> {
+  proved require mine.size > 0, theirs.size > 0
+  claim result.is_empty() == any a in mine {
+    any b in theirs { a.impossibility(relation, b) is none }
+  }
+
+  var reasons = List<Impossibility>()
+  for done, a in mine {
+    invariant done == 0 or reasons.size > 0
+
+    for tried, b in theirs {
+      invariant tried == 0 or reasons.size > 0
+
+      reasons.push_unique(a.impossibility(relation, b) else return [])
+    }
+  }
+
+  reasons
+}
+
+// A birth after the death excuses no link, so it's left out if there's any other reading.
+fn Life.readings_for_links(self) -> List<Reading> {
+  claim are_readings(result, @sex, @births, @deaths)
+  claim if @flaws().is_empty() {
+    every it in result { it.flaw() is none }
+  }
+
+  in_order = @readings.filter(reading => not reading.died_before_born())
+  if in_order.is_empty() { @readings } else { in_order }
 }
 
 // Whether one died before the other was born.
 pub fn Life.never_met(self, other: Life) -> Bool {
-  @latest_death() < other.earliest_birth() or other.latest_death() < @earliest_birth()
-}
-
-// Why `relative` can't be this person's `relation`, or none if they can.
-pub fn Life.impossibility(self, relation: Relation, relative: Life) -> Impossibility? {
-  match relation {
-    :parent => parent_impossibility(relative, self)
-    :child => parent_impossibility(self, relative)
-    :partner => if @never_met(relative) { :never_alive_together } else { none }
-  }
-}
-
-fn parent_impossibility(parent: Life, child: Life) -> Impossibility? {
-  // If the dates can be read as an ordinary birth to a living parent, it's never called impossible.
-  claim every days: (Int, Int, Int, Int) {
-    (parent_birth, parent_death, birth, death) = days
-    is_ordinary = 12 * 366 <= birth - parent_birth <= 60 * 366 and birth <= parent_death
-    if is_ordinary and parent.allows(parent_birth, parent_death) and child.allows(birth, death) {
-      result is none
-    }
-  }
-
-  // Nobody passes as the parent of someone who was surely born first.
-  claim if parent.born is some(later) and child.born is some(earlier) {
-    if earlier.last <= later.first { result is not none }
-  }
-
-  // A parent passes only if the birth could have happened. Someone who died before they were born
-  // is a problem by themselves.
-  claim if result is none and not parent.died_before_born() and not child.died_before_born() {
-    any days: (Int, Int, Int, Int) { is_possible_birth(parent, child, days) }
-  }
-
-  (oldest, after_death) = if parent.sex == :female {
-    (oldest_mother, 0)
-  } else {
-    (oldest_father, longest_pregnancy)
-  }
-
-  first_chance = parent.earliest_birth() + youngest_parent
-  last_chance = parent.latest_death() + after_death
-  if child.latest_birth() < first_chance { return :parent_too_young }
-  if child.earliest_birth() > parent.latest_birth() + oldest { return :parent_too_old }
-  if child.earliest_birth() > last_chance { return :parent_already_dead }
-
-  // They died in childhood, so it doesn't matter when the child was born.
-  if last_chance < first_chance { return :parent_too_young }
-
-  // The earliest reading that's left is a possible one.
-  spec birth = max(child.earliest_birth(), first_chance)
-  spec parent_birth = max(parent.earliest_birth(), birth - oldest)
-  spec parent_death =
-    max(max(parent_birth, birth - after_death), parent.died?.first else parent_birth)
-  spec death = max(birth, child.died?.first else birth)
-  prove if not parent.died_before_born() and not child.died_before_born() {
-    is_possible_birth(parent, child, (parent_birth, parent_death, birth, death))
-  }
-
-  none
+  not @impossibilities(:partner, other).is_empty()
 }
 
 // Parents are birth parents, so nobody has three, or two mothers, or two fathers.

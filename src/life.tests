@@ -1,7 +1,13 @@
 import ./invented { date }
 
+// The dates of several sources are joined by " or ".
 fn life(sex: Sex?, born: Str, died: Str) -> Life {
-  Life { sex, born: dates.Date.read(born)?.span, died: dates.Date.read(died)?.span }
+  births = born.split_text(" or ").map(text => Facts { sex, born: dates.Date.read(text) })
+  Life.of(births + died.split_text(" or ").map(text => Facts { died: dates.Date.read(text) }))
+}
+
+fn Life.impossibility(self, relation: Relation, relative: Life) -> Impossibility? {
+  try @impossibilities(relation, relative).first()
 }
 
 test "a parent is impossible only if no reading of the dates allows them" {
@@ -44,18 +50,34 @@ test "partners were alive at the same time" {
   expect life(none, "1851", "").impossibility(:partner, earlier) == :never_alive_together
 }
 
-expect life(none, "1850", "1849").died_before_born()
-expect not life(none, "about 1850", "1849").died_before_born()
+test "only the days that a source gives can allow a link" {
+  child = life(none, "1860", "")
+  expect child.impossibilities(:parent, life(:female, "1750 or 1900", ""))
+    == [:parent_too_old, :parent_too_young]
+  expect child.impossibilities(:parent, life(:female, "1750 or 1900 or 1830", "")) == []
+  expect child.impossibilities(:parent, life(:female, "", "1800 or 2000"))
+    == [:parent_already_dead, :parent_too_young]
+  expect life(none, "1600 or 1900", "").never_met(life(none, "1760", "1800"))
+}
+
+test "a birth after the death excuses no link" {
+  expect life(none, "1810 or 1850", "1840").impossibilities(:parent, life(none, "1820", ""))
+    == [:parent_too_young]
+}
+
+expect life(none, "1850", "1849").flaws() == [:died_before_born]
+expect life(none, "about 1850", "1849").flaws() == []
+expect life(none, "1850 or 1840", "1849").flaws() == []
 
 expect are_too_many_parents([:male, :male]) and are_too_many_parents([none, none, none])
 expect not are_too_many_parents([:male, :female]) and not are_too_many_parents([none, none])
 
 test "dates that agree narrow each other, and those that conflict leave all of them open" {
-  born = Life.of([Facts { born: date("after 1800") }, Facts { born: date("1850") }, Facts {}]).born
-  expect born == date("1850").span
+  expect life(none, "after 1800 or 1850", "").births == [date("1850").span]
 
   disputed =
     Life.of([Facts { born: date("1855"), sex: :male }, Facts { born: date("1850"), sex: :female }])
 
-  expect disputed == Life { born: date("between 1850 and 1855").span }
+  expect disputed.births == [date("1855").span, date("1850").span]
+  expect disputed.sex is none and disputed.deaths == []
 }

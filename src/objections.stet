@@ -1,7 +1,7 @@
 // Why two people who look alike can't be one, given who has been confirmed.
 import ./kin { Relation }
-import ./life { Impossibility }
 import ./overlay { Overlay, Side }
+import ./readings { Impossibility }
 import ./tree { PersonId }
 
 pub type Objection =
@@ -39,9 +39,8 @@ fn misfit(edit overlay: Overlay, giver: PersonId, side: Side, receiver: PersonId
         return :impossible(:partner_is_parent, relative)
       }
 
-      if known.life.impossibility(relation, overlay.profile(:both, relative).life) is some(kind) {
-        return :impossible(kind, relative)
-      }
+      reasons = known.life.impossibilities(relation, overlay.profile(:both, relative).life)
+      if reasons is [kind, ..] { return :impossible(kind, relative) }
 
       parents = match relation {
         :parent => copy known.kin.parents + [relative]

@@ -4,12 +4,12 @@ import ./access { Graft }
 import ./facts { Facts, Field }
 import ./family { Family, Key }
 import ./kin { Relation }
-import ./life { Impossibility }
 import ./look_alikes { LookAlikes }
 import ./matches { Matches, Position }
 import ./people
 import ./plan { Plan }
 import ./problems
+import ./readings { Impossibility }
 import ./suggest
 import ./tree { Person, PersonId, Record, SourceId, Tree }
 

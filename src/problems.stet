@@ -1,9 +1,9 @@
 // The impossible relationships that a graft would bring into the shared tree. Those that are there
 // already were accepted once, so they aren't raised again.
 import ./kin { Relation }
-import ./life { Impossibility }
 import ./overlay { Overlay, Side }
 import ./plan { Plan }
+import ./readings { Impossibility }
 import ./tree { PersonId, Tree }
 
 // In `people`, a child comes before their parents.
@@ -20,8 +20,8 @@ pub fn find_problems(tree: Tree, plan: Plan) -> List<Problem> {
   for id in plan.ids {
     after = overlay.profile(:both, id)
     children.extend(after.kin.children)
-    if after.life.died_before_born() and not overlay.profile(:shared, id).life.died_before_born() {
-      problems.push(Problem { kind: :died_before_born, people: [id] })
+    if new_reason(overlay.profile(:shared, id).life.flaws(), after.life.flaws()) is some(kind) {
+      problems.push(Problem { kind, people: [id] })
     }
 
     for partner in after.kin.partners {
@@ -61,22 +61,29 @@ fn new_impossibility(
   relation: Relation,
   relative: PersonId,
 ) -> Impossibility? {
-  kind = try impossibility(edit overlay, :both, id, relation, relative)
-  if impossibility(edit overlay, :shared, id, relation, relative) == kind { none } else { kind }
+  after = impossibilities(edit overlay, :both, id, relation, relative)
+  if after.is_empty() { return none }
+  new_reason(impossibilities(edit overlay, :shared, id, relation, relative), after)
 }
 
-fn impossibility(
+// Conflicting dates may fail for several reasons. If the shared tree has one of those already, it's
+// the same problem.
+fn new_reason(before: [Impossibility], after: [Impossibility]) -> Impossibility? {
+  if after.any(reason => before.has(reason)) { none } else { after.first() }
+}
+
+fn impossibilities(
   edit overlay: Overlay,
   side: Side,
   id: PersonId,
   relation: Relation,
   relative: PersonId,
-) -> Impossibility? {
+) -> List<Impossibility> {
   person = overlay.profile(side, id)
-  if not person.kin.of(relation).has(relative) { return none }
+  if not person.kin.of(relation).has(relative) { return [] }
   if relation is :partner and person.kin.mixes_partner_and_parent(relation, relative) {
-    return :partner_is_parent
+    return [:partner_is_parent]
   }
 
-  person.life.impossibility(relation, overlay.profile(side, relative).life)
+  person.life.impossibilities(relation, overlay.profile(side, relative).life)
 }
