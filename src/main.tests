@@ -523,6 +523,64 @@ test "a match doesn't make a mother possible unless one of her births does" {
   })
 }
 
+test "a grandparent is 20 years older than their grandchild, even through an undated parent" {
+  with_server(() => {
+    moderator = log_in("mod")
+    for (parent, child, expected) in [
+      ("", "1850", "grandparent_too_young C P G"),
+      ("", "1918", "grandparent_too_young C P G"),
+      ("", "1920", ""),
+      ("1925", "1850", "parent_too_young C P"),
+    ] {
+      lines = "g | G | | | 1900\np | P | | | {parent} | | g\nc | C | | | {child} | | p"
+      expect problems_in(review_of(moderator, upload(moderator, "Line", lines))).join(", ")
+        == expected
+    }
+  })
+}
+
+test "a mother's children are born within 60 years, and a father's within 90" {
+  with_server(() => {
+    moderator = log_in("mod")
+    parents = "m | M | | f\nf | F | | m"
+    plant(moderator, "{parents}\na | A | | | 1800 | | m f")
+    for (born, expected) in [
+      ("1860", ""),
+      ("1862", "children_too_far_apart A B M"),
+      ("1950", "children_too_far_apart A B M, children_too_far_apart A B F"),
+    ] {
+      id = upload_confirming(moderator, "{parents}\nb | B | | | {born} | | m f", [
+        ("m", 1),
+        ("f", 2),
+      ])
+      expect problems_in(review_of(moderator, id)).join(", ") == expected
+    }
+  })
+}
+
+test "a life of over 125 years is a problem, until it's been accepted" {
+  with_server(() => {
+    moderator = log_in("mod")
+    id = upload(
+      moderator,
+      "Elders",
+      """
+        a | A | | | 1700       | 1990
+        b | B | | | 1700       | 1827
+        c | C | | | 1700       | 1825
+        d | D | | | about 1700 | 1827
+        """,
+    )
+    expect problems_in(review_of(moderator, id)) == ["lived_too_long A", "lived_too_long B"]
+    submit(moderator, id)
+    expect commit(moderator, id).text_at("error") == "has_problems"
+    expect moderator.post("/reviews/{id}/commit", approval(moderator, id, true)).status() == 200
+
+    again = upload_confirming(moderator, "a | A | | | 1700 | 1990", [("a", 1)])
+    expect problems_in(review_of(moderator, again)) == []
+  })
+}
+
 // This runs many times, with a crash, a power loss, a full disk or a failed sync at each write.
 test "whatever fails, a graft is all there or not at all, and a retry doesn't repeat it" {
   with_shared_tree(() => {
