@@ -86,6 +86,10 @@ fn lives(told: [Told]) -> List<(Int, Int)> {
   told.flat_map(a => told.map(b => (a.born(), b.died()))).filter(((born, died)) => born <= died)
 }
 
+fn short_enough(all: [(Int, Int)]) -> List<(Int, Int)> {
+  all.filter(((born, died)) => died - born <= 125)
+}
+
 // Whether one of the lives in `others` can be the mother, or else the partner, of one in `own`.
 fn can_link(own: [(Int, Int)], others: [(Int, Int)], is_mother: Bool) -> Bool {
   own.any(((born, died)) => others.any(((other_born, other_died)) => {
@@ -106,10 +110,122 @@ test "a link is a problem, and rules a match out, just if no choice of the sourc
   (own, others) = (lives(sources[..].map(it => it.0)), lives(sources[..].map(it => it.1)))
   family = family_of(if is_mother { "a | | | | | | b\nb" } else { "a | | | | | | | b\nb" })
   found = find_problems(tree, plan.plan_graft(family, confirming([(0, 1), (1, 2)]), tree))
-  expect found.size == if can_link(own, others, is_mother) { 0 } else { 1 }
+  expect found.size
+    == if can_link(short_enough(own), short_enough(others), is_mother) { 0 } else { 1 }
 
+  // A life that's too long rules nothing out.
   planned = plan.plan_graft(family, confirming([(0, 1)]), tree)
   var overlay = Overlay(tree, planned)
   objection = objections.objection_to(edit overlay, planned.ids[1], 2)
   expect (objection is none) == can_link(own, others, is_mother)
+}
+
+// What two sources say of a birth. Its years are multiples of 8, so that rounding decides nothing.
+type Eights = Int where 0 <= it <= 20
+data Born { first: Eights?, second: Eights? }
+
+fn Born.years(self) -> List<Int> { [@first, @second].filter_map(it => 1760 + 8 * try it) }
+
+// The least that `measure` gives for any of their years, or none if one of the two has no birth.
+fn least(a: Born, b: Born, measure: fn(Int, Int) -> Int) -> Int? {
+  try a.years().flat_map(one => b.years().map(other => measure(one, other))).min()
+}
+
+fn can_be_child(child: Born, parent: Born, oldest: Int) -> Bool {
+  least(child, parent, (a, b) => if 10 <= a - b <= oldest { 0 } else { 1 }) != 1
+}
+
+// The ids are 1 for a grandfather, 2 for his child, and 3 to 6 for that parent's children.
+test "three generations have just the problems that a plain reading of their births finds" (
+  born: [Born; 6],
+) {
+  (sex, oldest, widest) = each(("f", 70, 60), ("m", 100, 90), ("", 100, 90))
+  everyone = List.filled_by<(Size, Size)>(6, at => (at, at + 1))
+  var tree = tree_of("1\n2\n3\n4\n5\n6")
+  for (at, id) in everyone {
+    for year in born[at].years() { add_source(edit tree, "x | | | | {year}", [(0, id)]) }
+  }
+
+  lines =
+    "1 | | | m\n2 | | | {sex} | | | 1" + [3, 4, 5, 6].map(id => "\n{id} | | | | | | 2").join("")
+  planned = plan.plan_graft(family_of(lines), confirming(everyone), tree)
+  found = find_problems(tree, planned)
+  children = [3, 4, 5, 6].filter(id => can_be_child(born[id - 1], born[1], oldest))
+
+  too_early = children.filter(id => {
+    can_be_child(born[1], born[0], 100)
+      and least(born[id - 1], born[0], (a, b) => if a - b >= 20 { 0 } else { 1 }) == 1
+  })
+
+  expect found.filter(it => it.kind.name == "grandparent_too_young").map(it => "{it.people}")
+    == too_early.map(id => "[{id}, 2, 1]")
+
+  gaps = children.flat_map(a => children.filter_map(b => years_apart(born[a - 1], born[b - 1])))
+  apart = found.filter(it => it.kind.name == "children_too_far_apart")
+  expect apart.size == if gaps.any(gap => gap > widest) { 1 } else { 0 }
+  for problem in apart {
+    [elder, younger, parent] = problem.people else panic("it names three people")
+    expect parent == 2 and children.has(elder) and children.has(younger)
+    expect years_apart(born[elder - 1], born[younger - 1]) == gaps.max()
+    expect least(born[elder - 1], born[younger - 1], (a, b) => a - b) is some(lead) and lead < 0
+  }
+
+  // Once they're accepted, none is raised again.
+  _ = tree.graft(invented.source, planned.additions)
+  expect find_problems(tree, planned) == []
+}
+
+fn years_apart(one: Born, other: Born) -> Int? { least(one, other, (a, b) => (a - b).abs()) }
+
+// How one source gives a true date, and the year that another source gives in conflict with it.
+data Blur { wording: Wording, error: Eights? }
+type Wording = unknown | day | year | about | before | after
+
+fn Blur.true_date(self, year: Int) -> Text {
+  match @wording {
+    :unknown => ""
+    :day => "{year}-06-15"
+    :year => "{year}"
+    :about => "about {year + 5}"
+    :before => "before {year + 1}"
+    :after => "after {year - 1}"
+  }
+}
+
+fn Blur.wrong_date(self, year: Int) -> Text {
+  years = 11 + 8 * (@error else return "")
+  match @wording {
+    :unknown => ""
+    :day | :after => "{year - years}"
+    :year | :about | :before => "{year + years}"
+  }
+}
+
+type Reach = least | middling | most
+
+fn Reach.between(self, low: Int, high: Int) -> Int { low + (high - low) * Int(self) / 2 }
+
+test "a family that's within every limit has no problem, however vague or disputed its dates" (
+  reach: [Reach; 7],
+  blurs: [(Blur, Blur); 4],
+) {
+  mother = 1700 + reach[0].between(10, 100)
+  elder = mother + reach[1].between(10, 70)
+  younger = reach[2].between(elder, mother + 70)
+  people: [(Str, Int, Int, Str)] = [
+    ("grandfather | | | m", 1700, mother, ""),
+    ("mother | | | f", mother, younger, "grandfather"),
+    ("elder | | |", elder, elder, "mother"),
+    ("younger | | |", younger, younger, "mother"),
+  ]
+
+  var right = "", wrong = ""
+  for at, (start, born, last_seen, parent) in people {
+    (birth, death) = blurs[at]
+    died = reach[3 + at].between(last_seen, born + 125)
+    right.add("{start} | {birth.true_date(born)} | {death.true_date(died)} | {parent}\n")
+    wrong.add("{start} | {birth.wrong_date(born)} | {death.wrong_date(died)}\n")
+  }
+
+  expect problems_of(wrong, right, [(0, 1), (1, 2), (2, 3), (3, 4)]) == []
 }
