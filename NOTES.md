@@ -6,8 +6,6 @@
 - **May a moderator commit an impossible relationship?** Here they may, by saying so, since two
   sources that name different fathers are conflicting facts. Being one's own ancestor is never let
   through.
-- **How hard should it look for impossible relationships?** Here it judges one link at a time, and
-  puts no limit on a life that has both its dates. It could follow dates through undated relatives.
 - **How rough may a spelling be?** Here vowels hardly count, so John doesn't conflict with Jane, or
   China with Kenya. A review could instead list every difference.
 - **Should an omitted link still lead to suggestions?** Here it does, and it's only left out of the
@@ -43,10 +41,20 @@
   and child, and a death before birth. A missing date is taken to be within 125 years of the other.
   However vague a birth is, it's no later than the death, and someone who died as a small child is
   too young to be anyone's parent.
-- Where a person's sources agree on a date, it's narrowed to what they share. Where they conflict,
+- Three more problems rule out no suggestion: `lived_too_long`, a death over 125 years after the
+  birth; `grandparent_too_young`, who isn't 20 years older than their grandchild; and
+  `children_too_far_apart`, born over 60 years apart to a mother, or over 90 to any other parent.
+- `grandparent_too_young` names the grandchild, the parent and the grandparent.
+  `children_too_far_apart` is raised once for a parent, and names the two who are surely furthest
+  apart, elder first, and then the parent. It isn't raised if the shared tree has those two too far
+  apart already. Neither needs dates for the parent, or uses a link that's impossible by its own dates.
+- Problems count relatives whom only the shared tree has, and leave out omitted links. A year is 365
+  days in a least age or gap, and 366 in a greatest one.
+ on a date, it's narrowed to what they share. Where they conflict,
   problems and ruling out allow only the days that at least one of them gives, and an uploaded date
   is scored against the source that earns it most. One source's birth may go with another's death.
-- If the readings of conflicting dates fail for different reasons, just one reason is given.
+- If the readings of conflicting dates fail for different reasons, just one reason is given. So
+  a link is a problem if it only works by choosing a birth and a death that don't fit each other.
 - A problem that the shared tree already has, for any of the same reasons, isn't raised again. A
   review shows one loop at a time.
 - Suggestions reach three steps from a confirmed person, with five at most for each person. They need

@@ -3,7 +3,7 @@
 import ./dates { Span }
 import ./facts { Facts, Field, Sex }
 import ./kin { Relation }
-import ./readings { Impossibility, Reading }
+import ./readings { Impossibility, Reading, Window }
 
 // They were born in one of `births`, and died in one of `deaths`. An unknown date's list is empty.
 pub type Life {
@@ -137,21 +137,42 @@ pub fn Life.flaws(self) -> List<Impossibility> {
   reasons
 }
 
-// Each reason why `relative` can't be this person's `relation`. It's empty if they can.
-pub fn Life.impossibilities(self, relation: Relation, relative: Life) -> List<Impossibility> {
-  spec has_fit = any own: Reading {
+spec fn Life.could_have(self, relation: Relation, relative: Life) -> Bool {
+  any own: Reading {
     any theirs: Reading {
       @could_be(own) and relative.could_be(theirs) and own.impossibility(relation, theirs) is none
     }
   }
+}
 
-  claim if has_fit { result.is_empty() }
+// Each reason why `relative` can't be this person's `relation`. It's empty if they can.
+pub fn Life.impossibilities(self, relation: Relation, relative: Life) -> List<Impossibility> {
+  claim if @could_have(relation, relative) { result.is_empty() }
 
   // Someone whose own dates can't be right is a problem by themselves.
-  claim if result.is_empty() and @flaws().is_empty() and relative.flaws().is_empty() { has_fit }
+  claim if result.is_empty() and @flaws().is_empty() and relative.flaws().is_empty() {
+    @could_have(relation, relative)
+  }
 
   proof readings.stand_ins_allow_as_much(relation)
-  reasons_against(@readings_for_links(), relation, relative.readings_for_links())
+  reasons_against(@best_readings(), relation, relative.best_readings())
+}
+
+// The same, for ruling out a match, where a life may be of any length.
+pub fn Life.objections(self, relation: Relation, relative: Life) -> List<Impossibility> {
+  claim if @could_have(relation, relative) { result.is_empty() }
+  claim if result.is_empty() and @flaws().is_empty() and relative.flaws().is_empty() {
+    any own in @readings {
+      any theirs in relative.readings {
+        not own.died_before_born()
+          and not theirs.died_before_born()
+          and own.impossibility(relation, theirs) is none
+      }
+    }
+  }
+
+  proof readings.stand_ins_allow_as_much(relation)
+  reasons_against(@readings_in_order(), relation, relative.readings_in_order())
 }
 
 fn reasons_against(mine: [Reading], relation: Relation, theirs: [Reading]) -> List<Impossibility> {
@@ -174,20 +195,34 @@ fn reasons_against(mine: [Reading], relation: Relation, theirs: [Reading]) -> Li
   reasons
 }
 
-// A birth after the death excuses no link, so it's left out if there's any other reading.
-fn Life.readings_for_links(self) -> List<Reading> {
-  claim are_readings(result, @sex, @births, @deaths)
+// A birth after the death excuses nothing, so it's left out if there's any other reading.
+fn Life.readings_in_order(self) -> List<Reading> {
+  claim are_readings(result, @sex, @births, @deaths) and every it in result { @readings.has(it) }
   claim if @flaws().is_empty() {
-    every it in result { it.flaw() is none }
+    every it in result { not it.died_before_born() }
   }
 
   in_order = @readings.filter(reading => not reading.died_before_born())
   if in_order.is_empty() { @readings } else { in_order }
 }
 
+// Nor does a life that's too long excuse a problem.
+fn Life.best_readings(self) -> List<Reading> {
+  claim are_readings(result, @sex, @births, @deaths)
+  claim if @flaws().is_empty() {
+    every it in result { it.flaw() is none }
+  }
+
+  flawless = @readings.filter(reading => reading.flaw() is none)
+  if flawless.is_empty() { @readings_in_order() } else { flawless }
+}
+
 // Whether one died before the other was born.
-pub fn Life.never_met(self, other: Life) -> Bool {
-  not @impossibilities(:partner, other).is_empty()
+pub fn Life.never_met(self, other: Life) -> Bool { not @objections(:partner, other).is_empty() }
+
+// They were born in one of these.
+pub fn Life.birth_windows(self) -> List<Window> {
+  @best_readings().map(reading => reading.birth_window())
 }
 
 // Parents are birth parents, so nobody has three, or two mothers, or two fathers.

@@ -67,6 +67,7 @@ test "a birth after the death excuses no link" {
 
 expect life(none, "1850", "1849").flaws() == [:died_before_born]
 expect life(none, "about 1850", "1849").flaws() == []
+expect life(none, "1700 or 1900", "1850").flaws() == [:lived_too_long, :died_before_born]
 expect life(none, "1850 or 1840", "1849").flaws() == []
 
 expect are_too_many_parents([:male, :male]) and are_too_many_parents([none, none, none])

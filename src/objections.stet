@@ -39,7 +39,7 @@ fn misfit(edit overlay: Overlay, giver: PersonId, side: Side, receiver: PersonId
         return :impossible(:partner_is_parent, relative)
       }
 
-      reasons = known.life.impossibilities(relation, overlay.profile(:both, relative).life)
+      reasons = known.life.objections(relation, overlay.profile(:both, relative).life)
       if reasons is [kind, ..] { return :impossible(kind, relative) }
 
       parents = match relation {

@@ -67,3 +67,13 @@ test "confirming a man rules out matching his wife with his daughter" {
   expect objection(daughter, wife, []) == "none"
   expect objection(daughter, wife, [(1, 1)]) == "partner_is_parent"
 }
+
+test "a long life, a young grandparent or children far apart rule nothing out" {
+  expect objection("a | | | | 1700 | 1990", "a | | | | 1980", []) == "none"
+
+  grandchild = "c | | | | 1850\np | | | | | | g\ng | | | | 1900"
+  expect objection(grandchild, "c | | | | | | p\np\ng", [(1, 1), (2, 2)]) == "none"
+
+  sibling = "b | | | | 1950\nm | | | f\na | | | | 1800 | | m"
+  expect objection(sibling, "b | | | | | | m\nm\na", [(1, 1), (2, 2)]) == "none"
+}

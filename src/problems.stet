@@ -1,5 +1,6 @@
 // The impossible relationships that a graft would bring into the shared tree. Those that are there
 // already were accepted once, so they aren't raised again.
+import ./generations { Generations }
 import ./kin { Relation }
 import ./overlay { Overlay, Side }
 import ./plan { Plan }
@@ -34,6 +35,33 @@ pub fn find_problems(tree: Tree, plan: Plan) -> List<Problem> {
   }
 
   for child in children { problems.append(parent_problems(edit overlay, child)) }
+
+  // One of the upload's people may be at either end of two links, or between them.
+  var parents = children
+  for id in plan.ids { parents.extend(overlay.profile(:both, id).kin.parents) }
+  for parent in parents { problems.append(generation_problems(edit overlay, parent)) }
+  problems
+}
+
+fn generation_problems(edit overlay: Overlay, parent: PersonId) -> List<Problem> {
+  if overlay.profile(:both, parent).kin.children.is_empty() { return [] }
+
+  var problems = List<Problem>()
+  before = Generations.around(edit overlay, :shared, parent)
+  after = Generations.around(edit overlay, :both, parent)
+  for (grandchild, grandparent) in after.young_grandparents()
+      .difference(before.young_grandparents()) {
+    problems.push(Problem {
+      kind: :grandparent_too_young,
+      people: [grandchild, parent, grandparent],
+    })
+  }
+
+  if after.furthest_children() is some((elder, younger))
+      and not before.has_too_far_apart(elder, younger) {
+    problems.push(Problem { kind: :children_too_far_apart, people: [elder, younger, parent] })
+  }
+
   problems
 }
 

@@ -1,4 +1,5 @@
 import ./invented { add_source, confirming, cousins_thornquists, family_of, thornquists, tree_of }
+import ./kin { Link }
 import ./objections
 
 fn problems_of(shared: Str, uploaded: Str, confirmed: [(Size, PersonId)]) -> List<Text> {
@@ -68,6 +69,67 @@ test "a problem that the shared tree already has isn't raised again, unless it g
     """
   expect problems_of(shared, shared, [(0, 1), (1, 2), (2, 3)]) == []
   expect problems_of(shared, shared, [(0, 1), (1, 2)]) == ["too_many_parents [1, 2, 3, 4]"]
+}
+
+test "a new date can contradict a grandchild, a grandparent or a sibling in the shared tree" {
+  line = "g | | | | G\np | | | | | | g\nc | | | | C | | p"
+  (old_child, late_grandparent) =
+    (line.replace("G", "").replace("C", "1850"), line.replace("G", "1900").replace("C", ""))
+  expect problems_of(old_child, "g | | | | 1900", [(0, 1)]) == ["grandparent_too_young [3, 2, 1]"]
+  expect problems_of(late_grandparent, "c | | | | | 1850", [(0, 3)])
+    == ["grandparent_too_young [3, 2, 1]"]
+
+  siblings = "m | | | f\na | | | | 1900 | | m\nb | | | | | | m"
+  expect problems_of(siblings, "b | | | | 1800", [(0, 3)]) == ["children_too_far_apart [3, 2, 1]"]
+}
+
+test "children who are too far apart are raised again only for two who weren't before" {
+  shared = "m | | | f\na | | | | 1800 | | m\nb | | | | 1870 | | m"
+  (born, expected) =
+    each(("1830", ""), ("1800", ""), ("1870", ""), ("1900", "children_too_far_apart [2, 4, 1]"))
+  expect problems_of(shared, "m\nc | | | | {born} | | m", [(0, 1)]).join("") == expected
+  expect problems_of(shared, "a | | | | 1800-01-01", [(0, 2)]) == []
+  expect problems_of(shared.replace("| f", "|"), "m | | | f", [(0, 1)])
+    == ["children_too_far_apart [2, 3, 1]"]
+}
+
+test "a child whose own dates or link are wrong doesn't hide or invent a gap" {
+  twins = "m | | | f\na | | | | 1900 | 1800 | m\nb | | | | 1900 | | m"
+  expect problems_of("x", twins, []) == ["died_before_born [3]"]
+
+  three = "m | | | f | after 1700\na | | | | 1600 | | m\nb | | | | 1800 | | m\nc | | | | 1870 | | m"
+  expect problems_of("x", three, [])
+    == ["parent_too_young [3, 2]", "children_too_far_apart [4, 5, 2]"]
+}
+
+test "a child who was born long before a sibling or long after is too far from them either way" {
+  expect problems_of("a | | | | 1700", "a | | | | 1900 | | m\nb | | | | 1800 | | m\nm", [(0, 1)])
+    == ["children_too_far_apart [1, 2, 3]"]
+}
+
+test "years are rounded in the family's favor, to the day" {
+  (lines, last_good, first_bad) = each(
+    ("a | | | | 1800-01-01 | DAY", "1925-04-06", "1925-04-07"),
+    ("g | | | | 1800-01-01\np | | | | | | g\nc | | | | DAY | | p", "1819-12-28", "1819-12-27"),
+    ("m | | | f\na | | | | 1800-01-01 | | m\nb | | | | DAY | | m", "1860-02-16", "1860-02-17"),
+    ("p\na | | | | 1800-01-01 | | p\nb | | | | DAY | | p", "1890-03-10", "1890-03-11"),
+  )
+
+  expect problems_of("x", lines.replace("DAY", last_good), []) == []
+  expect problems_of("x", lines.replace("DAY", first_bad), []).size == 1
+}
+
+test "an omitted link is part of no problem" {
+  tree = tree_of("x")
+  family = family_of("g | | | | 1900\np | | | | | | g\na | | | | 1800 | | p\nb | | | | 1950 | | p")
+  expect find_problems(tree, plan.plan_graft(family, confirming([]), tree)).size == 2
+
+  omitted = Set.of([Link { person: 2, relation: :parent, relative: 1 }])
+  expect find_problems(tree, plan.plan_graft(family, confirming([]), tree, omitted)) == []
+}
+
+test "someone who would be their own grandparent is only a loop" {
+  expect problems_of("x", "a | | | | 1900 | | b\nb | | | | | | a", []) == ["own_ancestor [2, 3, 2]"]
 }
 
 // What one source says of a life. Its years are multiples of 30, so that rounding decides nothing.
@@ -157,11 +219,11 @@ test "three generations have just the problems that a plain reading of their bir
       and least(born[id - 1], born[0], (a, b) => if a - b >= 20 { 0 } else { 1 }) == 1
   })
 
-  expect found.filter(it => it.kind.name == "grandparent_too_young").map(it => "{it.people}")
+  expect found.filter(it => it.kind is :grandparent_too_young).map(it => "{it.people}")
     == too_early.map(id => "[{id}, 2, 1]")
 
   gaps = children.flat_map(a => children.filter_map(b => years_apart(born[a - 1], born[b - 1])))
-  apart = found.filter(it => it.kind.name == "children_too_far_apart")
+  apart = found.filter(it => it.kind is :children_too_far_apart)
   expect apart.size == if gaps.any(gap => gap > widest) { 1 } else { 0 }
   for problem in apart {
     [elder, younger, parent] = problem.people else panic("it names three people")

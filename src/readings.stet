@@ -10,12 +10,15 @@ pub data Reading { sex: Sex?, born: Span? = none, died: Span? = none }
 pub type Impossibility =
   | own_ancestor
   | died_before_born
+  | lived_too_long
   | too_many_parents
   | parent_too_young
   | parent_too_old
   | parent_already_dead
   | never_alive_together
   | partner_is_parent
+  | grandparent_too_young
+  | children_too_far_apart
 
 // In days. A least age is rounded down, and a greatest one up.
 const youngest_parent = 10 * 365
@@ -36,7 +39,7 @@ pub fn Reading.latest_death(self) -> Int {
 // However vague a birth is, it's no later than the death.
 fn Reading.latest_birth(self) -> Int { min((@born else any_day).last, (@died else any_day).last) }
 
-spec fn Reading.allows(self, birth: Int, death: Int) -> Bool {
+pub spec fn Reading.allows(self, birth: Int, death: Int) -> Bool {
   (@born else any_day).covers(birth)
     and (@died else any_day).covers(death)
     and 0 <= death - birth <= 125 * 366
@@ -71,7 +74,33 @@ pub fn Reading.died_before_born(self) -> Bool {
 
 // Why this birth and this death can't both be right, or none if they can.
 pub fn Reading.flaw(self) -> Impossibility? {
-  if @died_before_born() { :died_before_born } else { none }
+  claim (result is none) == any days: (Int, Int) { @allows(days.0, days.1) }
+
+  // The shortest life that the dates allow.
+  spec birth = min((@born else any_day).last, (@died else any_day).last)
+  spec shortest: (Int, Int) = (birth, max(birth, (@died else any_day).first))
+
+  if @died_before_born() { return :died_before_born }
+  if @born is some(born) and @died is some(died) and died.first - born.last > longest_life {
+    return :lived_too_long
+  }
+
+  prove @allows(shortest.0, shortest.1)
+  none
+}
+
+// The first and last days on which someone can have been born. Unlike a Span, it may begin before
+// the calendar does.
+pub data Window { first: Int, last: Int }
+
+pub fn Reading.birth_window(self) -> Window {
+  claim every days: (Int, Int) {
+    if @allows(days.0, days.1) { result.first <= days.0 <= result.last }
+  }
+
+  // A death before the birth is a mistake, and doesn't make the birth any earlier.
+  last = if @born is some(born) and @died_before_born() { born.last } else { @latest_birth() }
+  Window { first: @earliest_birth(), last }
 }
 
 pub spec fn Reading.outlasts(self, other: Reading) -> Bool {

@@ -1,0 +1,104 @@
+// The problems that take two links to see, and need no dates for the parent between them. A link
+// that's impossible by its own dates is a problem already, so it's left out here.
+import ./kin { Relation }
+import ./overlay { Overlay, Side }
+import ./readings { Window }
+import ./tree { PersonId }
+
+// In days. A least gap is rounded down, and a greatest one up.
+const youngest_grandparent = 20 * 365
+const longest_motherhood = 60 * 366
+const longest_fatherhood = 90 * 366
+
+data Relative { id: PersonId, births: List<Window> }
+
+// The generations above and below one parent, as one side has them.
+pub type Generations { parents: List<Relative>, children: List<Relative>, widest_gap: Int }
+
+pub fn Generations.around(edit overlay: Overlay, side: Side, id: PersonId) -> Generations {
+  is_mother = overlay.profile(side, id).life.sex == :female
+  Generations {
+    parents: possible_relatives(edit overlay, side, id, :parent),
+    children: possible_relatives(edit overlay, side, id, :child),
+    widest_gap: if is_mother { longest_motherhood } else { longest_fatherhood },
+  }
+}
+
+fn possible_relatives(
+  edit overlay: Overlay,
+  side: Side,
+  id: PersonId,
+  relation: Relation,
+) -> List<Relative> {
+  person = overlay.profile(side, id)
+  var found = List<Relative>()
+  for relative in person.kin.of(relation) {
+    profile = overlay.profile(side, relative)
+    if person.life.impossibilities(relation, profile.life).is_empty() {
+      found.push(Relative { id: relative, births: profile.life.birth_windows() })
+    }
+  }
+
+  found
+}
+
+// Each pair is a grandchild and their grandparent.
+pub fn Generations.young_grandparents(self) -> Set<(PersonId, PersonId)> {
+  var pairs = Set<(PersonId, PersonId)>()
+  for grandchild in @children {
+    for grandparent in @parents {
+      is_loop = grandchild.id == grandparent.id
+      if not is_loop and is_too_young(grandparent.births, grandchild.births) {
+        pairs.add((grandchild.id, grandparent.id))
+      }
+    }
+  }
+
+  pairs
+}
+
+fn is_too_young(grandparent: [Window], grandchild: [Window]) -> Bool {
+  grandparent.all(elder => grandchild.all(it => it.last - elder.first < youngest_grandparent))
+}
+
+// The two children who are surely furthest apart, elder first, if that's too far.
+pub fn Generations.furthest_children(self) -> (PersonId, PersonId)? {
+  births = @children.flat_map(child => child.births)
+  extremes = Window {
+    first: try births.map(it => it.first).max(),
+    last: try births.map(it => it.last).min(),
+  }
+
+  var furthest: (PersonId, PersonId)? = none, widest = @widest_gap
+  for one in @children {
+    // Nobody is further from this child than the extremes are, which spares most pairs a try.
+    if days_apart(one.births, [extremes]) <= widest { continue }
+    for other in @children {
+      gap = days_apart(one.births, other.births)
+      if gap <= widest { continue }
+      widest = gap
+      is_elder = one.births[0].last < other.births[0].first
+      furthest = if is_elder { (one.id, other.id) } else { (other.id, one.id) }
+    }
+  }
+
+  furthest
+}
+
+pub fn Generations.has_too_far_apart(self, elder: PersonId, younger: PersonId) -> Bool {
+  @children.first_where(it => it.id == elder) is some(one)
+    and @children.first_where(it => it.id == younger) is some(other)
+    and days_apart(one.births, other.births) > @widest_gap
+}
+
+// The fewest days that can lie between two births. It's 0 or less if they can be on the same day.
+fn days_apart(one: [Window], other: [Window]) -> Int {
+  var fewest = Int.max_value()
+  for a in one {
+    for b in other {
+      fewest = min(fewest, max(a.first - b.last, b.first - a.last))
+    }
+  }
+
+  fewest
+}
