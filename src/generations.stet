@@ -1,6 +1,7 @@
 // The problems that take two links to see, and need no dates for the parent between them. A link
 // that's impossible by its own dates is a problem already, so it's left out here.
 import ./kin { Relation }
+import ./life { Life }
 import ./overlay { Overlay, Side }
 import ./readings { Window }
 import ./tree { PersonId }
@@ -93,6 +94,10 @@ pub fn Generations.has_too_far_apart(self, elder: PersonId, younger: PersonId) -
 
 // The fewest days that can lie between two births. It's 0 or less if they can be on the same day.
 fn days_apart(one: [Window], other: [Window]) -> Int {
+  claim every a in one {
+    every b in other { result <= max(a.first - b.last, b.first - a.last) }
+  }
+
   var fewest = Int.max_value()
   for a in one {
     for b in other {
@@ -101,4 +106,14 @@ fn days_apart(one: [Window], other: [Window]) -> Int {
   }
 
   fewest
+}
+
+// If two people could have been born on days that are within a limit, they're taken to be within
+// it.
+pub proof fn doubt_favors_the_family(one: Life, birth: Int, other: Life, other_birth: Int) {
+  require one.could_begin(birth), other.could_begin(other_birth)
+  claim days_apart(one.birth_windows(), other.birth_windows()) <= (other_birth - birth).abs()
+  claim if other_birth - birth >= 20 * 365 {
+    not is_too_young(one.birth_windows(), other.birth_windows())
+  }
 }

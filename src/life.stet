@@ -220,8 +220,19 @@ fn Life.best_readings(self) -> List<Reading> {
 // Whether one died before the other was born.
 pub fn Life.never_met(self, other: Life) -> Bool { not @objections(:partner, other).is_empty() }
 
-// They were born in one of these.
+pub spec fn Life.could_begin(self, birth: Int) -> Bool {
+  any reading: Reading {
+    @could_be(reading) and any death: Int { reading.allows(birth, death) }
+  }
+}
+
 pub fn Life.birth_windows(self) -> List<Window> {
+  claim every birth: Int {
+    if @could_begin(birth) {
+      any window in result { window.first <= birth <= window.last }
+    }
+  }
+
   @best_readings().map(reading => reading.birth_window())
 }
 
