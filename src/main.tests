@@ -581,6 +581,26 @@ test "a life of over 125 years is a problem, until it's been accepted" {
   })
 }
 
+test "a review shows the names and places that differ without conflicting" {
+  with_server(() => {
+    moderator = log_in("mod")
+    john =
+      `[{"key":"j","given":"John","surname":"Keld","birth_place":"China","death_place":"York"}]`
+    first = send_upload(moderator, "Census", john).text_at("id")
+    submit(moderator, first)
+    expect commit(moderator, first).status() == 200
+
+    jane =
+      `[{"key":"j","given":"Jane","surname":"KELD","birth_place":"Kenya","death_place":"Paris"}]`
+    id = send_upload(moderator, "Letters", jane).text_at("id")
+    _ = confirm(moderator, id, "j", 1)
+    review = review_of(moderator, id)
+    expect texts_in(review, "merged.0.conflicts", "field") == ["death_place"]
+    expect review.json_at("merged.0.variants")
+      == `[{"field":"given","uploaded":"Jane","shared":"John","source":1},{"field":"birth_place","uploaded":"Kenya","shared":"China","source":1}]`
+  })
+}
+
 // This runs many times, with a crash, a power loss, a full disk or a failed sync at each write.
 test "whatever fails, a graft is all there or not at all, and a retry doesn't repeat it" {
   with_shared_tree(() => {
