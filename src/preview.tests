@@ -1,3 +1,4 @@
+import ./family { Listing }
 import ./invented { add_source, confirming, family_of, tree_of }
 import ./names { Name }
 import ./state { Progress, Upload }
@@ -88,4 +89,62 @@ test "may_be agrees with a plain search of every record in the shared tree" (
 
     expect added.may_be == expected.first_items(5)
   }
+}
+
+// Each has a number for its letters and one for its sound, or 0 if it's unknown.
+const spellings: [(Str, Int, Int)] = [
+  ("John", 1, 1),
+  ("JÖHN", 1, 1),
+  ("Jane", 2, 1),
+  ("J.", 3, 1),
+  ("Paris", 4, 2),
+  ("?", 0, 0),
+  ("", 0, 0),
+]
+
+const name_fields: [Field] = [:given, :surname, :birth_place, :death_place]
+
+fn spelled(choice: Choice) -> facts.Label? {
+  written = spellings[choice].0
+  if written.is_empty() { none } else { written }
+}
+
+// The dates differ, but never conflict.
+fn family_spelled(choices: [Choice; 4]) -> Family {
+  told = Facts {
+    given: spelled(choices[0]),
+    surname: spelled(choices[1]),
+    born: invented.date("about 185{choices[0]}"),
+    birth_place: spelled(choices[2]),
+    death_place: spelled(choices[3]),
+  }
+
+  Family { people: [Listing { key: "key", facts: told }] }
+}
+
+data Sent is Json { conflicts: List<Conflict>, variants: List<Conflict> = [] }
+
+test "each name or place that differs from a source's is shown once, as a conflict or a variant" (
+  sources: [[Choice; 4]; 2],
+  uploaded: [Choice; 4],
+) {
+  var tree = tree_of("key")
+  matches = confirming([(0, 1)])
+  for told in sources {
+    _ = tree.graft(invented.source, plan.plan_graft(family_spelled(told), matches, tree).additions)
+  }
+
+  var alike = List<Conflict>(), unlike = List<Conflict>()
+  for at, field in name_fields {
+    for count, told in sources {
+      (mine, theirs) = (spellings[uploaded[at]], spellings[told[at]])
+      if mine.1 == 0 or theirs.1 == 0 or mine.1 == theirs.1 { continue }
+      edit list = if mine.2 == theirs.2 { alike } else { unlike }
+      list.push(Conflict { field, uploaded: mine.0, shared: theirs.0, source: count + 2 })
+    }
+  }
+
+  merge = preview_of(tree, family_spelled(uploaded), matches).merged[0]
+  shown = json.decode<Sent>(json.encode(merge))
+  expect shown.conflicts == unlike and shown.variants == alike
 }
