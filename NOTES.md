@@ -6,8 +6,6 @@
 - **May a moderator commit an impossible relationship?** Here they may, by saying so, since two
   sources that name different fathers are conflicting facts. Being one's own ancestor is never let
   through.
-- **How rough may a spelling be?** Here vowels hardly count, so John doesn't conflict with Jane, or
-  China with Kenya. A review could instead list every difference.
 - **Should an omitted link still lead to suggestions?** Here it does, and it's only left out of the
   graft.
 - **Must a moderator have asked for the review that they commit?** Here they needn't, if they can
@@ -31,6 +29,9 @@
   "after" leave out the date that they name. Years have four digits, and dates are Gregorian.
 - Names and places conflict only if they aren't spellings of each other. A married name therefore
   shows as a conflict, though it counts little against a match.
+- A merged person's `variants` has each name or place that's neither the same as a source's nor in
+  conflict with it, in the form and order of `conflicts`. One with no letters, such as "?", counts as
+  unknown, and is in neither list.
 - Case, accents, punctuation and invisible characters don't count in a name. Only Latin letters are
   compared by sound. In any alphabet, a word is like its initial, and one of six letters or more is
   like any that's one letter away.

@@ -2,7 +2,7 @@
 import json { Json }
 import unicode
 import ./dates { Date, Span }
-import ./names { Name }
+import ./names { Likeness, Name }
 
 // A name, a place or a title, as someone wrote it.
 pub type Label = Text
@@ -46,12 +46,21 @@ pub fn Facts.conflicts_with(self, other: Facts, field: Field) -> Bool {
     :sex => @sex is some(mine) and other.sex is some(theirs) and mine != theirs
     :born => @born is some(mine) and other.born is some(theirs) and mine.conflicts_with(theirs)
     :died => @died is some(mine) and other.died is some(theirs) and mine.conflicts_with(theirs)
-    :given | :surname | :birth_place | :death_place => {
-      @name_in(field) is some(mine)
-        and other.name_in(field) is some(theirs)
-        and mine.likeness(theirs) is :different
-    }
+    :given | :surname | :birth_place | :death_place => @likeness(other, field) == :different
   }
+}
+
+// Whether the two have a name or a place in different spellings.
+pub fn Facts.varies_from(self, other: Facts, field: Field) -> Bool {
+  match field {
+    :sex | :born | :died => false
+    :given | :surname | :birth_place | :death_place => @likeness(other, field) == :similar
+  }
+}
+
+fn Facts.likeness(self, other: Facts, field: Field) -> Likeness? {
+  (mine, theirs) = (try @written(field), try other.written(field))
+  if mine == theirs { :same } else { (try Name.of(mine)).likeness(try Name.of(theirs)) }
 }
 
 pub spec fn Field.is_date(self) -> Bool { self is :born | :died }

@@ -80,7 +80,28 @@ pub fn conflicts(uploaded: Facts, person: Person) -> List<Conflict> {
   found
 }
 
-pub data Merge is Json { person: Key, name: Text, shared: people.Card, conflicts: List<Conflict> }
+// The rules of spelling are rough, so what they let pass is shown too.
+fn variants(uploaded: Facts, person: Person) -> List<Conflict> {
+  Field.all.flat_map(field => person.records.filter_map(record => {
+    told = record.listing.facts
+    if not uploaded.varies_from(told, field) { return none }
+    Conflict {
+      field,
+      uploaded: try uploaded.written(field),
+      shared: try told.written(field),
+      source: record.source,
+    }
+  }))
+}
+
+pub data Merge is Json {
+  person: Key,
+  name: Text,
+  shared: people.Card,
+  conflicts: List<Conflict>,
+  variants: List<Conflict>,
+}
+
 pub data Problem is Json { kind: Impossibility, people: List<Mention> }
 
 // `may_be` has the shared people whom they may duplicate.
@@ -142,6 +163,7 @@ pub fn preview_graft(tree: Tree, graft: Graft) -> Preview {
         name: listing.facts.full_name(),
         shared: people.card(id, person),
         conflicts: conflicts(listing.facts, person),
+        variants: variants(listing.facts, person),
       })
     } else {
       var may_be: List<PersonId> = undecided.get(position) else []

@@ -122,8 +122,6 @@ fn family_spelled(choices: [Choice; 4]) -> Family {
   Family { people: [Listing { key: "key", facts: told }] }
 }
 
-data Sent is Json { conflicts: List<Conflict>, variants: List<Conflict> = [] }
-
 test "each name or place that differs from a source's is shown once, as a conflict or a variant" (
   sources: [[Choice; 4]; 2],
   uploaded: [Choice; 4],
@@ -145,6 +143,5 @@ test "each name or place that differs from a source's is shown once, as a confli
   }
 
   merge = preview_of(tree, family_spelled(uploaded), matches).merged[0]
-  shown = json.decode<Sent>(json.encode(merge))
-  expect shown.conflicts == unlike and shown.variants == alike
+  expect merge.conflicts == unlike and merge.variants == alike
 }
