@@ -20,6 +20,9 @@ pub fn add_routes(edit router: http.Router<Text>) {
   router.with(http.Options { cpu: 5s }, group => {
     group.read("GET /uploads/:id/suggestions", show_suggestions)
     group.read("GET /uploads/:id/ruled-out", show_ruled_out)
+  })
+
+  router.with(http.Options { cpu: 5s, memory: preview.memory_limit }, group => {
     group.read("GET /uploads/:id/preview", show_preview)
   })
 }

@@ -13,6 +13,9 @@ import ./readings { Impossibility }
 import ./suggest
 import ./tree { Person, PersonId, Record, SourceId, Tree }
 
+// With 16 grandparents for each person, an upload's problems can take over 100 MB to send.
+pub const memory_limit = 512 << 20
+
 // Someone in the upload, the shared tree or both.
 pub data Mention is Json { person: Key?, shared: PersonId?, name: Text }
 

@@ -20,8 +20,11 @@ pub fn add_routes(edit router: http.Router<Text>) {
   router.read("GET /reviews/:id/people", show_people)
   router.write("POST /reviews/:id/rejections", reject)
   router.write("POST /reviews/:id/return", send_back)
-  router.with(http.Options { max_body: 1 << 20, cpu: 5s }, group => {
+  router.with(http.Options { cpu: 5s, memory: preview.memory_limit }, group => {
     group.read("GET /reviews/:id", show)
+  })
+
+  router.with(http.Options { max_body: 1 << 20, cpu: 5s }, group => {
     group.write("PUT /reviews/:id/omitted-links", omit_links)
     group.write("POST /reviews/:id/commit", commit)
   })

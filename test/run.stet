@@ -65,7 +65,7 @@ fn confirm(api: web.Client, id: Str, person: Str, shared: Int) {
 
 fn review(api: web.Client, id: Str) -> Review {
   _ = api.post_json<Summary>("/uploads/{id}/submission", "\{}")
-  api.get_json<Review>("/reviews/{id}")
+  json.decode<Review>(api.request("/reviews/{id}", web.Request { max_body: 256 << 20 }).body)
 }
 
 fn graft(api: web.Client, id: Str) -> Map<Text, Int> {
@@ -120,6 +120,28 @@ fn find_longest_loop(api: web.Client) {
   }
 }
 
+// Families in which 100 children have four vaguely dated parents, whose own four were born too
+// late. Everyone has the longest names, and each problem repeats three people's.
+fn find_most_young_grandparents(api: web.Client) {
+  (families, name) = (most_people / 108, "x".repeat(200))
+  people = List.filled_by(families * 108, i => {
+    (first, rank) = (i / 108 * 108, i % 108)
+    parents = if rank < 8 { first } else { first + 4 }
+    Entry {
+      key: i.zero_pad(64),
+      given: name,
+      surname: name,
+      born: if rank < 4 { "1900" } else if rank < 8 { "after 1000" } else { "1850" },
+      parents: if rank < 4 { [] } else { List.filled_by(4, at => (parents + at).zero_pad(64)) },
+    }
+  })
+
+  problems = review(api, upload(api, "Grandparents", people)).problems
+  if problems.count(it => it.kind == "grandparent_too_young") != families * 100 * 16 {
+    panic("the wrong number of young grandparents")
+  }
+}
+
 fn main() {
   url = settings.url("URL") else panic("URL isn't set")
   var api = web.Client { site: web.site(url), timeout: 60s }, server = start()
@@ -128,6 +150,7 @@ fn main() {
   warn_of_duplicates(api)
   merged = graft_large_families(api)
   find_longest_loop(api)
+  find_most_young_grandparents(api)
 
   // The grafts are really on the disk.
   _ = exec.stop(server, :kill, 0s)
