@@ -1,17 +1,8 @@
 # Notes
 
 ## Open questions
-- **Can a rejection be taken back?** The spec only says that it's never suggested again. Here it's
-  final: the pair can't be confirmed by hand either, and a slip means uploading the tree again.
-- **May a moderator commit an impossible relationship?** Here they may, by saying so, since two
-  sources that name different fathers are conflicting facts. Being one's own ancestor is never let
-  through.
-- **Should an omitted link still lead to suggestions?** Here it does, and it's only left out of the
-  graft.
-- **Must a moderator have asked for the review that they commit?** Here they needn't, if they can
-  work out its `version`. A secret one would make them.
-- **How large will it get?** Here a commit is refused if its people's records, from all their sources,
-  come to 64 MiB, and anyone may join and upload. More would need a row for each record.
+- **Should a new child between two who were accepted as too far apart be raised?** Here it isn't, even
+  if it's too far from both, since the problem names the furthest two, and the shared tree has that.
 
 ## Rules that must always hold
 1. No graft makes anyone their own ancestor.
@@ -48,20 +39,25 @@
 - `grandparent_too_young` names the grandchild, the parent and the grandparent.
   `children_too_far_apart` is raised once for a parent, and names the two who are surely furthest
   apart, elder first, and then the parent. It isn't raised if the shared tree has those two too far
-  apart already. Neither needs dates for the parent, or uses a link that's impossible by its own dates.
+  apart already. Neither needs dates for the parent, or uses a link that's impossible by its own
+  dates. Being one's own grandparent is only raised as a loop.
 - Problems count relatives whom only the shared tree has, and leave out omitted links. A year is 365
   days in a least age or gap, and 366 in a greatest one.
- on a date, it's narrowed to what they share. Where they conflict,
+- Where a person's sources agree on a date, it's narrowed to what they share. Where they conflict,
   problems and ruling out allow only the days that at least one of them gives, and an uploaded date
   is scored against the source that earns it most. One source's birth may go with another's death.
 - If the readings of conflicting dates fail for different reasons, just one reason is given. So
   a link is a problem if it only works by choosing a birth and a death that don't fit each other.
 - A problem that the shared tree already has, for any of the same reasons, isn't raised again. A
   review shows one loop at a time.
+- A moderator may accept any problem but a loop.
 - Suggestions reach three steps from a confirmed person, with five at most for each person. They need
   a score of 20, by the table in src/evidence.stet.
 - A suggestion is ruled out by a loop of up to six generations. Longer ones show in the preview.
 - A ruled-out match can still be confirmed by hand, unless someone else in the upload has that match.
+- A rejection is final, so the pair can't be confirmed by hand either.
+- An omitted link still leads to suggestions, since they may expose a duplicate.
+- Moderators are trusted. A review's `version` isn't secret, and the last moderator may leave.
 - The shared tree starts empty. A moderator can commit an upload that has nobody in common with it,
   including one of their own.
 - Whoever isn't confirmed is added as a new person. Their `may_be` has their open suggestions and

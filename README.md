@@ -68,7 +68,7 @@ is a key in the upload, and `shared` is an id in the shared tree.
 | `GET /uploads/:id/matches` | What's been decided, and after the graft, everyone's id |
 | `GET /uploads/:id/suggestions?person=&offset=&limit=` | Best first, with reasons and conflicting facts |
 | `GET /uploads/:id/ruled-out?person=&offset=&limit=` | Look-alikes who can't be the same person, and why |
-| `GET /uploads/:id/preview` | What the graft would do: `problems`, `merged`, `added` and `omitted_links` |
+| `GET /uploads/:id/preview` | What the graft would do: its `problems`, who is `merged` with their `conflicts` and `variants`, who is `added` and who they `may_be`, and the `omitted_links` |
 | `POST /uploads/:id/submission`, `DELETE /uploads/:id/submission` | Hands it to the moderators, or takes it back |
 
 | Moderators | |
@@ -85,6 +85,34 @@ A person has a `key`, and may have `given`, `surname`, `sex` (`female` or `male`
 `1850-03` or `1850-03-14`, by itself or as in `about 1850`, `before 1850`, `after 1850` or
 `between 1850 and 1855`. NOTES.md has the finer rules and the limits.
 
+A commit saves all the records of its people, from all their sources, and gets 413 if they come to
+over 64 MiB. A retry doesn't help.
+
+## What a review doesn't notice
+
+A graft is for good, and a review with no warning isn't sure to be right.
+
+Unless suggestions reach them from a confirmed relative, these duplicates are missed:
+- Anyone whose given name, surname or birth is unknown on either side, or for whom no one source in
+  the shared tree gives all three.
+- Anyone with another spelling, an initial, a middle name or a married name, or whose two births share
+  no day, such as 1850 and 1851.
+
+A `may_be` also stops at five, and leaves out a rejected match and anyone else's confirmed one.
+Nothing looks for someone who is twice in one upload, or already twice in the shared tree.
+
+These impossible families raise no problem:
+- Those that take three links or more to see, such as a great-grandparent who is too young, with two
+  undated generations between.
+- Any other contradiction through an undated person, such as a grandparent who is far too old, or
+  two partners who lived centuries apart.
+- Those in which each check passes by a different reading of vague or conflicting dates. A mother born
+  in 1750 or 1900 passes as the child of someone born in 1720, and as the parent of one born in 1930.
+- A link that only a life of over 125 years allows, where one vague date leaves room for a shorter
+  life. Someone born `before 1980` who died in 1990 passes as the child of a parent born in 1700.
+- Those that the shared tree has already, even if they were committed before the rule was added, and
+  a new child born between two who are too far apart there.
+
 ## What's proved, and what isn't
 
 The numbers are those of the rules in NOTES.md.
@@ -96,13 +124,10 @@ The numbers are those of the rules in NOTES.md.
 3. **A date's range has just the days that its words can mean,** and text is refused as a date only
    if it means no day or is too long. The dates among the `conflicts` of a preview, a review or a
    suggestion are just those that share no day with the upload's. A person's dates are `in_conflict`
-   just when two of them share no day. A suggestion's reasons count a date against it only if it
-   shares no day with some source's, and then always do, unless the sources conflict with each
-   other. The points that a reason gets, and conflicts between names, places or sexes, are only
-   tested.
+   just when two of them share no day. Conflicts between names, places or sexes are only tested.
 4. **A rejected match is never in the suggestions, the ruled-out list or a `may_be`,** and is never
    confirmed. Both routes that reject a pair store it, and no route undoes that while the upload
-   exists. That good matches are suggested is only tested.
+   exists. That good matches are suggested, and look-alikes found, is only tested.
 5. **A commit adds the upload to the shared tree, and nothing else.** Each of its people gains one
    record under the new source, with the upload's facts and links. The only links left out are
    those in its omitted list. No route removes or edits a record or a source. An upload's people and
@@ -119,11 +144,20 @@ The numbers are those of the rules in NOTES.md.
    two functions that read an upload find just a member's own, or a submitted one for a moderator,
    and answer for any other exactly as if it didn't exist. That each route uses the right one, and
    that no list, count or refusal gives an upload away, is only tested.
+8. **A suggestion's reasons count a date for it just if it shares a day with every source's,** or
+   with at least one where the sources conflict. Otherwise, if both sides give the date, they count it
+   against. Which source earns it most, and the points, are only tested.
+9. **Each check of dates passes if one reading of them fits its limits.** A reading takes its days from
+   what a person's sources share, or from any one of them where they conflict. That covers one life,
+   a parent and a child, two partners, and a grandparent and a grandchild. Two children are never taken
+   to be further apart than they can be.
 
-Two things are also proved about the dates of one parent and one child. They're never called
-impossible if they allow a birth to a living parent aged 12 to 60. And they pass only if they allow a
-birth within all the limits in NOTES.md, unless one of the two died before being born. Going through
-a graft's links with that check, and finding its other problems apart from loops, is only tested.
+   The other way round, a life passes only if it can be from 0 to 125 years long. A parent and a child
+   pass only if one reading allows the birth, within the limits on a parent in NOTES.md, unless one
+   of the two lives is a problem by itself.
+
+   Giving those checks the right people and sexes from a graft, finding the two children who are
+   furthest apart and their limit, and finding the other problems apart from loops, are only tested.
 
 Where the proofs stop:
 - They're about calls that return. That a fair request succeeds, with no panic and in time, is only
@@ -139,7 +173,8 @@ Where the proofs stop:
 The named rules in `State.rules` are also checked on every change to the store. The limit of 50
 uploads is only checked there, and isn't proved.
 
-Also only tested: spellings, scores and ruling out, that the tree's lists of children mirror those
-of parents, requests at the same time, and that a graft is all there or not at all after a crash.
+Also only tested: spellings, `variants`, scores and ruling out, that the tree's lists of children
+mirror those of parents, requests at the same time, and that a graft is all there or not at all after
+a crash. Look-alikes and problems are compared with plain models over generated families.
 src/main.tests compares the server with a plain model over generated steps, and test/run.stet grafts
 uploads of 5,000 people with the built server.

@@ -20,8 +20,8 @@ All five are fixed, and the commits say how.
 | Ann, and Ann with a zero-width space | The same name | No suggestion or search result, and a conflict |
 
 ### Gaps for the owner
-I tried each of these and left it as it is, since the spec doesn't settle it. NOTES.md has the
-questions.
+I tried each of these and left it as it is, since the spec doesn't settle it. The owner has since
+answered the questions, and NOTES.md has today's rules.
 
 - **The same upload twice.** With nobody confirmed, everyone is added again, `may_be` is empty and
   there's no problem to accept. Duplicates can never be merged.
