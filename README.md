@@ -104,8 +104,8 @@ Nothing looks for someone who is twice in one upload, or already twice in the sh
 These impossible families raise no problem:
 - Those that take three links or more to see, such as a great-grandparent who is too young, with two
   undated generations between.
-- Any other contradiction through an undated person, such as a grandparent who is far too old, or
-  two partners who lived centuries apart.
+- Any other contradiction through an undated person, as when their parent is centuries older than
+  their child, or two of their partners lived centuries apart.
 - Those in which each check passes by a different reading of vague or conflicting dates. A mother born
   in 1750 or 1900 passes as the child of someone born in 1720, and as the parent of one born in 1930.
 - A link that only a life of over 125 years allows, where one vague date leaves room for a shorter

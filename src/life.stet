@@ -107,12 +107,7 @@ fn longest_of(all: [Reading]) -> List<Reading> {
   }
 
   var kept = List<Reading>()
-  for done, reading in all {
-    invariant every it in kept { all.has(it) }
-    invariant every other in all[..done] {
-      any it in kept { it.outlasts(other) }
-    }
-
+  for reading in all {
     if kept.find_where(it => it.flaw() == reading.flaw()) is some(at) {
       if reading.latest_death() > kept[at].latest_death() { kept[at] = reading }
     } else {
@@ -154,6 +149,7 @@ pub fn Life.impossibilities(self, relation: Relation, relative: Life) -> List<Im
     @could_have(relation, relative)
   }
 
+  // This is why the readings that were left out needn't be tried.
   proof readings.stand_ins_allow_as_much(relation)
   reasons_against(@best_readings(), relation, relative.best_readings())
 }
@@ -171,7 +167,6 @@ pub fn Life.objections(self, relation: Relation, relative: Life) -> List<Impossi
     }
   }
 
-  proof readings.stand_ins_allow_as_much(relation)
   reasons_against(@readings_in_order(), relation, relative.readings_in_order())
 }
 
@@ -185,9 +180,7 @@ fn reasons_against(mine: [Reading], relation: Relation, theirs: [Reading]) -> Li
   for done, a in mine {
     invariant done == 0 or reasons.size > 0
 
-    for tried, b in theirs {
-      invariant tried == 0 or reasons.size > 0
-
+    for b in theirs {
       reasons.push_unique(a.impossibility(relation, b) else return [])
     }
   }

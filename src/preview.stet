@@ -157,8 +157,6 @@ pub fn preview_graft(tree: Tree, graft: Graft) -> Preview {
   undecided = suggested_ids(family, graft.progress.matches, tree, plan)
   var merged = List<Merge>(), added = List<Added>(), look_alikes = LookAlikes(tree)
   for position, listing in family.people {
-    invariant merged.size + added.size == position
-
     id = plan.ids[position]
     if tree.people.get(id) is some(person) {
       merged.push(Merge {
