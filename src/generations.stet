@@ -65,6 +65,8 @@ fn is_too_young(grandparent: [Window], grandchild: [Window]) -> Bool {
 // The two children who are surely furthest apart, elder first, if that's too far.
 pub fn Generations.furthest_children(self) -> (PersonId, PersonId)? {
   births = @children.flat_map(child => child.births)
+
+  // The latest start and the earliest end, so this is usually back to front.
   extremes = Window {
     first: try births.map(it => it.first).max(),
     last: try births.map(it => it.last).min(),
@@ -108,8 +110,7 @@ fn days_apart(one: [Window], other: [Window]) -> Int {
   fewest
 }
 
-// If two people could have been born on days that are within a limit, they're taken to be within
-// it.
+// Two births that could be within a limit are taken to be within it.
 pub proof fn doubt_favors_the_family(one: Life, birth: Int, other: Life, other_birth: Int) {
   require one.could_begin(birth), other.could_begin(other_birth)
   claim days_apart(one.birth_windows(), other.birth_windows()) <= (other_birth - birth).abs()
