@@ -1,19 +1,22 @@
 # Notes
 
 ## Open questions
-- **Should a new child between two who were accepted as too far apart be raised?** Here it isn't, even
-  if it's too far from both, since the problem names the furthest two, and the shared tree has that.
+- **Should an upload still list what lapsed before it was grafted?** Here it does, since those people
+  were never confirmed again. Nothing more lapses after the graft.
 
 ## Rules that must always hold
-1. No graft makes anyone their own ancestor.
-2. Two people whom my upload lists separately never become one person.
+1. No graft or merge makes anyone their own ancestor.
+2. Two people whom one source lists separately never become one person, by a graft or a merge.
 3. Two dates conflict only when there's no day that both could mean.
-4. Once I've rejected a match, it never comes back for that upload, even as a look-alike.
-5. A graft never erases or overwrites a fact, and every fact keeps its source.
-6. Only a moderator changes the shared tree, and only by the graft that they reviewed.
-7. Nobody else sees or changes my upload, apart from moderators while it's submitted.
+4. Once I've rejected a match, it never comes back for that upload, even as a look-alike or under
+   another id.
+5. No graft or merge erases or overwrites a fact, a link or a source, and every fact keeps its source.
+6. Only a moderator changes the shared tree, and only by the graft or merge that they reviewed.
+7. Nobody else sees or changes my upload, apart from moderators while it's submitted. Its matches
+   follow a merged person, but a merge neither reveals it nor is refused for it.
 8. If a date shares no day with any source's, it never counts for a match.
 9. Dates are never called impossible when one reading of them fits every limit.
+10. Every id that was ever given still finds its person, and is never given to anyone else.
 
 ## Other rules
 - "About" widens a year by 5 years each way, a month by 6 months and a day by one month. "Before" and
@@ -39,8 +42,8 @@
 - `grandparent_too_young` names the grandchild, the parent and the grandparent.
   `children_too_far_apart` is raised once for a parent, and names the two who are surely furthest
   apart, elder first, and then the parent. It isn't raised if the shared tree has those two too far
-  apart already. Neither needs dates for the parent, or uses a link that's impossible by its own
-  dates. Being one's own grandparent is only raised as a loop.
+  apart already, even for a new child between them. Neither needs dates for the parent, or uses a
+  link that's impossible by its own dates. Being one's own grandparent is only raised as a loop.
 - Problems count relatives whom only the shared tree has, and leave out omitted links. A year is 365
   days in a least age or gap, and 366 in a greatest one.
 - Where a person's sources agree on a date, it's narrowed to what they share. Where they conflict,
@@ -66,8 +69,28 @@
   surname and a birth that shares a day, unless they're confirmed as someone else in the upload. It
   blocks no commit and adds no suggestion, and it's listed even if it's ruled out as a suggestion.
 - A moderator's rejections and omitted links stay when an upload goes back to its member.
-- Every member can read the whole shared tree. Nothing is ever removed from it or merged within it,
-  even when an upload or its member's account is deleted.
+- Every member can read the whole shared tree. Nothing is ever removed from it, even when an upload
+  or its member's account is deleted.
 - A member has at most 50 uploads, each of up to 8 MiB, 5,000 people and 25,000 rejections. In an
   upload, a person has at most 4 parents, 50 partners and 100 children. A key or a date has up to 64
   bytes, and a name, place, title or citation up to 200.
+- Two people are listed as duplicates if no source has both, and either one source of each makes them
+  look-alikes, or they're both parents, both partners or both children of one person. Such relatives
+  also need some source of each to give the same sex, and some source of each to give births that
+  could be within 730 days. A sex or birth that either lacks passes.
+- A dismissed pair is never listed again, even under other ids, but may still be merged. Dismissing
+  one makes no version stale.
+- A merge takes 1 to 5,000 pairs, listed or not, and pairs that share a person make one group. A group
+  becomes one person, with its lowest id and all its records, oldest first. It's all or nothing, is
+  final, adds no source, and makes every earlier version stale, including those of reviews.
+- A merge's `version` is the same for any pairs that make the same groups.
+- A merge's problems are found as a review's are, with the ids that would remain. One that the tree
+  has already among the same people, under any of their ids, isn't raised again.
+- A former id works wherever an id is taken. Apart from `former_ids`, replies use the current id, and
+  show the person once.
+- An upload's confirmations and rejections follow a merged person. Confirmations lapse if a merge
+  gives two of its people the same match, or makes a confirmed match a rejected one. Each merge is
+  judged in its turn, so a confirmation that has lapsed never revives, and can't make another lapse.
+- `lapsed` lists each such person, in the upload's order, until they're confirmed again. A submitted
+  upload stays submitted.
+- A grafted upload just shows the current ids, so it may show one pair as confirmed and as rejected.
