@@ -3,6 +3,7 @@ import format
 import ./dates { Date }
 import ./facts { Facts }
 import ./family { Entry, Family }
+import ./groups { Groups }
 import ./matches { Matches }
 import ./plan
 import ./tree { Source, Tree }
@@ -61,6 +62,8 @@ pub fn tree_of(lines: Str) -> Tree {
 pub fn add_source(edit tree: Tree, lines: Str, confirmed: [(Size, Size)]) {
   _ = tree.graft(source, plan.plan_graft(family_of(lines), confirming(confirmed), tree).additions)
 }
+
+pub fn merge(edit tree: Tree, pairs: [(Size, Size)]) { tree = tree.merged(Groups.of(pairs)) }
 
 // Each pair is a position in the upload, from 0, and an id in the shared tree.
 pub fn confirming(pairs: [(Size, Size)]) -> Matches {

@@ -1,9 +1,10 @@
-// The shared tree. Other modules can read its tables, but `Tree.graft` is the only way to edit
-// them.
+// The shared tree. Other modules can read its tables, but `Tree.graft` and `Tree.merged` are the
+// only ways to change them.
 import time
 import server/store
 import ./facts { Facts, Field, Label }
 import ./family { Listing }
+import ./groups { Groups }
 import ./names { Name }
 
 pub type PersonId = Size
@@ -12,7 +13,8 @@ pub type SourceId = Size
 // An upload that was grafted. It outlasts the upload, and its member's account.
 pub data Source { title: Label, contributor: Text, moderator: Text, grafted_at: Moment }
 
-// All that one source says about a person. The numbers in its `kin` are ids.
+// All that one source says about a person. The numbers in its `kin` are ids as they were at its
+// graft. A merge edits no record, so read them through `Tree.current`.
 pub data Record { source: SourceId, listing: Listing }
 
 // A person is the records of every source that has them, side by side and oldest first.
@@ -51,6 +53,15 @@ pub PersonIndexes is store.Indexes<PersonId, Person> {
   }
 }
 
+// An id that was given up. The tree's `merge`th merge made it part of `into`, who is now `current`.
+pub data Former { merge: Size, into: PersonId, current: PersonId }
+
+pub data FormerIndexes { current: store.Index<PersonId> }
+
+pub FormerIndexes is store.Indexes<PersonId, Former> {
+  fn add_keys(edit self, _id: PersonId, former: Former) { @current.add(former.current) }
+}
+
 // What a graft says about each of its people, whether they're in the tree already or not.
 pub type Additions = Map<PersonId, Listing>
 
@@ -58,13 +69,23 @@ pub type Tree {
   pub readonly people: store.Table<PersonId, Person, store.InMemory, PersonIndexes> = store.Table(),
   pub readonly sources: store.Table<SourceId, Source> = store.Table(),
   pub readonly last_id: PersonId = 0,
+  pub readonly former: store.Table<PersonId, Former, store.InMemory, FormerIndexes> = store.Table(),
+  pub readonly merges: Size = 0,
 }
 
 pub Tree is store.Tables { may edit }
 
 pub fn Tree.new() -> Tree { Tree {} }
 
-// For an id that came from a link or a match.
+// The id that someone has now. One that was never given is returned as it is.
+pub fn Tree.current(self, id: PersonId) -> PersonId { @former.get(id)?.current else id }
+
+// Lowest first.
+pub fn Tree.former_ids(self, id: PersonId) -> List<PersonId> {
+  @former.all_with_key(it => it.current, id).keys()
+}
+
+// For the current id of a link or a match.
 pub fn Tree.person(self, id: PersonId) -> Person {
   @people.get(id) else panic("nobody is removed from the shared tree")
 }
@@ -83,7 +104,11 @@ pub spec fn Tree.told(self, id: PersonId) -> [Facts] {
 
 // Whether any source says so.
 spec fn Tree.has_parent(self, child: PersonId, parent: PersonId) -> Bool {
-  any record in @records(child) { record.listing.kin.parents.has(parent) }
+  any record in @records(child) { @is_among(parent, record.listing.kin.parents) }
+}
+
+spec fn Tree.is_among(self, id: PersonId, links: [PersonId]) -> Bool {
+  any link in links { @current(link) == id }
 }
 
 pub spec fn Tree.is_loop(self, line: [PersonId]) -> Bool {
@@ -170,24 +195,65 @@ spec fn Tree.has_gained(
   }
 }
 
+// The `source` has two people of the group whose lowest id is `id`.
+pub data ListedSeparately { id: PersonId, source: SourceId }
+
+// The tree as it would be with each group as one person, even if that makes a loop. The groups have
+// to be of current ids.
+pub fn Tree.merged(self, groups: Groups) -> Tree {
+  var after = copy self
+  after.merges += 1
+  for id, records in @gathered(groups) { after.people.put(id, Person { records }) }
+  for other, id in groups.into {
+    after.people.remove(other)
+    after.former.put(other, Former { merge: after.merges, into: id, current: id })
+    for earlier in @former_ids(other) {
+      _ = after.former.update(earlier, former => { former.current = id })
+    }
+  }
+
+  after
+}
+
+// All the records of each group, oldest first.
+fn Tree.gathered(self, groups: Groups) -> Map<PersonId, List<Record>> {
+  var gathered = Map.of(groups.ids, id => (id, @person(id).records))
+  for other, id in groups.into { gathered[id].append(@person(other).records) }
+  for id, edit records in gathered {
+    records.sort_by(record => record.source)
+    for at in 1..records.size {
+      source = records[at].source
+      if source == records[at - 1].source { fail ListedSeparately { id, source } }
+    }
+  }
+
+  gathered
+}
+
 // Returns a line of parents that would make someone their own ancestor after this graft, if there
-// is one. It only visits the ancestors of the graft's people, each of them once.
+// is one.
 pub fn Tree.loop_with(self, additions: Additions) -> List<PersonId>? {
+  @loop_above(additions.keys(), additions)
+}
+
+// Returns a loop that one of these people is in or descends from. It only visits their ancestors,
+// each of them once.
+pub fn Tree.loop_above(self, ids: [PersonId], additions: Additions = Map()) -> List<PersonId>? {
   claim never panics
   claim if result is some(line) { @is_loop_with(additions, line) }
   claim if result is none {
     every line: [PersonId] {
       if @is_loop_with(additions, line) {
-        every id in line { not additions.has(id) }
+        every id in line { not ids.has(id) }
       }
     }
   }
 
   // A person is given a rank once all of their parents have a lower one.
   var ranks = Map<PersonId, Size>(), started = Set<PersonId>()
-  for start, _ in additions {
+  for done, start in ids {
     invariant @is_ranking(additions, ranks)
-    invariant every id, _ in additions { _rest.has(id) or ranks.has(id) }
+    invariant every id in ids[..done] { ranks.has(id) }
     invariant every id in started { ranks.has(id) }
 
     var line: List<PersonId> = [start]
@@ -234,7 +300,8 @@ fn Tree.parents_with(self, additions: Additions, child: PersonId) -> List<Person
   }
 
   known = @people.read(child, person => person.records.flat_map(it => it.listing.kin.parents))
-  (known else []) + (additions.get(child)?.kin.parents else [])
+  links = (known else []) + (additions.get(child)?.kin.parents else [])
+  links.map(link => @current(link))
 }
 
 spec fn Tree.has_parent_with(
@@ -244,7 +311,7 @@ spec fn Tree.has_parent_with(
   parent: PersonId,
 ) -> Bool {
   @has_parent(child, parent)
-    or (additions.get(child) is some(listing) and listing.kin.parents.has(parent))
+    or (additions.get(child) is some(listing) and @is_among(parent, listing.kin.parents))
 }
 
 pub spec fn Tree.is_loop_with(self, additions: Additions, line: [PersonId]) -> Bool {

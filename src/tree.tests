@@ -1,5 +1,5 @@
 import ./facts { Facts }
-import ./invented { source }
+import ./invented { add_source, merge, source, tree_of }
 
 type Few = Int where 1 <= it <= 5
 
@@ -67,4 +67,40 @@ test "a graft is refused just when it makes a loop" (grafts: List<List<(Few, Few
     expect not is_anyone_own_ancestor(all_links)
     kept = all_links
   }
+}
+
+test "a group is one person, with its lowest id and all its records, oldest first" {
+  var tree = tree_of("a")
+  add_source(edit tree, "b", [])
+  add_source(edit tree, "c", [(0, 1)])
+  add_source(edit tree, "d", [])
+  merge(edit tree, [(3, 2)])
+  expect tree.former_ids(2) == [3] and tree.people.all().keys() == [1, 2]
+
+  merge(edit tree, [(1, 2)])
+  expect tree.person(1).records.map(it => it.listing.key).join(" ") == "a b c d"
+  expect tree.former_ids(1) == [2, 3] and tree.former_ids(2) == [] and tree.current(3) == 1
+  expect tree.sources.size() == 4
+
+  add_source(edit tree, "e", [])
+  expect tree.people.all().keys() == [1, 4]
+}
+
+test "no group has two people of one source, even by way of a third" {
+  var tree = tree_of("a\nb")
+  add_source(edit tree, "c", [])
+  expect tree.merged(Groups.of([(1, 3), (3, 2)])) fails ListedSeparately { id: 1, source: 1 }
+  merge(edit tree, [(2, 3)])
+  expect tree.merged(Groups.of([(1, 2)])) fails ListedSeparately { id: 1, source: 1 }
+}
+
+test "a loop is found through a link to a former id" {
+  var tree = Tree {}
+  _ = tree.graft(source, additions_of([(1, 2)]))
+  _ = tree.graft(source, additions_of([(3, 4)]))
+  expect tree.merged(Groups.of([(1, 4), (2, 3)])).loop_above([1, 2]) == [1, 2, 1]
+
+  merge(edit tree, [(1, 4)])
+  expect tree.loop_above([1, 2, 3]) is none
+  expect tree.graft(source, additions_of([(2, 3)])) fails OwnAncestor { line: [2, 3, 1, 2] }
 }
