@@ -1,6 +1,6 @@
 // A planned graft laid over the shared tree, so that both can be read without changing either.
 import ./family { Listing }
-import ./kin { Kin, Relation }
+import ./kin { Kin }
 import ./life { Life }
 import ./plan { Plan }
 import ./tree { PersonId, Tree }
@@ -39,11 +39,7 @@ pub fn Overlay.profile(edit self, side: Side, id: PersonId) -> Frozen<Profile> {
   if @profiles.get((side, id)) is some(known) { return known }
 
   listings = @listings(side, id)
-  var kin = Kin {}
-  for relation in Relation.all {
-    kin.of(relation) = Set.of(listings.flat_map(listing => listing.kin.of(relation))).keys()
-  }
-
+  kin = @tree.kin_in(listings)
   profile = Frozen.of(Profile { life: Life.of(listings.map(listing => listing.facts)), kin })
   @profiles[(side, id)] = profile
   profile

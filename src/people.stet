@@ -73,6 +73,7 @@ data Citation is Json {
 
 data PersonReply is Json {
   id: PersonId,
+  former_ids: List<PersonId>,
   facts: Map<Text, SideBySide>,
   parents: List<Relative>,
   partners: List<Relative>,
@@ -81,7 +82,7 @@ data PersonReply is Json {
 }
 
 fn show(_: SignedIn<Text>, request: Request, id: PersonId) -> PersonReply {
-  database.read(request, state => describe(state.tree, id))
+  database.read(request, state => describe(state.tree, state.tree.current(id)))
 }
 
 fn describe(tree: Tree, id: PersonId) -> PersonReply {
@@ -92,19 +93,24 @@ fn describe(tree: Tree, id: PersonId) -> PersonReply {
   }
 
   person = error.found(tree.people.get(id))
-  var facts = Map<Text, SideBySide>()
-  for field in Field.all {
-    if side_by_side(person, field) is some(told) { facts[field.name] = told }
-  }
-
   PersonReply {
     id,
-    facts,
+    former_ids: tree.former_ids(id),
+    facts: facts_of(person),
     parents: relatives(tree, person, :parent),
     partners: relatives(tree, person, :partner),
     children: relatives(tree, person, :child),
     sources: citations(tree, person),
   }
+}
+
+fn facts_of(person: Person) -> Map<Text, SideBySide> {
+  var facts = Map<Text, SideBySide>()
+  for field in Field.all {
+    if side_by_side(person, field) is some(told) { facts[field.name] = told }
+  }
+
+  facts
 }
 
 // Returns none if no source has this fact.
@@ -152,7 +158,9 @@ fn is_in_conflict(person: Person, field: Field) -> Bool {
 fn relatives(tree: Tree, person: Person, relation: Relation) -> List<Relative> {
   var sources = Map<PersonId, List<SourceId>>()
   for record in person.records {
-    for id in record.listing.kin.of(relation) { sources.get_or_insert(id, []).push(record.source) }
+    for link in record.listing.kin.of(relation) {
+      sources.get_or_insert(tree.current(link), []).push(record.source)
+    }
   }
 
   sources.map((id, told_by) => Relative { person: card(id, tree.person(id)), sources: told_by })

@@ -128,6 +128,14 @@ test "an omitted link is part of no problem" {
   expect find_problems(tree, plan.plan_graft(family, confirming([]), tree, omitted)) == []
 }
 
+test "a graft sees a merged parent as one person" {
+  var tree = tree_of("ada | | | | | | dad\ndad | | | m")
+  add_source(edit tree, "ada | | | | | | dad\ndad | | | m", [(0, 1)])
+  invented.merge(edit tree, [(2, 3)])
+  family = family_of("ada | | | | | | mum\nmum | | | f")
+  expect find_problems(tree, plan.plan_graft(family, confirming([(0, 1)]), tree)) == []
+}
+
 test "someone who would be their own grandparent is only a loop" {
   expect problems_of("x", "a | | | | 1900 | | b\nb | | | | | | a", []) == ["own_ancestor [2, 3, 2]"]
 }

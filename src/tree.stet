@@ -5,6 +5,7 @@ import server/store
 import ./facts { Facts, Field, Label }
 import ./family { Listing }
 import ./groups { Groups }
+import ./kin { Kin, Relation }
 import ./names { Name }
 
 pub type PersonId = Size
@@ -83,6 +84,17 @@ pub fn Tree.current(self, id: PersonId) -> PersonId { @former.get(id)?.current e
 // Lowest first.
 pub fn Tree.former_ids(self, id: PersonId) -> List<PersonId> {
   @former.all_with_key(it => it.current, id).keys()
+}
+
+// The relatives that any of these listings gives, each once and by their current id.
+pub fn Tree.kin_in(self, listings: [Listing]) -> Kin {
+  var kin = Kin {}
+  for relation in Relation.all {
+    links = Set.of(listings.flat_map(listing => listing.kin.of(relation)))
+    kin.of(relation) = Set.of(links.map(link => @current(link))).keys()
+  }
+
+  kin
 }
 
 // For the current id of a link or a match.
