@@ -1,6 +1,7 @@
 // What has been decided about one upload: who is who in the shared tree, and who isn't.
 import server/store
-import ./tree { PersonId }
+import ./lapses
+import ./tree { PersonId, Tree }
 
 // Where a person is in their upload.
 pub type Position = Size
@@ -9,6 +10,9 @@ pub type Matches {
   pub readonly confirmed: Map<Position, PersonId>,
   pub readonly confirmed_as: Map<PersonId, Position>,
   pub readonly rejected: Set<(Position, PersonId)>,
+
+  // The confirmations that a merge undid, of those who haven't been confirmed since.
+  pub readonly lapsed: Map<Position, PersonId> = Map(),
 }
   // The two maps mirror each other, so no shared person is matched to two people of the upload.
   claim every position, id in @confirmed { @confirmed_as.get(id) == position }
@@ -40,6 +44,7 @@ pub fn Matches.confirm(edit self, position: Position, id: PersonId) {
   if @confirmed_as.has(id) { fail Refusal.match_is_taken }
   @confirmed[position] = id
   @confirmed_as[id] = position
+  _ = @lapsed.swap_remove(position)
 }
 
 // Leaves the person undecided again.
@@ -56,4 +61,34 @@ pub fn Matches.reject(edit self, position: Position, id: PersonId) {
 
   if @confirmed.get(position) == id { @withdraw(position) }
   @rejected.add((position, id))
+}
+
+// The same decisions by current ids, less the confirmations that have lapsed. A merge edits no
+// upload, so this is applied whenever one is read.
+pub fn Matches.following(self, tree: Tree) -> Matches {
+  if not @has_former_id(tree) { return self }
+
+  var followed = Matches()
+  for (position, id) in @rejected { followed.reject(position, tree.current(id)) }
+  for position, id in @lapsed { followed.lapsed[position] = tree.current(id) }
+
+  lapsed = lapses.find_lapses(self, tree)
+  for position, id in @confirmed {
+    if lapsed.has(position) {
+      followed.lapsed[position] = tree.current(id)
+    } else {
+      followed.confirm(position, tree.current(id)) catch _ {
+        panic("a confirmation that clashes has lapsed")
+      }
+    }
+  }
+
+  followed
+}
+
+fn Matches.has_former_id(self, tree: Tree) -> Bool {
+  tree.merges > 0
+    and (@confirmed.any((_, id) => tree.former.has(id))
+      or @lapsed.any((_, id) => tree.former.has(id))
+      or @rejected.any(((_, id)) => tree.former.has(id)))
 }
