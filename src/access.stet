@@ -25,7 +25,8 @@ pub fn writer_for(tx: Tx) -> Viewer {
   Viewer { reader: private_rows.read_as(tx.user_id) }
 }
 
-// An upload with its progress, as a handler works on it.
+// An upload with its progress, as a handler works on it. Its matches have followed every merge,
+// unless it's grafted.
 pub data Graft { id: Text, owner: Text, upload: Upload, progress: Progress }
 
 // Whether this is what `state` has under its id.
@@ -33,7 +34,8 @@ pub spec fn Graft.is_stored_in(self, state: State) -> Bool {
   state.uploads.row(@id)?.owner == @owner
     and state.progress.row(@id)?.owner == @owner
     and identical(state.upload_of(@id), some(@upload))
-    and identical(state.progress_of(@id), some(@progress))
+    and state.progress_of(@id) is some(stored)
+    and @progress.follows(stored, state.tree)
 }
 
 pub spec fn stored_graft(state: State, id: Text) -> Graft? {
@@ -85,7 +87,7 @@ fn read_graft(state: State, reader: Reader, id: Str) -> Graft {
   upload = error.found(stored.read(reader))
   stored_progress = state.progress.get(id) else panic("every upload has progress")
   progress = stored_progress.read(reader) else panic("an upload's progress has the same owner")
-  Graft { id, owner: reader.owner, upload, progress }
+  Graft { id, owner: reader.owner, upload, progress: progress.following(state.tree) }
 }
 
 // Nothing calls the next two. Their claims say that deleting an upload which is hidden from someone

@@ -77,7 +77,7 @@ fn review_of(moderator: TestClient, id: Str) -> Reply {
   submit(moderator, id)
   review = moderator.get("/reviews/{id}")
   expect moderator.delete("/uploads/{id}/submission").status() == 200
-  for list in ["problems", "merged", "added"] {
+  for list in ["problems", "merged", "added", "lapsed"] {
     expect preview.json_at(list) == review.json_at(list)
   }
 
@@ -253,7 +253,7 @@ test "a member confirms, withdraws and rejects matches until they submit" {
     expect reject(ann, id, "aunt", 5).int_at("rejected") == 1
     expect confirm(ann, id, "aunt", 5).text_at("error") == "was_rejected"
     expect ann.get("/uploads/{id}/matches").body
-      == `{"confirmed":[{"person":"me","shared":6}],"rejected":[{"person":"aunt","shared":5}]}`
+      == `{"confirmed":[{"person":"me","shared":6}],"rejected":[{"person":"aunt","shared":5}],"lapsed":[]}`
 
     submit(ann, id)
     expect confirm(ann, id, "dad", 3).text_at("error") == "submitted"

@@ -86,6 +86,11 @@ pub fn Matches.following(self, tree: Tree) -> Matches {
   followed
 }
 
+// Two rejections become one if their matches are merged.
+pub fn Matches.rejections_in(self, tree: Tree) -> Set<(Position, PersonId)> {
+  Set.of(@rejected.map(((position, id)) => (position, tree.current(id))))
+}
+
 fn Matches.has_former_id(self, tree: Tree) -> Bool {
   tree.merges > 0
     and (@confirmed.any((_, id) => tree.former.has(id))

@@ -4,9 +4,8 @@ import json { Json }
 import server/http { Request, Response, SignedIn }
 import server/verbs { Verbs }
 import ./access { Graft }
-import ./family { Key }
 import ./matches { Position, Refusal }
-import ./preview
+import ./preview { Pair }
 import ./state { database, State }
 import ./suggestions { Page, Wanted }
 import ./tree { PersonId }
@@ -27,21 +26,24 @@ pub fn add_routes(edit router: http.Router<Text>) {
   })
 }
 
-// A person of the upload, and one of the shared tree.
-pub data Pair is Json { person: Key, shared: PersonId }
-
 // `grafted` has everyone's id in the shared tree, once the graft is committed.
-data MatchesReply is Json { confirmed: List<Pair>, rejected: List<Pair>, grafted: List<Pair>? }
+data MatchesReply is Json {
+  confirmed: List<Pair>,
+  rejected: List<Pair>,
+  lapsed: List<Pair>,
+  grafted: List<Pair>?,
+}
 
 fn show_matches(caller: SignedIn<Text>, request: Request, id: Str) -> MatchesReply {
   database.read(request, state => {
     graft = access.own_graft(state, access.viewer_for(caller), id)
-    (people, matches) = (graft.upload.family.people, graft.progress.matches)
+    (tree, family, matches) = (state.tree, graft.upload.family, graft.progress.matches)
     MatchesReply {
-      confirmed: matches.confirmed.map((at, shared) => Pair { person: people[at].key, shared }),
-      rejected: matches.rejected.map(((at, shared)) => Pair { person: people[at].key, shared }),
+      confirmed: matches.confirmed.map((at, shared) => Pair(tree, family, at, shared)),
+      rejected: matches.rejections_in(tree).map(((at, shared)) => Pair(tree, family, at, shared)),
+      lapsed: preview.lapsed_pairs(tree, graft),
       grafted: if graft.progress.stage is :grafted(outcome) {
-        List.filled_by(people.size, at => Pair { person: people[at].key, shared: outcome.ids[at] })
+        List.filled_by(family.people.size, at => Pair(tree, family, at, outcome.ids[at]))
       } else {
         none
       },
@@ -89,10 +91,10 @@ fn confirm(caller: SignedIn<Text>, request: Request, id: Str, pair: Pair) -> Res
   database.write(request, caller, (state, tx) => {
     var graft = access.own_graft(state, access.writer_for(tx), id)
     uploads.check_is_matching(graft)
-    position = check_pair(state, graft, pair)
-    graft.progress.matches.confirm(position, pair.shared) catch refusal { fail explain(refusal) }
+    (position, shared) = check_pair(state, graft, pair)
+    graft.progress.matches.confirm(position, shared) catch refusal { fail explain(refusal) }
     graft.save(edit state)
-    http.json_of(200, uploads.summary(graft))
+    http.json_of(200, uploads.summary(state.tree, graft))
   })
 }
 
@@ -108,45 +110,49 @@ fn withdraw(caller: SignedIn<Text>, request: Request, id: Str, shared: PersonId)
   database.write(request, caller, (state, tx) => {
     var graft = access.own_graft(state, access.writer_for(tx), id)
     uploads.check_is_matching(graft)
-    position = error.found(graft.progress.matches.confirmed_as.get(shared))
+    position = error.found(graft.progress.matches.confirmed_as.get(state.tree.current(shared)))
     graft.progress.matches.withdraw(position)
     graft.save(edit state)
-    http.json_of(200, uploads.summary(graft))
+    http.json_of(200, uploads.summary(state.tree, graft))
   })
 }
 
 fn reject(caller: SignedIn<Text>, request: Request, id: Str, pair: Pair) -> Response {
   database.write(request, caller, (state, tx) => {
     claim if succeeds {
-      access.stored_graft(state, id) is some(saved) and saved.has_rejected(pair.person, pair.shared)
+      access.stored_graft(state, id) is some(saved)
+        and saved.has_rejected(pair.person, state.tree.current(pair.shared))
     }
 
     var graft = access.own_graft(state, access.writer_for(tx), id)
     uploads.check_is_matching(graft)
     record_rejection(state, edit graft, pair)
     graft.save(edit state)
-    http.json_of(200, uploads.summary(graft))
+    http.json_of(200, uploads.summary(state.tree, graft))
   })
 }
 
 const max_rejections = 25_000
 
 pub fn record_rejection(state: State, edit graft: Graft, pair: Pair) {
-  claim if succeeds { graft.has_rejected(pair.person, pair.shared) }
+  claim if succeeds {
+    graft.has_rejected(pair.person, state.tree.current(pair.shared))
+  }
 
-  position = check_pair(state, graft, pair)
-  graft.progress.matches.reject(position, pair.shared)
+  (position, shared) = check_pair(state, graft, pair)
+  graft.progress.matches.reject(position, shared)
   if graft.progress.matches.rejected.size > max_rejections {
     fail error.conflict("an upload can have {max_rejections} rejections", "too_many_rejections")
   }
 }
 
-// Checks that both people exist, and returns the position of the one in the upload.
-fn check_pair(state: State, graft: Graft, pair: Pair) -> Position {
+// Checks that both people exist, and returns the position of one and the current id of the other.
+fn check_pair(state: State, graft: Graft, pair: Pair) -> (Position, PersonId) {
   position = graft.upload.family.position_of(pair.person, "person")
-  if not state.tree.people.has(pair.shared) {
+  shared = state.tree.current(pair.shared)
+  if not state.tree.people.has(shared) {
     fail error.with_field(error.bad_request("isn't in the shared tree"), "shared")
   }
 
-  position
+  (position, shared)
 }

@@ -28,6 +28,19 @@ pub fn mention(tree: Tree, plan: Plan, id: PersonId) -> Mention {
   Mention { person: none, shared, name: people.card(id, tree.person(id)).name }
 }
 
+// A person of the upload, and one of the shared tree.
+pub data Pair is Json { person: Key, shared: PersonId }
+
+pub fn Pair.new(tree: Tree, family: Family, position: Position, id: PersonId) -> Pair {
+  Pair { person: family.people[position].key, shared: tree.current(id) }
+}
+
+// In the upload's order.
+pub fn lapsed_pairs(tree: Tree, graft: Graft) -> List<Pair> {
+  lapsed = graft.progress.matches.lapsed
+  lapsed.keys().sorted().map(at => Pair(tree, graft.upload.family, at, lapsed[at]))
+}
+
 pub data Conflict is Json { field: Field, uploaded: Text, shared: Text, source: SourceId }
 
 // Whether the dates in `shown` are just those of `records` that share no day with the upload's.
@@ -118,6 +131,7 @@ pub data Preview is Json {
   merged: List<Merge>,
   added: List<Added>,
   omitted_links: List<NamedLink>,
+  lapsed: List<Pair>,
 }
 
 pub fn preview_graft(tree: Tree, graft: Graft) -> Preview {
@@ -183,7 +197,7 @@ pub fn preview_graft(tree: Tree, graft: Graft) -> Preview {
     relative: family.people[link.relative].key,
   })
 
-  Preview { problems: found, merged, added, omitted_links }
+  Preview { problems: found, merged, added, omitted_links, lapsed: lapsed_pairs(tree, graft) }
 }
 
 fn suggested_ids(

@@ -10,7 +10,7 @@ import ./family { Family, Key }
 import ./kin { Link }
 import ./matching
 import ./people { PageSize }
-import ./preview { NamedLink, Preview }
+import ./preview { NamedLink, Pair, Preview }
 import ./state { database, Note }
 import ./tree { PersonId, SourceId }
 import ./uploads
@@ -37,7 +37,7 @@ data Queue is Json { uploads: List<uploads.Summary>, next: Text? }
 fn list(moderator: Staff<Text>, request: Request, wanted: Wanted) -> Queue {
   database.read(request, state => {
     page = state.progress.all_by(it => it.queue).page(wanted.from, wanted.limit, (id, _) => {
-      uploads.summary(access.submitted_graft(state, moderator, id))
+      uploads.summary(state.tree, access.submitted_graft(state, moderator, id))
     })
 
     Queue { uploads: page.items, next: page.next }
@@ -50,7 +50,7 @@ fn show(moderator: Staff<Text>, request: Request, id: Str) -> Response {
   database.read(request, state => {
     graft = access.submitted_graft(state, moderator, id)
     review = Review {
-      upload: uploads.summary(graft),
+      upload: uploads.summary(state.tree, graft),
       version: commits.version_of(state, graft),
       preview: format.Flat(preview.preview_graft(state.tree, graft)),
     }
@@ -66,16 +66,17 @@ fn show_people(moderator: Staff<Text>, request: Request, id: Str) -> Response {
   )
 }
 
-fn reject(moderator: Staff<Text>, request: Request, id: Str, pair: matching.Pair) -> Response {
+fn reject(moderator: Staff<Text>, request: Request, id: Str, pair: Pair) -> Response {
   database.write(request, moderator, (state, _) => {
     claim if succeeds {
-      access.stored_graft(state, id) is some(saved) and saved.has_rejected(pair.person, pair.shared)
+      access.stored_graft(state, id) is some(saved)
+        and saved.has_rejected(pair.person, state.tree.current(pair.shared))
     }
 
     var graft = access.submitted_graft(state, moderator, id)
     matching.record_rejection(state, edit graft, pair)
     graft.save(edit state)
-    http.json_of(200, uploads.summary(graft))
+    http.json_of(200, uploads.summary(state.tree, graft))
   })
 }
 
@@ -87,7 +88,7 @@ fn omit_links(moderator: Staff<Text>, request: Request, id: Str, omissions: Omis
     var graft = access.submitted_graft(state, moderator, id)
     graft.progress.omitted = find_links(graft.upload.family, omissions.links)
     graft.save(edit state)
-    http.json_of(200, uploads.summary(graft))
+    http.json_of(200, uploads.summary(state.tree, graft))
   })
 }
 
@@ -112,7 +113,7 @@ fn send_back(moderator: Staff<Text>, request: Request, id: Str, reason: Return) 
     graft.progress.stage = :matching
     graft.progress.note = reason.note
     graft.save(edit state)
-    http.json_of(200, uploads.summary(graft))
+    http.json_of(200, uploads.summary(state.tree, graft))
   })
 }
 

@@ -39,10 +39,20 @@ pub data Progress {
   note: Note? = none,          // Why a moderator sent it back.
 }
 
-fn Progress.may_become(self, later: Progress) -> Bool {
+// Nothing lapses in a grafted upload, so that keeps the ids that it was grafted with.
+pub fn Progress.following(take self, tree: Tree) -> Progress {
+  if @stage is not :grafted(_) { @matches = @matches.following(tree) }
+  self
+}
+
+pub spec fn Progress.follows(self, stored: Progress, tree: Tree) -> Bool {
+  identical(self, stored.following(tree))
+}
+
+fn Progress.may_become(self, later: Progress, tree: Tree) -> Bool {
   @stage is not :grafted(_)
     and later.revision > @revision
-    and later.matches.rejected.has_all(@matches.rejected)
+    and @matches.rejected.all(((at, id)) => later.matches.rejected.has((at, tree.current(id))))
 }
 
 // Whether `after` is the tree `before` with this upload grafted on, by these decisions.
@@ -161,7 +171,7 @@ pub State is saved_state.Stored {
       :grafted(outcome) = now.stage else return true
       was = progress_in(earlier else return false)
       was.stage is :submitted(_)
-        and now.matches == was.matches
+        and now.matches == was.matches.following(before.tree)
         and now.omitted == was.omitted
         and outcome.source == next_source
     })
@@ -198,7 +208,7 @@ pub State is saved_state.Stored {
 
     only_forward = progress.all_changes(before.progress, (_, earlier, later) => {
       (some(was), some(now)) = (earlier, later) else return true
-      was.owner == now.owner and progress_in(was).may_become(progress_in(now))
+      was.owner == now.owner and progress_in(was).may_become(progress_in(now), before.tree)
     })
 
     tx.guard_rule(

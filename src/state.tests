@@ -1,6 +1,6 @@
 // These tests break each rule in `State.rules` on purpose. The routes never do, so nothing else
 // would notice if a rule were weakened or removed.
-import ./invented { confirming, family_of, source, tree_of }
+import ./invented { add_source, confirming, family_of, merge, source, tree_of }
 import ./kin { Link }
 import ./plan
 
@@ -61,6 +61,24 @@ test "a graft and a rejection are final, and each edit is a new revision" {
   expect not may_progress("ann", 0, Progress {}, rejected)
   expect not may_progress("ann", 0, rejected, Progress { revision: 1 })
   expect not may_progress("ann", 0, grafted(1), Progress { revision: 2 })
+}
+
+// Two strangers, from a source each.
+fn two_strangers() -> Tree {
+  var tree = tree_of("ada")
+  add_source(edit tree, "ida", [])
+  tree
+}
+
+test "a rejection is kept under the id that its match has now" {
+  var tree = two_strangers(), rejected = Progress {}
+  merge(edit tree, [(1, 2)])
+  rejected.matches.reject(0, 2)
+  (id, is_kept) = each((1, true), (2, false))
+  var later = Progress { revision: 1 }
+  later.matches.reject(0, id)
+  broken = rule_broken(with_upload(rejected, tree), "ann", 0, state => state.set_progress(later))
+  expect (broken is none) == is_kept
 }
 
 test "only its member adds or deletes an upload, and nobody edits it" {

@@ -8,7 +8,7 @@ import ./access { Graft }
 import ./facts { Label }
 import ./family
 import ./state { database, Note, Progress, Upload }
-import ./tree { SourceId }
+import ./tree { SourceId, Tree }
 
 pub fn add_routes(edit router: http.Router<Text>) {
   router.with(http.Options { max_body: 8 << 20, cpu: 2s }, group => {
@@ -35,8 +35,8 @@ pub data Summary is Json {
   note: Note?,
 }
 
-pub fn summary(graft: Graft) -> Summary {
-  stage = graft.progress.stage
+pub fn summary(tree: Tree, graft: Graft) -> Summary {
+  (stage, matches) = (graft.progress.stage, graft.progress.matches)
   Summary {
     id: graft.id,
     title: graft.upload.title,
@@ -48,8 +48,12 @@ pub fn summary(graft: Graft) -> Summary {
     },
     source: if stage is :grafted(outcome) { outcome.source } else { none },
     people: graft.upload.family.people.size,
-    confirmed: graft.progress.matches.confirmed.size,
-    rejected: graft.progress.matches.rejected.size,
+    confirmed: matches.confirmed.size,
+    rejected: if stage is :grafted(_) {
+      matches.rejections_in(tree).size
+    } else {
+      matches.rejected.size
+    },
     note: graft.progress.note,
   }
 }
@@ -64,7 +68,7 @@ fn create(caller: SignedIn<Text>, request: Request, new: NewUpload) -> Response 
     state.uploads.insert(id, Private(tx.user_id, upload))
     var graft = Graft { id, owner: tx.user_id, upload, progress: Progress {} }
     graft.save(edit state)
-    Created(summary(graft)).respond()
+    Created(summary(state.tree, graft)).respond()
   })
 }
 
@@ -74,13 +78,13 @@ fn list(caller: SignedIn<Text>, request: Request) -> Summaries {
   database.read(request, state => {
     viewer = access.viewer_for(caller)
     ids = state.uploads.all_with_key(it => it.owner, caller.id).keys()
-    Summaries { uploads: ids.map(id => summary(access.own_graft(state, viewer, id))) }
+    Summaries { uploads: ids.map(id => summary(state.tree, access.own_graft(state, viewer, id))) }
   })
 }
 
 fn show(caller: SignedIn<Text>, request: Request, id: Str) -> Summary {
   database.read(request, state => {
-    summary(access.own_graft(state, access.viewer_for(caller), id))
+    summary(state.tree, access.own_graft(state, access.viewer_for(caller), id))
   })
 }
 
@@ -112,7 +116,7 @@ fn submit(caller: SignedIn<Text>, request: Request, id: Str) -> Response {
     graft.progress.stage = :submitted(tx.now)
     graft.progress.note = none
     graft.save(edit state)
-    http.json_of(200, summary(graft))
+    http.json_of(200, summary(state.tree, graft))
   })
 }
 
@@ -125,7 +129,7 @@ fn take_back(caller: SignedIn<Text>, request: Request, id: Str) -> Response {
 
     graft.progress.stage = :matching
     graft.save(edit state)
-    http.json_of(200, summary(graft))
+    http.json_of(200, summary(state.tree, graft))
   })
 }
 
