@@ -11,6 +11,7 @@ const youngest_grandparent = 20 * 365
 const longest_motherhood = 60 * 366
 const longest_fatherhood = 90 * 366
 
+// `id` is the one that they would have afterwards, so that the two sides can be compared.
 data Relative { id: PersonId, births: List<Window> }
 
 // The generations above and below one parent, as one side has them.
@@ -36,7 +37,7 @@ fn possible_relatives(
   for relative in person.kin.of(relation) {
     profile = overlay.profile(side, relative)
     if person.life.impossibilities(relation, profile.life).is_empty() {
-      found.push(Relative { id: relative, births: profile.life.birth_windows() })
+      found.push(Relative { id: overlay.later_id(relative), births: profile.life.birth_windows() })
     }
   }
 

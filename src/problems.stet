@@ -1,6 +1,7 @@
-// The impossible relationships that a graft would bring into the shared tree. Those that are there
-// already were accepted once, so they aren't raised again.
+// The impossible relationships that a graft or a merge would bring into the shared tree. Those that
+// are there already, under any of their people's ids, were accepted once and aren't raised again.
 import ./generations { Generations }
+import ./groups { Groups }
 import ./kin { Relation }
 import ./overlay { Overlay, Side }
 import ./plan { Plan }
@@ -11,22 +12,33 @@ import ./tree { PersonId, Tree }
 pub data Problem { kind: Impossibility, people: List<PersonId> }
 
 pub fn find_problems(tree: Tree, plan: Plan) -> List<Problem> {
-  var overlay = Overlay(tree, plan), problems = List<Problem>()
-  if tree.loop_with(plan.additions) is some(line) {
-    problems.push(Problem { kind: :own_ancestor, people: line })
-  }
+  problems_around(Overlay(tree, plan), plan.ids, tree.loop_with(plan.additions))
+}
+
+// `merged` is `tree` with these groups merged.
+pub fn find_merge_problems(tree: Tree, merged: Tree, groups: Groups) -> List<Problem> {
+  problems_around(Overlay.of_merge(tree, merged), groups.ids, merged.loop_above(groups.ids))
+}
+
+// `ids` has the people who gain records.
+fn problems_around(
+  take overlay: Overlay,
+  ids: [PersonId],
+  loop_line: List<PersonId>?,
+) -> List<Problem> {
+  var problems = List<Problem>()
+  if loop_line is some(line) { problems.push(Problem { kind: :own_ancestor, people: line }) }
 
   // New facts about a parent can also contradict a child whom only the shared tree has.
-  var children = Set.of(plan.ids)
-  for id in plan.ids {
+  changed = Set.of(ids)
+  var children = copy changed
+  for id in ids {
     after = overlay.profile(:both, id)
     children.extend(after.kin.children)
-    if new_reason(overlay.profile(:shared, id).life.flaws(), after.life.flaws()) is some(kind) {
-      problems.push(Problem { kind, people: [id] })
-    }
+    if new_flaw(edit overlay, id) is some(kind) { problems.push(Problem { kind, people: [id] }) }
 
     for partner in after.kin.partners {
-      is_seen_from_other_end = partner < id and plan.additions.has(partner)
+      is_seen_from_other_end = partner < id and changed.has(partner)
       if is_seen_from_other_end { continue }
       if new_impossibility(edit overlay, id, :partner, partner) is some(kind) {
         problems.push(Problem { kind, people: [id, partner] })
@@ -36,9 +48,9 @@ pub fn find_problems(tree: Tree, plan: Plan) -> List<Problem> {
 
   for child in children { problems.append(parent_problems(edit overlay, child)) }
 
-  // One of the upload's people may be at either end of two links, or between them.
+  // One of those people may be at either end of two links, or between them.
   var parents = children
-  for id in plan.ids { parents.extend(overlay.profile(:both, id).kin.parents) }
+  for id in ids { parents.extend(overlay.profile(:both, id).kin.parents) }
   for parent in parents { problems.append(generation_problems(edit overlay, parent)) }
   problems
 }
@@ -47,10 +59,11 @@ fn generation_problems(edit overlay: Overlay, parent: PersonId) -> List<Problem>
   if overlay.profile(:both, parent).kin.children.is_empty() { return [] }
 
   var problems = List<Problem>()
-  before = Generations.around(edit overlay, :shared, parent)
+  before = overlay.earlier_ids(parent).map(id => Generations.around(edit overlay, :shared, id))
   after = Generations.around(edit overlay, :both, parent)
-  for (grandchild, grandparent) in after.young_grandparents()
-      .difference(before.young_grandparents()) {
+  var known = Set<(PersonId, PersonId)>()
+  for generations in before { known.add_all(generations.young_grandparents()) }
+  for (grandchild, grandparent) in after.young_grandparents().difference(known) {
     problems.push(Problem {
       kind: :grandparent_too_young,
       people: [grandchild, parent, grandparent],
@@ -58,7 +71,7 @@ fn generation_problems(edit overlay: Overlay, parent: PersonId) -> List<Problem>
   }
 
   if after.furthest_children() is some((elder, younger))
-      and not before.has_too_far_apart(elder, younger) {
+      and not before.any(it => it.has_too_far_apart(elder, younger)) {
     problems.push(Problem { kind: :children_too_far_apart, people: [elder, younger, parent] })
   }
 
@@ -67,10 +80,10 @@ fn generation_problems(edit overlay: Overlay, parent: PersonId) -> List<Problem>
 
 fn parent_problems(edit overlay: Overlay, child: PersonId) -> List<Problem> {
   var problems = List<Problem>()
-  (before, after) = (overlay.profile(:shared, child), overlay.profile(:both, child))
+  after = overlay.profile(:both, child)
   parents = after.kin.parents
-  was_known = before.kin.parents == parents and overlay.are_too_many_parents(:shared, parents)
-  if overlay.are_too_many_parents(:both, parents) and not was_known {
+  if overlay.are_too_many_parents(:both, parents)
+      and not had_too_many(edit overlay, child, parents) {
     problems.push(Problem { kind: :too_many_parents, people: [child] + parents })
   }
 
@@ -83,6 +96,24 @@ fn parent_problems(edit overlay: Overlay, child: PersonId) -> List<Problem> {
   problems
 }
 
+// Whether the shared tree has just these people as too many parents of this child.
+fn had_too_many(edit overlay: Overlay, child: PersonId, parents: [PersonId]) -> Bool {
+  overlay.earlier_ids(child).any(id => {
+    before = overlay.profile(:shared, id)
+    Set.of(before.kin.parents.map(parent => overlay.later_id(parent))) == Set.of(parents)
+      and overlay.are_too_many_parents(:shared, before.kin.parents)
+  })
+}
+
+fn new_flaw(edit overlay: Overlay, id: PersonId) -> Impossibility? {
+  after = overlay.profile(:both, id).life.flaws()
+  if after.is_empty() { return none }
+  new_reason(
+    overlay.earlier_ids(id).flat_map(it => overlay.profile(:shared, it).life.flaws()),
+    after,
+  )
+}
+
 fn new_impossibility(
   edit overlay: Overlay,
   id: PersonId,
@@ -91,7 +122,16 @@ fn new_impossibility(
 ) -> Impossibility? {
   after = impossibilities(edit overlay, :both, id, relation, relative)
   if after.is_empty() { return none }
-  new_reason(impossibilities(edit overlay, :shared, id, relation, relative), after)
+
+  var before = List<Impossibility>()
+  relatives = overlay.earlier_ids(relative)
+  for one in overlay.earlier_ids(id) {
+    for other in relatives {
+      before.append(impossibilities(edit overlay, :shared, one, relation, other))
+    }
+  }
+
+  new_reason(before, after)
 }
 
 // Conflicting dates may fail for several reasons. If the shared tree has one of those already, it's

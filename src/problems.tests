@@ -1,4 +1,6 @@
+import arrays
 import ./invented { add_source, confirming, cousins_thornquists, family_of, thornquists, tree_of }
+import ./groups { Groups }
 import ./kin { Link }
 import ./objections
 
@@ -299,3 +301,109 @@ test "a family that's within every limit has no problem, however vague or disput
 
   expect problems_of(wrong, right, [(0, 1), (1, 2), (2, 3), (3, 4)]) == []
 }
+
+// Each of `sources` is grafted with nobody confirmed, so the ids are the line numbers of them all.
+fn merge_problems(sources: [Str], pairs: [(PersonId, PersonId)]) -> List<Text> {
+  var tree = Tree()
+  for lines in sources { add_source(edit tree, lines, []) }
+  groups = Groups.of(pairs)
+  find_merge_problems(tree, tree.merged(groups), groups).map(it => "{it.kind} {it.people}")
+}
+
+test "a merge brings each kind of problem, with the ids that would remain" {
+  (first, second, pairs, expected) = each<(Str, Str, List<(PersonId, PersonId)>, Str)>(
+    ("a | | | | | | b\nb", "b | | | | | | a\na", [(1, 4), (2, 3)], "own_ancestor [1, 2, 1]"),
+    ("a | | | | 1850", "a | | | | | 1840", [(1, 2)], "died_before_born [1]"),
+    ("a | | | | 1700", "a | | | | | 1990", [(1, 2)], "lived_too_long [1]"),
+    (
+      "a | | | | | | b\nb | | | m",
+      "a | | | | | | c\nc | | | m",
+      [(1, 3)],
+      "too_many_parents [1, 2, 4]",
+    ),
+    ("a | | | | 1850", "a\nb | | | | 1700 | | a", [(1, 2)], "parent_too_young [3, 1]"),
+    ("a | | | | 1850", "a | | | | | | b\nb | | | | 1700", [(1, 2)], "parent_too_old [1, 3]"),
+    ("a | | | | | 1840", "a\nb | | | | 1850 | | a", [(1, 2)], "parent_already_dead [3, 1]"),
+    ("b | | | | 1850 | | | a\na", "a | | | | | 1840", [(2, 3)], "never_alive_together [2, 1]"),
+    ("a | | | | | | b\nb", "a | | | | | | | b\nb", [(1, 3), (2, 4)], "partner_is_parent [1, 2]"),
+    (
+      "g | | | | 1900\np | | | | | | g",
+      "p\nc | | | | 1850 | | p",
+      [(2, 3)],
+      "grandparent_too_young [4, 2, 1]",
+    ),
+    (
+      "p\na | | | | 1950 | | p",
+      "p\nb | | | | 1800 | | p",
+      [(1, 3)],
+      "children_too_far_apart [4, 2, 1]",
+    ),
+  )
+
+  expect merge_problems([first, second], pairs) == [expected]
+}
+
+test "a merge doesn't raise a problem that its people have under the ids that they lose" {
+  lines = each(
+    "a | | | | 1850 | 1840\nb\nc",
+    "a | | | | | | b c\nb | | | m\nc | | | m",
+    "a | | | | 1700 | | b\nb | | | | 1850\nc",
+    "a | | | | 1850 | | | b\nb | | | | | 1840\nc",
+    "a | | | | | | b | b\nb\nc",
+    "a | | | | 1900\nb | | | | | | a\nc | | | | 1850 | | b",
+    "a\nb | | | | 1950 | | a\nc | | | | 1800 | | a",
+  )
+
+  expect problems_of("x", lines, []).size == 1
+  pairs = List.filled_by<(PersonId, PersonId)>(3, at => (3 - at, 4 + at))
+  expect merge_problems(["x\ny\nz", lines], pairs[each(0..3)..]) == []
+}
+
+test "a merge raises too many parents again only if the child gains one" {
+  fathers = "a | | | | | | b c\nb | | | m\nc | | | m"
+  other = "a | | | | | | d\nd"
+  expect merge_problems([fathers, other], [(1, 4), (3, 5)]) == []
+  expect merge_problems([fathers, other], [(1, 4)]) == ["too_many_parents [1, 2, 3, 5]"]
+}
+
+// One of four people, whose parents and partner can only be later ones.
+data Drawn { sex: Bool?, born: Eights?, died: Eights?, parents: [Bool; 3], has_partner: Bool }
+
+// Without the `facts` or the `links`, as a source that says less would have them.
+fn drawn_lines(drawn: [Drawn; 4], has_facts: [Bool; 4], has_links: [Bool; 4]) -> Text {
+  List
+    .filled_by(4, at => {
+      it = drawn[at]
+      sex = it.sex.map(is_female => if is_female { "f" } else { "m" }) else ""
+
+      // No two people share a year, so no two pairs of children tie for furthest apart.
+      years = [it.born, it.died].map(year => year.map(n => "{1760 + 8 * n + at}") else "")
+      parents =
+        [1, 2, 3].filter(other => other > at and it.parents[other - 1]).map(other => "{other}")
+      partner = if it.has_partner and at < 3 { "{at + 1}" } else { "" }
+      facts = if has_facts[at] { "{sex} | {years.join(" | ")}" } else { "| |" }
+      "{at} | | | {facts} | {if has_links[at] { "{parents.join(" ")} | {partner}" } else { "" }}"
+    })
+    .join("\n")
+}
+
+// A review only knows what the first tree has, and a merge also knows what the second has.
+test "merging two trees raises what grafting one would, less the problems that it has by itself" (
+  drawn: [Drawn; 4],
+  has_facts: [Bool; 4],
+  has_links: [Bool; 4],
+) {
+  first = drawn_lines(drawn, has_facts, has_links)
+  lacks = (arrays.map(has_facts, has => not has), arrays.map(has_links, has => not has))
+  second = drawn_lines(drawn, lacks.0, lacks.1)
+  confirmed = List.filled_by<(Size, PersonId)>(4, at => (at, at + 1))
+  pairs = List.filled_by<(PersonId, PersonId)>(4, at => (at + 1, at + 5))
+
+  found = Set.of(merge_problems([first, second], pairs).map(it => unordered(it)))
+  one_way = Set.of(problems_of(first, second, confirmed).map(it => unordered(it)))
+  other_way = Set.of(problems_of(second, first, confirmed).map(it => unordered(it)))
+  expect found == one_way.intersection(other_way)
+}
+
+// The order of a child's parents depends on which source came first.
+fn unordered(problem: Str) -> List<u8> { problem.bytes.sorted() }
