@@ -13,6 +13,7 @@ import server/saved_state
 import ./access
 import ./accounts
 import ./commits
+import ./duplicates
 import ./matching
 import ./people
 import ./reviews
@@ -38,6 +39,7 @@ fn add_routes(edit router: http.Router<Text>) {
   uploads.add_routes(edit router)
   matching.add_routes(edit router)
   reviews.add_routes(edit router)
+  duplicates.add_routes(edit router)
   people.add_routes(edit router)
   router.health("/healthz", () => true)
 }

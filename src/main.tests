@@ -620,6 +620,71 @@ test "whatever fails, a graft is all there or not at all, and a retry doesn't re
   })
 }
 
+// Grafts the Kelds twice, and passes on the moderator. Charles (1) is also Chas (4), and Mary (2)
+// is also Polly (5). Their children are Ada (3) and Bo (6).
+fn with_kelds(scenario: fn(TestClient)) {
+  with_server(() => {
+    moderator = log_in("mod")
+    plant(moderator, """
+      charles | Charles | Keld | m | 1820
+      mary    | Mary    | Keld | f | 1822
+      ada     | Ada     | Keld | f | 1850 | | charles mary
+      """)
+    plant(
+      moderator,
+      """
+        chas  | Chas  | Keld | m | 1821
+        polly | Polly | Keld | f | 1822
+        ada   | Ada   | Keld | f | 1850 | | chas polly
+        bo    | Bo    | Keld | m | 1852 | | chas polly
+        """,
+      [("ada", 3)],
+    )
+    scenario(moderator)
+  })
+}
+
+const both_parents = "[[4,1],[2,5]]"
+
+// `pairs` is a JSON list.
+fn preview_merge(moderator: TestClient, pairs: Str) -> Reply {
+  moderator.post("/merges/preview", "\{\"pairs\":{pairs}}")
+}
+
+fn listed_ids(client: TestClient, path: Str = "/people") -> Text {
+  texts_in(client.get(path), "people", "id").join(" ")
+}
+
+test "a merge's preview shows each group's facts side by side, and changes nothing" {
+  with_kelds(moderator => {
+    shown = preview_merge(moderator, both_parents)
+    expect shown.json_at("problems") == "[]"
+    expect preview_merge(moderator, "[[1,4]]").json_at("problems") == "[]"
+    expect texts_in(shown, "merged", "id") == ["1", "2"]
+    expect texts_in(shown, "merged", "former_ids") == ["[4]", "[5]"]
+    expect shown.json_at("merged.0.facts.born")
+      == `{"in_conflict":true,"values":[{"value":"1820","sources":[1]},{"value":"1821","sources":[2]}]}`
+
+    expect preview_merge(moderator, "[[5,2],[1,4],[4,1]]").body == shown.body
+    expect listed_ids(moderator) == "1 2 3 4 5 6"
+    expect moderator.get("/people/1").json_at("former_ids") == "[]"
+  })
+}
+
+test "a merge has to be of different people, whom no source lists separately" {
+  with_kelds(moderator => {
+    too_many = "[{List.filled(5_001, "[1,4]").join(",")}]"
+    for pairs in ["[[1,99]]", "[[1,1]]", "[]", "[[1]]", "[[1,4,5]]", "[[3,6],[0,1]]", too_many] {
+      expect preview_merge(moderator, pairs).status() == 400
+    }
+
+    for pairs in ["[[3,6]]", "[[1,4],[4,2]]"] {
+      reply = preview_merge(moderator, pairs)
+      expect reply.status() == 409 and reply.text_at("error") == "listed_separately"
+    }
+  })
+}
+
 // The next test compares the server with a plain model. Ann and Bo each work on an upload of three
 // Johns, each the child of the next, and start another once it's grafted.
 const johns = "0 | John | | | | | 1\n1 | John | | | | | 2\n2 | John"
@@ -858,7 +923,7 @@ fn set_up_customer(name: Str) -> Customer {
   Customer {
     people: [owner],
     staff: [moderator],
-    staff_only: ["/reviews/*"],
+    staff_only: ["/reviews/*", "/merges/*"],
     leavers: [(spare, spare.new_request("POST", "/logout", ""))],
   }
 }

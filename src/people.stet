@@ -59,8 +59,8 @@ fn search(_: SignedIn<Text>, request: Request, wanted: Search) -> Found {
   })
 }
 
-data Told is Json { value: Text, sources: List<SourceId> }
-data SideBySide is Json { in_conflict: Bool, values: List<Told> }
+pub data Told is Json { value: Text, sources: List<SourceId> }
+pub data SideBySide is Json { in_conflict: Bool, values: List<Told> }
 data Relative is Json { person: Card, sources: List<SourceId> }
 
 data Citation is Json {
@@ -104,7 +104,7 @@ fn describe(tree: Tree, id: PersonId) -> PersonReply {
   }
 }
 
-fn facts_of(person: Person) -> Map<Text, SideBySide> {
+pub fn facts_of(person: Person) -> Map<Text, SideBySide> {
   var facts = Map<Text, SideBySide>()
   for field in Field.all {
     if side_by_side(person, field) is some(told) { facts[field.name] = told }

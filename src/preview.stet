@@ -25,7 +25,11 @@ pub fn mention(tree: Tree, plan: Plan, id: PersonId) -> Mention {
     return Mention { person: listing.key, shared, name: listing.facts.full_name() }
   }
 
-  Mention { person: none, shared, name: people.card(id, tree.person(id)).name }
+  mention_shared(tree, id)
+}
+
+pub fn mention_shared(tree: Tree, id: PersonId) -> Mention {
+  Mention { person: none, shared: id, name: people.card(id, tree.person(id)).name }
 }
 
 // A person of the upload, and one of the shared tree.

@@ -78,6 +78,9 @@ pub Tree is store.Tables { may edit }
 
 pub fn Tree.new() -> Tree { Tree {} }
 
+// How many times it has changed.
+pub fn Tree.revision(self) -> Int { @sources.size() + @merges }
+
 // The id that someone has now. One that was never given is returned as it is.
 pub fn Tree.current(self, id: PersonId) -> PersonId { @former.get(id)?.current else id }
 

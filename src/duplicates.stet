@@ -1,0 +1,54 @@
+// The moderators' routes for people who are in the shared tree twice.
+import error
+import json { Json }
+import server/http { Request, Response, Staff }
+import server/verbs { Verbs }
+import ./groups { Groups }
+import ./merges
+import ./preview
+import ./state { database }
+import ./tree { ListedSeparately, PersonId, Tree }
+
+pub fn add_routes(edit router: http.Router<Text>) {
+  router.with(http.Options { max_body: 1 << 20, cpu: 5s, memory: preview.memory_limit }, group => {
+    group.read("POST /merges/preview", show_preview)
+  })
+}
+
+type Pairs = List<(PersonId, PersonId)> where 1 <= it.size <= 5_000, "must have 1 to 5000 pairs"
+
+data Proposal is Json { pairs: Pairs }
+
+fn show_preview(_: Staff<Text>, request: Request, proposal: Proposal) -> Response {
+  database.read(request, state => {
+    groups = groups_of(state.tree, proposal.pairs)
+    http.json_of(200, merges.preview_merge(state.tree, groups) catch it {
+      fail explain_separate(it)
+    })
+  })
+}
+
+fn explain_separate(refusal: ListedSeparately) -> error.Error {
+  error.conflict(
+    "source {refusal.source} has two people of the group of {refusal.id}",
+    "listed_separately",
+  )
+}
+
+fn groups_of(tree: Tree, pairs: Pairs) -> Groups {
+  Groups.of(List.filled_by(pairs.size, at => two_people(tree, pairs[at], "pairs[{at}]")))
+}
+
+// Returns their current ids. `field` is where the request gave the pair.
+fn two_people(tree: Tree, pair: (PersonId, PersonId), field: Str) -> (PersonId, PersonId) {
+  (one, other) = (tree.current(pair.0), tree.current(pair.1))
+  if not tree.people.has(one) or not tree.people.has(other) {
+    fail error.with_field(error.bad_request("names someone who isn't in the shared tree"), field)
+  }
+
+  if one == other {
+    fail error.with_field(error.bad_request("is one person already"), field)
+  }
+
+  (one, other)
+}
