@@ -1,4 +1,4 @@
-// Committing a review, which is the only thing that changes the shared tree.
+// Committing a review, which is the only thing that adds to the shared tree.
 import json { Json }
 import ./access { Graft }
 import ./problems
@@ -8,14 +8,14 @@ import ./tree { PersonId, Source }
 // Names what a review shows. `State.rules` has the two numbers go up whenever the upload's progress
 // or the shared tree changes.
 pub fn version_of(state: State, graft: Graft) -> Text {
-  "{graft.progress.revision}.{state.tree.sources.size()}.{graft.id}"
+  "{graft.progress.revision}.{state.tree.revision()}.{graft.id}"
 }
 
 pub proof fn a_version_names_one_review(then: State, seen: Graft, now: State, graft: Graft) {
   claim if version_of(then, seen) == version_of(now, graft) {
     seen.id == graft.id
       and seen.progress.revision == graft.progress.revision
-      and then.tree.sources.size() == now.tree.sources.size()
+      and then.tree.revision() == now.tree.revision()
   }
 }
 

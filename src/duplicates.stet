@@ -3,15 +3,18 @@ import error
 import json { Json }
 import server/http { Request, Response, Staff }
 import server/verbs { Verbs }
+import ./commits { Approval, Refusal }
 import ./groups { Groups }
-import ./merges
+import ./merges { Merged }
 import ./preview
+import ./reviews
 import ./state { database }
 import ./tree { ListedSeparately, PersonId, Tree }
 
 pub fn add_routes(edit router: http.Router<Text>) {
   router.with(http.Options { max_body: 1 << 20, cpu: 5s, memory: preview.memory_limit }, group => {
     group.read("POST /merges/preview", show_preview)
+    group.write("POST /merges", merge)
   })
 }
 
@@ -25,6 +28,24 @@ fn show_preview(_: Staff<Text>, request: Request, proposal: Proposal) -> Respons
     http.json_of(200, merges.preview_merge(state.tree, groups) catch it {
       fail explain_separate(it)
     })
+  })
+}
+
+data Decision is Json { pairs: Pairs, version: Text, accept_problems: Bool = false }
+data Committed is Json { merged: List<Merged> }
+
+fn merge(moderator: Staff<Text>, request: Request, decision: Decision) -> Response {
+  database.write(request, moderator, (state, _) => {
+    groups = groups_of(state.tree, decision.pairs)
+    approval = Approval { version: decision.version, accept_problems: decision.accept_problems }
+    merges.commit(edit state.tree, groups, approval) catch refused {
+      match refused {
+        ListedSeparately(refusal) => fail explain_separate(refusal)
+        Refusal(refusal) => fail reviews.explain(refusal)
+      }
+    }
+
+    http.json_of(200, Committed { merged: merges.describe(state.tree, groups) })
   })
 }
 

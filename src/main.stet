@@ -15,6 +15,7 @@ import ./accounts
 import ./commits
 import ./duplicates
 import ./matching
+import ./merges
 import ./people
 import ./reviews
 import ./state { database, moderator_role }
@@ -33,6 +34,10 @@ claim never uses private_rows.read_as except [
 // Nothing gets into the shared tree without a moderator's approval, which only their route gives.
 claim never uses tree.Tree.graft except [commits.commit]
 claim never uses commits.commit except [reviews.commit]
+
+// Nor is anyone merged without it.
+claim never uses tree.Tree.merged except [merges.preview_merge, merges.commit]
+claim never uses merges.commit except [duplicates.merge]
 
 fn add_routes(edit router: http.Router<Text>) {
   accounts.add_routes(edit router)

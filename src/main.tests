@@ -671,17 +671,106 @@ test "a merge's preview shows each group's facts side by side, and changes nothi
   })
 }
 
+fn decision(pairs: Str, version: Str, accept_problems: Bool = false) -> Text {
+  "\{\"pairs\":{pairs},\"version\":\"{version}\",\"accept_problems\":{accept_problems}}"
+}
+
+// Previews these pairs, and then merges them.
+fn merge(moderator: TestClient, pairs: Str, accept_problems: Bool = false) -> Reply {
+  version = preview_merge(moderator, pairs).text_at("version")
+  moderator.post("/merges", decision(pairs, version, accept_problems))
+}
+
+test "a merged person has all their facts and links, and is found by any of their ids" {
+  with_kelds(moderator => {
+    shown = preview_merge(moderator, both_parents)
+    expect merge(moderator, both_parents).body == "\{\"merged\":{shown.json_at("merged")}}"
+    kill()
+    start([])
+
+    charles = moderator.get("/people/4")
+    expect charles.body == moderator.get("/people/1").body
+    expect charles.int_at("id") == 1 and charles.json_at("former_ids") == "[4]"
+    expect charles.json_at("facts") == shown.json_at("merged.0.facts")
+    expect texts_in(charles, "children", "person.id") == ["3", "6"]
+    expect texts_in(charles, "sources", "key") == ["charles", "chas"]
+
+    ada = moderator.get("/people/3")
+    expect texts_in(ada, "parents", "person.id") == ["1", "2"]
+    expect texts_in(ada, "parents", "sources") == ["[1,2]", "[1,2]"]
+    expect listed_ids(moderator) == "1 2 3 6" and listed_ids(moderator, "/people?name=Chas") == "1"
+
+    second = moderator.get("/uploads").text_at("uploads.1.id")
+    expect moderator.get("/uploads/{second}/matches").json_at("grafted.0") == pair("chas", 1)
+    plant(moderator, "next")
+    expect listed_ids(moderator) == "1 2 3 6 7"
+    expect moderator.get("/people/7").int_at("sources.0.source") == 3
+  })
+}
+
+test "a version is for just its groups, and a graft or a merge makes it stale" {
+  with_kelds(moderator => {
+    version = preview_merge(moderator, "[[1,4]]").text_at("version")
+    for pairs in ["[[2,5]]", both_parents] {
+      expect moderator.post("/merges", decision(pairs, version)).text_at("error") == "stale_review"
+    }
+
+    plant(moderator, "next")
+    expect moderator.post("/merges", decision("[[1,4]]", version)).text_at("error")
+      == "stale_review"
+    expect listed_ids(moderator) == "1 2 3 4 5 6 7"
+
+    id = upload(moderator, "Gossip", "oskar")
+    submit(moderator, id)
+    (review, other) =
+      (approval(moderator, id), preview_merge(moderator, "[[6,7]]").text_at("version"))
+    expect merge(moderator, both_parents).status() == 200
+    expect moderator.post("/reviews/{id}/commit", review).text_at("error") == "stale_review"
+    expect moderator.post("/merges", decision("[[6,7]]", other)).text_at("error") == "stale_review"
+    expect moderator.post("/merges", decision("[[1,4]]", version)).status() == 400
+    expect preview_merge(moderator, "[[1,4]]").text_at("field") == "pairs[0]"
+  })
+}
+
+test "not even a moderator can merge someone with their descendant" {
+  with_kelds(moderator => {
+    plant(moderator, "ada | Ada | Keld\ntom | Tom | Keld | | | | ada", [("ada", 3)])
+    expect problems_in(preview_merge(moderator, "[[1,7]]")).has("own_ancestor C A C")
+    reply = merge(moderator, "[[1,7]]", each(false, true))
+    expect reply.status() == 409 and reply.text_at("error") == "own_ancestor"
+    expect listed_ids(moderator) == "1 2 3 4 5 6 7"
+  })
+}
+
+test "a merge with a problem is made only if the moderator accepts it" {
+  with_kelds(moderator => {
+    plant(moderator, "eve | Eve | Keld | f\nzed | Zed | Keld | | 1700 | | eve")
+    expect preview_merge(moderator, "[[2,7]]").json_at("problems")
+      == `[{"kind":"parent_too_young","people":[{"shared":8,"name":"Zed Keld"},{"shared":2,"name":"Mary Keld"}]}]`
+    expect merge(moderator, "[[2,7]]").text_at("error") == "has_problems"
+    expect merge(moderator, "[[2,7]]", accept_problems: true).json_at("merged.0.former_ids")
+      == "[7]"
+  })
+}
+
 test "a merge has to be of different people, whom no source lists separately" {
   with_kelds(moderator => {
     too_many = "[{List.filled(5_001, "[1,4]").join(",")}]"
     for pairs in ["[[1,99]]", "[[1,1]]", "[]", "[[1]]", "[[1,4,5]]", "[[3,6],[0,1]]", too_many] {
       expect preview_merge(moderator, pairs).status() == 400
+      expect moderator.post("/merges", decision(pairs, "")).status() == 400
     }
 
     for pairs in ["[[3,6]]", "[[1,4],[4,2]]"] {
-      reply = preview_merge(moderator, pairs)
-      expect reply.status() == 409 and reply.text_at("error") == "listed_separately"
+      for reply in [
+        preview_merge(moderator, pairs),
+        moderator.post("/merges", decision(pairs, "")),
+      ] {
+        expect reply.status() == 409 and reply.text_at("error") == "listed_separately"
+      }
     }
+
+    expect listed_ids(moderator) == "1 2 3 4 5 6"
   })
 }
 

@@ -2,6 +2,7 @@
 import codec
 import json { Json }
 import sha256
+import ./commits { Approval, Refusal }
 import ./groups { Groups }
 import ./people { SideBySide }
 import ./preview { Problem }
@@ -35,4 +36,17 @@ pub fn preview_merge(tree: Tree, groups: Groups) -> Preview {
   })
 
   Preview { merged: describe(merged, groups), problems: found, version: version_of(tree, groups) }
+}
+
+// It's given no upload, so it can't reveal one or be refused for one.
+pub fn commit(edit tree: Tree, groups: Groups, approval: Approval) {
+  merged = tree.merged(groups)
+  if approval.version != version_of(tree, groups) { fail Refusal.stale_review }
+  if merged.loop_above(groups.ids) is some(line) { fail Refusal.own_ancestor(line) }
+  if not approval.accept_problems
+      and not problems.find_merge_problems(tree, merged, groups).is_empty() {
+    fail Refusal.has_problems
+  }
+
+  tree = merged
 }

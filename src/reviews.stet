@@ -137,10 +137,10 @@ fn commit(moderator: Staff<Text>, request: Request, id: Str, approval: Approval)
   })
 }
 
-fn explain(refusal: Refusal) -> error.Error {
+pub fn explain(refusal: Refusal) -> error.Error {
   match refusal {
     :stale_review =>
-      error.conflict("the upload or the tree has changed, so review it again", "stale_review")
+      error.conflict("this isn't the current version, so review it again", "stale_review")
     :own_ancestor(_) => error.conflict("this would make someone their own ancestor", "own_ancestor")
     :has_problems => error.conflict("resolve the review's problems, or accept them", "has_problems")
   }

@@ -132,16 +132,31 @@ pub State is saved_state.Stored {
   fn rules(before: State, after: State, edit tx: Tx) {
     State { uploads, progress, tree } = after  // A new table won't compile until it's listed here.
 
-    is_tree_unchanged = tree.people.all_changes(before.tree.people, (_, _, _) => false)
-      and tree.sources.all_changes(before.tree.sources, (_, _, _) => false)
+    is_nothing_added = tree.sources.all_changes(before.tree.sources, (_, _, _) => false)
       and tree.last_id == before.tree.last_id
+    is_nobody_merged = tree.former.all_changes(before.tree.former, (_, _, _) => false)
+      and tree.merges == before.tree.merges
+    is_tree_unchanged = is_nothing_added
+      and is_nobody_merged
+      and tree.people.all_changes(before.tree.people, (_, _, _) => false)
     by_moderator = is_tree_unchanged or tx.role >= moderator_role
     kept_by_moderator = tx.keeps_rule("only a moderator changes the shared tree", by_moderator)
     proved require kept_by_moderator
 
+    are_ids_kept = tree.former.all_changes(before.tree.former, (id, _, later) => {
+      later is some(former) and former.current == tree.current(before.tree.current(id))
+    })
+
+    kept_are_ids_kept = tx.keeps_rule("a former id stays with its person", are_ids_kept)
+    proved require kept_are_ids_kept
+
     only_grows = tree.sources.all_old_rows(before.tree.sources, _ => false)
-      and tree.people.all_changes(before.tree.people, (_, earlier, later) => {
-        later is some(person) and has_gained_one_record(earlier, person)
+      and tree.people.all_changes(before.tree.people, (id, earlier, later) => {
+        if is_nobody_merged {
+          later is some(person) and has_gained_one_record(earlier, person)
+        } else {
+          earlier is some(was) and has_records(tree, tree.current(id), was)
+        }
       })
 
     kept_only_grows = tx.keeps_rule(
@@ -150,21 +165,24 @@ pub State is saved_state.Stored {
     )
     proved require kept_only_grows
 
-    // A review's version counts the sources, so this also makes every open review stale.
+    // A version counts the sources and the merges, so either also makes every open review stale.
     next_source = before.tree.sources.size() + 1
     is_nothing_grafted = progress.all_changes(before.progress, (_, _, later) => {
       progress_in(later else return true).stage is not :grafted(_)
     })
 
     grafts = progress.total_change(before.progress, stored => graft_count(stored))
-    only_by_graft = (is_nothing_grafted and is_tree_unchanged)
-      or (grafts == 1 and tree.sources.size() == next_source)
+    is_one_graft = grafts == 1 and tree.sources.size() == next_source and is_nobody_merged
+    is_one_merge = tree.merges == before.tree.merges + 1
+      and is_nothing_added
+      and progress.all_changes(before.progress, (_, _, _) => false)
+    one_at_a_time = (is_nothing_grafted and is_tree_unchanged) or is_one_graft or is_one_merge
 
-    kept_only_by_graft = tx.keeps_rule(
-      "the shared tree changes just when an upload is grafted, and gains one source",
-      only_by_graft,
+    kept_one_at_a_time = tx.keeps_rule(
+      "the shared tree changes just by a graft, which adds one source, or by a merge alone",
+      one_at_a_time,
     )
-    proved require kept_only_by_graft
+    proved require kept_one_at_a_time
 
     as_submitted = progress.all_changes(before.progress, (_, earlier, later) => {
       now = progress_in(later else return true)
@@ -276,6 +294,10 @@ fn graft_count(stored: Private<Progress>) -> Int {
 
 fn State.is_paired(self, id: Str) -> Bool {
   @uploads.read(id, stored => stored.owner) == @progress.read(id, stored => stored.owner)
+}
+
+fn has_records(tree: Tree, id: PersonId, earlier: Person) -> Bool {
+  tree.people.read(id, now => earlier.records.all(record => now.records.has(record))) == true
 }
 
 fn has_gained_one_record(earlier: Person?, later: Person) -> Bool {

@@ -121,14 +121,15 @@ test "only a moderator changes the shared tree" {
     == "only a moderator changes the shared tree"
 }
 
-test "the shared tree changes just when an upload is grafted, and gains one source" {
+test "the shared tree changes just by a graft, which adds one source, or by a merge alone" {
   (grafts, is_marked) = each((1, false), (0, true), (2, true))
   broken = rule_broken(with_upload(submitted()), "mod", moderator_role, state => {
     for _ in 0..grafts { graft_nobody(edit state) }
     if is_marked { state.set_progress(grafted(1)) }
   })
 
-  expect broken == "the shared tree changes just when an upload is grafted, and gains one source"
+  expect broken
+    == "the shared tree changes just by a graft, which adds one source, or by a merge alone"
 }
 
 test "an upload is grafted as it stood while it was submitted" {
@@ -167,6 +168,58 @@ test "the shared tree loses nothing, and a graft gives a person one record" {
     expect broken_by_replacing(tree, other)
       == "the shared tree loses nothing, and a graft gives a person one record"
   }
+}
+
+test "a merge is a moderator's, and comes with no graft, other merge or change to an upload" {
+  before = with_upload(submitted(), two_strangers())
+  expect rule_broken(before, "ann", 0, state => merge(edit state.tree, [(1, 2)]))
+    == "only a moderator changes the shared tree"
+
+  for extra in 0..4 {
+    broken = rule_broken(before, "mod", moderator_role, state => {
+      merge(edit state.tree, [(1, 2)])
+      if extra == 1 { merge(edit state.tree, []) }
+      if extra == 2 { state.set_progress(Progress { ..submitted(), revision: 1 }) }
+      if extra == 3 {
+        graft_nobody(edit state)
+        state.set_progress(grafted(3))
+      }
+    })
+
+    expect broken
+      == if extra == 0 {
+        none
+      } else {
+        "the shared tree changes just by a graft, which adds one source, or by a merge alone"
+      }
+  }
+}
+
+// Returns the rule that a moderator breaks by making the merge of `to` in place of `from`.
+fn broken_by_merging(from: Tree, take to: Tree, pairs: [(Size, Size)]) -> Text? {
+  merge(edit to, pairs)
+  rule_broken(with_upload(tree: copy from), "mod", moderator_role, state => {
+    state.tree = copy to
+  })
+}
+
+test "a merge loses no record" {
+  var other = tree_of("ada")
+  add_source(edit other, "ida | Ida", [])
+  expect broken_by_merging(two_strangers(), other, [(1, 2)])
+    == "the shared tree loses nothing, and a graft gives a person one record"
+}
+
+test "a former id stays with its person" {
+  var tree = two_strangers()
+  add_source(edit tree, "eve", [])
+  var merged = copy tree
+  merge(edit merged, [(2, 3)])
+  expect broken_by_merging(merged, copy merged, [(1, 2)]) is none
+
+  // The first gives 3 to someone else, and the second makes it a person of its own again.
+  expect broken_by_merging(merged, copy tree, [(1, 3)]) == "a former id stays with its person"
+  expect broken_by_merging(merged, copy tree, [(1, 2)]) == "a former id stays with its person"
 }
 
 test "a member has at most 50 uploads" {
