@@ -774,6 +774,138 @@ test "a merge has to be of different people, whom no source lists separately" {
   })
 }
 
+// Each is a person's key and their match.
+fn pairs_in(reply: Reply, list: Str) -> Text {
+  (keys, ids) = (texts_in(reply, list, "person"), texts_in(reply, list, "shared"))
+  List.filled_by(keys.size, at => "{keys[at]}={ids[at]}").join(" ")
+}
+
+// What's confirmed, what's rejected and what has lapsed.
+fn decided(member: TestClient, id: Str) -> [Text; 3] {
+  reply = member.get("/uploads/{id}/matches")
+  [pairs_in(reply, "confirmed"), pairs_in(reply, "rejected"), pairs_in(reply, "lapsed")]
+}
+
+test "confirmations follow a merged person, and lapse if two would have the same match" {
+  with_kelds(moderator => {
+    ann = sign_up("ann")
+    id = upload_confirming(ann, "x\ny\nz", [("y", 4), ("x", 1), ("z", 5)])
+    expect merge(moderator, both_parents).status() == 200
+    expect decided(ann, id) == ["z=2", "", "x=1 y=1"]
+    expect ann.get("/uploads/{id}").int_at("confirmed") == 1
+    expect pairs_in(ann.get("/uploads/{id}/preview"), "lapsed") == "x=1 y=1"
+
+    expect confirm(ann, id, "x", 4).status() == 200
+    expect decided(ann, id) == ["z=2 x=1", "", "y=1"]
+    expect confirm(ann, id, "y", 1).text_at("error") == "match_is_taken"
+    expect ann.delete("/uploads/{id}/confirmations/{each(1, 4)}").status() == 200
+    kill()
+    start([])
+    expect decided(ann, id) == ["z=2", "", "y=1"]
+  })
+}
+
+test "a submitted upload stays submitted, and is grafted without what lapsed" {
+  with_kelds(moderator => {
+    ann = sign_up("ann")
+    id = upload_confirming(ann, "x\ny\nz", [("x", 1), ("y", 4), ("z", 5)])
+    submit(ann, id)
+    expect merge(moderator, both_parents).status() == 200
+    expect pairs_in(moderator.get("/reviews/{id}"), "lapsed") == "x=1 y=1"
+    expect commit(moderator, id).json_at("ids") == `{"x":7,"y":8,"z":2}`
+    expect decided(ann, id) == ["z=2", "", "x=1 y=1"]
+  })
+}
+
+test "a rejected match doesn't come back under another id" {
+  with_kelds(moderator => {
+    ann = sign_up("ann")
+    lines = "ada | Ada | Keld | f | 1850 | | dad\ndad | Charles | Keld | m | 1820"
+    id = upload_confirming(ann, lines, [("ada", 3)])
+    expect reject(ann, id, "dad", 4).status() == 200
+    expect texts_in(ann.get("/uploads/{id}/suggestions"), "matches", "shared.id") == ["1"]
+    was_confirmed = each(false, true)
+    if was_confirmed { expect confirm(ann, id, "dad", 1).status() == 200 }
+
+    expect merge(moderator, both_parents).status() == 200
+    expect decided(ann, id) == ["ada=3", "dad=1", if was_confirmed { "dad=1" } else { "" }]
+    for list in ["suggestions", "ruled-out"] {
+      expect not texts_in(ann.get("/uploads/{id}/{list}"), "matches", "shared.id").has("1")
+    }
+
+    expect ann.get("/uploads/{id}/preview").json_at("added.0.may_be") == "[]"
+    for shared in [1, 4] {
+      expect confirm(ann, id, "dad", shared).text_at("error") == "was_rejected"
+    }
+
+    expect reject(ann, id, "dad", 4).int_at("rejected") == 1
+  })
+}
+
+test "a grafted upload shows the current ids, stops no merge, and has nothing lapse" {
+  with_kelds(moderator => {
+    ann = sign_up("ann")
+    id = upload_confirming(ann, "x\ny", [("x", 4)])
+    for (person, shared) in [("x", 1), ("y", 2), ("y", 5)] { _ = reject(ann, id, person, shared) }
+    submit(ann, id)
+    expect commit(moderator, id).int_at("ids.y") == 7
+    expect merge(moderator, "[[1,4],[2,5],[5,7]]").status() == 200
+
+    expect decided(ann, id) == ["x=1", "x=1 y=2", ""]
+    expect pairs_in(ann.get("/uploads/{id}/matches"), "grafted") == "x=1 y=2"
+    expect ann.get("/uploads/{id}").int_at("rejected") == 2
+  })
+}
+
+test "of two merges and a commit that are sent at once, only one is made" {
+  with_kelds(moderator => {
+    id = upload_confirming(moderator, "x", [("x", 4)])
+    submit(moderator, id)
+    requests = ["[[1,4]]", "[[2,5]]"].map(pairs => {
+      ("/merges", decision(pairs, preview_merge(moderator, pairs).text_at("version")))
+    })
+
+    all = requests.map<(Text, Text)>(it => it) + [("/reviews/{id}/commit", approval(moderator, id))]
+    statuses =
+      simulate(only: [], () => tasks.map_index(3, i => moderator.post(all[i].0, all[i].1).status()))
+    expect statuses.sorted() == [200, 409, 409]
+  })
+}
+
+test "a rejection that's sent during a merge follows the person either way" {
+  with_kelds(moderator => {
+    ann = sign_up("ann")
+    id = upload_confirming(ann, "x", [("x", 1)])
+    body = decision(both_parents, preview_merge(moderator, both_parents).text_at("version"))
+    statuses = simulate(only: [], () => tasks.map_index(2, i => {
+      if i == 0 {
+        moderator.post("/merges", body).status()
+      } else {
+        reject(ann, id, "x", 4).status()
+      }
+    }))
+
+    expect statuses == [200, 200] and decided(ann, id)[..2] == ["", "x=1"]
+  })
+}
+
+test "whatever fails, a merge is all there or not at all" {
+  with_kelds(moderator => {
+    id = upload_confirming(moderator, "x\ny", [("x", 1), ("y", 4)])
+    body = decision(both_parents, preview_merge(moderator, both_parents).text_at("version"))
+    retrier = moderator.with_header("idempotency-key", "k")
+    reply = simulate(() => retrier.post("/merges", body))
+
+    is_merged = moderator.get("/people/5").int_at("id") == 2
+    if reply.end is :status(200) { expect is_merged }
+    expect listed_ids(moderator) == if is_merged { "1 2 3 6" } else { "1 2 3 4 5 6" }
+    expect decided(moderator, id)[2] == if is_merged { "x=1 y=1" } else { "" }
+
+    expect retrier.post("/merges", body).status() == 200
+    expect moderator.get("/people/4").int_at("sources.size") == 2
+  })
+}
+
 // The next test compares the server with a plain model. Ann and Bo each work on an upload of three
 // Johns, each the child of the next, and start another once it's grafted.
 const johns = "0 | John | | | | | 1\n1 | John | | | | | 2\n2 | John"
