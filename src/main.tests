@@ -907,12 +907,13 @@ test "whatever fails, a merge is all there or not at all" {
 }
 
 // The next test compares the server with a plain model. Ann and Bo each work on an upload of three
-// Johns, each the child of the next, and start another once it's grafted.
+// Johns, each the child of the next, and start another once it's grafted. A moderator also
+// merges Johns in the shared tree.
 const johns = "0 | John | | | | | 1\n1 | John | | | | | 2\n2 | John"
 
 type Member = ann | bo
 type John = Int where 0 <= it <= 2
-type SharedJohn = Int where 1 <= it <= 3
+type SharedJohn = Int where 1 <= it <= 6
 
 type Step =
   | confirm(John, SharedJohn)
@@ -924,6 +925,7 @@ type Step =
   | review           // which submits the upload first, if need be
   | commit(reviewed: Member)
   | review_and_commit
+  | merge(SharedJohn, SharedJohn)
   | crash
 
 type Steps = List<(Member, Step)> where 20 <= it.size <= 40  // Short runs seldom reach a commit.
@@ -933,42 +935,97 @@ data ModelUpload {
   is_submitted: Bool = false,
   confirmed: List<(Int, Int)> = [],
   rejected: List<(Int, Int)> = [],
+  lapsed: Map<Int, Int> = Map(),
   omits_link: Bool = false,
   last_review: Text = `{"version":""}`,
   has_changed: Bool = true,  // since that review
 }
 
-// `keys` has what each source calls each person, and `links` has each child and their parent.
-data ModelTree { keys: List<List<Text>> = [], links: Set<(Int, Int)> = Set() }
+// `records` has each source of each person, with what it calls them. `links` has each child and
+// their parent, and `current` has the id that each one that was ever given stands for now.
+data ModelTree {
+  records: Map<Int, List<(Int, Int)>> = Map(),
+  links: Set<(Int, Int)> = Set(),
+  current: Map<Int, Int> = Map(),
+  sources: Int = 0,
+}
 
 // Returns none if someone would be their own ancestor.
 fn ModelTree.with_graft(self, grafted: ModelUpload) -> ModelTree? {
   var after = copy self, ids = List<Int>()
+  after.sources += 1
   for john in 0..3 {
-    id = grafted.confirmed.first_where(it => it.0 == john)?.1 else (after.keys.size + 1)
-    after.keys.grow_to(max(id, after.keys.size), [])
-    after.keys[id - 1].push("{john}")
+    id = grafted.confirmed.first_where(it => it.0 == john)?.1 else (after.current.size + 1)
+    after.current[id] = id
+    after.records.get_or_insert(id, []).push((after.sources, john))
     ids.push(id)
   }
 
   if not grafted.omits_link { after.links.add((ids[0], ids[1])) }
   after.links.add((ids[1], ids[2]))
+  if after.has_loop() { none } else { after }
+}
 
-  // Only a loop is left once links to those with no parents have been taken away.
-  var left = after.links.keys()
-  for _ in 0..after.links.size { left = left.filter(link => left.any(it => it.0 == link.1)) }
-  if left.is_empty() { after } else { none }
+// Only a loop is left once links to those with no parents have been taken away.
+fn ModelTree.has_loop(self) -> Bool {
+  var left = @links.keys()
+  for _ in 0..@links.size { left = left.filter(link => left.any(it => it.0 == link.1)) }
+  not left.is_empty()
+}
+
+// Checks that the server merges these two just if it should, and returns whether it did.
+fn ModelTree.merge(edit self, moderator: TestClient, one: Int, other: Int) -> Bool {
+  pairs = "[[{one},{other}]]"
+  (kept, gone) = (min(@current[one], @current[other]), max(@current[one], @current[other]))
+  if kept == gone or @records[kept].any(a => @records[gone].any(b => a.0 == b.0)) {
+    expect moderator.post("/merges", decision(pairs, "")).text_at("error")
+      == if kept == gone { "bad_request" } else { "listed_separately" }
+    return false
+  }
+
+  var after = copy self
+  after.records[kept] = (@records[kept] + @records[gone]).sorted()
+  _ = after.records.swap_remove(gone)
+  for _, edit id in after.current {
+    if id == gone { id = kept }
+  }
+
+  after.links = Set.of(@links.map(link => (after.current[link.0], after.current[link.1])))
+  reply = merge(moderator, pairs, accept_problems: true)
+  if after.has_loop() {
+    expect reply.text_at("error") == "own_ancestor"
+    return false
+  }
+
+  expect reply.status() == 200
+  self = after
+  true
+}
+
+fn ModelUpload.follow(edit self, shared_tree: ModelTree) {
+  @has_changed = true
+  @rejected = @rejected.map(it => (it.0, shared_tree.current[it.1]))
+  for _, edit id in @lapsed { id = shared_tree.current[id] }
+  moved = @confirmed.map(it => (it.0, shared_tree.current[it.1]))
+  @confirmed =
+    moved.filter(it => moved.count(other => other.1 == it.1) == 1 and not @rejected.has(it))
+  for it in moved {
+    if not @confirmed.has(it) { @lapsed[it.0] = it.1 }
+  }
 }
 
 fn ModelTree.compare_with_server(self, client: TestClient) {
-  expect client.get("/people?limit=200").int_at("people.size") == @keys.size
-  for at, keys in @keys {
-    person = client.get("/people/{at + 1}")
-    expect texts_in(person, "sources", "key") == keys
+  expect client.get("/people?limit=200").int_at("people.size") == @records.size
+  for asked, id in @current {
+    person = client.get("/people/{asked}")
+    expect person.int_at("id") == id
+    expect json.decode<List<Int>>(person.json_at("former_ids"))
+      == @current.keys().filter(it => it != id and @current[it] == id)
+    expect texts_in(person, "sources", "key") == @records[id].map(it => "{it.1}")
     expect Set.of(texts_in(person, "parents", "person.id"))
-      == Set.of(@links.keys().filter(link => link.0 == at + 1).map(link => "{link.1}"))
+      == Set.of(@links.keys().filter(link => link.0 == id).map(link => "{link.1}"))
     expect Set.of(texts_in(person, "children", "person.id"))
-      == Set.of(@links.keys().filter(link => link.1 == at + 1).map(link => "{link.0}"))
+      == Set.of(@links.keys().filter(link => link.1 == id).map(link => "{link.0}"))
   }
 }
 
@@ -986,30 +1043,37 @@ fn ModelUpload.changes_if(edit self, is_allowed: Bool, reply: Reply, refusal: In
   is_allowed
 }
 
-fn ModelUpload.take_step(edit self, step: Step, member: TestClient, moderator: TestClient) {
+fn ModelUpload.take_step(
+  edit self,
+  step: Step,
+  member: TestClient,
+  moderator: TestClient,
+  current: Map<Int, Int>,
+) {
   id = copy @id
   match step {
     :confirm(john, shared) => {
-      match_made: (Int, Int) = (john, shared)
+      match_made: (Int, Int) = (john, current[shared])
       is_free = @confirmed.all(it => it == match_made or (it.0 != john and it.1 != shared))
       is_allowed = not @is_submitted and is_free and not @rejected.has(match_made)
       if @changes_if(is_allowed, confirm(member, id, "{john}", shared), 409) {
         @confirmed.push_unique(match_made)
+        _ = @lapsed.swap_remove(john)
       }
     }
     :withdraw(shared) => {
-      is_allowed = not @is_submitted and @confirmed.any(it => it.1 == shared)
+      is_allowed = not @is_submitted and @confirmed.any(it => it.1 == current[shared])
       reply = member.delete("/uploads/{id}/confirmations/{shared}")
       if @changes_if(is_allowed, reply, if @is_submitted { 409 } else { 404 }) {
-        @confirmed.retain(it => it.1 != shared)
+        @confirmed.retain(it => it.1 != current[shared])
       }
     }
     :reject(john, shared) => {
       (client, path) = if @is_submitted { (moderator, "reviews") } else { (member, "uploads") }
       expect client.post("/{path}/{id}/rejections", pair("{john}", shared)).status() == 200
       @has_changed = true
-      @rejected.push((john, shared))
-      @confirmed.retain(it => it.0 != john or it.1 != shared)
+      @rejected.push((john, current[shared]))
+      @confirmed.retain(it => it.0 != john or it.1 != current[shared])
     }
     :take_back => {
       if @changes_if(@is_submitted, member.delete("/uploads/{id}/submission"), 409) {
@@ -1031,7 +1095,7 @@ fn ModelUpload.take_step(edit self, step: Step, member: TestClient, moderator: T
       @is_submitted = true
       @has_changed = false
     }
-    :commit(_) => {}
+    :commit(_) | :merge(_, _) => {}
     :crash => {
       kill()
       start([])
@@ -1043,6 +1107,8 @@ fn ModelUpload.compare_with_server(self, member: TestClient) {
   expect member.get("/uploads/{@id}").int_at("confirmed") == @confirmed.size
   preview = member.get("/uploads/{@id}/preview")
   expect texts_in(preview, "merged", "shared.id") == @confirmed.sorted().map(it => "{it.1}")
+  expect pairs_in(preview, "lapsed")
+    == @lapsed.keys().sorted().map(it => "{it}={@lapsed[it]}").join(" ")
   for (john, shared) in @rejected {
     for list in ["suggestions", "ruled-out"] {
       page = member.get("/uploads/{@id}/{list}?person={john}")
@@ -1059,9 +1125,14 @@ fn play_with_model(steps: [(Member, Step)]) {
     (members, moderator) = ([sign_up("ann"), sign_up("bo")], log_in("mod"))
     var pending = members.map(member => ModelUpload { id: upload(member, "Johns", johns) })
     var shared_tree = ModelTree {}
-    for (who, step) in [(Member.ann, Step.review_and_commit)] + steps {
+    for (who, step) in List.filled(2, (Member.ann, Step.review_and_commit)) + steps {
       (at, member) = (Int(who), members[Int(who)])
-      pending[at].take_step(step, member, moderator)
+      if step is :merge(one, other) and shared_tree.merge(moderator, one, other) {
+        for edit under_way in pending { under_way.follow(shared_tree) }
+        shared_tree.compare_with_server(member)
+      }
+
+      pending[at].take_step(step, member, moderator, shared_tree.current)
       pending[at].compare_with_server(member)
       reviewed = match step {
         :commit(other) => other
@@ -1088,7 +1159,7 @@ fn play_with_model(steps: [(Member, Step)]) {
   })
 }
 
-test "the server agrees with a plain model of uploads, reviews and grafts" (steps: Steps) {
+test "the server agrees with a plain model of uploads, reviews, grafts and merges" (steps: Steps) {
   set_time_limit(5m)
   play_with_model(steps)
 }
@@ -1102,6 +1173,24 @@ test "the model and the server refuse a loop, until a moderator leaves out a lin
     (:ann, :omit_link(true)),
     (:ann, :commit(:ann)),
     (:ann, :review_and_commit),
+  ])
+}
+
+// Nor do they often get as far as a lapse.
+test "the model and the server agree on what lapses over several merges" {
+  play_with_model([
+    (:ann, :confirm(0, 1)),
+    (:ann, :confirm(1, 4)),
+    (:bo, :confirm(0, 5)),
+    (:bo, :reject(0, 2)),
+    (:bo, :confirm(1, 6)),
+    (:bo, :review),
+    (:ann, :merge(4, 1)),
+    (:ann, :merge(3, 5)),
+    (:ann, :merge(2, 6)),
+    (:bo, :commit(:bo)),
+    (:ann, :confirm(1, 4)),
+    (:bo, :review_and_commit),
   ])
 }
 
@@ -1122,7 +1211,21 @@ fn set_up_customer(name: Str) -> Customer {
     send_upload(owner, "Papers of {name}", people.replace("NAME", name)).text_at("id")
   })
 
+  // These have no name in them, since everyone can read the shared tree.
+  nobodies = [0, 1].map(_ => {
+    grafted = upload(owner, "Nobody", "nobody")
+    submit(owner, grafted)
+    commit(moderator, grafted).int_at("ids.nobody")
+  })
+
   for id in ids {
+    for at, key in ["b", "c"] { _ = confirm(owner, id, key, nobodies[at]) }
+  }
+
+  expect merge(moderator, json.encode([nobodies])).status() == 200
+  for id in ids {
+    _ = confirm(owner, id, "a", 4)
+    expect owner.delete("/uploads/{id}/confirmations/4").status() == 200
     _ = confirm(owner, id, "a", 6)
     _ = reject(owner, id, "b", 5)
     expect owner.get("/uploads/{id}/suggestions?person=b").contains(name)
@@ -1130,16 +1233,12 @@ fn set_up_customer(name: Str) -> Customer {
   }
 
   submit(owner, ids[1])
+  expect moderator.post("/reviews/{ids[1]}/rejections", pair("a", 1)).status() == 200
   for (relation, relative) in [("partner", "c"), ("child", "a")] {
     link = json.object().put("person", "b").put("relation", relation).put("relative", relative)
     body = "\{\"links\":[{link.finish()}]}"
     expect moderator.put("/reviews/{ids[1]}/omitted-links", body).status() == 200
   }
-
-  // This one has no name in it, since everyone can read the shared tree.
-  grafted = upload(owner, "Nobody", "nobody")
-  submit(owner, grafted)
-  expect commit(moderator, grafted).status() == 200
 
   Customer {
     people: [owner],
@@ -1151,7 +1250,10 @@ fn set_up_customer(name: Str) -> Customer {
 
 test "each route keeps members apart" {
   set_time_limit(5m)
-  access_test.run(with_shared_tree, set_up_customer, [:shared("/people/*")])
+  access_test.run(with_shared_tree, set_up_customer, [
+    :shared("/people/*"),
+    :shared_input("POST /uploads/:id/confirmations", "shared"),
+  ])
 }
 
 // This fails if a generated request breaks a rule in state.stet, causes a panic or gets a 500.
@@ -1187,6 +1289,7 @@ test "a moderator can't tell that Ann has an upload, once she's taken it back" {
     })
 
     expect moderator.delete("/uploads/{secret.text_at("id")}/confirmations/6").status() == 404
+    expect merge(moderator, "[[6,7]]").status() == 200
   })
 }
 
