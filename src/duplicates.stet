@@ -5,17 +5,46 @@ import server/http { Request, Response, Staff }
 import server/verbs { Verbs }
 import ./commits { Approval, Refusal }
 import ./groups { Groups }
+import ./likely_pairs { IdPair }
 import ./merges { Merged }
+import ./people { Card, PageSize }
 import ./preview
 import ./reviews
 import ./state { database }
 import ./tree { ListedSeparately, PersonId, Tree }
 
 pub fn add_routes(edit router: http.Router<Text>) {
+  router.with(http.Options { cpu: 5s }, group => { group.read("GET /duplicates", list) })
+
   router.with(http.Options { max_body: 1 << 20, cpu: 5s, memory: preview.memory_limit }, group => {
     group.read("POST /merges/preview", show_preview)
     group.write("POST /merges", merge)
   })
+}
+
+data Wanted is http.Query { from: Text = "", limit: PageSize = 50 }
+data Found is Json { pairs: List<(Card, Card)>, next: Text? }
+
+fn list(_: Staff<Text>, request: Request, wanted: Wanted) -> Found {
+  database.read(request, state => {
+    tree = state.tree
+
+    // As with the other lists, anything that isn't a cursor gets the first page.
+    found = likely_pairs.find_pairs(tree, read_cursor(wanted.from) else (0, 0), wanted.limit + 1)
+    shown = found.first_items(wanted.limit)
+    Found {
+      pairs: shown.map(
+        ((a, b)) => (people.card(a, tree.person(a)), people.card(b, tree.person(b)))
+      ),
+      next: if found.size > shown.size { shown.last().map(((a, b)) => "{a}-{b}") } else { none },
+    }
+  })
+}
+
+// A cursor is the last pair of the page before.
+fn read_cursor(cursor: Str) -> IdPair? {
+  (one, other) = cursor.cut('-')
+  (try PersonId.of(try one.to_int()), try PersonId.of(try (try other).to_int()))
 }
 
 type Pairs = List<(PersonId, PersonId)> where 1 <= it.size <= 5_000, "must have 1 to 5000 pairs"

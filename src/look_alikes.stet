@@ -37,7 +37,7 @@ pub fn LookAlikes.fill(
 }
 
 // Lowest id first.
-fn births_of(tree: Tree, name: (Text, Text)) -> List<(PersonId, Span)> {
+pub fn births_of(tree: Tree, name: (Text, Text)) -> List<(PersonId, Span)> {
   births = tree.people.all_by(it => it.birth).under(name).map(row => {
     (_, _, first, last) = row.walk_key()
     (row.key(), Span { first, last })

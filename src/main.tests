@@ -655,6 +655,28 @@ fn listed_ids(client: TestClient, path: Str = "/people") -> Text {
   texts_in(client.get(path), "people", "id").join(" ")
 }
 
+fn duplicates_in(page: Reply) -> Text {
+  (lower, higher) = (texts_in(page, "pairs", "0.id"), texts_in(page, "pairs", "1.id"))
+  List.filled_by(lower.size, at => "{lower[at]}+{higher[at]}").join(" ")
+}
+
+test "duplicates are listed in pages, until they're merged" {
+  with_kelds(moderator => {
+    all = moderator.get("/duplicates?limit=2")
+    expect duplicates_in(all) == "1+4 2+5" and not all.contains("next")
+    expect all.json_at("pairs.0")
+      == `[{"id":1,"name":"Charles Keld","born":"1820"},{"id":4,"name":"Chas Keld","born":"1821"}]`
+    expect moderator.get("/duplicates?from={each("x", "1-", "-1-4", "1-4-5")}").body == all.body
+
+    first = moderator.get("/duplicates?limit=1")
+    expect duplicates_in(first) == "1+4"
+    expect merge(moderator, "[[1,4]]").status() == 200
+    expect duplicates_in(moderator.get("/duplicates?from={first.text_at("next")}")) == "2+5"
+    expect merge(moderator, "[[2,5]]").status() == 200
+    expect moderator.get("/duplicates").body == `{"pairs":[]}`
+  })
+}
+
 test "a merge's preview shows each group's facts side by side, and changes nothing" {
   with_kelds(moderator => {
     shown = preview_merge(moderator, both_parents)
@@ -1243,7 +1265,7 @@ fn set_up_customer(name: Str) -> Customer {
   Customer {
     people: [owner],
     staff: [moderator],
-    staff_only: ["/reviews/*", "/merges/*"],
+    staff_only: ["/reviews/*", "/duplicates/*", "/merges/*"],
     leavers: [(spare, spare.new_request("POST", "/logout", ""))],
   }
 }

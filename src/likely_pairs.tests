@@ -1,0 +1,99 @@
+import ./facts { Facts, Field }
+import ./groups { Groups }
+import ./invented { add_source, merge, tree_of }
+import ./tree { Record }
+
+fn all_pairs(tree: Tree) -> List<IdPair> { find_pairs(tree, (0, 0), 1_000) }
+
+test "relatives are listed if their births could be within 730 days, to the day" {
+  (born, count) = each(("1852-01-01", 1), ("1852-01-02", 0), ("1848-01-02", 1), ("1848-01-01", 0))
+  var tree = tree_of("mum\na | | | | 1850-01-01 | | mum")
+  add_source(edit tree, "mum\nb | | | | {born} | | mum", [(0, 1)])
+  expect all_pairs(tree).size == count
+}
+
+test "one source has to give a look-alike's names and birth, but a relative's facts may be from any" {
+  var tree = tree_of("mum\na | Ada | Keld | f | 1850 | | mum")
+  add_source(edit tree, "a | Ada | Vell | m | 1870", [(0, 2)])
+  add_source(edit tree, "b | Ada | Keld | | 1870\nc | Ada | Vell | f | 1870", [])
+  add_source(edit tree, "mum\nd | | | f | 1871 | | mum", [(0, 1)])
+  expect all_pairs(tree) == [(2, 4), (2, 5)]
+}
+
+test "a parent isn't paired with a partner, and a merge can make two people relatives of one" {
+  var tree = tree_of("a | | | | | | b\nb")
+  add_source(edit tree, "a | | | | | | | c\nc", [(0, 1)])
+  add_source(edit tree, "a | | | | | | d\nd", [])
+  expect all_pairs(tree) == []
+  merge(edit tree, [(1, 4)])
+  expect all_pairs(tree) == [(2, 5)]
+}
+
+const given_names: [Str] = ["Ada", "ADÁ", "Ada", "Adda", "?"]
+const sexes: [Str] = ["f", "m", "f", "", ""]
+const births: [Str] = ["1850", "about 1855", "1853", "before 1851", ""]
+
+type Choice = Int where 0 <= it <= 4
+type Few = Int where 1 <= it <= 12
+data Drawn { given: Choice, sex: Choice, born: Choice, has_parent: Bool, has_partner: Bool }
+
+// The last person is the only parent, and the only partner that anyone names.
+fn lines_of(drawn: [Drawn; 4]) -> Text {
+  var lines = ""
+  for key, it in drawn {
+    links = [it.has_parent, it.has_partner].map(has => if has and key < 3 { "3" } else { "" })
+    lines.add("{key} | {given_names[it.given]} | Keld | {sexes[it.sex]} | {births[it.born]}")
+    lines.add(" | | {links.join(" | ")}\n")
+  }
+
+  lines
+}
+
+fn look_alike(mine: Facts, theirs: Facts) -> Bool {
+  has_same_names = [Field.given, :surname].all(field => {
+    mine.name_in(field) is some(a) and theirs.name_in(field) is some(b) and a.likeness(b) is :same
+  })
+
+  has_same_names and mine.born is some(a) and theirs.born is some(b) and not a.conflicts_with(b)
+}
+
+// The slow, plain way, in the ticket's words.
+fn is_listed(tree: Tree, one: PersonId, other: PersonId) -> Bool {
+  pairs: List<(Record, Record)> =
+    tree.person(one).records.flat_map(a => tree.person(other).records.map(b => (a, b)))
+  if pairs.any(((a, b)) => a.source == b.source) { return false }
+  if pairs.any(((a, b)) => look_alike(a.listing.facts, b.listing.facts)) { return true }
+
+  are_relatives = pairs.any(((a, b)) => Relation.all.any(relation => {
+    theirs = b.listing.kin.of(relation).map(id => tree.current(id))
+    a.listing.kin.of(relation).any(id => theirs.has(tree.current(id)))
+  }))
+
+  same_sex = pairs.filter_map(((a, b)) => (try a.listing.facts.sex) == (try b.listing.facts.sex))
+  near_births = pairs.filter_map(((a, b)) => {
+    (mine, theirs) = ((try a.listing.facts.born).span, (try b.listing.facts.born).span)
+    mine.first - 730 <= theirs.last and theirs.first <= mine.last + 730
+  })
+
+  are_relatives and [same_sex, near_births].all(checks => checks.is_empty() or checks.has(true))
+}
+
+test "the pairs are those that trying every two people finds, from any pair on" (
+  sources: [[Drawn; 4]; 3],
+  merged: [(Few, Few); 4],
+  after: (Few, Few),
+  count: Choice,
+) {
+  var tree = Tree()
+  for drawn in sources { add_source(edit tree, lines_of(drawn), []) }
+  for (a, b) in merged {
+    tree = tree.merged(Groups.of([(tree.current(a), tree.current(b))])) catch _ { continue }
+  }
+
+  ids = tree.people.all().keys()
+  expected = ids.flat_map(a => ids.filter(b => a < b and is_listed(tree, a, b)).map(b => (a, b)))
+  expect all_pairs(tree) == expected
+
+  start: IdPair = (after.0, after.1)
+  expect find_pairs(tree, start, count) == expected.filter(it => it > start).first_items(count)
+}
