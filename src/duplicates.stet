@@ -14,6 +14,7 @@ import ./state { database }
 import ./tree { ListedSeparately, PersonId, Tree }
 
 pub fn add_routes(edit router: http.Router<Text>) {
+  router.write("POST /duplicates/dismissals", dismiss)
   router.with(http.Options { cpu: 5s }, group => { group.read("GET /duplicates", list) })
 
   router.with(http.Options { max_body: 1 << 20, cpu: 5s, memory: preview.memory_limit }, group => {
@@ -30,7 +31,8 @@ fn list(_: Staff<Text>, request: Request, wanted: Wanted) -> Found {
     tree = state.tree
 
     // As with the other lists, anything that isn't a cursor gets the first page.
-    found = likely_pairs.find_pairs(tree, read_cursor(wanted.from) else (0, 0), wanted.limit + 1)
+    after = read_cursor(wanted.from) else (0, 0)
+    found = likely_pairs.find_pairs(tree, state.dismissals, after, wanted.limit + 1)
     shown = found.first_items(wanted.limit)
     Found {
       pairs: shown.map(
@@ -45,6 +47,16 @@ fn list(_: Staff<Text>, request: Request, wanted: Wanted) -> Found {
 fn read_cursor(cursor: Str) -> IdPair? {
   (one, other) = cursor.cut('-')
   (try PersonId.of(try one.to_int()), try PersonId.of(try (try other).to_int()))
+}
+
+data Dismissal is Json { people: (PersonId, PersonId) }
+
+fn dismiss(moderator: Staff<Text>, request: Request, dismissal: Dismissal) -> Response {
+  database.write(request, moderator, (state, tx) => {
+    (one, other) = two_people(state.tree, dismissal.people, "people")
+    state.dismissals.add(one, other, tx.now)
+    http.empty(204)
+  })
 }
 
 type Pairs = List<(PersonId, PersonId)> where 1 <= it.size <= 5_000, "must have 1 to 5000 pairs"

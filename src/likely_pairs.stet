@@ -1,5 +1,6 @@
 // Finds the pairs of people in the shared tree who may be one person.
 import ./dates { Span }
+import ./dismissals { Dismissals }
 import ./facts { Sex }
 import ./kin { Kin, Relation }
 import ./look_alikes
@@ -9,13 +10,14 @@ import ./tree { PersonId, SourceId, Tree }
 pub type IdPair = (PersonId, PersonId)
 
 // The first `count` pairs that come `after` that one, in order.
-pub fn find_pairs(tree: Tree, after: IdPair, count: Size) -> List<IdPair> {
+pub fn find_pairs(tree: Tree, dismissals: Dismissals, after: IdPair, count: Size) -> List<IdPair> {
   var search = Search { tree }, found = List<IdPair>()
   for row in tree.people.all().from(after.0) {
     id = row.key()
     var others = search.look_alikes_of(id)
     others.add_all(search.like_relatives_of(id))
-    for other in others.keys().sorted() {
+    if others.is_empty() { continue }
+    for other in others.difference(dismissals.others_for(tree, id)).keys().sorted() {
       if found.size == count { return found }
       if (id, other) > after { found.push((id, other)) }
     }

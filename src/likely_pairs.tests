@@ -3,7 +3,9 @@ import ./groups { Groups }
 import ./invented { add_source, merge, tree_of }
 import ./tree { Record }
 
-fn all_pairs(tree: Tree) -> List<IdPair> { find_pairs(tree, (0, 0), 1_000) }
+fn all_pairs(tree: Tree, dismissals: Dismissals = Dismissals()) -> List<IdPair> {
+  find_pairs(tree, dismissals, (0, 0), 1_000)
+}
 
 test "relatives are listed if their births could be within 730 days, to the day" {
   (born, count) = each(("1852-01-01", 1), ("1852-01-02", 0), ("1848-01-02", 1), ("1848-01-01", 0))
@@ -27,6 +29,14 @@ test "a parent isn't paired with a partner, and a merge can make two people rela
   expect all_pairs(tree) == []
   merge(edit tree, [(1, 4)])
   expect all_pairs(tree) == [(2, 5)]
+}
+
+test "a dismissed pair isn't listed under other ids, even in the other order" {
+  var tree = Tree(), dismissals = Dismissals()
+  for _ in 0..5 { add_source(edit tree, "a | Ada | Keld | | 1850", []) }
+  dismissals.add(3, 4, Moment.epoch())
+  merge(edit tree, [(1, 4), (2, 3)])
+  expect all_pairs(tree, dismissals) == [(1, 5), (2, 5)]
 }
 
 const given_names: [Str] = ["Ada", "ADÁ", "Ada", "Adda", "?"]
@@ -81,19 +91,24 @@ fn is_listed(tree: Tree, one: PersonId, other: PersonId) -> Bool {
 test "the pairs are those that trying every two people finds, from any pair on" (
   sources: [[Drawn; 4]; 3],
   merged: [(Few, Few); 4],
+  dismissed: [(Few, Few); 4],
   after: (Few, Few),
   count: Choice,
 ) {
-  var tree = Tree()
+  var tree = Tree(), dismissals = Dismissals()
+  for (a, b) in dismissed { dismissals.add(a, b, Moment.epoch()) }
   for drawn in sources { add_source(edit tree, lines_of(drawn), []) }
   for (a, b) in merged {
     tree = tree.merged(Groups.of([(tree.current(a), tree.current(b))])) catch _ { continue }
   }
 
   ids = tree.people.all().keys()
-  expected = ids.flat_map(a => ids.filter(b => a < b and is_listed(tree, a, b)).map(b => (a, b)))
-  expect all_pairs(tree) == expected
+  hidden = dismissed[..].map(((a, b)) => (tree.current(a), tree.current(b)))
+  listed = ids.flat_map(a => ids.filter(b => a < b and is_listed(tree, a, b)).map(b => (a, b)))
+  expected = listed.filter(((a, b)) => not hidden.has((a, b)) and not hidden.has((b, a)))
+  expect all_pairs(tree, dismissals) == expected
 
   start: IdPair = (after.0, after.1)
-  expect find_pairs(tree, start, count) == expected.filter(it => it > start).first_items(count)
+  expect find_pairs(tree, dismissals, start, count)
+    == expected.filter(it => it > start).first_items(count)
 }

@@ -677,6 +677,44 @@ test "duplicates are listed in pages, until they're merged" {
   })
 }
 
+fn dismiss(moderator: TestClient, people: Str) -> Reply {
+  moderator.post("/duplicates/dismissals", "\{\"people\":{people}}")
+}
+
+test "a dismissed pair is never listed again, but may still be merged" {
+  with_kelds(moderator => {
+    version = preview_merge(moderator, both_parents).text_at("version")
+    for people in ["[1,99]", "[1,1]", "[1]"] { expect dismiss(moderator, people).status() == 400 }
+    for people in ["[5,2]", "[2,5]"] { expect dismiss(moderator, people).status() == 204 }
+    expect duplicates_in(moderator.get("/duplicates")) == "1+4"
+    kill()
+    start([])
+    expect duplicates_in(moderator.get("/duplicates")) == "1+4"
+
+    expect moderator.post("/merges", decision(both_parents, version)).status() == 200
+    expect dismiss(moderator, "[5,2]").text_at("field") == "people"
+    plant(moderator, "again | Polly | Keld | f | 1822")
+    expect duplicates_in(moderator.get("/duplicates")) == "2+7"
+    expect dismiss(moderator, "[5,7]").status() == 204
+    expect duplicates_in(moderator.get("/duplicates")) == ""
+  })
+}
+
+test "only a moderator lists, dismisses or merges duplicates" {
+  with_kelds(moderator => {
+    ann = sign_up("ann")
+    body = decision(both_parents, preview_merge(moderator, both_parents).text_at("version"))
+    for reply in [
+      ann.get("/duplicates"),
+      dismiss(ann, "[5,2]"),
+      preview_merge(ann, both_parents),
+      ann.post("/merges", body),
+    ] {
+      expect reply.status() == 403
+    }
+  })
+}
+
 test "a merge's preview shows each group's facts side by side, and changes nothing" {
   with_kelds(moderator => {
     shown = preview_merge(moderator, both_parents)
@@ -1244,6 +1282,7 @@ fn set_up_customer(name: Str) -> Customer {
     for at, key in ["b", "c"] { _ = confirm(owner, id, key, nobodies[at]) }
   }
 
+  expect dismiss(moderator, json.encode(nobodies)).status() == 204
   expect merge(moderator, json.encode([nobodies])).status() == 200
   for id in ids {
     _ = confirm(owner, id, "a", 4)

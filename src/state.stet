@@ -3,6 +3,7 @@
 import server/private_rows { Private }
 import server/saved_state { Tx }
 import server/store
+import ./dismissals { Dismissals }
 import ./facts { Label }
 import ./family { Family }
 import ./kin { Link }
@@ -94,6 +95,7 @@ pub type State {
   pub progress: store.Table<Text, Private<Progress>, store.InMemory, ProgressIndexes> =
     store.Table(),
   pub tree: Tree = Tree(),
+  pub dismissals: Dismissals = Dismissals(),
 }
 
 pub State is store.Tables
@@ -120,7 +122,7 @@ pub fn State.remove_upload(edit self, id: Str) {
 // library calls this as that member.
 pub fn State.remove_member(edit self, edit tx: Tx, _member_id: Str) {
   // A new table won't compile until it's listed here.
-  State { uploads: _, progress: _, tree: _ } = self
+  State { uploads: _, progress: _, tree: _, dismissals: _ } = self
   for id in @uploads.all_with_key(it => it.owner, tx.user_id).keys() { @remove_upload(id) }
 }
 
@@ -130,7 +132,8 @@ pub State is saved_state.Stored {
   // This runs after every change, whichever route or job made it. If a rule is broken, nothing is
   // saved.
   fn rules(before: State, after: State, edit tx: Tx) {
-    State { uploads, progress, tree } = after  // A new table won't compile until it's listed here.
+    // A new table won't compile until it's listed here.
+    State { uploads, progress, tree, dismissals } = after
 
     is_nothing_added = tree.sources.all_changes(before.tree.sources, (_, _, _) => false)
       and tree.last_id == before.tree.last_id
@@ -197,6 +200,15 @@ pub State is saved_state.Stored {
     kept_as_submitted =
       tx.keeps_rule("an upload is grafted as it stood while it was submitted", as_submitted)
     proved require kept_as_submitted
+
+    are_dismissals_final = dismissals.pairs.all_changes(
+      before.dismissals.pairs,
+      (_, earlier, _) => { earlier is none and tx.role >= moderator_role },
+    )
+
+    kept_are_dismissals_final =
+      tx.keeps_rule("only a moderator dismisses a pair, and that's final", are_dismissals_final)
+    proved require kept_are_dismissals_final
 
     only_own_uploads = uploads.all_changes(before.uploads, (_, earlier, later) => {
       match (earlier, later) {

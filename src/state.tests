@@ -222,6 +222,19 @@ test "a former id stays with its person" {
   expect broken_by_merging(merged, copy tree, [(1, 2)]) == "a former id stays with its person"
 }
 
+test "only a moderator dismisses a pair, and that's final" {
+  name = "only a moderator dismisses a pair, and that's final"
+  var before = State {}
+  before.dismissals.add(1, 2, Moment.epoch())
+  for (role, expected) in [(moderator_role, none), (0, some(name))] {
+    expect rule_broken(before, "bo", role, state => state.dismissals.add(1, 3, Moment.epoch()))
+      == expected
+  }
+
+  expect rule_broken(before, "mod", moderator_role, state => { state.dismissals = Dismissals() })
+    == name
+}
+
 test "a member has at most 50 uploads" {
   expect is_allowed("ann", state => for i in 1..50 { put_upload(edit state, "ann", "{i}") })
   expect not is_allowed("ann", state => for i in 1..51 { put_upload(edit state, "ann", "{i}") })
