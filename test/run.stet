@@ -1,4 +1,4 @@
-// Grafts the largest uploads with the built server, over real sockets and files.
+// Makes the largest grafts and merges with the built server, over real sockets and files.
 //
 // It runs in an empty folder, with the program's path in PROGRAM, a free port in PORT, and its
 // address in URL.
@@ -31,8 +31,15 @@ data Preview is Json { added: List<Added> }
 data Review is Json { version: Text, problems: List<Problem>, added: List<Added> }
 data Approval is Json { version: Text, accept_problems: Bool }
 data Committed is Json { ids: Map<Text, Int> }
+data Card is Json { id: Int }
+data Duplicates is Json { pairs: List<(Card, Card)>, next: Text? }
+data People is Json { people: List<Card>, next: Text? }
+data Proposal is Json { pairs: List<(Int, Int)> }
+data MergePreview is Json { version: Text }
+data Decision is Json { pairs: List<(Int, Int)>, version: Text }
+data Merged is Json { merged: List<Card> }
 data Citation is Json { title: Text }
-data Person is Json { sources: List<Citation> }
+data Person is Json { id: Int, sources: List<Citation> }
 
 const login = Login { name: "mod", password: "a long password" }
 const most_people = 5_000
@@ -74,7 +81,7 @@ fn graft(api: web.Client, id: Str) -> Map<Text, Int> {
 }
 
 // Strangers who all look alike, and are uploaded twice. The shared tree has to be empty.
-fn warn_of_duplicates(api: web.Client) {
+fn graft_duplicates(api: web.Client) {
   people = List.filled_by(most_people, i => Entry { key: "{i}", born: "1850", parents: [] })
   _ = graft(api, upload(api, "Smiths", people))
   id = upload(api, "Smiths again", people)
@@ -83,6 +90,35 @@ fn warn_of_duplicates(api: web.Client) {
       panic("the wrong look-alikes")
     }
   }
+
+  _ = api.request("/uploads/{id}/submission", web.Request { method: "DELETE" })
+  _ = graft(api, id)
+}
+
+// Those two uploads make 25 million pairs, and one merge leaves none.
+fn merge_duplicates(api: web.Client) {
+  first = api.get_json<Duplicates>("/duplicates?limit=2").pairs.map(((a, b)) => "{a.id}+{b.id}")
+  if first != ["1+5001", "1+5002"] { panic("the wrong duplicates") }
+
+  pairs = List.filled_by<(Int, Int)>(most_people, i => (i + 1, i + 1 + most_people))
+  version = api.post_json<MergePreview>("/merges/preview", json.encode(Proposal { pairs })).version
+  merged = api.post_json<Merged>("/merges", json.encode(Decision { pairs, version })).merged
+  if merged.size != most_people { panic("the wrong number of groups") }
+
+  var count = 0, cursor: Text? = ""
+  while cursor is some(from) {
+    page = api.get_json<People>("/people?limit=200&from={from}")
+    for card in page.people {
+      if api.get_json<Person>("/people/{card.id}").sources.size != 2 { panic("a source is lost") }
+    }
+
+    count += page.people.size
+    cursor = page.next
+  }
+
+  if count != most_people { panic("the wrong number of people") }
+  left = api.get_json<Duplicates>("/duplicates")
+  if not left.pairs.is_empty() or left.next is not none { panic("a merged pair is still listed") }
 }
 
 // Couples with 100 children each, who all look alike, so that there are half a million pairs to
@@ -147,16 +183,18 @@ fn main() {
   var api = web.Client { site: web.site(url), timeout: 60s }, server = start()
   token = api.post_json<Session>("/login", json.encode(login)).token
   api.auth = web.bearer_from_secret(copy token, url)
-  warn_of_duplicates(api)
+  graft_duplicates(api)
+  merge_duplicates(api)
   merged = graft_large_families(api)
   find_longest_loop(api)
   find_most_young_grandparents(api)
 
-  // The grafts are really on the disk.
+  // The grafts and the merge are really on the disk.
   _ = exec.stop(server, :kill, 0s)
   server = start()
   titles = api.get_json<Person>("/people/{merged}").sources.map(source => source.title)
   if titles != ["First", "Second"] { panic("a graft is lost") }
+  if api.get_json<Person>("/people/5001").id != 1 { panic("the merge is lost") }
 
   // On Windows, :term is a kill.
   stopped = exec.stop(server, :term, 10s)
