@@ -77,6 +77,11 @@ data Committed is Json { merged: List<Merged> }
 
 fn merge(moderator: Staff<Text>, request: Request, decision: Decision) -> Response {
   database.write(request, moderator, (state, _) => {
+    // It merges by the approval that the request has.
+    claim before merges.commit(_, _, given) {
+      given.version == decision.version and given.accept_problems == decision.accept_problems
+    }
+
     groups = groups_of(state.tree, decision.pairs)
     approval = Approval { version: decision.version, accept_problems: decision.accept_problems }
     merges.commit(edit state.tree, groups, approval) catch refused {
@@ -92,7 +97,7 @@ fn merge(moderator: Staff<Text>, request: Request, decision: Decision) -> Respon
 
 fn explain_separate(refusal: ListedSeparately) -> error.Error {
   error.conflict(
-    "source {refusal.source} has two people of the group of {refusal.id}",
+    "source {refusal.source} lists {refusal.one} and {refusal.other} separately",
     "listed_separately",
   )
 }

@@ -35,7 +35,9 @@ pub type Refusal = was_rejected | person_is_matched | match_is_taken
 pub fn Matches.confirm(edit self, position: Position, id: PersonId) {
   claim if succeeds { @confirmed.get(position) == id } else { identical(self, old self) }
   claim every other: Position {
-    other == position or @confirmed.get(other) == (old @confirmed).get(other)
+    other == position
+      or (@confirmed.get(other) == (old @confirmed).get(other)
+        and @lapsed.get(other) == (old @lapsed).get(other))
   }
 
   if @rejected.has((position, id)) { fail Refusal.was_rejected }
@@ -63,17 +65,62 @@ pub fn Matches.reject(edit self, position: Position, id: PersonId) {
   @rejected.add((position, id))
 }
 
+pub fn Matches.has_rejections_of(self, earlier: Matches, tree: Tree) -> Bool {
+  claim result
+    == every (position, id) in earlier.rejected { @rejected.has((position, tree.current(id))) }
+
+  earlier.rejected.all(((position, id)) => @rejected.has((position, tree.current(id))))
+}
+
+pub spec fn Matches.are_real(self, tree: Tree) -> Bool {
+  every _, id in @confirmed { tree.has_given(id) }
+}
+
+// What the store's rules need of `following`.
+pub spec fn Matches.follows(self, earlier: Matches, tree: Tree) -> Bool {
+  @has_rejections_of(earlier, tree)
+    and if tree.is_sound() and earlier.are_real(tree) { @are_real(tree) }
+}
+
 // The same decisions by current ids, less the confirmations that have lapsed. A merge edits no
 // upload, so this is applied whenever one is read.
 pub fn Matches.following(self, tree: Tree) -> Matches {
+  claim result.follows(self, tree)
+
+  // No confirmation is made up, and any that's missing is listed as lapsed.
+  claim every position, id in result.confirmed {
+    @confirmed.get(position) is some(was) and tree.current(was) == id
+  }
+
+  claim every position, id in @confirmed {
+    result.confirmed.has(position) or result.lapsed.get(position) == tree.current(id)
+  }
+
   if not @has_former_id(tree) { return self }
 
   var followed = Matches()
-  for (position, id) in @rejected { followed.reject(position, tree.current(id)) }
+  for (position, id) in @rejected {
+    invariant followed.confirmed.is_empty()
+    invariant every (at, was) in @rejected {
+      _rest.has((at, was)) or followed.rejected.has((at, tree.current(was)))
+    }
+
+    followed.reject(position, tree.current(id))
+  }
+
   for position, id in @lapsed { followed.lapsed[position] = tree.current(id) }
 
   lapsed = lapses.find_lapses(self, tree)
   for position, id in @confirmed {
+    invariant every (at, was) in @rejected { followed.rejected.has((at, tree.current(was))) }
+    invariant every at, now in followed.confirmed {
+      @confirmed.get(at) is some(was) and tree.current(was) == now
+    }
+
+    invariant every at, was in @confirmed {
+      _rest.has(at) or followed.confirmed.has(at) or followed.lapsed.get(at) == tree.current(was)
+    }
+
     if lapsed.has(position) {
       followed.lapsed[position] = tree.current(id)
     } else {
@@ -92,7 +139,7 @@ pub fn Matches.rejections_in(self, tree: Tree) -> Set<(Position, PersonId)> {
 }
 
 fn Matches.has_former_id(self, tree: Tree) -> Bool {
-  tree.merges > 0
+  tree.former.size() > 0
     and (@confirmed.any((_, id) => tree.former.has(id))
       or @lapsed.any((_, id) => tree.former.has(id))
       or @rejected.any(((_, id)) => tree.former.has(id)))

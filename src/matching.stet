@@ -6,7 +6,7 @@ import server/verbs { Verbs }
 import ./access { Graft }
 import ./matches { Position, Refusal }
 import ./preview { Pair }
-import ./state { database, State }
+import ./state { database, Progress, State }
 import ./suggestions { Page, Wanted }
 import ./tree { PersonId }
 import ./uploads
@@ -55,7 +55,7 @@ fn show_suggestions(caller: SignedIn<Text>, request: Request, id: Str, wanted: W
   database.read(request, state => {
     claim if succeeds {
       access.stored_graft(state, id) is some(graft)
-        and result.has_no_rejected(graft)
+        and result.has_none_now_rejected(graft, state.tree)
         and result.has_right_dates(graft, state.tree)
     }
 
@@ -67,7 +67,7 @@ fn show_ruled_out(caller: SignedIn<Text>, request: Request, id: Str, wanted: Wan
   database.read(request, state => {
     claim if succeeds {
       access.stored_graft(state, id) is some(graft)
-        and result.has_no_rejected(graft)
+        and result.has_none_now_rejected(graft, state.tree)
         and result.has_right_dates(graft, state.tree)
     }
 
@@ -137,6 +137,17 @@ const max_rejections = 25_000
 pub fn record_rejection(state: State, edit graft: Graft, pair: Pair) {
   claim if succeeds {
     graft.has_rejected(pair.person, state.tree.current(pair.shared))
+  }
+
+  // Nothing else in the upload changes, and no earlier decision is forgotten.
+  claim identical(graft, Graft {
+    ..old graft,
+    progress: Progress { ..(old graft).progress, matches: graft.progress.matches },
+  })
+
+  claim if state.progress_of(graft.id) is some(stored)
+      and (old graft).progress.matches.follows(stored.matches, state.tree) {
+    graft.progress.matches.follows(stored.matches, state.tree)
   }
 
   (position, shared) = check_pair(state, graft, pair)

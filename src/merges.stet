@@ -7,7 +7,7 @@ import ./groups { Groups }
 import ./people { SideBySide }
 import ./preview { Problem }
 import ./problems
-import ./tree { PersonId, Tree }
+import ./tree { ListedSeparately, PersonId, Tree }
 
 // Names these groups, whichever pairs made them, in the tree as it is now.
 pub fn version_of(tree: Tree, groups: Groups) -> Text {
@@ -39,14 +39,59 @@ pub fn preview_merge(tree: Tree, groups: Groups) -> Preview {
 }
 
 // It's given no upload, so it can't reveal one or be refused for one.
-pub fn commit(edit tree: Tree, groups: Groups, approval: Approval) {
-  merged = tree.merged(groups)
-  if approval.version != version_of(tree, groups) { fail Refusal.stale_review }
+pub fn commit(edit shared: Tree, groups: Groups, approval: Approval) {
+  spec before = old shared
+  spec is_current = approval.version == version_of(before, groups)
+
+  // It's the merge that was previewed, and any problems that it has were accepted.
+  claim if succeeds {
+    is_current
+      and (approval.accept_problems
+        or problems.find_merge_problems(before, shared, groups).is_empty())
+  }
+
+  claim if succeeds {
+    before.has_all(groups) and shared.is_merge_of(before, groups)
+  }
+
+  // No source has two people of a group.
+  claim if succeeds {
+    every it: ListedSeparately { not before.forbids(groups, it) }
+  }
+
+  // Nobody becomes their own ancestor, and nothing is lost.
+  claim every line: [PersonId] {
+    if shared.is_loop(line) { before.is_loop(line) }
+  }
+
+  claim if before.is_sound() { shared.is_sound() and shared.keeps_everyone_in(before) }
+
+  claim if succeeds {
+    every id: PersonId {
+      if before.former.row(id) is none {
+        every record in before.records(id) { shared.records(shared.current(id)).has(record) }
+      }
+    }
+  }
+
+  // A refusal has the cause that it names, and changes nothing.
+  claim if fails ListedSeparately(it) { before.forbids(groups, it) }
+  claim if fails :stale_review { not is_current }
+  claim if fails :own_ancestor(line) {
+    any after: Tree { after.is_merge_of(before, groups) and after.is_loop(line) }
+  }
+
+  claim if fails :has_problems { not approval.accept_problems }
+  claim if fails { identical(shared, before) }
+
+  merged = shared.merged(groups)
+  if approval.version != version_of(shared, groups) { fail Refusal.stale_review }
   if merged.loop_above(groups.ids) is some(line) { fail Refusal.own_ancestor(line) }
   if not approval.accept_problems
-      and not problems.find_merge_problems(tree, merged, groups).is_empty() {
+      and not problems.find_merge_problems(shared, merged, groups).is_empty() {
     fail Refusal.has_problems
   }
 
-  tree = merged
+  proof tree.a_merge_keeps_the_tree_sound(shared, groups, merged)
+  shared = merged
 }

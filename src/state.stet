@@ -42,18 +42,22 @@ pub data Progress {
 
 // Nothing lapses in a grafted upload, so that keeps the ids that it was grafted with.
 pub fn Progress.following(take self, tree: Tree) -> Progress {
+  claim result.follows(old self, tree)
+
   if @stage is not :grafted(_) { @matches = @matches.following(tree) }
   self
 }
 
 pub spec fn Progress.follows(self, stored: Progress, tree: Tree) -> Bool {
-  identical(self, stored.following(tree))
+  if stored.stage is :grafted(_) { return identical(self, stored) }
+  identical(self, Progress { ..stored, matches: @matches })
+    and @matches.follows(stored.matches, tree)
 }
 
 fn Progress.may_become(self, later: Progress, tree: Tree) -> Bool {
   @stage is not :grafted(_)
     and later.revision > @revision
-    and @matches.rejected.all(((at, id)) => later.matches.rejected.has((at, tree.current(id))))
+    and later.matches.has_rejections_of(@matches, tree)
 }
 
 // Whether `after` is the tree `before` with this upload grafted on, by these decisions.
@@ -258,20 +262,25 @@ pub State is saved_state.Stored {
       // These would be too slow to test at each change, so they're only proved.
       proved require if before.has_sound_uploads() { after.has_sound_uploads() }
       proved require if before.tree.is_sound() { tree.is_sound() }
-      proved require if before.has_real_matches() { after.has_real_matches() }
+      proved require if before.tree.is_sound() { tree.keeps_everyone_in(before.tree) }
+      proved require if before.tree.is_sound() and before.has_real_matches() {
+        after.has_real_matches()
+      }
+
       proved require every id: Text { after.is_grafted_in_full(before, id) }
     }
   }
 }
 
 // If the upload `id` has been grafted since `before`, the tree has gained just that upload, by the
-// decisions that it had then.
+// decisions that it's stored with.
 spec fn State.is_grafted_in_full(self, before: State, id: Text) -> Bool {
-  some(:grafted(outcome)) = @progress_of(id)?.stage else return true
+  now = @progress_of(id) else return true
+  :grafted(outcome) = now.stage else return true
   was = before.progress_of(id) else return false
   was.stage is :grafted(_)
     or (before.upload_of(id) is some(upload)
-      and was.is_grafted(upload, before.tree, @tree, outcome))
+      and now.is_grafted(upload, before.tree, @tree, outcome))
 }
 
 // Each upload has its progress, and no two of its people share a key.
@@ -285,9 +294,7 @@ spec fn State.has_sound_uploads(self) -> Bool {
 // Otherwise a later graft could give that id to a stranger, who would then be merged.
 spec fn State.has_real_matches(self) -> Bool {
   every id: Text {
-    if @progress_of(id) is some(progress) {
-      every _, shared in progress.matches.confirmed { @tree.people.row(shared) is not none }
-    }
+    if @progress_of(id) is some(progress) { progress.matches.are_real(@tree) }
   }
 }
 

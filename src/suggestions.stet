@@ -41,6 +41,17 @@ pub spec fn Page.has_no_rejected(self, graft: Graft) -> Bool {
   }
 }
 
+// The same for an upload as it's stored, whose rejections may be of former ids.
+pub spec fn Page.has_none_now_rejected(self, stored: Graft, tree: Tree) -> Bool {
+  if stored.upload.family.has_distinct_keys() {
+    every it in @matches {
+      every id: PersonId {
+        if stored.has_rejected(it.person, id) { tree.current(id) != it.shared.id }
+      }
+    }
+  }
+}
+
 pub spec fn Page.has_right_dates(self, graft: Graft, tree: Tree) -> Bool {
   every it in @matches {
     any listing in graft.upload.family.people { it.has_right_dates(listing, tree) }

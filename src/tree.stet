@@ -1,5 +1,7 @@
 // The shared tree. Other modules can read its tables, but `Tree.graft` and `Tree.merged` are the
 // only ways to change them.
+part tree_merges
+
 import time
 import server/store
 import ./facts { Facts, Field, Label }
@@ -86,6 +88,8 @@ pub fn Tree.current(self, id: PersonId) -> PersonId { @former.get(id)?.current e
 
 // Lowest first.
 pub fn Tree.former_ids(self, id: PersonId) -> List<PersonId> {
+  claim every other: PersonId { result.has(other) == (@former.row(other)?.current == id) }
+
   @former.all_with_key(it => it.current, id).keys()
 }
 
@@ -110,6 +114,10 @@ pub data OwnAncestor { line: List<PersonId> }
 
 pub spec fn Tree.records(self, id: PersonId) -> [Record] {
   if @people.row(id) is some(person) { person.records } else { [] }
+}
+
+pub spec fn Tree.has_given(self, id: PersonId) -> Bool {
+  @people.row(id) is not none or @former.row(id) is not none
 }
 
 // What each source says about this person.
@@ -142,13 +150,28 @@ spec fn Tree.has_every_source(self) -> Bool {
   }
 }
 
+// A former id is nobody's own, won't be given again, and leads straight to someone.
+spec fn Tree.has_sound_former_ids(self) -> Bool {
+  every id: PersonId {
+    if @former.row(id) is some(former) {
+      id <= @last_id and @people.row(id) is none and @people.row(former.current) is not none
+    }
+  }
+}
+
 // Nobody is their own ancestor, every fact has its source, and the ids to come are nobody's.
 pub spec fn Tree.is_sound(self) -> Bool {
-  @has_every_source() and @has_no_later_id() and every line: [PersonId] { not @is_loop(line) }
+  @has_every_source()
+    and @has_no_later_id()
+    and @has_sound_former_ids()
+    and every line: [PersonId] { not @is_loop(line) }
 }
 
 // Adds a record to each person in `additions`, and returns the id of their source.
 pub fn Tree.graft(edit self, take source: Source, additions: Additions) -> SourceId {
+  require additions.all((id, _) => not @former.has(id))
+  claim identical(@former, old @former) and @merges == old @merges
+
   // Nobody becomes their own ancestor.
   claim every line: [PersonId] {
     if @is_loop(line) { (old self).is_loop(line) }
@@ -194,6 +217,16 @@ pub fn Tree.graft(edit self, take source: Source, additions: Additions) -> Sourc
     @last_id = max(@last_id, id)
   }
 
+  prove every child: PersonId {
+    every parent: PersonId {
+      @has_parent(child, parent) == (old self).has_parent_with(additions, child, parent)
+    }
+  }
+
+  prove every line: [PersonId] {
+    if @is_loop(line) { (old self).is_loop_with(additions, line) }
+  }
+
   source_id
 }
 
@@ -210,44 +243,18 @@ spec fn Tree.has_gained(
   }
 }
 
-// The `source` has two people of the group whose lowest id is `id`.
-pub data ListedSeparately { id: PersonId, source: SourceId }
-
-// The tree as it would be with each group as one person, even if that makes a loop. The groups have
-// to be of current ids.
-pub fn Tree.merged(self, groups: Groups) -> Tree {
-  var after = copy self
-  after.merges += 1
-  for id, records in @gathered(groups) { after.people.put(id, Person { records }) }
-  for other, id in groups.into {
-    after.people.remove(other)
-    after.former.put(other, Former { merge: after.merges, into: id, current: id })
-    for earlier in @former_ids(other) {
-      _ = after.former.update(earlier, former => { former.current = id })
-    }
-  }
-
-  after
-}
-
-// All the records of each group, oldest first.
-fn Tree.gathered(self, groups: Groups) -> Map<PersonId, List<Record>> {
-  var gathered = Map.of(groups.ids, id => (id, @person(id).records))
-  for other, id in groups.into { gathered[id].append(@person(other).records) }
-  for id, edit records in gathered {
-    records.sort_by(record => record.source)
-    for at in 1..records.size {
-      source = records[at].source
-      if source == records[at - 1].source { fail ListedSeparately { id, source } }
-    }
-  }
-
-  gathered
-}
-
 // Returns a line of parents that would make someone their own ancestor after this graft, if there
 // is one.
 pub fn Tree.loop_with(self, additions: Additions) -> List<PersonId>? {
+  claim if result is some(line) { @is_loop_with(additions, line) }
+  claim if result is none {
+    every line: [PersonId] {
+      if @is_loop_with(additions, line) {
+        every id in line { not additions.has(id) }
+      }
+    }
+  }
+
   @loop_above(additions.keys(), additions)
 }
 

@@ -89,9 +89,14 @@ test "a group is one person, with its lowest id and all its records, oldest firs
 test "no group has two people of one source, even by way of a third" {
   var tree = tree_of("a\nb")
   add_source(edit tree, "c", [])
-  expect tree.merged(Groups.of([(1, 3), (3, 2)])) fails ListedSeparately { id: 1, source: 1 }
+  expect tree.merged(Groups.of([(1, 3), (3, 2)])) fails ListedSeparately {
+    one: 1,
+    other: 2,
+    source: 1,
+  }
+
   merge(edit tree, [(2, 3)])
-  expect tree.merged(Groups.of([(1, 2)])) fails ListedSeparately { id: 1, source: 1 }
+  expect tree.merged(Groups.of([(1, 2)])) fails ListedSeparately { one: 1, other: 2, source: 1 }
 }
 
 test "a loop is found through a link to a former id" {
