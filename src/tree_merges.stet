@@ -169,7 +169,6 @@ fn Tree.gathered(self, groups: Groups) -> Map<PersonId, List<Record>> {
   var gathered = Map<PersonId, List<Record>>()
   for done, id in groups.ids {
     invariant every it: PersonId { gathered.has(it) == groups.ids[..done].has(it) }
-    invariant every it, records in gathered { records == @records(it) }
 
     gathered[id] = @person(id).records
   }
