@@ -67,6 +67,9 @@ pub fn Graft.save(edit self, edit state: State) {
 pub fn own_graft(state: State, viewer: Viewer, id: Str) -> Graft {
   claim succeeds == (state.uploads.row(id)?.owner == viewer.reader.owner)
   claim if succeeds { result.id == id and result.is_stored_in(state) }
+  claim if succeeds and state.progress_of(id) is some(stored) {
+    identical(result.progress, stored.following(state.tree))
+  }
 
   read_graft(state, viewer.reader, id)
 }
@@ -75,6 +78,9 @@ pub fn own_graft(state: State, viewer: Viewer, id: Str) -> Graft {
 pub fn submitted_graft(state: State, _moderator: http.Staff<Text>, id: Str) -> Graft {
   claim succeeds == (stored_graft(state, id)?.progress.stage is some(:submitted(_)))
   claim if succeeds { result.id == id and result.is_stored_in(state) }
+  claim if succeeds and state.progress_of(id) is some(stored) {
+    identical(result.progress, stored.following(state.tree))
+  }
 
   owner = error.found(state.uploads.read(id, stored => stored.owner))
   graft = read_graft(state, private_rows.read_as(owner), id)

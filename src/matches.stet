@@ -86,6 +86,7 @@ pub spec fn Matches.follows(self, earlier: Matches, tree: Tree) -> Bool {
 // upload, so this is applied whenever one is read.
 pub fn Matches.following(self, tree: Tree) -> Matches {
   claim result.follows(self, tree)
+  claim if not @has_former_id(tree) { identical(result, self) }
 
   // No confirmation is made up, and any that's missing is listed as lapsed.
   claim every position, id in result.confirmed {

@@ -139,7 +139,7 @@ pub fn record_rejection(state: State, edit graft: Graft, pair: Pair) {
     graft.has_rejected(pair.person, state.tree.current(pair.shared))
   }
 
-  // Nothing else in the upload changes, and no earlier decision is forgotten.
+  // Only the matches change, and no earlier rejection is forgotten.
   claim identical(graft, Graft {
     ..old graft,
     progress: Progress { ..(old graft).progress, matches: graft.progress.matches },

@@ -246,6 +246,7 @@ spec fn Tree.has_gained(
 // Returns a line of parents that would make someone their own ancestor after this graft, if there
 // is one.
 pub fn Tree.loop_with(self, additions: Additions) -> List<PersonId>? {
+  claim never panics
   claim if result is some(line) { @is_loop_with(additions, line) }
   claim if result is none {
     every line: [PersonId] {
