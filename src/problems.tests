@@ -1,4 +1,3 @@
-import arrays
 import ./invented { add_source, confirming, cousins_thornquists, family_of, thornquists, tree_of }
 import ./groups { Groups }
 import ./kin { Link }
@@ -370,7 +369,7 @@ test "a merge raises too many parents again only if the child gains one" {
 data Drawn { sex: Bool?, born: Eights?, died: Eights?, parents: [Bool; 3], has_partner: Bool }
 
 // Without the `facts` or the `links`, as a source that says less would have them.
-fn drawn_lines(drawn: [Drawn; 4], has_facts: [Bool; 4], has_links: [Bool; 4]) -> Text {
+fn drawn_lines(drawn: [Drawn], has_facts: [Bool], has_links: [Bool]) -> Text {
   List
     .filled_by(4, at => {
       it = drawn[at]
@@ -394,8 +393,7 @@ test "merging two trees raises what grafting one would, less the problems that i
   has_links: [Bool; 4],
 ) {
   first = drawn_lines(drawn, has_facts, has_links)
-  lacks = (arrays.map(has_facts, has => not has), arrays.map(has_links, has => not has))
-  second = drawn_lines(drawn, lacks.0, lacks.1)
+  second = drawn_lines(drawn, has_facts[..].map(has => not has), has_links[..].map(has => not has))
   confirmed = List.filled_by<(Size, PersonId)>(4, at => (at, at + 1))
   pairs = List.filled_by<(PersonId, PersonId)>(4, at => (at + 1, at + 5))
 
