@@ -87,7 +87,7 @@ fn merge(moderator: Staff<Text>, request: Request, decision: Decision) -> Respon
     merges.commit(edit state.tree, groups, approval) catch refused {
       match refused {
         ListedSeparately(refusal) => fail explain_separate(refusal)
-        Refusal(refusal) => fail reviews.explain(refusal)
+        Refusal(refusal) => fail reviews.explain(refusal, "merge")
       }
     }
 

@@ -128,7 +128,7 @@ fn commit(moderator: Staff<Text>, request: Request, id: Str, approval: Approval)
 
     graft = access.submitted_graft(state, moderator, id)
     outcome = commits.commit(edit state, graft, approval, tx.user_id, tx.now) catch refusal {
-      fail explain(refusal)
+      fail explain(refusal, "upload")
     }
 
     var ids = Map<Key, PersonId>()
@@ -137,10 +137,11 @@ fn commit(moderator: Staff<Text>, request: Request, id: Str, approval: Approval)
   })
 }
 
-pub fn explain(refusal: Refusal) -> error.Error {
+// `subject` is what a version stands for, besides the tree.
+pub fn explain(refusal: Refusal, subject: Literal) -> error.Error {
   match refusal {
     :stale_review =>
-      error.conflict("this isn't the current version, so review it again", "stale_review")
+      error.conflict("the {subject} or the tree has changed, so review it again", "stale_review")
     :own_ancestor(_) => error.conflict("this would make someone their own ancestor", "own_ancestor")
     :has_problems => error.conflict("resolve the review's problems, or accept them", "has_problems")
   }
