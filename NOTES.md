@@ -60,7 +60,7 @@
 - A ruled-out match can still be confirmed by hand, unless someone else in the upload has that match.
 - A rejection is final, so the pair can't be confirmed by hand either.
 - An omitted link still leads to suggestions, since they may expose a duplicate.
-- Moderators are trusted. A review's `version` isn't secret, and the last moderator may leave.
+- Moderators are trusted. A `version` isn't secret, and the last moderator may leave.
 - The shared tree starts empty. A moderator can commit an upload that has nobody in common with it,
   including one of their own.
 - Whoever isn't confirmed is added as a new person. Their `may_be` has their open suggestions and

@@ -3,7 +3,8 @@
 An HTTP service that joins a member's family tree to a shared one. The member confirms one person
 who is in both, and the service suggests matches outward from there, through parents, partners and
 children. A moderator then reviews the graft and commits it. New relatives are added, and facts that
-disagree are kept side by side with their sources.
+disagree are kept side by side with their sources. Moderators can also find people who are in the
+shared tree twice, and merge them.
 
 ## Running it
 
@@ -46,7 +47,8 @@ api $ann /people/3 | jq .facts.born
 ## Routes
 
 Bodies are JSON, and an error is `{"error", "message"}`, with `field` if one is at fault. `person`
-is a key in the upload, and `shared` is an id in the shared tree.
+is a key in the upload, and `shared` is an id in the shared tree. A merged person's former ids work
+wherever an id is taken.
 
 | Accounts | |
 |-|-|
@@ -56,7 +58,7 @@ is a key in the upload, and `shared` is an id in the shared tree.
 | The shared tree | |
 |-|-|
 | `GET /people?name=&from=&limit=` | Searches by how names sound. `from` is the last page's `next` |
-| `GET /people/:id` | Facts and relatives, each with its sources |
+| `GET /people/:id` | Facts and relatives, each with its sources, and any `former_ids` |
 
 | Your uploads | |
 |-|-|
@@ -65,10 +67,10 @@ is a key in the upload, and `shared` is an id in the shared tree.
 | `POST /uploads/:id/confirmations` | `{person, shared}`. Any pair may be confirmed, suggested or not |
 | `DELETE /uploads/:id/confirmations/:shared` | Leaves that person undecided again |
 | `POST /uploads/:id/rejections` | `{person, shared}`. This is final |
-| `GET /uploads/:id/matches` | What's been decided, and after the graft, everyone's id |
+| `GET /uploads/:id/matches` | What's been decided, which confirmations have `lapsed` in a merge, and after the graft, everyone's id |
 | `GET /uploads/:id/suggestions?person=&offset=&limit=` | Best first, with reasons and conflicting facts |
 | `GET /uploads/:id/ruled-out?person=&offset=&limit=` | Look-alikes who can't be the same person, and why |
-| `GET /uploads/:id/preview` | What the graft would do: its `problems`, who is `merged` with their `conflicts` and `variants`, who is `added` and who they `may_be`, and the `omitted_links` |
+| `GET /uploads/:id/preview` | What the graft would do: its `problems`, who is `merged` with their `conflicts` and `variants`, who is `added` and who they `may_be`, the `omitted_links`, and what has `lapsed` |
 | `POST /uploads/:id/submission`, `DELETE /uploads/:id/submission` | Hands it to the moderators, or takes it back |
 
 | Moderators | |
@@ -79,18 +81,22 @@ is a key in the upload, and `shared` is an id in the shared tree.
 | `PUT /reviews/:id/omitted-links` | `{links: [{person, relation, relative}]}`, the upload's links to leave out. `relative` is the `parent`, `partner` or `child` of `person` |
 | `POST /reviews/:id/return` | `{note}` sends it back to its member |
 | `POST /reviews/:id/commit` | `{version, accept_problems}`. It's refused unless that's this review's `version`, and neither the upload nor the shared tree has changed since |
+| `GET /duplicates?from=&limit=` | `{pairs, next}`, where a pair is a list of the cards of two people who may be one |
+| `POST /duplicates/dismissals` | `{people: [id, id]}` stops that pair being listed, and gets 204 |
+| `POST /merges/preview` | `{pairs: [[id, id], ...]}` gives each `merged` group's `id`, `former_ids` and `facts`, the `problems` and a `version`. It's refused if one source has two people of a group |
+| `POST /merges` | `{pairs, version, accept_problems}` gives `merged`. It's final, and is refused as a commit is |
 
 A person has a `key`, and may have `given`, `surname`, `sex` (`female` or `male`), `born`,
 `birth_place`, `died`, `death_place`, `citation`, `parents` and `partners`. A date is `1850`,
 `1850-03` or `1850-03-14`, by itself or as in `about 1850`, `before 1850`, `after 1850` or
 `between 1850 and 1855`. NOTES.md has the finer rules and the limits.
 
-A commit saves all the records of its people, from all their sources, and gets 413 if they come to
-over 64 MiB. A retry doesn't help.
+A commit or a merge saves all the records of its people, from all their sources, and gets 413 if they
+come to over 64 MiB. A retry doesn't help, but a merge can be sent as several smaller ones.
 
 ## What a review doesn't notice
 
-A graft is for good, and a review with no warning isn't sure to be right.
+A graft or a merge is for good, and a review with no warning isn't sure to be right.
 
 Unless suggestions reach them from a confirmed relative, these duplicates are missed:
 - Anyone whose given name, surname or birth is unknown on either side, or for whom no one source in
@@ -99,9 +105,11 @@ Unless suggestions reach them from a confirmed relative, these duplicates are mi
   no day, such as 1850 and 1851.
 
 A `may_be` also stops at five, and leaves out a rejected match and anyone else's confirmed one.
-Nothing looks for someone who is twice in one upload, or already twice in the shared tree.
+`/duplicates` lists such a duplicate afterwards only if the two have a relative in common, so merging
+one pair can bring up others. Nothing looks for someone who is twice in one upload, and those two can
+never be merged.
 
-These impossible families raise no problem:
+These impossible families raise no problem, in a review or in a merge's preview:
 - Those that take three links or more to see, such as a great-grandparent who is too young, with two
   undated generations between.
 - Any other contradiction through an undated person, as when their parent is centuries older than
@@ -118,32 +126,40 @@ These impossible families raise no problem:
 The numbers are those of the rules in NOTES.md.
 
 1. **No route makes anyone their own ancestor,** by the parents that any source gives them. A commit
-   is refused as a loop only if there would really be one.
+   or a merge is refused as a loop only if there would really be one.
 2. **A commit gives each person of the upload a different place in the shared tree.** Someone who
-   was confirmed joins their match, and anyone else gets an id that was nobody's.
+   was confirmed joins their match, and anyone else gets an id that was nobody's. **A merge never
+   joins two people who have a source in common,** and is refused for that only if it would.
 3. **A date's range has just the days that its words can mean,** and text is refused as a date only
    if it means no day or is too long. The dates among the `conflicts` of a preview, a review or a
    suggestion are just those that share no day with the upload's. A person's dates are `in_conflict`
    just when two of them share no day. Conflicts between names, places or sexes are only tested.
 4. **A rejected match is never in the suggestions, the ruled-out list or a `may_be`,** and is never
-   confirmed. Both routes that reject a pair store it, and no route undoes that while the upload
-   exists. That good matches are suggested, and look-alikes found, is only tested.
+   confirmed, by the id that it has after any merges. Both routes that reject a pair store it, and no
+   route undoes that while the upload exists. That those lists have no former ids, that good matches
+   are suggested, and that look-alikes are found, is only tested.
 5. **A commit adds the upload to the shared tree, and nothing else.** Each of its people gains one
    record under the new source, with the upload's facts and links. The only links left out are
-   those in its omitted list. No route removes or edits a record or a source. An upload's people and
-   links are read just as the member sent them. That the upload route then stores those, and that a
-   person's page shows every value beside its sources, is only tested.
-6. **The shared tree changes only when a moderator commits one submitted upload,** with the matches
-   and omitted links that it had. The request has to have that upload's current `version`, and to
-   accept any problems that were found. A version stands for one upload, one revision of it and one
-   count of grafts, and every change to the upload or the tree raises one of those numbers. A review
-   lists each person as merged or added, as the commit would treat them, and has the same kinds of
-   problem. That the review route sends the version that goes with what it shows is only tested.
-   Nothing can tell whether the moderator read it.
+   those in its omitted list. **A merge gives each group just the records of its people,** and changes
+   nobody else's. No route loses or edits a record or a source. An upload's people and links are read
+   just as the member sent them. That the upload route then stores those, that a merge's groups are
+   those that its pairs make, that records stay oldest first, and that a person's page shows every
+   value and link beside its sources, is only tested.
+6. **The shared tree changes only when a moderator makes one merge, or commits one submitted upload,**
+   with its omitted links and its matches as they've followed any merges. The request has to have the
+   current `version`, and to accept any problems that were found. A review's version stands for one
+   upload, one revision of it and one count of grafts and merges, and every change to the upload or
+   the tree raises one of those numbers. A review lists each person as merged or added, as the commit
+   would treat them, and has the same kinds of problem. That the review route sends the version that
+   goes with what it shows is only tested. So are a merge's preview, and that its version, which is
+   that count and a hash, stands for just its groups. Nothing can tell whether the moderator read it.
 7. **No route changes another member's upload, unless for a moderator while it's submitted.** The
    two functions that read an upload find just a member's own, or a submitted one for a moderator,
    and answer for any other exactly as if it didn't exist. That each route uses the right one, and
    that no list, count or refusal gives an upload away, is only tested.
+
+   A merge edits no upload. When one that isn't grafted is read, each confirmation follows its person
+   or is listed as lapsed, and none is made up. Which of them lapse is only tested.
 8. **A suggestion's reasons count a date for it just if it shares a day with every source's,** or
    with at least one where the sources conflict. Otherwise, if both sides give the date, they count it
    against. Which source earns it most, and the points, are only tested.
@@ -156,8 +172,12 @@ The numbers are those of the rules in NOTES.md.
    pass only if one reading allows the birth, within the limits on a parent in NOTES.md, unless one
    of the two lives is a problem by itself.
 
-   Giving those checks the right people and sexes from a graft, finding the two children who are
-   furthest apart and their limit, and finding the other problems apart from loops, are only tested.
+   Giving those checks the right people and sexes from a graft or a merge, finding the two children
+   who are furthest apart and their limit, and finding the other problems apart from loops, are only
+   tested.
+10. **Every id that was ever given leads to someone who has all the records that it had,** after any
+    route, and a former id is never anyone's own again. That a graft adds nothing under a former id is
+    checked on every call. That each route looks up the current id is only tested.
 
 Where the proofs stop:
 - They're about calls that return. That a fair request succeeds, with no panic and in time, is only
@@ -174,7 +194,7 @@ The named rules in `State.rules` are also checked on every change to the store. 
 uploads is only checked there, and isn't proved.
 
 Also only tested: spellings, `variants`, scores and ruling out, that the tree's lists of children
-mirror those of parents, requests at the same time, and that a graft is all there or not at all after
-a crash. Look-alikes and problems are compared with plain models over generated families.
-src/main.tests compares the server with a plain model over generated steps, and test/run.stet grafts
-uploads of 5,000 people with the built server.
+mirror those of parents, requests at the same time, and that a graft or a merge is all there or not at
+all after a crash. Look-alikes, duplicates, dismissals, lapses and problems are compared with plain
+models over generated families. src/main.tests compares the server with a plain model over generated
+steps, and test/run.stet grafts uploads of 5,000 people and merges 5,000 pairs with the built server.
