@@ -67,9 +67,6 @@ pub fn Graft.save(edit self, edit state: State) {
 pub fn own_graft(state: State, viewer: Viewer, id: Str) -> Graft {
   claim succeeds == (state.uploads.row(id)?.owner == viewer.reader.owner)
   claim if succeeds { result.id == id and result.is_stored_in(state) }
-  claim if succeeds and state.progress_of(id) is some(stored) {
-    identical(result.progress, stored.following(state.tree))
-  }
 
   read_graft(state, viewer.reader, id)
 }
@@ -78,9 +75,6 @@ pub fn own_graft(state: State, viewer: Viewer, id: Str) -> Graft {
 pub fn submitted_graft(state: State, _moderator: http.Staff<Text>, id: Str) -> Graft {
   claim succeeds == (stored_graft(state, id)?.progress.stage is some(:submitted(_)))
   claim if succeeds { result.id == id and result.is_stored_in(state) }
-  claim if succeeds and state.progress_of(id) is some(stored) {
-    identical(result.progress, stored.following(state.tree))
-  }
 
   owner = error.found(state.uploads.read(id, stored => stored.owner))
   graft = read_graft(state, private_rows.read_as(owner), id)
@@ -94,6 +88,25 @@ fn read_graft(state: State, reader: Reader, id: Str) -> Graft {
   stored_progress = state.progress.get(id) else panic("every upload has progress")
   progress = stored_progress.read(reader) else panic("an upload's progress has the same owner")
   Graft { id, owner: reader.owner, upload, progress: progress.following(state.tree) }
+}
+
+// A handler gets the stored progress, changed only by following merges. This is a lemma, and not a
+// claim of those functions, since there it would slow down the proof of every route.
+pub proof fn grafts_are_read_as_stored(
+  state: State,
+  viewer: Viewer,
+  moderator: http.Staff<Text>,
+  id: Str,
+) {
+  claim if own_graft(state, viewer, id) returns graft {
+    state.progress_of(id) is some(stored)
+      and identical(graft.progress, stored.following(state.tree))
+  }
+
+  claim if submitted_graft(state, moderator, id) returns graft {
+    state.progress_of(id) is some(stored)
+      and identical(graft.progress, stored.following(state.tree))
+  }
 }
 
 // Nothing calls the next two. Their claims say that deleting an upload which is hidden from someone

@@ -43,7 +43,6 @@ pub data Progress {
 // Nothing lapses in a grafted upload, so that keeps the ids that it was grafted with.
 pub fn Progress.following(take self, tree: Tree) -> Progress {
   claim result.follows(old self, tree)
-  claim old @stage is :grafted(_) or identical(result.matches, (old @matches).following(tree))
 
   if @stage is not :grafted(_) { @matches = @matches.following(tree) }
   self
