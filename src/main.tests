@@ -1114,7 +1114,7 @@ fn ModelUpload.take_step(
   match step {
     :confirm(john, shared) => {
       match_made: (Int, Int) = (john, current[shared])
-      is_free = @confirmed.all(it => it == match_made or (it.0 != john and it.1 != shared))
+      is_free = @confirmed.all(it => it == match_made or (it.0 != john and it.1 != match_made.1))
       is_allowed = not @is_submitted and is_free and not @rejected.has(match_made)
       if @changes_if(is_allowed, confirm(member, id, "{john}", shared), 409) {
         @confirmed.push_unique(match_made)
@@ -1250,6 +1250,7 @@ test "the model and the server agree on what lapses over several merges" {
     (:ann, :merge(2, 6)),
     (:bo, :commit(:bo)),
     (:ann, :confirm(1, 4)),
+    (:ann, :confirm(0, 4)),
     (:bo, :review_and_commit),
   ])
 }
