@@ -1,8 +1,9 @@
 # Notes
 
 ## Open questions
-- **Should an upload still list what lapsed before it was grafted?** Here it does, since those people
-  were never confirmed again. Nothing more lapses after the graft.
+- **Who gets a strong match that's the best suggestion of two people?** The ticket would confirm both,
+  which rule 2 forbids. Here the one with the higher score does, and nobody does if that's a tie. The
+  rest are `left`, and don't get their second best.
 
 ## Rules that must always hold
 1. No graft or merge makes anyone their own ancestor.
@@ -17,6 +18,8 @@
 8. If a date shares no day with any source's, it never counts for a match.
 9. Dates are never called impossible when one reading of them fits every limit.
 10. Every id that was ever given still finds its person, and is never given to anyone else.
+11. Asking for strong matches confirms only those that were being suggested to me, at my score or above.
+12. Asking for strong matches never changes a confirmation or a rejection that I've already made.
 
 ## Other rules
 - "About" widens a year by 5 years each way, a month by 6 months and a day by one month. "Before" and
@@ -59,6 +62,11 @@
 - A suggestion is ruled out by a loop of up to six generations. Longer ones show in the preview.
 - A ruled-out match can still be confirmed by hand, unless someone else in the upload has that match.
 - A rejection is final, so the pair can't be confirmed by hand either.
+- Someone whose two best suggestions tie keeps neither from being another person's strong match.
+- Strong matches aren't checked against each other for problems. Any that they make together, even a
+  loop, show in the preview.
+- If the upload or the shared tree changes while strong matches are being found, the request starts
+  again, as if it had arrived just after that change.
 - An omitted link still leads to suggestions, since they may expose a duplicate.
 - Moderators are trusted. A `version` isn't secret, and the last moderator may leave.
 - The shared tree starts empty. A moderator can commit an upload that has nobody in common with it,
@@ -94,3 +102,4 @@
 - `lapsed` lists each such person, in the upload's order, until they're confirmed again. A submitted
   upload stays submitted.
 - A grafted upload just shows the current ids, so it may show one pair as confirmed and as rejected.
+  It still lists what lapsed before its graft, and nothing more lapses after it.
