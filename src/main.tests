@@ -966,6 +966,173 @@ test "whatever fails, a merge is all there or not at all" {
   })
 }
 
+const five_kelds = """
+  charles | Charles | Keld | m | 1820 | | hugh
+  mary    | Mary    | Keld | f | 1822
+  ada     | Ada     | Keld | f | 1850 | | charles mary
+  bo      | Bo      | Keld | m | 1852 | | charles mary
+  hugh    | Hugh    | Keld | m | 1790
+  """
+
+const anns_kelds = five_kelds.replace("1822", "1824")
+
+// Passes on Ann and the id of her upload, in which she has confirmed Ada.
+fn with_anns_kelds(
+  shared: Str = five_kelds,
+  uploaded: Str = anns_kelds,
+  scenario: fn(TestClient, Str),
+) {
+  with_server(() => {
+    plant(log_in("mod"), shared)
+    ann = sign_up("ann")
+    scenario(ann, upload_confirming(ann, uploaded, [("ada", 3)]))
+  })
+}
+
+fn confirm_strong(member: TestClient, id: Str, min_score: Int) -> Reply {
+  member.post("/uploads/{id}/strong-matches", json.object().put("min_score", min_score).finish())
+}
+
+// What was confirmed, and then anyone who was left.
+fn outcome_of(reply: Reply) -> Text {
+  expect reply.status() == 200
+  (confirmed, left) = (pairs_in(reply, "confirmed"), json.decode<List<Text>>(reply.json_at("left")))
+  if left.is_empty() { confirmed } else { "{confirmed}, left {left.join(" ")}" }
+}
+
+fn scores(member: TestClient, id: Str) -> List<Text> {
+  page = member.get("/uploads/{id}/suggestions")
+  List.filled_by(page.int_at("total"), i => {
+    (key, shared) = (page.text_at("matches.{i}.person"), page.int_at("matches.{i}.shared.id"))
+    "{key}={shared} {page.int_at("matches.{i}.score")}"
+  })
+}
+
+test "each request for strong matches makes just one pass" {
+  with_anns_kelds((ann, id) => {
+    expect scores(ann, id) == ["charles=1 75", "bo=4 55", "hugh=5 55", "mary=2 50"]
+    for (min_score, expected) in [(76, ""), (75, "charles=1"), (75, "bo=4 hugh=5"), (75, "")] {
+      expect outcome_of(confirm_strong(ann, id, min_score)) == expected
+    }
+
+    expect scores(ann, id) == ["mary=2 70"]
+  })
+}
+
+test "strong matches come in the upload's order, and are ordinary confirmations" {
+  with_anns_kelds((ann, id) => {
+    expect outcome_of(confirm_strong(ann, id, 50)) == "charles=1 mary=2 bo=4 hugh=5"
+    kill()
+    start([])
+    expect ann.get("/uploads/{id}").int_at("confirmed") == 5
+    expect ann.delete("/uploads/{id}/confirmations/2").int_at("confirmed") == 4
+    expect scores(ann, id) == ["mary=2 70"]
+    expect reject(ann, id, "hugh", 5).int_at("confirmed") == 3
+  })
+}
+
+test "strong matches leave a rejection as it is" {
+  with_anns_kelds((ann, id) => {
+    expect reject(ann, id, "hugh", 5).status() == 200
+    expect outcome_of(confirm_strong(ann, id, 50)) == "charles=1 mary=2 bo=4"
+    expect decided(ann, id) == ["ada=3 charles=1 mary=2 bo=4", "hugh=5", ""]
+  })
+}
+
+test "strong matches leave a confirmation as it is, however unlikely" {
+  with_anns_kelds((ann, id) => {
+    expect confirm(ann, id, "hugh", 2).status() == 200
+    expect scores(ann, id) == ["charles=1 75"]
+    expect outcome_of(confirm_strong(ann, id, 20)) == "charles=1"
+    expect decided(ann, id) == ["ada=3 hugh=2 charles=1", "", ""]
+  })
+}
+
+test "a ruled-out match isn't a strong one" {
+  with_anns_kelds(uploaded: anns_kelds.replace("m | 1852", "f | 1852"), (ann, id) => {
+    expect outcome_of(confirm_strong(ann, id, 20)) == "charles=1 mary=2 hugh=5"
+  })
+}
+
+fn with_second_bo(born: Str, scenario: fn(TestClient, Str)) {
+  with_anns_kelds(shared: "{five_kelds}\nbo2 | Bo | Keld | m | {born} | | charles mary", scenario)
+}
+
+test "someone with two equally strong matches is left, until one is rejected" {
+  with_second_bo("1852", (ann, id) => {
+    expect confirm_strong(ann, id, 55).body
+      == `{"confirmed":[{"person":"charles","shared":1},{"person":"hugh","shared":5}],"left":["bo"]}`
+    expect reject(ann, id, "bo", 6).status() == 200
+    expect outcome_of(confirm_strong(ann, id, 55)) == "bo=4"
+  })
+}
+
+test "the better of two strong matches is confirmed" {
+  with_second_bo("1854", (ann, id) => {
+    expect scores(ann, id).has("bo=6 30")
+    expect outcome_of(confirm_strong(ann, id, 20)) == "charles=1 mary=2 bo=4 hugh=5"
+  })
+}
+
+test "two people of an upload never get the same strong match" {
+  (born, expected) = each(
+    ("1852", "charles=1 mary=2 hugh=5, left rival bo"),
+    ("1854", "charles=1 mary=2 bo=4 hugh=5, left rival"),
+  )
+
+  uploaded = "rival | Bo | Keld | m | {born} | | charles mary\n{anns_kelds}"
+  with_anns_kelds(uploaded: uploaded, (ann, id) => {
+    expect outcome_of(confirm_strong(ann, id, 20)) == expected
+  })
+}
+
+test "strong matches need a score from 20 to 1,000, and the member's own upload while it's matching" {
+  with_anns_kelds((ann, id) => {
+    path = "/uploads/{id}/strong-matches"
+    for score in ["19", "1001", "50.5", `"50"`, "null"] {
+      reply = ann.post(path, "\{\"min_score\":{score}}")
+      expect reply.status() == 400 and reply.text_at("field") == "min_score"
+    }
+
+    expect ann.post(path, `{}`).status() == 400
+    expect outcome_of(confirm_strong(ann, id, 1_000)) == ""
+
+    moderator = log_in("mod")
+    for other in [sign_up("bo"), moderator] { expect confirm_strong(other, id, 50).status() == 404 }
+    expect confirm_strong(anonymous(), id, 50).status() == 401
+
+    submit(ann, id)
+    refused = confirm_strong(ann, id, 50)
+    expect refused.status() == 409 and refused.text_at("error") == "submitted"
+    expect confirm_strong(moderator, id, 50).status() == 404
+
+    expect moderator.post("/reviews/{id}/commit", approval(moderator, id, true)).status() == 200
+    expect confirm_strong(ann, id, 50).text_at("error") == "grafted"
+    expect decided(ann, id) == ["ada=3", "", ""]
+  })
+}
+
+test "there are no strong matches until someone is confirmed" {
+  with_anns_kelds((ann, id) => {
+    expect ann.delete("/uploads/{id}/confirmations/3").status() == 200
+    expect outcome_of(confirm_strong(ann, id, 20)) == ""
+  })
+}
+
+test "a strong match ends a lapse, unless it was rejected under a former id" {
+  with_anns_kelds((ann, id) => {
+    moderator = log_in("mod")
+    plant(moderator, "hugh | Hugh | Keld\nbo | Bo | Keld")
+    for (person, shared) in [("hugh", 5), ("bo", 6)] { _ = confirm(ann, id, person, shared) }
+    _ = reject(ann, id, "bo", 7)
+    expect merge(moderator, "[[5,6],[4,7]]").status() == 200
+    expect decided(ann, id) == ["ada=3", "bo=4", "bo=5 hugh=5"]
+
+    expect outcome_of(confirm_strong(ann, id, 20)) == "charles=1 mary=2 hugh=5"
+    expect decided(ann, id) == ["ada=3 charles=1 mary=2 hugh=5", "bo=4", "bo=5"]
+  })
+}
+
 // The next test compares the server with a plain model. Ann and Bo each work on an upload of three
 // Johns, each the child of the next, and start another once it's grafted. A moderator also
 // merges Johns in the shared tree.
