@@ -1133,6 +1133,73 @@ test "a strong match ends a lapse, unless it was rejected under a former id" {
   })
 }
 
+test "strong matches that make a loop between them are never grafted" {
+  shared = "a | Al\nb | Eve | | | | | a\nada | Ada | | | | | a b"
+  uploaded = "a | Al | | | | | b\nb | Eve\nada | Ada | | | | | a b"
+  with_anns_kelds(shared, uploaded, (ann, id) => {
+    expect outcome_of(confirm_strong(ann, id, 50)) == "a=1 b=2"
+    expect ann.get("/uploads/{id}/preview").text_at("problems.0.kind") == "own_ancestor"
+    submit(ann, id)
+    moderator = log_in("mod")
+    reply = moderator.post("/reviews/{id}/commit", approval(moderator, id, true))
+    expect reply.text_at("error") == "own_ancestor"
+  })
+}
+
+test "requests for strong matches that are sent at once make their passes in turn" {
+  with_anns_kelds((ann, id) => {
+    outcomes =
+      simulate(only: [], () => tasks.map_index(3, _ => outcome_of(confirm_strong(ann, id, 75))))
+    expect outcomes.sorted() == ["", "bo=4 hugh=5", "charles=1"]
+  })
+}
+
+test "a rejection that's sent with strong matches comes wholly before or after them" {
+  with_anns_kelds((ann, id) => {
+    replies = simulate(only: [], () => tasks.map_index(2, i => {
+      if i == 0 { reject(ann, id, "charles", 1) } else { confirm_strong(ann, id, 55) }
+    }))
+
+    expect replies[0].status() == 200
+    if replies[0].int_at("confirmed") == 1 {
+      expect outcome_of(replies[1]) == "" and decided(ann, id) == ["ada=3", "charles=1", ""]
+    } else {
+      expect outcome_of(replies[1]) == "charles=1 bo=4 hugh=5"
+      expect decided(ann, id) == ["ada=3 hugh=5 bo=4", "charles=1", ""]
+    }
+  })
+}
+
+test "a strong match that's made during a merge follows the person either way" {
+  with_kelds(moderator => {
+    lines = "bo | Bo | | | | | dad\ndad | Chas | Keld"
+    id = upload_confirming(moderator, lines, [("bo", 6)])
+    body = decision(both_parents, preview_merge(moderator, both_parents).text_at("version"))
+    replies = simulate(only: [], () => tasks.map_index(2, i => {
+      if i == 0 { moderator.post("/merges", body) } else { confirm_strong(moderator, id, 50) }
+    }))
+
+    expect replies.all(reply => reply.status() == 200)
+    expect decided(moderator, id) == ["bo=6 dad=1", "", ""]
+  })
+}
+
+test "whatever fails, strong matches are all saved or none is, and a retry makes no second pass" {
+  with_anns_kelds((ann, id) => {
+    retrier = ann.with_header("idempotency-key", "k")
+    reply = simulate(() => confirm_strong(retrier, id, 55))
+
+    all = "ada=3 charles=1 bo=4 hugh=5"
+    saved = decided(ann, id)[0]
+    expect saved == all or (saved == "ada=3" and reply.end is not :status(200))
+
+    expect outcome_of(confirm_strong(retrier, id, 55)) == "charles=1 bo=4 hugh=5"
+    submit(ann, id)
+    expect outcome_of(confirm_strong(retrier, id, 55)) == "charles=1 bo=4 hugh=5"
+    expect decided(ann, id)[0] == all
+  })
+}
+
 // The next test compares the server with a plain model. Ann and Bo each work on an upload of three
 // Johns, each the child of the next, and start another once it's grafted. A moderator also
 // merges Johns in the shared tree.
