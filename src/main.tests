@@ -1000,12 +1000,19 @@ fn outcome_of(reply: Reply) -> Text {
   if left.is_empty() { confirmed } else { "{confirmed}, left {left.join(" ")}" }
 }
 
-fn scores(member: TestClient, id: Str) -> List<Text> {
+data Suggested { person: Text, shared: Int, score: Int }
+
+fn suggestions_of(member: TestClient, id: Str) -> List<Suggested> {
   page = member.get("/uploads/{id}/suggestions")
-  List.filled_by(page.int_at("total"), i => {
-    (key, shared) = (page.text_at("matches.{i}.person"), page.int_at("matches.{i}.shared.id"))
-    "{key}={shared} {page.int_at("matches.{i}.score")}"
+  List.filled_by(page.int_at("total"), i => Suggested {
+    person: page.text_at("matches.{i}.person"),
+    shared: page.int_at("matches.{i}.shared.id"),
+    score: page.int_at("matches.{i}.score"),
   })
+}
+
+fn scores(member: TestClient, id: Str) -> List<Text> {
+  suggestions_of(member, id).map(it => "{it.person}={it.shared} {it.score}")
 }
 
 test "each request for strong matches makes just one pass" {
@@ -1208,9 +1215,11 @@ const johns = "0 | John | | | | | 1\n1 | John | | | | | 2\n2 | John"
 type Member = ann | bo
 type John = Int where 0 <= it <= 2
 type SharedJohn = Int where 1 <= it <= 6
+type JohnsScore = Int where 20 <= it <= 70
 
 type Step =
   | confirm(John, SharedJohn)
+  | confirm_strong(JohnsScore)
   | withdraw(SharedJohn)
   | reject(John, SharedJohn)
   | take_back
@@ -1337,6 +1346,29 @@ fn ModelUpload.changes_if(edit self, is_allowed: Bool, reply: Reply, refusal: In
   is_allowed
 }
 
+// The model has no scores of its own, so it goes by those that the member is shown.
+fn ModelUpload.confirm_strong(edit self, member: TestClient, min_score: Int) {
+  shown = suggestions_of(member, @id).filter(it => it.score >= min_score)
+  reply = confirm_strong(member, @id, min_score)
+  if not @changes_if(not @is_submitted, reply, 409) { return }
+
+  best = shown.filter(a => shown.count(b => b.person == a.person and b.score >= a.score) == 1)
+  won = best.filter(a => best.count(b => b.shared == a.shared and b.score >= a.score) == 1)
+  var confirmed = List<Text>(), left = List<Text>()
+  for john in 0..3 {
+    if won.first_where(it => it.person == "{john}") is some(winner) {
+      confirmed.push("{john}={winner.shared}")
+      @confirmed.push((john, winner.shared))
+      _ = @lapsed.swap_remove(john)
+    } else if shown.any(it => it.person == "{john}") {
+      left.push("{john}")
+    }
+  }
+
+  expect pairs_in(reply, "confirmed") == confirmed.join(" ")
+  expect reply.json_at("left") == json.encode(left)
+}
+
 fn ModelUpload.take_step(
   edit self,
   step: Step,
@@ -1355,6 +1387,7 @@ fn ModelUpload.take_step(
         _ = @lapsed.swap_remove(john)
       }
     }
+    :confirm_strong(min_score) => @confirm_strong(member, min_score)
     :withdraw(shared) => {
       is_allowed = not @is_submitted and @confirmed.any(it => it.1 == current[shared])
       reply = member.delete("/uploads/{id}/confirmations/{shared}")
@@ -1489,6 +1522,21 @@ test "the model and the server agree on what lapses over several merges" {
   ])
 }
 
+test "the model and the server agree on strong matches, before and after a lapse" {
+  play_with_model([
+    (:ann, :confirm(0, 1)),
+    (:ann, :confirm_strong(50)),
+    (:ann, :confirm(2, 5)),
+    (:ann, :merge(2, 5)),
+    (:ann, :confirm_strong(20)),
+    (:ann, :reject(2, 3)),
+    (:ann, :confirm_strong(20)),
+    (:ann, :review),
+    (:ann, :confirm_strong(20)),
+    (:ann, :commit(:ann)),
+  ])
+}
+
 fn with_shared_tree(scenario: fn()) {
   with_server(() => {
     _ = plant_tree()
@@ -1524,6 +1572,8 @@ fn set_up_customer(name: Str) -> Customer {
     expect owner.delete("/uploads/{id}/confirmations/4").status() == 200
     _ = confirm(owner, id, "a", 6)
     _ = reject(owner, id, "b", 5)
+    expect outcome_of(confirm_strong(owner, id, 20)) == "b=3"
+    expect owner.delete("/uploads/{id}/confirmations/3").status() == 200
     expect owner.get("/uploads/{id}/suggestions?person=b").contains(name)
     expect owner.get("/uploads/{id}/ruled-out?person=c").contains(name)
   }
