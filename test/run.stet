@@ -15,8 +15,9 @@ data Entry is Json {
   key: Text,
   given: Text = "John",
   surname: Text = "Smith",
+  sex: Text? = none,
   born: Text = "about 1850",
-  birth_place: Text = "Lindmere",
+  birth_place: Text? = "Lindmere",
   citation: Text = "x".repeat(200),
   parents: List<Text>,
 }
@@ -24,6 +25,7 @@ data Entry is Json {
 data Upload is Json { title: Text, people: List<Entry> }
 data Summary is Json { id: Text }
 data Pair is Json { person: Text, shared: Int }
+data StrongMatches is Json { confirmed: List<Pair>, left: List<Text> }
 data Page is Json { total: Int }
 data Problem is Json { kind: Text }
 data Added is Json { may_be: List<Int> }
@@ -68,6 +70,11 @@ fn upload(api: web.Client, title: Str, people: [Entry]) -> Text {
 
 fn confirm(api: web.Client, id: Str, person: Str, shared: Int) {
   _ = api.post_json<Summary>("/uploads/{id}/confirmations", json.encode(Pair { person, shared }))
+}
+
+fn confirm_strong(api: web.Client, id: Str, min_score: Int) -> StrongMatches {
+  body = json.object().put("min_score", min_score).finish()
+  api.post_json<StrongMatches>("/uploads/{id}/strong-matches", body)
 }
 
 fn review(api: web.Client, id: Str) -> Review {
@@ -130,14 +137,44 @@ fn graft_large_families(api: web.Client) -> Int {
   })
 
   ids = graft(api, upload(api, "First", people))
-  id = upload(api, "Second", people)
-  for father in 0..most_people by 102 { confirm(api, id, "{father}", ids["{father}"]) }
+  (id, spare) = (upload(api, "Second", people), upload(api, "Spare", people))
+  for father in 0..most_people by 102 {
+    for it in [id, spare] { confirm(api, it, "{father}", ids["{father}"]) }
+  }
 
   // Each of the 4,900 children has five suggestions, and each of their 49 mothers has one.
   total = api.get_json<Page>("/uploads/{id}/suggestions").total
   if total != 4_900 * 5 + 49 { panic("the wrong number of suggestions") }
+
+  strong = confirm_strong(api, spare, 20)
+  if strong.confirmed.size != 49 or strong.left.size != 4_900 { panic("the wrong strong matches") }
   if graft(api, id)["0"] != ids["0"] { panic("a confirmed person wasn't merged") }
   ids["0"]
+}
+
+// Each father is suggested through his son, so the suggestions fill many pages.
+fn confirm_many_fathers(api: web.Client) {
+  keld = Entry { key: "", surname: "Keld", sex: "male", birth_place: none, parents: [] }
+  var people = List<Entry>()
+  for i in 0..most_people / 2 {
+    people.push(Entry { ..keld, key: "h{i}", given: "Hugh", born: "1790" })
+    people.push(Entry { ..keld, key: "c{i}", given: "Charles", born: "1820", parents: ["h{i}"] })
+  }
+
+  ids = graft(api, upload(api, "Kelds", people))
+  id = upload(api, "Kelds again", people)
+  var fathers = List<Pair>()
+  for Entry { key, parents, .. } in people {
+    if parents.is_empty() {
+      fathers.push(Pair { person: key, shared: ids[key] })
+    } else {
+      confirm(api, id, key, ids[key])
+    }
+  }
+
+  if confirm_strong(api, id, 75) != (StrongMatches { confirmed: fathers, left: [] }) {
+    panic("a father wasn't confirmed as himself")
+  }
 }
 
 // One line of 5,000 generations, and then an upload that ties its two ends together.
@@ -186,6 +223,7 @@ fn main() {
   graft_duplicates(api)
   merge_duplicates(api)
   merged = graft_large_families(api)
+  confirm_many_fathers(api)
   find_longest_loop(api)
   find_most_young_grandparents(api)
 
