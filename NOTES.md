@@ -66,7 +66,8 @@
 - Strong matches aren't checked against each other for problems. Any that they make together, even a
   loop, show in the preview.
 - If the upload or the shared tree changes while strong matches are being found, the request starts
-  again, as if it had arrived just after that change.
+  again, as if it had arrived just after that change. If that happens twice, other writers wait while
+  it finds them once more, and it gets 422 and saves nothing if that takes over a second.
 - An omitted link still leads to suggestions, since they may expose a duplicate.
 - Moderators are trusted. A `version` isn't secret, and the last moderator may leave.
 - The shared tree starts empty. A moderator can commit an upload that has nobody in common with it,

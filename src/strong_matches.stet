@@ -15,7 +15,8 @@ import ./tree { Tree }
 import ./uploads
 
 pub fn add_routes(edit router: http.Router<Text>) {
-  router.with(http.Options { cpu: 5s }, group => {
+  // This is the longest that a member can hold up other writers. A read may go on past it.
+  router.with(http.Options { cpu: 1s }, group => {
     group.write("POST /uploads/:id/strong-matches", confirm_strong)
   })
 }
@@ -26,15 +27,41 @@ data Wanted is Json { min_score: MinScore }
 data Report is Json { confirmed: List<Pair>, left: List<Key> }
 
 // Finding the suggestions can take seconds, and every other writer would wait for that in a change.
-// So they're found first, and found again if they've gone stale. The request's time limit bounds
-// the loop.
+// So it's done beforehand, unless they go stale twice running.
 fn confirm_strong(caller: SignedIn<Text>, request: Request, id: Str, wanted: Wanted) -> Response {
-  loop {
-    proposal = database.read(request, state => propose(state, caller, id, wanted.min_score))
-    return save(caller, request, id, proposal) catch error.Error { code: "stale_proposal", .. } {
-      continue
-    }
+  attempt(caller, request, id, wanted.min_score, is_last: false) catch error.Error {
+    code: "stale_proposal",
+    ..,
+  } {
+    attempt(caller, request, id, wanted.min_score, is_last: true)
   }
+}
+
+fn attempt(
+  caller: SignedIn<Text>,
+  request: Request,
+  id: Str,
+  min_score: MinScore,
+  is_last: Bool,
+) -> Response {
+  proposal = database.read(request, state => propose(state, caller, id, min_score))
+  database.write(request, caller, (state, tx) => {
+    var graft = access.own_graft(state, access.writer_for(tx), id)
+    uploads.check_is_matching(graft)
+    fresh = fresh_choice(proposal, commits.version_of(state, graft))
+    if fresh is none and not is_last {
+      tx.rollback()  // so that this request may write again
+      fail error.conflict("the suggestions have changed", "stale_proposal")
+    }
+
+    choice = fresh else choose(state.tree, graft, min_score)
+    if not choice.chosen.is_empty() {
+      confirm_all(edit graft.progress.matches, choice.chosen)
+      graft.save(edit state)
+    }
+
+    http.json_of(200, report(state.tree, graft, choice))
+  })
 }
 
 // `version` names the upload and the shared tree that the choice was made from.
@@ -45,31 +72,15 @@ data Proposal { version: Text, choice: Choice }
 fn propose(state: State, caller: SignedIn<Text>, id: Str, min_score: MinScore) -> Proposal? {
   graft = access.own_graft(state, access.viewer_for(caller), id) catch _ { return none }
   if graft.progress.stage is not :matching { return none }
-
-  plan = graft.plan(state.tree)
-  found = suggest.suggest(graft.upload.family, graft.progress.matches, state.tree, plan)
   Proposal {
     version: commits.version_of(state, graft),
-    choice: strong.choose(found.suggested, min_score),
+    choice: choose(state.tree, graft, min_score),
   }
 }
 
-fn save(caller: SignedIn<Text>, request: Request, id: Str, proposal: Proposal?) -> Response {
-  database.write(request, caller, (state, tx) => {
-    var graft = access.own_graft(state, access.writer_for(tx), id)
-    uploads.check_is_matching(graft)
-    choice = fresh_choice(proposal, commits.version_of(state, graft)) else {
-      tx.rollback()  // so that this request may write again
-      fail error.conflict("the suggestions have changed", "stale_proposal")
-    }
-
-    if not choice.chosen.is_empty() {
-      confirm_all(edit graft.progress.matches, choice.chosen)
-      graft.save(edit state)
-    }
-
-    http.json_of(200, report(state.tree, graft, choice))
-  })
+fn choose(tree: Tree, graft: Graft, min_score: MinScore) -> Choice {
+  found = suggest.suggest(graft.upload.family, graft.progress.matches, tree, graft.plan(tree))
+  strong.choose(found.suggested, min_score)
 }
 
 fn fresh_choice(proposal: Proposal?, version: Str) -> Choice? {
