@@ -46,6 +46,12 @@ fn attempt(
 ) -> Response {
   proposal = database.read(request, state => propose(state, caller, id, min_score))
   database.write(request, caller, (state, tx) => {
+    claim if succeeds {
+      (old state).progress_of(id) is some(was)
+        and state.progress_of(id) is some(now)
+        and (identical(now, was) or keeps_decisions(was.matches.following(state.tree), now.matches))
+    }
+
     var graft = access.own_graft(state, access.writer_for(tx), id)
     uploads.check_is_matching(graft)
     fresh = fresh_choice(proposal, commits.version_of(state, graft))
@@ -56,7 +62,7 @@ fn attempt(
 
     choice = fresh else choose(state.tree, graft, min_score)
     if not choice.chosen.is_empty() {
-      confirm_all(edit graft.progress.matches, choice.chosen)
+      confirm_all(edit graft.progress.matches, state.tree, choice.chosen)
       graft.save(edit state)
     }
 
@@ -87,12 +93,35 @@ fn fresh_choice(proposal: Proposal?, version: Str) -> Choice? {
   if proposal?.version == version { proposal?.choice } else { none }
 }
 
-fn confirm_all(edit matches: Matches, chosen: [Offer]) {
-  for offer in chosen {
+fn confirm_all(edit matches: Matches, tree: Tree, chosen: [Offer]) {
+  claim only_confirms(old matches, matches, chosen)
+  claim if (old matches).are_real(tree) { matches.are_real(tree) }
+
+  for done, offer in chosen {
+    invariant only_confirms(old matches, matches, chosen[..done])
+    invariant if (old matches).are_real(tree) { matches.are_real(tree) }
+
+    if not tree.people.has(offer.shared) { panic("a suggestion is in the shared tree") }
     matches.confirm(offer.position, offer.shared) catch _ {
       panic("a fresh choice clashes with no decision")
     }
   }
+}
+
+spec fn keeps_decisions(before: Matches, after: Matches) -> Bool {
+  identical(after.rejected, before.rejected)
+    and every position, id in before.confirmed { after.confirmed.get(position) == id }
+}
+
+// Every earlier decision stands, and the new confirmations are just those that were chosen.
+spec fn only_confirms(before: Matches, after: Matches, chosen: [Offer]) -> Bool {
+  are_added = every offer in chosen { after.confirmed.get(offer.position) == offer.shared }
+  has_no_others = every position, id in after.confirmed {
+    before.confirmed.has(position)
+      or any offer in chosen { offer.position == position and offer.shared == id }
+  }
+
+  keeps_decisions(before, after) and are_added and has_no_others
 }
 
 fn report(tree: Tree, graft: Graft, choice: Choice) -> Report {
