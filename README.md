@@ -65,6 +65,7 @@ wherever an id is taken.
 | `POST /uploads` | `{title, people}`, as in demo/ |
 | `GET /uploads`, `GET /uploads/:id`, `GET /uploads/:id/people`, `DELETE /uploads/:id` | An upload's `stage` is `matching`, `submitted` or `grafted` |
 | `POST /uploads/:id/confirmations` | `{person, shared}`. Any pair may be confirmed, suggested or not |
+| `POST /uploads/:id/strong-matches` | `{min_score}`, from 20 to 1,000, confirms everyone's best suggestion of at least that score, in one pass. It gives the pairs that were `confirmed`, and who was `left` because their two best tie, or someone else's best is the same match and scores as much |
 | `DELETE /uploads/:id/confirmations/:shared` | Leaves that person undecided again |
 | `POST /uploads/:id/rejections` | `{person, shared}`. This is final |
 | `GET /uploads/:id/matches` | What's been decided, which confirmations have `lapsed` in a merge, and after the graft, everyone's id |
@@ -178,6 +179,12 @@ The numbers are those of the rules in NOTES.md.
 10. **Every id that was ever given leads to someone who has all the records that it had,** after any
     route, and a former id is never anyone's own again. That a graft adds nothing under a former id is
     checked on every call. That each route looks up the current id is only tested.
+11. **Strong matches are chosen only from the suggestions, at the given score or above.** Such a
+    suggestion is chosen just if it beats that person's others, and anyone else's clear best of the same
+    match. Everyone else who has one is left. That the route passes in the upload's current suggestions
+    and the request's score, and then saves and reports just that choice, in order, is only tested.
+12. **A request for strong matches keeps every confirmation, and adds or removes no rejection,** as
+    they stand after following any merges.
 
 Where the proofs stop:
 - They're about calls that return. That a fair request succeeds, with no panic and in time, is only
@@ -194,7 +201,8 @@ The named rules in `State.rules` are also checked on every change to the store. 
 uploads is only checked there, and isn't proved.
 
 Also only tested: spellings, `variants`, scores and ruling out, that the tree's lists of children
-mirror those of parents, requests at the same time, and that a graft or a merge is all there or not at
-all after a crash. Look-alikes, duplicates, dismissals, lapses and problems are compared with plain
-models over generated families. src/main.tests compares the server with a plain model over generated
-steps, and test/run.stet grafts uploads of 5,000 people and merges 5,000 pairs with the built server.
+mirror those of parents, requests at the same time, and that a graft, a merge or a request's strong
+matches are all there or not at all after a crash. Look-alikes, duplicates, dismissals,
+lapses and problems are compared with plain models over generated families. src/main.tests compares the
+server with a plain model over generated steps, and test/run.stet grafts uploads of 5,000 people, merges
+5,000 pairs and confirms 2,500 strong matches with the built server.
