@@ -42,3 +42,53 @@ answered the questions, and NOTES.md has today's rules.
   each upload, the eleventh commit held up other writes for 3 s, and the twelfth got 413, which no
   retry can cure. If both trees have 5,000 people whose names have 100 words, suggestions take 13 s.
   Anyone can join, and each member can keep 400 MiB of uploads in memory.
+
+## 2027-01-08: second independent review, after merges and strong matches
+
+I read the code against the spec and the ticket, and tried the built server: odd values of
+`min_score`, strangers, repeated idempotency keys, 12 requests at once, kills and restarts, 2,500
+strong matches, names in seven scripts, and a shared tree of up to 1.1 million people. I also compared
+it with a model of my own over 861 generated families, each with 25 confirmations, rejections,
+withdrawals, merges or requests for strong matches. They never differed, and I found no way to break
+any of the twelve rules in NOTES.md.
+
+### Bugs, worst first
+None is fixed yet.
+
+| Input | The right answer | What it did |
+|-|-|-|
+| Graft 130 uploads of 5,000 people, in unrelated families of two parents and three children, each family with its own surname. Then `GET /duplicates` | 200, as at 600,000 people, where it takes 7 s and lists no pairs. The shared tree has no stated limit | 507 `over_memory` after 8 s, with no cursor to go on from, and the same at every larger size. It says to ask for less, but at 1.1 million people `limit=1` also got 507, even after a restart |
+| The shared tree has Anne-Marie. Search for `Annemarie`. Or upload her as Annemaria, with the same birth, and confirm her father | The search finds her, and Annemaria is suggested and is a variant, as happens if the tree has Annemarie. NOTES.md says that punctuation doesn't count in a name | The search misses her, though a suggestion calls the two names the same. Annemaria isn't suggested, and is a conflict once confirmed by hand. Searches for `Hanspeter`, `Minjun` and `O'Brien` likewise miss Hans-Peter, Min-jun and O´Brien |
+| Graft six people called Osvald Brink and one Ulla Brink. `GET /people?name=osvald+brink&limit=3` gives 1, 2 and 3. Graft two called Osvald Lund, and ask for that search's `next` page | 4, 5 and 6, as without the second graft, which adds nobody whom the search finds | 1, 2 and 3 again, with no warning, so a client that joins the pages lists them twice |
+
+### Gaps for the owner
+I saw each of these. They follow the ticket or look deliberate, but each could hurt someone.
+
+- **Strong matches that don't fit together.** Charles has two sons called Bo, born in 1852 and 1854,
+  and Eva is the younger one's partner. The upload has Charles, confirmed, and one Bo, born in 1852,
+  with his partner Eva. A request with 50 confirms the elder Bo, and also Eva, who was only suggested
+  through the younger. The preview has no problem, though Eva would be both brothers' partner.
+  Confirming Bo by hand takes her suggestion away. Two strong matches can also make a loop, but the
+  preview shows that, and the commit is refused.
+- **A third namesake's family isn't searched,** and NOTES.md omits that. Charles has three sons called Bo,
+  all born in 1852. The first has a son Cy who died in 1950, and the third a Cy who died in 1940, as
+  the upload's Cy did. With Charles confirmed, only the first Cy is suggested, at 25. A request with 20
+  leaves Bo as a tie, and confirms that wrong Cy.
+- **What counts as strong.** At 20, a child with no name, sex or dates is confirmed as a confirmed
+  parent's only child. Withdraw that, and the next request confirms it again. If the upload has John
+  and Jon, and the tree just John, John gets him and Jon is `left`, as the open question in NOTES.md says.
+- **A change during a request for strong matches.** With 4,500 names of 60 words, a request takes 3.5 s.
+  If the member confirms Ada meanwhile, it also confirms her mother, who wasn't suggested when it
+  arrived. If unrelated grafts keep being committed, it gets 422 after 8 s and says to ask for less,
+  which the member can't do.
+- **A rejection ends at the graft.** Reject Ada as her look-alike, and commit. `/duplicates` lists the
+  two, and they merge with no sign that the member had said they differ.
+- **A merge of two people who can't be one.** Nils (male, 1840 to 1841) and Nora (female, 1950 to 2010)
+  have no `problems` in a merge's preview. Only their facts are marked `in_conflict`, and a merge is final.
+- **A lapse doesn't hold up a commit.** Two people of a submitted upload are confirmed as two Bos, who
+  are then merged. The new review lists both as `lapsed`, but commits with nothing to accept. That adds
+  two more Bos, who can never be merged with each other.
+- **What a review doesn't notice.** As README.md says, there's no problem with a great-grandparent born
+  50 years after their great-grandchild, or a grandparent born 500 years before their grandchild, if
+  those between have no dates. Nor is there with a new child born in 1800, whose siblings were accepted
+  as born in 1700 and 1900.
