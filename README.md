@@ -135,32 +135,36 @@ The numbers are those of the rules in NOTES.md.
    if it means no day or is too long. The dates among the `conflicts` of a preview, a review or a
    suggestion are just those that share no day with the upload's. A person's dates are `in_conflict`
    just when two of them share no day. Conflicts between names, places or sexes are only tested.
-4. **A rejected match is never in the suggestions, the ruled-out list or a `may_be`,** and is never
-   confirmed, by the id that it has after any merges. Both routes that reject a pair store it, and no
-   route undoes that while the upload exists. That those lists have no former ids, that good matches
-   are suggested, and that look-alikes are found, is only tested.
-5. **A commit adds the upload to the shared tree, and nothing else.** Each of its people gains one
-   record under the new source, with the upload's facts and links. The only links left out are
-   those in its omitted list. **A merge gives each group just the records of its people,** and changes
-   nobody else's. No route loses or edits a record or a source. An upload's people and links are read
-   just as the member sent them. That the upload route then stores those, that a merge's groups are
-   those that its pairs make, that records stay oldest first, and that a person's page shows every
-   value and link beside its sources, is only tested.
-6. **The shared tree changes only when a moderator makes one merge, or commits one submitted upload,**
-   with its omitted links and its matches as they've followed any merges. The request has to have the
-   current `version`, and to accept any problems that were found. A review's version stands for one
-   upload, one revision of it and one count of grafts and merges, and every change to the upload or
-   the tree raises one of those numbers. A review lists each person as merged or added, as the commit
-   would treat them, and has the same kinds of problem. That the review route sends the version that
-   goes with what it shows is only tested. So are a merge's preview, and that its version, which is
-   that count and a hash, stands for just its groups. Nothing can tell whether the moderator read it.
+4. **A rejected match is never in that upload's suggestions, ruled-out list or `may_be`,** and is never
+   confirmed, even if a merge gives it another id. Both routes that reject a pair store it, and no
+   route undoes that while the upload exists. It doesn't stop a moderator from merging the two people
+   after the graft. That those lists have no former ids, that good matches are suggested, and that
+   look-alikes are found, is only tested.
+5. **No route loses or edits a source or a record,** which is what one source says of one person. A
+   commit adds the upload and nothing else: each of its people gains one record under the new source,
+   with their facts, and all their links but the omitted ones. A merge gives each group just the records
+   of its people, and changes nobody else's. An upload's people and links are read just as the member
+   sent them.
+
+   It's only tested that the upload route then stores those, that records stay oldest first, and that
+   a person's page shows every value and link beside its sources.
+6. **The shared tree changes only when a moderator makes one merge, or commits one submitted upload**
+   with its current matches and omitted links. The request has to have the current `version`, and to
+   accept any problems that were found. A review's version is good for just that upload, and only
+   until it or the tree changes. A review lists each person as merged or added, as the commit would
+   treat them, and has the same kinds of problem.
+
+   It's only tested that a review is sent with its own version, that a merge's preview shows what the
+   merge would do, and that a merge's version is good for no other groups. Nothing can tell whether
+   the moderator read the review or the preview.
 7. **No route changes another member's upload, unless for a moderator while it's submitted.** The
    two functions that read an upload find just a member's own, or a submitted one for a moderator,
    and answer for any other exactly as if it didn't exist. That each route uses the right one, and
    that no list, count or refusal gives an upload away, is only tested.
 
    A merge edits no upload. When one that isn't grafted is read, each confirmation follows its person
-   or is listed as lapsed, and none is made up. Which of them lapse is only tested.
+   or is listed as lapsed, and none is made up. It's only tested that the right ones lapse, that they
+   stay listed, and that a merge makes up no rejection.
 8. **A suggestion's reasons count a date for it just if it shares a day with every source's,** or
    with at least one where the sources conflict. Otherwise, if both sides give the date, they count it
    against. Which source earns it most, and the points, are only tested.
@@ -179,12 +183,13 @@ The numbers are those of the rules in NOTES.md.
 10. **Every id that was ever given leads to someone who has all the records that it had,** after any
     route, and a former id is never anyone's own again. That a graft adds nothing under a former id is
     checked on every call. That each route looks up the current id is only tested.
-11. **Strong matches are chosen only from the suggestions, at the given score or above.** Such a
-    suggestion is chosen just if it beats that person's others, and anyone else's clear best of the same
-    match. Everyone else who has one is left. That the route passes in the upload's current suggestions
-    and the request's score, and then saves and reports just that choice, in order, is only tested.
-12. **A request for strong matches keeps every confirmation, and adds or removes no rejection,** as
-    they stand after following any merges.
+11. **Strong matches are chosen only from the suggestions, at the given score or above.** Each person
+    gets their best one, unless their two best tie. If that would give several people the same match,
+    only the highest score gets it, and nobody does in a tie. Everyone else with a suggestion of that
+    score is `left`. It's only tested that the route chooses from the upload's current suggestions, by
+    the request's score, and then saves and reports just that choice, in order.
+12. **A request for strong matches keeps every confirmation, and adds or removes no rejection.** A
+    confirmation that has lapsed in a merge no longer counts, so that person may get a new match.
 
 Where the proofs stop:
 - They're about calls that return. That a fair request succeeds, with no panic and in time, is only
@@ -193,6 +198,8 @@ Where the proofs stop:
   the right upload is only tested, and so is which error code a refusal gets.
 - They start from the confirmations and omitted links that are stored. That those are the ones that
   were sent is only tested.
+- Those about a merge start from its groups. That the groups are those that the request's pairs make,
+  so that the right people are merged, is only tested.
 - They take the libraries' word for the store and for who is signed in.
 - Those about every route hold of a store that began empty. Rows that are already saved aren't
   checked again.
@@ -200,7 +207,7 @@ Where the proofs stop:
 The named rules in `State.rules` are also checked on every change to the store. The limit of 50
 uploads is only checked there, and isn't proved.
 
-Also only tested: spellings, `variants`, scores and ruling out, that the tree's lists of children
+Also only tested: searches, spellings, `variants`, scores and ruling out, that the tree's lists of children
 mirror those of parents, requests at the same time, and that a graft, a merge or a request's strong
 matches are all there or not at all after a crash. Look-alikes, duplicates, dismissals,
 lapses and problems are compared with plain models over generated families. src/main.tests compares the
