@@ -92,3 +92,45 @@ I saw each of these. They follow the ticket or look deliberate, but each could h
   50 years after their great-grandchild, or a grandparent born 500 years before their grandchild, if
   those between have no dates. Nor is there with a new child born in 1800, whose siblings were accepted
   as born in 1700 and 1900.
+
+## 2027-01-08: third independent review, where the second didn't look
+
+I read the code against the spec and the earlier tickets, and tried the built server: 30 kills at
+random moments of a commit and its retry, damaged data files, a refused write to disk, low memory, two
+servers on one folder, data saved by the first version, leaving in the middle of uploads, malformed
+JSON, some 50 pairs of names in unusual forms, 25,000 rejections, one family with 564 sources, and a
+connected tree of 500,000 people.
+
+I compared the problems of 48,000 generated grafts and merges with a model of my own. In the
+differences that I read, someone's own dates were impossible, or an accepted link failed for a new
+reason, and I counted neither as a bug. In 873 grafts of truthful but vague and partial trees, no true
+match was ruled out, and no problem was raised. I found no way to break the twelve rules in NOTES.md.
+
+### Bugs, worst first
+None is fixed yet, and nor are the second review's three.
+
+| Input | The right answer | What it did |
+|-|-|-|
+| Graft Mary Keld (female) and her undated child Ada, who get 1 and 2. Graft Mary, confirmed as 1, with children Ada (born 1800) and Bo (1870), who get 3 and 4, and accept `children_too_far_apart`. Preview and merge `[[2, 3]]`, which `/duplicates` lists | No problem, as when the two grafts come in the other order. NOTES.md says that one which the tree has among the same people, under any of their ids, isn't raised again | Raised `children_too_far_apart` for 2, 4 and 1, and refused the merge with 409 `has_problems` |
+| Graft Per Keld and his child 민준 Keld (born 1850). Upload the same two, with 민준 in Unicode's decomposed form (U+1106 1175 11AB 110C 116E 11AB), and confirm Per. Or do that with カズオ, whose ズ is then U+30B9 3099 | The child is suggested at 75, is in `may_be` and is found by a search. The two forms are the same text and look the same, and those of Nguyễn or Андрей do count as one name | No suggestion, an empty `may_be` and no search result, so the child would be added again with no warning. Confirmed by hand, 민준 conflicts with 민준 |
+| Graft Per Keld and his child 婷 Keld (born 1850). Upload Per and a child 婷婷 Keld (1850), confirm Per, and ask for strong matches at 50 | No suggestion, as for 婷丽. NOTES.md says that only Latin letters are compared by sound, and its rules for initials and for words of six letters don't apply | Suggested 婷 at 65, and confirmed her. A search for 婷婷, which goes by sound alone, also finds 婷 |
+| Graft someone with the given name `?` and the surname Keld. Graft Ada Keld, confirmed as that person, and search for Ada | A card that says `Ada Keld`. A card has the oldest known value of each fact, and NOTES.md says that `?` counts as unknown | The card says `? Keld`, though the person's page has Ada |
+
+### Gaps for the owner
+I saw each of these. No rule forbids them, but each could hurt someone.
+
+- **"Unknown" is taken for a name.** Per has Ada (female, 1850 to 1900), and an undated child called
+  Unknown. The upload has Per, confirmed, and a daughter called Unknown, with Ada's dates. Only the
+  undated child is suggested, at 60, and a request for strong matches confirms that one. With `?` for
+  her name, she gets Ada.
+- **A dismissed pair can be merged unawares.** Three people are look-alikes, and a moderator dismisses
+  the first with the third. Merging the two pairs that `/duplicates` still lists makes all three one
+  person, for good, with no sign of the dismissal in the preview.
+- **More that a review doesn't notice,** and that README.md doesn't list. There's no problem with a life
+  from 2850 to 2900, or with a mother's children born three months apart. A parent of unknown sex gets
+  a father's limits even if the other parent is male, so one who was born in 1760 and died in June
+  1849 passes for a child born in March 1850.
+- **A data file that's cut short after a kill.** With half of state.1 gone, the server starts with 400
+  of its 1,000 people, and logs only that 88 bytes were incomplete. That's the store's way. It does
+  refuse to start if the file was cut after a clean stop, or has a changed byte. README.md says nothing
+  of backups.
