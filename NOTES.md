@@ -1,9 +1,7 @@
 # Notes
 
 ## Open questions
-- **Who gets a strong match that's the best suggestion of two people?** The ticket would confirm both,
-  which rule 2 forbids. Here the one with the higher score does, and nobody does if that's a tie. The
-  rest are `left`, and don't get their second best.
+None.
 
 ## Rules that must always hold
 1. No graft or merge makes anyone their own ancestor.
@@ -62,6 +60,8 @@
 - A suggestion is ruled out by a loop of up to six generations. Longer ones show in the preview.
 - A ruled-out match can still be confirmed by hand, unless someone else in the upload has that match.
 - A rejection is final, so the pair can't be confirmed by hand either.
+- Of two people with one best strong match, the higher score gets it, and nobody does in a tie. The
+  rest are `left`, and don't get their second best.
 - Someone whose two best suggestions tie keeps neither from being another person's strong match.
 - Strong matches aren't checked against each other for problems. Any that they make together, even a
   loop, show in the preview.
