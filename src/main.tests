@@ -813,6 +813,59 @@ test "a merge with a problem is made only if the moderator accepts it" {
   })
 }
 
+test "two people who can't be one are merged only if the moderator accepts that" {
+  with_server(() => {
+    moderator = log_in("mod")
+    nora = "nora | Nora | Keld | f | 1950 | 2010"
+    plant(moderator, "nils | Nils | Keld | m | 1840 | 1841")
+    plant(moderator, nora)
+    expect preview_merge(moderator, "[[1,2]]").json_at("problems")
+      == `[{"kind":"not_one_person","people":[{"shared":1,"name":"Nils Keld"}]}]`
+    refused = merge(moderator, "[[1,2]]")
+    expect refused.status() == 409 and refused.text_at("error") == "has_problems"
+    expect merge(moderator, "[[1,2]]", accept_problems: true).status() == 200
+
+    again = upload_confirming(moderator, nora, [("nora", 1)])
+    expect problems_in(review_of(moderator, again)) == []
+  })
+}
+
+const young_john = "john | John | Keld | m | 1870 | 1876"
+
+test "a match that can't be one person is grafted only if the moderator accepts that" {
+  (told, is_problem) =
+    each(("m | 1878", true), ("f | 1870", true), ("m | 1876", false), ("| about 1878", false))
+  with_server(() => {
+    moderator = log_in("mod")
+    plant(moderator, young_john)
+    id = upload_confirming(moderator, "john | John | Keld | {told}", [("john", 1)])
+    problem = `{"kind":"not_one_person","people":[{"person":"john","shared":1,"name":"John Keld"}]}`
+    expect review_of(moderator, id).json_at("problems")
+      == if is_problem { "[{problem}]" } else { "[]" }
+
+    submit(moderator, id)
+    if is_problem {
+      expect commit(moderator, id).text_at("error") == "has_problems"
+    }
+
+    expect moderator.post("/reviews/{id}/commit", approval(moderator, id, is_problem)).status()
+      == 200
+  })
+}
+
+test "any two of a group may be the ones who can't be one" {
+  with_server(() => {
+    moderator = log_in("mod")
+    for lines in [young_john, "john | John | Keld", "john | John | Keld | m | 1878"] {
+      plant(moderator, lines)
+    }
+
+    expect preview_merge(moderator, "[[1,2],[2,3]]").json_at("problems")
+      == `[{"kind":"not_one_person","people":[{"shared":1,"name":"John Keld"}]}]`
+    expect preview_merge(moderator, "[[1,2]]").json_at("problems") == "[]"
+  })
+}
+
 test "a merge has to be of different people, whom no source lists separately" {
   with_kelds(moderator => {
     too_many = "[{List.filled(5_001, "[1,4]").join(",")}]"
