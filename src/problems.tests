@@ -405,3 +405,77 @@ test "merging two trees raises what grafting one would, less the problems that i
 
 // The order of a child's parents depends on which source came first.
 fn unordered(problem: Str) -> List<u8> { problem.bytes.sorted() }
+
+// What one source says of someone. Its years are multiples of 30, so that rounding decides nothing.
+data Said { is_female: Bool?, born: Thirties?, died: Thirties? }
+
+fn Said.birth(self) -> Int? { 1700 + 60 * try @born }
+fn Said.death(self) -> Int? { 1760 + 90 * try @died }
+
+fn Said.line(self) -> Text {
+  sex = @is_female.map(it => if it { "f" } else { "m" }) else ""
+  years = [@birth(), @death()].map(year => year.map(it => "{it}") else "")
+  "x | | | {sex} | {years.join(" | ")}"
+}
+
+// The first and last years of each life that the sources allow. It's empty if they give no dates.
+fn lifetimes(said: [Said]) -> List<(Int, Int)> {
+  (births, deaths) = (said.filter_map(it => it.birth()), said.filter_map(it => it.death()))
+  if deaths.is_empty() { return births.map(born => (born, born + 125)) }
+  if births.is_empty() { return deaths.map(died => (died - 125, died)) }
+  all = births.flat_map(born => deaths.map(died => (born, died)))
+  in_order = all.filter(((born, died)) => born <= died)
+  if in_order.is_empty() { all } else { in_order }
+}
+
+// The slow, plain way.
+fn are_two_people(one: [Said], other: [Said]) -> Bool {
+  sexes = [one, other].map(said => Set.of(said.filter_map(it => it.is_female)))
+  if sexes.all(it => it.size == 1) and sexes[0] != sexes[1] { return true }
+
+  (mine, theirs) = (lifetimes(one), lifetimes(other))
+  not mine.is_empty()
+    and not theirs.is_empty()
+    and mine.all(a => theirs.all(b => a.1 < b.0 or b.1 < a.0))
+}
+
+// Each person has two sources, and the ids go in order.
+fn tree_with(people: [[Said; 2]]) -> Tree {
+  var tree = Tree()
+  for at, said in people {
+    add_source(edit tree, said[0].line(), [])
+    add_source(edit tree, said[1].line(), [(0, at + 1)])
+  }
+
+  tree
+}
+
+fn called_not_one(found: [Problem]) -> List<List<PersonId>> {
+  found.filter(it => it.kind.name == "not_one_person").map(it => it.people)
+}
+
+test "a graft warns just of those whose own facts would rule their match out" (
+  shared: [Said; 2],
+  uploaded: Said,
+) {
+  (tree, family) = (tree_with([shared]), family_of(uploaded.line()))
+  are_two = are_two_people(shared, [uploaded])
+  found = find_problems(tree, plan.plan_graft(family, confirming([(0, 1)]), tree))
+  expect called_not_one(found) == if are_two { [[1]] } else { [] }
+
+  unconfirmed = plan.plan_graft(family, confirming([]), tree)
+  expect called_not_one(find_problems(tree, unconfirmed)) == []
+  var overlay = Overlay(tree, unconfirmed)
+  expect (objections.objection_to(edit overlay, 2, 1) is not none) == are_two
+}
+
+test "a merge warns once of each group that has two who can't be one" (people: [[Said; 2]; 5]) {
+  (tree, groups) = (tree_with(people), Groups.of([(5, 3), (2, 4), (3, 1)]))
+  expected = [[1, 3, 5][..], [2, 4]]
+    .filter(
+      ids => ids.any(a => ids.any(b => a < b and are_two_people(people[a - 1], people[b - 1])))
+    )
+    .map(ids => "[{ids[0]}]")
+  expect called_not_one(find_merge_problems(tree, tree.merged(groups), groups)).map(it => "{it}")
+    == expected
+}
