@@ -1,7 +1,9 @@
 # Notes
 
 ## Open questions
-None.
+- **Can someone who died before they were born be matched with a copy of themselves?** Ruling out says
+  that the two were never alive together, so joining them raises `not_one_person`, even though their
+  `died_before_born` was accepted and isn't raised again.
 
 ## Rules that must always hold
 1. No graft or merge makes anyone their own ancestor.
@@ -18,6 +20,8 @@ None.
 10. Every id that was ever given still finds its person, and is never given to anyone else.
 11. Asking for strong matches confirms only those that were being suggested to me, at my score or above.
 12. Asking for strong matches never changes a confirmation or a rejection that I've already made.
+13. No graft or merge joins two people of different sexes, or who were never alive together, unless a
+    moderator accepts that.
 
 ## Other rules
 - "About" widens a year by 5 years each way, a month by 6 months and a day by one month. "Before" and
@@ -37,6 +41,10 @@ None.
   and child, and a death before birth. A missing date is taken to be within 125 years of the other.
   However vague a birth is, it's no later than the death, and someone who died as a small child is
   too young to be anyone's parent.
+- `not_one_person` is raised when a graft joins two people, or a merge any two of a group, whom ruling
+  out would keep apart by their own sexes or dates. Each is read by themselves, with all the sources
+  that they had beforehand, so one's birth never goes with the other's death. A sex on which someone's
+  sources disagree is unknown. It's raised once for each resulting person, and names just them.
 - Three more problems rule out no suggestion: `lived_too_long`, a death over 125 years after the
   birth; `grandparent_too_young`, who isn't 20 years older than their grandchild; and
   `children_too_far_apart`, born over 60 years apart to a mother, or over 90 to any other parent.

@@ -210,6 +210,11 @@ fn Life.best_readings(self) -> List<Reading> {
   if flawless.is_empty() { @readings_in_order() } else { flawless }
 }
 
+// Sources that disagree leave the sex unknown.
+pub fn Life.differs_in_sex(self, other: Life) -> Bool {
+  @sex is some(mine) and other.sex is some(theirs) and mine != theirs
+}
+
 // Whether one died before the other was born.
 pub fn Life.never_met(self, other: Life) -> Bool { not @objections(:partner, other).is_empty() }
 

@@ -517,7 +517,7 @@ test "a match doesn't make a mother possible unless one of her births does" {
     expect problems_in(review_of(moderator, upload_confirming(moderator, lines, [("m", 2)]))) == []
 
     id = upload_confirming(moderator, lines, [("m", 1)])
-    expect problems_in(review_of(moderator, id)) == ["parent_too_old C M"]
+    expect problems_in(review_of(moderator, id)) == ["not_one_person M", "parent_too_old C M"]
     submit(moderator, id)
     expect commit(moderator, id).text_at("error") == "has_problems"
   })

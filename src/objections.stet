@@ -14,7 +14,7 @@ pub fn objection_to(edit overlay: Overlay, own: PersonId, shared: PersonId) -> O
   if overlay.is_confirmed(shared) { return :match_is_taken }
 
   (mine, theirs) = (overlay.profile(:upload, own).life, overlay.profile(:shared, shared).life)
-  if mine.sex is some(one) and theirs.sex is some(other) and one != other { return :different_sex }
+  if mine.differs_in_sex(theirs) { return :different_sex }
 
   // Families often gave a dead child's name to the next.
   if mine.never_met(theirs) { return :impossible(:never_alive_together, none) }

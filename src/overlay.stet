@@ -67,6 +67,13 @@ pub fn Overlay.profile(edit self, side: Side, id: PersonId) -> Frozen<Profile> {
   profile
 }
 
+// Everyone who would become this person, each with all the sources that they had beforehand.
+pub fn Overlay.joined_lives(edit self, id: PersonId) -> List<Life> {
+  var lives = @earlier_ids(id).map(earlier => @profile(:shared, earlier).life)
+  if @plan.additions.has(id) { lives.push(@profile(:upload, id).life) }
+  lives
+}
+
 pub fn Overlay.are_too_many_parents(edit self, side: Side, parents: [PersonId]) -> Bool {
   life.are_too_many_parents(parents.map(parent => @profile(side, parent).life.sex))
 }

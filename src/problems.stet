@@ -3,6 +3,7 @@
 import ./generations { Generations }
 import ./groups { Groups }
 import ./kin { Relation }
+import ./life { Life }
 import ./overlay { Overlay, Side }
 import ./plan { Plan }
 import ./readings { Impossibility }
@@ -35,6 +36,10 @@ fn problems_around(
   for id in ids {
     after = overlay.profile(:both, id)
     children.extend(after.kin.children)
+    if are_not_one(overlay.joined_lives(id)) {
+      problems.push(Problem { kind: :not_one_person, people: [id] })
+    }
+
     if new_flaw(edit overlay, id) is some(kind) { problems.push(Problem { kind, people: [id] }) }
 
     for partner in after.kin.partners {
@@ -53,6 +58,15 @@ fn problems_around(
   for id in ids { parents.extend(overlay.profile(:both, id).kin.parents) }
   for parent in parents { problems.append(generation_problems(edit overlay, parent)) }
   problems
+}
+
+// Whether ruling out would keep any two of them apart, by their own facts.
+fn are_not_one(lives: [Life]) -> Bool {
+  for at, one in lives {
+    if lives[..at].any(other => one.differs_in_sex(other) or one.never_met(other)) { return true }
+  }
+
+  false
 }
 
 fn generation_problems(edit overlay: Overlay, parent: PersonId) -> List<Problem> {

@@ -68,8 +68,12 @@ test "a problem that the shared tree already has isn't raised again, unless it g
     one   | | | m | 1849
     two   | | | m
     """
-  expect problems_of(shared, shared, [(0, 1), (1, 2), (2, 3)]) == []
-  expect problems_of(shared, shared, [(0, 1), (1, 2)]) == ["too_many_parents [1, 2, 3, 4]"]
+
+  // By their dates, each child died before the other was born, so ruling out keeps them apart.
+  expect problems_of(shared, shared, [(0, 1), (1, 2), (2, 3)]) == ["not_one_person [1]"]
+  expect problems_of(shared, shared, [(0, 1), (1, 2)])
+    == ["not_one_person [1]", "too_many_parents [1, 2, 3, 4]"]
+  expect problems_of(shared, shared.replace("1850 | 1849", "|"), [(0, 1), (1, 2), (2, 3)]) == []
 }
 
 test "a new date can contradict a grandchild, a grandparent or a sibling in the shared tree" {
@@ -105,7 +109,7 @@ test "a child whose own dates or link are wrong doesn't hide or invent a gap" {
 
 test "a child who was born long before a sibling or long after is too far from them either way" {
   expect problems_of("a | | | | 1700", "a | | | | 1900 | | m\nb | | | | 1800 | | m\nm", [(0, 1)])
-    == ["children_too_far_apart [1, 2, 3]"]
+    == ["not_one_person [1]", "children_too_far_apart [1, 2, 3]"]
 }
 
 test "years are rounded in the family's favor, to the day" {
@@ -298,7 +302,14 @@ test "a family that's within every limit has no problem, however vague or disput
     wrong.add("{start} | {birth.wrong_date(born)} | {death.wrong_date(died)}\n")
   }
 
-  expect problems_of(wrong, right, [(0, 1), (1, 2), (2, 3), (3, 4)]) == []
+  // A wrong date may make someone two people, but that's all.
+  (mistaken, real) = (family_of(wrong).people, family_of(right).people)
+  never_met = [1, 2, 3, 4].filter(id => {
+    Life.of([mistaken[id - 1].facts]).never_met(Life.of([real[id - 1].facts]))
+  })
+
+  expect problems_of(wrong, right, [(0, 1), (1, 2), (2, 3), (3, 4)])
+    == never_met.map(id => "not_one_person [{id}]")
 }
 
 // Each of `sources` is grafted with nobody confirmed, so the ids are the line numbers of them all.
@@ -312,8 +323,8 @@ fn merge_problems(sources: [Str], pairs: [(PersonId, PersonId)]) -> List<Text> {
 test "a merge brings each kind of problem, with the ids that would remain" {
   (first, second, pairs, expected) = each<(Str, Str, List<(PersonId, PersonId)>, Str)>(
     ("a | | | | | | b\nb", "b | | | | | | a\na", [(1, 4), (2, 3)], "own_ancestor [1, 2, 1]"),
-    ("a | | | | 1850", "a | | | | | 1840", [(1, 2)], "died_before_born [1]"),
-    ("a | | | | 1700", "a | | | | | 1990", [(1, 2)], "lived_too_long [1]"),
+    ("a | | | | 1850", "a | | | | | 1840", [(1, 2)], "not_one_person [1]; died_before_born [1]"),
+    ("a | | | | 1700", "a | | | | | 1990", [(1, 2)], "not_one_person [1]; lived_too_long [1]"),
     (
       "a | | | | | | b\nb | | | m",
       "a | | | | | | c\nc | | | m",
@@ -339,7 +350,7 @@ test "a merge brings each kind of problem, with the ids that would remain" {
     ),
   )
 
-  expect merge_problems([first, second], pairs) == [expected]
+  expect merge_problems([first, second], pairs).join("; ") == expected
 }
 
 test "a merge doesn't raise a problem that its people have under the ids that they lose" {
@@ -451,7 +462,7 @@ fn tree_with(people: [[Said; 2]]) -> Tree {
 }
 
 fn called_not_one(found: [Problem]) -> List<List<PersonId>> {
-  found.filter(it => it.kind.name == "not_one_person").map(it => it.people)
+  found.filter(it => it.kind is :not_one_person).map(it => it.people)
 }
 
 test "a graft warns just of those whose own facts would rule their match out" (

@@ -9,6 +9,7 @@ pub data Reading { sex: Sex?, born: Span? = none, died: Span? = none }
 
 pub type Impossibility =
   | own_ancestor
+  | not_one_person
   | died_before_born
   | lived_too_long
   | too_many_parents
