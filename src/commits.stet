@@ -1,6 +1,7 @@
 // Committing a review, which is the only thing that adds to the shared tree.
 import json { Json }
 import ./access { Graft }
+import ./life
 import ./problems
 import ./state { Outcome, Progress, State }
 import ./tree { PersonId, Source }
@@ -40,6 +41,13 @@ pub fn commit(
     is_current
       and (approval.accept_problems
         or problems.find_problems(before.tree, planned_graft).is_empty())
+  }
+
+  // Two who are surely different people are joined only if the moderator accepts that.
+  claim if succeeds and not approval.accept_problems {
+    every position, listing in given.upload.family.people {
+      not life.are_surely_two(before.tree.told(result.ids[position]), [listing.facts])
+    }
   }
 
   // The tree gains the upload, as a new source that names its member and its moderator.

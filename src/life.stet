@@ -15,7 +15,10 @@ pub type Life {
   claim are_readings(@readings, @sex, @births, @deaths)
 
 pub spec fn Life.sums_up(self, told: [Facts]) -> Bool {
-  stand_for(@births, told, :born) and stand_for(@deaths, told, :died)
+  stand_for(@births, told, :born)
+    and stand_for(@deaths, told, :died)
+    and (@sex == :female) == is_surely(told, :female)
+    and (@sex == :male) == is_surely(told, :male)
 }
 
 // If two sources conflict, `spans` has just the sources' own. Otherwise it's what they all allow.
@@ -157,6 +160,12 @@ pub fn Life.impossibilities(self, relation: Relation, relative: Life) -> List<Im
 // The same, for ruling out a match, where a life may be of any length.
 pub fn Life.objections(self, relation: Relation, relative: Life) -> List<Impossibility> {
   claim if @could_have(relation, relative) { result.is_empty() }
+  claim if result.is_empty() {
+    any own in @readings {
+      any theirs in relative.readings { own.impossibility(relation, theirs) is none }
+    }
+  }
+
   claim if result.is_empty() and @flaws().is_empty() and relative.flaws().is_empty() {
     any own in @readings {
       any theirs in relative.readings {
@@ -217,6 +226,62 @@ pub fn Life.differs_in_sex(self, other: Life) -> Bool {
 
 // Whether one died before the other was born.
 pub fn Life.never_met(self, other: Life) -> Bool { not @objections(:partner, other).is_empty() }
+
+fn Life.cannot_be(self, other: Life) -> Bool { @differs_in_sex(other) or @never_met(other) }
+
+// Whether ruling out would keep any two of these people apart, by what their sources say of them.
+pub fn are_not_one(people: [List<Facts>]) -> Bool {
+  claim if has_two(people) { result }
+
+  lives = people.map(told => Life.of(told))
+  for later, one in lives {
+    invariant not has_two(people[..later])
+
+    for earlier, other in lives[..later] {
+      invariant every told in people[..earlier] { not are_surely_two(people[later], told) }
+
+      proof two_people_are_told_apart(one, people[later], other, people[earlier])
+      if one.cannot_be(other) { return true }
+    }
+  }
+
+  false
+}
+
+pub spec fn has_two(people: [List<Facts>]) -> Bool {
+  any later in 0..people.size {
+    any earlier in 0..later { are_surely_two(people[later], people[earlier]) }
+  }
+}
+
+// Whether the sources leave no doubt that these are two people.
+pub spec fn are_surely_two(one: [Facts], other: [Facts]) -> Bool {
+  (is_surely(one, :female) and is_surely(other, :male))
+    or (is_surely(one, :male) and is_surely(other, :female))
+    or surely_died_before(one, other)
+    or surely_died_before(other, one)
+}
+
+spec fn is_surely(told: [Facts], sex: Sex) -> Bool {
+  (any facts in told { facts.sex == sex })
+    and every facts in told { facts.sex is none or facts.sex == sex }
+}
+
+// Every death that's given for `elder` is before every birth that's given for `younger`.
+spec fn surely_died_before(elder: [Facts], younger: [Facts]) -> Bool {
+  (any facts in elder { facts.span(:died) is not none })
+    and (any facts in younger { facts.span(:born) is not none })
+    and every a in elder {
+      every b in younger {
+        if a.span(:died) is some(died) and b.span(:born) is some(born) { died.last < born.first }
+      }
+    }
+}
+
+proof fn two_people_are_told_apart(mine: Life, one: [Facts], theirs: Life, other: [Facts]) {
+  require mine.sums_up(one), theirs.sums_up(other)
+  claim if are_surely_two(one, other) { mine.cannot_be(theirs) }
+}
 
 pub spec fn Life.could_begin(self, birth: Int) -> Bool {
   any reading: Reading {

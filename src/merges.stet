@@ -54,6 +54,9 @@ pub fn commit(edit shared: Tree, groups: Groups, approval: Approval) {
     before.has_all(groups) and shared.is_merge_of(before, groups)
   }
 
+  // Two who are surely different people are joined only if the moderator accepts that.
+  claim if succeeds and not approval.accept_problems { problems.has_no_two_as_one(before, groups) }
+
   // No source has two people of a group.
   claim if succeeds {
     every it: ListedSeparately { not before.forbids(groups, it) }

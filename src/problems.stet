@@ -3,7 +3,7 @@
 import ./generations { Generations }
 import ./groups { Groups }
 import ./kin { Relation }
-import ./life { Life }
+import ./life
 import ./overlay { Overlay, Side }
 import ./plan { Plan }
 import ./readings { Impossibility }
@@ -13,12 +13,34 @@ import ./tree { PersonId, Tree }
 pub data Problem { kind: Impossibility, people: List<PersonId> }
 
 pub fn find_problems(tree: Tree, plan: Plan) -> List<Problem> {
+  claim if result.is_empty() {
+    every id in plan.ids {
+      if plan.additions.get(id) is some(listing) {
+        not life.are_surely_two(tree.told(id), [listing.facts])
+      }
+    }
+  }
+
   problems_around(Overlay(tree, plan), plan.ids, tree.loop_with(plan.additions))
 }
 
 // `merged` is `tree` with these groups merged.
 pub fn find_merge_problems(tree: Tree, merged: Tree, groups: Groups) -> List<Problem> {
+  claim if result.is_empty() and merged.is_merge_of(tree, groups) {
+    has_no_two_as_one(tree, groups)
+  }
+
   problems_around(Overlay.of_merge(tree, merged), groups.ids, merged.loop_above(groups.ids))
+}
+
+pub spec fn has_no_two_as_one(tree: Tree, groups: Groups) -> Bool {
+  every one: PersonId {
+    every other: PersonId {
+      if one != other and groups.remaining(one) == groups.remaining(other) {
+        not life.are_surely_two(tree.told(one), tree.told(other))
+      }
+    }
+  }
 }
 
 // `ids` has the people who gain records.
@@ -27,8 +49,17 @@ fn problems_around(
   ids: [PersonId],
   loop_line: List<PersonId>?,
 ) -> List<Problem> {
+  claim every id in ids {
+    if (old overlay).joins_two(id) { not result.is_empty() }
+  }
+
   var problems = List<Problem>()
   if loop_line is some(line) { problems.push(Problem { kind: :own_ancestor, people: line }) }
+  for id in ids {
+    if life.are_not_one(overlay.joined(id)) {
+      problems.push(Problem { kind: :not_one_person, people: [id] })
+    }
+  }
 
   // New facts about a parent can also contradict a child whom only the shared tree has.
   changed = Set.of(ids)
@@ -36,10 +67,6 @@ fn problems_around(
   for id in ids {
     after = overlay.profile(:both, id)
     children.extend(after.kin.children)
-    if are_not_one(overlay.joined_lives(id)) {
-      problems.push(Problem { kind: :not_one_person, people: [id] })
-    }
-
     if new_flaw(edit overlay, id) is some(kind) { problems.push(Problem { kind, people: [id] }) }
 
     for partner in after.kin.partners {
@@ -58,15 +85,6 @@ fn problems_around(
   for id in ids { parents.extend(overlay.profile(:both, id).kin.parents) }
   for parent in parents { problems.append(generation_problems(edit overlay, parent)) }
   problems
-}
-
-// Whether ruling out would keep any two of them apart, by their own facts.
-fn are_not_one(lives: [Life]) -> Bool {
-  for at, one in lives {
-    if lives[..at].any(other => one.differs_in_sex(other) or one.never_met(other)) { return true }
-  }
-
-  false
 }
 
 fn generation_problems(edit overlay: Overlay, parent: PersonId) -> List<Problem> {

@@ -1,6 +1,7 @@
 import ./invented { add_source, confirming, cousins_thornquists, family_of, thornquists, tree_of }
 import ./groups { Groups }
 import ./kin { Link }
+import ./life { Life }
 import ./objections
 
 fn problems_of(shared: Str, uploaded: Str, confirmed: [(Size, PersonId)]) -> List<Text> {
