@@ -237,6 +237,65 @@ test "a pet name finds its other spellings, and the name that it stands for" {
   })
 }
 
+test "parts that are joined by punctuation are separate words, and also one word" {
+  with_server(() => {
+    moderator = log_in("mod")
+    family = "per | Per | Keld | m\nchild | Anne-Marie | Keld | | 1850 | | per"
+    plant(moderator, family)
+    for name in ["Annemarie", "Annemarie+Keld", "Anne+Marie", "Marie"] {
+      expect listed_ids(moderator, "/people?name={name}") == "2"
+    }
+
+    id = upload_confirming(moderator, family.replace("Anne-Marie", "Annemaria"), [("per", 1)])
+    expect scores(moderator, id) == ["child=2 65"]
+    expect confirm(moderator, id, "child", 2).status() == 200
+    review = review_of(moderator, id)
+    expect texts_in(review, "merged.1.variants", "field") == ["given"]
+    expect review.json_at("merged.1.conflicts") == "[]"
+
+    plant(moderator, "a | Hanspeter | Lund\nb | Sean | O\u{b4}Brien")
+    expect listed_ids(moderator, "/people?name=Hans-Peter+Lund") == "3"
+    expect listed_ids(moderator, "/people?name=O%27Brien") == "4"
+  })
+}
+
+const short_forms: [(Str, Str)] = [
+  ("Wm", "William"),
+  ("Chas", "Charles"),
+  ("Geo", "George"),
+  ("Jas", "James"),
+  ("Jos", "Joseph"),
+  ("Robt", "Robert"),
+  ("Richd", "Richard"),
+  ("Edw", "Edward"),
+  ("Sam", "Samuel"),
+  ("Eliz", "Elizabeth"),
+  ("Margt", "Margaret"),
+]
+
+// What's suggested for Ada's father, and who is found by the name that the upload gives him.
+fn expect_father(shared: Str, uploaded: Str, suggested: [Text], found: Str) {
+  with_server(() => {
+    moderator = log_in("mod")
+    family = "dad | NAME | Keld | m | 1820 | 1890\nada | Ada | Keld | f | 1850 | | dad"
+    plant(moderator, family.replace("NAME", shared))
+    id = upload_confirming(moderator, family.replace("NAME", uploaded), [("ada", 2)])
+    expect scores(moderator, id) == suggested
+    expect listed_ids(moderator, "/people?name={uploaded}") == found
+  })
+}
+
+test "a short form and its name suggest and find each other" {
+  (short, full) = short_forms[each(0..short_forms.size)]
+  (shared, uploaded) = each((full, short), (short, full))
+  expect_father(shared, uploaded, ["dad=1 80"], "1")
+}
+
+test "Joseph isn't James, though their short forms sound alike" {
+  (shared, uploaded) = each(("James", "Joseph"), ("Joseph", "James"))
+  expect_father(shared, uploaded, [], "")
+}
+
 test "a member confirms, withdraws and rejects matches until they submit" {
   with_shared_tree(() => {
     ann = sign_up("ann")
