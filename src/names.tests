@@ -118,3 +118,50 @@ test "a word counts wherever it is in a place" (before: WordCount, after: WordCo
   expect likeness(here, there) == :different
   expect likeness(here, "Lyndmere") == :similar and likeness(there, "Lyndmere") == :different
 }
+
+// Each has another spelling, and none is like another part.
+const parts: [(Str, Str)] = [
+  ("anne", "ana"),
+  ("marie", "maria"),
+  ("hans", "hanz"),
+  ("peter", "petter"),
+  ("brien", "brian"),
+  ("o", "o"),
+]
+
+const marks: [Str] = ["-", "'", "’", "\u{b4}", ".", "/", "\u{2010}", ".-"]
+
+type Part = Int where 0 <= it <= 5
+type Mark = Int where 0 <= it <= 7
+type Pieces = List<(Part, Mark)> where 2 <= it.size <= 4
+
+fn punctuated(pieces: Pieces) -> Text {
+  pieces.map(((part, mark)) => "{parts[part].0}{marks[mark]}").join("")
+}
+
+fn respelled(pieces: Pieces, is_joined: Bool) -> Text {
+  pieces.map(((part, _)) => parts[part].1).join(if is_joined { "" } else { " " })
+}
+
+fn is_found(wanted: Str, written: Str) -> Bool {
+  Name.of(wanted) is some(one) and Name.of(written) is some(other) and one.finds([other])
+}
+
+test "punctuation is read as a space and as nothing, on either side" (
+  first: Pieces,
+  second: Pieces,
+  are_joined: (Bool, Bool),
+) {
+  written = "{punctuated(first)} {punctuated(second)}"
+  plain = "{respelled(second, are_joined.0)} {respelled(first, are_joined.1)}"
+  expect is_found(plain, written) and is_found(written, plain)
+  expect likeness(written, plain) is some(:same | :similar)
+
+  for word in plain.words() {
+    expect is_found(word, written) and likeness(word, written) == :similar
+  }
+
+  // Every part still has to be there.
+  expect not is_found("{punctuated(first)}gulliver", plain)
+  expect likeness("{punctuated(first)}gulliver", "{plain} wulfstan") == :different
+}
