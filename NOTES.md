@@ -34,7 +34,11 @@
 - Case, accents, punctuation and invisible characters don't count in a name. Only Latin letters are
   compared by sound. In any alphabet, a word is like its initial, and one of six letters or more is
   like any that's one letter away.
-- A search goes by sound alone, and by the first eight words of each given name and surname.
+- Parts that are joined by punctuation, with no space, count both as separate words and as one word,
+  on either side of a search or a comparison. A letter that only an apostrophe sets apart isn't an
+  initial, so O'Brien is like Brien, but not like Olsen.
+- A search goes by sound alone, lowest id first. One of its words has to be among the first eight of
+  a given name or a surname. Other readings of its punctuation count too, up to 16 words in all.
 - Parents are birth parents, so three parents, two mothers or two fathers are a problem.
 - So are a parent under 10, a mother over 70, any other parent over 100, a birth after the mother's
   death or over a year after another parent's, partners who were never alive together or are parent

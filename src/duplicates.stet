@@ -46,7 +46,7 @@ fn list(_: Staff<Text>, request: Request, wanted: Wanted) -> Found {
 // A cursor is the last pair of the page before.
 fn read_cursor(cursor: Str) -> IdPair? {
   (one, other) = cursor.cut('-')
-  (try PersonId.of(try one.to_int()), try PersonId.of(try (try other).to_int()))
+  (try people.read_id(one), try people.read_id(try other))
 }
 
 data Dismissal is Json { people: (PersonId, PersonId) }

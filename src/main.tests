@@ -223,6 +223,21 @@ test "members find people by how their names sound, and see their relatives and 
   })
 }
 
+test "a search goes on from its last page, whoever has been added since" {
+  with_server(() => {
+    moderator = log_in("mod")
+    plant(
+      moderator,
+      "a | Osvald | Brink\nb | Os-vald | Brink\nc | Osvald | Brink\nd | Ulla | Brink",
+    )
+    path = "/people?name=osvald+brink&limit=2"
+    expect listed_ids(moderator, "{path}&from={each("", "x", "-1")}") == "1 2"
+    next = moderator.get(path).text_at("next")
+    plant(moderator, "a | Osvald | Lund\nb | Osvald | Lund")
+    expect moderator.get("{path}&from={next}").body == `{"people":[{"id":3,"name":"Osvald Brink"}]}`
+  })
+}
+
 test "a pet name finds its other spellings, and the name that it stands for" {
   with_server(() => {
     moderator = log_in("mod")

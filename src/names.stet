@@ -5,29 +5,63 @@ import unicode
 pub type Likeness = same | similar | different
 
 // A pet name's `formal_sound` is that of the name that it stands for. Any other word's is its own.
-data Word { letters: List<Char>, sound: Text, formal_sound: Text }
+data Word { letters: List<Char>, sound: Text, formal_sound: Text, is_initial: Bool }
 
 fn Word.new(word: Str) -> Word {
-  sound = sound_of(word)
+  (letters, sound) = (word.char_list(), sound_of(word))
   formal_sound = formal_names.get(word).map(formal => sound_of(formal)) else sound
-  Word { letters: word.char_list(), sound, formal_sound }
+
+  // A wide character, as in Chinese, is a whole name or syllable.
+  is_initial = letters is [only] and unicode.is_letter(only) and unicode.char_width(only) == 1
+  Word { letters, sound, formal_sound, is_initial }
 }
 
-// A name without its case, accents or punctuation. Comparing two tries each pair of their `words`,
-// so those have no repeats. Two names are the same if their `letters` are.
-pub type Name { pub readonly letters: Text, words: List<Word> }
+// What's written between two spaces, in each way that it can be read as words. The first is the
+// usual one, so "O'Brien-Lund" is "OBrien Lund", and then "OBrienLund" and "O Brien Lund".
+type Run = List<List<Word>>
+
+// Returns none if it has no letters.
+fn read_run(written: Str) -> Run? {
+  parts = words_between(written, c => not is_part_of_word(c))
+  if parts.is_empty() { return none }
+  if parts is [only] { return [[Word(only)]] }
+
+  whole = Word(parts.join(""))
+  if not written.chars.any(c => is_apostrophe(c)) { return [words_of(parts), [whole]] }
+
+  pieces = words_between(written, c => not (is_part_of_word(c) or is_apostrophe(c)))
+  usual = pieces.map(piece => letters_in(piece)).filter(word => not word.is_empty())
+
+  // The O of O'Brien is no initial, or Olsen would be a spelling of it.
+  var cut = words_of(parts)
+  for edit word in cut { word.is_initial = false }
+  [words_of(usual.map(word => word[..])), [whole], cut]
+}
+
+fn words_of(written: [Str]) -> List<Word> { Set.of(written).map(word => Word(word)) }
+
+// A name without its case, accents or punctuation. Comparing two tries each pair of their words, so
+// their `runs` have no repeats. Two names are the same if their `letters` are.
+pub type Name { pub readonly letters: Text, runs: List<Run> }
 
 // Returns none if there's nothing to compare, as in "?".
 pub fn Name.of(written: Str) -> Name? {
-  folded = unicode.split_where(text_search.fold(written), c => is_ignored(c)).join("")
-  words =
-    unicode.split_where(folded, c => not is_part_of_word(c)).filter(word => not word.is_empty())
-  if words.is_empty() { return none }
-  Name { letters: words.join(""), words: Set.of(words).map(word => Word(word)) }
+  // Invisible characters come with pasted text.
+  folded = words_between(text_search.fold(written), c => unicode.is_default_ignorable(c)).join("")
+  runs = Set.of(words_between(folded, c => c.is_space())).filter_map(run => read_run(run))
+  if runs.is_empty() { return none }
+  Name { letters: letters_in(folded), runs }
 }
 
-// Apostrophes, and the invisible characters that come with pasted text.
-fn is_ignored(c: Char) -> Bool { c is '\'' | '’' or unicode.is_default_ignorable(c) }
+fn words_between(text: Str, is_gap: fn(Char) -> Bool) -> List<Str> {
+  unicode.split_where(text, is_gap).filter(word => not word.is_empty())
+}
+
+fn letters_in(text: Str) -> Text {
+  unicode.split_where(text, c => not is_part_of_word(c)).join("")
+}
+
+fn is_apostrophe(c: Char) -> Bool { c is '\'' | '’' }
 
 fn is_part_of_word(c: Char) -> Bool { not (c.is_space() or unicode.is_punctuation_or_symbol(c)) }
 
@@ -44,21 +78,62 @@ pub fn Name.likeness(self, other: Name) -> Likeness {
 }
 
 fn Name.is_within(self, other: Name) -> Bool {
-  @words.all(word => other.words.any(candidate => word.is_like(candidate)))
+  @reads_as(word => other.has_word(it => word.is_like(it)))
 }
 
 // Whether a search for this finds someone who has these `names`.
 pub fn Name.finds(self, names: [Name]) -> Bool {
-  @words.all(word => names.any(name => name.words.any(it => word.sounds_like(it))))
+  @reads_as(word => names.any(name => name.has_word(it => word.sounds_like(it))))
 }
 
-// Other changes wait while a commit indexes its people, so a name has at most this many keys.
-const most_keys = 8
-
-// A key for each word. Words that sound alike have the same one, but so do some that don't.
-pub fn Name.search_keys(self) -> List<Text> {
-  @words.first_items(most_keys).map(word => formal_sounds.get(word.sound) else word.sound)
+// Whether each run can be read so that all of its words pass.
+fn Name.reads_as(self, passes: fn(Word) -> Bool) -> Bool {
+  @runs.all(run => run.any(words => words.all(word => passes(word))))
 }
+
+fn Name.has_word(self, passes: fn(Word) -> Bool) -> Bool {
+  @runs.any(run => run.any(words => words.any(word => passes(word))))
+}
+
+// Other changes wait while a commit indexes its people, so a name has at most this many keys. Its
+// usual words come first, and may take half of them.
+const most_keys = 16
+
+pub data Keys { kept: List<Text>, is_cut_short: Bool }
+
+// The keys that someone with this name is found by.
+pub fn Name.index_keys(self) -> Keys {
+  var kept = List<read Word>(), is_cut_short = false
+  for (are_usual, most) in [(true, most_keys / 2), (false, most_keys)] {
+    for run in @runs {
+      for words in if are_usual { run[..1] } else { run[1..] } {
+        for word in words {
+          if kept.any(it => it.letters == word.letters) { continue }
+          if kept.size < most { kept.push(word) } else { is_cut_short = true }
+        }
+      }
+    }
+  }
+
+  Keys { kept: kept.map(word => word.key()), is_cut_short }
+}
+
+pub fn Name.all_keys(self) -> Set<Text> {
+  Set.of(@runs.flat_map(run => run.flat_map(words => words.map(word => word.key()))))
+}
+
+// Whoever a search for this finds has a word with one of these keys. `count` says how many people
+// have a key.
+pub fn Name.rarest_keys(self, count: fn(Text) -> Int) -> List<Text> {
+  choices = @runs.map(run => run.filter_map(words => {
+    try words.map(word => word.key()).min_by(key => count(key))
+  }))
+
+  choices.min_by(keys => keys.sum(key => count(key))) else panic("a name has a word")
+}
+
+// Words that sound alike have the same key, but so do some that don't.
+fn Word.key(self) -> Text { formal_sounds.get(@sound) else @sound }
 
 fn Word.sounds_like(self, other: Word) -> Bool {
   @sound == other.sound or @formal_sound == other.formal_sound
@@ -72,12 +147,7 @@ fn Word.is_like(self, other: Word) -> Bool {
 }
 
 fn Word.is_initial_of(self, other: Word) -> Bool {
-  [initial] = @letters else return false
-
-  // A wide character, as in Chinese, is a whole name or syllable.
-  other.letters.first() == initial
-    and unicode.is_letter(initial)
-    and unicode.char_width(initial) == 1
+  @is_initial and other.letters.first() == @letters.first()
 }
 
 // One letter makes a short name into another, as with Maria and Marta.

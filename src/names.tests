@@ -22,6 +22,11 @@ test "names are compared by letters, by sound and by word" {
     ("J. H.", "John Henry", :similar),
     ("Maria", "Anna Maria", :similar),
     ("Lindmere", "Lindmere, North Fells", :similar),
+    ("J.H.", "John Henry", :similar),
+    ("O'Brien", "Brien", :similar),
+    ("O'Brien", "Olsen", :different),
+    ("St Mary's", "Stockholm", :different),
+    ("Anne-Marie", "Anne-Sophie", :different),
     ("Maria", "Marta", :different),
     ("Anna Maria", "Anna Sophia", :different),
     ("van Dyle", "van Berg", :different),
@@ -81,7 +86,7 @@ test "names that sound alike have the same search key" {
   names = (given_names + ["paul", "tim", "jane"]).filter_map(name => Name.of(name))
   for a in names {
     for b in names {
-      if a.finds([b]) { expect a.search_keys() == b.search_keys() }
+      if a.finds([b]) { expect a.index_keys() == b.index_keys() }
     }
   }
 }
@@ -162,6 +167,6 @@ test "punctuation is read as a space and as nothing, on either side" (
   }
 
   // Every part still has to be there.
-  expect not is_found("{punctuated(first)}gulliver", plain)
-  expect likeness("{punctuated(first)}gulliver", "{plain} wulfstan") == :different
+  longer = "gulliver{marks[second[0].1]}{punctuated(first)}"
+  expect not is_found(longer, plain) and likeness(longer, "{plain} wulfstan") == :different
 }

@@ -6,6 +6,7 @@ import server/verbs { Verbs }
 import ./dates { Date, Span }
 import ./facts { Facts, Field, Label }
 import ./kin { Relation }
+import ./name_search
 import ./names { Name }
 import ./state { database }
 import ./tree { Person, PersonId, SourceId, Tree }
@@ -39,25 +40,25 @@ data Found is Json { people: List<Card>, next: Text? }
 // Finds whoever has a name that sounds like each word, in any of their sources.
 fn search(_: SignedIn<Text>, request: Request, wanted: Search) -> Found {
   database.read(request, state => {
-    people = state.tree.people
     written = wanted.name else {
-      page = people.all().page(wanted.from, wanted.limit, (id, person) => card(id, person))
+      page =
+        state.tree.people.all().page(wanted.from, wanted.limit, (id, person) => card(id, person))
       return Found { people: page.items, next: page.next }
     }
 
     name = error.check_field("name", Name.of(written), "has no letters")
-    keys = name.search_keys()
-    rarest =
-      keys.min_by(key => people.count_by(it => it.sound, key)) else panic("a name has a word")
-    page = people
-      .all_with_key(it => it.sound, rarest)
-      .page(wanted.from, wanted.limit, (id, person) => {
-        if name.finds(person.names()) { card(id, person) } else { none }
-      })
 
-    Found { people: page.items, next: page.next }
+    // A cursor is the last id of the page before. Anything else gets the first page.
+    found = name_search.find_people(state.tree, name, read_id(wanted.from) else 0, wanted.limit + 1)
+    shown = found.first_items(wanted.limit)
+    Found {
+      people: shown.map(id => card(id, state.tree.person(id))),
+      next: if found.size > shown.size { shown.last().map(id => "{id}") } else { none },
+    }
   })
 }
+
+pub fn read_id(text: Str) -> PersonId? { PersonId.of(try text.to_int()) }
 
 pub data Told is Json { value: Text, sources: List<SourceId> }
 pub data SideBySide is Json { in_conflict: Bool, values: List<Told> }

@@ -38,20 +38,27 @@ pub fn Person.names(self) -> List<Name> {
 // A given name, a surname, and the first and last days of a birth, all from one source.
 type BirthKey = (Text, Text, time.DayNumber, time.DayNumber)
 
-pub data PersonIndexes { sound: store.Index<Text>, birth: store.Index<BirthKey> }
+// A key of one of a person's words, and whether they have too many words to give each a key.
+pub type SoundKey = (Text, Bool)
+
+pub data PersonIndexes { sound: store.Index<SoundKey>, birth: store.Index<BirthKey> }
 
 pub PersonIndexes is store.Indexes<PersonId, Person> {
   fn add_keys(edit self, _id: PersonId, person: Person) {
-    var sounds = Set<Text>(), births = Set<BirthKey>()
+    var sounds = Set<Text>(), births = Set<BirthKey>(), is_cut_short = false
     for record in person.records {
       names = record.listing.facts.names()
-      for name in names { sounds.extend(name.search_keys()) }
+      for keys in names.map(name => name.index_keys()) {
+        sounds.extend(keys.kept)
+        if keys.is_cut_short { is_cut_short = true }
+      }
+
       if names is [given, surname] and record.listing.facts.born is some(born) {
         births.add((given.letters, surname.letters, born.span.first, born.span.last))
       }
     }
 
-    for key in sounds { @sound.add(key) }
+    for key in sounds { @sound.add((key, is_cut_short)) }
     for key in births { @birth.add(key) }
   }
 }
