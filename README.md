@@ -92,6 +92,9 @@ A person has a `key`, and may have `given`, `surname`, `sex` (`female` or `male`
 `1850-03` or `1850-03-14`, by itself or as in `about 1850`, `before 1850`, `after 1850` or
 `between 1850 and 1855`. NOTES.md has the finer rules and the limits.
 
+Names are compared by their letters and their sound. Only a fixed list of short forms and pet names is
+known, such as Wm, Chas and Peggy, and it's `pet_names` in src/names.stet.
+
 A commit or a merge saves all the records of its people, from all their sources, and gets 413 if they
 come to over 64 MiB. A retry doesn't help, but a merge can be sent as several smaller ones.
 

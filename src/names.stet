@@ -133,7 +133,7 @@ pub fn Name.rarest_keys(self, count: fn(Text) -> Int) -> List<Text> {
 }
 
 // Words that sound alike have the same key, but so do some that don't.
-fn Word.key(self) -> Text { formal_sounds.get(@sound) else @sound }
+fn Word.key(self) -> Text { shared_keys.get(@sound) else @sound }
 
 fn Word.sounds_like(self, other: Word) -> Bool {
   @sound == other.sound or @formal_sound == other.formal_sound
@@ -198,25 +198,45 @@ fn sound_of(word: Str) -> Text {
   sound
 }
 
-// Pet names and translations that don't sound like the name that they stand for.
+// Pet names, short forms and translations that don't sound like the name that they stand for.
 const pet_names: [(Str, Str)] = [
-  ("elizabeth", "bess beth betty eliza lizzie"),
+  ("elizabeth", "bess beth betty eliz eliza lizzie"),
   ("william", "bill billy will wilhelm wm"),
-  ("robert", "bob rob"),
-  ("richard", "dick"),
+  ("robert", "bob rob robt"),
+  ("richard", "dick richd"),
   ("john", "hans jack johannes"),
   ("henry", "harry heinrich henrik"),
-  ("james", "jim jimmy"),
+  ("james", "jas jim jimmy"),
   ("katherine", "kate katie kitty"),
-  ("margaret", "greta maggie meg peggy"),
+  ("margaret", "greta maggie margt meg peggy"),
   ("mary", "molly polly"),
-  ("edward", "ned ted"),
+  ("edward", "edw ned ted"),
   ("sarah", "sally"),
   ("thomas", "tom thos"),
+  ("charles", "chas"),
+  ("george", "geo"),
+  ("joseph", "jos"),
+  ("samuel", "sam"),
 ]
 
 const formal_names =
   Map.of_pairs(pet_names.flat_map(((formal, pets)) => pets.words().map(pet => (pet, formal))))
 
-const formal_sounds =
-  Map.of_pairs(formal_names.map((pet, formal) => (sound_of(pet), sound_of(formal))))
+const shared_keys = keys_of_sounds()
+
+// A pet name's sound has the key of its formal name's. Jas and Jos sound alike, so James and Joseph
+// share one key too.
+fn keys_of_sounds() -> Map<Text, Text> {
+  var keys = Map<Text, Text>()
+  for pet, formal in formal_names {
+    from = keys.get(sound_of(pet)) else sound_of(pet)
+    to = keys.get(sound_of(formal)) else sound_of(formal)
+    for _, edit key in keys {
+      if key == from { key = to }
+    }
+
+    keys[from] = to
+  }
+
+  keys
+}
