@@ -1280,6 +1280,40 @@ test "strong matches that make a loop between them are never grafted" {
   })
 }
 
+test "someone called Unknown is matched by their other facts, and still found by that word" {
+  unknown = each("Unknown", "UNK.", "N.N.")
+  with_server(() => {
+    moderator = log_in("mod")
+    family = "per | Per | Keld | m\nchild | Ada | Keld | f | 1850 | 1900 | per"
+    plant(moderator, "{family}\nother | {unknown} | Keld | | | | per")
+    id = upload_confirming(moderator, family.replace("Ada", unknown), [("per", 1)])
+    expect scores(moderator, id) == ["child=2 60", "child=3 30"]
+    expect outcome_of(confirm_strong(moderator, id, 50)) == "child=2"
+    review = review_of(moderator, id)
+    for list in ["conflicts", "variants"] { expect review.json_at("merged.1.{list}") == "[]" }
+
+    submit(moderator, id)
+    expect commit(moderator, id).status() == 200
+    ada = moderator.get("/people/2")
+    expect texts_in(ada, "facts.given.values", "value") == ["Ada", unknown]
+    expect ada.json_at("facts.given.in_conflict") == "false"
+    expect listed_ids(moderator, "/people?name={unknown}") == "2 3"
+  })
+}
+
+test "two people called Unknown aren't look-alikes" {
+  with_server(() => {
+    moderator = log_in("mod")
+    unknown = "a | Unknown | Keld | | 1850"
+    plant(moderator, unknown)
+    id = upload(moderator, "Again", unknown)
+    expect review_of(moderator, id).json_at("added.0.may_be") == "[]"
+    submit(moderator, id)
+    expect commit(moderator, id).status() == 200
+    expect moderator.get("/duplicates").body == `{"pairs":[]}`
+  })
+}
+
 test "requests for strong matches that are sent at once make their passes in turn" {
   with_anns_kelds((ann, id) => {
     outcomes =
