@@ -1,5 +1,7 @@
+import ./dismissals { Dismissals }
 import ./family { Listing }
 import ./invented { add_source, confirming, family_of, tree_of }
+import ./likely_pairs
 import ./names { Name }
 import ./state { Progress, Upload }
 
@@ -144,4 +146,56 @@ test "each name or place that differs from a source's is shown once, as a confli
 
   merge = preview_of(tree, family_spelled(uploaded), matches).merged[0]
   expect merge.conflicts == unlike and merge.variants == alike
+}
+
+// The first four say that a name is unknown, and the rest are names.
+const unknowns: [Str] = ["Unknown", "[UNK.]", "N.N.", "n. n.", "Unkel", "Ann", "Ann"]
+
+// Dad and two children, with the same births in every source.
+fn family_with(choices: [[Choice; 4]; 2], has_question_marks: Bool) -> Family {
+  var family = family_of("dad\na | | | | 1850 | | dad\nb | | | | 1860")
+  for at, chosen in choices {
+    written = chosen[..].map(it => if has_question_marks and it < 4 { "?" } else { unknowns[it] })
+    edit told = family.people[at + 1].facts
+    told.given = written[0]
+    told.surname = written[1]
+    told.birth_place = written[2]
+    told.death_place = written[3]
+  }
+
+  family
+}
+
+// All that's made of two uploads' names, before and after their children are confirmed.
+fn judgments(shared: Family, uploaded: Family) -> List<Text> {
+  var tree = Tree()
+  _ = tree.graft(invented.source, plan.plan_graft(shared, Matches(), tree).additions)
+
+  var found = List<Text>()
+  for matches in [confirming([(0, 1)]), confirming([(0, 1), (1, 2), (2, 3)])] {
+    planned = plan.plan_graft(uploaded, matches, tree)
+    found.extend(
+      suggest.suggest(uploaded, matches, tree, planned).suggested.map(it => "{it.clues}")
+    )
+    shown = preview_of(tree, uploaded, matches)
+    found.extend(shown.added.map(it => "may be {it.may_be}"))
+    found.extend(shown.merged.map(it => "conflicts {it.conflicts}, variants {it.variants}"))
+
+    var after = copy tree
+    _ = after.graft(invented.source, planned.additions)
+    found.push("duplicates {likely_pairs.find_pairs(after, Dismissals(), (0, 0), 9)}")
+    for person in after.people.all().values() {
+      found.extend(people.facts_of(person).map((field, told) => "{field} {told.in_conflict}"))
+    }
+  }
+
+  found
+}
+
+test "a word for an unknown name or place counts just as a question mark does" (
+  shared: [[Choice; 4]; 2],
+  uploaded: [[Choice; 4]; 2],
+) {
+  expect judgments(family_with(shared, false), family_with(uploaded, false))
+    == judgments(family_with(shared, true), family_with(uploaded, true))
 }
