@@ -29,8 +29,8 @@
 - Names and places conflict only if they aren't spellings of each other. A married name therefore
   shows as a conflict, though it counts little against a match.
 - A merged person's `variants` has each name or place that's neither the same as a source's nor in
-  conflict with it, in the form and order of `conflicts`. One with no letters, such as "?", counts as
-  unknown, and is in neither list.
+  conflict with it, in the form and order of `conflicts`. One that counts as unknown, such as "?" or
+  "Unknown", is in neither list. Nor does it count in scores, look-alikes or duplicates.
 - Case, accents, punctuation and invisible characters don't count in a name. Only Latin letters are
   compared by sound. In any alphabet, a word is like its initial, and one of six letters or more is
   like any that's one letter away.

@@ -90,11 +90,13 @@ pub spec fn Facts.shares_a_day(self, other: Facts, field: Field) -> Bool {
   @span(field) is some(mine) and other.span(field) is some(theirs) and mine.overlaps(theirs)
 }
 
-pub fn Facts.name_in(self, field: Field) -> Name? { Name.of(try @written(field)) }
+// The letters of the given name and the surname, if both are known. Look-alikes have the same.
+pub fn Facts.name_letters(self) -> (Text, Text)? {
+  (try names.letters_of(try @given), try names.letters_of(try @surname))
+}
 
-// The given name and then the surname, of those that are known.
-pub fn Facts.names(self) -> List<Name> {
-  [Field.given, :surname].filter_map(field => @name_in(field))
+pub fn Facts.names_for_search(self) -> List<Name> {
+  [Field.given, :surname].filter_map(field => try Name.for_search(try @written(field)))
 }
 
 pub fn Facts.full_name(self) -> Text { "{@given else "?"} {@surname else "?"}" }

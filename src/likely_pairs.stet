@@ -107,8 +107,8 @@ fn Search.look_alikes_of(edit self, id: PersonId) -> Set<PersonId> {
   var births = Map<(Text, Text), List<Span>>()
   for record in @tree.person(id).records {
     born = record.listing.facts.span(:born) else continue
-    [given, surname] = record.listing.facts.names() else continue
-    births.get_or_insert((given.letters, surname.letters), []).push_unique(born)
+    name = record.listing.facts.name_letters() else continue
+    births.get_or_insert(name, []).push_unique(born)
   }
 
   own = @outline(id)

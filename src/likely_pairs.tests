@@ -1,6 +1,6 @@
 import ./facts { Facts, Field }
 import ./groups { Groups }
-import ./invented { add_source, merge, tree_of }
+import ./invented { add_source, merge, name_in, tree_of }
 import ./tree { Record }
 
 fn all_pairs(tree: Tree, dismissals: Dismissals = Dismissals()) -> List<IdPair> {
@@ -61,7 +61,7 @@ fn lines_of(drawn: [Drawn; 4]) -> Text {
 
 fn look_alike(mine: Facts, theirs: Facts) -> Bool {
   has_same_names = [Field.given, :surname].all(field => {
-    mine.name_in(field) is some(a) and theirs.name_in(field) is some(b) and a.likeness(b) is :same
+    name_in(mine, field) is some(a) and name_in(theirs, field) is some(b) and a.likeness(b) is :same
   })
 
   has_same_names and mine.born is some(a) and theirs.born is some(b) and not a.conflicts_with(b)

@@ -24,9 +24,8 @@ pub fn LookAlikes.fill(
     (old may_be).has(id) or not matches.rejected.has((position, id))
   }
 
-  [given, surname] = facts.names() else return
+  name = facts.name_letters() else return
   born = facts.span(:born) else return
-  name = (given.letters, surname.letters)
   if not @namesakes.has(name) { @namesakes[name] = births_of(@tree, name) }
 
   for (id, birth) in @namesakes[name] {

@@ -10,7 +10,7 @@ pub fn find_people(tree: Tree, name: Name, after: PersonId, count: Size) -> List
 
   var found = List<PersonId>(), waiting = keys.filter_map(key => next_with(tree, key, after))
   while found.size < count and waiting.map(it => it.id).min() is some(id) {
-    if name.finds(tree.person(id).names()) { found.push(id) }
+    if name.finds(tree.person(id).names_for_search()) { found.push(id) }
     waiting = waiting.filter_map(it => if it.id > id { it } else { next_with(tree, it.key, id) })
   }
 

@@ -1,6 +1,6 @@
 import ./invented { tree_of }
 
-fn name_of(written: Str) -> Name { Name.of(written) else panic("it has letters") }
+fn name_of(written: Str) -> Name { Name.for_search(written) else panic("it has letters") }
 
 fn search(tree: Tree, written: Str) -> List<PersonId> { find_people(tree, name_of(written), 0, 99) }
 
@@ -23,7 +23,7 @@ test "a search finds those whom trying everyone would, from any id on" (
 ) {
   lines = List.filled_by(8, at => "{at} | {written(people[at].0)} | {written(people[at].1)}")
   (tree, name) = (tree_of(lines.join("\n")), name_of(written(wanted)))
-  expected = tree.people.all().keys().filter(id => name.finds(tree.person(id).names()))
+  expected = tree.people.all().keys().filter(id => name.finds(tree.person(id).names_for_search()))
   expect search(tree, written(wanted)) == expected
   expect find_people(tree, name, after, count)
     == expected.filter(id => id > after).first_items(count)

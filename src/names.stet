@@ -42,15 +42,33 @@ fn words_of(written: [Str]) -> List<Word> { Set.of(written).map(word => Word(wor
 
 // A name without its case, accents or punctuation. Comparing two tries each pair of their words, so
 // their `runs` have no repeats. Two names are the same if their `letters` are.
-pub type Name { pub readonly letters: Text, runs: List<Run> }
+pub type Name { letters: Text, runs: List<Run> }
 
-// Returns none if there's nothing to compare, as in "?".
+// Returns none if there's nothing to compare, as in "?" or "Unknown".
 pub fn Name.of(written: Str) -> Name? {
-  // Invisible characters come with pasted text.
-  folded = words_between(text_search.fold(written), c => unicode.is_default_ignorable(c)).join("")
+  name = try Name.for_search(written)
+  if means_unknown(name.letters) { none } else { name }
+}
+
+// A search takes any word for a name, so this is none only if it has no letters.
+pub fn Name.for_search(written: Str) -> Name? {
+  folded = fold(written)
   runs = Set.of(words_between(folded, c => c.is_space())).filter_map(run => read_run(run))
   if runs.is_empty() { return none }
   Name { letters: letters_in(folded), runs }
+}
+
+// The `letters` of `Name.of(written)`, without the work of sounding its words.
+pub fn letters_of(written: Str) -> Text? {
+  letters = letters_in(fold(written))
+  if means_unknown(letters) { none } else { letters }
+}
+
+fn means_unknown(letters: Str) -> Bool { letters is "" | "unknown" | "unk" | "nn" }
+
+// Invisible characters come with pasted text.
+fn fold(written: Str) -> Text {
+  unicode.split_where(text_search.fold(written), c => unicode.is_default_ignorable(c)).join("")
 }
 
 fn words_between(text: Str, is_gap: fn(Char) -> Bool) -> List<Str> {

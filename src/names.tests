@@ -50,6 +50,21 @@ test "the end of a long address counts" {
 
 expect Name.of("?") is none and Name.of("- -") is none and Name.of("\u{200b}") is none
 
+test "only three words mean that a name is unknown, and only by themselves" {
+  for written in ["Unknown", "[unknown]", "UNK.", "NN", "N.N.", "n. n."] {
+    expect Name.of(written) is none and letters_of(written) is none
+    expect Name.for_search(written) is not none
+  }
+
+  for written in ["N.", "NNN", "Unkel", "Unbekannt", "Unknown Smith", "Infant"] {
+    expect Name.of(written) is not none
+  }
+}
+
+test "a name's letters are the same by either way to them" (written: Text) {
+  expect letters_of(written) == Name.of(written)?.letters
+}
+
 test "likeness is mutual, and a name is the same as itself" (a: Text, b: Text) {
   expect likeness(a, b) == likeness(b, a)
   expect likeness(a, a) is some(:same) | none

@@ -46,7 +46,7 @@ fn search(_: SignedIn<Text>, request: Request, wanted: Search) -> Found {
       return Found { people: page.items, next: page.next }
     }
 
-    name = error.check_field("name", Name.of(written), "has no letters")
+    name = error.check_field("name", Name.for_search(written), "has no letters")
 
     // A cursor is the last id of the page before. Anything else gets the first page.
     found = name_search.find_people(state.tree, name, read_id(wanted.from) else 0, wanted.limit + 1)

@@ -1,6 +1,6 @@
 import ./dismissals { Dismissals }
 import ./family { Listing }
-import ./invented { add_source, confirming, family_of, tree_of }
+import ./invented { add_source, confirming, family_of, name_in, tree_of }
 import ./likely_pairs
 import ./names { Name }
 import ./state { Progress, Upload }
@@ -59,7 +59,7 @@ fn is_same(a: Name?, b: Name?) -> Bool {
 }
 
 fn looks_like(mine: Facts, theirs: Facts) -> Bool {
-  [Field.given, :surname].all(field => is_same(mine.name_in(field), theirs.name_in(field)))
+  [Field.given, :surname].all(field => is_same(name_in(mine, field), name_in(theirs, field)))
     and mine.born is some(one)
     and theirs.born is some(other)
     and not one.conflicts_with(other)

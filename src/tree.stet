@@ -31,8 +31,8 @@ pub spec fn Person.is_disputed(self, field: Field) -> Bool {
 }
 
 // The given names and surnames in all of their sources.
-pub fn Person.names(self) -> List<Name> {
-  @records.flat_map(record => record.listing.facts.names())
+pub fn Person.names_for_search(self) -> List<Name> {
+  @records.flat_map(record => record.listing.facts.names_for_search())
 }
 
 // A given name, a surname, and the first and last days of a birth, all from one source.
@@ -47,14 +47,14 @@ pub PersonIndexes is store.Indexes<PersonId, Person> {
   fn add_keys(edit self, _id: PersonId, person: Person) {
     var sounds = Set<Text>(), births = Set<BirthKey>(), is_cut_short = false
     for record in person.records {
-      names = record.listing.facts.names()
-      for keys in names.map(name => name.index_keys()) {
+      facts = record.listing.facts
+      for keys in facts.names_for_search().map(name => name.index_keys()) {
         sounds.extend(keys.kept)
         if keys.is_cut_short { is_cut_short = true }
       }
 
-      if names is [given, surname] and record.listing.facts.born is some(born) {
-        births.add((given.letters, surname.letters, born.span.first, born.span.last))
+      if facts.born is some(born) and facts.name_letters() is some((given, surname)) {
+        births.add((given, surname, born.span.first, born.span.last))
       }
     }
 
