@@ -887,6 +887,34 @@ test "a merge with a problem is made only if the moderator accepts it" {
   })
 }
 
+test "a merge doesn't raise accepted children again, whichever graft came first" {
+  undated = "mary | Mary | Keld | f\nada | Ada | Keld | f | | | mary"
+  dated = "{undated.replace("f | | |", "f | 1800 | |")}\nbo | Bo | Keld | m | 1870 | | mary"
+  (first, second, adas) = each((undated, dated, "[[2,3]]"), (dated, undated, "[[2,4]]"))
+  with_server(() => {
+    moderator = log_in("mod")
+    plant(moderator, first)
+    plant(moderator, second, [("mary", 1)])
+    expect preview_merge(moderator, adas).json_at("problems") == "[]"
+    expect merge(moderator, adas).status() == 200
+  })
+}
+
+test "a merge raises children who are too far apart if it's what dates one of them" {
+  with_server(() => {
+    moderator = log_in("mod")
+    plant(moderator, """
+      mary | Mary | Keld | f
+      ada  | Ada  | Keld | f |      | | mary
+      bo   | Bo   | Keld | m | 1870 | | mary
+      """)
+    plant(moderator, "ada | Ada | Keld | f | 1800")
+    shown = preview_merge(moderator, "[[2,4]]")
+    expect problems_in(shown) == ["children_too_far_apart A B M"]
+    expect texts_in(shown, "problems.0.people", "shared") == ["2", "3", "1"]
+  })
+}
+
 test "two people who can't be one are merged only if the moderator accepts that" {
   with_server(() => {
     moderator = log_in("mod")
