@@ -415,6 +415,33 @@ test "merging two trees raises what grafting one would, less the problems that i
   expect found == one_way.intersection(other_way)
 }
 
+// The second source has the same family with less in it, and some of its people were confirmed.
+test "merging in duplicates who say nothing new raises no problem again, in either order" (
+  drawn: [Drawn; 4],
+  has_facts: [Bool; 4],
+  has_links: [Bool; 4],
+  is_confirmed: [Bool; 4],
+) {
+  (full, less) =
+    (drawn_lines(drawn, [true; 4], [true; 4]), drawn_lines(drawn, has_facts, has_links))
+  (first, second) = each((full, less), (less, full))
+  var tree = tree_of(first)
+  confirmed = [0, 1, 2, 3].filter(at => is_confirmed[at]).map<(Size, PersonId)>(at => (at, at + 1))
+  planned = plan.plan_graft(family_of(second), confirming(confirmed), tree)
+  _ = tree.graft(invented.source, planned.additions)
+
+  twice = [0, 1, 2, 3].filter(at => not is_confirmed[at])
+  groups = Groups.of(twice.map<(PersonId, PersonId)>(at => (at + 1, planned.ids[at])))
+
+  // Two copies of someone who died before their birth were never alive together.
+  backward = twice.filter(at => {
+    has_facts[at] and drawn[at].born is some(born) and drawn[at].died is some(died) and died < born
+  })
+
+  expect find_merge_problems(tree, tree.merged(groups), groups)
+    == backward.map(at => Problem { kind: :not_one_person, people: [at + 1] })
+}
+
 // The order of a child's parents depends on which source came first.
 fn unordered(problem: Str) -> List<u8> { problem.bytes.sorted() }
 
