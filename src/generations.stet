@@ -89,10 +89,12 @@ pub fn Generations.furthest_children(self) -> (PersonId, PersonId)? {
   furthest
 }
 
+// Before a merge, several children may have each of these ids.
 pub fn Generations.has_too_far_apart(self, elder: PersonId, younger: PersonId) -> Bool {
-  @children.first_where(it => it.id == elder) is some(one)
-    and @children.first_where(it => it.id == younger) is some(other)
-    and days_apart(one.births, other.births) > @widest_gap
+  others = @children.filter(it => it.id == younger)
+  @children.any(one => {
+    one.id == elder and others.any(other => days_apart(one.births, other.births) > @widest_gap)
+  })
 }
 
 // The fewest days that can lie between two births. It's 0 or less if they can be on the same day.
