@@ -4,37 +4,15 @@
 // address in URL.
 import exec
 import json { Json }
-import settings
 import unix
 import web
+import ./client { Added, Card, Duplicates, Entry, Problem, Summary }
+import ./client { graft, log_in, most_people, review, start, upload }
 
-data Login is Json { name: Text, password: Text }
-data Session is Json { token: Text }
-
-data Entry is Json {
-  key: Text,
-  given: Text = "John",
-  surname: Text = "Smith",
-  sex: Text? = none,
-  born: Text = "about 1850",
-  birth_place: Text? = "Lindmere",
-  citation: Text = "x".repeat(200),
-  parents: List<Text>,
-}
-
-data Upload is Json { title: Text, people: List<Entry> }
-data Summary is Json { id: Text }
 data Pair is Json { person: Text, shared: Int }
 data StrongMatches is Json { confirmed: List<Pair>, left: List<Text> }
 data Page is Json { total: Int }
-data Problem is Json { kind: Text }
-data Added is Json { may_be: List<Int> }
 data Preview is Json { added: List<Added> }
-data Review is Json { version: Text, problems: List<Problem>, added: List<Added> }
-data Approval is Json { version: Text, accept_problems: Bool }
-data Committed is Json { ids: Map<Text, Int> }
-data Card is Json { id: Int }
-data Duplicates is Json { pairs: List<(Card, Card)>, next: Text? }
 data People is Json { people: List<Card>, next: Text? }
 data Proposal is Json { pairs: List<(Int, Int)> }
 data MergePreview is Json { version: Text }
@@ -43,31 +21,6 @@ data Merged is Json { merged: List<Card> }
 data Citation is Json { title: Text }
 data Person is Json { id: Int, sources: List<Citation> }
 
-const login = Login { name: "mod", password: "a long password" }
-const most_people = 5_000
-
-// Starts the server, and waits until it says that it's ready.
-fn start() -> exec.Child {
-  program = settings.program("PROGRAM") else panic("PROGRAM isn't set")
-  options = exec.Start {
-    output: :pipe,
-    error: :inherit,
-    overrides: exec.any_environment(),
-    env: [
-      exec.Variable { name: "MODERATOR_NAME", value: login.name },
-      exec.Variable { name: "MODERATOR_PASSWORD", value: login.password },
-    ],
-  }
-
-  :started(server) = exec.start(program, options) else panic("the server didn't start")
-  if Exec.stream(server, :output)?.next() is none { panic("the server didn't start") }
-  server
-}
-
-fn upload(api: web.Client, title: Str, people: [Entry]) -> Text {
-  api.post_json<Summary>("/uploads", json.encode(Upload { title, people })).id
-}
-
 fn confirm(api: web.Client, id: Str, person: Str, shared: Int) {
   _ = api.post_json<Summary>("/uploads/{id}/confirmations", json.encode(Pair { person, shared }))
 }
@@ -75,16 +28,6 @@ fn confirm(api: web.Client, id: Str, person: Str, shared: Int) {
 fn confirm_strong(api: web.Client, id: Str, min_score: Int) -> StrongMatches {
   body = json.object().put("min_score", min_score).finish()
   api.post_json<StrongMatches>("/uploads/{id}/strong-matches", body)
-}
-
-fn review(api: web.Client, id: Str) -> Review {
-  _ = api.post_json<Summary>("/uploads/{id}/submission", "\{}")
-  json.decode<Review>(api.request("/reviews/{id}", web.Request { max_body: 256 << 20 }).body)
-}
-
-fn graft(api: web.Client, id: Str) -> Map<Text, Int> {
-  approval = Approval { version: review(api, id).version, accept_problems: true }
-  api.post_json<Committed>("/reviews/{id}/commit", json.encode(approval)).ids
 }
 
 // Strangers who all look alike, and are uploaded twice. The shared tree has to be empty.
@@ -216,10 +159,8 @@ fn find_most_young_grandparents(api: web.Client) {
 }
 
 fn main() {
-  url = settings.url("URL") else panic("URL isn't set")
-  var api = web.Client { site: web.site(url), timeout: 60s }, server = start()
-  token = api.post_json<Session>("/login", json.encode(login)).token
-  api.auth = web.bearer_from_secret(copy token, url)
+  var server = start()
+  api = log_in()
   graft_duplicates(api)
   merge_duplicates(api)
   merged = graft_large_families(api)
