@@ -22,6 +22,8 @@
 12. Asking for strong matches never changes a confirmation or a rejection that I've already made.
 13. No graft or merge joins two people of different sexes, or who were never alive together, unless a
     moderator accepts that.
+14. Every search that found someone in an earlier version still finds them.
+15. If the tree doesn't change, paging through the duplicates gives each pair just once.
 
 ## Other rules
 - "About" widens a year by 5 years each way, a month by 6 months and a day by one month. "Before" and
@@ -99,6 +101,8 @@
   look-alikes, or they're both parents, both partners or both children of one person. Such relatives
   also need some source of each to give the same sex, and some source of each to give births that
   could be within 730 days. A sex or birth that either lacks passes.
+- Duplicates are listed in order of their lower id and then their higher one. A page comes within 10
+  seconds, however many people the tree has.
 - A dismissed pair is never listed again, even under other ids, but may still be merged. Dismissing
   one makes no version stale.
 - A merge takes 1 to 5,000 pairs, listed or not, and pairs that share a person make one group. A group

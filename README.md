@@ -82,7 +82,7 @@ wherever an id is taken.
 | `PUT /reviews/:id/omitted-links` | `{links: [{person, relation, relative}]}`, the upload's links to leave out. `relative` is the `parent`, `partner` or `child` of `person` |
 | `POST /reviews/:id/return` | `{note}` sends it back to its member |
 | `POST /reviews/:id/commit` | `{version, accept_problems}`. It's refused unless that's this review's `version`, and neither the upload nor the shared tree has changed since |
-| `GET /duplicates?from=&limit=` | `{pairs, next}`, where a pair is a list of the cards of two people who may be one |
+| `GET /duplicates?from=&limit=` | `{pairs, next}`, where a pair is a list of the cards of two people who may be one. A page does a limited amount of work, so in a large tree it may be short or empty. The list goes on until a page has no `next` |
 | `POST /duplicates/dismissals` | `{people: [id, id]}` stops that pair being listed, and gets 204 |
 | `POST /merges/preview` | `{pairs: [[id, id], ...]}` gives each `merged` group's `id`, `former_ids` and `facts`, the `problems` and a `version`. It's refused if one source has two people of a group |
 | `POST /merges` | `{pairs, version, accept_problems}` gives `merged`. It's final, and is refused as a commit is |

@@ -32,18 +32,17 @@ fn list(_: Staff<Text>, request: Request, wanted: Wanted) -> Found {
 
     // As with the other lists, anything that isn't a cursor gets the first page.
     after = read_cursor(wanted.from) else (0, 0)
-    found = likely_pairs.find_pairs(tree, state.dismissals, after, wanted.limit + 1)
-    shown = found.first_items(wanted.limit)
+    page = likely_pairs.find_pairs(tree, state.dismissals, after, wanted.limit)
     Found {
-      pairs: shown.map(
+      pairs: page.pairs.map(
         ((a, b)) => (people.card(a, tree.person(a)), people.card(b, tree.person(b)))
       ),
-      next: if found.size > shown.size { shown.last().map(((a, b)) => "{a}-{b}") } else { none },
+      next: page.next.map(((a, b)) => "{a}-{b}"),
     }
   })
 }
 
-// A cursor is the last pair of the page before.
+// A cursor is the two ids that the page before got as far as.
 fn read_cursor(cursor: Str) -> IdPair? {
   (one, other) = cursor.cut('-')
   (try people.read_id(one), try people.read_id(try other))

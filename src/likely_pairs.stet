@@ -3,36 +3,73 @@ import ./dates { Span }
 import ./dismissals { Dismissals }
 import ./facts { Sex }
 import ./kin { Kin, Relation }
-import ./look_alikes
-import ./tree { PersonId, SourceId, Tree }
+import ./namesakes { Wanted }
+import ./people { PageSize }
+import ./tree { PersonId, Record, SourceId, Tree }
 
 // The lower id is first.
 pub type IdPair = (PersonId, PersonId)
 
-// The first `count` pairs that come `after` that one, in order.
-pub fn find_pairs(tree: Tree, dismissals: Dismissals, after: IdPair, count: Size) -> List<IdPair> {
-  var search = Search { tree }, found = List<IdPair>()
+// `next` is where the following page begins, or none if this is the last.
+pub data Page { pairs: List<IdPair>, next: IdPair? }
+
+// A step is about as much work as following one link, and this many take about a second.
+const page_steps = 15_000_000
+const steps_to_read_record = 40
+
+// The pairs that come `after` that one, in order. The page ends at `limit` pairs, or soon after
+// `most_steps`, which bounds its time and its memory. It always gets further than `after`.
+pub fn find_pairs(
+  tree: Tree,
+  dismissals: Dismissals,
+  after: IdPair,
+  limit: PageSize,
+  most_steps: Size = page_steps,
+) -> Page {
+  var search = Search { tree, most_steps }, pairs = List<IdPair>()
   for row in tree.people.all().from(after.0) {
     id = row.key()
-    var others = search.look_alikes_of(id)
-    others.add_all(search.like_relatives_of(id))
-    if others.is_empty() { continue }
-    for other in others.difference(dismissals.others_for(tree, id)).keys().sorted() {
-      if found.size == count { return found }
-      if (id, other) > after { found.push((id, other)) }
+    if search.steps > most_steps { return Page { pairs, next: (id, id) } }
+
+    candidates = search.candidates(id, if id == after.0 { max(id, after.1) } else { id })
+    others = candidates.in_order()
+    dismissed = if others.is_empty() { Set() } else { dismissals.others_for(tree, id) }
+    search.steps += dismissed.size * steps_to_read_record
+
+    // Gathering them is done again for each page, so it mustn't use up the steps for trying them.
+    last_step = search.steps + most_steps
+    for other in others {
+      if not dismissed.has(other) and search.is_pair(id, other, candidates.namesakes.has(other)) {
+        if pairs.size == limit { return Page { pairs, next: pairs.last() } }
+        pairs.push((id, other))
+      }
+
+      if search.steps > last_step { return Page { pairs, next: (id, other) } }
     }
 
-    if found.size == count { break }
+    if candidates.through is some(last) { return Page { pairs, next: (id, last) } }
   }
 
-  found
+  Page { pairs, next: none }
 }
 
-// Everything that a search reads, with its caches.
+// Everything that a search reads, with its cache and the steps that it has taken.
 type Search {
   tree: read Tree,
+  most_steps: Size,
+  steps: Int = 0,
   outlines: Map<PersonId, Frozen<Outline>> = Map(),
-  namesakes: Map<(Text, Text), Namesakes> = Map(),
+}
+
+fn Search.records(edit self, id: PersonId) -> List<Record> {
+  records = @tree.person(id).records
+  for Record { listing, .. } in records {
+    links = Relation.all.sum(relation => listing.kin.of(relation).size)
+    name_bytes = (listing.facts.given?.size else 0) + (listing.facts.surname?.size else 0)
+    @steps += steps_to_read_record + links + name_bytes / 4
+  }
+
+  records
 }
 
 // What any of a person's sources says.
@@ -41,7 +78,7 @@ data Outline { sources: List<SourceId>, sexes: List<Sex>, births: List<Span>, ki
 fn Search.outline(edit self, id: PersonId) -> Frozen<Outline> {
   if @outlines.get(id) is some(known) { return known }
 
-  records = @tree.person(id).records
+  records = @records(id)
   outline = Frozen.of(Outline {
     sources: records.map(record => record.source),
     sexes: Set.of(records.filter_map(record => record.listing.facts.sex)).keys(),
@@ -64,78 +101,61 @@ fn have_one_in_common(mine: [SourceId], theirs: [SourceId]) -> Bool {
   false
 }
 
-// Those with a higher id who are a parent, a partner or a child of the same person, and could be
-// this one.
-fn Search.like_relatives_of(edit self, id: PersonId) -> Set<PersonId> {
+// Those who may be one person's duplicates. If `through` is given, later ids are still to be found.
+data Candidates {
+  relatives: Set<PersonId> = Set(),  // a parent, a partner or a child of the same person
+  namesakes: Set<PersonId> = Set(),  // with the same names and a birth that shares a day
+  through: PersonId? = none,
+}
+
+fn Candidates.in_order(self) -> List<PersonId> {
+  @relatives.union(@namesakes).keys().filter(id => id <= (@through else id)).sorted()
+}
+
+// They all have ids above `after`.
+fn Search.candidates(edit self, id: PersonId, after: PersonId) -> Candidates {
   own = @outline(id)
-  var found = Set<PersonId>()
+  var found = Candidates {}
   for relation in Relation.all {
     for relative in own.kin.of(relation) {
       between = @outline(relative)
       for other in between.kin.of(relation.inverse()) {
-        if other > id and own.could_be(@outline(other)) { found.add(other) }
+        @steps += 1
+        if other > after { found.relatives.add(other) }
       }
     }
   }
 
+  told = @records(id).filter_map(record => {
+    born = try record.listing.facts.span(:born)
+    (try record.listing.facts.name_letters(), born)
+  })
+
+  for (name, born) in Set.of(told) {
+    wanted = Wanted { name, born, sources: own.sources, after }
+    alike = namesakes.find(@tree, wanted, @most_steps - @steps)
+    @steps += alike.steps
+    found.namesakes.extend(alike.ids)
+    if alike.through is some(last) { found.through = min(last, found.through else last) }
+  }
+
   found
+}
+
+fn Search.is_pair(edit self, id: PersonId, other: PersonId, is_namesake: Bool) -> Bool {
+  (mine, theirs) = (@outline(id), @outline(other))
+  @steps += mine.sources.size + theirs.sources.size + mine.births.size * theirs.births.size
+  not have_one_in_common(mine.sources, theirs.sources) and (is_namesake or mine.could_be(theirs))
 }
 
 // In days.
 const widest_gap = 730
 
 fn Outline.could_be(self, other: Outline) -> Bool {
-  not have_one_in_common(@sources, other.sources)
-    and (@sexes.is_empty() or other.sexes.is_empty() or @sexes.any(sex => other.sexes.has(sex)))
+  (@sexes.is_empty() or other.sexes.is_empty() or @sexes.any(sex => other.sexes.has(sex)))
     and (@births.is_empty()
       or other.births.is_empty()
       or @births.any(a => other.births.any(b => are_near(a, b))))
 }
 
 fn are_near(a: Span, b: Span) -> Bool { max(a.first - b.last, b.first - a.last) <= widest_gap }
-
-// Thousands of people may have one name. They're kept apart by their list of sources, and then in
-// order of birth, so that those who share a source or share no day needn't be tried one by one.
-type Namesakes = Map<List<SourceId>, List<Namesake>>
-
-// `reach` is the last day of this birth, or of any that's earlier in its list.
-data Namesake { id: PersonId, birth: Span, reach: Int }
-
-// Those with a higher id and no source in common, for whom one source gives the same names as one
-// of this person's does, and a birth that shares a day.
-fn Search.look_alikes_of(edit self, id: PersonId) -> Set<PersonId> {
-  var births = Map<(Text, Text), List<Span>>()
-  for record in @tree.person(id).records {
-    born = record.listing.facts.span(:born) else continue
-    name = record.listing.facts.name_letters() else continue
-    births.get_or_insert(name, []).push_unique(born)
-  }
-
-  own = @outline(id)
-  var found = Set<PersonId>()
-  for name, spans in births {
-    if not @namesakes.has(name) { @load_namesakes(name) }
-    for sources, namesakes in @namesakes[name] {
-      if have_one_in_common(own.sources, sources) { continue }
-      for born in spans {
-        for it in namesakes[namesakes.partition_point(earlier => earlier.reach < born.first)..] {
-          if it.birth.first > born.last { break }
-          if it.id > id and it.birth.overlaps(born) { found.add(it.id) }
-        }
-      }
-    }
-  }
-
-  found
-}
-
-fn Search.load_namesakes(edit self, name: (Text, Text)) {
-  var namesakes = Namesakes()
-  for (id, birth) in look_alikes.births_of(@tree, name).sorted_by(((_, birth)) => birth.first) {
-    edit listed = namesakes.get_or_insert(@outline(id).sources, [])
-    reach = max(birth.last, listed.last()?.reach else birth.last)
-    listed.push(Namesake { id, birth, reach })
-  }
-
-  @namesakes[name] = namesakes
-}

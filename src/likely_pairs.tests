@@ -1,10 +1,27 @@
 import ./facts { Facts, Field }
+import ./family { Listing }
 import ./groups { Groups }
-import ./invented { add_source, merge, name_in, tree_of }
-import ./tree { Record }
+import ./invented { add_source, family_of, merge, name_in, tree_of }
+import ./tree { Additions, ids_per_block }
 
 fn all_pairs(tree: Tree, dismissals: Dismissals = Dismissals()) -> List<IdPair> {
-  find_pairs(tree, dismissals, (0, 0), 1_000)
+  page = find_pairs(tree, dismissals, (0, 0), 200)
+  expect page.next is none
+  page.pairs
+}
+
+// Follows `next` to the end.
+fn paged(tree: Tree, dismissals: Dismissals, limit: PageSize, most_steps: Size) -> List<IdPair> {
+  var pairs = List<IdPair>(), cursor: IdPair? = (0, 0)
+  while cursor is some(after) {
+    page = find_pairs(tree, dismissals, after, limit, most_steps)
+    expect page.pairs.size <= limit
+    if page.next is some(next) { expect next > after }
+    pairs.extend(page.pairs)
+    cursor = page.next
+  }
+
+  pairs
 }
 
 test "relatives are listed if their births could be within 730 days, to the day" {
@@ -45,6 +62,7 @@ const births: [Str] = ["1850", "about 1855", "1853", "before 1851", ""]
 
 type Choice = Int where 0 <= it <= 4
 type Few = Int where 1 <= it <= 12
+type Steps = Int where 0 <= it <= 1_000
 data Drawn { given: Choice, sex: Choice, born: Choice, has_parent: Bool, has_partner: Bool }
 
 // The last person is the only parent, and the only partner that anyone names.
@@ -93,7 +111,8 @@ test "the pairs are those that trying every two people finds, from any pair on" 
   merged: [(Few, Few); 4],
   dismissed: [(Few, Few); 4],
   after: (Few, Few),
-  count: Choice,
+  limit: Few,
+  most_steps: Steps,
 ) {
   var tree = Tree(), dismissals = Dismissals()
   for (a, b) in dismissed { dismissals.add(a, b, Moment.epoch()) }
@@ -109,6 +128,64 @@ test "the pairs are those that trying every two people finds, from any pair on" 
   expect all_pairs(tree, dismissals) == expected
 
   start: IdPair = (after.0, after.1)
-  expect find_pairs(tree, dismissals, start, count)
-    == expected.filter(it => it > start).first_items(count)
+  rest = expected.filter(it => it > start)
+  expect find_pairs(tree, dismissals, start, limit) == Page {
+    pairs: rest.first_items(limit),
+    next: if rest.size > limit { rest[limit - 1] } else { none },
+  }
+
+  expect paged(tree, dismissals, limit, most_steps) == expected
+}
+
+// These differ in length and in their ends, by as little as a day.
+const close_births: [Str] = [
+  "1850-01-01",
+  "1850-01-02",
+  "1850-01",
+  "1849",
+  "1850",
+  "between 1849-12-31 and 1850-01-01",
+  "between 1848-08-08 and 1850-01-01",
+  "about 1855",
+  "before 1850",
+  "after 1850-01-01",
+  "0000",
+  "",
+]
+
+// Ids that are this far apart come three to a block, and include a block's first and last.
+fn spread_id(id: PersonId) -> PersonId { (id / 3 + 1) * ids_per_block + id % 3 - 1 }
+
+test "short pages give each pair once, with namesakes in several blocks of ids" (
+  sources: [[(Few, Few, Bool); 4]; 4],
+  limit: Few,
+  most_steps: Steps,
+) {
+  var tree = Tree()
+  for drawn in sources {
+    var additions = Additions()
+    for (id, born, has_parent) in drawn {
+      listing = family_of("a | Ada | Keld | | {close_births[born - 1]}").people[0]
+      additions[spread_id(id)] = Listing {
+        ..listing,
+        kin: Kin { parents: if has_parent { [1] } else { [] } },
+      }
+    }
+
+    children = additions.keys().filter(id => not additions[id].kin.parents.is_empty())
+    additions[1] = Listing { key: "mum", facts: Facts {}, kin: Kin { children } }
+    _ = tree.graft(invented.source, additions)
+  }
+
+  ids = tree.people.all().keys()
+  expected = ids.flat_map(a => ids.filter(b => a < b and is_listed(tree, a, b)).map(b => (a, b)))
+  expect all_pairs(tree) == expected
+  for steps in [0, most_steps] { expect paged(tree, Dismissals(), limit, steps) == expected }
+}
+
+test "a page that runs out of steps may be empty, and says where to go on from" {
+  tree = tree_of("a\nb\nc")
+  expect find_pairs(tree, Dismissals(), (0, 0), 50, most_steps: 0)
+    == Page { pairs: [], next: (2, 2) }
+  expect find_pairs(tree, Dismissals(), (3, 3), 50, most_steps: 0) == Page { pairs: [], next: none }
 }

@@ -2,7 +2,7 @@
 import ./dates { Span }
 import ./facts { Facts }
 import ./matches { Matches, Position }
-import ./tree { PersonId, Tree }
+import ./tree { Birth, PersonId, Tree }
 
 // Thousands of an upload's people may have one name, so its namesakes are only looked up once.
 pub type LookAlikes { tree: read Tree, namesakes: Map<(Text, Text), List<(PersonId, Span)>> }
@@ -36,9 +36,9 @@ pub fn LookAlikes.fill(
 }
 
 // Lowest id first.
-pub fn births_of(tree: Tree, name: (Text, Text)) -> List<(PersonId, Span)> {
+fn births_of(tree: Tree, name: (Text, Text)) -> List<(PersonId, Span)> {
   births = tree.people.all_by(it => it.birth).under(name).map(row => {
-    (_, _, first, last) = row.walk_key()
+    Birth { first, last, .. } = row.walk_key().2
     (row.key(), Span { first, last })
   })
 

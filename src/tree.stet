@@ -2,8 +2,8 @@
 // only ways to change them.
 part tree_merges
 
-import time
 import server/store
+import ./dates { Span }
 import ./facts { Facts, Field, Label }
 import ./family { Listing }
 import ./groups { Groups }
@@ -35,8 +35,17 @@ pub fn Person.names_for_search(self) -> List<Name> {
   @records.flat_map(record => record.listing.facts.names_for_search())
 }
 
-// A given name, a surname, and the first and last days of a birth, all from one source.
-type BirthKey = (Text, Text, time.DayNumber, time.DayNumber)
+// A search for duplicates can stop between two blocks, however many people have one name.
+pub const ids_per_block = 65_536
+
+// A birth that `source` is the oldest to give with some name, for a person whose id is in `block`.
+// It spans at most 2 to the power of `scale` days, so those that reach a day begin close to it.
+pub data Birth { block: Int, scale: Int, first: Int, last: Int, source: Int }
+
+pub Birth is Ordered
+
+// The letters of a given name and a surname, with a birth that one source gives for them.
+type BirthKey = (Text, Text, Birth)
 
 // A key of one of a person's words, and whether they have too many words to give each a key.
 pub type SoundKey = (Text, Bool)
@@ -44,8 +53,8 @@ pub type SoundKey = (Text, Bool)
 pub data PersonIndexes { sound: store.Index<SoundKey>, birth: store.Index<BirthKey> }
 
 pub PersonIndexes is store.Indexes<PersonId, Person> {
-  fn add_keys(edit self, _id: PersonId, person: Person) {
-    var sounds = Set<Text>(), births = Set<BirthKey>(), is_cut_short = false
+  fn add_keys(edit self, id: PersonId, person: Person) {
+    var sounds = Set<Text>(), births = Map<((Text, Text), Span), SourceId>(), is_cut_short = false
     for record in person.records {
       facts = record.listing.facts
       for keys in facts.names_for_search().map(name => name.index_keys()) {
@@ -53,13 +62,16 @@ pub PersonIndexes is store.Indexes<PersonId, Person> {
         if keys.is_cut_short { is_cut_short = true }
       }
 
-      if facts.born is some(born) and facts.name_letters() is some((given, surname)) {
-        births.add((given, surname, born.span.first, born.span.last))
+      if facts.born is some(born) and facts.name_letters() is some(name) {
+        _ = births.get_or_insert((name, born.span), record.source)
       }
     }
 
     for key in sounds { @sound.add((key, is_cut_short)) }
-    for key in births { @birth.add(key) }
+    for ((given, surname), Span { first, last }), source in births {
+      scale = (last - first).bit_width()
+      @birth.add((given, surname, Birth { block: id / ids_per_block, scale, first, last, source }))
+    }
   }
 }
 
