@@ -4,84 +4,95 @@ import unicode
 
 pub type Likeness = same | similar | different
 
-// A pet name's `formal_sound` is that of the name that it stands for. Any other word's is its own.
-data Word { letters: List<Char>, sound: Text, formal_sound: Text, is_initial: Bool }
+// A name without its case, accents or punctuation. Two names are the same if their `letters` are.
+// Its `words` may lie within each other, so "O'Brien-Lund" has OBrienLund, OBrien, O, Brien and
+// Lund. They're in order of where they start, and then the longest is first.
+pub type Name { letters: List<Char>, words: List<Word> }
 
-fn Word.new(word: Str) -> Word {
-  (letters, sound) = (word.char_list(), sound_of(word))
-  formal_sound = formal_names.get(word).map(formal => sound_of(formal)) else sound
-
-  // A wide character, as in Chinese, is a whole name or syllable.
-  is_initial = letters is [only] and unicode.is_letter(only) and unicode.char_width(only) == 1
-  Word { letters, sound, formal_sound, is_initial }
+// Some of a name's letters. Suggestions keep thousands of names at once, so this is small.
+data Word {
+  start: u32,
+  end: u32,
+  sound: Text,
+  sound_hash: u32,  // This tells most sounds apart, without reading them.
+  formal: u8?,      // The place in `formal_sounds` of its sound, or of the name that it stands for.
+  is_usual: Bool,   // It's a word if all punctuation parts words, except for apostrophes.
+  is_initial: Bool,
 }
-
-// What's written between two spaces, in each way that it can be read as words. The first is the
-// usual one, so "O'Brien-Lund" is "OBrien Lund", and then "OBrienLund" and "O Brien Lund".
-type Run = List<List<Word>>
-
-// Returns none if it has no letters.
-fn read_run(written: Str) -> Run? {
-  parts = words_between(written, c => not is_part_of_word(c))
-  if parts.is_empty() { return none }
-  if parts is [only] { return [[Word(only)]] }
-
-  whole = Word(parts.join(""))
-  if not written.chars.any(c => is_apostrophe(c)) { return [words_of(parts), [whole]] }
-
-  pieces = words_between(written, c => not (is_part_of_word(c) or is_apostrophe(c)))
-  usual = pieces.map(piece => letters_in(piece)).filter(word => not word.is_empty())
-
-  // The O of O'Brien is no initial, or Olsen would be a spelling of it.
-  var cut = words_of(parts)
-  for edit word in cut { word.is_initial = false }
-  [words_of(usual.map(word => word[..])), [whole], cut]
-}
-
-fn words_of(written: [Str]) -> List<Word> { Set.of(written).map(word => Word(word)) }
-
-// A name without its case, accents or punctuation. Comparing two tries each pair of their words, so
-// their `runs` have no repeats. Two names are the same if their `letters` are.
-pub type Name { letters: Text, runs: List<Run> }
 
 // Returns none if there's nothing to compare, as in "?" or "Unknown".
 pub fn Name.of(written: Str) -> Name? {
-  name = try Name.for_search(written)
-  if means_unknown(name.letters) { none } else { name }
+  if letters_of(written) is none { none } else { Name.for_search(written) }
+}
+
+// The letters of `Name.of(written)`, without the work of sounding its words.
+pub fn letters_of(written: Str) -> Text? {
+  letters = unicode.split_where(fold(written), c => gap_of(c) is not none).join("")
+  if letters is "" | "unknown" | "unk" | "nn" { none } else { letters }
 }
 
 // A search takes any word for a name, so this is none only if it has no letters.
 pub fn Name.for_search(written: Str) -> Name? {
-  folded = fold(written)
-  runs = Set.of(words_between(folded, c => c.is_space())).filter_map(run => read_run(run))
-  if runs.is_empty() { return none }
-  Name { letters: letters_in(folded), runs }
-}
+  var letters = List<Char>(), gaps = List<(Size, Gap)>()
+  for c in fold(written).chars {
+    if gap_of(c) is some(gap) { gaps.push((letters.size, gap)) } else { letters.push(c) }
+  }
 
-// The `letters` of `Name.of(written)`, without the work of sounding its words.
-pub fn letters_of(written: Str) -> Text? {
-  letters = letters_in(fold(written))
-  if means_unknown(letters) { none } else { letters }
-}
+  if letters.is_empty() { return none }
+  gaps.push((letters.size, :space))
 
-fn means_unknown(letters: Str) -> Bool { letters is "" | "unknown" | "unk" | "nn" }
+  var words = List<Word>()
+  for narrowest in [Gap.punctuation, :space, :apostrophe] {
+    var start = 0
+    for (end, gap) in gaps {
+      if end == start or Int(gap) < Int(narrowest) { continue }
+      if not words.any(it => it.start == start and it.end == end) {
+        words.push(Word(letters, start, end, is_usual: narrowest is :punctuation))
+      }
+
+      start = end
+    }
+  }
+
+  words.sort_by(word => (word.start, -Int(word.end)))
+  Name { letters, words }
+}
 
 // Invisible characters come with pasted text.
 fn fold(written: Str) -> Text {
   unicode.split_where(text_search.fold(written), c => unicode.is_default_ignorable(c)).join("")
 }
 
-fn words_between(text: Str, is_gap: fn(Char) -> Bool) -> List<Str> {
-  unicode.split_where(text, is_gap).filter(word => not word.is_empty())
+// The narrowest is first.
+type Gap = apostrophe | punctuation | space
+
+// Returns none for a part of a word.
+fn gap_of(c: Char) -> Gap? {
+  if c.is_space() { return :space }
+  if c is '\'' | '’' { return :apostrophe }
+  if unicode.is_punctuation_or_symbol(c) { :punctuation } else { none }
 }
 
-fn letters_in(text: Str) -> Text {
-  unicode.split_where(text, c => not is_part_of_word(c)).join("")
+fn Word.new(letters: [Char], start: Size, end: Size, is_usual: Bool) -> Word {
+  var word = ""
+  for c in letters[start..end] { word.push_char(c) }
+  sound = sound_of(word)
+  formal_sound = formal_names.get(word).map(formal => sound_of(formal)) else sound
+
+  // The O of O'Brien is no initial, or Olsen would be a spelling of it. Nor is a wide character, as
+  // in Chinese, which is a whole name or syllable.
+  is_initial = is_usual
+    and letters[start..end] is [only]
+    and unicode.is_letter(only)
+    and unicode.char_width(only) == 1
+
+  var sound_hash: u32 = 0
+  for byte in sound.bytes { sound_hash = (sound_hash *% 31) +% u32(byte) }
+  formal = formal_sounds.find(formal_sound).map(at => u8(at))
+  Word { start: u32(start), end: u32(end), sound, sound_hash, formal, is_usual, is_initial }
 }
 
-fn is_apostrophe(c: Char) -> Bool { c is '\'' | '’' }
-
-fn is_part_of_word(c: Char) -> Bool { not (c.is_space() or unicode.is_punctuation_or_symbol(c)) }
+fn Name.spelling(self, word: Word) -> [Char] { @letters[word.start..word.end] }
 
 // Two names are similar if each word of one is like a word of the other, as "J. Smyth" is with
 // "John Henry Smith".
@@ -96,21 +107,23 @@ pub fn Name.likeness(self, other: Name) -> Likeness {
 }
 
 fn Name.is_within(self, other: Name) -> Bool {
-  @reads_as(word => other.has_word(it => word.is_like(it)))
+  @is_made_of(word => other.has_word_like(word, @spelling(word)))
 }
 
 // Whether a search for this finds someone who has these `names`.
 pub fn Name.finds(self, names: [Name]) -> Bool {
-  @reads_as(word => names.any(name => name.has_word(it => word.sounds_like(it))))
+  @is_made_of(word => names.any(name => name.words.any(it => word.sounds_like(it))))
 }
 
-// Whether each run can be read so that all of its words pass.
-fn Name.reads_as(self, passes: fn(Word) -> Bool) -> Bool {
-  @runs.all(run => run.any(words => words.all(word => passes(word))))
-}
+// Whether words that pass can be put end to end to spell the whole name. Two words never overlap in
+// part, so taking the longest loses nothing.
+fn Name.is_made_of(self, passes: fn(Word) -> Bool) -> Bool {
+  var reached = 0
+  for word in @words {
+    if word.start == reached and passes(word) { reached = word.end }
+  }
 
-fn Name.has_word(self, passes: fn(Word) -> Bool) -> Bool {
-  @runs.any(run => run.any(words => words.any(word => passes(word))))
+  reached == @letters.size
 }
 
 // Other changes wait while a commit indexes its people, so a name has at most this many keys. Its
@@ -122,30 +135,24 @@ pub data Keys { kept: List<Text>, is_cut_short: Bool }
 // The keys that someone with this name is found by.
 pub fn Name.index_keys(self) -> Keys {
   var kept = List<read Word>(), is_cut_short = false
-  for (are_usual, most) in [(true, most_keys / 2), (false, most_keys)] {
-    for run in @runs {
-      for words in if are_usual { run[..1] } else { run[1..] } {
-        for word in words {
-          if kept.any(it => it.letters == word.letters) { continue }
-          if kept.size < most { kept.push(word) } else { is_cut_short = true }
-        }
-      }
+  for (is_usual, most) in [(true, most_keys / 2), (false, most_keys)] {
+    for word in @words {
+      if word.is_usual != is_usual or kept.any(it => @spelling(it) == @spelling(word)) { continue }
+      if kept.size < most { kept.push(word) } else { is_cut_short = true }
     }
   }
 
   Keys { kept: kept.map(word => word.key()), is_cut_short }
 }
 
-pub fn Name.all_keys(self) -> Set<Text> {
-  Set.of(@runs.flat_map(run => run.flat_map(words => words.map(word => word.key()))))
-}
+pub fn Name.all_keys(self) -> Set<Text> { Set.of(@words.map(word => word.key())) }
 
-// Whoever a search for this finds has a word with one of these keys. `count` says how many people
-// have a key.
+// Whoever a search for this finds has a word with one of these keys, as they're those of every word
+// that has some one letter. `count` says how many people have a key.
 pub fn Name.rarest_keys(self, count: fn(Text) -> Int) -> List<Text> {
-  choices = @runs.map(run => run.filter_map(words => {
-    try words.map(word => word.key()).min_by(key => count(key))
-  }))
+  choices = @words.map(word => {
+    @words.filter(it => it.start <= word.start < it.end).map(it => it.key())
+  })
 
   choices.min_by(keys => keys.sum(key => count(key))) else panic("a name has a word")
 }
@@ -154,18 +161,17 @@ pub fn Name.rarest_keys(self, count: fn(Text) -> Int) -> List<Text> {
 fn Word.key(self) -> Text { shared_keys.get(@sound) else @sound }
 
 fn Word.sounds_like(self, other: Word) -> Bool {
-  @sound == other.sound or @formal_sound == other.formal_sound
+  (@sound_hash == other.sound_hash and @sound == other.sound)
+    or (@formal is not none and @formal == other.formal)
 }
 
-fn Word.is_like(self, other: Word) -> Bool {
-  @sounds_like(other)
-    or @is_initial_of(other)
-    or other.is_initial_of(self)
-    or is_slip_of_the_pen(@letters, other.letters)
-}
-
-fn Word.is_initial_of(self, other: Word) -> Bool {
-  @is_initial and other.letters.first() == @letters.first()
+fn Name.has_word_like(self, word: Word, spelling: [Char]) -> Bool {
+  @words.any(it => {
+    it.sounds_like(word)
+      or ((it.is_initial or word.is_initial) and @letters[it.start] == spelling[0])
+  })
+    or (spelling.size >= shortest_with_a_slip
+      and @words.any(it => is_slip_of_the_pen(@spelling(it), spelling)))
 }
 
 // One letter makes a short name into another, as with Maria and Marta.
@@ -239,6 +245,8 @@ const pet_names: [(Str, Str)] = [
 
 const formal_names =
   Map.of_pairs(pet_names.flat_map(((formal, pets)) => pets.words().map(pet => (pet, formal))))
+
+const formal_sounds = pet_names.map(((formal, _)) => sound_of(formal))
 
 const shared_keys = keys_of_sounds()
 

@@ -62,7 +62,7 @@ test "only three words mean that a name is unknown, and only by themselves" {
 }
 
 test "a name's letters are the same by either way to them" (written: Text) {
-  expect letters_of(written) == Name.of(written)?.letters
+  expect letters_of(written).map(it => it.char_list()) == Name.of(written)?.letters
 }
 
 test "likeness is mutual, and a name is the same as itself" (a: Text, b: Text) {
