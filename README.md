@@ -218,3 +218,9 @@ matches are all there or not at all after a crash. Look-alikes, duplicates, dism
 lapses and problems are compared with plain models over generated families. src/main.tests compares the
 server with a plain model over generated steps, and test/run.stet grafts uploads of 5,000 people, merges
 5,000 pairs and confirms 2,500 strong matches with the built server.
+
+The scripts in slow/ time each page of duplicates in trees of 650,000 to 1.7 million people. They take a
+few minutes, so `stet test` leaves them out. Run each in an empty folder, after `stet build`:
+
+    stet build slow/large_tree.stet -o tmp/slow
+    built=$PWD/tmp; (cd "$(mktemp -d)" && PROGRAM=$built/main PORT=8090 URL=http://127.0.0.1:8090 $built/slow)

@@ -1,6 +1,5 @@
 // Lists the duplicates in trees whose people are each costly to compare in one way. Every page has
-// to come within 10 seconds. It takes a few minutes, so the gate leaves it out. After `stet build`,
-// run `stet build slow/costly_trees.stet -o tmp/costly`, and then tmp/costly as test/run.stet says.
+// to come within 10 seconds. README.md says how to run it.
 import ../test/client { Entry, list_duplicates, log_in, most_people, plant, start }
 
 table Shape      | uploads: Int {

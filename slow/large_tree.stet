@@ -1,5 +1,5 @@
-// Lists the duplicates in a tree of 650,000 people with the built server. It runs as run.stet does.
-import ./client { Entry, list_duplicates, log_in, most_people, plant, start }
+// Lists the duplicates in a tree of 650,000 people. README.md says how to run it.
+import ../test/client { Entry, list_duplicates, log_in, most_people, plant, start }
 
 const family: [(Str, Str, Str)] = [
   ("Hugh", "male", "1820"),
