@@ -115,6 +115,9 @@ A `may_be` also stops at five, and leaves out a rejected match and anyone else's
 one pair can bring up others. Nothing looks for someone who is twice in one upload, and those two can
 never be merged.
 
+Two different people are joined with no `not_one_person` if their sexes and dates allow them to be one,
+whatever their names. Someone whose sources already disagree passes if any one reading of them does.
+
 These impossible families raise no problem, in a review or in a merge's preview:
 - Those that take three links or more to see, such as a great-grandparent who is too young, with two
   undated generations between.
@@ -195,6 +198,13 @@ The numbers are those of the rules in NOTES.md.
     the request's score, and then saves and reports just that choice, in order.
 12. **A request for strong matches keeps every confirmation, and adds or removes no rejection.** A
     confirmation that has lapsed in a merge no longer counts, so that person may get a new match.
+13. **Two who are surely different people are joined only if the moderator accepts the problems,** in a
+    graft or between any two of a merge's group. That means that every source which gives a sex has one
+    as female and the other as male, or that every death given for one is before every birth given for
+    the other.
+
+    It's only tested that the problem is `not_one_person`, that it's raised in the other cases where
+    ruling out would keep them apart, such as births over 125 years apart, and that it's raised in no others.
 
 Where the proofs stop:
 - They're about calls that return. That a fair request succeeds, with no panic and in time, is only
@@ -212,12 +222,13 @@ Where the proofs stop:
 The named rules in `State.rules` are also checked on every change to the store. The limit of 50
 uploads is only checked there, and isn't proved.
 
-Also only tested: searches, spellings, `variants`, scores and ruling out, that the tree's lists of children
-mirror those of parents, requests at the same time, and that a graft, a merge or a request's strong
-matches are all there or not at all after a crash. Look-alikes, duplicates, dismissals,
-lapses and problems are compared with plain models over generated families. src/main.tests compares the
-server with a plain model over generated steps, and test/run.stet grafts uploads of 5,000 people, merges
-5,000 pairs and confirms 2,500 strong matches with the built server.
+Also only tested: searches (rule 14), paging through the duplicates (rule 15), spellings, unknown names,
+`variants`, scores and ruling out, that the tree's lists of children mirror those of parents, requests
+at the same time, and that a graft, a merge or a request's strong matches are all there or not at all
+after a crash. Look-alikes, duplicates, dismissals, lapses and problems are compared with plain models
+over generated families. src/main.tests compares the server with a plain model over generated steps, and
+test/run.stet grafts uploads of 5,000 people, merges 5,000 pairs and confirms 2,500 strong matches with
+the built server.
 
 The scripts in slow/ time each page of duplicates in trees of 650,000 to 1.7 million people. They take a
 few minutes, so `stet test` leaves them out. Run each in an empty folder, after `stet build`:
