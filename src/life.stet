@@ -15,10 +15,11 @@ pub type Life {
   claim are_readings(@readings, @sex, @births, @deaths)
 
 pub spec fn Life.sums_up(self, told: [Facts]) -> Bool {
-  stand_for(@births, told, :born)
-    and stand_for(@deaths, told, :died)
-    and (@sex == :female) == is_surely(told, :female)
-    and (@sex == :male) == is_surely(told, :male)
+  stand_for(@births, told, :born) and stand_for(@deaths, told, :died)
+}
+
+spec fn Life.has_sex_of(self, told: [Facts]) -> Bool {
+  (@sex == :female) == is_surely(told, :female) and (@sex == :male) == is_surely(told, :male)
 }
 
 // If two sources conflict, `spans` has just the sources' own. Otherwise it's what they all allow.
@@ -45,7 +46,7 @@ pub spec fn do_all_agree(told: [Facts], field: Field) -> Bool {
 }
 
 pub fn Life.of(told: [Facts]) -> Life {
-  claim result.sums_up(told)
+  claim result.sums_up(told) and result.has_sex_of(told)
 
   sexes = told.filter_map(facts => facts.sex)
   sex: Sex? = if sexes.all(it => it == sexes[0]) { sexes.first() } else { none }
@@ -235,11 +236,7 @@ pub fn are_not_one(people: [List<Facts>]) -> Bool {
 
   lives = people.map(told => Life.of(told))
   for later, one in lives {
-    invariant not has_two(people[..later])
-
     for earlier, other in lives[..later] {
-      invariant every told in people[..earlier] { not are_surely_two(people[later], told) }
-
       proof two_people_are_told_apart(one, people[later], other, people[earlier])
       if one.cannot_be(other) { return true }
     }
@@ -279,8 +276,22 @@ spec fn surely_died_before(elder: [Facts], younger: [Facts]) -> Bool {
 }
 
 proof fn two_people_are_told_apart(mine: Life, one: [Facts], theirs: Life, other: [Facts]) {
-  require mine.sums_up(one), theirs.sums_up(other)
+  require mine.sums_up(one), mine.has_sex_of(one), theirs.sums_up(other), theirs.has_sex_of(other)
   claim if are_surely_two(one, other) { mine.cannot_be(theirs) }
+
+  ends_before_the_other_begins(mine, one, theirs, other)
+  ends_before_the_other_begins(theirs, other, mine, one)
+}
+
+proof fn ends_before_the_other_begins(elder: Life, one: [Facts], younger: Life, other: [Facts]) {
+  require elder.sums_up(one), younger.sums_up(other)
+  claim if surely_died_before(one, other) {
+    every a in elder.readings {
+      every b in younger.readings {
+        a.died is some(died) and b.born is some(born) and died.last < born.first
+      }
+    }
+  }
 }
 
 pub spec fn Life.could_begin(self, birth: Int) -> Bool {
