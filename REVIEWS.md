@@ -53,7 +53,7 @@ withdrawals, merges or requests for strong matches. They never differed, and I f
 any of the twelve rules in NOTES.md.
 
 ### Bugs, worst first
-None is fixed yet.
+All three are fixed, and the commits say how.
 
 | Input | The right answer | What it did |
 |-|-|-|
@@ -107,7 +107,7 @@ reason, and I counted neither as a bug. In 873 grafts of truthful but vague and 
 match was ruled out, and no problem was raised. I found no way to break the twelve rules in NOTES.md.
 
 ### Bugs, worst first
-None is fixed yet, and nor are the second review's three.
+The first is fixed, and the other three aren't yet.
 
 | Input | The right answer | What it did |
 |-|-|-|
