@@ -51,6 +51,7 @@ spec fn Search.reads(self, family: Family, matches: Matches, tree: Tree) -> Bool
 }
 
 pub fn suggest(family: Family, matches: Matches, tree: Tree, plan: Plan) -> Findings {
+  require matches.confirmed.all((position, _) => position < family.people.size)
   claim are_right(result.suggested, family, matches, tree)
   claim are_right(result.ruled_out, family, matches, tree)
 
