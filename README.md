@@ -222,7 +222,7 @@ Where the proofs stop:
 The named rules in `State.rules` are also checked on every change to the store. The limit of 50
 uploads is only checked there, and isn't proved.
 
-Also only tested: searches (rule 14), paging through the duplicates (rule 15), spellings, unknown names,
+Also only tested: searches, paging through the duplicates (rule 14), spellings, unknown names,
 `variants`, scores and ruling out, that the tree's lists of children mirror those of parents, requests
 at the same time, and that a graft, a merge or a request's strong matches are all there or not at all
 after a crash. Look-alikes, duplicates, dismissals, lapses and problems are compared with plain models
