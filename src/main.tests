@@ -54,21 +54,32 @@ fn approval(moderator: TestClient, id: Str, accept_problems: Bool = false) -> Te
   json.object().put("version", version).put("accept_problems", accept_problems).finish()
 }
 
-fn commit(moderator: TestClient, id: Str) -> Reply {
-  moderator.post("/reviews/{id}/commit", approval(moderator, id))
+fn commit(moderator: TestClient, id: Str, accept_problems: Bool = false) -> Reply {
+  moderator.post("/reviews/{id}/commit", approval(moderator, id, accept_problems))
 }
 
-fn upload_confirming(member: TestClient, lines: Str, confirmed: [(Str, Int)]) -> Text {
-  id = upload(member, "Census", lines)
+fn upload_confirming(
+  member: TestClient,
+  lines: Str,
+  confirmed: [(Str, Int)],
+  title: Str = "Census",
+) -> Text {
+  id = upload(member, title, lines)
   for (person, shared) in confirmed { expect confirm(member, id, person, shared).status() == 200 }
   id
 }
 
-// Commits a family, with any problems that it has.
-fn plant(moderator: TestClient, lines: Str, confirmed: [(Str, Int)] = []) {
-  id = upload_confirming(moderator, lines, confirmed)
+// Grafts a family onto the shared tree, with any problems that it has.
+fn plant(
+  moderator: TestClient,
+  lines: Str,
+  confirmed: [(Str, Int)] = [],
+  title: Str = "Census",
+  accept_problems: Bool = true,
+) {
+  id = upload_confirming(moderator, lines, confirmed, title)
   submit(moderator, id)
-  expect moderator.post("/reviews/{id}/commit", approval(moderator, id, true)).status() == 200
+  expect commit(moderator, id, accept_problems).status() == 200
 }
 
 // The review of a moderator's own upload, which has to show the same as its preview.
@@ -82,15 +93,6 @@ fn review_of(moderator: TestClient, id: Str) -> Reply {
   }
 
   review
-}
-
-// Starts the shared tree with the Thornquists, whose ids are 1 to 6, and returns the moderator.
-fn plant_tree() -> TestClient {
-  moderator = log_in("mod")
-  id = upload(moderator, "Parish book", thornquists)
-  submit(moderator, id)
-  expect commit(moderator, id).int_at("source") == 1
-  moderator
 }
 
 const one_person = `[{"key":"ada","given":"Ada","surname":"Thornquist","born":"about 1850"}]`
@@ -151,7 +153,8 @@ test "a moderator sees an upload only while it's submitted, and commits it once"
     expect moderator.get("/reviews").text_at("uploads.0.id") == id
     body = approval(moderator, id)
     expect ann.post("/reviews/{id}/commit", body).status() == 403
-    expect moderator.post("/reviews/{id}/commit", body).int_at("ids.ada") == 6
+    committed = moderator.post("/reviews/{id}/commit", body)
+    expect committed.int_at("source") == 1 and committed.int_at("ids.ada") == 6
     expect moderator.post("/reviews/{id}/commit", body).status() == 404
 
     expect moderator.get("/reviews").int_at("uploads.size") == 0
@@ -202,8 +205,7 @@ test "of two grafts that are committed at once, the second has to be reviewed ag
 }
 
 test "members find people by how their names sound, and see their relatives and sources" {
-  with_server(() => {
-    _ = plant_tree()
+  with_shared_tree(() => {
     ann = sign_up("ann")
     found = ann.get("/people?name=carl+tornqvist")
     expect found.json_at("people")
@@ -218,7 +220,7 @@ test "members find people by how their names sound, and see their relatives and 
     karl = ann.get("/people/3")
     expect karl.text_at("parents.1.person.name") == "Elin Marrow"
     expect karl.int_at("partners.0.person.id") == 5 and karl.int_at("children.0.person.id") == 6
-    expect karl.text_at("sources.0.title") == "Parish book"
+    expect karl.text_at("sources.0.title") == "Parish book" and karl.int_at("sources.0.source") == 1
     expect ann.get("/people/7").status() == 404 and anonymous().get("/people/3").status() == 401
   })
 }
@@ -241,13 +243,8 @@ test "a search goes on from its last page, whoever has been added since" {
 test "a pet name finds its other spellings, and the name that it stands for" {
   with_server(() => {
     moderator = log_in("mod")
-    id = upload(moderator, "Census", "a | Molly\nb | Mollie\nc | Mary\nd | Polly\ne | Paul")
-    submit(moderator, id)
-    expect commit(moderator, id).status() == 200
-
-    found = ["molly", "mollie", "mary"].map(
-      name => texts_in(moderator.get("/people?name={name}"), "people", "id").join(" ")
-    )
+    plant(moderator, "a | Molly\nb | Mollie\nc | Mary\nd | Polly\ne | Paul", accept_problems: false)
+    found = ["molly", "mollie", "mary"].map(name => listed_ids(moderator, "/people?name={name}"))
     expect found == ["1 2 3 4", "1 2", "1 3 4"]
   })
 }
@@ -461,7 +458,7 @@ test "a second father is committed only if the moderator accepts him" {
     expect problem.json_at("problems.0.people.3") == `{"person":"oskar","name":"Oskar Vell"}`
     expect commit(moderator, id).text_at("error") == "has_problems"
 
-    expect moderator.post("/reviews/{id}/commit", approval(moderator, id, true)).status() == 200
+    expect commit(moderator, id, accept_problems: true).status() == 200
     ada = ann.get("/people/6")
     expect ada.json_at("parents.0.sources") == "[1]" and ada.json_at("parents.2.sources") == "[2]"
   })
@@ -481,7 +478,7 @@ test "not even a moderator can make someone their own ancestor" {
     (ann, moderator) = (sign_up("ann"), log_in("mod"))
     id = submit_loop(ann)
     expect moderator.get("/reviews/{id}").text_at("problems.0.kind") == "own_ancestor"
-    reply = moderator.post("/reviews/{id}/commit", approval(moderator, id, each(false, true)))
+    reply = commit(moderator, id, accept_problems: each(false, true))
     expect reply.status() == 409 and reply.text_at("error") == "own_ancestor"
     expect ann.get("/people/1").json_at("parents") == "[]"
   })
@@ -648,7 +645,7 @@ test "a life of over 125 years is a problem, until it's been accepted" {
     expect problems_in(review_of(moderator, id)) == ["lived_too_long A", "lived_too_long B"]
     submit(moderator, id)
     expect commit(moderator, id).text_at("error") == "has_problems"
-    expect moderator.post("/reviews/{id}/commit", approval(moderator, id, true)).status() == 200
+    expect commit(moderator, id, accept_problems: true).status() == 200
 
     again = upload_confirming(moderator, "a | A | | | 1700 | 1990", [("a", 1)])
     expect problems_in(review_of(moderator, again)) == []
@@ -950,8 +947,7 @@ test "a match that can't be one person is grafted only if the moderator accepts 
       expect commit(moderator, id).text_at("error") == "has_problems"
     }
 
-    expect moderator.post("/reviews/{id}/commit", approval(moderator, id, is_problem)).status()
-      == 200
+    expect commit(moderator, id, accept_problems: is_problem).status() == 200
   })
 }
 
@@ -1268,7 +1264,7 @@ test "strong matches need a score from 20 to 1,000, and the member's own upload 
     expect refused.status() == 409 and refused.text_at("error") == "submitted"
     expect confirm_strong(moderator, id, 50).status() == 404
 
-    expect moderator.post("/reviews/{id}/commit", approval(moderator, id, true)).status() == 200
+    expect commit(moderator, id, accept_problems: true).status() == 200
     expect confirm_strong(ann, id, 50).text_at("error") == "grafted"
     expect decided(ann, id) == ["ada=3", "", ""]
   })
@@ -1303,7 +1299,7 @@ test "strong matches that make a loop between them are never grafted" {
     expect ann.get("/uploads/{id}/preview").text_at("problems.0.kind") == "own_ancestor"
     submit(ann, id)
     moderator = log_in("mod")
-    reply = moderator.post("/reviews/{id}/commit", approval(moderator, id, true))
+    reply = commit(moderator, id, accept_problems: true)
     expect reply.text_at("error") == "own_ancestor"
   })
 }
@@ -1726,9 +1722,10 @@ test "the model and the server agree on strong matches, before and after a lapse
   ])
 }
 
+// Starts the shared tree with the Thornquists, whose ids are 1 to 6.
 fn with_shared_tree(scenario: fn()) {
   with_server(() => {
-    _ = plant_tree()
+    plant(log_in("mod"), thornquists, title: "Parish book", accept_problems: false)
     scenario()
   })
 }
