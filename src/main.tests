@@ -3,99 +3,17 @@ import json
 import tasks
 import server/access_test { Customer }
 import server/request_search
-import server/scenarios { Reply, TestClient, anonymous, as_user, day, kill, start, wait }
+import server/scenarios { Reply, TestClient, anonymous, day, kill, start, wait }
 import server/two_worlds
 import ./invented { cousins_thornquists, thornquists }
+import ./scenes/helpers { approval, both_parents, commit, confirm, confirm_strong, decided }
+import ./scenes/helpers { decision, dismiss, listed_ids, log_in, merge, one_person, outcome_of }
+import ./scenes/helpers { pair, pairs_in, plant, preview_merge, problems_in, reject, review_of }
+import ./scenes/helpers { scores, send_upload, sign_up, submit, submit_cousins_tree }
+import ./scenes/helpers { suggestions_of, texts_in, upload, upload_confirming, with_kelds }
+import ./scenes/helpers { with_server, with_shared_tree }
 
 with scenarios
-
-fn with_server(scenario: fn()) {
-  scenarios.run(main, settings: ["MODERATOR_NAME=mod", "MODERATOR_PASSWORD=mod password"], scenario)
-}
-
-fn sign_up(name: Str) -> TestClient {
-  as_user(name).with_login(anonymous().post("/join", "name={name}&password={name}+password", :form))
-}
-
-fn log_in(name: Str) -> TestClient {
-  as_user(name)
-    .with_login(anonymous().post("/login", "name={name}&password={name}+password", :form))
-}
-
-// `people` is a JSON list.
-fn send_upload(member: TestClient, title: Str, people: Str) -> Reply {
-  member.post("/uploads", "\{\"title\":\"{title}\",\"people\":{people}}")
-}
-
-// Uploads one of the invented families, and returns its id.
-fn upload(member: TestClient, title: Str, lines: Str) -> Text {
-  send_upload(member, title, json.encode(invented.entries(lines))).text_at("id")
-}
-
-fn pair(person: Str, shared: Int) -> Text {
-  json.object().put("person", person).put("shared", shared).finish()
-}
-
-fn confirm(member: TestClient, id: Str, person: Str, shared: Int) -> Reply {
-  member.post("/uploads/{id}/confirmations", pair(person, shared))
-}
-
-fn reject(member: TestClient, id: Str, person: Str, shared: Int) -> Reply {
-  member.post("/uploads/{id}/rejections", pair(person, shared))
-}
-
-fn submit(member: TestClient, id: Str) {
-  expect member.post("/uploads/{id}/submission", "").text_at("stage") == "submitted"
-}
-
-// The body that commits a review as it is now.
-fn approval(moderator: TestClient, id: Str, accept_problems: Bool = false) -> Text {
-  version = moderator.get("/reviews/{id}").text_at("version")
-  json.object().put("version", version).put("accept_problems", accept_problems).finish()
-}
-
-fn commit(moderator: TestClient, id: Str, accept_problems: Bool = false) -> Reply {
-  moderator.post("/reviews/{id}/commit", approval(moderator, id, accept_problems))
-}
-
-fn upload_confirming(
-  member: TestClient,
-  lines: Str,
-  confirmed: [(Str, Int)],
-  title: Str = "Census",
-) -> Text {
-  id = upload(member, title, lines)
-  for (person, shared) in confirmed { expect confirm(member, id, person, shared).status() == 200 }
-  id
-}
-
-// Grafts a family onto the shared tree, with any problems that it has.
-fn plant(
-  moderator: TestClient,
-  lines: Str,
-  confirmed: [(Str, Int)] = [],
-  title: Str = "Census",
-  accept_problems: Bool = true,
-) {
-  id = upload_confirming(moderator, lines, confirmed, title)
-  submit(moderator, id)
-  expect commit(moderator, id, accept_problems).status() == 200
-}
-
-// The review of a moderator's own upload, which has to show the same as its preview.
-fn review_of(moderator: TestClient, id: Str) -> Reply {
-  preview = moderator.get("/uploads/{id}/preview")
-  submit(moderator, id)
-  review = moderator.get("/reviews/{id}")
-  expect moderator.delete("/uploads/{id}/submission").status() == 200
-  for list in ["problems", "merged", "added", "lapsed"] {
-    expect preview.json_at(list) == review.json_at(list)
-  }
-
-  review
-}
-
-const one_person = `[{"key":"ada","given":"Ada","surname":"Thornquist","born":"about 1850"}]`
 
 test "an upload is saved once for each idempotency key, and survives a crash" {
   with_server(() => {
@@ -391,17 +309,6 @@ test "of two people who are confirmed as one at the same time, one is refused" {
   })
 }
 
-// Uploads the cousin's tree, confirms all five people who are in both, and submits it.
-fn submit_cousins_tree(member: TestClient) -> Text {
-  id = upload(member, "Letters", cousins_thornquists)
-  for (person, shared) in [("me", 6), ("dad", 3), ("grandpa", 1), ("granny", 2), ("aunt", 4)] {
-    expect confirm(member, id, person, shared).status() == 200
-  }
-
-  submit(member, id)
-  id
-}
-
 test "a graft adds new relatives, and keeps conflicting facts with their sources for good" {
   with_shared_tree(() => {
     (ann, moderator) = (sign_up("ann"), log_in("mod"))
@@ -572,14 +479,6 @@ test "a date is scored against the conflicting source that earns it most" {
   })
 }
 
-// Each is its kind, and the first letters of its people's names.
-fn problems_in(review: Reply) -> List<Text> {
-  List.filled_by(review.int_at("problems.size"), i => {
-    initials = texts_in(review, "problems.{i}.people", "name").map(name => "{name.first_bytes(1)}")
-    "{review.text_at("problems.{i}.kind")} {initials.join(" ")}"
-  })
-}
-
 test "a match doesn't make a mother possible unless one of her births does" {
   with_server(() => {
     moderator = log_in("mod")
@@ -691,41 +590,6 @@ test "whatever fails, a graft is all there or not at all, and a retry doesn't re
   })
 }
 
-// Grafts the Kelds twice, and passes on the moderator. Charles (1) is also Chas (4), and Mary (2)
-// is also Polly (5). Their children are Ada (3) and Bo (6).
-fn with_kelds(scenario: fn(TestClient)) {
-  with_server(() => {
-    moderator = log_in("mod")
-    plant(moderator, """
-      charles | Charles | Keld | m | 1820
-      mary    | Mary    | Keld | f | 1822
-      ada     | Ada     | Keld | f | 1850 | | charles mary
-      """)
-    plant(
-      moderator,
-      """
-        chas  | Chas  | Keld | m | 1821
-        polly | Polly | Keld | f | 1822
-        ada   | Ada   | Keld | f | 1850 | | chas polly
-        bo    | Bo    | Keld | m | 1852 | | chas polly
-        """,
-      [("ada", 3)],
-    )
-    scenario(moderator)
-  })
-}
-
-const both_parents = "[[4,1],[2,5]]"
-
-// `pairs` is a JSON list.
-fn preview_merge(moderator: TestClient, pairs: Str) -> Reply {
-  moderator.post("/merges/preview", "\{\"pairs\":{pairs}}")
-}
-
-fn listed_ids(client: TestClient, path: Str = "/people") -> Text {
-  texts_in(client.get(path), "people", "id").join(" ")
-}
-
 fn duplicates_in(page: Reply) -> Text {
   (lower, higher) = (texts_in(page, "pairs", "0.id"), texts_in(page, "pairs", "1.id"))
   List.filled_by(lower.size, at => "{lower[at]}+{higher[at]}").join(" ")
@@ -746,10 +610,6 @@ test "duplicates are listed in pages, until they're merged" {
     expect merge(moderator, "[[2,5]]").status() == 200
     expect moderator.get("/duplicates").body == `{"pairs":[]}`
   })
-}
-
-fn dismiss(moderator: TestClient, people: Str) -> Reply {
-  moderator.post("/duplicates/dismissals", "\{\"people\":{people}}")
 }
 
 test "a dismissed pair is never listed again, but may still be merged" {
@@ -800,16 +660,6 @@ test "a merge's preview shows each group's facts side by side, and changes nothi
     expect listed_ids(moderator) == "1 2 3 4 5 6"
     expect moderator.get("/people/1").json_at("former_ids") == "[]"
   })
-}
-
-fn decision(pairs: Str, version: Str, accept_problems: Bool = false) -> Text {
-  "\{\"pairs\":{pairs},\"version\":\"{version}\",\"accept_problems\":{accept_problems}}"
-}
-
-// Previews these pairs, and then merges them.
-fn merge(moderator: TestClient, pairs: Str, accept_problems: Bool = false) -> Reply {
-  version = preview_merge(moderator, pairs).text_at("version")
-  moderator.post("/merges", decision(pairs, version, accept_problems))
 }
 
 test "a merged person has all their facts and links, and is found by any of their ids" {
@@ -985,18 +835,6 @@ test "a merge has to be of different people, whom no source lists separately" {
   })
 }
 
-// Each is a person's key and their match.
-fn pairs_in(reply: Reply, list: Str) -> Text {
-  (keys, ids) = (texts_in(reply, list, "person"), texts_in(reply, list, "shared"))
-  List.filled_by(keys.size, at => "{keys[at]}={ids[at]}").join(" ")
-}
-
-// What's confirmed, what's rejected and what has lapsed.
-fn decided(member: TestClient, id: Str) -> [Text; 3] {
-  reply = member.get("/uploads/{id}/matches")
-  [pairs_in(reply, "confirmed"), pairs_in(reply, "rejected"), pairs_in(reply, "lapsed")]
-}
-
 test "confirmations follow a merged person, and lapse if two would have the same match" {
   with_kelds(moderator => {
     ann = sign_up("ann")
@@ -1138,32 +976,6 @@ fn with_anns_kelds(
     ann = sign_up("ann")
     scenario(ann, upload_confirming(ann, uploaded, [("ada", 3)]))
   })
-}
-
-fn confirm_strong(member: TestClient, id: Str, min_score: Int) -> Reply {
-  member.post("/uploads/{id}/strong-matches", json.object().put("min_score", min_score).finish())
-}
-
-// What was confirmed, and then anyone who was left.
-fn outcome_of(reply: Reply) -> Text {
-  expect reply.status() == 200
-  (confirmed, left) = (pairs_in(reply, "confirmed"), json.decode<List<Text>>(reply.json_at("left")))
-  if left.is_empty() { confirmed } else { "{confirmed}, left {left.join(" ")}" }
-}
-
-data Suggested { person: Text, shared: Int, score: Int }
-
-fn suggestions_of(member: TestClient, id: Str) -> List<Suggested> {
-  page = member.get("/uploads/{id}/suggestions")
-  List.filled_by(page.int_at("total"), i => Suggested {
-    person: page.text_at("matches.{i}.person"),
-    shared: page.int_at("matches.{i}.shared.id"),
-    score: page.int_at("matches.{i}.score"),
-  })
-}
-
-fn scores(member: TestClient, id: Str) -> List<Text> {
-  suggestions_of(member, id).map(it => "{it.person}={it.shared} {it.score}")
 }
 
 test "each request for strong matches makes just one pass" {
@@ -1517,13 +1329,6 @@ fn ModelTree.compare_with_server(self, client: TestClient) {
   }
 }
 
-fn texts_in(reply: Reply, list: Str, field: Str) -> List<Text> {
-  List.filled_by(
-    reply.int_at("{list}.size"),
-    i => reply.json_at("{list}.{i}.{field}").replace("\"", ""),
-  )
-}
-
 // Checks that a request succeeded just if it should have, and returns whether it did.
 fn ModelUpload.changes_if(edit self, is_allowed: Bool, reply: Reply, refusal: Int) -> Bool {
   expect reply.status() == if is_allowed { 200 } else { refusal }
@@ -1720,14 +1525,6 @@ test "the model and the server agree on strong matches, before and after a lapse
     (:ann, :confirm_strong(20)),
     (:ann, :commit(:ann)),
   ])
-}
-
-// Starts the shared tree with the Thornquists, whose ids are 1 to 6.
-fn with_shared_tree(scenario: fn()) {
-  with_server(() => {
-    plant(log_in("mod"), thornquists, title: "Parish book", accept_problems: false)
-    scenario()
-  })
 }
 
 // Creates one customer, which here is a single member. The next tests find each route by
