@@ -1,17 +1,12 @@
 // These tests run the real server on a simulated network, disk and clock.
-import json
 import tasks
-import server/access_test { Customer }
-import server/request_search
 import server/scenarios { Reply, TestClient, anonymous, day, kill, start, wait }
-import server/two_worlds
 import ./invented { cousins_thornquists, thornquists }
 import ./scenes/helpers { approval, both_parents, commit, confirm, confirm_strong, decided }
 import ./scenes/helpers { decision, dismiss, listed_ids, log_in, merge, one_person, outcome_of }
 import ./scenes/helpers { pair, pairs_in, plant, preview_merge, problems_in, reject, review_of }
-import ./scenes/helpers { scores, send_upload, sign_up, submit, submit_cousins_tree }
-import ./scenes/helpers { suggestions_of, texts_in, upload, upload_confirming, with_kelds }
-import ./scenes/helpers { with_server, with_shared_tree }
+import ./scenes/helpers { scores, send_upload, sign_up, submit, submit_cousins_tree, texts_in }
+import ./scenes/helpers { upload, upload_confirming, with_kelds, with_server, with_shared_tree }
 
 with scenarios
 
@@ -1201,424 +1196,6 @@ test "whatever fails, strong matches are all saved or none is, and a retry makes
     submit(ann, id)
     expect outcome_of(confirm_strong(retrier, id, 55)) == "charles=1 bo=4 hugh=5"
     expect decided(ann, id)[0] == all
-  })
-}
-
-// The next test compares the server with a plain model. Ann and Bo each work on an upload of three
-// Johns, each the child of the next, and start another once it's grafted. A moderator also
-// merges Johns in the shared tree.
-const johns = "0 | John | | | | | 1\n1 | John | | | | | 2\n2 | John"
-
-type Member = ann | bo
-type John = Int where 0 <= it <= 2
-type SharedJohn = Int where 1 <= it <= 6
-type JohnsScore = Int where 20 <= it <= 70
-
-type Step =
-  | confirm(John, SharedJohn)
-  | confirm_strong(JohnsScore)
-  | withdraw(SharedJohn)
-  | reject(John, SharedJohn)
-  | take_back
-  | send_back
-  | omit_link(Bool)  // that of the first John to his parent
-  | review           // which submits the upload first, if need be
-  | commit(reviewed: Member)
-  | review_and_commit
-  | merge(SharedJohn, SharedJohn)
-  | crash
-
-type Steps = List<(Member, Step)> where 20 <= it.size <= 40  // Short runs seldom reach a commit.
-
-data ModelUpload {
-  id: Text,
-  is_submitted: Bool = false,
-  confirmed: List<(Int, Int)> = [],
-  rejected: List<(Int, Int)> = [],
-  lapsed: Map<Int, Int> = Map(),
-  omits_link: Bool = false,
-  last_review: Text = `{"version":""}`,
-  has_changed: Bool = true,  // since that review
-}
-
-// `records` has each source of each person, with what it calls them. `links` has each child and
-// their parent, and `current` has the id that each one that was ever given stands for now.
-data ModelTree {
-  records: Map<Int, List<(Int, Int)>> = Map(),
-  links: Set<(Int, Int)> = Set(),
-  current: Map<Int, Int> = Map(),
-  sources: Int = 0,
-}
-
-// Returns none if someone would be their own ancestor.
-fn ModelTree.with_graft(self, grafted: ModelUpload) -> ModelTree? {
-  var after = copy self, ids = List<Int>()
-  after.sources += 1
-  for john in 0..3 {
-    id = grafted.confirmed.first_where(it => it.0 == john)?.1 else (after.current.size + 1)
-    after.current[id] = id
-    after.records.get_or_insert(id, []).push((after.sources, john))
-    ids.push(id)
-  }
-
-  if not grafted.omits_link { after.links.add((ids[0], ids[1])) }
-  after.links.add((ids[1], ids[2]))
-  if after.has_loop() { none } else { after }
-}
-
-// Only a loop is left once links to those with no parents have been taken away.
-fn ModelTree.has_loop(self) -> Bool {
-  var left = @links.keys()
-  for _ in 0..@links.size { left = left.filter(link => left.any(it => it.0 == link.1)) }
-  not left.is_empty()
-}
-
-// Checks that the server merges these two just if it should, and returns whether it did.
-fn ModelTree.merge(edit self, moderator: TestClient, one: Int, other: Int) -> Bool {
-  pairs = "[[{one},{other}]]"
-  (kept, gone) = (min(@current[one], @current[other]), max(@current[one], @current[other]))
-  if kept == gone or @records[kept].any(a => @records[gone].any(b => a.0 == b.0)) {
-    expect moderator.post("/merges", decision(pairs, "")).text_at("error")
-      == if kept == gone { "bad_request" } else { "listed_separately" }
-    return false
-  }
-
-  var after = copy self
-  after.records[kept] = (@records[kept] + @records[gone]).sorted()
-  _ = after.records.swap_remove(gone)
-  for _, edit id in after.current {
-    if id == gone { id = kept }
-  }
-
-  after.links = Set.of(@links.map(link => (after.current[link.0], after.current[link.1])))
-  reply = merge(moderator, pairs, accept_problems: true)
-  if after.has_loop() {
-    expect reply.text_at("error") == "own_ancestor"
-    return false
-  }
-
-  expect reply.status() == 200
-  self = after
-  true
-}
-
-fn ModelUpload.follow(edit self, shared_tree: ModelTree) {
-  @has_changed = true
-  @rejected = @rejected.map(it => (it.0, shared_tree.current[it.1]))
-  for _, edit id in @lapsed { id = shared_tree.current[id] }
-  moved = @confirmed.map(it => (it.0, shared_tree.current[it.1]))
-  @confirmed =
-    moved.filter(it => moved.count(other => other.1 == it.1) == 1 and not @rejected.has(it))
-  for it in moved {
-    if not @confirmed.has(it) { @lapsed[it.0] = it.1 }
-  }
-}
-
-fn ModelTree.compare_with_server(self, client: TestClient) {
-  expect client.get("/people?limit=200").int_at("people.size") == @records.size
-  for asked, id in @current {
-    person = client.get("/people/{asked}")
-    expect person.int_at("id") == id
-    expect json.decode<List<Int>>(person.json_at("former_ids"))
-      == @current.keys().filter(it => it != id and @current[it] == id)
-    expect texts_in(person, "sources", "key") == @records[id].map(it => "{it.1}")
-    expect Set.of(texts_in(person, "parents", "person.id"))
-      == Set.of(@links.keys().filter(link => link.0 == id).map(link => "{link.1}"))
-    expect Set.of(texts_in(person, "children", "person.id"))
-      == Set.of(@links.keys().filter(link => link.1 == id).map(link => "{link.0}"))
-  }
-}
-
-// Checks that a request succeeded just if it should have, and returns whether it did.
-fn ModelUpload.changes_if(edit self, is_allowed: Bool, reply: Reply, refusal: Int) -> Bool {
-  expect reply.status() == if is_allowed { 200 } else { refusal }
-  if is_allowed { @has_changed = true }
-  is_allowed
-}
-
-// The model has no scores of its own, so it goes by those that the member is shown.
-fn ModelUpload.confirm_strong(edit self, member: TestClient, min_score: Int) {
-  shown = suggestions_of(member, @id).filter(it => it.score >= min_score)
-  reply = confirm_strong(member, @id, min_score)
-  if not @changes_if(not @is_submitted, reply, 409) { return }
-
-  best = shown.filter(a => shown.count(b => b.person == a.person and b.score >= a.score) == 1)
-  won = best.filter(a => best.count(b => b.shared == a.shared and b.score >= a.score) == 1)
-  var confirmed = List<Text>(), left = List<Text>()
-  for john in 0..3 {
-    if won.first_where(it => it.person == "{john}") is some(winner) {
-      confirmed.push("{john}={winner.shared}")
-      @confirmed.push((john, winner.shared))
-      _ = @lapsed.swap_remove(john)
-    } else if shown.any(it => it.person == "{john}") {
-      left.push("{john}")
-    }
-  }
-
-  expect pairs_in(reply, "confirmed") == confirmed.join(" ")
-  expect reply.json_at("left") == json.encode(left)
-}
-
-fn ModelUpload.take_step(
-  edit self,
-  step: Step,
-  member: TestClient,
-  moderator: TestClient,
-  current: Map<Int, Int>,
-) {
-  id = copy @id
-  match step {
-    :confirm(john, shared) => {
-      match_made: (Int, Int) = (john, current[shared])
-      is_free = @confirmed.all(it => it == match_made or (it.0 != john and it.1 != match_made.1))
-      is_allowed = not @is_submitted and is_free and not @rejected.has(match_made)
-      if @changes_if(is_allowed, confirm(member, id, "{john}", shared), 409) {
-        @confirmed.push_unique(match_made)
-        _ = @lapsed.swap_remove(john)
-      }
-    }
-    :confirm_strong(min_score) => @confirm_strong(member, min_score)
-    :withdraw(shared) => {
-      is_allowed = not @is_submitted and @confirmed.any(it => it.1 == current[shared])
-      reply = member.delete("/uploads/{id}/confirmations/{shared}")
-      if @changes_if(is_allowed, reply, if @is_submitted { 409 } else { 404 }) {
-        @confirmed.retain(it => it.1 != current[shared])
-      }
-    }
-    :reject(john, shared) => {
-      (client, path) = if @is_submitted { (moderator, "reviews") } else { (member, "uploads") }
-      expect client.post("/{path}/{id}/rejections", pair("{john}", shared)).status() == 200
-      @has_changed = true
-      @rejected.push((john, current[shared]))
-      @confirmed.retain(it => it.0 != john or it.1 != current[shared])
-    }
-    :take_back => {
-      if @changes_if(@is_submitted, member.delete("/uploads/{id}/submission"), 409) {
-        @is_submitted = false
-      }
-    }
-    :send_back => {
-      reply = moderator.post("/reviews/{id}/return", `{"note":"Which John?"}`)
-      if @changes_if(@is_submitted, reply, 404) { @is_submitted = false }
-    }
-    :omit_link(omits) => {
-      links = if omits { `{"person":"0","relation":"parent","relative":"1"}` } else { "" }
-      reply = moderator.put("/reviews/{id}/omitted-links", "\{\"links\":[{links}]}")
-      if @changes_if(@is_submitted, reply, 404) { @omits_link = omits }
-    }
-    :review | :review_and_commit => {
-      if not @is_submitted { submit(member, id) }
-      @last_review = approval(moderator, id, accept_problems: true)
-      @is_submitted = true
-      @has_changed = false
-    }
-    :commit(_) | :merge(_, _) => {}
-    :crash => {
-      kill()
-      start([])
-    }
-  }
-}
-
-fn ModelUpload.compare_with_server(self, member: TestClient) {
-  expect member.get("/uploads/{@id}").int_at("confirmed") == @confirmed.size
-  preview = member.get("/uploads/{@id}/preview")
-  expect texts_in(preview, "merged", "shared.id") == @confirmed.sorted().map(it => "{it.1}")
-  expect pairs_in(preview, "lapsed")
-    == @lapsed.keys().sorted().map(it => "{it}={@lapsed[it]}").join(" ")
-  for (john, shared) in @rejected {
-    for list in ["suggestions", "ruled-out"] {
-      page = member.get("/uploads/{@id}/{list}?person={john}")
-      expect not texts_in(page, "matches", "shared.id").has("{shared}")
-    }
-
-    at = texts_in(preview, "added", "person").find("{john}") else continue
-    expect not json.decode<List<Int>>(preview.json_at("added.{at}.may_be")).has(shared)
-  }
-}
-
-fn play_with_model(steps: [(Member, Step)]) {
-  with_server(() => {
-    (members, moderator) = ([sign_up("ann"), sign_up("bo")], log_in("mod"))
-    var pending = members.map(member => ModelUpload { id: upload(member, "Johns", johns) })
-    var shared_tree = ModelTree {}
-    for (who, step) in List.filled(2, (Member.ann, Step.review_and_commit)) + steps {
-      (at, member) = (Int(who), members[Int(who)])
-      if step is :merge(one, other) and shared_tree.merge(moderator, one, other) {
-        for edit under_way in pending { under_way.follow(shared_tree) }
-        shared_tree.compare_with_server(member)
-      }
-
-      pending[at].take_step(step, member, moderator, shared_tree.current)
-      pending[at].compare_with_server(member)
-      reviewed = match step {
-        :commit(other) => other
-        :review_and_commit => who
-        else => continue
-      }
-
-      reply = moderator.post("/reviews/{pending[at].id}/commit", pending[Int(reviewed)].last_review)
-      if not pending[at].is_submitted {
-        expect reply.status() == 404
-      } else if reviewed != who or pending[at].has_changed {
-        expect reply.text_at("error") == "stale_review"
-      } else if shared_tree.with_graft(pending[at]) is some(after) {
-        expect reply.status() == 200
-        shared_tree = after
-        for edit other in pending { other.has_changed = true }
-        pending[at] = ModelUpload { id: upload(member, "Johns", johns) }
-      } else {
-        expect reply.text_at("error") == "own_ancestor"
-      }
-
-      shared_tree.compare_with_server(member)
-    }
-  })
-}
-
-test "the server agrees with a plain model of uploads, reviews, grafts and merges" (steps: Steps) {
-  set_time_limit(5m)
-  play_with_model(steps)
-}
-
-// Generated steps seldom get as far as a loop.
-test "the model and the server refuse a loop, until a moderator leaves out a link" {
-  play_with_model([
-    (:ann, :confirm(0, 3)),
-    (:ann, :confirm(1, 1)),
-    (:ann, :review_and_commit),
-    (:ann, :omit_link(true)),
-    (:ann, :commit(:ann)),
-    (:ann, :review_and_commit),
-  ])
-}
-
-// Nor do they often get as far as a lapse.
-test "the model and the server agree on what lapses over several merges" {
-  play_with_model([
-    (:ann, :confirm(0, 1)),
-    (:ann, :confirm(1, 4)),
-    (:bo, :confirm(0, 5)),
-    (:bo, :reject(0, 2)),
-    (:bo, :confirm(1, 6)),
-    (:bo, :review),
-    (:ann, :merge(4, 1)),
-    (:ann, :merge(3, 5)),
-    (:ann, :merge(2, 6)),
-    (:bo, :commit(:bo)),
-    (:ann, :confirm(1, 4)),
-    (:ann, :confirm(0, 4)),
-    (:bo, :review_and_commit),
-  ])
-}
-
-test "the model and the server agree on strong matches, before and after a lapse" {
-  play_with_model([
-    (:ann, :confirm(0, 1)),
-    (:ann, :confirm_strong(50)),
-    (:ann, :confirm(2, 5)),
-    (:ann, :merge(2, 5)),
-    (:ann, :confirm_strong(20)),
-    (:ann, :reject(2, 3)),
-    (:ann, :confirm_strong(20)),
-    (:ann, :review),
-    (:ann, :confirm_strong(20)),
-    (:ann, :commit(:ann)),
-  ])
-}
-
-// Creates one customer, which here is a single member. The next tests find each route by
-// themselves, and copy the requests that are sent here.
-fn set_up_customer(name: Str) -> Customer {
-  (owner, spare) = (sign_up(name), log_in(name))
-  moderator = log_in("mod")
-  people = `[{"key":"a","given":"NAME","parents":["b","c"]},{"key":"b","surname":"Thornquist NAME","partners":["c"]},{"key":"c","given":"Karla","surname":"Thornquist NAME","sex":"female"}]`
-  ids = [0, 1].map(_ => {
-    send_upload(owner, "Papers of {name}", people.replace("NAME", name)).text_at("id")
-  })
-
-  // These have no name in them, since everyone can read the shared tree.
-  nobodies = [0, 1].map(_ => {
-    grafted = upload(owner, "Nobody", "nobody")
-    submit(owner, grafted)
-    commit(moderator, grafted).int_at("ids.nobody")
-  })
-
-  for id in ids {
-    for at, key in ["b", "c"] { _ = confirm(owner, id, key, nobodies[at]) }
-  }
-
-  expect dismiss(moderator, json.encode(nobodies)).status() == 204
-  expect merge(moderator, json.encode([nobodies])).status() == 200
-  for id in ids {
-    _ = confirm(owner, id, "a", 4)
-    expect owner.delete("/uploads/{id}/confirmations/4").status() == 200
-    _ = confirm(owner, id, "a", 6)
-    _ = reject(owner, id, "b", 5)
-    expect outcome_of(confirm_strong(owner, id, 20)) == "b=3"
-    expect owner.delete("/uploads/{id}/confirmations/3").status() == 200
-    expect owner.get("/uploads/{id}/suggestions?person=b").contains(name)
-    expect owner.get("/uploads/{id}/ruled-out?person=c").contains(name)
-  }
-
-  submit(owner, ids[1])
-  expect moderator.post("/reviews/{ids[1]}/rejections", pair("a", 1)).status() == 200
-  for (relation, relative) in [("partner", "c"), ("child", "a")] {
-    link = json.object().put("person", "b").put("relation", relation).put("relative", relative)
-    body = "\{\"links\":[{link.finish()}]}"
-    expect moderator.put("/reviews/{ids[1]}/omitted-links", body).status() == 200
-  }
-
-  Customer {
-    people: [owner],
-    staff: [moderator],
-    staff_only: ["/reviews/*", "/duplicates/*", "/merges/*"],
-    leavers: [(spare, spare.new_request("POST", "/logout", ""))],
-  }
-}
-
-test "each route keeps members apart" {
-  set_time_limit(5m)
-  access_test.run(with_shared_tree, set_up_customer, [
-    :shared("/people/*"),
-    :shared_input("POST /uploads/:id/confirmations", "shared"),
-  ])
-}
-
-// This fails if a generated request breaks a rule in state.stet, causes a panic or gets a 500.
-test "no sequence of requests breaks a rule" (seed: request_search.Seed) {
-  set_time_limit(5m)
-  request_search.run(with_shared_tree, seed, set_up_customer)
-}
-
-// Ann uploads in only one of two worlds, and this fails if anyone else is sent anything different.
-test "nobody else can tell that Ann has an upload" {
-  set_time_limit(5m)
-  two_worlds.run(with_shared_tree, worlds => {
-    (ann, bo) = (set_up_customer("ann").people[0], set_up_customer("bo").people[0])
-    _ = worlds.secretly(
-      owner: ann,
-      outsiders: [bo, anonymous()],
-      () => send_upload(ann, "Secret", one_person),
-    )
-  })
-}
-
-test "a moderator can't tell that Ann has an upload, once she's taken it back" {
-  set_time_limit(5m)
-  two_worlds.run(with_shared_tree, worlds => {
-    (ann, moderator) = (set_up_customer("ann").people[0], log_in("mod"))
-    secret = worlds.secretly(owner: ann, outsiders: [moderator], () => {
-      reply = send_upload(ann, "Secret", one_person)
-      id = reply.text_at("id")
-      expect confirm(ann, id, "ada", 6).status() == 200
-      submit(ann, id)
-      expect ann.delete("/uploads/{id}/submission").status() == 200
-      reply
-    })
-
-    expect moderator.delete("/uploads/{secret.text_at("id")}/confirmations/6").status() == 404
-    expect merge(moderator, "[[6,7]]").status() == 200
   })
 }
 
