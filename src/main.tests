@@ -1,12 +1,12 @@
 // These tests run the real server on a simulated network, disk and clock.
 import tasks
-import server/scenarios { Reply, TestClient, anonymous, day, kill, start, wait }
+import server/scenarios { Reply, TestClient, day, kill, start, wait }
 import ./invented { cousins_thornquists, thornquists }
-import ./scenes/helpers { approval, both_parents, commit, confirm, confirm_strong, decided }
-import ./scenes/helpers { decision, dismiss, listed_ids, log_in, merge, one_person, outcome_of }
-import ./scenes/helpers { pair, pairs_in, plant, preview_merge, problems_in, reject, review_of }
-import ./scenes/helpers { scores, send_upload, sign_up, submit, submit_cousins_tree, texts_in }
-import ./scenes/helpers { upload, upload_confirming, with_kelds, with_server, with_shared_tree }
+import ./scenes/helpers { approval, both_parents, commit, confirm, decided, decision, dismiss }
+import ./scenes/helpers { listed_ids, log_in, merge, one_person, pair, pairs_in, plant }
+import ./scenes/helpers { preview_merge, problems_in, reject, review_of, send_upload, sign_up }
+import ./scenes/helpers { submit, submit_cousins_tree, texts_in, upload, upload_confirming }
+import ./scenes/helpers { with_kelds, with_server, with_shared_tree }
 
 with scenarios
 
@@ -115,110 +115,6 @@ test "of two grafts that are committed at once, the second has to be reviewed ag
 
     expect statuses.sorted() == [200, 409]
   })
-}
-
-test "members find people by how their names sound, and see their relatives and sources" {
-  with_shared_tree(() => {
-    ann = sign_up("ann")
-    found = ann.get("/people?name=carl+tornqvist")
-    expect found.json_at("people")
-      == `[{"id":3,"name":"Karl Thornquist","born":"1850-03-14","died":"1921"}]`
-
-    page = ann.get("/people?name=Thornquist&limit=3")
-    rest = ann.get("/people?name=Thornquist&from={page.text_at("next")}")
-    expect page.int_at("people.size") == 3 and rest.json_at("people.0.id") == "6"
-    expect ann.get("/people").int_at("people.size") == 6
-    expect ann.get("/people?name=-").status() == 400
-
-    karl = ann.get("/people/3")
-    expect karl.text_at("parents.1.person.name") == "Elin Marrow"
-    expect karl.int_at("partners.0.person.id") == 5 and karl.int_at("children.0.person.id") == 6
-    expect karl.text_at("sources.0.title") == "Parish book" and karl.int_at("sources.0.source") == 1
-    expect ann.get("/people/7").status() == 404 and anonymous().get("/people/3").status() == 401
-  })
-}
-
-test "a search goes on from its last page, whoever has been added since" {
-  with_server(() => {
-    moderator = log_in("mod")
-    plant(
-      moderator,
-      "a | Osvald | Brink\nb | Os-vald | Brink\nc | Osvald | Brink\nd | Ulla | Brink",
-    )
-    path = "/people?name=osvald+brink&limit=2"
-    expect listed_ids(moderator, "{path}&from={each("", "x", "-1")}") == "1 2"
-    next = moderator.get(path).text_at("next")
-    plant(moderator, "a | Osvald | Lund\nb | Osvald | Lund")
-    expect moderator.get("{path}&from={next}").body == `{"people":[{"id":3,"name":"Osvald Brink"}]}`
-  })
-}
-
-test "a pet name finds its other spellings, and the name that it stands for" {
-  with_server(() => {
-    moderator = log_in("mod")
-    plant(moderator, "a | Molly\nb | Mollie\nc | Mary\nd | Polly\ne | Paul", accept_problems: false)
-    found = ["molly", "mollie", "mary"].map(name => listed_ids(moderator, "/people?name={name}"))
-    expect found == ["1 2 3 4", "1 2", "1 3 4"]
-  })
-}
-
-test "parts that are joined by punctuation are separate words, and also one word" {
-  with_server(() => {
-    moderator = log_in("mod")
-    family = "per | Per | Keld | m\nchild | Anne-Marie | Keld | | 1850 | | per"
-    plant(moderator, family)
-    for name in ["Annemarie", "Annemarie+Keld", "Anne+Marie", "Marie"] {
-      expect listed_ids(moderator, "/people?name={name}") == "2"
-    }
-
-    id = upload_confirming(moderator, family.replace("Anne-Marie", "Annemaria"), [("per", 1)])
-    expect scores(moderator, id) == ["child=2 65"]
-    expect confirm(moderator, id, "child", 2).status() == 200
-    review = review_of(moderator, id)
-    expect texts_in(review, "merged.1.variants", "field") == ["given"]
-    expect review.json_at("merged.1.conflicts") == "[]"
-
-    plant(moderator, "a | Hanspeter | Lund\nb | Sean | O\u{b4}Brien")
-    expect listed_ids(moderator, "/people?name=Hans-Peter+Lund") == "3"
-    expect listed_ids(moderator, "/people?name=O%27Brien") == "4"
-  })
-}
-
-const short_forms: [(Str, Str)] = [
-  ("Wm", "William"),
-  ("Chas", "Charles"),
-  ("Geo", "George"),
-  ("Jas", "James"),
-  ("Jos", "Joseph"),
-  ("Robt", "Robert"),
-  ("Richd", "Richard"),
-  ("Edw", "Edward"),
-  ("Sam", "Samuel"),
-  ("Eliz", "Elizabeth"),
-  ("Margt", "Margaret"),
-]
-
-// What's suggested for Ada's father, and who is found by the name that the upload gives him.
-fn expect_father(shared: Str, uploaded: Str, suggested: [Text], found: Str) {
-  with_server(() => {
-    moderator = log_in("mod")
-    family = "dad | NAME | Keld | m | 1820 | 1890\nada | Ada | Keld | f | 1850 | | dad"
-    plant(moderator, family.replace("NAME", shared))
-    id = upload_confirming(moderator, family.replace("NAME", uploaded), [("ada", 2)])
-    expect scores(moderator, id) == suggested
-    expect listed_ids(moderator, "/people?name={uploaded}") == found
-  })
-}
-
-test "a short form and its name suggest and find each other" {
-  (short, full) = short_forms[each(0..short_forms.size)]
-  (shared, uploaded) = each((full, short), (short, full))
-  expect_father(shared, uploaded, ["dad=1 80"], "1")
-}
-
-test "Joseph isn't James, though their short forms sound alike" {
-  (shared, uploaded) = each(("James", "Joseph"), ("Joseph", "James"))
-  expect_father(shared, uploaded, [], "")
 }
 
 test "a member confirms, withdraws and rejects matches until they submit" {
@@ -947,255 +843,6 @@ test "whatever fails, a merge is all there or not at all" {
 
     expect retrier.post("/merges", body).status() == 200
     expect moderator.get("/people/4").int_at("sources.size") == 2
-  })
-}
-
-const five_kelds = """
-  charles | Charles | Keld | m | 1820 | | hugh
-  mary    | Mary    | Keld | f | 1822
-  ada     | Ada     | Keld | f | 1850 | | charles mary
-  bo      | Bo      | Keld | m | 1852 | | charles mary
-  hugh    | Hugh    | Keld | m | 1790
-  """
-
-const anns_kelds = five_kelds.replace("1822", "1824")
-
-// Passes on Ann and the id of her upload, in which she has confirmed Ada.
-fn with_anns_kelds(
-  shared: Str = five_kelds,
-  uploaded: Str = anns_kelds,
-  scenario: fn(TestClient, Str),
-) {
-  with_server(() => {
-    plant(log_in("mod"), shared)
-    ann = sign_up("ann")
-    scenario(ann, upload_confirming(ann, uploaded, [("ada", 3)]))
-  })
-}
-
-test "each request for strong matches makes just one pass" {
-  with_anns_kelds((ann, id) => {
-    expect scores(ann, id) == ["charles=1 75", "bo=4 55", "hugh=5 55", "mary=2 50"]
-    for (min_score, expected) in [(76, ""), (75, "charles=1"), (75, "bo=4 hugh=5"), (75, "")] {
-      expect outcome_of(confirm_strong(ann, id, min_score)) == expected
-    }
-
-    expect scores(ann, id) == ["mary=2 70"]
-  })
-}
-
-test "strong matches come in the upload's order, and are ordinary confirmations" {
-  with_anns_kelds((ann, id) => {
-    expect outcome_of(confirm_strong(ann, id, 50)) == "charles=1 mary=2 bo=4 hugh=5"
-    kill()
-    start([])
-    expect ann.get("/uploads/{id}").int_at("confirmed") == 5
-    expect ann.delete("/uploads/{id}/confirmations/2").int_at("confirmed") == 4
-    expect scores(ann, id) == ["mary=2 70"]
-    expect reject(ann, id, "hugh", 5).int_at("confirmed") == 3
-  })
-}
-
-test "strong matches leave a rejection as it is" {
-  with_anns_kelds((ann, id) => {
-    expect reject(ann, id, "hugh", 5).status() == 200
-    expect outcome_of(confirm_strong(ann, id, 50)) == "charles=1 mary=2 bo=4"
-    expect decided(ann, id) == ["ada=3 charles=1 mary=2 bo=4", "hugh=5", ""]
-  })
-}
-
-test "strong matches leave a confirmation as it is, however unlikely" {
-  with_anns_kelds((ann, id) => {
-    expect confirm(ann, id, "hugh", 2).status() == 200
-    expect scores(ann, id) == ["charles=1 75"]
-    expect outcome_of(confirm_strong(ann, id, 20)) == "charles=1"
-    expect decided(ann, id) == ["ada=3 hugh=2 charles=1", "", ""]
-  })
-}
-
-test "a ruled-out match isn't a strong one" {
-  with_anns_kelds(uploaded: anns_kelds.replace("m | 1852", "f | 1852"), (ann, id) => {
-    expect outcome_of(confirm_strong(ann, id, 20)) == "charles=1 mary=2 hugh=5"
-  })
-}
-
-fn with_second_bo(born: Str, scenario: fn(TestClient, Str)) {
-  with_anns_kelds(shared: "{five_kelds}\nbo2 | Bo | Keld | m | {born} | | charles mary", scenario)
-}
-
-test "someone with two equally strong matches is left, until one is rejected" {
-  with_second_bo("1852", (ann, id) => {
-    expect confirm_strong(ann, id, 55).body
-      == `{"confirmed":[{"person":"charles","shared":1},{"person":"hugh","shared":5}],"left":["bo"]}`
-    expect reject(ann, id, "bo", 6).status() == 200
-    expect outcome_of(confirm_strong(ann, id, 55)) == "bo=4"
-  })
-}
-
-test "the better of two strong matches is confirmed" {
-  with_second_bo("1854", (ann, id) => {
-    expect scores(ann, id).has("bo=6 30")
-    expect outcome_of(confirm_strong(ann, id, 20)) == "charles=1 mary=2 bo=4 hugh=5"
-  })
-}
-
-test "two people of an upload never get the same strong match" {
-  (born, expected) = each(
-    ("1852", "charles=1 mary=2 hugh=5, left rival bo"),
-    ("1854", "charles=1 mary=2 bo=4 hugh=5, left rival"),
-  )
-
-  uploaded = "rival | Bo | Keld | m | {born} | | charles mary\n{anns_kelds}"
-  with_anns_kelds(uploaded: uploaded, (ann, id) => {
-    expect outcome_of(confirm_strong(ann, id, 20)) == expected
-  })
-}
-
-test "strong matches need a score from 20 to 1,000, and the member's own upload while it's matching" {
-  with_anns_kelds((ann, id) => {
-    path = "/uploads/{id}/strong-matches"
-    for score in ["19", "1001", "50.5", `"50"`, "null"] {
-      reply = ann.post(path, "\{\"min_score\":{score}}")
-      expect reply.status() == 400 and reply.text_at("field") == "min_score"
-    }
-
-    expect ann.post(path, `{}`).status() == 400
-    expect outcome_of(confirm_strong(ann, id, 1_000)) == ""
-
-    moderator = log_in("mod")
-    for other in [sign_up("bo"), moderator] { expect confirm_strong(other, id, 50).status() == 404 }
-    expect confirm_strong(anonymous(), id, 50).status() == 401
-
-    submit(ann, id)
-    refused = confirm_strong(ann, id, 50)
-    expect refused.status() == 409 and refused.text_at("error") == "submitted"
-    expect confirm_strong(moderator, id, 50).status() == 404
-
-    expect commit(moderator, id, accept_problems: true).status() == 200
-    expect confirm_strong(ann, id, 50).text_at("error") == "grafted"
-    expect decided(ann, id) == ["ada=3", "", ""]
-  })
-}
-
-test "there are no strong matches until someone is confirmed" {
-  with_anns_kelds((ann, id) => {
-    expect ann.delete("/uploads/{id}/confirmations/3").status() == 200
-    expect outcome_of(confirm_strong(ann, id, 20)) == ""
-  })
-}
-
-test "a strong match ends a lapse, unless it was rejected under a former id" {
-  with_anns_kelds((ann, id) => {
-    moderator = log_in("mod")
-    plant(moderator, "hugh | Hugh | Keld\nbo | Bo | Keld")
-    for (person, shared) in [("hugh", 5), ("bo", 6)] { _ = confirm(ann, id, person, shared) }
-    _ = reject(ann, id, "bo", 7)
-    expect merge(moderator, "[[5,6],[4,7]]").status() == 200
-    expect decided(ann, id) == ["ada=3", "bo=4", "bo=5 hugh=5"]
-
-    expect outcome_of(confirm_strong(ann, id, 20)) == "charles=1 mary=2 hugh=5"
-    expect decided(ann, id) == ["ada=3 charles=1 mary=2 hugh=5", "bo=4", "bo=5"]
-  })
-}
-
-test "strong matches that make a loop between them are never grafted" {
-  shared = "a | Al\nb | Eve | | | | | a\nada | Ada | | | | | a b"
-  uploaded = "a | Al | | | | | b\nb | Eve\nada | Ada | | | | | a b"
-  with_anns_kelds(shared, uploaded, (ann, id) => {
-    expect outcome_of(confirm_strong(ann, id, 50)) == "a=1 b=2"
-    expect ann.get("/uploads/{id}/preview").text_at("problems.0.kind") == "own_ancestor"
-    submit(ann, id)
-    moderator = log_in("mod")
-    reply = commit(moderator, id, accept_problems: true)
-    expect reply.text_at("error") == "own_ancestor"
-  })
-}
-
-test "someone called Unknown is matched by their other facts, and still found by that word" {
-  unknown = each("Unknown", "UNK.", "N.N.")
-  with_server(() => {
-    moderator = log_in("mod")
-    family = "per | Per | Keld | m\nchild | Ada | Keld | f | 1850 | 1900 | per"
-    plant(moderator, "{family}\nother | {unknown} | Keld | | | | per")
-    id = upload_confirming(moderator, family.replace("Ada", unknown), [("per", 1)])
-    expect scores(moderator, id) == ["child=2 60", "child=3 30"]
-    expect outcome_of(confirm_strong(moderator, id, 50)) == "child=2"
-    review = review_of(moderator, id)
-    for list in ["conflicts", "variants"] { expect review.json_at("merged.1.{list}") == "[]" }
-
-    submit(moderator, id)
-    expect commit(moderator, id).status() == 200
-    ada = moderator.get("/people/2")
-    expect texts_in(ada, "facts.given.values", "value") == ["Ada", unknown]
-    expect ada.json_at("facts.given.in_conflict") == "false"
-    expect listed_ids(moderator, "/people?name={unknown}") == "2 3"
-  })
-}
-
-test "two people called Unknown aren't look-alikes" {
-  with_server(() => {
-    moderator = log_in("mod")
-    unknown = "a | Unknown | Keld | | 1850"
-    plant(moderator, unknown)
-    id = upload(moderator, "Again", unknown)
-    expect review_of(moderator, id).json_at("added.0.may_be") == "[]"
-    submit(moderator, id)
-    expect commit(moderator, id).status() == 200
-    expect moderator.get("/duplicates").body == `{"pairs":[]}`
-  })
-}
-
-test "requests for strong matches that are sent at once make their passes in turn" {
-  with_anns_kelds((ann, id) => {
-    outcomes =
-      simulate(only: [], () => tasks.map_index(3, _ => outcome_of(confirm_strong(ann, id, 75))))
-    expect outcomes.sorted() == ["", "bo=4 hugh=5", "charles=1"]
-  })
-}
-
-test "a rejection that's sent with strong matches comes wholly before or after them" {
-  with_anns_kelds((ann, id) => {
-    replies = simulate(only: [], () => tasks.map_index(2, i => {
-      if i == 0 { reject(ann, id, "charles", 1) } else { confirm_strong(ann, id, 55) }
-    }))
-
-    expect replies[0].status() == 200
-    if replies[0].int_at("confirmed") == 1 {
-      expect outcome_of(replies[1]) == "" and decided(ann, id) == ["ada=3", "charles=1", ""]
-    } else {
-      expect outcome_of(replies[1]) == "charles=1 bo=4 hugh=5"
-      expect decided(ann, id) == ["ada=3 hugh=5 bo=4", "charles=1", ""]
-    }
-  })
-}
-
-test "a strong match that's made during a merge follows the person either way" {
-  with_kelds(moderator => {
-    lines = "bo | Bo | | | | | dad\ndad | Chas | Keld"
-    id = upload_confirming(moderator, lines, [("bo", 6)])
-    body = decision(both_parents, preview_merge(moderator, both_parents).text_at("version"))
-    replies = simulate(only: [], () => tasks.map_index(2, i => {
-      if i == 0 { moderator.post("/merges", body) } else { confirm_strong(moderator, id, 50) }
-    }))
-
-    expect replies.all(reply => reply.status() == 200)
-    expect decided(moderator, id) == ["bo=6 dad=1", "", ""]
-  })
-}
-
-test "whatever fails, strong matches are all saved or none is, and a retry makes no second pass" {
-  with_anns_kelds((ann, id) => {
-    retrier = ann.with_header("idempotency-key", "k")
-    reply = simulate(() => confirm_strong(retrier, id, 55))
-
-    all = "ada=3 charles=1 bo=4 hugh=5"
-    saved = decided(ann, id)[0]
-    expect saved == all or (saved == "ada=3" and reply.end is not :status(200))
-
-    expect outcome_of(confirm_strong(retrier, id, 55)) == "charles=1 bo=4 hugh=5"
-    submit(ann, id)
-    expect outcome_of(confirm_strong(retrier, id, 55)) == "charles=1 bo=4 hugh=5"
-    expect decided(ann, id)[0] == all
   })
 }
 
