@@ -226,7 +226,7 @@ Also only tested: searches, paging through the duplicates (rule 14), spellings, 
 `variants`, scores and ruling out, that the tree's lists of children mirror those of parents, requests
 at the same time, and that a graft, a merge or a request's strong matches are all there or not at all
 after a crash. Look-alikes, duplicates, dismissals, lapses and problems are compared with plain models
-over generated families. src/main.tests compares the server with a plain model over generated steps, and
+over generated families. src/scenes/model.tests compares the server with a plain model over generated steps, and
 test/run.stet grafts uploads of 5,000 people, merges 5,000 pairs and confirms 2,500 strong matches with
 the built server.
 

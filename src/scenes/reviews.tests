@@ -1,58 +1,12 @@
-// These tests run the real server on a simulated network, disk and clock.
+// What a moderator is shown of a graft, and committing it or sending it back.
 import tasks
-import server/scenarios { day, kill, start, wait }
-import ./invented { cousins_thornquists, thornquists }
-import ./scenes/helpers { approval, commit, confirm, log_in, one_person, pair, plant, reject }
-import ./scenes/helpers { review_of, send_upload, sign_up, submit, submit_cousins_tree, texts_in }
-import ./scenes/helpers { upload, upload_confirming, with_server, with_shared_tree }
+import server/scenarios { kill, start }
+import ../invented { cousins_thornquists, thornquists }
+import ./helpers { approval, commit, confirm, log_in, pair, plant, reject, review_of, send_upload }
+import ./helpers { sign_up, submit, submit_cousins_tree, texts_in, upload, with_server }
+import ./helpers { with_shared_tree }
 
 with scenarios
-
-test "an upload is saved once for each idempotency key, and survives a crash" {
-  with_server(() => {
-    ann = sign_up("ann").with_header("idempotency-key", "k")
-    first = send_upload(ann, "Bible", one_person)
-    expect first.status() == 201 and first.int_at("people") == 1
-
-    kill()
-    start([])
-    expect send_upload(ann, "Bible", one_person).text_at("id") == first.text_at("id")
-  })
-}
-
-test "a bad upload is refused, with the field at fault" {
-  with_server(() => {
-    ann = sign_up("ann")
-    (people, field) = each(
-      (`[]`, "people"),
-      (`[{"key":"a"},{"key":"a"}]`, "people[1].key"),
-      (`[{"key":"a","given":" "}]`, "people[0].given"),
-      (`[{"key":"a","born":"1850-02-30"}]`, "people[0].born"),
-      (`[{"key":"a","parents":["b"]}]`, "people[0].parents"),
-      (`[{"key":"a","parents":["a"]}]`, "people[0].parents"),
-      (`[{"key":"b"},{"key":"a","partners":["a"]}]`, "people[1].partners"),
-      (`[{"key":"a","hobby":"bees"}]`, "people[0].hobby"),
-    )
-
-    reply = send_upload(ann, "Bible", people)
-    expect reply.status() == 400 and reply.text_at("field") == field
-  })
-}
-
-test "a member lists, reads and deletes their own uploads, and nobody else's" {
-  with_server(() => {
-    (ann, bo) = (sign_up("ann"), sign_up("bo"))
-    id = send_upload(ann, "Bible", one_person).text_at("id")
-    expect ann.get("/uploads").text_at("uploads.0.title") == "Bible"
-    expect ann.get("/uploads/{id}/people").text_at("people.0.born") == "about 1850"
-
-    expect bo.get("/uploads").int_at("uploads.size") == 0
-    expect bo.get("/uploads/{id}").status() == 404 and bo.delete("/uploads/{id}").status() == 404
-
-    expect ann.delete("/uploads/{id}").status() == 204
-    expect ann.get("/uploads/{id}").status() == 404
-  })
-}
 
 test "a moderator sees an upload only while it's submitted, and commits it once" {
   with_server(() => {
@@ -111,89 +65,6 @@ test "of two grafts that are committed at once, the second has to be reviewed ag
       moderator.post("/reviews/{ids[i]}/commit", bodies[i]).status()
     }))
 
-    expect statuses.sorted() == [200, 409]
-  })
-}
-
-test "a member confirms, withdraws and rejects matches until they submit" {
-  with_shared_tree(() => {
-    ann = sign_up("ann")
-    id = upload(ann, "Letters", cousins_thornquists)
-    expect confirm(ann, id, "nobody", 6).text_at("field") == "person"
-    expect confirm(ann, id, "me", 7).text_at("field") == "shared"
-    expect confirm(ann, id, "me", 6).int_at("confirmed") == 1
-    expect confirm(ann, id, "me", 5).text_at("error") == "person_is_matched"
-    expect confirm(ann, id, "tove", 6).text_at("error") == "match_is_taken"
-
-    expect confirm(ann, id, "aunt", 5).int_at("confirmed") == 2
-    expect ann.delete("/uploads/{id}/confirmations/5").int_at("confirmed") == 1
-    expect ann.delete("/uploads/{id}/confirmations/5").status() == 404
-    expect reject(ann, id, "aunt", 5).int_at("rejected") == 1
-    expect confirm(ann, id, "aunt", 5).text_at("error") == "was_rejected"
-    expect ann.get("/uploads/{id}/matches").body
-      == `{"confirmed":[{"person":"me","shared":6}],"rejected":[{"person":"aunt","shared":5}],"lapsed":[]}`
-
-    submit(ann, id)
-    expect confirm(ann, id, "dad", 3).text_at("error") == "submitted"
-    expect reject(ann, id, "dad", 3).text_at("error") == "submitted"
-    expect ann.delete("/uploads/{id}/confirmations/6").text_at("error") == "submitted"
-  })
-}
-
-test "a suggestion says why it's made, and a rejected one never comes back" {
-  with_shared_tree(() => {
-    (ann, bo) = (sign_up("ann"), sign_up("bo"))
-    id = upload(ann, "Letters", cousins_thornquists)
-    _ = confirm(ann, id, "me", 6)
-    found = ann.get("/uploads/{id}/suggestions")
-    expect found.int_at("total") == 4 and found.int_at("matches.0.shared.id") == 3
-    expect found.json_at("matches.0.via") == `{"relation":"parent","person":"me","shared":6}`
-    expect found.json_at("matches.0.reasons.4") == `{"clue":"confirmed_child","points":20}`
-    expect found.text_at("matches.0.conflicts.0.field") == "born"
-    expect ann.get("/uploads/{id}/suggestions?offset=3&limit=2").json_at("matches")
-      == "[{found.json_at("matches.3")}]"
-    expect ann.get("/uploads/{id}/suggestions?offset=9").json_at("matches") == "[]"
-
-    expect ann.get("/uploads/{id}/suggestions?person=aunt").int_at("total") == 1
-    _ = reject(ann, id, "aunt", 4)
-    for (person, shared) in [("dad", 3), ("grandpa", 1), ("granny", 2)] {
-      _ = confirm(ann, id, person, shared)
-      kill()
-      start([])
-      expect ann.get("/uploads/{id}/suggestions?person=aunt").int_at("total") == 0
-    }
-
-    // The rejection was only for that upload.
-    other = upload(bo, "Letters", cousins_thornquists)
-    _ = confirm(bo, other, "me", 6)
-    expect bo.get("/uploads/{other}/suggestions?person=aunt").int_at("total") == 1
-  })
-}
-
-test "a confirmation rules out a rival, until it's withdrawn" {
-  with_shared_tree(() => {
-    ann = sign_up("ann")
-    id = upload(ann, "Letters", cousins_thornquists + "\nkitty | Kitty | | f | | | grandpa")
-    _ = confirm(ann, id, "grandpa", 1)
-    expect ann.get("/uploads/{id}/suggestions?person=kitty").int_at("matches.0.shared.id") == 4
-
-    _ = confirm(ann, id, "aunt", 4)
-    expect ann.get("/uploads/{id}/suggestions?person=kitty").int_at("total") == 0
-    expect ann.get("/uploads/{id}/ruled-out?person=kitty").json_at("matches.0.ruled_out")
-      == `{"why":"match_is_taken","by":{"person":"aunt","shared":4,"name":"Kathryn Tornqvist"}}`
-
-    _ = ann.delete("/uploads/{id}/confirmations/4")
-    expect ann.get("/uploads/{id}/suggestions?person=kitty").int_at("total") == 1
-  })
-}
-
-test "of two people who are confirmed as one at the same time, one is refused" {
-  with_shared_tree(() => {
-    ann = sign_up("ann")
-    id = upload(ann, "Letters", cousins_thornquists)
-    keys = ["me", "tove"]
-    statuses =
-      simulate(only: [], () => tasks.map_index(2, i => confirm(ann, id, keys[i], 6).status()))
     expect statuses.sorted() == [200, 409]
   })
 }
@@ -288,24 +159,6 @@ test "a tree that's uploaded again with nobody confirmed shows who may be there 
   })
 }
 
-test "a date is scored against the conflicting source that earns it most" {
-  with_server(() => {
-    moderator = log_in("mod")
-    plant(moderator, "ada | Ada\nkarl | Karl | | | 1850 | | ada")
-    plant(moderator, "karl | Karl | | | 1870", [("karl", 2)])
-    for (born, clue) in [
-      ("1850", "births_agree"),
-      ("about 1867", "births_agree"),
-      ("1853", "births_conflict"),
-      ("1860", "births_far_apart"),
-    ] {
-      id = upload_confirming(moderator, "ada | Ada\nkarl | Karl | | | {born} | | ada", [("ada", 1)])
-      expect texts_in(moderator.get("/uploads/{id}/suggestions"), "matches.0.reasons", "clue")
-        == ["same_given_name", clue, "confirmed_parent"]
-    }
-  })
-}
-
 test "a review shows the names and places that differ without conflicting" {
   with_server(() => {
     moderator = log_in("mod")
@@ -342,14 +195,5 @@ test "whatever fails, a graft is all there or not at all, and a retry doesn't re
     expect retrier.post(path, body).int_at("source") == 2
     expect ann.get("/people").int_at("people.size") == 8
     expect ann.get("/people/3").int_at("sources.size") == 2
-  })
-}
-
-test "an old session needs the password to delete the account" {
-  with_server(() => {
-    ann = sign_up("ann")
-    wait(day)
-    expect ann.delete("/me").status() == 403
-    expect ann.call("DELETE", "/me", `{"password":"ann password"}`).status() == 204
   })
 }
