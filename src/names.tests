@@ -19,6 +19,8 @@ test "names are compared by letters, by sound and by word" {
     ("Marrowby", "Barrowby", :similar),
     ("Наталья", "Наталия", :similar),
     ("И.", "Иван", :similar),
+    ("Анна", "Ана", :similar),
+    ("婷婷", "婷", :similar),
     ("J. H.", "John Henry", :similar),
     ("Maria", "Anna Maria", :similar),
     ("Lindmere", "Lindmere, North Fells", :similar),

@@ -2,7 +2,7 @@
 import tasks
 import server/scenarios { kill, start }
 import ../invented { cousins_thornquists }
-import ./helpers { confirm, log_in, plant, reject, sign_up, submit, texts_in, upload }
+import ./helpers { confirm, log_in, plant, reject, scores, sign_up, submit, texts_in, upload }
 import ./helpers { upload_confirming, with_server, with_shared_tree }
 
 with scenarios
@@ -76,6 +76,57 @@ test "a confirmation rules out a rival, until it's withdrawn" {
 
     _ = ann.delete("/uploads/{id}/confirmations/4")
     expect ann.get("/uploads/{id}/suggestions?person=kitty").int_at("total") == 1
+  })
+}
+
+test "a ruled-out match says why, and names the confirmed relative who is the reason" {
+  with_server(() => {
+    plant(log_in("mod"), """
+      per  | Per  | Keld | m
+      eva  | Eva  | Keld | f
+      ida  | Ida  | Keld | f
+      john | John | Keld | m | | | per eva
+      kim  | Kim  | Keld | m | | | per
+      """)
+    uploaded = """
+      per  | Per  | Keld | m
+      ida  | Ida  | Keld | f
+      john | John | Keld | m | | | per ida
+      kim  | Kim  | Keld | f | | | per
+      """
+    ann = sign_up("ann")
+    id = upload_confirming(ann, uploaded, [("per", 1)])
+    expect scores(ann, id) == ["john=4 60"]
+    kim = ann.get("/uploads/{id}/ruled-out?person=kim")
+    expect kim.int_at("matches.0.shared.id") == 5
+    expect kim.json_at("matches.0.ruled_out") == `{"why":"different_sex"}`
+
+    expect confirm(ann, id, "ida", 3).status() == 200
+    expect scores(ann, id) == []
+    john = ann.get("/uploads/{id}/ruled-out?person=john")
+    expect john.int_at("matches.0.shared.id") == 4
+    expect john.json_at("matches.0.ruled_out")
+      == `{"why":"too_many_parents","by":{"person":"ida","shared":3,"name":"Ida Keld"}}`
+  })
+}
+
+// Charles, with this many sons called Bo, each followed by his own son Cy.
+fn charles_with(sons: Size) -> Text {
+  lines = List.filled_by(sons, at => """
+    bo{at} | Bo | Keld | m | 1852 | | charles
+    cy{at} | Cy | Keld | m | 1880 | | bo{at}
+    """)
+  "charles | Charles | Keld | m\n{lines.join("\n")}"
+}
+
+test "suggestions go further only from a person's two best" {
+  with_server(() => {
+    plant(log_in("mod"), charles_with(3))
+    ann = sign_up("ann")
+    id = upload_confirming(ann, charles_with(1), [("charles", 1)])
+    expect scores(ann, id) == ["bo0=2 75", "bo0=4 75", "bo0=6 75", "cy0=3 55", "cy0=5 55"]
+    expect reject(ann, id, "bo0", 2).status() == 200
+    expect scores(ann, id) == ["bo0=4 75", "bo0=6 75", "cy0=5 55", "cy0=7 55"]
   })
 }
 

@@ -1,6 +1,6 @@
 // What a moderator is shown of a graft, and committing it or sending it back.
 import tasks
-import server/scenarios { kill, start }
+import server/scenarios { kill, start, wait }
 import ../invented { cousins_thornquists, thornquists }
 import ./helpers { approval, commit, confirm, log_in, pair, plant, reject, review_of, send_upload }
 import ./helpers { sign_up, submit, submit_cousins_tree, texts_in, upload, with_server }
@@ -26,6 +26,28 @@ test "a moderator sees an upload only while it's submitted, and commits it once"
     expect ann.get("/uploads/{id}").text_at("stage") == "grafted"
     expect ann.post("/uploads/{id}/submission", "").text_at("error") == "grafted"
     expect ann.delete("/uploads/{id}/submission").text_at("error") == "not_submitted"
+  })
+}
+
+test "the queue has the longest wait first, and an upload that comes back goes to its end" {
+  with_server(() => {
+    (ann, moderator) = (sign_up("ann"), log_in("mod"))
+    (a, b, c) = (upload(ann, "A", "ada"), upload(ann, "B", "ada"), upload(ann, "C", "ada"))
+    for id in [b, a, c] {
+      submit(ann, id)
+      wait(1s)
+    }
+
+    first = moderator.get("/reviews?limit=2")
+    expect texts_in(first, "uploads", "title") == ["B", "A"]
+    rest = moderator.get("/reviews?limit=2&from={first.text_at("next")}")
+    expect texts_in(rest, "uploads", "title") == ["C"] and not rest.body.contains(`"next"`)
+
+    expect moderator.post("/reviews/{b}/return", `{"note":"Which Ada?"}`).status() == 200
+    expect ann.get("/uploads/{b}").text_at("note") == "Which Ada?"
+    submit(ann, b)
+    expect not ann.get("/uploads/{b}").body.contains(`"note"`)
+    expect texts_in(moderator.get("/reviews"), "uploads", "title") == ["A", "C", "B"]
   })
 }
 
@@ -91,6 +113,24 @@ test "a graft adds new relatives, and keeps conflicting facts with their sources
     expect gustav.json_at("children.0.sources") == "[1,2]"
     expect gustav.text_at("children.2.person.name") == "Nils Tornqvist"
     expect moderator.get("/people").int_at("people.size") == 8
+  })
+}
+
+test "a person's page cites each source by its title and key, with its citation if it has one" {
+  with_server(() => {
+    moderator = log_in("mod")
+    baptized = `[{"key":"ada","given":"Ada","surname":"Keld","citation":"Baptisms, page 4"}]`
+    id = send_upload(moderator, "Parish book", baptized).text_at("id")
+    submit(moderator, id)
+    expect commit(moderator, id).status() == 200
+    plant(moderator, "me | Ada | Keld", [("me", 1)], title: "Letters")
+
+    ada = moderator.get("/people/1")
+    expect texts_in(ada, "sources", "source") == ["1", "2"]
+    expect texts_in(ada, "sources", "title") == ["Parish book", "Letters"]
+    expect texts_in(ada, "sources", "key") == ["ada", "me"]
+    expect ada.text_at("sources.0.citation") == "Baptisms, page 4"
+    expect not ada.json_at("sources.1").contains("citation")
   })
 }
 

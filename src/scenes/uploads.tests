@@ -1,4 +1,5 @@
 // Sending, reading and deleting a member's own uploads.
+import json
 import server/scenarios { kill, start }
 import ./helpers { one_person, send_upload, sign_up, with_server }
 
@@ -32,6 +33,31 @@ test "a bad upload is refused, with the field at fault" {
 
     reply = send_upload(ann, "Bible", people)
     expect reply.status() == 400 and reply.text_at("field") == field
+  })
+}
+
+// The first person has this field, and the others have the keys 0 to 50.
+fn people_with(field: Str, value: Str) -> Text {
+  key = if field == "key" { "" } else { `"key":"first",` }
+  others = List.filled_by(51, at => "\{\"key\":\"{at}\"}")
+  "[\{{key}\"{field}\":{value}},{others.join(",")}]"
+}
+
+fn first_keys(count: Size) -> Text { json.encode(List.filled_by(count, at => "{at}")) }
+
+test "a person's parents, partners, key and name may reach their limits, and go no further" {
+  (field, most, too_much) = each(
+    ("parents", first_keys(4), first_keys(5)),
+    ("partners", first_keys(50), first_keys(51)),
+    ("key", json.quote("k".repeat(64)), json.quote("k".repeat(65))),
+    ("given", json.quote("é".repeat(100)), json.quote("é".repeat(100) + "e")),
+  )
+
+  with_server(() => {
+    ann = sign_up("ann")
+    expect send_upload(ann, "Bible", people_with(field, most)).status() == 201
+    refused = send_upload(ann, "Bible", people_with(field, too_much))
+    expect refused.status() == 400 and refused.text_at("field") == "people[0].{field}"
   })
 }
 
