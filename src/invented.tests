@@ -66,6 +66,13 @@ pub fn add_source(edit tree: Tree, lines: Str, confirmed: [(Size, Size)]) {
   _ = tree.graft(source, plan.plan_graft(family_of(lines), confirming(confirmed), tree).additions)
 }
 
+// Each is from a source of their own, so any of them may be merged.
+pub fn strangers(count: Size) -> Tree {
+  var tree = Tree()
+  for _ in 0..count { add_source(edit tree, "stranger", []) }
+  tree
+}
+
 pub fn merge(edit tree: Tree, pairs: [(Size, Size)]) { tree = tree.merged(Groups.of(pairs)) }
 
 // Each pair is a position in the upload, from 0, and an id in the shared tree.

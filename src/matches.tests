@@ -1,4 +1,4 @@
-import ./invented { add_source, confirming, merge }
+import ./invented { confirming, merge, strangers }
 
 test "a person has one match, and a match has one person" {
   var matches = Matches()
@@ -23,13 +23,6 @@ test "a rejection is final, and undoes only its own pair" {
   expect matches.confirmed.is_empty()
   expect matches.confirm(0, 7) fails :was_rejected
   matches.confirm(1, 7)
-}
-
-// Each is from a source of their own, so any of them may be merged.
-fn strangers(count: Size) -> Tree {
-  var tree = Tree()
-  for _ in 0..count { add_source(edit tree, "stranger", []) }
-  tree
 }
 
 test "two confirmations of one person lapse, each until its person is confirmed again" {

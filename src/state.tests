@@ -1,8 +1,7 @@
 // These tests break each rule in `State.rules` on purpose. The routes never do, so nothing else
 // would notice if a rule were weakened or removed.
-import ./invented { add_source, confirming, family_of, merge, source, tree_of }
+import ./invented { add_source, confirming, merge, source, strangers, tree_of }
 import ./kin { Link }
-import ./plan
 
 // Returns the name of the first rule that `user_id` breaks by making this edit to `before`.
 fn rule_broken(before: State, user_id: Str, role: Int, make_edit: fn(edit State)) -> Text? {
@@ -63,15 +62,8 @@ test "a graft and a rejection are final, and each edit is a new revision" {
   expect not may_progress("ann", 0, grafted(1), Progress { revision: 2 })
 }
 
-// Two strangers, from a source each.
-fn two_strangers() -> Tree {
-  var tree = tree_of("ada")
-  add_source(edit tree, "ida", [])
-  tree
-}
-
 test "a rejection is kept under the id that its match has now" {
-  var tree = two_strangers(), rejected = Progress {}
+  var tree = strangers(2), rejected = Progress {}
   merge(edit tree, [(1, 2)])
   rejected.matches.reject(0, 2)
   (id, is_kept) = each((1, true), (2, false))
@@ -152,26 +144,23 @@ fn broken_by_replacing(from: Tree, to: Tree) -> Text? {
   })
 }
 
-fn grafted_again(take tree: Tree) -> Tree {
-  _ = tree.graft(source, plan.plan_graft(family_of("ada"), confirming([(0, 1)]), tree).additions)
-  tree
-}
-
 test "the shared tree loses nothing, and a graft gives a person one record" {
   tree = tree_of("ada | Ada")
-  expect broken_by_replacing(tree, grafted_again(copy tree)) is none
-  for other in [
-    grafted_again(grafted_again(copy tree)),
-    grafted_again(tree_of("ada | Ida")),
-    Tree(),
-  ] {
+  var grown = copy tree, edited = tree_of("ada | Ida")
+  add_source(edit grown, "ada", [(0, 1)])
+  expect broken_by_replacing(tree, grown) is none
+
+  // Ada gains two records at once, has her first one edited, or is lost.
+  add_source(edit grown, "ada", [(0, 1)])
+  add_source(edit edited, "ada", [(0, 1)])
+  for other in [grown, edited, Tree()] {
     expect broken_by_replacing(tree, other)
       == "the shared tree loses nothing, and a graft gives a person one record"
   }
 }
 
 test "a merge is a moderator's, and comes with no graft, other merge or change to an upload" {
-  before = with_upload(submitted(), two_strangers())
+  before = with_upload(submitted(), strangers(2))
   expect rule_broken(before, "ann", 0, state => merge(edit state.tree, [(1, 2)]))
     == "only a moderator changes the shared tree"
 
@@ -204,15 +193,14 @@ fn broken_by_merging(from: Tree, take to: Tree, pairs: [(Size, Size)]) -> Text? 
 }
 
 test "a merge loses no record" {
-  var other = tree_of("ada")
-  add_source(edit other, "ida | Ida", [])
-  expect broken_by_merging(two_strangers(), other, [(1, 2)])
+  var other = strangers(1)
+  add_source(edit other, "stranger | Ida", [])
+  expect broken_by_merging(strangers(2), other, [(1, 2)])
     == "the shared tree loses nothing, and a graft gives a person one record"
 }
 
 test "a former id stays with its person" {
-  var tree = two_strangers()
-  add_source(edit tree, "eve", [])
+  tree = strangers(3)
   var merged = copy tree
   merge(edit merged, [(2, 3)])
   expect broken_by_merging(merged, copy merged, [(1, 2)]) is none
