@@ -1,11 +1,10 @@
 // Invented families, for the tests of every module.
 import format
 import ./dates { Date }
-import ./facts { Facts, Field }
+import ./facts { Facts }
 import ./family { Entry, Family }
 import ./groups { Groups }
 import ./matches { Matches }
-import ./names { Name }
 import ./plan
 import ./tree { Source, Tree }
 
@@ -43,8 +42,6 @@ fn filled(fields: [Str], at: Int) -> Str? {
 fn keys(field: Str) -> List<family.Key> { field.words().map<family.Key>(key => key) }
 
 pub fn date(text: Str) -> Date { Date.read(text) else panic("that's a date") }
-
-pub fn name_in(facts: Facts, field: Field) -> Name? { Name.of(try facts.written(field)) }
 
 pub fn family_of(lines: Str) -> Family { family.from_entries(entries(lines)) }
 

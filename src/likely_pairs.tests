@@ -1,7 +1,8 @@
-import ./facts { Facts, Field }
+import ./facts { Facts }
 import ./family { Listing }
 import ./groups { Groups }
-import ./invented { add_source, family_of, merge, name_in, tree_of }
+import ./invented { add_source, family_of, merge, tree_of }
+import ./look_alike_model { Drawn, lines_of, look_alike }
 import ./tree { Additions, ids_per_block }
 
 fn all_pairs(tree: Tree, dismissals: Dismissals = Dismissals()) -> List<IdPair> {
@@ -56,36 +57,10 @@ test "a dismissed pair isn't listed under other ids, even in the other order" {
   expect all_pairs(tree, dismissals) == [(1, 5), (2, 5)]
 }
 
-const given_names: [Str] = ["Ada", "ADÁ", "Ada", "Adda", "?"]
-const sexes: [Str] = ["f", "m", "f", "", ""]
-const births: [Str] = ["1850", "about 1855", "1853", "before 1851", ""]
-
-type Choice = Int where 0 <= it <= 4
 type Few = Int where 1 <= it <= 12
 type Steps = Int where 0 <= it <= 1_000
-data Drawn { given: Choice, sex: Choice, born: Choice, has_parent: Bool, has_partner: Bool }
 
-// The last person is the only parent, and the only partner that anyone names.
-fn lines_of(drawn: [Drawn; 4]) -> Text {
-  var lines = ""
-  for key, it in drawn {
-    links = [it.has_parent, it.has_partner].map(has => if has and key < 3 { "3" } else { "" })
-    lines.add("{key} | {given_names[it.given]} | Keld | {sexes[it.sex]} | {births[it.born]}")
-    lines.add(" | | {links.join(" | ")}\n")
-  }
-
-  lines
-}
-
-fn look_alike(mine: Facts, theirs: Facts) -> Bool {
-  has_same_names = [Field.given, :surname].all(field => {
-    name_in(mine, field) is some(a) and name_in(theirs, field) is some(b) and a.likeness(b) is :same
-  })
-
-  has_same_names and mine.born is some(a) and theirs.born is some(b) and not a.conflicts_with(b)
-}
-
-// The slow, plain way, in the ticket's words.
+// The slow, plain way, by the rule for duplicates in NOTES.md.
 fn is_listed(tree: Tree, one: PersonId, other: PersonId) -> Bool {
   pairs: List<(Record, Record)> =
     tree.person(one).records.flat_map(a => tree.person(other).records.map(b => (a, b)))
@@ -116,7 +91,7 @@ test "the pairs are those that trying every two people finds, from any pair on" 
 ) {
   var tree = Tree(), dismissals = Dismissals()
   for (a, b) in dismissed { dismissals.add(a, b, Moment.epoch()) }
-  for drawn in sources { add_source(edit tree, lines_of(drawn), []) }
+  for drawn in sources { add_source(edit tree, lines_of(drawn, relative: "3"), []) }
   for (a, b) in merged {
     tree = tree.merged(Groups.of([(tree.current(a), tree.current(b))])) catch _ { continue }
   }

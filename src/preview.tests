@@ -1,8 +1,8 @@
 import ./dismissals { Dismissals }
 import ./family { Listing }
-import ./invented { add_source, confirming, family_of, name_in, tree_of }
+import ./invented { add_source, confirming, family_of, tree_of }
 import ./likely_pairs
-import ./names { Name }
+import ./look_alike_model { Drawn, lines_of, look_alike }
 import ./state { Progress, Upload }
 
 fn preview_of(tree: Tree, family: Family, matches: Matches) -> Preview {
@@ -35,35 +35,9 @@ test "one source has to give all three facts of a look-alike" {
   expect preview_of(tree, family, Matches()).added.map(it => it.may_be.size) == [1, 1, 0, 0, 0]
 }
 
-// Most of these are the same, so that people often have more than five look-alikes.
-const given_names: [Str] = ["Ada", "ADA", "Adá", "Ada", "Adda", "?", ""]
-const surnames: [Str] = ["van Keld", "Vankeld", "van Keld", "VAN KELD", "van Kelt", "?", ""]
-const births: [Str] = ["1850", "about 1853", "1850-12-31", "after 1850", "1851", "before 1850", ""]
-
 type Choice = Int where 0 <= it <= 6
-data Drawn { given: Choice, surname: Choice, born: Choice, is_dads: Bool }
 
-// The first person is Dad.
-fn lines_of(drawn: [Drawn]) -> Text {
-  var lines = "dad"
-  for key, it in drawn {
-    lines.add("\n{key} | {given_names[it.given]} | {surnames[it.surname]} | | {births[it.born]}")
-    if it.is_dads { lines.add(" | | dad") }
-  }
-
-  lines
-}
-
-fn is_same(a: Name?, b: Name?) -> Bool {
-  a is some(one) and b is some(other) and one.likeness(other) is :same
-}
-
-fn looks_like(mine: Facts, theirs: Facts) -> Bool {
-  [Field.given, :surname].all(field => is_same(name_in(mine, field), name_in(theirs, field)))
-    and mine.born is some(one)
-    and theirs.born is some(other)
-    and not one.conflicts_with(other)
-}
+fn with_dad(drawn: [Drawn]) -> Text { "dad\n" + lines_of(drawn, relative: "dad") }
 
 test "may_be agrees with a plain search of every record in the shared tree" (
   first: [Drawn; 7],
@@ -72,19 +46,19 @@ test "may_be agrees with a plain search of every record in the shared tree" (
   confirmed: (Choice, Choice)?,
   rejected: List<(Choice, Choice)>,
 ) {
-  var tree = tree_of(lines_of(first)), matches = confirming([(0, 1)])
-  add_source(edit tree, lines_of(second), List.filled_by<(Size, Size)>(8, at => (at, at + 1)))
+  var tree = tree_of(with_dad(first)), matches = confirming([(0, 1)])
+  add_source(edit tree, with_dad(second), List.filled_by<(Size, Size)>(8, at => (at, at + 1)))
   if confirmed is some((mine, theirs)) { matches.confirm(mine + 1, theirs + 2) }
   for (mine, theirs) in rejected { matches.reject(mine + 1, theirs + 2) }
 
-  family = family_of(lines_of(uploaded))
+  family = family_of(with_dad(uploaded))
   found = suggest.suggest(family, matches, tree, plan.plan_graft(family, matches, tree))
   for added in preview_of(tree, family, matches).added {
     position = family.position_of(added.person, "person")
     var expected = found.suggested.filter(it => it.position == position).map(it => it.shared)
     for (id, person) in tree.people.all().to_list() {
       if matches.rejected.has((position, id)) or matches.confirmed_as.has(id) { continue }
-      if person.records.any(it => looks_like(family.people[position].facts, it.listing.facts)) {
+      if person.records.any(it => look_alike(family.people[position].facts, it.listing.facts)) {
         expected.push_unique(id)
       }
     }
