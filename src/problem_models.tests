@@ -1,4 +1,5 @@
 // Compares the problems of drawn families with slow, plain models.
+import ./facts { Sex }
 import ./groups { Groups }
 import ./invented { add_source, confirming, family_of, tree_of }
 import ./life { Life }
@@ -8,20 +9,41 @@ import ./plan
 import ./problems { Problem, find_merge_problems, find_problems, merge_problems, problems_of }
 import ./tree { PersonId, Tree }
 
-// What one source says of a life. Its years are multiples of 30, so that rounding decides nothing.
-type Thirties = Int where 0 <= it <= 4
-data Told { start: Thirties, is_late: Bool, length: Thirties }
+// What one source says of someone, in years.
+data Told { sex: Sex? = none, born: Int? = none, died: Int? = none }
 
-fn Told.born(self) -> Int {
-  1710 + 30 * @start + (if @is_late { 90 } else { 0 })
+fn Told.line(self, key: Str = "x") -> Text {
+  sex = @sex.map(it => if it is :female { "f" } else { "m" }) else ""
+  years = [@born, @died].map(year => year.map(it => "{it}") else "")
+  "{key} | | | {sex} | {years.join(" | ")}"
 }
 
-fn Told.died(self) -> Int { @born() + 30 * @length }
-fn Told.line(self, key: Str) -> Text { "{key} | | | f | {@born()} | {@died()}" }
+// The tests draw a person's dates in steps of 8 or 30 years, so that rounding decides nothing.
+type Step = Int where 0 <= it <= 20
+data Drawn { sex: Sex?, born: Step?, died: Step? }
 
-// Each source's birth, with each source's death that isn't before it.
-fn lives(told: [Told]) -> List<(Int, Int)> {
-  told.flat_map(a => told.map(b => (a.born(), b.died()))).filter(((born, died)) => born <= died)
+fn Drawn.told(self, step_years: Int = 8, first_year: Int = 1700) -> Told {
+  Told {
+    sex: @sex,
+    born: @born.map(step => first_year + step_years * step),
+    died: @died.map(step => first_year + step_years * step),
+  }
+}
+
+// A woman with both dates, whose life is no problem by itself.
+fn Drawn.whole_life(self) -> Told {
+  born = 1710 + 30 * ((@born else 3) % 8)
+  Told { sex: :female, born, died: born + 30 * ((@died else 2) % 5) }
+}
+
+// The first and last years of each life that the sources allow. It's empty if they give no dates.
+fn lifetimes(told: [Told]) -> List<(Int, Int)> {
+  (births, deaths) = (told.filter_map(it => it.born), told.filter_map(it => it.died))
+  if deaths.is_empty() { return births.map(born => (born, born + 125)) }
+  if births.is_empty() { return deaths.map(died => (died - 125, died)) }
+  all = births.flat_map(born => deaths.map(died => (born, died)))
+  in_order = all.filter(((born, died)) => born <= died)
+  if in_order.is_empty() { all } else { in_order }
 }
 
 fn short_enough(all: [(Int, Int)]) -> List<(Int, Int)> {
@@ -37,15 +59,16 @@ fn can_link(own: [(Int, Int)], others: [(Int, Int)], is_mother: Bool) -> Bool {
 }
 
 test "a link is a problem, and rules a match out, just if no choice of the sources' dates allows it" (
-  sources: [(Told, Told); 2],
+  drawn: [(Drawn, Drawn); 2],
 ) {
+  sources = drawn[..].map(((a, b)) => (a.whole_life(), b.whole_life()))
   is_mother = each(true, false)
   var tree = tree_of("a\nb")
   for (a, b) in sources {
     add_source(edit tree, "{a.line("a")}\n{b.line("b")}", [(0, 1), (1, 2)])
   }
 
-  (own, others) = (lives(sources[..].map(it => it.0)), lives(sources[..].map(it => it.1)))
+  (own, others) = (lifetimes(sources.map(it => it.0)), lifetimes(sources.map(it => it.1)))
   family = family_of(if is_mother { "a | | | | | | b\nb" } else { "a | | | | | | | b\nb" })
   found = find_problems(tree, plan.plan_graft(family, confirming([(0, 1), (1, 2)]), tree))
   expect found.size
@@ -58,30 +81,25 @@ test "a link is a problem, and rules a match out, just if no choice of the sourc
   expect (objection is none) == can_link(own, others, is_mother)
 }
 
-// What two sources say of a birth. Its years are multiples of 8, so that rounding decides nothing.
-type Eights = Int where 0 <= it <= 20
-data Born { first: Eights?, second: Eights? }
-
-fn Born.years(self) -> List<Int> { [@first, @second].filter_map(it => 1760 + 8 * try it) }
-
-// The least that `measure` gives for any of their years, or none if one of the two has no birth.
-fn least(a: Born, b: Born, measure: fn(Int, Int) -> Int) -> Int? {
-  try a.years().flat_map(one => b.years().map(other => measure(one, other))).min()
+// The least that `measure` gives for any two people's years of birth, or none if one has no birth.
+fn least(a: [Int], b: [Int], measure: fn(Int, Int) -> Int) -> Int? {
+  try a.flat_map(one => b.map(other => measure(one, other))).min()
 }
 
-fn can_be_child(child: Born, parent: Born, oldest: Int) -> Bool {
+fn can_be_child(child: [Int], parent: [Int], oldest: Int) -> Bool {
   least(child, parent, (a, b) => if 10 <= a - b <= oldest { 0 } else { 1 }) != 1
 }
 
 // The ids are 1 for a grandfather, 2 for his child, and 3 to 6 for that parent's children.
 test "three generations have just the problems that a plain reading of their births finds" (
-  born: [Born; 6],
+  drawn: [[Drawn; 2]; 6],
 ) {
+  born = drawn[..].map(sources => sources[..].filter_map(it => it.told().born))
   (sex, oldest, widest) = each(("f", 70, 60), ("m", 100, 90), ("", 100, 90))
   everyone = List.filled_by<(Size, Size)>(6, at => (at, at + 1))
   var tree = tree_of("1\n2\n3\n4\n5\n6")
   for (at, id) in everyone {
-    for year in born[at].years() { add_source(edit tree, "x | | | | {year}", [(0, id)]) }
+    for year in born[at] { add_source(edit tree, Told { born: year }.line(), [(0, id)]) }
   }
 
   lines =
@@ -113,10 +131,10 @@ test "three generations have just the problems that a plain reading of their bir
   expect find_problems(tree, planned) == []
 }
 
-fn years_apart(one: Born, other: Born) -> Int? { least(one, other, (a, b) => (a - b).abs()) }
+fn years_apart(one: [Int], other: [Int]) -> Int? { least(one, other, (a, b) => (a - b).abs()) }
 
 // How one source gives a true date, and the year that another source gives in conflict with it.
-data Blur { wording: Wording, error: Eights? }
+data Blur { wording: Wording, error: Step? }
 type Wording = unknown | day | year | about | before | after
 
 fn Blur.true_date(self, year: Int) -> Text {
@@ -175,30 +193,29 @@ test "a family that's within every limit has no problem, however vague or disput
     == never_met.map(id => "not_one_person [{id}]")
 }
 
-// One of four people, whose parents and partner can only be later ones.
-data Drawn { sex: Bool?, born: Eights?, died: Eights?, parents: [Bool; 3], has_partner: Bool }
+// Those of one of four people, whose parents and partner can only be later ones.
+data Links { parents: [Bool; 3], has_partner: Bool }
 
 // Without the `facts` or the `links`, as a source that says less would have them.
-fn drawn_lines(drawn: [Drawn], has_facts: [Bool], has_links: [Bool]) -> Text {
+fn drawn_lines(drawn: [(Drawn, Links)], has_facts: [Bool], has_links: [Bool]) -> Text {
   List
     .filled_by(4, at => {
-      it = drawn[at]
-      sex = it.sex.map(is_female => if is_female { "f" } else { "m" }) else ""
+      (person, links) = drawn[at]
 
       // No two people share a year, so no two pairs of children tie for furthest apart.
-      years = [it.born, it.died].map(year => year.map(n => "{1760 + 8 * n + at}") else "")
+      told = if has_facts[at] { person.told(first_year: 1700 + at) } else { Told {} }
       parents =
-        [1, 2, 3].filter(other => other > at and it.parents[other - 1]).map(other => "{other}")
-      partner = if it.has_partner and at < 3 { "{at + 1}" } else { "" }
-      facts = if has_facts[at] { "{sex} | {years.join(" | ")}" } else { "| |" }
-      "{at} | | | {facts} | {if has_links[at] { "{parents.join(" ")} | {partner}" } else { "" }}"
+        [1, 2, 3].filter(other => other > at and links.parents[other - 1]).map(other => "{other}")
+      partner = if links.has_partner and at < 3 { "{at + 1}" } else { "" }
+      line = told.line("{at}")
+      if has_links[at] { "{line} | {parents.join(" ")} | {partner}" } else { line }
     })
     .join("\n")
 }
 
 // A review only knows what the first tree has, and a merge also knows what the second has.
 test "merging two trees raises what grafting one would, less the problems that it has by itself" (
-  drawn: [Drawn; 4],
+  drawn: [(Drawn, Links); 4],
   has_facts: [Bool; 4],
   has_links: [Bool; 4],
 ) {
@@ -215,7 +232,7 @@ test "merging two trees raises what grafting one would, less the problems that i
 
 // The second source has the same family with less in it, and some of its people were confirmed.
 test "merging in duplicates who say nothing new raises no problem again, in either order" (
-  drawn: [Drawn; 4],
+  drawn: [(Drawn, Links); 4],
   has_facts: [Bool; 4],
   has_links: [Bool; 4],
   is_confirmed: [Bool; 4],
@@ -233,7 +250,8 @@ test "merging in duplicates who say nothing new raises no problem again, in eith
 
   // Two copies of someone who died before their birth were never alive together.
   backward = twice.filter(at => {
-    has_facts[at] and drawn[at].born is some(born) and drawn[at].died is some(died) and died < born
+    person = drawn[at].0
+    has_facts[at] and person.born is some(born) and person.died is some(died) and died < born
   })
 
   expect find_merge_problems(tree, tree.merged(groups), groups)
@@ -243,31 +261,9 @@ test "merging in duplicates who say nothing new raises no problem again, in eith
 // The order of a child's parents depends on which source came first.
 fn unordered(problem: Str) -> List<u8> { problem.bytes.sorted() }
 
-// What one source says of someone. Its years are multiples of 30, so that rounding decides nothing.
-data Said { is_female: Bool?, born: Thirties?, died: Thirties? }
-
-fn Said.birth(self) -> Int? { 1700 + 60 * try @born }
-fn Said.death(self) -> Int? { 1760 + 90 * try @died }
-
-fn Said.line(self) -> Text {
-  sex = @is_female.map(it => if it { "f" } else { "m" }) else ""
-  years = [@birth(), @death()].map(year => year.map(it => "{it}") else "")
-  "x | | | {sex} | {years.join(" | ")}"
-}
-
-// The first and last years of each life that the sources allow. It's empty if they give no dates.
-fn lifetimes(said: [Said]) -> List<(Int, Int)> {
-  (births, deaths) = (said.filter_map(it => it.birth()), said.filter_map(it => it.death()))
-  if deaths.is_empty() { return births.map(born => (born, born + 125)) }
-  if births.is_empty() { return deaths.map(died => (died - 125, died)) }
-  all = births.flat_map(born => deaths.map(died => (born, died)))
-  in_order = all.filter(((born, died)) => born <= died)
-  if in_order.is_empty() { all } else { in_order }
-}
-
 // The slow, plain way.
-fn are_two_people(one: [Said], other: [Said]) -> Bool {
-  sexes = [one, other].map(said => Set.of(said.filter_map(it => it.is_female)))
+fn are_two_people(one: [Told], other: [Told]) -> Bool {
+  sexes = [one, other].map(told => Set.of(told.filter_map(it => it.sex)))
   if sexes.all(it => it.size == 1) and sexes[0] != sexes[1] { return true }
 
   (mine, theirs) = (lifetimes(one), lifetimes(other))
@@ -277,11 +273,11 @@ fn are_two_people(one: [Said], other: [Said]) -> Bool {
 }
 
 // Each person has two sources, and the ids go in order.
-fn tree_with(people: [[Said; 2]]) -> Tree {
+fn tree_with(people: [List<Told>]) -> Tree {
   var tree = Tree()
-  for at, said in people {
-    add_source(edit tree, said[0].line(), [])
-    add_source(edit tree, said[1].line(), [(0, at + 1)])
+  for at, told in people {
+    add_source(edit tree, told[0].line(), [])
+    add_source(edit tree, told[1].line(), [(0, at + 1)])
   }
 
   tree
@@ -292,9 +288,11 @@ fn called_not_one(found: [Problem]) -> List<List<PersonId>> {
 }
 
 test "a graft warns just of those whose own facts would rule their match out" (
-  shared: [Said; 2],
-  uploaded: Said,
+  sources: [Drawn; 2],
+  drawn: Drawn,
 ) {
+  step_years = each(8, 30)
+  (shared, uploaded) = (sources[..].map(it => it.told(step_years)), drawn.told(step_years))
   (tree, family) = (tree_with([shared]), family_of(uploaded.line()))
   are_two = are_two_people(shared, [uploaded])
   found = find_problems(tree, plan.plan_graft(family, confirming([(0, 1)]), tree))
@@ -306,7 +304,9 @@ test "a graft warns just of those whose own facts would rule their match out" (
   expect (objections.objection_to(edit overlay, 2, 1) is not none) == are_two
 }
 
-test "a merge warns once of each group that has two who can't be one" (people: [[Said; 2]; 5]) {
+test "a merge warns once of each group that has two who can't be one" (drawn: [[Drawn; 2]; 5]) {
+  step_years = each(8, 30)
+  people = drawn[..].map(sources => sources[..].map(it => it.told(step_years)))
   (tree, groups) = (tree_with(people), Groups.of([(5, 3), (2, 4), (3, 1)]))
   expected = [[1, 3, 5][..], [2, 4]]
     .filter(
