@@ -1,7 +1,7 @@
 // Committing a review, which is the only thing that adds to the shared tree.
 import json { Json }
 import ./access { Graft }
-import ./life
+import ./not_one_person
 import ./problems
 import ./state { Outcome, Progress, State }
 import ./tree { PersonId, Source }
@@ -46,7 +46,7 @@ pub fn commit(
   // Two who are surely different people are joined only if the moderator accepts that.
   claim if succeeds and not approval.accept_problems {
     every position, listing in given.upload.family.people {
-      not life.are_surely_two(before.tree.told(result.ids[position]), [listing.facts])
+      not not_one_person.are_surely_two(before.tree.told(result.ids[position]), [listing.facts])
     }
   }
 

@@ -10,7 +10,7 @@ pub type Life {
   pub readonly sex: Sex?,
   pub readonly births: List<Span>,
   pub readonly deaths: List<Span>,
-  readings: List<Reading>,
+  pub readonly readings: List<Reading>,
 }
   claim are_readings(@readings, @sex, @births, @deaths)
 
@@ -18,8 +18,14 @@ pub spec fn Life.sums_up(self, told: [Facts]) -> Bool {
   stand_for(@births, told, :born) and stand_for(@deaths, told, :died)
 }
 
-spec fn Life.has_sex_of(self, told: [Facts]) -> Bool {
+pub spec fn Life.has_sex_of(self, told: [Facts]) -> Bool {
   (@sex == :female) == is_surely(told, :female) and (@sex == :male) == is_surely(told, :male)
+}
+
+// Whether some source gives this sex, and none gives the other.
+pub spec fn is_surely(told: [Facts], sex: Sex) -> Bool {
+  (any facts in told { facts.sex == sex })
+    and every facts in told { facts.sex is none or facts.sex == sex }
 }
 
 // If two sources conflict, `spans` has just the sources' own. Otherwise it's what they all allow.
@@ -227,72 +233,6 @@ pub fn Life.differs_in_sex(self, other: Life) -> Bool {
 
 // Whether one died before the other was born.
 pub fn Life.never_met(self, other: Life) -> Bool { not @objections(:partner, other).is_empty() }
-
-fn Life.cannot_be(self, other: Life) -> Bool { @differs_in_sex(other) or @never_met(other) }
-
-// Whether ruling out would keep any two of these people apart, by what their sources say of them.
-pub fn are_not_one(people: [List<Facts>]) -> Bool {
-  claim if has_two(people) { result }
-
-  lives = people.map(told => Life.of(told))
-  for later, one in lives {
-    for earlier, other in lives[..later] {
-      proof two_people_are_told_apart(one, people[later], other, people[earlier])
-      if one.cannot_be(other) { return true }
-    }
-  }
-
-  false
-}
-
-pub spec fn has_two(people: [List<Facts>]) -> Bool {
-  any later in 0..people.size {
-    any earlier in 0..later { are_surely_two(people[later], people[earlier]) }
-  }
-}
-
-// Whether the sources leave no doubt that these are two people.
-pub spec fn are_surely_two(one: [Facts], other: [Facts]) -> Bool {
-  (is_surely(one, :female) and is_surely(other, :male))
-    or (is_surely(one, :male) and is_surely(other, :female))
-    or surely_died_before(one, other)
-    or surely_died_before(other, one)
-}
-
-spec fn is_surely(told: [Facts], sex: Sex) -> Bool {
-  (any facts in told { facts.sex == sex })
-    and every facts in told { facts.sex is none or facts.sex == sex }
-}
-
-// Every death that's given for `elder` is before every birth that's given for `younger`.
-spec fn surely_died_before(elder: [Facts], younger: [Facts]) -> Bool {
-  (any facts in elder { facts.span(:died) is not none })
-    and (any facts in younger { facts.span(:born) is not none })
-    and every a in elder {
-      every b in younger {
-        if a.span(:died) is some(died) and b.span(:born) is some(born) { died.last < born.first }
-      }
-    }
-}
-
-proof fn two_people_are_told_apart(mine: Life, one: [Facts], theirs: Life, other: [Facts]) {
-  require mine.sums_up(one), mine.has_sex_of(one), theirs.sums_up(other), theirs.has_sex_of(other)
-  claim if are_surely_two(one, other) { mine.cannot_be(theirs) }
-
-  ends_before_the_other_begins(mine, one, theirs, other)
-  ends_before_the_other_begins(theirs, other, mine, one)
-}
-
-proof fn ends_before_the_other_begins(elder: Life, one: [Facts], younger: Life, other: [Facts]) {
-  require elder.sums_up(one), younger.sums_up(other)
-  claim if surely_died_before(one, other) {
-    every a in elder.readings {
-      every b in younger.readings {
-        a.died is some(died) and b.born is some(born) and died.last < born.first
-      }
-    }
-  }
-}
 
 pub spec fn Life.could_begin(self, birth: Int) -> Bool {
   any reading: Reading {

@@ -4,6 +4,7 @@ import json { Json }
 import sha256
 import ./commits { Approval, Refusal }
 import ./groups { Groups }
+import ./not_one_person
 import ./people { SideBySide }
 import ./preview { Problem }
 import ./problems
@@ -55,7 +56,9 @@ pub fn commit(edit shared: Tree, groups: Groups, approval: Approval) {
   }
 
   // Two who are surely different people are joined only if the moderator accepts that.
-  claim if succeeds and not approval.accept_problems { problems.has_no_two_as_one(before, groups) }
+  claim if succeeds and not approval.accept_problems {
+    not not_one_person.merge_joins_surely_two(before, groups)
+  }
 
   // No source has two people of a group.
   claim if succeeds {

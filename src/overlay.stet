@@ -1,6 +1,5 @@
 // A planned graft or merge laid over the shared tree, so that both can be read without changing
 // either.
-import ./facts { Facts }
 import ./family { Listing }
 import ./kin { Kin }
 import ./life { Life }
@@ -34,9 +33,7 @@ pub fn Overlay.of_merge(tree: Tree, merged: Tree) -> Overlay {
 pub fn Overlay.later_id(self, id: PersonId) -> PersonId { @merged.current(id) }
 
 // Everyone in the shared tree who would be this person afterwards.
-pub fn Overlay.earlier_ids(self, id: PersonId) -> List<PersonId> {
-  ([id] + @merged.former_ids(id)).filter(earlier => @tree.people.has(earlier))
-}
+pub fn Overlay.earlier_ids(self, id: PersonId) -> List<PersonId> { @tree.joined_as(id, @merged) }
 
 fn Overlay.tree_of(self, side: Side) -> read Tree {
   if side is :both { @merged } else { @tree }
@@ -66,48 +63,6 @@ pub fn Overlay.profile(edit self, side: Side, id: PersonId) -> Frozen<Profile> {
   profile = Frozen.of(Profile { life: Life.of(listings.map(listing => listing.facts)), kin })
   @profiles[(side, id)] = profile
   profile
-}
-
-// Everyone who would become this person, each with all the sources that they had beforehand.
-pub fn Overlay.joined(self, id: PersonId) -> List<List<Facts>> {
-  claim if @joins_two(id) { life.has_two(result) }
-
-  ids = @earlier_ids(id)
-  var people = ids.map(earlier => @listings(:shared, earlier).map(it => it.facts))
-  if @plan.additions.get(id) is some(listing) { people.push([listing.facts]) }
-
-  prove every at, earlier in ids { people[at] == @tree.told(earlier) }
-  prove every earlier: PersonId {
-    if @becomes(earlier, id) and not @tree.told(earlier).is_empty() { ids.has(earlier) }
-  }
-
-  prove every at, one in ids {
-    every other_at, other in ids {
-      if at != other_at and life.are_surely_two(@tree.told(one), @tree.told(other)) {
-        life.has_two(people)
-      }
-    }
-  }
-
-  people
-}
-
-// Whether this person would be made of two who are surely different people.
-pub spec fn Overlay.joins_two(self, id: PersonId) -> Bool {
-  is_wrong_match = @plan.additions.get(id) is some(listing)
-    and life.are_surely_two(@tree.told(id), [listing.facts])
-  is_wrong_match or any one: PersonId {
-    any other: PersonId {
-      one != other
-        and @becomes(one, id)
-        and @becomes(other, id)
-        and life.are_surely_two(@tree.told(one), @tree.told(other))
-    }
-  }
-}
-
-spec fn Overlay.becomes(self, earlier: PersonId, id: PersonId) -> Bool {
-  earlier == id or @merged.former.row(earlier)?.current == id
 }
 
 pub fn Overlay.are_too_many_parents(edit self, side: Side, parents: [PersonId]) -> Bool {

@@ -3,7 +3,7 @@
 import ./generations { Generations }
 import ./groups { Groups }
 import ./kin { Relation }
-import ./life
+import ./not_one_person
 import ./overlay { Overlay, Side }
 import ./plan { Plan }
 import ./readings { Impossibility }
@@ -13,77 +13,81 @@ import ./tree { PersonId, Tree }
 pub data Problem { kind: Impossibility, people: List<PersonId> }
 
 pub fn find_problems(tree: Tree, plan: Plan) -> List<Problem> {
-  claim if result.is_empty() {
-    every id in plan.ids {
-      if plan.additions.get(id) is some(listing) {
-        not life.are_surely_two(tree.told(id), [listing.facts])
-      }
-    }
-  }
+  claim if result.is_empty() { not not_one_person.graft_joins_surely_two(tree, plan) }
 
-  problems_around(Overlay(tree, plan), plan.ids, tree.loop_with(plan.additions))
+  loop_problem(tree.loop_with(plan.additions))
+    + joining_problems(not_one_person.in_graft(tree, plan))
+    + problems_around(Overlay(tree, plan), plan.ids)
 }
 
 // `merged` is `tree` with these groups merged.
 pub fn find_merge_problems(tree: Tree, merged: Tree, groups: Groups) -> List<Problem> {
   claim if result.is_empty() and merged.is_merge_of(tree, groups) {
-    has_no_two_as_one(tree, groups)
+    not not_one_person.merge_joins_surely_two(tree, groups)
   }
 
-  problems_around(Overlay.of_merge(tree, merged), groups.ids, merged.loop_above(groups.ids))
+  loop_problem(merged.loop_above(groups.ids))
+    + joining_problems(not_one_person.in_merge(tree, merged, groups))
+    + problems_around(Overlay.of_merge(tree, merged), groups.ids)
 }
 
-pub spec fn has_no_two_as_one(tree: Tree, groups: Groups) -> Bool {
-  every one: PersonId {
-    every other: PersonId {
-      if one != other and groups.remaining(one) == groups.remaining(other) {
-        not life.are_surely_two(tree.told(one), tree.told(other))
-      }
-    }
-  }
+fn loop_problem(line: List<PersonId>?) -> List<Problem> {
+  if line is some(people) { [Problem { kind: :own_ancestor, people }] } else { [] }
 }
 
-// `ids` has the people who gain records.
-fn problems_around(
-  take overlay: Overlay,
-  ids: [PersonId],
-  loop_line: List<PersonId>?,
-) -> List<Problem> {
-  claim every id in ids {
-    if (old overlay).joins_two(id) { not result.is_empty() }
-  }
+fn joining_problems(ids: [PersonId]) -> List<Problem> {
+  ids.map(id => Problem { kind: :not_one_person, people: [id] })
+}
 
+// The problems in the lives and links of `ids`, who are the people who gain records.
+fn problems_around(take overlay: Overlay, ids: [PersonId]) -> List<Problem> {
   var problems = List<Problem>()
-  if loop_line is some(line) { problems.push(Problem { kind: :own_ancestor, people: line }) }
+  changed = Set.of(ids)
   for id in ids {
-    if life.are_not_one(overlay.joined(id)) {
-      problems.push(Problem { kind: :not_one_person, people: [id] })
-    }
+    if new_flaw(edit overlay, id) is some(kind) { problems.push(Problem { kind, people: [id] }) }
+    problems.append(partner_problems(edit overlay, id, changed))
   }
 
   // New facts about a parent can also contradict a child whom only the shared tree has.
-  changed = Set.of(ids)
-  var children = copy changed
-  for id in ids {
-    after = overlay.profile(:both, id)
-    children.extend(after.kin.children)
-    if new_flaw(edit overlay, id) is some(kind) { problems.push(Problem { kind, people: [id] }) }
+  var nearby = copy changed
+  for id in ids { nearby.extend(overlay.profile(:both, id).kin.children) }
+  for child in nearby { problems.append(parent_problems(edit overlay, child)) }
 
-    for partner in after.kin.partners {
-      is_seen_from_other_end = partner < id and changed.has(partner)
-      if is_seen_from_other_end { continue }
-      if new_impossibility(edit overlay, id, :partner, partner) is some(kind) {
-        problems.push(Problem { kind, people: [id, partner] })
-      }
+  // Someone who changes may be at either end of two links, or between them.
+  for id in ids { nearby.extend(overlay.profile(:both, id).kin.parents) }
+  for parent in nearby { problems.append(generation_problems(edit overlay, parent)) }
+  problems
+}
+
+fn partner_problems(edit overlay: Overlay, id: PersonId, changed: Set<PersonId>) -> List<Problem> {
+  var problems = List<Problem>()
+  after = overlay.profile(:both, id)
+  for partner in after.kin.partners {
+    is_seen_from_other_end = partner < id and changed.has(partner)
+    if is_seen_from_other_end { continue }
+    if new_impossibility(edit overlay, id, :partner, partner) is some(kind) {
+      problems.push(Problem { kind, people: [id, partner] })
     }
   }
 
-  for child in children { problems.append(parent_problems(edit overlay, child)) }
+  problems
+}
 
-  // One of those people may be at either end of two links, or between them.
-  var parents = children
-  for id in ids { parents.extend(overlay.profile(:both, id).kin.parents) }
-  for parent in parents { problems.append(generation_problems(edit overlay, parent)) }
+fn parent_problems(edit overlay: Overlay, child: PersonId) -> List<Problem> {
+  var problems = List<Problem>()
+  after = overlay.profile(:both, child)
+  parents = after.kin.parents
+  if overlay.are_too_many_parents(:both, parents)
+      and not had_too_many(edit overlay, child, parents) {
+    problems.push(Problem { kind: :too_many_parents, people: [child] + parents })
+  }
+
+  for parent in parents {
+    if new_impossibility(edit overlay, child, :parent, parent) is some(kind) {
+      problems.push(Problem { kind, people: [child, parent] })
+    }
+  }
+
   problems
 }
 
@@ -105,24 +109,6 @@ fn generation_problems(edit overlay: Overlay, parent: PersonId) -> List<Problem>
   if after.furthest_children() is some((elder, younger))
       and not before.any(it => it.has_too_far_apart(elder, younger)) {
     problems.push(Problem { kind: :children_too_far_apart, people: [elder, younger, parent] })
-  }
-
-  problems
-}
-
-fn parent_problems(edit overlay: Overlay, child: PersonId) -> List<Problem> {
-  var problems = List<Problem>()
-  after = overlay.profile(:both, child)
-  parents = after.kin.parents
-  if overlay.are_too_many_parents(:both, parents)
-      and not had_too_many(edit overlay, child, parents) {
-    problems.push(Problem { kind: :too_many_parents, people: [child] + parents })
-  }
-
-  for parent in parents {
-    if new_impossibility(edit overlay, child, :parent, parent) is some(kind) {
-      problems.push(Problem { kind, people: [child, parent] })
-    }
   }
 
   problems

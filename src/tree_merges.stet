@@ -111,6 +111,17 @@ pub fn Tree.merged(self, groups: Groups) -> Tree {
   after
 }
 
+// Everyone in this tree who is the person `id` in `merged`.
+pub fn Tree.joined_as(self, id: PersonId, merged: Tree) -> List<PersonId> {
+  claim every earlier: PersonId {
+    result.has(earlier)
+      == (@people.row(earlier) is not none
+        and (earlier == id or merged.former.row(earlier)?.current == id))
+  }
+
+  ([id] + merged.former_ids(id)).filter(earlier => @people.has(earlier))
+}
+
 fn Tree.check_sources(self, groups: Groups) {
   claim if succeeds {
     every it: ListedSeparately { not @forbids(groups, it) }
