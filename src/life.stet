@@ -164,8 +164,12 @@ pub fn Life.impossibilities(self, relation: Relation, relative: Life) -> List<Im
   reasons_against(@best_readings(), relation, relative.best_readings())
 }
 
-// The same, for ruling out a match, where a life may be of any length.
-pub fn Life.objections(self, relation: Relation, relative: Life) -> List<Impossibility> {
+// Like `impossibilities`, but a life of over 125 years may allow the link. Ruling out goes by this.
+pub fn Life.impossibilities_at_any_age(
+  self,
+  relation: Relation,
+  relative: Life,
+) -> List<Impossibility> {
   claim if @could_have(relation, relative) { result.is_empty() }
   claim if result.is_empty() {
     any own in @readings {
@@ -232,7 +236,9 @@ pub fn Life.differs_in_sex(self, other: Life) -> Bool {
 }
 
 // Whether one died before the other was born.
-pub fn Life.never_met(self, other: Life) -> Bool { not @objections(:partner, other).is_empty() }
+pub fn Life.never_met(self, other: Life) -> Bool {
+  not @impossibilities_at_any_age(:partner, other).is_empty()
+}
 
 pub spec fn Life.could_begin(self, birth: Int) -> Bool {
   any reading: Reading {

@@ -31,7 +31,7 @@ pub fn objection_to(edit overlay: Overlay, own: PersonId, shared: PersonId) -> O
 // A match would give `receiver` the confirmed relatives of `giver`. This finds one who doesn't fit
 // what the receiver's side says. Unconfirmed relatives prove nothing, as they may yet be merged.
 fn misfit(edit overlay: Overlay, giver: PersonId, side: Side, receiver: PersonId) -> Objection? {
-  (given, known) = (overlay.profile(:both, giver), overlay.profile(side, receiver))
+  (given, known) = (overlay.profile(:afterwards, giver), overlay.profile(side, receiver))
   for relation in Relation.all {
     for relative in given.kin.of(relation) {
       if not overlay.is_confirmed(relative) or known.kin.of(relation).has(relative) { continue }
@@ -39,7 +39,8 @@ fn misfit(edit overlay: Overlay, giver: PersonId, side: Side, receiver: PersonId
         return :impossible(:partner_is_parent, relative)
       }
 
-      reasons = known.life.objections(relation, overlay.profile(:both, relative).life)
+      reasons =
+        known.life.impossibilities_at_any_age(relation, overlay.profile(:afterwards, relative).life)
       if reasons is [kind, ..] { return :impossible(kind, relative) }
 
       parents = match relation {
@@ -48,7 +49,7 @@ fn misfit(edit overlay: Overlay, giver: PersonId, side: Side, receiver: PersonId
         :partner => continue
       }
 
-      if overlay.are_too_many_parents(:both, parents) {
+      if overlay.are_too_many_parents(:afterwards, parents) {
         return :impossible(:too_many_parents, relative)
       }
     }
@@ -64,7 +65,10 @@ fn descends_from(edit overlay: Overlay, person: PersonId, ancestor: PersonId) ->
   var generation = Set.of([person])
   for _ in 0..generations_searched {
     var parents = Set<PersonId>()
-    for child in generation { parents.extend(overlay.profile(:both, child).kin.parents) }
+    for child in generation {
+      parents.extend(overlay.profile(:afterwards, child).kin.parents)
+    }
+
     if parents.has(ancestor) { return true }
     generation = parents
   }

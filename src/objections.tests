@@ -12,7 +12,7 @@ fn objection(one: Str, other: Str, confirmed: [(Size, Size)]) -> Text {
 fn one_way(shared: Str, uploaded: Str, confirmed: [(Size, Size)]) -> Text {
   (tree, matches) = (tree_of(shared), confirming(confirmed.map(((a, b)) => (b, a + 1))))
   planned = plan.plan_graft(family_of(uploaded), matches, tree)
-  var overlay = Overlay(tree, planned)
+  var overlay = Overlay.of_graft(tree, planned)
   match objection_to(edit overlay, planned.ids[0], 1) {
     some(:impossible(kind, _)) => kind.name
     some(other) => "{other}"

@@ -76,7 +76,7 @@ test "a link is a problem, and rules a match out, just if no choice of the sourc
 
   // A life that's too long rules nothing out.
   planned = plan.plan_graft(family, confirming([(0, 1)]), tree)
-  var overlay = Overlay(tree, planned)
+  var overlay = Overlay.of_graft(tree, planned)
   objection = objections.objection_to(edit overlay, planned.ids[1], 2)
   expect (objection is none) == can_link(own, others, is_mother)
 }
@@ -300,7 +300,7 @@ test "a graft warns just of those whose own facts would rule their match out" (
 
   unconfirmed = plan.plan_graft(family, confirming([]), tree)
   expect called_not_one(find_problems(tree, unconfirmed)) == []
-  var overlay = Overlay(tree, unconfirmed)
+  var overlay = Overlay.of_graft(tree, unconfirmed)
   expect (objections.objection_to(edit overlay, 2, 1) is not none) == are_two
 }
 

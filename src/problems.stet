@@ -17,7 +17,7 @@ pub fn find_problems(tree: Tree, plan: Plan) -> List<Problem> {
 
   loop_problem(tree.loop_with(plan.additions))
     + joining_problems(not_one_person.in_graft(tree, plan))
-    + problems_around(Overlay(tree, plan), plan.ids)
+    + problems_around(Overlay.of_graft(tree, plan), plan.ids)
 }
 
 // `merged` is `tree` with these groups merged.
@@ -50,18 +50,18 @@ fn problems_around(take overlay: Overlay, ids: [PersonId]) -> List<Problem> {
 
   // New facts about a parent can also contradict a child whom only the shared tree has.
   var nearby = copy changed
-  for id in ids { nearby.extend(overlay.profile(:both, id).kin.children) }
+  for id in ids { nearby.extend(overlay.profile(:afterwards, id).kin.children) }
   for child in nearby { problems.append(parent_problems(edit overlay, child)) }
 
   // Someone who changes may be at either end of two links, or between them.
-  for id in ids { nearby.extend(overlay.profile(:both, id).kin.parents) }
+  for id in ids { nearby.extend(overlay.profile(:afterwards, id).kin.parents) }
   for parent in nearby { problems.append(generation_problems(edit overlay, parent)) }
   problems
 }
 
 fn partner_problems(edit overlay: Overlay, id: PersonId, changed: Set<PersonId>) -> List<Problem> {
   var problems = List<Problem>()
-  after = overlay.profile(:both, id)
+  after = overlay.profile(:afterwards, id)
   for partner in after.kin.partners {
     is_seen_from_other_end = partner < id and changed.has(partner)
     if is_seen_from_other_end { continue }
@@ -75,9 +75,9 @@ fn partner_problems(edit overlay: Overlay, id: PersonId, changed: Set<PersonId>)
 
 fn parent_problems(edit overlay: Overlay, child: PersonId) -> List<Problem> {
   var problems = List<Problem>()
-  after = overlay.profile(:both, child)
+  after = overlay.profile(:afterwards, child)
   parents = after.kin.parents
-  if overlay.are_too_many_parents(:both, parents)
+  if overlay.are_too_many_parents(:afterwards, parents)
       and not had_too_many(edit overlay, child, parents) {
     problems.push(Problem { kind: :too_many_parents, people: [child] + parents })
   }
@@ -92,11 +92,11 @@ fn parent_problems(edit overlay: Overlay, child: PersonId) -> List<Problem> {
 }
 
 fn generation_problems(edit overlay: Overlay, parent: PersonId) -> List<Problem> {
-  if overlay.profile(:both, parent).kin.children.is_empty() { return [] }
+  if overlay.profile(:afterwards, parent).kin.children.is_empty() { return [] }
 
   var problems = List<Problem>()
   before = overlay.earlier_ids(parent).map(id => Generations.around(edit overlay, :shared, id))
-  after = Generations.around(edit overlay, :both, parent)
+  after = Generations.around(edit overlay, :afterwards, parent)
   var known = Set<(PersonId, PersonId)>()
   for generations in before { known.add_all(generations.young_grandparents()) }
   for (grandchild, grandparent) in after.young_grandparents().difference(known) {
@@ -124,7 +124,7 @@ fn had_too_many(edit overlay: Overlay, child: PersonId, parents: [PersonId]) -> 
 }
 
 fn new_flaw(edit overlay: Overlay, id: PersonId) -> Impossibility? {
-  after = overlay.profile(:both, id).life.flaws()
+  after = overlay.profile(:afterwards, id).life.flaws()
   if after.is_empty() { return none }
   new_reason(
     overlay.earlier_ids(id).flat_map(it => overlay.profile(:shared, it).life.flaws()),
@@ -138,7 +138,7 @@ fn new_impossibility(
   relation: Relation,
   relative: PersonId,
 ) -> Impossibility? {
-  after = impossibilities(edit overlay, :both, id, relation, relative)
+  after = impossibilities(edit overlay, :afterwards, id, relation, relative)
   if after.is_empty() { return none }
 
   var before = List<Impossibility>()

@@ -39,6 +39,7 @@ pub data Findings { suggested: List<Candidate>, ruled_out: List<Candidate> }
 type Search {
   family: read Family,
   matches: read Matches,
+  plan: read Plan,
   overlay: Overlay,
   rejected_for: Map<Position, List<PersonId>>,
   shared_traits: Map<PersonId, Traits> = Map(),
@@ -60,7 +61,7 @@ pub fn suggest(family: Family, matches: Matches, tree: Tree, plan: Plan) -> Find
     rejected_for.get_or_insert(position, []).push(shared)
   }
 
-  var search = Search { family, matches, overlay: Overlay(tree, plan), rejected_for }
+  var search = Search { family, matches, plan, overlay: Overlay.of_graft(tree, plan), rejected_for }
   var suggested = List<Candidate>(), ruled_out = List<Candidate>()
   var frontier = matches.confirmed.map((position, id) => (position, id))
   for steps in 1..=most_steps {
@@ -159,7 +160,7 @@ fn Search.sift(edit self, take candidates: List<Candidate>) -> Findings {
   for candidate in take candidates {
     if suggested.size == most_kept { break }
 
-    own = @overlay.plan.ids[candidate.position]
+    own = @plan.ids[candidate.position]
     objection = objections.objection_to(edit @overlay, own, candidate.shared)
     if objection is not none and ruled_out.size == most_kept { continue }
 
