@@ -3,7 +3,8 @@ import ./dates { Span }
 import ./dismissals { Dismissals }
 import ./facts { Sex }
 import ./kin { Kin, Relation }
-import ./namesakes { Wanted }
+import ./look_alikes { Wanted }
+import ./page_steps
 import ./people { PageSize }
 import ./tree { PersonId, Record, SourceId, Tree }
 
@@ -13,10 +14,6 @@ pub type IdPair = (PersonId, PersonId)
 // `next` is where the following page begins, or none if this is the last.
 pub data Page { pairs: List<IdPair>, next: IdPair? }
 
-// A step is about as much work as following one link, and this many take about a second.
-const page_steps = 15_000_000
-const steps_to_read_record = 40
-
 // The pairs that come `after` that one, in order. The page ends at `limit` pairs, or soon after
 // `most_steps`, which bounds its time and its memory. It always gets further than `after`.
 pub fn find_pairs(
@@ -24,7 +21,7 @@ pub fn find_pairs(
   dismissals: Dismissals,
   after: IdPair,
   limit: PageSize,
-  most_steps: Size = page_steps,
+  most_steps: Size = page_steps.most,
 ) -> Page {
   var search = Search { tree, most_steps }, pairs = List<IdPair>()
   for row in tree.people.all().from(after.0) {
@@ -34,12 +31,12 @@ pub fn find_pairs(
     candidates = search.candidates(id, if id == after.0 { max(id, after.1) } else { id })
     others = candidates.in_order()
     dismissed = if others.is_empty() { Set() } else { dismissals.others_for(tree, id) }
-    search.steps += dismissed.size * steps_to_read_record
+    search.steps += dismissed.size * page_steps.to_read_row
 
     // Gathering them is done again for each page, so it mustn't use up the steps for trying them.
     last_step = search.steps + most_steps
     for other in others {
-      if not dismissed.has(other) and search.is_pair(id, other, candidates.namesakes.has(other)) {
+      if not dismissed.has(other) and search.is_pair(id, other, candidates.look_alikes.has(other)) {
         if pairs.size == limit { return Page { pairs, next: pairs.last() } }
         pairs.push((id, other))
       }
@@ -63,12 +60,7 @@ type Search {
 
 fn Search.records(edit self, id: PersonId) -> List<Record> {
   records = @tree.person(id).records
-  for Record { listing, .. } in records {
-    links = Relation.all.sum(relation => listing.kin.of(relation).size)
-    name_bytes = (listing.facts.given?.size else 0) + (listing.facts.surname?.size else 0)
-    @steps += steps_to_read_record + links + name_bytes / 4
-  }
-
+  for record in records { @steps += page_steps.to_read_record(record.listing) }
   records
 }
 
@@ -103,13 +95,13 @@ fn have_one_in_common(mine: [SourceId], theirs: [SourceId]) -> Bool {
 
 // Those who may be one person's duplicates. If `through` is given, later ids are still to be found.
 data Candidates {
-  relatives: Set<PersonId> = Set(),  // a parent, a partner or a child of the same person
-  namesakes: Set<PersonId> = Set(),  // with the same names and a birth that shares a day
+  relatives: Set<PersonId> = Set(),    // a parent, a partner or a child of the same person
+  look_alikes: Set<PersonId> = Set(),  // with the same names and a birth that shares a day
   through: PersonId? = none,
 }
 
 fn Candidates.in_order(self) -> List<PersonId> {
-  @relatives.union(@namesakes).keys().filter(id => id <= (@through else id)).sorted()
+  @relatives.union(@look_alikes).keys().filter(id => id <= (@through else id)).sorted()
 }
 
 // They all have ids above `after`.
@@ -120,7 +112,7 @@ fn Search.candidates(edit self, id: PersonId, after: PersonId) -> Candidates {
     for relative in own.kin.of(relation) {
       between = @outline(relative)
       for other in between.kin.of(relation.inverse()) {
-        @steps += 1
+        @steps += page_steps.to_follow_link
         if other > after { found.relatives.add(other) }
       }
     }
@@ -133,19 +125,22 @@ fn Search.candidates(edit self, id: PersonId, after: PersonId) -> Candidates {
 
   for (name, born) in Set.of(told) {
     wanted = Wanted { name, born, sources: own.sources, after }
-    alike = namesakes.find(@tree, wanted, @most_steps - @steps)
+    alike = look_alikes.find(@tree, wanted, @most_steps - @steps)
     @steps += alike.steps
-    found.namesakes.extend(alike.ids)
+    found.look_alikes.extend(alike.ids)
     if alike.through is some(last) { found.through = min(last, found.through else last) }
   }
 
   found
 }
 
-fn Search.is_pair(edit self, id: PersonId, other: PersonId, is_namesake: Bool) -> Bool {
+fn Search.is_pair(edit self, id: PersonId, other: PersonId, looks_alike: Bool) -> Bool {
   (mine, theirs) = (@outline(id), @outline(other))
-  @steps += mine.sources.size + theirs.sources.size + mine.births.size * theirs.births.size
-  not have_one_in_common(mine.sources, theirs.sources) and (is_namesake or mine.could_be(theirs))
+  @steps += page_steps.to_compare(
+    sources: mine.sources.size + theirs.sources.size,
+    pairs_of_births: mine.births.size * theirs.births.size,
+  )
+  not have_one_in_common(mine.sources, theirs.sources) and (looks_alike or mine.could_be(theirs))
 }
 
 // In days.

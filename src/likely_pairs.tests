@@ -3,7 +3,8 @@ import ./family { Listing }
 import ./groups { Groups }
 import ./invented { add_source, family_of, merge, tree_of }
 import ./look_alike_model { Drawn, lines_of, look_alike }
-import ./tree { Additions, ids_per_block }
+import ./look_alikes { ids_per_block }
+import ./tree { Additions }
 
 fn all_pairs(tree: Tree, dismissals: Dismissals = Dismissals()) -> List<IdPair> {
   page = find_pairs(tree, dismissals, (0, 0), 200)
@@ -131,7 +132,7 @@ const close_births: [Str] = [
 // Ids that are this far apart come three to a block, and include a block's first and last.
 fn spread_id(id: PersonId) -> PersonId { (id / 3 + 1) * ids_per_block + id % 3 - 1 }
 
-test "short pages give each pair once, with namesakes in several blocks of ids" (
+test "short pages give each pair once, with look-alikes in several blocks of ids" (
   sources: [[(Few, Few, Bool); 4]; 4],
   limit: Few,
   most_steps: Steps,

@@ -4,13 +4,12 @@ import ./access { Graft }
 import ./facts { Facts, Field }
 import ./family { Family, Key }
 import ./kin { Relation }
-import ./look_alikes { LookAlikes }
-import ./matches { Matches, Position }
+import ./matches { Position }
+import ./may_be { LookAlikes, suggested_ids }
 import ./people
 import ./plan { Plan }
 import ./problems
 import ./readings { Impossibility }
-import ./suggest
 import ./tree { Person, PersonId, Record, SourceId, Tree }
 
 // With 16 grandparents for each person, an upload's problems can take over 100 MB to send.
@@ -202,22 +201,4 @@ pub fn preview_graft(tree: Tree, graft: Graft) -> Preview {
   })
 
   Preview { problems: found, merged, added, omitted_links, lapsed: lapsed_pairs(tree, graft) }
-}
-
-fn suggested_ids(
-  family: Family,
-  matches: Matches,
-  tree: Tree,
-  plan: Plan,
-) -> Map<Position, List<PersonId>> {
-  claim every position, ids in result {
-    every id in ids { not matches.rejected.has((position, id)) }
-  }
-
-  var found = Map<Position, List<PersonId>>()
-  for candidate in suggest.suggest(family, matches, tree, plan).suggested {
-    found.get_or_insert(candidate.position, []).push(candidate.shared)
-  }
-
-  found
 }

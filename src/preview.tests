@@ -3,7 +3,9 @@ import ./family { Listing }
 import ./invented { add_source, confirming, family_of, tree_of }
 import ./likely_pairs
 import ./look_alike_model { Drawn, lines_of, look_alike }
+import ./matches { Matches }
 import ./state { Progress, Upload }
+import ./suggest
 
 fn preview_of(tree: Tree, family: Family, matches: Matches) -> Preview {
   upload = Upload { title: "Bible", uploaded_at: Moment.epoch(), family: Frozen.of(family) }

@@ -8,6 +8,7 @@ import ./facts { Facts, Field, Label }
 import ./family { Listing }
 import ./groups { Groups }
 import ./kin { Kin, Relation }
+import ./look_alikes { Birth, BirthKey }
 import ./names { Name }
 
 pub type PersonId = Size
@@ -35,18 +36,6 @@ pub fn Person.names_for_search(self) -> List<Name> {
   @records.flat_map(record => record.listing.facts.names_for_search())
 }
 
-// A search for duplicates can stop between two blocks, however many people have one name.
-pub const ids_per_block = 65_536
-
-// A birth that `source` is the oldest to give with some name, for a person whose id is in `block`.
-// It spans at most 2 to the power of `scale` days, so those that reach a day begin close to it.
-pub data Birth { block: Int, scale: Int, first: Int, last: Int, source: Int }
-
-pub Birth is Ordered
-
-// The letters of a given name and a surname, with a birth that one source gives for them.
-type BirthKey = (Text, Text, Birth)
-
 // A key of one of a person's words, and whether they have too many words to give each a key.
 pub type SoundKey = (Text, Bool)
 
@@ -68,9 +57,8 @@ pub PersonIndexes is store.Indexes<PersonId, Person> {
     }
 
     for key in sounds { @sound.add((key, is_cut_short)) }
-    for ((given, surname), Span { first, last }), source in births {
-      scale = (last - first).bit_width()
-      @birth.add((given, surname, Birth { block: id / ids_per_block, scale, first, last, source }))
+    for ((given, surname), born), source in births {
+      @birth.add((given, surname, Birth(id, born, source)))
     }
   }
 }
