@@ -93,7 +93,7 @@ A person has a `key`, and may have `given`, `surname`, `sex` (`female` or `male`
 `between 1850 and 1855`. NOTES.md has the finer rules and the limits.
 
 Names are compared by their letters and their sound. Only a fixed list of short forms and pet names is
-known, such as Wm, Chas and Peggy, and it's `pet_names` in src/names.stet. A given name, surname or place
+known, such as Wm, Chas and Peggy, and it's `pet_names` in src/sounds.stet. A given name, surname or place
 that's just `Unknown`, `Unk` or `NN`, whatever its case and punctuation, counts as unknown, as `?` does.
 It's still kept as written, and a search still finds such a name. Any other word is taken for a name.
 

@@ -1,21 +1,22 @@
 // Comparing the names of people and places, which records spell in many ways.
 import text_search
 import unicode
+import ./sounds
 
 pub type Likeness = same | similar | different
 
 // A name without its case, accents or punctuation. Two names are the same if their `letters` are.
 // Its `words` may lie within each other, so "O'Brien-Lund" has OBrienLund, OBrien, O, Brien and
 // Lund. They're in order of where they start, and then the longest is first.
-pub type Name { letters: List<Char>, words: List<Word> }
+pub type Name { letters: List<Char>, pub readonly words: List<Word> }
 
 // Some of a name's letters. Suggestions keep thousands of names at once, so this is small.
-data Word {
+pub data Word {
   start: u32,
   end: u32,
   sound: Text,
   sound_hash: u32,  // This tells most sounds apart, without reading them.
-  formal: u8?,      // The place in `formal_sounds` of its sound, or of the name that it stands for.
+  formal: u8?,      // A pet name has the same one as the name that it stands for.
   is_usual: Bool,   // It's a word if all punctuation parts words, except for apostrophes.
   is_initial: Bool,
 }
@@ -76,8 +77,7 @@ fn gap_of(c: Char) -> Gap? {
 fn Word.new(letters: [Char], start: Size, end: Size, is_usual: Bool) -> Word {
   var word = ""
   for c in letters[start..end] { word.push_char(c) }
-  sound = sound_of(word)
-  formal_sound = formal_names.get(word).map(formal => sound_of(formal)) else sound
+  sound = sounds.sound_of(word)
 
   // The O of O'Brien is no initial, or Olsen would be a spelling of it. Nor is a wide character, as
   // in Chinese, which is a whole name or syllable.
@@ -88,11 +88,11 @@ fn Word.new(letters: [Char], start: Size, end: Size, is_usual: Bool) -> Word {
 
   var sound_hash: u32 = 0
   for byte in sound.bytes { sound_hash = (sound_hash *% 31) +% u32(byte) }
-  formal = formal_sounds.find(formal_sound).map(at => u8(at))
+  formal = sounds.formal_name_of(word, sound)
   Word { start: u32(start), end: u32(end), sound, sound_hash, formal, is_usual, is_initial }
 }
 
-fn Name.spelling(self, word: Word) -> [Char] { @letters[word.start..word.end] }
+pub fn Name.spelling(self, word: Word) -> [Char] { @letters[word.start..word.end] }
 
 // Two names are similar if each word of one is like a word of the other, as "J. Smyth" is with
 // "John Henry Smith".
@@ -126,40 +126,6 @@ fn Name.is_made_of(self, passes: fn(Word) -> Bool) -> Bool {
   reached == @letters.size
 }
 
-// Other changes wait while a commit indexes its people, so a name has at most this many keys. Its
-// usual words come first, and may take half of them.
-const most_keys = 16
-
-pub data Keys { kept: List<Text>, is_cut_short: Bool }
-
-// The keys that someone with this name is found by.
-pub fn Name.index_keys(self) -> Keys {
-  var kept = List<read Word>(), is_cut_short = false
-  for (is_usual, most) in [(true, most_keys / 2), (false, most_keys)] {
-    for word in @words {
-      if word.is_usual != is_usual or kept.any(it => @spelling(it) == @spelling(word)) { continue }
-      if kept.size < most { kept.push(word) } else { is_cut_short = true }
-    }
-  }
-
-  Keys { kept: kept.map(word => word.key()), is_cut_short }
-}
-
-pub fn Name.all_keys(self) -> Set<Text> { Set.of(@words.map(word => word.key())) }
-
-// Whoever a search for this finds has a word with one of these keys, as they're those of every word
-// that has some one letter. `count` says how many people have a key.
-pub fn Name.rarest_keys(self, count: fn(Text) -> Int) -> List<Text> {
-  choices = @words.map(word => {
-    @words.filter(it => it.start <= word.start < it.end).map(it => it.key())
-  })
-
-  choices.min_by(keys => keys.sum(key => count(key))) else panic("a name has a word")
-}
-
-// Words that sound alike have the same key, but so do some that don't.
-fn Word.key(self) -> Text { shared_keys.get(@sound) else @sound }
-
 fn Word.sounds_like(self, other: Word) -> Bool {
   (@sound_hash == other.sound_hash and @sound == other.sound)
     or (@formal is not none and @formal == other.formal)
@@ -186,83 +152,4 @@ fn is_slip_of_the_pen(a: [Char], b: [Char]) -> Bool {
   while front < shorter and a[front] == b[front] { front += 1 }
   while front + back < shorter and a[a.size - 1 - back] == b[b.size - 1 - back] { back += 1 }
   front + back >= longer - 1
-}
-
-// These are applied in order.
-const spellings: [(Str, Str)] = [
-  ("sch", "s"),
-  ("ph", "f"),
-  ("qu", "kf"),
-  ("ce", "se"),
-  ("ci", "si"),
-  ("cy", "si"),
-  ("c", "k"),
-  ("q", "k"),
-  ("x", "ks"),
-  ("z", "s"),
-  ("v", "f"),
-  ("w", "f"),
-  ("d", "t"),
-]
-
-// A rough sound: the first letter and the consonants after it, with each sound spelled one way.
-fn sound_of(word: Str) -> Text {
-  var spelled = copy word
-  for (from, to) in spellings {
-    if spelled.contains(from) { spelled = spelled.replace(from, to) }
-  }
-
-  var sound = "", previous = ' '
-  for c in spelled.chars {
-    is_silent = c is 'a' | 'e' | 'i' | 'o' | 'u' | 'y' | 'h' or (c == previous and not c.is_digit())
-    if sound.is_empty() or not is_silent { sound.push_char(c) }
-    previous = c
-  }
-
-  sound
-}
-
-// Pet names, short forms and translations that don't sound like the name that they stand for.
-const pet_names: [(Str, Str)] = [
-  ("elizabeth", "bess beth betty eliz eliza lizzie"),
-  ("william", "bill billy will wilhelm wm"),
-  ("robert", "bob rob robt"),
-  ("richard", "dick richd"),
-  ("john", "hans jack johannes"),
-  ("henry", "harry heinrich henrik"),
-  ("james", "jas jim jimmy"),
-  ("katherine", "kate katie kitty"),
-  ("margaret", "greta maggie margt meg peggy"),
-  ("mary", "molly polly"),
-  ("edward", "edw ned ted"),
-  ("sarah", "sally"),
-  ("thomas", "tom thos"),
-  ("charles", "chas"),
-  ("george", "geo"),
-  ("joseph", "jos"),
-  ("samuel", "sam"),
-]
-
-const formal_names =
-  Map.of_pairs(pet_names.flat_map(((formal, pets)) => pets.words().map(pet => (pet, formal))))
-
-const formal_sounds = pet_names.map(((formal, _)) => sound_of(formal))
-
-const shared_keys = keys_of_sounds()
-
-// A pet name's sound has the key of its formal name's. Jas and Jos sound alike, so James and Joseph
-// share one key too.
-fn keys_of_sounds() -> Map<Text, Text> {
-  var keys = Map<Text, Text>()
-  for pet, formal in formal_names {
-    from = keys.get(sound_of(pet)) else sound_of(pet)
-    to = keys.get(sound_of(formal)) else sound_of(formal)
-    for _, edit key in keys {
-      if key == from { key = to }
-    }
-
-    keys[from] = to
-  }
-
-  keys
 }

@@ -1,3 +1,6 @@
+import ./search_keys
+import ./sounds { formal_names }
+
 fn likeness(a: Str, b: Str) -> Likeness? { (try Name.of(a)).likeness(try Name.of(b)) }
 
 test "names are compared by letters, by sound and by word" {
@@ -103,7 +106,7 @@ test "names that sound alike have the same search key" {
   names = (given_names + ["paul", "tim", "jane"]).filter_map(name => Name.of(name))
   for a in names {
     for b in names {
-      if a.finds([b]) { expect a.index_keys() == b.index_keys() }
+      if a.finds([b]) { expect search_keys.to_index(a) == search_keys.to_index(b) }
     }
   }
 }

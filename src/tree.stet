@@ -10,6 +10,7 @@ import ./groups { Groups }
 import ./kin { Kin, Relation }
 import ./look_alikes { Birth, BirthKey }
 import ./names { Name }
+import ./search_keys
 
 pub type PersonId = Size
 pub type SourceId = Size
@@ -46,7 +47,7 @@ pub PersonIndexes is store.Indexes<PersonId, Person> {
     var sounds = Set<Text>(), births = Map<((Text, Text), Span), SourceId>(), is_cut_short = false
     for record in person.records {
       facts = record.listing.facts
-      for keys in facts.names_for_search().map(name => name.index_keys()) {
+      for keys in facts.names_for_search().map(name => search_keys.to_index(name)) {
         sounds.extend(keys.kept)
         if keys.is_cut_short { is_cut_short = true }
       }
