@@ -1,3 +1,5 @@
+import text_search
+import unicode
 import ./search_keys
 import ./sounds { formal_names }
 
@@ -66,7 +68,15 @@ test "only three words mean that a name is unknown, and only by themselves" {
   }
 }
 
+// The slow, plain way. It may be empty, or a word for unknown.
+fn plain_letters(written: Str) -> List<Char> {
+  text_search.fold(written).char_list().filter(c => {
+    not (c.is_space() or unicode.is_punctuation_or_symbol(c) or unicode.is_default_ignorable(c))
+  })
+}
+
 test "a name's letters are the same by either way to them" (written: Text) {
+  expect (Name.for_search(written)?.letters else []) == plain_letters(written)
   expect letters_of(written).map(it => it.char_list()) == Name.of(written)?.letters
 }
 
@@ -112,16 +122,16 @@ test "names that sound alike have the same search key" {
 }
 
 type Letter = Int where 0 <= it <= 3
-type Letters = List<Letter> where it.size <= 4
+type Spelling = List<Letter> where it.size <= 4
 
 // These have no rule of spelling in Latin, and take one, two or three bytes each.
 const alphabets = ["bgkl", "бгрт", "βγρλ", "աբշռ", "ⰱⰳⰽⰾ"]
 
 test "two words are as alike in one alphabet as in another" (
-  front: Letters,
+  front: Spelling,
   one: Letter?,
   other: Letter?,
-  back: Letters,
+  back: Spelling,
 ) {
   found = alphabets[..].map(alphabet => {
     words = [one, other][..].map(middle => {

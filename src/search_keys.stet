@@ -1,9 +1,10 @@
 // The keys by which a search finds people in the index of sounds.
-import ./names { Name, Word }
+import ./names { Name }
 import ./sounds { key_of }
+import ./words { Word }
 
-// Other changes wait while a commit indexes its people, so a name has at most this many keys. Its
-// usual words come first, and may take half of them.
+// Other changes wait while a commit indexes its people, so a name has at most this many keys. The
+// words of its main split come first, and may take half of them.
 const most_keys = 16
 
 pub data Keys { kept: List<Text>, is_cut_short: Bool }
@@ -11,9 +12,10 @@ pub data Keys { kept: List<Text>, is_cut_short: Bool }
 // The keys that someone with this name is found by.
 pub fn to_index(name: Name) -> Keys {
   var kept = List<read Word>(), is_cut_short = false
-  for (is_usual, most) in [(true, most_keys / 2), (false, most_keys)] {
+  for (is_in_main_split, most) in [(true, most_keys / 2), (false, most_keys)] {
     for word in name.words {
-      if word.is_usual != is_usual or kept.any(it => name.spelling(it) == name.spelling(word)) {
+      if word.is_in_main_split != is_in_main_split
+          or kept.any(it => name.spelling(it) == name.spelling(word)) {
         continue
       }
 
