@@ -1,6 +1,6 @@
 // Committing a review, which is the only thing that adds to the shared tree.
-import json { Json }
 import ./access { Graft }
+import ./approvals { Approval, Refusal }
 import ./not_one_person
 import ./problems
 import ./state { Outcome, Progress, State }
@@ -19,10 +19,6 @@ pub proof fn a_version_names_one_review(then: State, seen: Graft, now: State, gr
       and then.tree.revision() == now.tree.revision()
   }
 }
-
-pub data Approval is Json { version: Text, accept_problems: Bool = false }
-
-pub type Refusal = stale_review | own_ancestor(line: List<PersonId>) | has_problems
 
 pub fn commit(
   edit state: State,

@@ -3,13 +3,13 @@ import error
 import json { Json }
 import server/http { Request, Response, Staff }
 import server/verbs { Verbs }
-import ./commits { Approval, Refusal }
+import ./approvals { Approval, Refusal }
+import ./cards { Card, card }
 import ./groups { Groups }
 import ./likely_pairs { IdPair }
 import ./merges { Merged }
-import ./people { Card, PageSize }
+import ./paging { PageQuery, read_id }
 import ./preview
-import ./reviews
 import ./state { database }
 import ./tree { ListedSeparately, PersonId, Tree }
 
@@ -23,10 +23,9 @@ pub fn add_routes(edit router: http.Router<Text>) {
   })
 }
 
-data Wanted is http.Query { from: Text = "", limit: PageSize = 50 }
 data Found is Json { pairs: List<(Card, Card)>, next: Text? }
 
-fn list(_: Staff<Text>, request: Request, wanted: Wanted) -> Found {
+fn list(_: Staff<Text>, request: Request, wanted: PageQuery) -> Found {
   database.read(request, state => {
     tree = state.tree
 
@@ -34,9 +33,7 @@ fn list(_: Staff<Text>, request: Request, wanted: Wanted) -> Found {
     after = read_cursor(wanted.from) else (0, 0)
     page = likely_pairs.find_pairs(tree, state.dismissals, after, wanted.limit)
     Found {
-      pairs: page.pairs.map(
-        ((a, b)) => (people.card(a, tree.person(a)), people.card(b, tree.person(b)))
-      ),
+      pairs: page.pairs.map(((a, b)) => (card(a, tree.person(a)), card(b, tree.person(b)))),
       next: page.next.map(((a, b)) => "{a}-{b}"),
     }
   })
@@ -45,7 +42,7 @@ fn list(_: Staff<Text>, request: Request, wanted: Wanted) -> Found {
 // A cursor is the two ids that the page before got as far as.
 fn read_cursor(cursor: Str) -> IdPair? {
   (one, other) = cursor.cut('-')
-  (try people.read_id(one), try people.read_id(try other))
+  (try read_id(one), try read_id(try other))
 }
 
 data Dismissal is Json { people: (PersonId, PersonId) }
@@ -86,7 +83,7 @@ fn merge(moderator: Staff<Text>, request: Request, decision: Decision) -> Respon
     merges.commit(edit state.tree, groups, approval) catch refused {
       match refused {
         ListedSeparately(refusal) => fail explain_separate(refusal)
-        Refusal(refusal) => fail reviews.explain(refusal, "merge")
+        Refusal(refusal) => fail approvals.explain(refusal, "merge")
       }
     }
 

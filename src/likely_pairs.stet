@@ -5,7 +5,7 @@ import ./facts { Sex }
 import ./kin { Kin, Relation }
 import ./look_alikes { Wanted }
 import ./page_steps
-import ./people { PageSize }
+import ./paging { PageSize }
 import ./tree { PersonId, Record, SourceId, Tree }
 
 // The lower id is first.

@@ -2,10 +2,10 @@
 import codec
 import json { Json }
 import sha256
-import ./commits { Approval, Refusal }
+import ./approvals { Approval, Refusal }
+import ./cards { SideBySide }
 import ./groups { Groups }
 import ./not_one_person
-import ./people { SideBySide }
 import ./preview { Problem }
 import ./problems
 import ./tree { ListedSeparately, PersonId, Tree }
@@ -21,7 +21,7 @@ pub data Merged is Json { id: PersonId, former_ids: List<PersonId>, facts: Map<T
 
 pub fn describe(merged: Tree, groups: Groups) -> List<Merged> {
   groups.ids.map(id => {
-    Merged { id, former_ids: merged.former_ids(id), facts: people.facts_of(merged.person(id)) }
+    Merged { id, former_ids: merged.former_ids(id), facts: cards.facts_of(merged.person(id)) }
   })
 }
 

@@ -1,12 +1,12 @@
 // What a graft would do, as its member and a moderator are shown it.
 import json { Json }
 import ./access { Graft }
+import ./cards { Card }
 import ./facts { Facts, Field }
 import ./family { Family, Key }
 import ./kin { Relation }
 import ./matches { Position }
 import ./may_be { LookAlikes, suggested_ids }
-import ./people
 import ./plan { Plan }
 import ./problems
 import ./readings { Impossibility }
@@ -28,7 +28,7 @@ pub fn mention(tree: Tree, plan: Plan, id: PersonId) -> Mention {
 }
 
 pub fn mention_shared(tree: Tree, id: PersonId) -> Mention {
-  Mention { person: none, shared: id, name: people.card(id, tree.person(id)).name }
+  Mention { person: none, shared: id, name: cards.card(id, tree.person(id)).name }
 }
 
 // A person of the upload, and one of the shared tree.
@@ -116,7 +116,7 @@ fn variants(uploaded: Facts, person: Person) -> List<Conflict> {
 pub data Merge is Json {
   person: Key,
   name: Text,
-  shared: people.Card,
+  shared: Card,
   conflicts: List<Conflict>,
   variants: List<Conflict>,
 }
@@ -179,7 +179,7 @@ pub fn preview_graft(tree: Tree, graft: Graft) -> Preview {
       merged.push(Merge {
         person: listing.key,
         name: listing.facts.full_name(),
-        shared: people.card(id, person),
+        shared: cards.card(id, person),
         conflicts: conflicts(listing.facts, person),
         variants: variants(listing.facts, person),
       })

@@ -161,7 +161,7 @@ fn judgments(shared: Family, uploaded: Family) -> List<Text> {
     _ = after.graft(invented.source, planned.additions)
     found.push("duplicates {likely_pairs.find_pairs(after, Dismissals(), (0, 0), 9).pairs}")
     for person in after.people.all().values() {
-      found.extend(people.facts_of(person).map((field, told) => "{field} {told.in_conflict}"))
+      found.extend(cards.facts_of(person).map((field, told) => "{field} {told.in_conflict}"))
     }
   }
 

@@ -5,11 +5,12 @@ import json { Json }
 import server/http { Request, Response, Staff }
 import server/verbs { Verbs }
 import ./access
-import ./commits { Approval, Refusal }
+import ./approvals { Approval }
+import ./commits
 import ./family { Family, Key }
 import ./kin { Link }
 import ./matching
-import ./people { PageSize }
+import ./paging { PageQuery }
 import ./preview { NamedLink, Pair, Preview }
 import ./state { database, Note }
 import ./tree { PersonId, SourceId }
@@ -30,11 +31,10 @@ pub fn add_routes(edit router: http.Router<Text>) {
   })
 }
 
-data Wanted is http.Query { from: Text = "", limit: PageSize = 50 }
 data Queue is Json { uploads: List<uploads.Summary>, next: Text? }
 
 // Those that have waited longest come first.
-fn list(moderator: Staff<Text>, request: Request, wanted: Wanted) -> Queue {
+fn list(moderator: Staff<Text>, request: Request, wanted: PageQuery) -> Queue {
   database.read(request, state => {
     page = state.progress.all_by(it => it.queue).page(wanted.from, wanted.limit, (id, _) => {
       uploads.summary(state.tree, access.submitted_graft(state, moderator, id))
@@ -128,21 +128,11 @@ fn commit(moderator: Staff<Text>, request: Request, id: Str, approval: Approval)
 
     graft = access.submitted_graft(state, moderator, id)
     outcome = commits.commit(edit state, graft, approval, tx.user_id, tx.now) catch refusal {
-      fail explain(refusal, "upload")
+      fail approvals.explain(refusal, "upload")
     }
 
     var ids = Map<Key, PersonId>()
     for position, listing in graft.upload.family.people { ids[listing.key] = outcome.ids[position] }
     http.json_of(200, Committed { source: outcome.source, ids })
   })
-}
-
-// `subject` is what a version stands for, besides the tree.
-pub fn explain(refusal: Refusal, subject: Literal) -> error.Error {
-  match refusal {
-    :stale_review =>
-      error.conflict("the {subject} or the tree has changed, so review it again", "stale_review")
-    :own_ancestor(_) => error.conflict("this would make someone their own ancestor", "own_ancestor")
-    :has_problems => error.conflict("resolve the review's problems, or accept them", "has_problems")
-  }
 }

@@ -2,10 +2,11 @@
 import json { Json }
 import server/http
 import ./access { Graft }
+import ./cards { Card }
 import ./evidence { Clue }
 import ./family { Key, Listing }
 import ./kin { Relation }
-import ./people { Card, PageSize }
+import ./paging { PageSize }
 import ./plan { Plan }
 import ./preview { Conflict, Mention }
 import ./suggest { Candidate }
@@ -125,7 +126,7 @@ fn describe(tree: Tree, graft: Graft, plan: Plan, candidate: Candidate) -> Sugge
   Suggestion {
     person: listing.key,
     name: listing.facts.full_name(),
-    shared: people.card(candidate.shared, person),
+    shared: cards.card(candidate.shared, person),
     score: candidate.score,
     steps: candidate.steps,
     via: Via { relation: lead.relation, person: listings[lead.position].key, shared: lead.shared },
