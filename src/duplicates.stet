@@ -7,9 +7,9 @@ import ./approvals { Approval, Refusal }
 import ./cards { Card, card }
 import ./groups { Groups }
 import ./likely_pairs { IdPair }
-import ./merges { Merged }
+import ./mentions { memory_for_problems }
+import ./merges { MergedGroup }
 import ./paging { PageQuery, read_id }
-import ./preview
 import ./state { database }
 import ./tree { ListedSeparately, PersonId, Tree }
 
@@ -17,7 +17,7 @@ pub fn add_routes(edit router: http.Router<Text>) {
   router.write("POST /duplicates/dismissals", dismiss)
   router.with(http.Options { cpu: 5s }, group => { group.read("GET /duplicates", list) })
 
-  router.with(http.Options { max_body: 1 << 20, cpu: 5s, memory: preview.memory_limit }, group => {
+  router.with(http.Options { max_body: 1 << 20, cpu: 5s, memory: memory_for_problems }, group => {
     group.read("POST /merges/preview", show_preview)
     group.write("POST /merges", merge)
   })
@@ -69,7 +69,7 @@ fn show_preview(_: Staff<Text>, request: Request, proposal: Proposal) -> Respons
 }
 
 data Decision is Json { pairs: Pairs, version: Text, accept_problems: Bool = false }
-data Committed is Json { merged: List<Merged> }
+data Committed is Json { merged: List<MergedGroup> }
 
 fn merge(moderator: Staff<Text>, request: Request, decision: Decision) -> Response {
   database.write(request, moderator, (state, _) => {

@@ -5,7 +5,8 @@ import server/http { Request, Response, SignedIn }
 import server/verbs { Verbs }
 import ./access { Graft }
 import ./matches { Position, Refusal }
-import ./preview { Pair }
+import ./mentions { Pair, memory_for_problems }
+import ./preview
 import ./state { database, Progress, State }
 import ./suggestions { Page, Wanted }
 import ./tree { PersonId }
@@ -21,7 +22,7 @@ pub fn add_routes(edit router: http.Router<Text>) {
     group.read("GET /uploads/:id/ruled-out", show_ruled_out)
   })
 
-  router.with(http.Options { cpu: 5s, memory: preview.memory_limit }, group => {
+  router.with(http.Options { cpu: 5s, memory: memory_for_problems }, group => {
     group.read("GET /uploads/:id/preview", show_preview)
   })
 }
@@ -41,7 +42,7 @@ fn show_matches(caller: SignedIn<Text>, request: Request, id: Str) -> MatchesRep
     MatchesReply {
       confirmed: matches.confirmed.map((at, shared) => Pair(tree, family, at, shared)),
       rejected: matches.rejections_in(tree).map(((at, shared)) => Pair(tree, family, at, shared)),
-      lapsed: preview.lapsed_pairs(tree, graft),
+      lapsed: mentions.lapsed_pairs(tree, graft),
       grafted: if graft.progress.stage is :grafted(outcome) {
         List.filled_by(family.people.size, at => Pair(tree, family, at, outcome.ids[at]))
       } else {

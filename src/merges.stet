@@ -5,8 +5,8 @@ import sha256
 import ./approvals { Approval, Refusal }
 import ./cards { SideBySide }
 import ./groups { Groups }
+import ./mentions { ShownProblem }
 import ./not_one_person
-import ./preview { Problem }
 import ./problems
 import ./tree { ListedSeparately, PersonId, Tree }
 
@@ -17,22 +17,26 @@ pub fn version_of(tree: Tree, groups: Groups) -> Text {
 }
 
 // A group, as its page would show it.
-pub data Merged is Json { id: PersonId, former_ids: List<PersonId>, facts: Map<Text, SideBySide> }
+pub data MergedGroup is Json {
+  id: PersonId,
+  former_ids: List<PersonId>,
+  facts: Map<Text, SideBySide>,
+}
 
-pub fn describe(merged: Tree, groups: Groups) -> List<Merged> {
+pub fn describe(merged: Tree, groups: Groups) -> List<MergedGroup> {
   groups.ids.map(id => {
-    Merged { id, former_ids: merged.former_ids(id), facts: cards.facts_of(merged.person(id)) }
+    MergedGroup { id, former_ids: merged.former_ids(id), facts: cards.facts_of(merged.person(id)) }
   })
 }
 
-pub data Preview is Json { merged: List<Merged>, problems: List<Problem>, version: Text }
+pub data Preview is Json { merged: List<MergedGroup>, problems: List<ShownProblem>, version: Text }
 
 pub fn preview_merge(tree: Tree, groups: Groups) -> Preview {
   merged = tree.merged(groups)
   found = problems.find_merge_problems(tree, merged, groups).map(problem => {
-    Problem {
+    ShownProblem {
       kind: problem.kind,
-      people: problem.people.map(id => preview.mention_shared(merged, id)),
+      people: problem.people.map(id => mentions.mention_shared(merged, id)),
     }
   })
 

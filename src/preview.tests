@@ -1,9 +1,11 @@
 import ./dismissals { Dismissals }
-import ./family { Listing }
+import ./facts { Facts, Field }
+import ./family { Family, Listing }
 import ./invented { add_source, confirming, family_of, tree_of }
 import ./likely_pairs
 import ./look_alike_model { Drawn, lines_of, look_alike }
 import ./matches { Matches }
+import ./plan
 import ./state { Progress, Upload }
 import ./suggest
 
@@ -120,8 +122,8 @@ test "each name or place that differs from a source's is shown once, as a confli
     }
   }
 
-  merge = preview_of(tree, family_spelled(uploaded), matches).merged[0]
-  expect merge.conflicts == unlike and merge.variants == alike
+  confirmed = preview_of(tree, family_spelled(uploaded), matches).merged[0]
+  expect confirmed.conflicts == unlike and confirmed.variants == alike
 }
 
 // The first four say that a name is unknown, and the rest are names.

@@ -10,8 +10,9 @@ import ./commits
 import ./family { Family, Key }
 import ./kin { Link }
 import ./matching
+import ./mentions { Pair, memory_for_problems }
 import ./paging { PageQuery }
-import ./preview { NamedLink, Pair, Preview }
+import ./preview { NamedLink, Preview }
 import ./state { database, Note }
 import ./tree { PersonId, SourceId }
 import ./uploads
@@ -21,7 +22,7 @@ pub fn add_routes(edit router: http.Router<Text>) {
   router.read("GET /reviews/:id/people", show_people)
   router.write("POST /reviews/:id/rejections", reject)
   router.write("POST /reviews/:id/return", send_back)
-  router.with(http.Options { cpu: 5s, memory: preview.memory_limit }, group => {
+  router.with(http.Options { cpu: 5s, memory: memory_for_problems }, group => {
     group.read("GET /reviews/:id", show)
   })
 

@@ -7,7 +7,7 @@ import ./access { Graft }
 import ./commits
 import ./family { Key }
 import ./matches { Matches }
-import ./preview { Pair }
+import ./mentions { Pair }
 import ./state { database, State }
 import ./strong { Choice, Offer }
 import ./suggest

@@ -3,12 +3,13 @@ import json { Json }
 import server/http
 import ./access { Graft }
 import ./cards { Card }
+import ./differences { Conflict }
 import ./evidence { Clue }
 import ./family { Key, Listing }
 import ./kin { Relation }
+import ./mentions { Mention, mention }
 import ./paging { PageSize }
 import ./plan { Plan }
-import ./preview { Conflict, Mention }
 import ./suggest { Candidate }
 import ./tree { PersonId, Tree }
 
@@ -61,7 +62,7 @@ pub spec fn Page.has_right_dates(self, graft: Graft, tree: Tree) -> Bool {
 
 spec fn Suggestion.has_right_dates(self, listing: Listing, tree: Tree) -> Bool {
   @person == listing.key
-    and preview.has_right_dates(@conflicts, listing.facts, tree.records(@shared.id))
+    and differences.has_right_dates(@conflicts, listing.facts, tree.records(@shared.id))
     and evidence.are_dates_fair(
       @reasons.map(reason => reason.clue),
       listing.facts,
@@ -131,14 +132,14 @@ fn describe(tree: Tree, graft: Graft, plan: Plan, candidate: Candidate) -> Sugge
     steps: candidate.steps,
     via: Via { relation: lead.relation, person: listings[lead.position].key, shared: lead.shared },
     reasons,
-    conflicts: preview.conflicts(listing.facts, person),
+    conflicts: differences.conflicts(listing.facts, person),
     ruled_out: candidate.objection.map(objection => match objection {
       :match_is_taken => {
-        RuledOut { why: "match_is_taken", by: preview.mention(tree, plan, candidate.shared) }
+        RuledOut { why: "match_is_taken", by: mention(tree, plan, candidate.shared) }
       }
       :different_sex => RuledOut { why: "different_sex", by: none }
       :impossible(kind, relative) => {
-        RuledOut { why: kind.name, by: relative.map(id => preview.mention(tree, plan, id)) }
+        RuledOut { why: kind.name, by: relative.map(id => mention(tree, plan, id)) }
       }
     }),
   }
