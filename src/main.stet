@@ -19,7 +19,7 @@ import ./merges
 import ./people
 import ./reviews
 import ./state { database, moderator_role }
-import ./strong_matches
+import ./strong_match_route
 import ./tree
 import ./uploads
 
@@ -44,7 +44,7 @@ fn add_routes(edit router: http.Router<Text>) {
   accounts.add_routes(edit router)
   uploads.add_routes(edit router)
   matching.add_routes(edit router)
-  strong_matches.add_routes(edit router)
+  strong_match_route.add_routes(edit router)
   reviews.add_routes(edit router)
   duplicates.add_routes(edit router)
   people.add_routes(edit router)

@@ -8,7 +8,7 @@ import ./matches { Position, Refusal }
 import ./mentions { Pair, memory_for_problems }
 import ./preview
 import ./state { database, Progress, State }
-import ./suggestions { Page, Wanted }
+import ./suggestion_pages { Kind, Page, Wanted }
 import ./tree { PersonId }
 import ./uploads
 
@@ -53,18 +53,20 @@ fn show_matches(caller: SignedIn<Text>, request: Request, id: Str) -> MatchesRep
 }
 
 fn show_suggestions(caller: SignedIn<Text>, request: Request, id: Str, wanted: Wanted) -> Page {
-  database.read(request, state => {
-    claim if succeeds {
-      access.stored_graft(state, id) is some(graft)
-        and result.has_none_now_rejected(graft, state.tree)
-        and result.has_right_dates(graft, state.tree)
-    }
-
-    suggestions.suggested(state.tree, pending_graft(state, caller, id), wanted)
-  })
+  read_page(caller, request, id, :suggested, wanted)
 }
 
 fn show_ruled_out(caller: SignedIn<Text>, request: Request, id: Str, wanted: Wanted) -> Page {
+  read_page(caller, request, id, :ruled_out, wanted)
+}
+
+fn read_page(
+  caller: SignedIn<Text>,
+  request: Request,
+  id: Str,
+  kind: Kind,
+  wanted: Wanted,
+) -> Page {
   database.read(request, state => {
     claim if succeeds {
       access.stored_graft(state, id) is some(graft)
@@ -72,7 +74,7 @@ fn show_ruled_out(caller: SignedIn<Text>, request: Request, id: Str, wanted: Wan
         and result.has_right_dates(graft, state.tree)
     }
 
-    suggestions.ruled_out(state.tree, pending_graft(state, caller, id), wanted)
+    suggestion_pages.find_page(state.tree, pending_graft(state, caller, id), kind, wanted)
   })
 }
 

@@ -6,7 +6,7 @@ import ./family { Family }
 import ./look_alikes
 import ./matches { Matches, Position }
 import ./plan { Plan }
-import ./suggest
+import ./suggestion_search
 import ./tree { PersonId, Tree }
 
 pub fn suggested_ids(
@@ -20,7 +20,7 @@ pub fn suggested_ids(
   }
 
   var found = Map<Position, List<PersonId>>()
-  for candidate in suggest.suggest(family, matches, tree, plan).suggested {
+  for candidate in suggestion_search.suggest(family, matches, tree, plan).suggested {
     found.get_or_insert(candidate.position, []).push(candidate.shared)
   }
 

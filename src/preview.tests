@@ -7,7 +7,7 @@ import ./look_alike_model { Drawn, lines_of, look_alike }
 import ./matches { Matches }
 import ./plan
 import ./state { Progress, Upload }
-import ./suggest
+import ./suggestion_search
 
 fn preview_of(tree: Tree, family: Family, matches: Matches) -> Preview {
   upload = Upload { title: "Bible", uploaded_at: Moment.epoch(), family: Frozen.of(family) }
@@ -56,7 +56,7 @@ test "may_be agrees with a plain search of every record in the shared tree" (
   for (mine, theirs) in rejected { matches.reject(mine + 1, theirs + 2) }
 
   family = family_of(with_dad(uploaded))
-  found = suggest.suggest(family, matches, tree, plan.plan_graft(family, matches, tree))
+  found = suggestion_search.suggest(family, matches, tree, plan.plan_graft(family, matches, tree))
   for added in preview_of(tree, family, matches).added {
     position = family.position_of(added.person, "person")
     var expected = found.suggested.filter(it => it.position == position).map(it => it.shared)
@@ -153,7 +153,7 @@ fn judgments(shared: Family, uploaded: Family) -> List<Text> {
   for matches in [confirming([(0, 1)]), confirming([(0, 1), (1, 2), (2, 3)])] {
     planned = plan.plan_graft(uploaded, matches, tree)
     found.extend(
-      suggest.suggest(uploaded, matches, tree, planned).suggested.map(it => "{it.clues}")
+      suggestion_search.suggest(uploaded, matches, tree, planned).suggested.map(it => "{it.clues}")
     )
     shown = preview_of(tree, uploaded, matches)
     found.extend(shown.added.map(it => "may be {it.may_be}"))

@@ -1,4 +1,4 @@
-import ./suggest { Lead }
+import ./suggestion_search { Lead }
 
 // Each row is a position in the upload, an id in the shared tree and a score.
 fn choice_of(rows: [(Size, Size, Int)], min_score: Int) -> Choice {

@@ -1,4 +1,4 @@
-// Suggestions as clients are sent them.
+// The pages of suggested and of ruled-out matches, as clients are sent them.
 import json { Json }
 import server/http
 import ./access { Graft }
@@ -10,7 +10,7 @@ import ./kin { Relation }
 import ./mentions { Mention, mention }
 import ./paging { PageSize }
 import ./plan { Plan }
-import ./suggest { Candidate }
+import ./suggestion_search { Candidate }
 import ./tree { PersonId, Tree }
 
 data Reason is Json { clue: Clue, points: Int }
@@ -70,24 +70,21 @@ spec fn Suggestion.has_right_dates(self, listing: Listing, tree: Tree) -> Bool {
     )
 }
 
-pub fn suggested(tree: Tree, graft: Graft, wanted: Wanted) -> Page {
+pub type Kind = suggested | ruled_out
+
+pub fn find_page(tree: Tree, graft: Graft, kind: Kind, wanted: Wanted) -> Page {
   claim if succeeds {
     result.has_no_rejected(graft) and result.has_right_dates(graft, tree)
   }
 
   plan = graft.plan(tree)
-  found = suggest.suggest(graft.upload.family, graft.progress.matches, tree, plan)
-  page_of(tree, graft, plan, found.suggested, wanted)
-}
-
-pub fn ruled_out(tree: Tree, graft: Graft, wanted: Wanted) -> Page {
-  claim if succeeds {
-    result.has_no_rejected(graft) and result.has_right_dates(graft, tree)
+  found = suggestion_search.suggest(graft.upload.family, graft.progress.matches, tree, plan)
+  candidates = match kind {
+    :suggested => take found.suggested
+    :ruled_out => take found.ruled_out
   }
 
-  plan = graft.plan(tree)
-  found = suggest.suggest(graft.upload.family, graft.progress.matches, tree, plan)
-  page_of(tree, graft, plan, found.ruled_out, wanted)
+  page_of(tree, graft, plan, candidates, wanted)
 }
 
 fn page_of(
@@ -97,7 +94,9 @@ fn page_of(
   take candidates: List<Candidate>,
   wanted: Wanted,
 ) -> Page {
-  proved require suggest.are_right(candidates, graft.upload.family, graft.progress.matches, tree)
+  proved require suggestion_search.are_right(
+    candidates, graft.upload.family, graft.progress.matches, tree,
+  )
   claim if succeeds {
     result.has_no_rejected(graft) and result.has_right_dates(graft, tree)
   }
@@ -115,7 +114,12 @@ fn page_of(
 }
 
 fn describe(tree: Tree, graft: Graft, plan: Plan, candidate: Candidate) -> Suggestion {
-  proved require suggest.are_right([candidate], graft.upload.family, graft.progress.matches, tree)
+  proved require suggestion_search.are_right(
+    [candidate],
+    graft.upload.family,
+    graft.progress.matches,
+    tree,
+  )
   claim result.shared.id == candidate.shared
   claim graft.upload.family.people.get(candidate.position) is some(listed)
     and result.has_right_dates(listed, tree)

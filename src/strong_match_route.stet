@@ -9,8 +9,8 @@ import ./family { Key }
 import ./matches { Matches }
 import ./mentions { Pair }
 import ./state { database, State }
-import ./strong { Choice, Offer }
-import ./suggest
+import ./strong_match_choice { Choice, Offer }
+import ./suggestion_search
 import ./tree { Tree }
 import ./uploads
 
@@ -85,8 +85,9 @@ fn propose(state: State, caller: SignedIn<Text>, id: Str, min_score: MinScore) -
 }
 
 fn choose(tree: Tree, graft: Graft, min_score: MinScore) -> Choice {
-  found = suggest.suggest(graft.upload.family, graft.progress.matches, tree, graft.plan(tree))
-  strong.choose(found.suggested, min_score)
+  found =
+    suggestion_search.suggest(graft.upload.family, graft.progress.matches, tree, graft.plan(tree))
+  strong_match_choice.choose(found.suggested, min_score)
 }
 
 fn fresh_choice(proposal: Proposal?, version: Str) -> Choice? {

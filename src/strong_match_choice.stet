@@ -1,6 +1,6 @@
 // Which of an upload's suggestions are strong enough, and clear enough, to confirm all at once.
 import ./matches { Position }
-import ./suggest { Candidate }
+import ./suggestion_search { Candidate }
 import ./tree { PersonId }
 
 // A suggestion without its reasons.
