@@ -19,6 +19,18 @@ pub fn Span.overlaps(self, other: Span) -> Bool {
   @first <= other.last and other.first <= @last
 }
 
+// Like a Span, but it's worked out from dates, so it may begin before the calendar does.
+pub data Window { first: Int, last: Int }
+
+// The fewest days from one of its days to one of the other's. It's 0 or less if they share a day.
+pub fn Window.days_from(self, other: Window) -> Int {
+  max(@first - other.last, other.first - @last)
+}
+
+pub fn Span.days_from(self, other: Span) -> Int { @window().days_from(other.window()) }
+
+fn Span.window(self) -> Window { Window { first: @first, last: @last } }
+
 // A date keeps its words, so that it's shown as its source gave it.
 pub data Date { written: Text, span: Span }
 

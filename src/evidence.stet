@@ -191,8 +191,7 @@ fn nearness(a: Span, b: Span) -> Nearness {
     is_vague = max(a.last - a.first, b.last - b.first) > widest_telling_span
     if is_vague { :agree_vaguely } else { :agree }
   } else {
-    gap = max(a.first - b.last, b.first - a.last)
-    if gap > widest_small_gap { :far_apart } else { :conflict }
+    if a.days_from(b) > widest_small_gap { :far_apart } else { :conflict }
   }
 }
 

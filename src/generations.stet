@@ -1,9 +1,9 @@
 // The problems that take two links to see, and need no dates for the parent between them. A link
 // that's impossible by its own dates is a problem already, so it's left out here.
+import ./dates { Window }
 import ./kin { Relation }
 import ./life { Life }
 import ./overlay { Overlay, Side }
-import ./readings { Window }
 import ./tree { PersonId }
 
 // In days. A least gap is rounded down, and a greatest one up.
@@ -15,14 +15,14 @@ const longest_fatherhood = 90 * 366
 data Relative { id: PersonId, births: List<Window> }
 
 // The generations above and below one parent, as one side has them.
-pub type Generations { parents: List<Relative>, children: List<Relative>, widest_gap: Int }
+pub type Generations { parents: List<Relative>, children: List<Relative>, longest_parenthood: Int }
 
 pub fn Generations.around(edit overlay: Overlay, side: Side, id: PersonId) -> Generations {
   is_mother = overlay.profile(side, id).life.sex == :female
   Generations {
     parents: possible_relatives(edit overlay, side, id, :parent),
     children: possible_relatives(edit overlay, side, id, :child),
-    widest_gap: if is_mother { longest_motherhood } else { longest_fatherhood },
+    longest_parenthood: if is_mother { longest_motherhood } else { longest_fatherhood },
   }
 }
 
@@ -73,7 +73,7 @@ pub fn Generations.furthest_children(self) -> (PersonId, PersonId)? {
     last: try births.map(it => it.last).min(),
   }
 
-  var furthest: (PersonId, PersonId)? = none, widest = @widest_gap
+  var furthest: (PersonId, PersonId)? = none, widest = @longest_parenthood
   for one in @children {
     // Nobody is further from this child than the extremes are, which spares most pairs a try.
     if days_apart(one.births, [extremes]) <= widest { continue }
@@ -93,7 +93,8 @@ pub fn Generations.furthest_children(self) -> (PersonId, PersonId)? {
 pub fn Generations.has_too_far_apart(self, elder: PersonId, younger: PersonId) -> Bool {
   others = @children.filter(it => it.id == younger)
   @children.any(one => {
-    one.id == elder and others.any(other => days_apart(one.births, other.births) > @widest_gap)
+    one.id == elder
+      and others.any(other => days_apart(one.births, other.births) > @longest_parenthood)
   })
 }
 
@@ -105,9 +106,7 @@ fn days_apart(one: [Window], other: [Window]) -> Int {
 
   var fewest = Int.max_value()
   for a in one {
-    for b in other {
-      fewest = min(fewest, max(a.first - b.last, b.first - a.last))
-    }
+    for b in other { fewest = min(fewest, a.days_from(b)) }
   }
 
   fewest

@@ -1,9 +1,9 @@
 // A person's dates and sex, from all of their sources. Something is impossible only if it is for
 // every reading of the dates.
-import ./dates { Span }
+import ./dates { Span, Window }
 import ./facts { Facts, Field, Sex }
 import ./kin { Relation }
-import ./readings { Impossibility, Reading, Window }
+import ./readings { Impossibility, Reading }
 
 // They were born in one of `births`, and died in one of `deaths`. An unknown date's list is empty.
 pub type Life {

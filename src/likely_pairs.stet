@@ -143,14 +143,12 @@ fn Search.is_pair(edit self, id: PersonId, other: PersonId, looks_alike: Bool) -
   not have_one_in_common(mine.sources, theirs.sources) and (looks_alike or mine.could_be(theirs))
 }
 
-// In days.
-const widest_gap = 730
+// Relatives who may be one person could have been born within this many days of each other.
+const near_in_days = 730
 
 fn Outline.could_be(self, other: Outline) -> Bool {
   (@sexes.is_empty() or other.sexes.is_empty() or @sexes.any(sex => other.sexes.has(sex)))
     and (@births.is_empty()
       or other.births.is_empty()
-      or @births.any(a => other.births.any(b => are_near(a, b))))
+      or @births.any(a => other.births.any(b => a.days_from(b) <= near_in_days)))
 }
-
-fn are_near(a: Span, b: Span) -> Bool { max(a.first - b.last, b.first - a.last) <= widest_gap }

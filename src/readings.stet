@@ -1,6 +1,6 @@
 // What one reading of each person's dates says can't be. Every doubt is decided in favor of the
 // relationship.
-import ./dates { any_day, Span }
+import ./dates { any_day, Span, Window }
 import ./facts { Sex }
 import ./kin { Relation }
 
@@ -90,10 +90,7 @@ pub fn Reading.flaw(self) -> Impossibility? {
   none
 }
 
-// The first and last days on which someone can have been born. Unlike a Span, it may begin before
-// the calendar does.
-pub data Window { first: Int, last: Int }
-
+// The first and last days on which they can have been born.
 pub fn Reading.birth_window(self) -> Window {
   claim every days: (Int, Int) {
     if @allows(days.0, days.1) { result.first <= days.0 <= result.last }
