@@ -6,8 +6,9 @@ pub type Likeness = same | similar | different
 // A name without its case, accents or punctuation. Two names are the same if their `letters` are.
 pub type Name { letters: List<Char>, pub readonly words: List<Word> }
 
-fn Name.new(letters: Letters) -> Name {
-  Name { letters: letters.text.char_list(), words: letters.words() }
+fn Name.new(unsplit: Letters) -> Name {
+  (letters, words) = unsplit.split()
+  Name { letters, words }
 }
 
 // Returns none if there's nothing to compare, as in "?" or "Unknown".

@@ -1,5 +1,5 @@
-import ./invented { add_source, confirming, cousins_thornquists, family_of, thornquists, tree_of }
 import ./groups { Groups }
+import ./invented { add_source, confirming, cousins_thornquists, family_of, thornquists, tree_of }
 import ./kin { Link }
 
 pub fn problems_of(shared: Str, uploaded: Str, confirmed: [(Size, PersonId)]) -> List<Text> {

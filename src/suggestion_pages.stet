@@ -10,7 +10,7 @@ import ./kin { Relation }
 import ./mentions { Mention, mention }
 import ./paging { PageSize }
 import ./plan { Plan }
-import ./suggestion_search { Candidate }
+import ./suggestion_search { Candidate, are_right }
 import ./tree { PersonId, Tree }
 
 data Reason is Json { clue: Clue, points: Int }
@@ -94,9 +94,7 @@ fn page_of(
   take candidates: List<Candidate>,
   wanted: Wanted,
 ) -> Page {
-  proved require suggestion_search.are_right(
-    candidates, graft.upload.family, graft.progress.matches, tree,
-  )
+  proved require are_right(candidates, graft.upload.family, graft.progress.matches, tree)
   claim if succeeds {
     result.has_no_rejected(graft) and result.has_right_dates(graft, tree)
   }
@@ -114,12 +112,7 @@ fn page_of(
 }
 
 fn describe(tree: Tree, graft: Graft, plan: Plan, candidate: Candidate) -> Suggestion {
-  proved require suggestion_search.are_right(
-    [candidate],
-    graft.upload.family,
-    graft.progress.matches,
-    tree,
-  )
+  proved require are_right([candidate], graft.upload.family, graft.progress.matches, tree)
   claim result.shared.id == candidate.shared
   claim graft.upload.family.people.get(candidate.position) is some(listed)
     and result.has_right_dates(listed, tree)

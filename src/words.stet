@@ -43,9 +43,9 @@ table Split | narrowest: Gap {
   fine      | :apostrophe   // or O, Brien and Lund.
 }
 
-// The words of every split, each once, so they may lie within each other. They're in order of where
-// they start, and then the longest is first.
-pub fn Letters.words(self) -> List<Word> {
+// Returns the letters, and the words of every split as ranges of them. Words may lie within each
+// other. They're in order of where they start, and then the longest is first.
+pub fn Letters.split(self) -> (List<Char>, List<Word>) {
   var words = List<Word>()
   letters = @text.char_list()
   for split in Split.all {
@@ -61,7 +61,7 @@ pub fn Letters.words(self) -> List<Word> {
   }
 
   words.sort_by(word => (word.start, -Int(word.end)))
-  words
+  (letters, words)
 }
 
 // Some of a name's letters. Suggestions keep thousands of names at once, so this is small.
