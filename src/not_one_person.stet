@@ -37,9 +37,45 @@ pub fn in_merge(tree: Tree, merged: Tree, groups: Groups) -> List<PersonId> {
     not merge_joins_surely_two(tree, groups)
   }
 
-  groups.ids.filter(
-    id => are_any_kept_apart(tree.joined_as(id, merged).map(it => told_of(tree, it)))
-  )
+  var found = List<PersonId>()
+  for done, id in groups.ids {
+    invariant if found.is_empty() and merged.is_merge_of(tree, groups) {
+      every one: PersonId {
+        every other: PersonId {
+          if one != other
+              and groups.remaining(one) == groups.remaining(other)
+              and groups.ids[..done].has(groups.remaining(one)) {
+            not are_surely_two(tree.told(one), tree.told(other))
+          }
+        }
+      }
+    }
+
+    members = tree.joined_as(id, merged)
+    prove every one: PersonId {
+      if merged.is_merge_of(tree, groups)
+          and groups.remaining(one) == id
+          and not tree.told(one).is_empty() {
+        members.has(one)
+      }
+    }
+
+    if is_group_kept_apart(tree, members) { found.push(id) }
+  }
+
+  found
+}
+
+fn is_group_kept_apart(tree: Tree, ids: [PersonId]) -> Bool {
+  claim every one in ids {
+    every other in ids {
+      if one != other and are_surely_two(tree.told(one), tree.told(other)) { result }
+    }
+  }
+
+  people = ids.map(id => told_of(tree, id))
+  prove every at, id in ids { people[at] == tree.told(id) }
+  are_any_kept_apart(people)
 }
 
 fn told_of(tree: Tree, id: PersonId) -> List<Facts> {
