@@ -62,9 +62,8 @@ There are none.
   in src/evidence.stet.
 - A suggestion is ruled out by a loop of up to six generations. Longer ones show in the preview.
 - A ruled-out match can still be confirmed by hand, unless someone else in the upload has that match.
-- Of two people with one best strong match, the higher score gets it, and nobody does in a tie. The
-  rest don't get their second best. Someone whose two best suggestions tie keeps neither from being
-  another person's strong match.
+- Someone who loses a strong match to another person doesn't get their second best. Someone whose two
+  best suggestions tie keeps neither from being another person's strong match.
 - Strong matches aren't checked against each other for problems. Any that they make together, even a
   loop, show in the preview.
 - If the upload or the shared tree changes while strong matches are being found, the request starts
