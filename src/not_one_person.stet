@@ -13,14 +13,7 @@ pub fn in_graft(tree: Tree, plan: Plan) -> List<PersonId> {
   claim if result.is_empty() { not graft_joins_surely_two(tree, plan) }
 
   var found = List<PersonId>()
-  for done, id in plan.ids {
-    invariant every earlier in plan.ids[..done] {
-      if plan.additions.get(earlier) is some(it)
-          and are_surely_two(tree.told(earlier), [it.facts]) {
-        not found.is_empty()
-      }
-    }
-
+  for id in plan.ids {
     listing = plan.additions.get(id) else continue
     if tree.people.has(id) and are_any_kept_apart([told_of(tree, id), [listing.facts]]) {
       found.push(id)
@@ -51,21 +44,13 @@ pub fn in_merge(tree: Tree, merged: Tree, groups: Groups) -> List<PersonId> {
       }
     }
 
-    members = tree.joined_as(id, merged)
-    prove every one: PersonId {
-      if merged.is_merge_of(tree, groups)
-          and groups.remaining(one) == id
-          and not tree.told(one).is_empty() {
-        members.has(one)
-      }
-    }
-
-    if is_group_kept_apart(tree, members) { found.push(id) }
+    if is_group_kept_apart(tree, tree.joined_as(id, merged)) { found.push(id) }
   }
 
   found
 }
 
+// Whether ruling out would keep any two of these people apart.
 fn is_group_kept_apart(tree: Tree, ids: [PersonId]) -> Bool {
   claim every one in ids {
     every other in ids {
@@ -73,9 +58,7 @@ fn is_group_kept_apart(tree: Tree, ids: [PersonId]) -> Bool {
     }
   }
 
-  people = ids.map(id => told_of(tree, id))
-  prove every at, id in ids { people[at] == tree.told(id) }
-  are_any_kept_apart(people)
+  are_any_kept_apart(ids.map(id => told_of(tree, id)))
 }
 
 fn told_of(tree: Tree, id: PersonId) -> List<Facts> {
